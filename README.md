@@ -1,0 +1,3 @@
+# Footprint Light Clock
+
+A full-screen clock for the rangers of a fossil site. SPEC.md describes it.
