@@ -1,0 +1,56 @@
+import time
+
+// Any second from 1900 to 2100.
+type Second = Int where -2_208_988_800 <= it <= 4_133_980_800
+
+fn seen(latitude: Latitude, longitude: Longitude, when: Str) -> Position {
+  position(latitude, longitude, (time.parse(when) else panic("that's a time")).seconds())
+}
+
+fn is_near(angle: Degrees, expected: F64) -> Bool { (as_float(angle) - expected).abs() <= 0.03 }
+
+// The angle between two places in the sky.
+fn separation(a: Position, b: Position) -> F64 {
+  (first, second) = (as_float(a.elevation).to_radians(), as_float(b.elevation).to_radians())
+  turn = as_float(a.bearing - b.bearing).to_radians()
+  min(first.sin() * second.sin() + first.cos() * second.cos() * turn.cos(), 1.0).acos().to_degrees()
+}
+
+test "it agrees with the worked example in NREL's Solar Position Algorithm" {
+  sun = seen(39.742476, -105.1786, "2003-10-17T12:30:30-07:00")
+  expect is_near(sun.bearing, 194.34024) and is_near(sun.elevation, 90.0 - 50.11162)
+}
+
+test "it agrees with Meeus's example 25.a" {
+  (right_ascension, declination) = among_the_stars(2_448_908.5 - 2_451_545.0)
+  expect (right_ascension.to_degrees() + 360.0).is_near(198.38083, 0.01)
+  expect declination.to_degrees().is_near(-7.78507, 0.01)
+}
+
+test "at the solstice, the sun circles one pole and is hidden from the other" {
+  when = "2027-06-21T{each("00", "06", "12", "18")}:00:00Z"
+  expect is_near(seen(90.0, 0.0, when).elevation, 23.44 + 0.04)
+  expect seen(-90.0, 0.0, when).elevation < -22
+}
+
+test "south of the tropics, the sun crosses from east to west by the north" {
+  expect 45 < seen(-33.87, 151.21, "2027-06-21T08:00:00+10:00").bearing < 90
+  expect 270 < seen(-33.87, 151.21, "2027-06-21T16:00:00+10:00").bearing < 315
+}
+
+test "the air lifts the rising sun by about its own width" {
+  expect refraction(-0.57).is_near(0.57, 0.01) and refraction(45.0).is_near(0.017, 0.001)
+}
+
+test "the sun never moves more than 0.28° in a minute" (
+  latitude: Latitude,
+  longitude: Longitude,
+  second: Second,
+) {
+  before = position(latitude, longitude, second)
+  expect separation(before, position(latitude, longitude, second + 60)) <= 0.28
+}
+
+test "the sun's path is smooth where it passes underfoot" {
+  expect separation(position(24.0, 0.0, 0), position(24.0, 0.0, 60)) <= 0.28
+}
