@@ -1,0 +1,69 @@
+// The cliffs, hills and trees that hide the sun from a slab.
+import ./sun { Bearing, Degrees }
+
+pub type WholeBearing = Int where 0 <= it < 360
+pub type Height = Degrees where 0 <= it <= 90
+
+// How high the skyline stands above the level horizon, in one direction.
+pub data Sighting { bearing: WholeBearing, height: Height }
+
+// Straight lines join the sightings all the way around. With none, the horizon is open.
+pub type Sightings = List<Sighting> where is_clockwise(it), "must be in order of bearing"
+
+fn is_clockwise(sightings: [Sighting]) -> Bool {
+  every i in 1..sightings.size { sightings[i - 1].bearing < sightings[i].bearing }
+}
+
+// The skyline's height at each whole degree. Sightings are at whole degrees too, so between two of
+// these it's never above both.
+pub data Skyline { heights: [Height; 360] }
+
+pub fn Skyline.new(sightings: Sightings) -> Skyline {
+  var heights: [Height; 360] = [0; 360]
+  for index, from in sightings {
+    to = sightings[(index + 1) % sightings.size]
+    span = (to.bearing - from.bearing - 1).floor_mod(360) + 1
+    for step in 0..span {
+      // Rounding up errs toward hiding the sun.
+      units = (from.height.units * (span - step) + to.height.units * step).ceil_div(span)
+      heights[(from.bearing + step) % 360] = Degrees.units(units)
+    }
+  }
+
+  Skyline { heights }
+}
+
+pub fn Skyline.lowest(self) -> Height { @heights.min() else panic("there are 360 heights") }
+
+// Whether a sun that moves between these bearings, the short way around, is ever within the degree
+// that begins at `degree`.
+pub spec fn passes(from: Bearing, to: Bearing, degree: Int) -> Bool {
+  low = min(from.units, to.units) / 100
+  high = max(from.units, to.units) / 100
+  if high - low <= 180 { low <= degree <= high } else { degree <= low or high <= degree }
+}
+
+// The highest that the skyline gets on the sun's way from one bearing to another. A spire can hide
+// the sun for less than a minute, so looking at the two ends isn't enough.
+pub fn Skyline.highest_between(self, from: Bearing, to: Bearing) -> Height {
+  claim every degree in 0..360 {
+    if passes(from, to, degree) {
+      @heights[degree] <= result and @heights[(degree + 1) % 360] <= result
+    }
+  }
+
+  low = min(from.units, to.units) / 100
+  high = max(from.units, to.units) / 100
+  if high - low <= 180 { return @highest_of(low, high) }
+  max(@highest_of(0, low), @highest_of(high, 359))
+}
+
+// The highest point from the start of the first degree to the end of the last.
+fn Skyline.highest_of(self, first: WholeBearing, last: WholeBearing) -> Height {
+  claim every degree in first..=last { @heights[degree] <= result }
+  claim @heights[(last + 1) % 360] <= result
+
+  var highest = @heights[(last + 1) % 360]
+  for degree in first..last + 1 { highest = max(highest, @heights[degree]) }
+  highest
+}
