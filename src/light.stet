@@ -1,0 +1,96 @@
+// How the sun falls on one slab, and whether that shows its prints.
+import ./skyline { Skyline, passes }
+import ./sun { Degrees, Latitude, Longitude, Position, as_float }
+
+// Light is good while the sun is this far above the slab's own surface. Any lower and the rock's
+// roughness shades everything, and any higher and a shallow print casts no shadow.
+pub const lowest_good_angle: Degrees = 3
+pub const highest_good_angle: Degrees = 20
+
+// The sun's center has to be this far above the skyline, so that all of its disc is clear.
+pub const clearance: Degrees = 0.5
+
+pub type Tilt = Degrees where 0 <= it <= 180    // 0 is level, 90 a wall, and more an overhang.
+pub type Facing = Degrees where 0 <= it <= 360  // The bearing that the surface looks out toward.
+
+// Whole minutes since 1970 began.
+pub type Minute = Int
+
+// All that decides how a slab is lit.
+pub data Exposure {
+  latitude: Latitude,
+  longitude: Longitude,
+  tilt: Tilt,
+  facing: Facing,
+  skyline: Skyline,
+}
+
+pub table Light  | description: Str {
+  night          | "The sun is down"
+  behind_skyline | "Sun behind the skyline"
+  below_surface  | "Sun below the surface"
+  too_low        | "Light too low"
+  too_high       | "Light too high"
+  good           | "Good raking light"
+}
+
+// A unit vector toward the sun, for someone who looks straight at the slab with its upper edge at
+// the top.
+pub data Ray { right: F64, up: F64, out: F64 }
+
+pub fn Exposure.sun_at(self, minute: Minute) -> Position {
+  sun.position(@latitude, @longitude, minute * 60)
+}
+
+pub fn Exposure.ray_to(self, position: Position) -> Ray {
+  elevation = as_float(position.elevation).to_radians()
+  turn = as_float(position.bearing - @facing).to_radians()
+  tilt = as_float(@tilt).to_radians()
+  in_front = elevation.cos() * turn.cos()
+  Ray {
+    right: -elevation.cos() * turn.sin(),
+    up: elevation.sin() * tilt.sin() - in_front * tilt.cos(),
+    out: elevation.sin() * tilt.cos() + in_front * tilt.sin(),
+  }
+}
+
+// The sun's angle above the slab's surface, which is negative if it's behind the slab.
+pub fn Exposure.angle_to(self, position: Position) -> Degrees {
+  ray = @ray_to(position)
+  sun.degrees(ray.out.atan2(ray.right.hypot(ray.up)).to_degrees())
+}
+
+// Whether the sun is above both the skyline and the surface as this minute begins and ends, and
+// above all of the skyline that it passes on the way.
+pub spec fn is_sunlit(exposure: Exposure, minute: Minute) -> Bool {
+  is_sunlit_between(exposure, exposure.sun_at(minute), exposure.sun_at(minute + 1))
+}
+
+spec fn is_sunlit_between(exposure: Exposure, from: Position, to: Position) -> Bool {
+  lowest = min(from.elevation, to.elevation)
+  exposure.angle_to(from) > 0 and exposure.angle_to(to) > 0 and every degree in 0..360 {
+    if passes(from.bearing, to.bearing, degree) {
+      exposure.skyline.heights[degree] < lowest
+        and exposure.skyline.heights[(degree + 1) % 360] < lowest
+    }
+  }
+}
+
+// Judges a whole minute by its worst part.
+pub fn Exposure.light_in(self, minute: Minute) -> Light {
+  claim if result == :good { is_sunlit(self, minute) }
+
+  from = @sun_at(minute)
+  to = @sun_at(minute + 1)
+  elevation = min(from.elevation, to.elevation)
+  if elevation < 0 { return :night }
+  if elevation < @skyline.highest_between(from.bearing, to.bearing) + clearance {
+    return :behind_skyline
+  }
+
+  (first, last) = (@angle_to(from), @angle_to(to))
+  if min(first, last) <= 0 { return :below_surface }
+  if min(first, last) < lowest_good_angle { return :too_low }
+  if max(first, last) > highest_good_angle { return :too_high }
+  :good
+}
