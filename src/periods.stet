@@ -1,0 +1,58 @@
+// Finds when a slab's light is good.
+import ./light { Exposure, Minute, is_sunlit }
+import ./sun { Degrees }
+
+// The sun crosses at most a quarter of a degree in a minute. This allows for rounding too.
+const fastest_motion: Degrees = 0.3
+
+// The minutes from `start` up to `end`, which isn't one of them.
+pub data Period { start: Minute, end: Minute } where start < end
+
+pub fn Period.has(self, minute: Minute) -> Bool { @start <= minute < @end }
+
+pub spec fn is_sunlit_throughout(exposure: Exposure, period: Period) -> Bool {
+  every minute in period.start..period.end { is_sunlit(exposure, minute) }
+}
+
+// Returns the first run of good light that begins within `search`. A run that's already under way
+// counts from the start of the search, and one that outlasts the search is followed to its end.
+pub fn first_good(exposure: Exposure, search: Period) -> Period? {
+  claim if result is some(period) {
+    search.has(period.start) and is_sunlit_throughout(exposure, period)
+  }
+
+  start = try first_good_minute(exposure, search)
+  var end = start + 1
+
+  // This ends even at a pole, where the sun sets once a year.
+  while exposure.light_in(end) == :good {
+    invariant start < end and every minute in start..end { is_sunlit(exposure, minute) }
+
+    end += 1
+  }
+
+  Period { start, end }
+}
+
+fn first_good_minute(exposure: Exposure, search: Period) -> Minute? {
+  claim if result is some(minute) { search.has(minute) and is_sunlit(exposure, minute) }
+
+  lowest_sun = exposure.skyline.lowest() + light.clearance
+  var minute = search.start
+  while minute < search.end {
+    if exposure.light_in(minute) == :good { return minute }
+
+    // Skipping the minutes in which the sun can't get there makes it quick to search a year.
+    minute += max(shortfall(exposure, minute, lowest_sun).units / fastest_motion.units, 1)
+  }
+
+  none
+}
+
+// The sun has to move at least this far before the light can be good.
+fn shortfall(exposure: Exposure, minute: Minute, lowest_sun: Degrees) -> Degrees {
+  position = exposure.sun_at(minute)
+  angle = exposure.angle_to(position)
+  off_angle = max(light.lowest_good_angle - angle, angle - light.highest_good_angle)
+  max(lowest_sun - position.elevation, off_angle)
+}

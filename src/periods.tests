@@ -1,0 +1,92 @@
+import ./helpers { at_equinox, minute, on_equator }
+import ./light { Facing, Tilt }
+import ./skyline { Sighting, Sightings, Skyline }
+import ./sun { Latitude, Longitude, as_float }
+
+// Any minute from 1900 to 2100.
+type AnyMinute = Int where -36_816_480 <= it <= 68_899_680
+
+fn day_from(start: Minute) -> Period { Period { start, end: start + 1440 } }
+
+fn between(start: Str, end: Str) -> Period {
+  Period { start: at_equinox(start), end: at_equinox(end) }
+}
+
+test "a level slab's morning lasts while the sun climbs from 3° to 20°" {
+  expect first_good(on_equator(0, 0), day_from(at_equinox("00:00"))) == between("06:12", "07:19")
+}
+
+test "a period that's under way counts from the start of the search, and may outlast it" {
+  expect first_good(on_equator(0, 0), between("07:00", "07:01")) == between("07:00", "07:19")
+  expect first_good(on_equator(0, 0), between("00:00", "06:12")) is none
+}
+
+test "a ridge delays the period until the whole sun has cleared it" {
+  slab = on_equator(0, 0, [(90, 10)])
+  expect first_good(slab, day_from(at_equinox("00:00"))) == between("06:42", "07:19")
+}
+
+test "a level slab in a deep pit never has good light" {
+  start = at_equinox("00:00")
+  expect first_good(on_equator(0, 0, [(0, 30)]), Period { start, end: start + 366 * 1440 }) is none
+}
+
+test "at the pole, the next period is months away and lasts for weeks" {
+  start = minute("2027-01-06T00:00:00Z")
+  pole = Exposure { ..on_equator(0, 0), latitude: 90.0 }
+  period = first_good(pole, Period { start, end: start + 366 * 1440 }) else panic("spring comes")
+  expect minute("2027-03-27T00:00:00Z") < period.start < minute("2027-03-29T00:00:00Z")
+  expect minute("2027-05-19T00:00:00Z") < period.end < minute("2027-05-22T00:00:00Z")
+}
+
+test "skipping ahead finds the same period as trying every minute" (
+  latitude: Latitude,
+  longitude: Longitude,
+  tilt: Tilt,
+  facing: Facing,
+  sightings: Sightings,
+  start: AnyMinute,
+) {
+  exposure = Exposure { latitude, longitude, tilt, facing, skyline: Skyline.new(sightings) }
+  var first: Minute? = none
+  for each_minute in reverse start..start + 1440 {
+    if exposure.light_in(each_minute) == :good { first = each_minute }
+  }
+
+  expect first_good(exposure, day_from(start))?.start == first
+}
+
+// The skyline's height at any bearing, straight from the sightings.
+fn plain_height(sightings: [Sighting], bearing: F64) -> F64 {
+  before = sightings.min_by(it => (bearing - F64(it.bearing)).floor_mod(360.0)) else return 0.0
+  after = sightings.min_by(it => (it.bearing - before.bearing - 1).floor_mod(360)) else return 0.0
+  span = F64((after.bearing - before.bearing - 1).floor_mod(360) + 1)
+  share = (bearing - F64(before.bearing)).floor_mod(360.0) / span
+  as_float(before.height) + share * as_float(after.height - before.height)
+}
+
+// East, north and up.
+fn direction(bearing: F64, elevation: F64) -> [F64; 3] {
+  (turn, rise) = (bearing.to_radians(), elevation.to_radians())
+  [rise.cos() * turn.sin(), rise.cos() * turn.cos(), rise.sin()]
+}
+
+test "between the minutes of a period too, the sun is above the skyline and the surface" (
+  latitude: Latitude,
+  longitude: Longitude,
+  tilt: Tilt,
+  facing: Facing,
+  sightings: Sightings,
+  start: AnyMinute,
+) {
+  exposure = Exposure { latitude, longitude, tilt, facing, skyline: Skyline.new(sightings) }
+  period = first_good(exposure, day_from(start)) else return
+  normal = direction(as_float(facing), 90.0 - as_float(tilt))
+  for second in period.start * 60..=min(period.end, period.start + 1440) * 60 by 10 {
+    position = sun.position(latitude, longitude, second)
+    (bearing, elevation) = (as_float(position.bearing), as_float(position.elevation))
+    ray = direction(bearing, elevation)
+    expect elevation > plain_height(sightings, bearing)
+    expect ray[0] * normal[0] + ray[1] * normal[1] + ray[2] * normal[2] > 0.0
+  }
+}
