@@ -1,7 +1,9 @@
 // What the tests of several modules share.
 import time
 import ./light { Exposure, Facing, Minute, Tilt }
+import ./park { Location, Name, Park, Slab }
 import ./skyline { Height, Sighting, Skyline, WholeBearing }
+import ./walk { Walk }
 
 pub fn moment(text: Str) -> Moment { time.parse(text) else panic("that's a time") }
 
@@ -15,3 +17,19 @@ pub fn on_equator(tilt: Tilt, facing: Facing, points: [(WholeBearing, Height)] =
 }
 
 pub fn at_equinox(clock: Str) -> Minute { minute("2027-03-20T{clock}:00Z") }
+
+pub fn level_slab(name: Name, trail: Name, walk: Walk) -> Slab {
+  Slab { name, trail, tilt: 0, facing: 180, skyline: [], walk }
+}
+
+// At the equinox, Wall has good light just after noon, Flat at dawn and dusk, and Pit never.
+pub fn equator_park() -> Park {
+  Park {
+    location: Location { name: "Equator", latitude: 0.0, longitude: 1.88, time_zone: "UTC" },
+    slabs: [
+      Slab { ..level_slab("Pit", "Creek", [60]), skyline: [Sighting { bearing: 0, height: 30 }] },
+      Slab { ..level_slab("Wall", "Ridge", [3600]), tilt: 90, facing: 270 },
+      level_slab("Flat", "Creek", [270, 730, 45]),
+    ],
+  }
+}

@@ -1,0 +1,49 @@
+import ./helpers { equator_park, level_slab }
+
+fn after(changes: [Change]) -> Park {
+  var park = equator_park()
+  for change in changes { park.apply(change) }
+  park
+}
+
+fn names(park: Park) -> Text { park.slabs.map(slab => "{slab.name}").join(" ") }
+
+test "slabs are added, renamed and removed" {
+  added = level_slab("New", "Creek", [])
+  expect names(after([:put_slab("New", added)])) == "Pit Wall Flat New"
+  expect names(after([:put_slab("Wall", added)])) == "Pit Flat New"
+  expect names(after([:remove_slab("Pit")])) == "Wall Flat"
+}
+
+test "a trail is closed and reopened, however its name is capitalized" {
+  expect after([:close_trail("CREEK")]).is_closed("Creek")
+  expect not after([:close_trail("Creek")]).is_closed("Ridge")
+  park = after([:close_trail("Creek"), :close_trail("Ridge"), :reopen_trail("creek")])
+  expect park.closed_trails == ["Ridge"]
+}
+
+test "a change that's made twice is made once" (slab: Slab, name: Name) {
+  change: Change =
+    each(:put_slab(name, slab), :remove_slab(name), :close_trail(name), :reopen_trail(name))
+  expect after([change, change]) == after([change])
+}
+
+test "a park reads back as it was saved" (slab: Slab, latitude: Latitude, trail: Name) {
+  location = Location { ..equator_park().location, latitude }
+  park = after([:put_slab(slab.name, slab), :close_trail(trail), :relocate(location)])
+  expect Park.from_json(park.to_json()) == park
+}
+
+test "a file that was edited by hand is checked" {
+  (good, bad) = each(
+    (`"latitude": 0`, `"latitude": 91`),
+    (`"UTC"`, `"Mars/Olympus"`),
+    (`"Wall"`, `"pit"`),
+    (`"Wall"`, `" "`),
+    (`"tilt": 90`, `"tilt": 190`),
+    (`3600`, `-1`),
+    (`"closed_trails"`, `"closed"`),
+    (`"height": 30.00`, `"height": 30 }, { "bearing": 0, "height": 5`),
+  )
+  expect Park.from_json(equator_park().to_json().replace(good, bad)) fails json.Error { .. }
+}
