@@ -1,0 +1,111 @@
+// What the board says at one minute: each slab's next good light, and when the tours leave.
+import ./light { Minute }
+import ./park { Park, Slab }
+import ./periods { Period, is_sunlit_throughout }
+import ./walk
+
+// The sun's path repeats each year, so a slab with no good light by then never has any.
+const minutes_to_search = 366 * 24 * 60
+
+// A tour isn't worth the walk unless it gets this many minutes of good light.
+pub const shortest_visit = 5
+
+pub data Outlook { slab: Slab, next: Period? }
+
+// It arrives as `viewing` starts.
+pub data Tour { slab: Slab, leave: Minute, viewing: Period }
+
+// A board keeps the park that it was made from, so it can't be shown beside a newer one.
+pub type Board {
+  pub readonly park: Park,
+  pub readonly minute: Minute,
+  pub readonly departures: Period,  // The tours are those that leave within this.
+  pub readonly outlooks: List<Outlook>,
+  pub readonly tours: List<Tour>,
+}
+  // No slab is recommended while the sun is behind its skyline or below its surface.
+  claim every outlook in @outlooks { is_sound(@park, outlook) }
+  claim every tour in @tours {
+    is_sunlit_throughout(@park.exposure(tour.slab), tour.viewing)
+  }
+
+  // Leaving times include the whole walk, rounded up to a minute.
+  claim every tour in @tours { allows_for_walk(tour) }
+
+  // Closed trails never appear among the tours.
+  claim every tour in @tours { not @park.is_closed(tour.slab.trail) }
+
+  // Nobody is sent to a slab that the park doesn't have, or told to have left already.
+  claim every tour in @tours { @park.slabs.has(tour.slab) and @departures.has(tour.leave) }
+
+spec fn is_sound(park: Park, outlook: Outlook) -> Bool {
+  if outlook.next is some(period) { is_sunlit_throughout(park.exposure(outlook.slab), period) }
+}
+
+spec fn allows_for_walk(tour: Tour) -> Bool {
+  seconds_allowed = (tour.viewing.start - tour.leave) * 60
+  tour.slab.walk.sum() <= seconds_allowed < tour.slab.walk.sum() + 60
+}
+
+pub fn Board.new(take park: Park, minute: Minute, departures: Period) -> Board {
+  outlooks = outlooks_from(park, minute)
+  tours = tours_within(park, departures)
+  Board { park, minute, departures, outlooks, tours }
+}
+
+// The soonest come first, and the slabs that never have good light come last.
+fn outlooks_from(park: Park, minute: Minute) -> List<Outlook> {
+  claim every outlook in result { is_sound(park, outlook) }
+
+  search = Period { start: minute, end: minute + minutes_to_search }
+  var outlooks = List<Outlook>()
+  for slab in park.slabs {
+    outlooks.push(Outlook { slab, next: periods.first_good(park.exposure(slab), search) })
+  }
+
+  outlooks.sort_by(outlook => (outlook.next?.start else search.end, outlook.slab.name[..]))
+  outlooks
+}
+
+spec fn is_suggestible(park: Park, departures: Period, tour: Tour) -> Bool {
+  park.slabs.has(tour.slab)
+    and not park.is_closed(tour.slab.trail)
+    and departures.has(tour.leave)
+    and allows_for_walk(tour)
+    and is_sunlit_throughout(park.exposure(tour.slab), tour.viewing)
+}
+
+// In the order that they leave.
+fn tours_within(park: Park, departures: Period) -> List<Tour> {
+  claim every tour in result { is_suggestible(park, departures, tour) }
+
+  var tours = List<Tour>()
+  for slab in park.slabs {
+    if not park.is_closed(slab.trail) { tours.append(tours_to(park, slab, departures)) }
+  }
+
+  tours.sort_by(tour => (tour.leave, tour.slab.name[..]))
+  tours
+}
+
+// Searches the times at which a tour could arrive, so light that would be gone by then is left out.
+fn tours_to(park: Park, slab: Slab, departures: Period) -> List<Tour> {
+  proved require park.slabs.has(slab) and not park.is_closed(slab.trail)
+
+  claim every tour in result { is_suggestible(park, departures, tour) }
+
+  exposure = park.exposure(slab)
+  walk_minutes = walk.minutes(slab.walk)
+  end = departures.end + walk_minutes
+  var tours = List<Tour>(), start = departures.start + walk_minutes
+  while start < end {
+    viewing = periods.first_good(exposure, Period { start, end }) else break
+    if viewing.end - viewing.start >= shortest_visit {
+      tours.push(Tour { slab, leave: viewing.start - walk_minutes, viewing })
+    }
+
+    start = viewing.end
+  }
+
+  tours
+}
