@@ -38,6 +38,23 @@ pub type Board {
   // Nobody is sent to a slab that the park doesn't have, or told to have left already.
   claim every tour in @tours { @park.slabs.has(tour.slab) and @departures.has(tour.leave) }
 
+  // Every slab is listed, in the order of its next good light.
+  claim lists_every_slab(@park, @outlooks) and is_soonest_first(@outlooks)
+
+spec fn is_soonest_first(outlooks: [Outlook]) -> Bool {
+  every i in 1..outlooks.size {
+    if outlooks[i].next is some(later) {
+      outlooks[i - 1].next is some(earlier) and earlier.start <= later.start
+    }
+  }
+}
+
+spec fn lists_every_slab(park: Park, outlooks: [Outlook]) -> Bool {
+  outlooks.size == park.slabs.size and every slab in park.slabs {
+    any outlook in outlooks { outlook.slab == slab }
+  }
+}
+
 spec fn is_sound(park: Park, outlook: Outlook) -> Bool {
   if outlook.next is some(period) { is_sunlit_throughout(park.exposure(outlook.slab), period) }
 }
@@ -48,6 +65,9 @@ spec fn allows_for_walk(tour: Tour) -> Bool {
 }
 
 pub fn Board.new(take park: Park, minute: Minute, departures: Period) -> Board {
+  claim identical(result.park, park) and result.minute == minute
+  claim result.departures == departures
+
   outlooks = outlooks_from(park, minute)
   tours = tours_within(park, departures)
   Board { park, minute, departures, outlooks, tours }
@@ -56,6 +76,8 @@ pub fn Board.new(take park: Park, minute: Minute, departures: Period) -> Board {
 // The soonest come first, and the slabs that never have good light come last.
 fn outlooks_from(park: Park, minute: Minute) -> List<Outlook> {
   claim every outlook in result { is_sound(park, outlook) }
+  claim lists_every_slab(park, result)
+  claim is_soonest_first(result)
 
   search = Period { start: minute, end: minute + minutes_to_search }
   var outlooks = List<Outlook>()
@@ -63,7 +85,9 @@ fn outlooks_from(park: Park, minute: Minute) -> List<Outlook> {
     outlooks.push(Outlook { slab, next: periods.first_good(park.exposure(slab), search) })
   }
 
-  outlooks.sort_by(outlook => (outlook.next?.start else search.end, outlook.slab.name[..]))
+  // Sorting is stable, so ties stay in the order of their names.
+  outlooks.sort_by(outlook => outlook.slab.name[..])
+  outlooks.sort_by(outlook => outlook.next?.start else search.end)
   outlooks
 }
 
