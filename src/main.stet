@@ -1,24 +1,29 @@
-// footlight
+// footlight FILE
 //
-// Shows the clock until the ranger quits.
+// Shows the clock for the park in FILE until the ranger quits.
 import cli
 import io
 import screen_io { ScreenIo }
 import terminal
 import extra/term_ui as ui
+import ./app { App }
+import ./park { Park }
 import ./view
 
 // Counts down to when fossil footprints will be easiest to see.
-data Options is cli.Cli {}
+data Options { file: cli.File }
+
+Options is cli.Cli { file as "FILE" }
 
 // How long the program has to finish after a signal such as SIGTERM.
 const time_to_stop = 5s
 
 // Takes over the terminal, runs the view until it ends, and then puts the terminal back.
-fn run_on_screen() -> ui.Ending {
+fn run_on_screen(edit app: App) -> ui.Ending {
   (ending, received) = terminal.full_screen(time_to_stop, screen => with ScreenIo = screen.io() {
-    ui.run_without_undo(view: (edit provider) => with ui.View = edit provider {
-      view.show(Clock.now())
+    ui.run(edit app, (edit draft, edit provider) => with ui.View = edit provider {
+      draft.tick(Clock.now())
+      view.show(edit draft)
     })
   })
 
@@ -28,8 +33,13 @@ fn run_on_screen() -> ui.Ending {
 }
 
 fn main() -> u8 {
-  _ = cli.read<Options>("footlight") catch e { return cli.report(e) }
-  ending = run_on_screen() catch e {
+  options = cli.read<Options>("footlight") catch e { return cli.report(e) }
+  park = Park.from_json(io.read(options.file.path())) catch e {
+    return io.report(1, "footlight: can't read the park: {e}")
+  }
+
+  var app = App.new(park, Clock.now())
+  ending = run_on_screen(edit app) catch e {
     return io.report(1, "footlight: can't use the terminal: {e}")
   }
 

@@ -1,9 +1,17 @@
 // These tests run the real main on a fake terminal. Time is simulated, so waiting takes no time.
 import sockets { FakeSignals }
-import system { FakeEnv, FakeLog, FakeStdin, FakeStdout }
+import system { FakeDisk, FakeEnv, FakeLog, FakeStdin, FakeStdout }
 import unix { FakeTerminal }
+import ./helpers { equator_park }
 
-with Env = FakeEnv.new(),
+fn disk_with_park() -> FakeDisk {
+  var disk = FakeDisk.new()
+  disk.files["park.json"] = equator_park().to_json().into_bytes()
+  disk
+}
+
+with Env = FakeEnv { vars: Map(), arguments: ["park.json"] },
+  Fs, Disk = disk_with_park(),
   Log = FakeLog.new(),
   Signals = FakeSignals.new(),
   Stdin = FakeStdin { input: [], stays_open: true },
@@ -15,7 +23,7 @@ test "q quits, and the terminal is put back" {
   run_as_written()
   Stdin.after(2s, "q")
   expect main() == 0 and Terminal.mode is :normal
-  expect Stdout.out.contains("Footprint Light Clock")
+  expect Stdout.out.contains("Equator")
 }
 
 test "Ctrl-C isn't a success" {
@@ -34,4 +42,11 @@ test "the terminal is put back after SIGTERM" {
 test "it says so if there's no terminal" {
   Terminal.attached = false
   expect main() == 1 and Log.lines.any(line => line.contains("can't use the terminal"))
+}
+
+test "a file that isn't a park is left alone" {
+  run_as_written()
+  Fs.files["park.json"] = copy "shopping list".bytes
+  expect main() == 1 and Fs.files["park.json"] == "shopping list"
+  expect Log.lines.any(line => line.contains("can't read the park"))
 }

@@ -1,12 +1,117 @@
 // What the screen shows, and what each key does.
-import zone
 import extra/term_ui as ui
+import extra/tui { Style }
+import ./app { App }
+import ./board { Outlook }
+import ./walk
+import ./wording { Viewpoint }
+
+const good = Style { color: :green, bold: true }
+const muted = Style { dim: true }
+
+// The lists have room for another column from this width on.
+const wide_list = 62
 
 // This runs again after every key or timer, so it changes the state only inside a handler.
-pub fn show(now: Moment) {
+pub fn show(edit app: App) {
   // The timer's only job is to make the view run again.
   _ = ui.every("clock", 250ms)
-  ui.panel("Footprint Light Clock", height: :fill, () => ui.label(zone.format("%T UTC", now)))
+  viewpoint = Viewpoint { zone: app.zone(), moment: app.now }
+
+  title_bar(app, viewpoint)
+  headline(app, viewpoint)
+  ui.panel("Slabs, by next good light", height: :fill, () => slab_list(edit app, viewpoint))
+  ui.panel("Tours", height: :fill, () => tour_list(app, viewpoint))
   if ui.is_pressed(:char('q'), help: "quit") { ui.quit() }
   ui.key_help()
+}
+
+fn title_bar(app: App, viewpoint: Viewpoint) {
+  style = Style { reverse: true, bold: true }
+  ui.row(gap: 2, padding: (1, 0), style: style, () => {
+    ui.label(app.board.park.location.name, style: style, width: :fill)
+    ui.label(viewpoint.zone.format("%a %-d %b %Y  %T %Z", viewpoint.moment), style: style)
+  })
+}
+
+fn headline(app: App, viewpoint: Viewpoint) {
+  some(Outlook { slab, next: some(period) }) = app.highlight()
+    else return ui.label(" No slab on an open trail has good light ahead.", style: muted)
+
+  if period.has(app.board.minute) {
+    ui.label(" Good light now, for {viewpoint.countdown(period.end)}, on {slab.name}", style: good)
+  } else {
+    wait = viewpoint.countdown(period.start)
+    ui.label(" Good light in {wait}, on {slab.name}", style: Style { bold: true })
+  }
+}
+
+fn slab_list(edit app: App, viewpoint: Viewpoint) {
+  ui.with_size((width, _) => {
+    var columns: List<ui.TableColumn> = [
+      ui.TableColumn { title: "Slab" },
+      ui.TableColumn { title: "Good light", width: :fixed(18) },
+      ui.TableColumn { title: "In", width: :fixed(8), align: :right },
+    ]
+    if width >= wide_list { columns.push(ui.TableColumn { title: "Trail" }) }
+
+    count = app.board.outlooks.size
+    selected = ui.table_list("slabs", columns, count, app.selected_row(), (row, column) => {
+      slab_cell(app, viewpoint, app.board.outlooks[row], column)
+    })
+
+    app.select(selected)
+  })
+}
+
+fn slab_cell(app: App, viewpoint: Viewpoint, outlook: Outlook, column: Size) {
+  is_closed = app.board.park.is_closed(outlook.slab.trail)
+  is_good_now = outlook.next is some(period) and period.has(app.board.minute)
+  text: Text = match (column, outlook.next) {
+    (0, _) => outlook.slab.name
+    (1, some(period)) => viewpoint.period(period)
+    (1, none) => "none all year"
+    (2, _) if is_closed => "closed"
+    (2, some(period)) => viewpoint.countdown(period.start)
+    (2, none) => ""
+    else => outlook.slab.trail
+  }
+
+  style = if is_closed { muted } else if is_good_now { good } else { Style {} }
+  ui.label(text, style: style, align: if column == 2 { :right } else { :left })
+}
+
+fn tour_list(app: App, viewpoint: Viewpoint) {
+  tours = app.board.tours
+  if tours.is_empty() { return ui.text("No tours to suggest.", style: muted) }
+
+  ui.with_size((width, _) => {
+    tour_row(width, Style { bold: true }, ["Leave", "In", "Slab", "Trail", "Walk", "Viewing"])
+    ui.scroll_list("tours", tours.size, row => {
+      tour = tours[row]
+      wait = tour.leave - app.board.minute
+      tour_row(width, if wait == 0 { good } else if wait < 0 { muted } else { Style {} }, [
+        viewpoint.time(tour.leave),
+        viewpoint.countdown(tour.leave),
+        tour.slab.name,
+        tour.slab.trail,
+        "{walk.minutes(tour.slab.walk)} min",
+        viewpoint.period(tour.viewing),
+      ])
+    })
+  })
+}
+
+fn tour_row(width: Size, style: Style, cells: [Text; 6]) {
+  [leave, wait, slab, trail, walking, viewing] = cells
+  ui.row(gap: 1, () => {
+    ui.label(leave, style: style, width: :fixed(9))
+    ui.label(wait, style: style, align: :right, width: :fixed(8))
+    ui.label(slab, style: style, width: :weighted(3))
+    ui.label(trail, style: style, width: :weighted(2))
+    if width >= wide_list {
+      ui.label(walking, style: style, align: :right, width: :fixed(7))
+      ui.label(viewing, style: style, width: :fixed(15))
+    }
+  })
 }

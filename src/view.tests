@@ -1,8 +1,55 @@
 // A Session runs the view with no terminal.
+import ./helpers { equator_park, moment }
 
-test "the screen shows the time and the keys" {
-  var session = ui.Session.new((40, 10))
-  frame =
-    session.render((edit provider) => with ui.View = edit provider { show(Moment.epoch() + 90m) })
-  expect frame.text().contains("01:30:00 UTC") and frame.text().contains("quit")
+const down = "\x1b[B"
+
+type Desk { app: App, session: ui.Session }
+
+fn desk_at(clock: Str, size: (Int, Int) = (120, 30)) -> Desk {
+  app = App.new(equator_park(), moment("2027-03-20T{clock}Z"))
+  Desk { app, session: ui.Session.new(size) }
+}
+
+fn Desk.frame(edit self) -> tui.Frame {
+  @session.render((edit provider) => with ui.View = edit provider { show(edit @app) })
+}
+
+// Types the keys, and returns the screen with single spaces between its words.
+fn Desk.press(edit self, keys: Str = "") -> Text {
+  @session.send_keys(keys)
+  @frame().text().lines().map(line => line.words().list().join(" ")).join("\n")
+}
+
+fn Desk.wait(edit self, time: Duration) { @app.tick(@app.now + time) }
+
+fn Desk.selection(edit self) -> Text { ui.highlighted_text(@frame()) }
+
+test "the screen has the time, the countdown, the slabs and the tours" {
+  var desk = desk_at("05:00:15")
+  screen = desk.press()
+  expect screen.contains("Equator Sat 20 Mar 2027 05:00:15 UTC")
+  expect screen.contains("Good light in 1:11:45, on Flat")
+  expect screen.contains("Wall 12:12–13:20 7:11:45 Ridge") and screen.contains("Pit none all year")
+  expect screen.contains("05:54 0:53:45 Flat Creek 18 min 06:12–07:19")
+}
+
+test "the board keeps up with the clock, even if that's set back" {
+  var desk = desk_at("05:00:00")
+  desk.wait(90m)
+  expect desk.press().contains("Good light now, for 0:49:00, on Flat")
+  expect desk.press().contains("06:30 now Flat Creek 18 min 06:48–07:19")
+  desk.wait(-2h)
+  expect desk.press().contains("Good light in 1:42:00, on Flat")
+}
+
+test "the selection stays on its slab when the order changes" {
+  var desk = desk_at("05:00:00")
+  _ = desk.press(down)
+  desk.wait(3h)
+  expect desk.selection().contains("Wall") and desk.app.selected_row() == 0
+}
+
+test "a screen of any size can be drawn" (columns: u8, rows: u8) {
+  var desk = desk_at("06:30:00", (Int(columns), Int(rows)))
+  _ = desk.press()
 }

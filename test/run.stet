@@ -2,10 +2,13 @@
 //
 // Keep this to starting, a key or two and quitting. Test whole screens with a ui.Session.
 import exec
+import io
 import net
 import settings
 import tasks
 import extra/tui
+
+const sample_park: [u8] = embed "../sample-park.json"
 
 // Plays the program's output on `screen`, which is a terminal emulator, until that shows `text`.
 fn wait_for(terminal: net.Conn, edit screen: tui.Pane, text: Str) {
@@ -25,11 +28,11 @@ fn main() {
     input_permit: exec.any_input(),
   }
 
-  // To pass arguments, write "{program} ARG" in place of `program`.
-  :started(child) = exec.start(program, options) else panic("it didn't start")
+  io.save("park.json", sample_park)
+  :started(child) = exec.start("{program} park.json", options) else panic("it didn't start")
   terminal = Exec.stream(child, :input) else panic("it has no terminal")
   var screen = tui.Pane.new(80, 24, 0)
-  wait_for(terminal, edit screen, "Footprint Light Clock")
+  wait_for(terminal, edit screen, "Theropod Trackway")
   terminal.add("q".bytes)
 
   // Read to the end, since it can't end while the terminal's buffer is full.

@@ -1,0 +1,40 @@
+// How times are written on the screen, by the park's clocks.
+import time
+import zone { Zone }
+import ./app { start_of }
+import ./light { Minute }
+import ./periods { Period }
+
+// The moment that other times are described from.
+pub data Viewpoint { zone: Zone, moment: Moment }
+
+fn Viewpoint.date_of(self, minute: Minute) -> time.Date { @zone.to_local(start_of(minute)).date }
+
+// Names the day too, unless it's the one on the screen.
+pub fn Viewpoint.time(self, minute: Minute) -> Text {
+  pattern = match time.days_between(@zone.to_local(@moment).date, @date_of(minute)) {
+    0 => "%R"
+    1..=6 => "%a %R"
+    else => "%-d %b %R"
+  }
+
+  @zone.format(pattern, start_of(minute))
+}
+
+// A period that has begun is described by its end.
+pub fn Viewpoint.period(self, period: Period) -> Text {
+  if start_of(period.start) <= @moment { return "until {@time(period.end)}" }
+  if period.end - period.start >= 24 * 60 { return "from {@time(period.start)}" }
+  "{@time(period.start)}–{@zone.format("%R", start_of(period.end))}"
+}
+
+pub fn Viewpoint.countdown(self, minute: Minute) -> Text {
+  left = start_of(minute) - @moment
+  if left <= 0s {
+    return if left > -1m { "now" } else { "past" }
+  }
+
+  seconds = left.ms().ceil_div(1000)
+  if seconds >= 48 * 3600 { return "{seconds / (24 * 3600)} days" }
+  "{seconds / 3600}:{(seconds / 60 % 60).zero_pad(2)}:{(seconds % 60).zero_pad(2)}"
+}
