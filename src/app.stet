@@ -1,6 +1,7 @@
 // The state of the interface, and what a ranger can do to it. There are no ports here, so the
 // caller says what time it is.
-import zone { Zone }
+import time
+import zone { LocalTime, Zone }
 import ./board { Board, Outlook }
 import ./light { Minute }
 import ./park { Park }
@@ -9,9 +10,15 @@ import ./periods { Period }
 // The live board looks this far ahead for tours.
 const minutes_of_tours = 24 * 60
 
+// The sun's formulas are good for these years.
+pub const first_year = 1900
+pub const last_year = 2100
+
 pub type App {
   pub readonly board: Board,
   pub readonly now: Moment,
+  pub readonly is_previewing: Bool = false,  // If so, the clock stands at the board's minute.
+  pub notice: Text = "",
   // Slabs change places as time passes, so the selection goes by name.
   selected_name: Text = "",
 }
@@ -35,12 +42,77 @@ pub fn App.zone(self) -> Zone { @board.park.location.zone() }
 
 pub fn App.tick(edit self, now: Moment) {
   @now = now
-  if minute_of(now) != @board.minute { @board = live_board(@board.park, now) }
+  if not @is_previewing and minute_of(now) != @board.minute { @go_live() }
+}
+
+pub fn App.go_live(edit self) {
+  @is_previewing = false
+  @board = live_board(@board.park, @now)
+}
+
+pub fn App.shown_moment(self) -> Moment {
+  if @is_previewing { start_of(@board.minute) } else { @now }
+}
+
+pub fn App.shown_time(self) -> LocalTime { @zone().to_local(@shown_moment()) }
+
+// The day that a minute is in, by the park's clocks. It isn't always 24 hours long.
+pub fn App.day_of(self, minute: Minute) -> Period {
+  clocks = @zone()
+  date = clocks.to_local(start_of(minute)).date
+  next = date.plus_days(1) else panic("the year 10000 is far off")
+  Period { start: minute_of(clocks.start_of_day(date)), end: minute_of(clocks.start_of_day(next)) }
+}
+
+// A preview lists the tours of the whole day, including those before the minute that it shows.
+pub fn App.preview(edit self, minute: Minute) {
+  if not @check_year(@zone().to_local(start_of(minute)).date) { return }
+  @is_previewing = true
+  @board = Board.new(@board.park, minute, @day_of(minute))
+}
+
+// Keeps the time of day, or takes the later one if the clocks skip it.
+pub fn App.preview_date(edit self, date: time.Date) {
+  if not @check_year(date) { return }
+  moment = match @zone().to_moment(LocalTime { date, time: @shown_time().time }) {
+    :unique(at) | :ambiguous(at, _) | :skipped(_, at) => at
+  }
+
+  @preview(minute_of(moment))
+}
+
+fn App.check_year(edit self, date: time.Date) -> Bool {
+  if first_year <= date.year <= last_year { return true }
+  @notice = "Previews go from {first_year} to {last_year}."
+  false
+}
+
+pub fn App.step_days(edit self, days: Int) {
+  date = @shown_time().date.plus_days(days) else panic("the year 10000 is far off")
+
+  // A zone that moves across the date line skips a whole day, which mustn't stop a step back.
+  before = @board.minute
+  @preview_date(date)
+  if @board.minute == before { @preview(before + days * 24 * 60) }
+}
+
+// Goes to the start of the selected slab's next period, after any that's under way.
+pub fn App.preview_next_light(edit self) {
+  outlook = @selected() else return
+  var next = outlook.next
+  if next is some(current) and current.has(@board.minute) {
+    next = periods.first_good(@board.park.exposure(outlook.slab), periods.year_from(current.end))
+  }
+
+  if next is some(period) { return @preview(period.start) }
+  @notice = "{outlook.slab.name} has no good light all year."
 }
 
 pub fn App.selected_row(self) -> Size {
   @board.outlooks.find_where(outlook => outlook.slab.name == @selected_name) else 0
 }
+
+pub fn App.selected(self) -> Outlook? { @board.outlooks.get(@selected_row()) }
 
 pub fn App.select(edit self, row: Size) {
   if @board.outlooks.get(row) is some(outlook) { @selected_name = outlook.slab.name }

@@ -4,9 +4,6 @@ import ./park { Park, Slab }
 import ./periods { Period, is_sunlit_throughout }
 import ./walk
 
-// The sun's path repeats each year, so a slab with no good light by then never has any.
-const minutes_to_search = 366 * 24 * 60
-
 // A tour isn't worth the walk unless it gets this many minutes of good light.
 pub const shortest_visit = 5
 
@@ -79,7 +76,7 @@ fn outlooks_from(park: Park, minute: Minute) -> List<Outlook> {
   claim lists_every_slab(park, result)
   claim is_soonest_first(result)
 
-  search = Period { start: minute, end: minute + minutes_to_search }
+  search = periods.year_from(minute)
   var outlooks = List<Outlook>()
   for slab in park.slabs {
     outlooks.push(Outlook { slab, next: periods.first_good(park.exposure(slab), search) })

@@ -10,6 +10,9 @@ pub data Period { start: Minute, end: Minute } where start < end
 
 pub fn Period.has(self, minute: Minute) -> Bool { @start <= minute < @end }
 
+// The sun's path repeats each year, so there's no point in searching any further than this.
+pub fn year_from(start: Minute) -> Period { Period { start, end: start + 366 * 24 * 60 } }
+
 pub spec fn is_sunlit_throughout(exposure: Exposure, period: Period) -> Bool {
   every minute in period.start..period.end { is_sunlit(exposure, minute) }
 }

@@ -28,13 +28,13 @@ test "a ridge delays the period until the whole sun has cleared it" {
 
 test "a level slab in a deep pit never has good light" {
   start = at_equinox("00:00")
-  expect first_good(on_equator(0, 0, [(0, 30)]), Period { start, end: start + 366 * 1440 }) is none
+  expect first_good(on_equator(0, 0, [(0, 30)]), year_from(start)) is none
 }
 
 test "at the pole, the next period is months away and lasts for weeks" {
   start = minute("2027-01-06T00:00:00Z")
   pole = Exposure { ..on_equator(0, 0), latitude: 90.0 }
-  period = first_good(pole, Period { start, end: start + 366 * 1440 }) else panic("spring comes")
+  period = first_good(pole, year_from(start)) else panic("spring comes")
   expect minute("2027-03-27T00:00:00Z") < period.start < minute("2027-03-29T00:00:00Z")
   expect minute("2027-05-19T00:00:00Z") < period.end < minute("2027-05-22T00:00:00Z")
 }

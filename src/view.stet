@@ -9,6 +9,9 @@ import ./wording { Viewpoint }
 const good = Style { color: :green, bold: true }
 const muted = Style { dim: true }
 
+const minutes_per_step = 10
+const notice_time = 4s
+
 // The lists have room for another column from this width on.
 const wide_list = 62
 
@@ -16,20 +19,48 @@ const wide_list = 62
 pub fn show(edit app: App) {
   // The timer's only job is to make the view run again.
   _ = ui.every("clock", 250ms)
-  viewpoint = Viewpoint { zone: app.zone(), moment: app.now }
+  viewpoint = Viewpoint { zone: app.zone(), moment: app.shown_moment() }
 
   title_bar(app, viewpoint)
   headline(app, viewpoint)
   ui.panel("Slabs, by next good light", height: :fill, () => slab_list(edit app, viewpoint))
-  ui.panel("Tours", height: :fill, () => tour_list(app, viewpoint))
-  if ui.is_pressed(:char('q'), help: "quit") { ui.quit() }
-  ui.key_help()
+  title = if app.is_previewing { "Tours on this day" } else { "Tours in the next 24 hours" }
+  ui.panel(title, height: :fill, () => tour_list(app, viewpoint))
+  status_line(edit app)
+  handle_keys(edit app)
+}
+
+fn handle_keys(edit app: App) {
+  if ui.is_pressed(:left) { app.step_days(-1) }
+  if ui.is_pressed(:right) { app.step_days(1) }
+  if ui.is_pressed(:char(',')) { app.preview(app.board.minute - minutes_per_step) }
+  if ui.is_pressed(:char('.')) { app.preview(app.board.minute + minutes_per_step) }
+  if ui.is_pressed(:enter) { app.preview_next_light() }
+  if ui.is_pressed(:char('n')) or ui.is_pressed(:escape) { app.go_live() }
+  if ui.is_pressed(:char('q')) { ui.quit() }
+}
+
+fn status_line(edit app: App) {
+  if app.notice.is_empty() {
+    return ui.label(" ←→ day  ,. time  Enter next light  n now  q quit", style: muted)
+  }
+
+  ui.label(" {app.notice}", style: Style { color: :yellow, bold: true })
+
+  // The timer is named after the notice, so a new one gets its full time.
+  if ui.after(app.notice, notice_time) { app.notice.clear() }
 }
 
 fn title_bar(app: App, viewpoint: Viewpoint) {
-  style = Style { reverse: true, bold: true }
+  style = Style {
+    color: if app.is_previewing { :yellow } else { :usual },
+    reverse: true,
+    bold: true,
+  }
+
   ui.row(gap: 2, padding: (1, 0), style: style, () => {
     ui.label(app.board.park.location.name, style: style, width: :fill)
+    if app.is_previewing { ui.label("PREVIEW (n for now)", style: style) }
     ui.label(viewpoint.zone.format("%a %-d %b %Y  %T %Z", viewpoint.moment), style: style)
   })
 }
@@ -89,8 +120,7 @@ fn tour_list(app: App, viewpoint: Viewpoint) {
     tour_row(width, Style { bold: true }, ["Leave", "In", "Slab", "Trail", "Walk", "Viewing"])
     ui.scroll_list("tours", tours.size, row => {
       tour = tours[row]
-      wait = tour.leave - app.board.minute
-      tour_row(width, if wait == 0 { good } else if wait < 0 { muted } else { Style {} }, [
+      tour_row(width, if tour.leave == app.board.minute { good } else { Style {} }, [
         viewpoint.time(tour.leave),
         viewpoint.countdown(tour.leave),
         tour.slab.name,

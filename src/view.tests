@@ -2,6 +2,8 @@
 import ./helpers { equator_park, moment }
 
 const down = "\x1b[B"
+const right = "\x1b[C"
+const left = "\x1b[D"
 
 type Desk { app: App, session: ui.Session }
 
@@ -52,4 +54,25 @@ test "the selection stays on its slab when the order changes" {
 test "a screen of any size can be drawn" (columns: u8, rows: u8) {
   var desk = desk_at("06:30:00", (Int(columns), Int(rows)))
   _ = desk.press()
+}
+
+test "a preview has the whole day's tours, and stands still until n" {
+  var desk = desk_at("15:00:30")
+  screen = desk.press(right)
+  expect screen.contains("PREVIEW (n for now) Sun 21 Mar 2027 15:00:00")
+  expect screen.contains("05:53 earlier Flat Creek 18 min 06:11–07:19")
+  expect screen.contains("16:22 1:22:00 Flat")
+
+  desk.wait(1h)
+  expect desk.press("{left}{left}..,").contains("Fri 19 Mar 2027 15:10:00")
+  expect desk.press("n").contains("Equator Sat 20 Mar 2027 16:00:30")
+}
+
+test "Enter steps through the selected slab's periods" {
+  var desk = desk_at("05:00:00")
+  expect desk.press("\r").contains("20 Mar 2027 06:12:00")
+  expect desk.press("\r").contains("20 Mar 2027 16:41:00")
+  expect desk.press("{down}{down}\r").contains("Pit has no good light all year.")
+  desk.session.advance(notice_time)
+  expect desk.press().contains("q quit")
 }

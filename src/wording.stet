@@ -1,7 +1,7 @@
 // How times are written on the screen, by the park's clocks.
 import time
 import zone { Zone }
-import ./app { start_of }
+import ./app { minute_of, start_of }
 import ./light { Minute }
 import ./periods { Period }
 
@@ -21,9 +21,9 @@ pub fn Viewpoint.time(self, minute: Minute) -> Text {
   @zone.format(pattern, start_of(minute))
 }
 
-// A period that has begun is described by its end.
+// A period that's under way is described by its end.
 pub fn Viewpoint.period(self, period: Period) -> Text {
-  if start_of(period.start) <= @moment { return "until {@time(period.end)}" }
+  if period.has(minute_of(@moment)) { return "until {@time(period.end)}" }
   if period.end - period.start >= 24 * 60 { return "from {@time(period.start)}" }
   "{@time(period.start)}–{@zone.format("%R", start_of(period.end))}"
 }
@@ -31,7 +31,7 @@ pub fn Viewpoint.period(self, period: Period) -> Text {
 pub fn Viewpoint.countdown(self, minute: Minute) -> Text {
   left = start_of(minute) - @moment
   if left <= 0s {
-    return if left > -1m { "now" } else { "past" }
+    return if left > -1m { "now" } else { "earlier" }
   }
 
   seconds = left.ms().ceil_div(1000)

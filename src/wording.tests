@@ -19,7 +19,7 @@ test "a countdown is in real time, across a change of the clocks" {
   expect saturday().countdown(minute("2027-03-14T12:00:00-06:00")) == "22:59:30"
   expect saturday().countdown(minute("2027-03-23T13:00:00-07:00")) == "10 days"
   expect saturday().countdown(minute("2027-03-13T12:00:00-07:00")) == "now"
-  expect saturday().countdown(minute("2027-03-13T11:59:00-07:00")) == "past"
+  expect saturday().countdown(minute("2027-03-13T11:59:00-07:00")) == "earlier"
 }
 
 test "a period may be under way, still to come, or days long" {
