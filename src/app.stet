@@ -4,7 +4,7 @@ import time
 import zone { LocalTime, Zone }
 import ./board { Board, Outlook }
 import ./light { Minute }
-import ./park { Park }
+import ./park { Change, Park }
 import ./periods { Period }
 
 // The live board looks this far ahead for tours.
@@ -19,6 +19,9 @@ pub type App {
   pub readonly now: Moment,
   pub readonly is_previewing: Bool = false,  // If so, the clock stands at the board's minute.
   pub notice: Text = "",
+  // These are on the board already, but not yet in the file.
+  pub readonly unsaved: List<Change> = [],
+  pub file_problem: Text? = none,
   // Slabs change places as time passes, so the selection goes by name.
   selected_name: Text = "",
 }
@@ -57,8 +60,7 @@ pub fn App.shown_moment(self) -> Moment {
 pub fn App.shown_time(self) -> LocalTime { @zone().to_local(@shown_moment()) }
 
 // The day that a minute is in, by the park's clocks. It isn't always 24 hours long.
-pub fn App.day_of(self, minute: Minute) -> Period {
-  clocks = @zone()
+pub fn day_of(clocks: Zone, minute: Minute) -> Period {
   date = clocks.to_local(start_of(minute)).date
   next = date.plus_days(1) else panic("the year 10000 is far off")
   Period { start: minute_of(clocks.start_of_day(date)), end: minute_of(clocks.start_of_day(next)) }
@@ -68,7 +70,7 @@ pub fn App.day_of(self, minute: Minute) -> Period {
 pub fn App.preview(edit self, minute: Minute) {
   if not @check_year(@zone().to_local(start_of(minute)).date) { return }
   @is_previewing = true
-  @board = Board.new(@board.park, minute, @day_of(minute))
+  @board = Board.new(@board.park, minute, day_of(@zone(), minute))
 }
 
 // Keeps the time of day, or takes the later one if the clocks skip it.
@@ -106,6 +108,50 @@ pub fn App.preview_next_light(edit self) {
 
   if next is some(period) { return @preview(period.start) }
   @notice = "{outlook.slab.name} has no good light all year."
+}
+
+// A change takes effect at once, so a trail is closed here even if the disk is full.
+pub fn App.change(edit self, take change: Change) {
+  claim if change is :close_trail(trail) { @board.park.closed_trails.has(trail) }
+
+  var changed = @board.park
+  changed.apply(change)
+  @unsaved.push(change)
+  @show_park(changed)
+}
+
+// `saved` is what the file holds now, which includes every change that was made here.
+pub fn App.mark_saved(edit self, take saved: Park) {
+  @unsaved.clear()
+  @file_problem = none
+  if saved != @board.park { @show_park(saved) }
+}
+
+fn App.show_park(edit self, take park: Park) {
+  claim identical(@board.park, park)
+
+  // The time zone may have changed, and so the day's start and end.
+  departures = if @is_previewing {
+    day_of(park.location.zone(), @board.minute)
+  } else {
+    @board.departures
+  }
+
+  @board = Board.new(park, @board.minute, departures)
+
+  // If the selected slab is gone, this settles on the first.
+  @select(@selected_row())
+}
+
+pub fn App.toggle_trail(edit self) {
+  trail = copy (@selected() else return).slab.trail
+  if @board.park.is_closed(trail) {
+    @change(:reopen_trail(trail))
+    @notice = "{trail} is open again."
+  } else {
+    @change(:close_trail(trail))
+    @notice = "{trail} is closed."
+  }
 }
 
 pub fn App.selected_row(self) -> Size {

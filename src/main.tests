@@ -1,52 +1,132 @@
-// These tests run the real main on a fake terminal. Time is simulated, so waiting takes no time.
-import sockets { FakeSignals }
-import system { FakeDisk, FakeEnv, FakeLog, FakeStdin, FakeStdout }
-import unix { FakeTerminal }
+// These tests run the real main on a simulated machine, where waiting takes no time.
+import extra/tui
+import server/scenarios {
+  HostProcess, becomes_true, main_host, read_file, remove_file, run_command, start_command, wait,
+  write_file,
+}
 import ./helpers { equator_park }
+import ./park { Park }
 
-fn disk_with_park() -> FakeDisk {
-  var disk = FakeDisk.new()
-  disk.files["park.json"] = equator_park().to_json().into_bytes()
-  disk
+fn with_park(story: fn()) {
+  scenarios.run(main, autostart: false, () => {
+    write_file("park.json", equator_park().to_json())
+    story()
+  })
 }
 
-with Env = FakeEnv { vars: Map(), arguments: ["park.json"] },
-  Fs, Disk = disk_with_park(),
-  Log = FakeLog.new(),
-  Signals = FakeSignals.new(),
-  Stdin = FakeStdin { input: [], stays_open: true },
-  Stdout, Console = FakeStdout.new(),
-  Terminal = FakeTerminal.new()
-
-test "q quits, and the terminal is put back" {
-  // If the q were lost, the program would rightly keep running.
-  run_as_written()
-  Stdin.after(2s, "q")
-  expect main() == 0 and Terminal.mode is :normal
-  expect Stdout.out.contains("Equator")
+fn shows(clock: HostProcess, text: Str) -> Bool {
+  becomes_true(3s, () => {
+    var pane = tui.Pane.new(80, 24, 0)
+    _ = pane.push(clock.terminal_output().bytes)
+    pane.frame(0).text().contains(text)
+  })
 }
 
-test "Ctrl-C isn't a success" {
-  run_as_written()
-  Stdin.after(1s, "\x03")
-  expect main() == 130
+fn start_clock() -> HostProcess {
+  clock = start_command("park.json", has_terminal: true)
+  expect shows(clock, "Equator")
+  clock
 }
 
-test "the terminal is put back after SIGTERM" {
-  run_as_written()  // If the signal were lost, the program would rightly keep running.
-  Signals.after(1s, :term)
-  _ = main()
-  expect Terminal.mode is :normal and Signals.exit_signal == :term
+fn quit(clock: HostProcess) -> Int? {
+  clock.type_text("q")
+  clock.wait_for_exit(5s)
 }
 
-test "it says so if there's no terminal" {
-  Terminal.attached = false
-  expect main() == 1 and Log.lines.any(line => line.contains("can't use the terminal"))
+fn saved_park() -> Park {
+  Park.from_json(read_file("park.json") else panic("the file is gone"))
 }
 
-test "a file that isn't a park is left alone" {
-  run_as_written()
-  Fs.files["park.json"] = copy "shopping list".bytes
-  expect main() == 1 and Fs.files["park.json"] == "shopping list"
-  expect Log.lines.any(line => line.contains("can't read the park"))
+// Pit never has good light, so it's always last.
+const close_creek = "\x1b[B\x1b[Bc"
+
+test "a closure is saved at once, and is there after a kill" with scenarios {
+  with_park(() => {
+    first = start_clock()
+    first.type_text(close_creek)
+    expect shows(first, "Creek is closed.")
+    first.signal(:kill)
+    expect saved_park() == Park { ..equator_park(), closed_trails: ["Creek"] }
+    expect shows(start_clock(), "closed")
+  })
+}
+
+test "two copies that close trails together keep and show both closures" with scenarios {
+  with_park(() => {
+    // With these two slabs the order is the same at any time.
+    slabs = equator_park().slabs[..2]
+    write_file("park.json", Park { ..equator_park(), slabs }.to_json())
+    (first, second) = (start_clock(), start_clock())
+    first.type_text("c")
+    second.type_text(close_creek)
+    expect shows(first, "No slab on an open trail") and shows(second, "No slab on an open trail")
+    expect quit(first) == 0 and quit(second) == 0
+    expect saved_park().closed_trails.sorted() == ["Creek", "Ridge"]
+  })
+}
+
+test "a file that's damaged meanwhile is left alone, and saved to once it's mended" with scenarios {
+  with_park(() => {
+    clock = start_clock()
+    write_file("park.json", "shopping list")
+    expect shows(clock, "Can't read the park")
+    clock.type_text(close_creek)
+    expect shows(clock, "Not saved") and shows(clock, "Creek is closed.")
+    expect read_file("park.json") == "shopping list"
+
+    write_file("park.json", equator_park().to_json())
+    expect becomes_true(3s, () => saved_park().is_closed("Creek"))
+  })
+}
+
+test "a file that's removed meanwhile is written again" with scenarios {
+  with_park(() => {
+    clock = start_clock()
+    remove_file("park.json")
+    wait(2s)
+    expect quit(clock) == 0 and saved_park() == equator_park()
+  })
+}
+
+test "a park that can't be saved is printed at the end" with scenarios {
+  with_park(() => {
+    clock = start_clock()
+    main_host().edit_disk(disk => disk.free_bytes = 0)
+    clock.type_text(close_creek)
+    expect shows(clock, "Not saved")
+    expect quit(clock) == 1 and clock.terminal_output().contains(`"closed_trails"`)
+    expect saved_park() == equator_park()
+  })
+}
+
+test "a file that isn't a park is left alone" with scenarios {
+  with_park(() => {
+    write_file("park.json", "shopping list")
+    result = run_command("park.json")
+    expect result.exit_code == 1 and result.stderr.contains("can't read the park")
+    expect read_file("park.json") == "shopping list"
+  })
+}
+
+test "Ctrl-C isn't a success" with scenarios {
+  with_park(() => {
+    clock = start_clock()
+    clock.type_text("\x03")
+    expect clock.wait_for_exit(5s) == 130
+  })
+}
+
+test "SIGTERM ends it, and the terminal is put back" with scenarios {
+  with_park(() => {
+    clock = start_clock()
+    clock.signal(:term)
+    expect clock.wait_for_exit(5s) == 143 and clock.terminal_output().contains("\x1b[?1049l")
+  })
+}
+
+test "it says so if there's no terminal" with scenarios {
+  with_park(() => {
+    result = run_command("park.json")
+    expect result.exit_code == 1 and result.stderr.contains("can't use the terminal")
+  })
 }

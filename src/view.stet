@@ -7,6 +7,7 @@ import ./walk
 import ./wording { Viewpoint }
 
 const good = Style { color: :green, bold: true }
+const alarm = Style { color: :red, bold: true }
 const muted = Style { dim: true }
 
 const minutes_per_step = 10
@@ -31,6 +32,7 @@ pub fn show(edit app: App) {
 }
 
 fn handle_keys(edit app: App) {
+  if ui.is_pressed(:char('c')) { app.toggle_trail() }
   if ui.is_pressed(:left) { app.step_days(-1) }
   if ui.is_pressed(:right) { app.step_days(1) }
   if ui.is_pressed(:char(',')) { app.preview(app.board.minute - minutes_per_step) }
@@ -41,8 +43,12 @@ fn handle_keys(edit app: App) {
 }
 
 fn status_line(edit app: App) {
+  if app.file_problem is some(problem) { ui.label(" {problem}", style: alarm) }
   if app.notice.is_empty() {
-    return ui.label(" ←→ day  ,. time  Enter next light  n now  q quit", style: muted)
+    return ui.label(
+      " c close/open trail  ←→ day  ,. time  Enter next light  n now  q quit",
+      style: muted,
+    )
   }
 
   ui.label(" {app.notice}", style: Style { color: :yellow, bold: true })

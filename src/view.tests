@@ -76,3 +76,12 @@ test "Enter steps through the selected slab's periods" {
   desk.session.advance(notice_time)
   expect desk.press().contains("q quit")
 }
+
+test "c closes the selected slab's trail, on every day, until it's pressed again" {
+  var desk = desk_at("05:00:00")
+  screen = desk.press("c")
+  expect screen.contains("Creek is closed.") and screen.contains("Flat 06:12–07:19 closed")
+  expect screen.contains("Good light in 7:12:00, on Wall") and not screen.contains("Flat Creek")
+  expect not desk.press(right).contains("Flat Creek")
+  expect desk.press("c").contains("Flat Creek")
+}

@@ -1,0 +1,28 @@
+// Keeps the park in its file. Several copies of the program may share that file, so a save makes
+// this copy's changes to what the file holds then, and doesn't write over the others'.
+import io
+import ./park { Change, Park }
+
+// The screen stands still while a save waits for another copy's.
+const longest_wait = 1s
+
+// Returns none if there's no file yet.
+pub fn load(path: Path) -> Park? {
+  bytes = io.read(path) catch io.Error { reason: :missing, .. } { return none }
+  Park.from_json(bytes)
+}
+
+// Saves the changes, and returns the park that the file now holds. `shown` is the park on the
+// screen, which is written if the file is missing.
+pub fn sync(path: Path, shown: Park, changes: [Change]) -> Park {
+  if changes.is_empty() and load(path) is some(saved) { return saved }
+
+  var merged = copy shown
+  io.update(path, wait: longest_wait, contents => {
+    merged = if contents is some(bytes) { Park.from_json(bytes) } else { shown }
+    for change in changes { merged.apply(change) }
+    merged.to_json().into_bytes()
+  })
+
+  merged
+}
