@@ -25,13 +25,13 @@ pub data Exposure {
   skyline: Skyline,
 }
 
-pub table Light  | description: Str {
-  night          | "The sun is down"
-  behind_skyline | "Sun behind the skyline"
-  below_surface  | "Sun below the surface"
-  too_low        | "Light too low"
-  too_high       | "Light too high"
-  good           | "Good raking light"
+pub table Light  | is_direct: Bool | description: Str {
+  night          | false           | "The sun is down"
+  behind_skyline | false           | "Sun behind the skyline"
+  below_surface  | false           | "Sun below the surface"
+  too_low        | true            | "Light too low"
+  too_high       | true            | "Light too high"
+  good           | true            | "Good raking light"
 }
 
 // A unit vector toward the sun, for someone who looks straight at the slab with its upper edge at

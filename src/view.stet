@@ -3,6 +3,9 @@ import extra/term_ui as ui
 import extra/tui { Style }
 import ./app { App }
 import ./board { Outlook }
+import ./footprint
+import ./park { Slab }
+import ./sun { as_float }
 import ./walk
 import ./wording { Viewpoint }
 
@@ -24,11 +27,21 @@ pub fn show(edit app: App) {
 
   title_bar(app, viewpoint)
   headline(app, viewpoint)
+  ui.row(height: :fill, () => {
+    ui.column(width: :fill, () => lists(edit app, viewpoint))
+    if app.selected() is some(outlook) {
+      ui.column(width: :percent(38), () => print_panel(app, outlook.slab))
+    }
+  })
+
+  status_line(edit app)
+  handle_keys(edit app)
+}
+
+fn lists(edit app: App, viewpoint: Viewpoint) {
   ui.panel("Slabs, by next good light", height: :fill, () => slab_list(edit app, viewpoint))
   title = if app.is_previewing { "Tours on this day" } else { "Tours in the next 24 hours" }
   ui.panel(title, height: :fill, () => tour_list(app, viewpoint))
-  status_line(edit app)
-  handle_keys(edit app)
 }
 
 fn handle_keys(edit app: App) {
@@ -149,5 +162,26 @@ fn tour_row(width: Size, style: Style, cells: [Text; 6]) {
       ui.label(walking, style: style, align: :right, width: :fixed(7))
       ui.label(viewing, style: style, width: :fixed(15))
     }
+  })
+}
+
+fn print_panel(app: App, slab: Slab) {
+  exposure = app.board.park.exposure(slab)
+  position = exposure.sun_at(app.board.minute)
+  light = exposure.light_in(app.board.minute)
+  ui.panel(slab.name, height: :fill, () => {
+    ray = if light.is_direct { some(exposure.ray_to(position)) } else { none }
+    ui.canvas((edit frame) => footprint.draw(edit frame, ray))
+    angle: Text = if light.is_direct {
+      ", {as_float(exposure.angle_to(position)).to_fixed(1)}°"
+    } else {
+      ""
+    }
+
+    ui.label(
+      "{light.description}{angle}",
+      style: if light == :good { good } else { Style {} },
+      align: :center,
+    )
   })
 }

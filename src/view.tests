@@ -85,3 +85,10 @@ test "c closes the selected slab's trail, on every day, until it's pressed again
   expect not desk.press(right).contains("Flat Creek")
   expect desk.press("c").contains("Flat Creek")
 }
+
+test "the sample print has a shadow in good light, and vanishes at noon" {
+  var morning = desk_at("06:40:00"), noon = desk_at("05:00:00")
+  expect morning.press().contains("Good raking light, 10.1°") and morning.press().contains("███")
+  noon.wait(7h)
+  expect noon.press().contains("Light too high") and not noon.press().contains("█")
+}
