@@ -1,10 +1,11 @@
 // What the screen shows, and what each key does.
 import extra/term_ui as ui
 import extra/tui { Style }
-import ./app { App }
+import ./app { App, day_of }
 import ./board { Outlook }
 import ./footprint
 import ./park { Slab }
+import ./sky
 import ./sun { as_float }
 import ./walk
 import ./wording { Viewpoint }
@@ -30,7 +31,10 @@ pub fn show(edit app: App) {
   ui.row(height: :fill, () => {
     ui.column(width: :fill, () => lists(edit app, viewpoint))
     if app.selected() is some(outlook) {
-      ui.column(width: :percent(38), () => print_panel(app, outlook.slab))
+      ui.column(width: :percent(38), () => {
+        print_panel(app, outlook.slab)
+        sky_panel(app, viewpoint, outlook.slab)
+      })
     }
   })
 
@@ -78,9 +82,9 @@ fn title_bar(app: App, viewpoint: Viewpoint) {
   }
 
   ui.row(gap: 2, padding: (1, 0), style: style, () => {
-    ui.label(app.board.park.location.name, style: style, width: :fill)
-    if app.is_previewing { ui.label("PREVIEW (n for now)", style: style) }
-    ui.label(viewpoint.zone.format("%a %-d %b %Y  %T %Z", viewpoint.moment), style: style)
+    ui.label(app.board.park.location.name, width: :fill)
+    if app.is_previewing { ui.label("PREVIEW (n for now)") }
+    ui.label(viewpoint.zone.format("%a %-d %b %Y  %T %Z", viewpoint.moment))
   })
 }
 
@@ -169,7 +173,7 @@ fn print_panel(app: App, slab: Slab) {
   exposure = app.board.park.exposure(slab)
   position = exposure.sun_at(app.board.minute)
   light = exposure.light_in(app.board.minute)
-  ui.panel(slab.name, height: :fill, () => {
+  ui.panel(slab.name, height: :weighted(5), () => {
     ray = if light.is_direct { some(exposure.ray_to(position)) } else { none }
     ui.canvas((edit frame) => footprint.draw(edit frame, ray))
     angle: Text = if light.is_direct {
@@ -183,5 +187,17 @@ fn print_panel(app: App, slab: Slab) {
       style: if light == :good { good } else { Style {} },
       align: :center,
     )
+  })
+}
+
+fn sky_panel(app: App, viewpoint: Viewpoint, slab: Slab) {
+  exposure = app.board.park.exposure(slab)
+  day = day_of(viewpoint.zone, app.board.minute)
+  position = exposure.sun_at(app.board.minute)
+  side = if position.elevation < 0 { "down" } else { "up" }
+  elevation = as_float(position.elevation.abs()).to_fixed(1)
+  title = "Sun {elevation}° {side} at {as_float(position.bearing).to_fixed(1)}°"
+  ui.panel(title, height: :weighted(3), () => {
+    ui.canvas((edit frame) => sky.draw(edit frame, exposure, day, app.board.minute))
   })
 }

@@ -30,6 +30,7 @@ test "the screen has the time, the countdown, the slabs and the tours" {
   var desk = desk_at("05:00:15")
   screen = desk.press()
   expect screen.contains("Equator Sat 20 Mar 2027 05:00:15 UTC")
+  expect screen.contains("Sun 14.5° down at 90.3°")
   expect screen.contains("Good light in 1:11:45, on Flat")
   expect screen.contains("Wall 12:12–13:20 7:11:45 Ridge") and screen.contains("Pit none all year")
   expect screen.contains("05:54 0:53:45 Flat Creek 18 min 06:12–07:19")
