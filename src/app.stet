@@ -3,8 +3,9 @@
 import time
 import zone { LocalTime, Zone }
 import ./board { Board, Outlook }
+import ./form { Answer, Form }
 import ./light { Minute }
-import ./park { Change, Park }
+import ./park { Change, Name, Park }
 import ./periods { Period }
 
 // The live board looks this far ahead for tours.
@@ -14,11 +15,14 @@ const minutes_of_tours = 24 * 60
 pub const first_year = 1900
 pub const last_year = 2100
 
+pub type Dialog = form(Form) | confirm_removal(slab: Name) | help
+
 pub type App {
   pub readonly board: Board,
   pub readonly now: Moment,
   pub readonly is_previewing: Bool = false,  // If so, the clock stands at the board's minute.
   pub notice: Text = "",
+  pub dialog: Dialog? = none,
   // These are on the board already, but not yet in the file.
   pub readonly unsaved: List<Change> = [],
   pub file_problem: Text? = none,
@@ -141,6 +145,16 @@ fn App.show_park(edit self, take park: Park) {
 
   // If the selected slab is gone, this settles on the first.
   @select(@selected_row())
+}
+
+pub fn App.accept(edit self, answer: Answer) {
+  match answer {
+    :date(date) => @preview_date(date)
+    :change(change) => {
+      if change is :put_slab(_, slab) { @selected_name = slab.name }
+      @change(change)
+    }
+  }
 }
 
 pub fn App.toggle_trail(edit self) {

@@ -1,8 +1,9 @@
-// What the screen shows, and what each key does.
+// What the screen shows.
 import extra/term_ui as ui
 import extra/tui { Style }
 import ./app { App, day_of }
 import ./board { Outlook }
+import ./controls
 import ./footprint
 import ./park { Slab }
 import ./sky
@@ -14,7 +15,6 @@ const good = Style { color: :green, bold: true }
 const alarm = Style { color: :red, bold: true }
 const muted = Style { dim: true }
 
-const minutes_per_step = 10
 const notice_time = 4s
 
 // The lists have room for another column from this width on.
@@ -39,7 +39,8 @@ pub fn show(edit app: App) {
   })
 
   status_line(edit app)
-  handle_keys(edit app)
+  controls.handle_keys(edit app)
+  controls.show_dialog(edit app)
 }
 
 fn lists(edit app: App, viewpoint: Viewpoint) {
@@ -48,22 +49,11 @@ fn lists(edit app: App, viewpoint: Viewpoint) {
   ui.panel(title, height: :fill, () => tour_list(app, viewpoint))
 }
 
-fn handle_keys(edit app: App) {
-  if ui.is_pressed(:char('c')) { app.toggle_trail() }
-  if ui.is_pressed(:left) { app.step_days(-1) }
-  if ui.is_pressed(:right) { app.step_days(1) }
-  if ui.is_pressed(:char(',')) { app.preview(app.board.minute - minutes_per_step) }
-  if ui.is_pressed(:char('.')) { app.preview(app.board.minute + minutes_per_step) }
-  if ui.is_pressed(:enter) { app.preview_next_light() }
-  if ui.is_pressed(:char('n')) or ui.is_pressed(:escape) { app.go_live() }
-  if ui.is_pressed(:char('q')) { ui.quit() }
-}
-
 fn status_line(edit app: App) {
   if app.file_problem is some(problem) { ui.label(" {problem}", style: alarm) }
   if app.notice.is_empty() {
     return ui.label(
-      " c close/open trail  ←→ day  ,. time  Enter next light  n now  q quit",
+      " c close/open trail  ←→ day  ,. time  n now  a add  e edit  ? more  q quit",
       style: muted,
     )
   }
@@ -101,6 +91,8 @@ fn headline(app: App, viewpoint: Viewpoint) {
 }
 
 fn slab_list(edit app: App, viewpoint: Viewpoint) {
+  if app.board.outlooks.is_empty() { return ui.text("Press a to add the first slab.") }
+
   ui.with_size((width, _) => {
     var columns: List<ui.TableColumn> = [
       ui.TableColumn { title: "Slab" },

@@ -3,6 +3,9 @@ import ./helpers { equator_park, moment }
 
 const down = "\x1b[B"
 const right = "\x1b[C"
+const up = "\x1b[A"
+const escape = "\x1b"
+const clear_field = "\x15"
 const left = "\x1b[D"
 
 type Desk { app: App, session: ui.Session }
@@ -92,4 +95,68 @@ test "the sample print has a shadow in good light, and vanishes at noon" {
   expect morning.press().contains("Good raking light, 10.1°") and morning.press().contains("███")
   noon.wait(7h)
   expect noon.press().contains("Light too high") and not noon.press().contains("█")
+}
+
+test "a slab that's added is selected, and gets its tours" {
+  var desk = desk_at("05:00:00")
+  screen = desk.press("aQuarry\rRim\r0\rs\rE:10\r2:30 2:31\r")
+  expect screen.contains("06:36 1:36:00 Quarry Rim 6 min 06:42–07:19")
+  expect desk.selection().contains("Quarry") and desk.app.unsaved.size == 1
+}
+
+test "a form stays open at the field that's wrong, and Esc leaves the park as it was" {
+  var desk = desk_at("05:00:00")
+  expect desk.press("aWALL\r").contains("Another slab has that name.")
+  screen = desk.press("2\rRim\r200\r")
+  expect screen.contains("Tilt isn't valid.") and screen.contains("Level is 0")
+  expect not desk.press(escape).contains("Add a slab") and desk.app.board.park == equator_park()
+}
+
+test "editing a slab's name leaves the rest of it as it was" {
+  var desk = desk_at("05:00:00")
+  _ = desk.press("{down}{down}e two\r")
+  expect desk.app.board.park.slabs.size == 3
+  expect desk.app.selected()?.slab == Slab { ..equator_park().slabs[0], name: "Pit two" }
+}
+
+test "a slab is deleted only after y" {
+  var desk = desk_at("05:00:00")
+  expect desk.press("d").contains("Delete Flat?")
+  expect desk.press(escape).contains("Flat Creek")
+  expect not desk.press("dy").contains("Flat")
+  expect desk.press("dydydec").contains("Press a to add the first slab.")
+}
+
+test "changing the time zone changes the times" {
+  var desk = desk_at("05:00:00")
+  screen = desk.press("l{up}{clear_field}africa/lagos\r")
+  expect screen.contains("06:00:00 WAT") and screen.contains("06:54 0:54:00 Flat")
+}
+
+test "g previews any date" {
+  var desk = desk_at("05:00:00")
+  expect desk.press("g2027-02-30\r").contains("Date isn't valid.")
+  expect desk.press("{clear_field}2028-02-29\r").contains("Tue 29 Feb 2028 05:00:00")
+  expect desk.press("g9999-12-31\r").contains("Previews go from 1900 to 2100.")
+}
+
+test "? lists the keys" {
+  var desk = desk_at("05:00:00", (80, 24))
+  expect desk.press("?").contains("Change the park's location")
+  expect not desk.press("?").contains("Change the park's location")
+}
+
+test "whatever keys are pressed, no tour on the screen is on a closed trail" (choices: List<u8>) {
+  var desk = desk_at("05:00:00", (60, 16))
+  _ = desk.frame()
+  for choice in choices {
+    events = desk.session.active_events()
+    desk.session.send_event(events[choice % events.size])
+    screen = desk.press()
+    for slab in desk.app.board.park.slabs {
+      if desk.app.board.park.closed_trails.has(slab.trail) {
+        expect not screen.contains("{slab.name} {slab.trail}")
+      }
+    }
+  }
 }

@@ -1,0 +1,86 @@
+// What each key does, and the dialogs that keys open.
+import extra/term_ui as ui
+import extra/tui { Style }
+import ./app { App }
+import ./form
+import ./form_view
+import ./park { Name }
+
+const minutes_per_step = 10
+
+const key_help = [
+  ("↑ ↓", "Select a slab"),
+  ("Tab", "Switch between selecting slabs and scrolling tours"),
+  ("c", "Close or reopen the selected slab's trail"),
+  ("← →", "Preview the day before or after"),
+  (", .", "Preview ten minutes earlier or later"),
+  ("Enter", "Preview the selected slab's next good light"),
+  ("g", "Preview any date"),
+  ("n Esc", "Go back to now"),
+  ("a e d", "Add, edit or delete a slab"),
+  ("l", "Change the park's location"),
+  ("q", "Quit"),
+]
+
+pub fn handle_keys(edit app: App) {
+  if ui.is_pressed(:char('c')) { app.toggle_trail() }
+
+  if ui.is_pressed(:left) { app.step_days(-1) }
+  if ui.is_pressed(:right) { app.step_days(1) }
+  if ui.is_pressed(:char(',')) { app.preview(app.board.minute - minutes_per_step) }
+  if ui.is_pressed(:char('.')) { app.preview(app.board.minute + minutes_per_step) }
+  if ui.is_pressed(:enter) { app.preview_next_light() }
+  if ui.is_pressed(:char('g')) { app.dialog = :form(form.new_date()) }
+  if ui.is_pressed(:char('n')) or ui.is_pressed(:escape) { app.go_live() }
+
+  if ui.is_pressed(:char('l')) {
+    app.dialog = :form(form.for_location(app.board.park.location))
+  }
+
+  if ui.is_pressed(:char('a')) { app.dialog = :form(form.new_slab()) }
+  if app.selected() is some(outlook) {
+    if ui.is_pressed(:char('e')) { app.dialog = :form(form.for_slab(outlook.slab)) }
+    if ui.is_pressed(:char('d')) { app.dialog = :confirm_removal(outlook.slab.name) }
+  }
+
+  if ui.is_pressed(:char('?')) { app.dialog = :help }
+  if ui.is_pressed(:char('q')) { ui.quit() }
+}
+
+pub fn show_dialog(edit app: App) {
+  if edit app.dialog is some(:form(open)) {
+    outcome = form_view.show(edit open, app.board.park.slabs) else return
+    app.dialog = none
+    if outcome is :answered(answer) { app.accept(answer) }
+  } else if app.dialog is some(:confirm_removal(name)) {
+    confirm_removal(edit app, name)
+  } else if app.dialog is some(:help) {
+    help(edit app)
+  }
+}
+
+fn confirm_removal(edit app: App, name: Name) {
+  ui.dialog("remove", "Delete {name}?", () => {
+    if ui.is_pressed(:char('y'), help: "delete") {
+      app.dialog = none
+      app.change(:remove_slab(name))
+    }
+
+    if ui.is_pressed(:escape, help: "keep") or ui.is_pressed(:char('n')) { app.dialog = none }
+    ui.key_help()
+  })
+}
+
+fn help(edit app: App) {
+  ui.dialog("help", "Keys", width: :fixed(66), () => {
+    for (keys, meaning) in key_help {
+      ui.row(() => {
+        ui.label(keys, style: Style { bold: true }, width: :fixed(8))
+        ui.label(meaning)
+      })
+    }
+
+    if ui.is_pressed(:escape, help: "back") or ui.is_pressed(:char('?')) { app.dialog = none }
+    ui.key_help()
+  })
+}

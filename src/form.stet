@@ -1,0 +1,99 @@
+// A form that's being filled in, and what it comes to.
+import time
+import ./fields { Field }
+import ./park { Change, Location, Name, Slab, is_same_name }
+
+pub type Purpose = locate | add_slab | edit_slab(old_name: Name) | choose_date
+
+pub data Entry { field: Field, text: Text = "" }
+pub data Refusal { field: Field, reason: Text }
+pub data Form { purpose: Purpose, entries: List<Entry>, complaint: Text = "" }
+
+pub type Answer = change(Change) | date(time.Date)
+
+fn blank(purpose: Purpose, wanted: [Field]) -> Form {
+  Form { purpose, entries: wanted.map(field => Entry { field }) }
+}
+
+pub fn new_location() -> Form {
+  blank(:locate, [:park_name, :latitude, :longitude, :time_zone])
+}
+
+pub fn new_slab() -> Form {
+  blank(:add_slab, [:slab_name, :trail, :tilt, :facing, :skyline, :walk])
+}
+
+pub fn new_date() -> Form { blank(:choose_date, [:date]) }
+
+pub fn for_location(location: Location) -> Form {
+  Form {
+    purpose: :locate,
+    entries: [
+      Entry { field: :park_name, text: location.name },
+      Entry { field: :latitude, text: "{location.latitude}" },
+      Entry { field: :longitude, text: "{location.longitude}" },
+      Entry { field: :time_zone, text: location.time_zone },
+    ],
+  }
+}
+
+pub fn for_slab(slab: Slab) -> Form {
+  Form {
+    purpose: :edit_slab(slab.name),
+    entries: [
+      Entry { field: :slab_name, text: slab.name },
+      Entry { field: :trail, text: slab.trail },
+      Entry { field: :tilt, text: fields.write_degrees(slab.tilt) },
+      Entry { field: :facing, text: fields.write_degrees(slab.facing) },
+      Entry { field: :skyline, text: fields.write_skyline(slab.skyline) },
+      Entry { field: :walk, text: fields.write_walk(slab.walk) },
+    ],
+  }
+}
+
+// Fails with the first field that needs attention. `slabs` are those that the park has.
+pub fn Form.answer(self, slabs: [Slab]) -> Answer {
+  match @purpose {
+    :locate => :change(:relocate(@location()))
+    :choose_date => :date(@read(:date, fields.read_date))
+    :add_slab => {
+      slab = @slab(slabs)
+      :change(:put_slab(slab.name, slab))
+    }
+    :edit_slab(old_name) => {
+      others = slabs.filter(slab => not is_same_name(slab.name, old_name))
+      :change(:put_slab(old_name, @slab(others)))
+    }
+  }
+}
+
+fn Form.location(self) -> Location {
+  Location {
+    name: @read(:park_name, fields.read_name),
+    latitude: @read(:latitude, fields.read_latitude),
+    longitude: @read(:longitude, fields.read_longitude),
+    time_zone: @read(:time_zone, fields.read_time_zone),
+  }
+}
+
+fn Form.slab(self, others: [Slab]) -> Slab {
+  name = @read(:slab_name, fields.read_name)
+  if others.any(other => is_same_name(other.name, name)) {
+    fail Refusal { field: :slab_name, reason: "Another slab has that name." }
+  }
+
+  Slab {
+    name,
+    trail: @read(:trail, fields.read_name),
+    tilt: @read(:tilt, fields.read_tilt),
+    facing: @read(:facing, fields.read_facing),
+    skyline: @read(:skyline, fields.read_skyline),
+    walk: @read(:walk, fields.read_walk),
+  }
+}
+
+fn Form.read<T: Owned>(self, field: Field, reader: fn(Str) -> T?) -> T {
+  entry = @entries.first_where(entry => entry.field == field) else panic("the form has that field")
+  reason: Text = if entry.text.is_blank() { "" } else { "{field.label} isn't valid." }
+  reader(entry.text) else fail Refusal { field, reason }
+}
