@@ -7,10 +7,13 @@ import screen_io { ScreenIo }
 import terminal
 import extra/term_ui as ui
 import ./app { App }
+import ./park { Park }
 import ./park_file
+import ./setup { Setup }
 import ./view
 
-// Counts down to when fossil footprints will be easiest to see.
+// Counts down to when fossil footprints will be easiest to see. The park is kept in FILE, which is
+// created if it's missing.
 data Options { file: cli.File }
 
 Options is cli.Cli { file as "FILE" }
@@ -20,6 +23,8 @@ const time_to_stop = 5s
 
 // How often the file is read for other copies' changes, and a save that failed is tried again.
 const sync_interval = 1s
+
+type Failure { message: LogLine }
 
 fn sync(path: Path, edit app: App) {
   saved = park_file.sync(path, app.board.park, app.unsaved) catch e {
@@ -40,41 +45,60 @@ fn keep_in_sync(path: Path, edit app: App) {
   if is_due or (not app.unsaved.is_empty() and app.file_problem is none) { sync(path, edit app) }
 }
 
-// Takes over the terminal, runs the view until it ends, and then puts the terminal back.
-fn run_on_screen(path: Path, edit app: App) -> ui.Ending {
+// Takes over the terminal, runs a view until it ends, and then puts the terminal back.
+fn run_on_screen<S: Copy + Owned>(
+  edit state: S,
+  show: concurrent fn(edit S, edit ui.ViewProvider),
+) -> ui.Ending {
   (ending, received) = terminal.full_screen(time_to_stop, screen => with ScreenIo = screen.io() {
-    ui.run(edit app, (edit draft, edit provider) => with ui.View = edit provider {
-      draft.tick(Clock.now())
-      view.show(edit draft)
-      keep_in_sync(path, edit draft)
-    })
-  })
+    ui.run(edit state, view: show)
+  }) catch e {
+    fail Failure { message: "can't use the terminal: {e}" }
+  }
 
   // If a signal stopped the program, it exits by that signal once main has returned.
   if received is some(signal) { Signals.exit_with_signal(signal) }
   ending
 }
 
-fn main() -> u8 {
-  options = cli.read<Options>("footlight") catch e { return cli.report(e) }
-  path = options.file.path()
-  saved = park_file.load(path) catch e {
-    return io.report(1, "footlight: can't read the park: {e}")
-  }
-
-  park = saved else return io.report(1, "footlight: there's no such file")
-  var app = App.new(park, Clock.now())
-  ending = run_on_screen(path, edit app) catch e {
-    return io.report(1, "footlight: can't use the terminal: {e}")
-  }
+fn run_clock(path: Path, edit app: App) -> ui.Ending {
+  ending = run_on_screen(edit app, (edit draft, edit provider) => with ui.View = edit provider {
+    draft.tick(Clock.now())
+    view.show(edit draft)
+    keep_in_sync(path, edit draft)
+  })
 
   if not app.unsaved.is_empty() {
     _ = park_file.sync(path, app.board.park, app.unsaved) catch e {
       Console.print(app.board.park.to_json())
-      return io.report(1, "footlight: can't save the park, so it's printed above: {e}")
+      fail Failure { message: "can't save the park, so it's printed above: {e}" }
     }
   }
 
+  ending
+}
+
+fn run_new_park(path: Path) -> ui.Ending {
+  var setup = Setup.new()
+  ending = run_on_screen(edit setup, (edit draft, edit provider) => with ui.View = edit provider {
+    draft.show()
+  })
+
+  location = setup.location else return ending
+  var app = App.new(Park { location }, Clock.now())
+  app.change(:relocate(location))  // Only changes are saved at once.
+  run_clock(path, edit app)
+}
+
+fn run(path: Path) -> ui.Ending {
+  saved = park_file.load(path) catch e { fail Failure { message: "can't read the park: {e}" } }
+  var app = App.new(saved else return run_new_park(path), Clock.now())
+  run_clock(path, edit app)
+}
+
+fn main() -> u8 {
+  options = cli.read<Options>("footlight") catch e { return cli.report(e) }
+  ending = run(options.file.path()) catch e { return io.report(1, "footlight: {e.message}") }
   match ending {
     :quit => 0
     :interrupted => 130  // as a shell reports Ctrl-C

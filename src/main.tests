@@ -130,3 +130,27 @@ test "it says so if there's no terminal" with scenarios {
     expect result.exit_code == 1 and result.stderr.contains("can't use the terminal")
   })
 }
+
+test "the first run asks where the park is, and then takes slabs" with scenarios {
+  with_park(() => {
+    clock = start_command("new.json", has_terminal: true)
+    expect shows(clock, "The park's location")
+    clock.type_text("Equator\r0\r1.88 E\rutc\r")
+    expect shows(clock, "Press a to add the first slab.")
+    clock.type_text("aFlat\rCreek\r0\rS\rN:2\r4:30\r")
+    expect quit(clock) == 0
+
+    saved = Park.from_json(read_file("new.json") else panic("it wasn't saved"))
+    expect saved.location == equator_park().location
+    expect saved.slabs.map(slab => slab.walk) == [[270]]
+  })
+}
+
+test "giving up on the first run saves nothing" with scenarios {
+  with_park(() => {
+    clock = start_command("new.json", has_terminal: true)
+    expect shows(clock, "The park's location")
+    clock.type_text("\x1b")
+    expect clock.wait_for_exit(5s) == 0 and read_file("new.json") is none
+  })
+}
