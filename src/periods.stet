@@ -1,9 +1,12 @@
 // Finds when a slab's light is good.
 import ./light { Exposure, Minute, is_sunlit }
-import ./sun { Degrees }
+import ./sun { Degrees, as_float }
 
 // The sun crosses at most a quarter of a degree in a minute. This allows for rounding too.
 const fastest_motion: Degrees = 0.3
+
+// How much of the skyline on each side of the sun is looked at to decide how far to skip.
+const nearby_degrees = 15
 
 // The minutes from `start` up to `end`, which isn't one of them.
 pub data Period { start: Minute, end: Minute } where start < end
@@ -40,22 +43,29 @@ pub fn first_good(exposure: Exposure, search: Period) -> Period? {
 fn first_good_minute(exposure: Exposure, search: Period) -> Minute? {
   claim if result is some(minute) { search.has(minute) and is_sunlit(exposure, minute) }
 
-  lowest_sun = exposure.skyline.lowest() + light.clearance
   var minute = search.start
   while minute < search.end {
-    if exposure.light_in(minute) == :good { return minute }
+    distance = shortfall(exposure, minute)
+    if distance <= 0 and exposure.light_in(minute) == :good { return minute }
 
     // Skipping the minutes in which the sun can't get there makes it quick to search a year.
-    minute += max(shortfall(exposure, minute, lowest_sun).units / fastest_motion.units, 1)
+    minute += max(distance.units / fastest_motion.units, 1)
   }
 
   none
 }
 
 // The sun has to move at least this far before the light can be good.
-fn shortfall(exposure: Exposure, minute: Minute, lowest_sun: Degrees) -> Degrees {
+fn shortfall(exposure: Exposure, minute: Minute) -> Degrees {
   position = exposure.sun_at(minute)
   angle = exposure.angle_to(position)
   off_angle = max(light.lowest_good_angle - angle, angle - light.highest_good_angle)
-  max(lowest_sun - position.elevation, off_angle)
+
+  // A hidden sun has to climb over the skyline near it, or else move on to another part. Degrees
+  // of bearing are narrower the higher it is.
+  lowest = exposure.skyline.lowest_near(position.bearing, nearby_degrees)
+  climb = lowest + light.clearance - position.elevation
+  move_on = F64(nearby_degrees).to_radians().sin() * as_float(position.elevation).to_radians().cos()
+  hidden = max(min(climb, sun.degrees(move_on.to_degrees())), light.clearance - position.elevation)
+  max(hidden, off_angle)
 }

@@ -90,3 +90,16 @@ test "between the minutes of a period too, the sun is above the skyline and the 
     expect ray[0] * normal[0] + ray[1] * normal[1] + ray[2] * normal[2] > 0.0
   }
 }
+
+test "skipping ahead doesn't miss the sun's passage across a narrow notch" {
+  notch = 100 + 8 * each(0..=20)
+  pit = on_equator(0, 0, [(notch - 2, 40), (notch - 1, 0), (notch + 1, 0), (notch + 2, 40)])
+  exposure = Exposure { ..pit, latitude: each(48.0, 75.0) }
+  search = day_from(at_equinox("00:00"))
+  var first: Minute? = none
+  for at in reverse search.start..search.end {
+    if exposure.light_in(at) == :good { first = at }
+  }
+
+  expect first_good(exposure, search)?.start == first
+}

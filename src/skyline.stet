@@ -33,7 +33,16 @@ pub fn Skyline.new(sightings: Sightings) -> Skyline {
   Skyline { heights }
 }
 
-pub fn Skyline.lowest(self) -> Height { @heights.min() else panic("there are 360 heights") }
+// The lowest point within this many degrees either side of a bearing.
+pub fn Skyline.lowest_near(self, bearing: Bearing, reach: WholeBearing) -> Height {
+  center = bearing.units / 100
+  var lowest: Height = 90
+  for degree in center - reach..=center + reach + 1 {
+    lowest = min(lowest, @heights[degree.floor_mod(360)])
+  }
+
+  lowest
+}
 
 // Whether a sun that moves between these bearings, the short way around, is ever within the degree
 // that begins at `degree`.

@@ -11,7 +11,7 @@ test "straight lines join the sightings, across north too" {
   skyline = sighted([(10, 20), (110, 10), (350, 0)])
   expect skyline.heights[60] == 15 and skyline.heights[230] == 5
   expect skyline.heights[0] == 10 and skyline.heights[355] == 5
-  expect skyline.lowest() == 0
+  expect skyline.lowest_near(0, 10) == 0 and skyline.lowest_near(10.5, 5) == 15
 }
 
 test "a height between sightings is rounded up" {

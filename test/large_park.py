@@ -1,0 +1,61 @@
+#!/usr/bin/env python3
+"""Runs the built program, $PROGRAM, on a park far larger than a real one, and times each key."""
+import fcntl
+import json
+import os
+import pty
+import select
+import struct
+import subprocess
+import termios
+import time
+
+
+def slab(number):
+    # One slab in ten is in a pit with a notch to the north, so it's searched for a whole year.
+    if number % 10 == 0:
+        tilt, skyline = 0, [(0, 0), (5, 40), (355, 40)]
+    else:
+        tilt, skyline = number * 7 % 90, [(at, (at + number) % 23) for at in range(360)]
+    return {
+        "name": f"Slab {number}",
+        "trail": f"Trail {number % 20}",
+        "tilt": tilt,
+        "facing": number * 37 % 360,
+        "skyline": [{"bearing": bearing, "height": height} for bearing, height in skyline],
+        "walk_seconds": [number * 7, 61],
+    }
+
+
+location = {"name": "Vast", "latitude": 38.7, "longitude": -109.7, "time_zone": "America/Denver"}
+with open("park.json", "w") as file:
+    json.dump({"location": location, "slabs": [slab(number) for number in range(300)]}, file)
+
+keyboard, terminal = pty.openpty()
+fcntl.ioctl(terminal, termios.TIOCSWINSZ, struct.pack("4H", 60, 200, 0, 0))
+program = subprocess.Popen([os.environ["PROGRAM"], "park.json"], stdin=terminal, stdout=terminal)
+os.close(terminal)
+
+
+def press(keys, expected):
+    began, output = time.monotonic(), b""
+    os.write(keyboard, keys)
+    while expected not in output:
+        assert time.monotonic() - began < 20, f"it didn't show {expected}"
+        if select.select([keyboard], [], [], 1)[0]:
+            output += os.read(keyboard, 65536)
+    print(f"{keys}: {time.monotonic() - began:.2f} s")
+
+
+try:
+    press(b"", b"Vast")
+    press(b"\x1b[C", b"PREVIEW")
+    press(b"c", b"closed")
+    press(b"q", b"\x1b[?1049l")
+    assert program.wait(20) == 0
+finally:
+    program.kill()
+
+with open("park.json") as file:
+    saved = json.load(file)
+assert len(saved["slabs"]) == 300 and len(saved["closed_trails"]) == 1
