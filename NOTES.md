@@ -14,3 +14,15 @@ The spec leaves these open. Each has the answer that the program goes by.
 3. A closed trail is never among the suggested tours.
 4. Every slab is listed once, in the order of its next good light.
 5. What I enter isn't lost without my being told, and a file that can't be read is never overwritten.
+
+## Other rules
+- A tour arrives as its period starts. Once that's too late, it says to leave now, for as long as five minutes of good light would be left after the walk. A shorter period has no tour.
+- The live board has the tours that leave in the next 24 hours. A preview has all that leave on its day, and its clock stands still.
+- A slab's next light is looked for up to a year ahead. Slabs that tie are in the order of their names, and those with none come last.
+- A closed trail stays closed on every day, and after a restart, until it's reopened. Its slabs stay listed, marked as closed, and the main countdown skips them.
+- Capitals don't matter in the names of slabs and trails. No two slabs have the same name.
+- A slab's skyline and walk can't be left empty in its form. A skyline is from 0° to 90° high, so where the land falls away, it's 0. A leg takes at most a day.
+- Times are by the park's time zone, whatever the computer's is. The zones' rules are those that the program was built with.
+- Previews go from 1900 to 2100, where the sun's formulas are good.
+- A change takes effect even if it can't be saved. The screen then says so, and the save is tried again each second. If it still fails at the end, the park is printed and the exit code is 1.
+- Copies that share a file see each other's changes within about a second. If two edit the same slab, the later one wins. A file that's removed while the program runs is written again.
