@@ -146,7 +146,10 @@ test "? lists the keys" {
   expect not desk.press("?").contains("Change the park's location")
 }
 
-test "whatever keys are pressed, no tour on the screen is on a closed trail" (choices: List<u8>) {
+// Each choice draws the whole screen, so thousands of them would take minutes.
+type Choices = List<u8> where it.size <= 100
+
+test "whatever keys are pressed, no tour on the screen is on a closed trail" (choices: Choices) {
   var desk = desk_at("05:00:00", (60, 16))
   _ = desk.frame()
   for choice in choices {
