@@ -21,6 +21,7 @@ The spec leaves these open. Each has the answer that the program goes by.
 - A slab's next light is looked for up to a year ahead. Slabs that tie are in the order of their names, and those with none come last.
 - A closed trail stays closed on every day, and after a restart, until it's reopened. Its slabs stay listed, marked as closed, and the main countdown skips them.
 - Capitals don't matter in the names of slabs and trails. No two slabs have the same name.
+- A trail's name also matches whatever its spacing, invisible characters, and style of apostrophe or dash. A misspelled one, or one with a look-alike letter from another alphabet, is another trail.
 - A slab's skyline and walk can't be left empty in its form. A skyline is from 0° to 90° high, so where the land falls away, it's 0. A leg takes at most a day.
 - Times are by the park's time zone, whatever the computer's is. The zones' rules are those that the program was built with.
 - Previews go from 1900 to 2100, where the sun's formulas are good.

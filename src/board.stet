@@ -2,6 +2,7 @@
 import ./light { Minute }
 import ./park { Park, Slab }
 import ./periods { Period, is_sunlit_throughout }
+import ./trails
 import ./walk
 
 // A tour isn't worth the walk unless it gets this many minutes of good light.
@@ -30,13 +31,19 @@ pub type Board {
   claim every tour in @tours { allows_for_walk(tour) }
 
   // Closed trails never appear among the tours.
-  claim every tour in @tours { not @park.is_closed(tour.slab.trail) }
+  claim every tour in @tours { is_open(@park, tour.slab) }
 
   // Nobody is sent to a slab that the park doesn't have, or told to have left already.
   claim every tour in @tours { @park.slabs.has(tour.slab) and @departures.has(tour.leave) }
 
   // Every slab is listed, in the order of its next good light.
   claim lists_every_slab(@park, @outlooks) and is_soonest_first(@outlooks)
+
+spec fn is_open(park: Park, slab: Slab) -> Bool {
+  every closed in park.closed_trails {
+    not trails.is_same(closed, slab.trail) and not trails.has_same_words(closed, slab.trail)
+  }
+}
 
 spec fn is_soonest_first(outlooks: [Outlook]) -> Bool {
   every i in 1..outlooks.size {
@@ -90,7 +97,7 @@ fn outlooks_from(park: Park, minute: Minute) -> List<Outlook> {
 
 spec fn is_suggestible(park: Park, departures: Period, tour: Tour) -> Bool {
   park.slabs.has(tour.slab)
-    and not park.is_closed(tour.slab.trail)
+    and is_open(park, tour.slab)
     and departures.has(tour.leave)
     and allows_for_walk(tour)
     and is_sunlit_throughout(park.exposure(tour.slab), tour.viewing)
@@ -111,7 +118,7 @@ fn tours_within(park: Park, departures: Period) -> List<Tour> {
 
 // Searches the times at which a tour could arrive, so light that would be gone by then is left out.
 fn tours_to(park: Park, slab: Slab, departures: Period) -> List<Tour> {
-  proved require park.slabs.has(slab) and not park.is_closed(slab.trail)
+  proved require park.slabs.has(slab) and is_open(park, slab)
 
   claim every tour in result { is_suggestible(park, departures, tour) }
 

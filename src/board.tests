@@ -1,5 +1,6 @@
 import zone
 import ./helpers { at_equinox, equator_park, level_slab }
+import ./park { Name }
 
 fn board_at(take park: Park, time: Str) -> Board {
   start = at_equinox(time)
@@ -46,6 +47,17 @@ test "a long walk leaves before a short one whose light comes sooner" {
 test "closing a trail removes just its tours, and its slabs stay listed" {
   board = board_at(Park { ..equator_park(), closed_trails: ["creek"] }, "00:00")
   expect timetable(board) == ["11:12 Wall 12:12"] and order(board) == "Flat Wall Pit"
+}
+
+test "a slab whose trail was typed with other spaces is closed with it" {
+  typed: Name = each("Creek  Bed", "Creek\u{a0}Bed", "Creek \u{200b}Bed")
+  slabs = [level_slab("A", "Creek Bed", []), level_slab("B", typed, [])]
+  var park = Park { ..equator_park(), slabs: slabs[..] }
+  park.apply(:close_trail(each(slabs[0].trail, typed)))
+  expect timetable(board_at(park, "00:00")).is_empty()
+
+  park.apply(:reopen_trail("Creek Bed"))
+  expect board_at(park, "00:00").tours.size == 4
 }
 
 test "a park with no slabs has an empty board" {

@@ -6,6 +6,7 @@ import zone { Zone }
 import ./light { Exposure, Facing, Tilt }
 import ./skyline { Sighting, Sightings, Skyline }
 import ./sun { Latitude, Longitude }
+import ./trails
 import ./walk { Walk }
 
 pub type Name = Text where not it.is_blank(), "can't be blank"
@@ -37,7 +38,8 @@ pub type Change =
   | close_trail(Name)
   | reopen_trail(Name)
 
-// Capitals don't matter, or a slab on "ridge" would stay open when "Ridge" is closed.
+// For slabs. It's stricter than `trails.is_same`, since a saved park may have slabs that only
+// their spacing tells apart.
 pub fn is_same_name(a: Str, b: Str) -> Bool { unicode.name_key(a) == unicode.name_key(b) }
 
 fn has_distinct_names(slabs: [Slab]) -> Bool {
@@ -47,9 +49,10 @@ fn has_distinct_names(slabs: [Slab]) -> Bool {
 pub fn Location.zone(self) -> Zone { tzdata.load(@time_zone) else panic("its type checks that") }
 
 pub fn Park.is_closed(self, trail: Str) -> Bool {
-  claim if @closed_trails.any(closed => closed == trail) { result }
+  claim result == any closed in @closed_trails { trails.is_same(closed, trail) }
+  claim if any closed in @closed_trails { trails.has_same_words(closed, trail) } { result }
 
-  @closed_trails.any(closed => is_same_name(closed, trail))
+  @closed_trails.any(closed => trails.is_same(closed, trail))
 }
 
 pub fn Park.exposure(self, slab: Slab) -> Exposure {
@@ -64,10 +67,11 @@ pub fn Park.exposure(self, slab: Slab) -> Exposure {
 
 pub fn Park.apply(edit self, change: Change) {
   claim if change is :close_trail(trail) { @closed_trails.has(trail) }
+  claim if change is :reopen_trail(trail) { not @is_closed(trail) }
 
-  // Only reopening a trail undoes a closure.
-  claim if change is not :reopen_trail(_) {
-    every trail in old @closed_trails { @closed_trails.has(trail) }
+  // Only reopening that very trail undoes a closure.
+  claim every closed in old @closed_trails {
+    @closed_trails.has(closed) or (change is :reopen_trail(trail) and trails.is_same(closed, trail))
   }
 
   match change {
@@ -77,7 +81,7 @@ pub fn Park.apply(edit self, change: Change) {
     // allow(slow-guard): as above.
     :remove_slab(name) => @slabs = without(@slabs, name)
     :close_trail(trail) => _ = @closed_trails.push_unique(trail)
-    :reopen_trail(trail) => @closed_trails.retain(closed => not is_same_name(closed, trail))
+    :reopen_trail(trail) => @closed_trails.retain(closed => not trails.is_same(closed, trail))
   }
 }
 

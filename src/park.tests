@@ -34,6 +34,11 @@ test "a park reads back as it was saved" (slab: Slab, latitude: Latitude, trail:
   expect Park.from_json(park.to_json()) == park
 }
 
+test "a saved park may have slabs whose names differ only in their spaces" {
+  saved = equator_park().to_json().replace("Pit", "Big Pit").replace("Wall", "Big  Pit")
+  expect names(Park.from_json(saved)) == "Big Pit Big  Pit Flat"
+}
+
 test "a file that was edited by hand is checked" {
   (good, bad) = each(
     (`"latitude": 0`, `"latitude": 91`),
