@@ -40,6 +40,7 @@ pub type Board {
   claim lists_every_slab(@park, @outlooks) and is_soonest_first(@outlooks)
 
 spec fn is_open(park: Park, slab: Slab) -> Bool {
+  opaque
   every closed in park.closed_trails {
     not trails.is_same(closed, slab.trail) and not trails.has_same_words(closed, slab.trail)
   }
@@ -96,6 +97,7 @@ fn outlooks_from(park: Park, minute: Minute) -> List<Outlook> {
 }
 
 spec fn is_suggestible(park: Park, departures: Period, tour: Tour) -> Bool {
+  opaque
   park.slabs.has(tour.slab)
     and is_open(park, tour.slab)
     and departures.has(tour.leave)
@@ -109,6 +111,8 @@ fn tours_within(park: Park, departures: Period) -> List<Tour> {
 
   var tours = List<Tour>()
   for slab in park.slabs {
+    invariant every tour in tours { is_suggestible(park, departures, tour) }
+
     if not park.is_closed(slab.trail) { tours.append(tours_to(park, slab, departures)) }
   }
 

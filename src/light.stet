@@ -39,7 +39,7 @@ pub table Light  | is_direct: Bool | description: Str {
 pub data Ray { right: F64, up: F64, out: F64 }
 
 pub fn Exposure.sun_at(self, minute: Minute) -> Position {
-  sun.position(@latitude, @longitude, minute * 60)
+  sun.at_minute(@latitude, @longitude, minute)
 }
 
 pub fn Exposure.ray_to(self, position: Position) -> Ray {
@@ -54,8 +54,24 @@ pub fn Exposure.ray_to(self, position: Position) -> Ray {
   }
 }
 
+// The sun's angle to a surface, from the parts of its direction that lie across the slope, up it
+// and straight out of it.
+pub spec fn angle_above_surface(tilt: Tilt, facing: Facing, position: Position) -> F64 {
+  opaque
+  rise = as_float(position.elevation).to_radians()
+  turn = as_float(position.bearing - facing).to_radians()
+  lean = as_float(tilt).to_radians()
+  across = -rise.cos() * turn.sin()
+  uphill = rise.sin() * lean.sin() - rise.cos() * turn.cos() * lean.cos()
+  outward = rise.sin() * lean.cos() + rise.cos() * turn.cos() * lean.sin()
+  outward.atan2(across.hypot(uphill)).to_degrees()
+}
+
 // The sun's angle above the slab's surface, which is negative if it's behind the slab.
 pub fn Exposure.angle_to(self, position: Position) -> Degrees {
+  claim result == sun.degrees(angle_above_surface(@tilt, @facing, position))
+  claim if result > 0 { angle_above_surface(@tilt, @facing, position) > 0.0 }
+
   ray = @ray_to(position)
   sun.degrees(ray.out.atan2(ray.right.hypot(ray.up)).to_degrees())
 }
@@ -63,17 +79,18 @@ pub fn Exposure.angle_to(self, position: Position) -> Degrees {
 // Whether the sun is above both the skyline and the surface as this minute begins and ends, and
 // above all of the skyline that it passes on the way.
 pub spec fn is_sunlit(exposure: Exposure, minute: Minute) -> Bool {
-  is_sunlit_between(exposure, exposure.sun_at(minute), exposure.sun_at(minute + 1))
-}
-
-spec fn is_sunlit_between(exposure: Exposure, from: Position, to: Position) -> Bool {
+  opaque
+  from = sun.at_minute(exposure.latitude, exposure.longitude, minute)
+  to = sun.at_minute(exposure.latitude, exposure.longitude, minute + 1)
   lowest = min(from.elevation, to.elevation)
-  exposure.angle_to(from) > 0 and exposure.angle_to(to) > 0 and every degree in 0..360 {
-    if passes(from.bearing, to.bearing, degree) {
-      exposure.skyline.heights[degree] < lowest
-        and exposure.skyline.heights[(degree + 1) % 360] < lowest
+  angle_above_surface(exposure.tilt, exposure.facing, from) > 0.0
+    and angle_above_surface(exposure.tilt, exposure.facing, to) > 0.0
+    and every degree in 0..360 {
+      if passes(from.bearing, to.bearing, degree) {
+        exposure.skyline.heights[degree] < lowest
+          and exposure.skyline.heights[(degree + 1) % 360] < lowest
+      }
     }
-  }
 }
 
 // Judges a whole minute by its worst part.

@@ -35,3 +35,17 @@ test "a ridge in the east takes the morning's light, and leaves the evening's" {
   expect slab.light_in(at_equinox("06:40")) == :behind_skyline
   expect slab.light_in(at_equinox("17:20")) == :good
 }
+
+test "the angle agrees with the cosine rule, at any tilt and facing" (
+  tilt: Tilt,
+  facing: Facing,
+  position: Position,
+) {
+  (lean, looks) = (as_float(tilt).to_radians(), as_float(facing).to_radians())
+  (rise, bearing) =
+    (as_float(position.elevation).to_radians(), as_float(position.bearing).to_radians())
+  level_part = looks.sin() * bearing.sin() + looks.cos() * bearing.cos()
+  cosine = lean.cos() * rise.sin() + lean.sin() * rise.cos() * level_part
+  expected = 90.0 - cosine.clamp(-1.0, 1.0).acos().to_degrees()
+  expect as_float(on_equator(tilt, facing).angle_to(position)).is_near(expected, 0.0051)
+}

@@ -56,6 +56,11 @@ pub fn Park.is_closed(self, trail: Str) -> Bool {
 }
 
 pub fn Park.exposure(self, slab: Slab) -> Exposure {
+  claim identical(result.latitude, @location.latitude)
+  claim identical(result.longitude, @location.longitude)
+  claim result.tilt == slab.tilt and result.facing == slab.facing
+  claim skyline.is_drawn_from(result.skyline, slab.skyline)
+
   Exposure {
     latitude: @location.latitude,
     longitude: @location.longitude,

@@ -17,6 +17,7 @@ pub fn Period.has(self, minute: Minute) -> Bool { @start <= minute < @end }
 pub fn year_from(start: Minute) -> Period { Period { start, end: start + 366 * 24 * 60 } }
 
 pub spec fn is_sunlit_throughout(exposure: Exposure, period: Period) -> Bool {
+  opaque
   every minute in period.start..period.end { is_sunlit(exposure, minute) }
 }
 

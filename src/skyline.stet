@@ -1,4 +1,6 @@
 // The cliffs, hills and trees that hide the sun from a slab.
+part proofs/skyline
+
 import ./sun { Bearing, Degrees }
 
 pub type WholeBearing = Int where 0 <= it < 360
@@ -18,14 +20,55 @@ fn is_clockwise(sightings: [Sighting]) -> Bool {
 // these it's never above both.
 pub data Skyline { heights: [Height; 360] }
 
+// The height of the straight line between the sightings on each side of this bearing, in hundredths
+// of a degree and rounded up.
+pub spec fn sighted_height(sightings: [Sighting], degree: Int) -> Int {
+  opaque
+  if sightings.is_empty() { return 0 }
+  (first, last) = (sightings[0], sightings[sightings.size - 1])
+  across_north = first.bearing + 360 - last.bearing
+  match sightings.find_where(sighting => sighting.bearing > degree) {
+    none => on_line(last.height, first.height, across_north, degree - last.bearing)
+    some(0) => on_line(last.height, first.height, across_north, degree + 360 - last.bearing)
+    some(next) => {
+      (from, to) = (sightings[next - 1], sightings[next])
+      on_line(from.height, to.height, to.bearing - from.bearing, degree - from.bearing)
+    }
+  }
+}
+
+spec fn on_line(from: Height, to: Height, length: Int, along: Int) -> Int {
+  if length <= 0 { return 0 }
+  (from.units * (length - along) + to.units * along).ceil_div(length)
+}
+
+pub spec fn is_drawn_from(skyline: Skyline, sightings: [Sighting]) -> Bool {
+  every degree in 0..360 {
+    skyline.heights[degree].units == sighted_height(sightings, degree)
+  }
+}
+
 pub fn Skyline.new(sightings: Sightings) -> Skyline {
+  claim is_drawn_from(result, sightings)
+
   var heights: [Height; 360] = [0; 360]
   for index, from in sightings {
+    invariant if sightings.is_empty() {
+      heights.all(height => height == 0)
+    } else {
+      is_drawn_up_to(heights, sightings, bearing_of(sightings, index))
+    }
+
     to = sightings[(index + 1) % sightings.size]
     span = (to.bearing - from.bearing - 1).floor_mod(360) + 1
+    prove from.bearing + span == bearing_of(sightings, index + 1)
+    prove from.bearing + span <= sightings[0].bearing + 360
     for step in 0..span {
+      invariant is_drawn_up_to(heights, sightings, from.bearing + step)
+
       // Rounding up errs toward hiding the sun.
       units = (from.height.units * (span - step) + to.height.units * step).ceil_div(span)
+      proof follows_line(sightings, index, span, step)
       heights[(from.bearing + step) % 360] = Degrees.units(units)
     }
   }

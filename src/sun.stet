@@ -35,6 +35,11 @@ pub fn position(latitude: Latitude, longitude: Longitude, unix_seconds: Int) -> 
   }
 }
 
+// As a minute begins, counting them from 1970.
+pub fn at_minute(latitude: Latitude, longitude: Longitude, minute: Int) -> Position {
+  position(latitude, longitude, minute * 60)
+}
+
 // Returns the sun's right ascension and declination, in radians.
 fn among_the_stars(days: F64) -> (F64, F64) {
   centuries = days / 36_525.0
@@ -61,6 +66,8 @@ fn refraction(elevation: F64) -> F64 {
 
 // Rounds an angle to a hundredth of a degree.
 pub fn degrees(angle: F64) -> Degrees {
+  claim if result > 0 { angle > 0.0 }
+
   Degrees.units((angle * 100.0).round().to_int() else panic("an angle is a finite number"))
 }
 

@@ -1,0 +1,67 @@
+// The rule that no slab is recommended while the sun is behind its skyline or below its surface, in
+// terms of just what the ranger entered. Apart from the sun's position, it mustn't be stated with
+// the code that it judges.
+import ./board { Board }
+import ./light { Minute }
+import ./park { Location, Park, Slab }
+import ./periods { Period }
+import ./skyline { passes, sighted_height }
+import ./sun { Position }
+
+pub proof fn nobody_is_sent_into_the_shade(board: Board) {
+  claim every tour in board.tours {
+    stays_in_the_sun(board.park.location, tour.slab, tour.viewing)
+  }
+
+  claim every outlook in board.outlooks {
+    if outlook.next is some(period) { stays_in_the_sun(board.park.location, outlook.slab, period) }
+  }
+
+  prove every tour in board.tours {
+    stays_in_the_sun(board.park.location, tour.slab, tour.viewing)
+  } by {
+    holds_as_entered(board.park, tour.slab, tour.viewing)
+  }
+
+  prove every outlook in board.outlooks {
+    if outlook.next is some(period) { stays_in_the_sun(board.park.location, outlook.slab, period) }
+  } by {
+    if outlook.next is some(period) { holds_as_entered(board.park, outlook.slab, period) }
+  }
+}
+
+spec fn stays_in_the_sun(location: Location, slab: Slab, period: Period) -> Bool {
+  every minute in period.start..period.end { is_in_the_sun(location, slab, minute) }
+}
+
+// Whether the sun is above the slab's surface as this minute begins and ends, and above all of the
+// skyline that it passes on the way.
+spec fn is_in_the_sun(location: Location, slab: Slab, minute: Minute) -> Bool {
+  from = sun.at_minute(location.latitude, location.longitude, minute)
+  to = sun.at_minute(location.latitude, location.longitude, minute + 1)
+  is_above_surface(slab, from) and is_above_surface(slab, to) and is_above_skyline(slab, from, to)
+}
+
+spec fn is_above_surface(slab: Slab, position: Position) -> Bool {
+  light.angle_above_surface(slab.tilt, slab.facing, position) > 0.0
+}
+
+spec fn is_above_skyline(slab: Slab, from: Position, to: Position) -> Bool {
+  lowest = min(from.elevation, to.elevation).units
+  every degree in 0..360 {
+    if passes(from.bearing, to.bearing, degree) {
+      sighted_height(slab.skyline, degree) < lowest
+        and sighted_height(slab.skyline, (degree + 1) % 360) < lowest
+    }
+  }
+}
+
+proof fn holds_as_entered(park: Park, slab: Slab, period: Period) {
+  require periods.is_sunlit_throughout(park.exposure(slab), period)
+
+  claim stays_in_the_sun(park.location, slab, period)
+
+  prove every minute in period.start..period.end { is_in_the_sun(park.location, slab, minute) } by {
+    prove light.is_sunlit(park.exposure(slab), minute)
+  }
+}
