@@ -1,7 +1,9 @@
 // What the board says at one minute: each slab's next good light, and when the tours leave.
+part proofs/board
+
 import ./light { Minute }
 import ./park { Park, Slab }
-import ./periods { Period, is_sunlit_throughout }
+import ./periods { Period, is_good_to_the_end }
 import ./trails
 import ./walk
 
@@ -21,14 +23,17 @@ pub type Board {
   pub readonly outlooks: List<Outlook>,
   pub readonly tours: List<Tour>,
 }
-  // No slab is recommended while the sun is behind its skyline or below its surface.
+  // A period has good light throughout, and lasts as long as that does. src/sunlit.stet shows from
+  // this that the sun is never behind the slab's skyline or below its surface.
   claim every outlook in @outlooks { is_sound(@park, outlook) }
-  claim every tour in @tours {
-    is_sunlit_throughout(@park.exposure(tour.slab), tour.viewing)
-  }
+  claim every tour in @tours { is_good_to_the_end(@park.exposure(tour.slab), tour.viewing) }
 
   // Leaving times include the whole walk, rounded up to a minute.
   claim every tour in @tours { allows_for_walk(tour) }
+
+  // A tour gets at least five minutes, and the tours are in the order that they leave.
+  claim every tour in @tours { tour.viewing.end - tour.viewing.start >= 5 }
+  claim is_in_leaving_order(@tours)
 
   // Closed trails never appear among the tours.
   claim every tour in @tours { is_open(@park, tour.slab) }
@@ -46,12 +51,22 @@ spec fn is_open(park: Park, slab: Slab) -> Bool {
   }
 }
 
+spec fn is_in_leaving_order(tours: [Tour]) -> Bool {
+  every i in 1..tours.size { tours[i - 1].leave <= tours[i].leave }
+}
+
+// Slabs that tie are in the order of their names.
 spec fn is_soonest_first(outlooks: [Outlook]) -> Bool {
   every i in 1..outlooks.size {
     if outlooks[i].next is some(later) {
       outlooks[i - 1].next is some(earlier) and earlier.start <= later.start
     }
   }
+    and every i in 1..outlooks.size {
+      if outlooks[i - 1].next?.start == outlooks[i].next?.start {
+        outlooks[i - 1].slab.name <= outlooks[i].slab.name
+      }
+    }
 }
 
 spec fn lists_every_slab(park: Park, outlooks: [Outlook]) -> Bool {
@@ -61,7 +76,7 @@ spec fn lists_every_slab(park: Park, outlooks: [Outlook]) -> Bool {
 }
 
 spec fn is_sound(park: Park, outlook: Outlook) -> Bool {
-  if outlook.next is some(period) { is_sunlit_throughout(park.exposure(outlook.slab), period) }
+  if outlook.next is some(period) { is_good_to_the_end(park.exposure(outlook.slab), period) }
 }
 
 spec fn allows_for_walk(tour: Tour) -> Bool {
@@ -102,12 +117,13 @@ spec fn is_suggestible(park: Park, departures: Period, tour: Tour) -> Bool {
     and is_open(park, tour.slab)
     and departures.has(tour.leave)
     and allows_for_walk(tour)
-    and is_sunlit_throughout(park.exposure(tour.slab), tour.viewing)
+    and tour.viewing.end - tour.viewing.start >= 5
+    and is_good_to_the_end(park.exposure(tour.slab), tour.viewing)
 }
 
-// In the order that they leave.
 fn tours_within(park: Park, departures: Period) -> List<Tour> {
   claim every tour in result { is_suggestible(park, departures, tour) }
+  claim is_in_leaving_order(result)
 
   var tours = List<Tour>()
   for slab in park.slabs {
@@ -116,7 +132,9 @@ fn tours_within(park: Park, departures: Period) -> List<Tour> {
     if not park.is_closed(slab.trail) { tours.append(tours_to(park, slab, departures)) }
   }
 
+  spec unsorted = tours
   tours.sort_by(tour => (tour.leave, tour.slab.name[..]))
+  proof survives_sorting(park, departures, unsorted, tours)
   tours
 }
 

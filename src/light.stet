@@ -76,30 +76,37 @@ pub fn Exposure.angle_to(self, position: Position) -> Degrees {
   sun.degrees(ray.out.atan2(ray.right.hypot(ray.up)).to_degrees())
 }
 
-// Whether the sun is above both the skyline and the surface as this minute begins and ends, and
-// above all of the skyline that it passes on the way.
-pub spec fn is_sunlit(exposure: Exposure, minute: Minute) -> Bool {
+// Whether the sun is 3° to 20° above the surface as this minute begins and ends, and half a degree
+// above all of the skyline that it passes on the way. The numbers are those in NOTES.md, and are
+// written out so that a slip in a constant above can't change the rule too.
+pub spec fn is_good(exposure: Exposure, minute: Minute) -> Bool {
   opaque
+  if not (Int.min_value() <= minute < Int.max_value()) { return false }
   from = sun.at_minute(exposure.latitude, exposure.longitude, minute)
   to = sun.at_minute(exposure.latitude, exposure.longitude, minute + 1)
   lowest = min(from.elevation, to.elevation)
-  angle_above_surface(exposure.tilt, exposure.facing, from) > 0.0
-    and angle_above_surface(exposure.tilt, exposure.facing, to) > 0.0
-    and every degree in 0..360 {
-      if passes(from.bearing, to.bearing, degree) {
-        exposure.skyline.heights[degree] < lowest
-          and exposure.skyline.heights[(degree + 1) % 360] < lowest
-      }
+  is_raking(exposure, from) and is_raking(exposure, to) and every degree in 0..360 {
+    if passes(from.bearing, to.bearing, degree) {
+      exposure.skyline.heights[degree] + 0.5 <= lowest
+        and exposure.skyline.heights[(degree + 1) % 360] + 0.5 <= lowest
     }
+  }
+}
+
+// The second half follows from the first, but a proof only knows that where `angle_to` has run.
+spec fn is_raking(exposure: Exposure, position: Position) -> Bool {
+  3 <= exposure.angle_to(position) <= 20
+    and angle_above_surface(exposure.tilt, exposure.facing, position) > 0.0
 }
 
 // Judges a whole minute by its worst part.
 pub fn Exposure.light_in(self, minute: Minute) -> Light {
-  claim if result == :good { is_sunlit(self, minute) }
+  claim (result == :good) == is_good(self, minute)
 
   from = @sun_at(minute)
   to = @sun_at(minute + 1)
   elevation = min(from.elevation, to.elevation)
+  prove passes(from.bearing, to.bearing, from.bearing.units / 100)
   if elevation < 0 { return :night }
   if elevation < @skyline.highest_between(from.bearing, to.bearing) + clearance {
     return :behind_skyline

@@ -1,5 +1,5 @@
 // Finds when a slab's light is good.
-import ./light { Exposure, Minute, is_sunlit }
+import ./light { Exposure, Minute, is_good }
 import ./sun { Degrees, as_float }
 
 // The sun crosses at most a quarter of a degree in a minute. This allows for rounding too.
@@ -16,16 +16,18 @@ pub fn Period.has(self, minute: Minute) -> Bool { @start <= minute < @end }
 // The sun's path repeats each year, so there's no point in searching any further than this.
 pub fn year_from(start: Minute) -> Period { Period { start, end: start + 366 * 24 * 60 } }
 
-pub spec fn is_sunlit_throughout(exposure: Exposure, period: Period) -> Bool {
+// Whether the light is good in every minute of the period, and not in the one after it.
+pub spec fn is_good_to_the_end(exposure: Exposure, period: Period) -> Bool {
   opaque
-  every minute in period.start..period.end { is_sunlit(exposure, minute) }
+  not is_good(exposure, period.end)
+    and every minute in period.start..period.end { is_good(exposure, minute) }
 }
 
 // Returns the first run of good light that begins within `search`. A run that's already under way
 // counts from the start of the search, and one that outlasts the search is followed to its end.
 pub fn first_good(exposure: Exposure, search: Period) -> Period? {
   claim if result is some(period) {
-    search.has(period.start) and is_sunlit_throughout(exposure, period)
+    search.has(period.start) and is_good_to_the_end(exposure, period)
   }
 
   start = try first_good_minute(exposure, search)
@@ -33,7 +35,7 @@ pub fn first_good(exposure: Exposure, search: Period) -> Period? {
 
   // This ends even at a pole, where the sun sets once a year.
   while exposure.light_in(end) == :good {
-    invariant start < end and every minute in start..end { is_sunlit(exposure, minute) }
+    invariant start < end and every minute in start..end { is_good(exposure, minute) }
 
     end += 1
   }
@@ -42,7 +44,7 @@ pub fn first_good(exposure: Exposure, search: Period) -> Period? {
 }
 
 fn first_good_minute(exposure: Exposure, search: Period) -> Minute? {
-  claim if result is some(minute) { search.has(minute) and is_sunlit(exposure, minute) }
+  claim if result is some(minute) { search.has(minute) and is_good(exposure, minute) }
 
   var minute = search.start
   while minute < search.end {

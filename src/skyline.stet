@@ -104,6 +104,11 @@ pub fn Skyline.highest_between(self, from: Bearing, to: Bearing) -> Height {
     }
   }
 
+  claim any degree in 0..360 {
+    passes(from, to, degree)
+      and (@heights[degree] == result or @heights[(degree + 1) % 360] == result)
+  }
+
   low = min(from.units, to.units) / 100
   high = max(from.units, to.units) / 100
   if high - low <= 180 { return @highest_of(low, high) }
@@ -114,6 +119,8 @@ pub fn Skyline.highest_between(self, from: Bearing, to: Bearing) -> Height {
 fn Skyline.highest_of(self, first: WholeBearing, last: WholeBearing) -> Height {
   claim every degree in first..=last { @heights[degree] <= result }
   claim @heights[(last + 1) % 360] <= result
+  claim result == @heights[(last + 1) % 360]
+    or any degree in first..=last { @heights[degree] == result }
 
   var highest = @heights[(last + 1) % 360]
   for degree in first..last + 1 { highest = max(highest, @heights[degree]) }

@@ -57,11 +57,11 @@ spec fn is_above_skyline(slab: Slab, from: Position, to: Position) -> Bool {
 }
 
 proof fn holds_as_entered(park: Park, slab: Slab, period: Period) {
-  require periods.is_sunlit_throughout(park.exposure(slab), period)
+  require periods.is_good_to_the_end(park.exposure(slab), period)
 
   claim stays_in_the_sun(park.location, slab, period)
 
   prove every minute in period.start..period.end { is_in_the_sun(park.location, slab, minute) } by {
-    prove light.is_sunlit(park.exposure(slab), minute)
+    prove light.is_good(park.exposure(slab), minute)
   }
 }
