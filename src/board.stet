@@ -1,9 +1,9 @@
 // What the board says at one minute: each slab's next good light, and when the tours leave.
 part proofs/board
 
-import ./light { Minute }
+import ./light { Exposure, Minute, is_good }
 import ./park { Park, Slab }
-import ./periods { Period, is_good_to_the_end }
+import ./periods { Period, is_good_to_the_end, is_never_good, skips_safely }
 import ./trails
 import ./walk
 
@@ -44,6 +44,9 @@ pub type Board {
   // Every slab is listed, in the order of its next good light.
   claim lists_every_slab(@park, @outlooks) and is_soonest_first(@outlooks)
 
+  // What's listed for a slab is its first good light in the 366 days ahead, if it has any.
+  claim every outlook in @outlooks { is_next_light(@park, @minute, outlook) }
+
 spec fn is_open(park: Park, slab: Slab) -> Bool {
   opaque
   every closed in park.closed_trails {
@@ -76,7 +79,18 @@ spec fn lists_every_slab(park: Park, outlooks: [Outlook]) -> Bool {
 }
 
 spec fn is_sound(park: Park, outlook: Outlook) -> Bool {
+  opaque
   if outlook.next is some(period) { is_good_to_the_end(park.exposure(outlook.slab), period) }
+}
+
+spec fn is_next_light(park: Park, now: Minute, outlook: Outlook) -> Bool {
+  opaque
+  exposure = park.exposure(outlook.slab)
+  a_year_on = now + 366 * 24 * 60
+  (if outlook.next is some(period) { now <= period.start < a_year_on })
+    and if skips_safely(exposure, now, a_year_on) {
+      is_never_good(exposure, now, outlook.next?.start else a_year_on)
+    }
 }
 
 spec fn allows_for_walk(tour: Tour) -> Bool {
@@ -93,21 +107,41 @@ pub fn Board.new(take park: Park, minute: Minute, departures: Period) -> Board {
   Board { park, minute, departures, outlooks, tours }
 }
 
-// The soonest come first, and the slabs that never have good light come last.
 fn outlooks_from(park: Park, minute: Minute) -> List<Outlook> {
   claim every outlook in result { is_sound(park, outlook) }
+  claim every outlook in result { is_next_light(park, minute, outlook) }
   claim lists_every_slab(park, result)
   claim is_soonest_first(result)
 
   search = periods.year_from(minute)
   var outlooks = List<Outlook>()
   for slab in park.slabs {
+    invariant every outlook in outlooks { is_sound(park, outlook) }
+    invariant every outlook in outlooks { is_next_light(park, minute, outlook) }
+    invariant every outlook in outlooks {
+      if outlook.next is some(period) { period.start < search.end }
+    }
+
     outlooks.push(Outlook { slab, next: periods.first_good(park.exposure(slab), search) })
   }
 
+  spec unsorted = outlooks
+  sorted = soonest_first(outlooks, search.end)
+  proof outlooks_survive_sorting(park, minute, unsorted, sorted)
+  sorted
+}
+
+// The slabs that have no good light before `end` come last.
+fn soonest_first(take outlooks: List<Outlook>, end: Minute) -> List<Outlook> {
+  proved require every outlook in outlooks {
+    if outlook.next is some(period) { period.start < end }
+  }
+
+  claim is_permutation(old outlooks, result) and is_soonest_first(result)
+
   // Sorting is stable, so ties stay in the order of their names.
   outlooks.sort_by(outlook => outlook.slab.name[..])
-  outlooks.sort_by(outlook => outlook.next?.start else search.end)
+  outlooks.sort_by(outlook => outlook.next?.start else end)
   outlooks
 }
 

@@ -23,11 +23,29 @@ pub spec fn is_good_to_the_end(exposure: Exposure, period: Period) -> Bool {
     and every minute in period.start..period.end { is_good(exposure, minute) }
 }
 
+pub spec fn is_never_good(exposure: Exposure, start: Int, end: Int) -> Bool {
+  every minute in start..end { not is_good(exposure, minute) }
+}
+
+// Whether `minutes_to_skip` never jumps over good light, from any of these minutes. That rests on
+// how fast the sun moves, so it's only tested. The claims that nothing is missed depend on it.
+pub spec fn skips_safely(exposure: Exposure, start: Int, end: Int) -> Bool {
+  every minute in start..end {
+    if Int.min_value() <= minute <= Int.max_value() {
+      is_never_good(exposure, minute, minute + minutes_to_skip(exposure, minute))
+    }
+  }
+}
+
 // Returns the first run of good light that begins within `search`. A run that's already under way
 // counts from the start of the search, and one that outlasts the search is followed to its end.
 pub fn first_good(exposure: Exposure, search: Period) -> Period? {
   claim if result is some(period) {
     search.has(period.start) and is_good_to_the_end(exposure, period)
+  }
+
+  claim if skips_safely(exposure, search.start, search.end) {
+    is_never_good(exposure, search.start, result?.start else search.end)
   }
 
   start = try first_good_minute(exposure, search)
@@ -45,17 +63,30 @@ pub fn first_good(exposure: Exposure, search: Period) -> Period? {
 
 fn first_good_minute(exposure: Exposure, search: Period) -> Minute? {
   claim if result is some(minute) { search.has(minute) and is_good(exposure, minute) }
+  claim if skips_safely(exposure, search.start, search.end) {
+    is_never_good(exposure, search.start, result else search.end)
+  }
 
   var minute = search.start
   while minute < search.end {
-    distance = shortfall(exposure, minute)
-    if distance <= 0 and exposure.light_in(minute) == :good { return minute }
+    invariant search.start <= minute
+    invariant if skips_safely(exposure, search.start, search.end) {
+      is_never_good(exposure, search.start, minute)
+    }
 
-    // Skipping the minutes in which the sun can't get there makes it quick to search a year.
-    minute += max(distance.units / fastest_motion.units, 1)
+    skip = minutes_to_skip(exposure, minute)
+    if skip == 0 and exposure.light_in(minute) == :good { return minute }
+    minute += max(skip, 1)
   }
 
   none
+}
+
+// How many minutes, from this one on, can't have good light because the sun can't get there in
+// time. Skipping them makes it quick to search a year.
+fn minutes_to_skip(exposure: Exposure, minute: Minute) -> Size {
+  distance = shortfall(exposure, minute)
+  if distance <= 0 { 0 } else { max(distance.units / fastest_motion.units, 1) }
 }
 
 // The sun has to move at least this far before the light can be good.
