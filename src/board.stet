@@ -1,5 +1,5 @@
 // What the board says at one minute: each slab's next good light, and when the tours leave.
-part proofs/board
+part board_rules, proofs/board
 
 import ./light { Exposure, Minute, is_good }
 import ./park { Park, Slab }
@@ -41,62 +41,17 @@ pub type Board {
   // Nobody is sent to a slab that the park doesn't have, or told to have left already.
   claim every tour in @tours { @park.slabs.has(tour.slab) and @departures.has(tour.leave) }
 
+  // A slab on an open trail has a tour for each time to arrive there, and at no other time.
+  claim every slab in @park.slabs {
+    if not @park.is_closed(slab.trail) { misses_no_tour(@park, @departures, slab, @tours) }
+  }
+  claim every tour in @tours { is_timely(@park, @departures, tour) }
+
   // Every slab is listed, in the order of its next good light.
   claim lists_every_slab(@park, @outlooks) and is_soonest_first(@outlooks)
 
   // What's listed for a slab is its first good light in the 366 days ahead, if it has any.
   claim every outlook in @outlooks { is_next_light(@park, @minute, outlook) }
-
-spec fn is_open(park: Park, slab: Slab) -> Bool {
-  opaque
-  every closed in park.closed_trails {
-    not trails.is_same(closed, slab.trail) and not trails.has_same_words(closed, slab.trail)
-  }
-}
-
-spec fn is_in_leaving_order(tours: [Tour]) -> Bool {
-  every i in 1..tours.size { tours[i - 1].leave <= tours[i].leave }
-}
-
-// Slabs that tie are in the order of their names.
-spec fn is_soonest_first(outlooks: [Outlook]) -> Bool {
-  every i in 1..outlooks.size {
-    if outlooks[i].next is some(later) {
-      outlooks[i - 1].next is some(earlier) and earlier.start <= later.start
-    }
-  }
-    and every i in 1..outlooks.size {
-      if outlooks[i - 1].next?.start == outlooks[i].next?.start {
-        outlooks[i - 1].slab.name <= outlooks[i].slab.name
-      }
-    }
-}
-
-spec fn lists_every_slab(park: Park, outlooks: [Outlook]) -> Bool {
-  outlooks.size == park.slabs.size and every slab in park.slabs {
-    any outlook in outlooks { outlook.slab == slab }
-  }
-}
-
-spec fn is_sound(park: Park, outlook: Outlook) -> Bool {
-  opaque
-  if outlook.next is some(period) { is_good_to_the_end(park.exposure(outlook.slab), period) }
-}
-
-spec fn is_next_light(park: Park, now: Minute, outlook: Outlook) -> Bool {
-  opaque
-  exposure = park.exposure(outlook.slab)
-  a_year_on = now + 366 * 24 * 60
-  (if outlook.next is some(period) { now <= period.start < a_year_on })
-    and if skips_safely(exposure, now, a_year_on) {
-      is_never_good(exposure, now, outlook.next?.start else a_year_on)
-    }
-}
-
-spec fn allows_for_walk(tour: Tour) -> Bool {
-  seconds_allowed = (tour.viewing.start - tour.leave) * 60
-  tour.slab.walk.sum() <= seconds_allowed < tour.slab.walk.sum() + 60
-}
 
 pub fn Board.new(take park: Park, minute: Minute, departures: Period) -> Board {
   claim identical(result.park, park) and result.minute == minute
@@ -145,30 +100,27 @@ fn soonest_first(take outlooks: List<Outlook>, end: Minute) -> List<Outlook> {
   outlooks
 }
 
-spec fn is_suggestible(park: Park, departures: Period, tour: Tour) -> Bool {
-  opaque
-  park.slabs.has(tour.slab)
-    and is_open(park, tour.slab)
-    and departures.has(tour.leave)
-    and allows_for_walk(tour)
-    and tour.viewing.end - tour.viewing.start >= 5
-    and is_good_to_the_end(park.exposure(tour.slab), tour.viewing)
-}
-
 fn tours_within(park: Park, departures: Period) -> List<Tour> {
   claim every tour in result { is_suggestible(park, departures, tour) }
   claim is_in_leaving_order(result)
+  claim every slab in park.slabs {
+    if not park.is_closed(slab.trail) { misses_no_tour(park, departures, slab, result) }
+  }
 
   var tours = List<Tour>()
-  for slab in park.slabs {
+  for index, slab in park.slabs {
     invariant every tour in tours { is_suggestible(park, departures, tour) }
+    invariant covers(park, departures, index, tours)
 
+    spec before = tours
     if not park.is_closed(slab.trail) { tours.append(tours_to(park, slab, departures)) }
+    proof still_covers(park, departures, index, before, tours)
   }
 
   spec unsorted = tours
   tours.sort_by(tour => (tour.leave, tour.slab.name[..]))
   proof survives_sorting(park, departures, unsorted, tours)
+  proof still_covers(park, departures, park.slabs.size, unsorted, tours)
   tours
 }
 
@@ -177,19 +129,39 @@ fn tours_to(park: Park, slab: Slab, departures: Period) -> List<Tour> {
   proved require park.slabs.has(slab) and is_open(park, slab)
 
   claim every tour in result { is_suggestible(park, departures, tour) }
+  claim misses_no_tour(park, departures, slab, result)
 
-  exposure = park.exposure(slab)
   walk_minutes = walk.minutes(slab.walk)
-  end = departures.end + walk_minutes
-  var tours = List<Tour>(), start = departures.start + walk_minutes
-  while start < end {
-    viewing = periods.first_good(exposure, Period { start, end }) else break
-    if viewing.end - viewing.start >= shortest_visit {
-      tours.push(Tour { slab, leave: viewing.start - walk_minutes, viewing })
+  arrivals = Period { start: departures.start + walk_minutes, end: departures.end + walk_minutes }
+  found = viewings(park.exposure(slab), arrivals)
+  tours = found.map(viewing => Tour { slab, leave: viewing.start - walk_minutes, viewing })
+  proof tours_follow_viewings(park, departures, slab, arrivals, found, tours)
+  tours
+}
+
+// The periods that are worth a tour.
+fn viewings(exposure: Exposure, arrivals: Period) -> List<Period> {
+  claim every viewing in result { is_worth_a_tour(exposure, arrivals, viewing) }
+  claim if skips_safely(exposure, arrivals.start, arrivals.end) {
+    has_every_viewing(exposure, arrivals.start, arrivals.end, result)
+  }
+
+  var found = List<Period>(), start = arrivals.start
+  while start < arrivals.end {
+    invariant start == arrivals.start or (arrivals.start < start and not is_good(exposure, start))
+    invariant every viewing in found { is_worth_a_tour(exposure, arrivals, viewing) }
+    invariant if skips_safely(exposure, arrivals.start, arrivals.end) {
+      has_every_viewing(exposure, arrivals.start, start, found)
     }
 
+    prove if skips_safely(exposure, arrivals.start, arrivals.end) {
+      skips_safely(exposure, start, arrivals.end)
+    }
+
+    viewing = periods.first_good(exposure, Period { start, end: arrivals.end }) else break
+    if viewing.end - viewing.start >= shortest_visit { found.push(viewing) }
     start = viewing.end
   }
 
-  tours
+  found
 }

@@ -30,6 +30,7 @@ pub spec fn is_never_good(exposure: Exposure, start: Int, end: Int) -> Bool {
 // Whether `minutes_to_skip` never jumps over good light, from any of these minutes. That rests on
 // how fast the sun moves, so it's only tested. The claims that nothing is missed depend on it.
 pub spec fn skips_safely(exposure: Exposure, start: Int, end: Int) -> Bool {
+  opaque
   every minute in start..end {
     if Int.min_value() <= minute <= Int.max_value() {
       is_never_good(exposure, minute, minute + minutes_to_skip(exposure, minute))
