@@ -1,6 +1,9 @@
+import random
 import zone
-import ./helpers { at_equinox, equator_park, level_slab }
+import ./helpers { at_equinox, equator_park, level_slab, minute }
+import ./model { Judge, PlainTour, plain_tours, random_minute, random_park }
 import ./park { Name }
+import ./skyline { Sighting }
 
 fn board_at(take park: Park, time: Str) -> Board {
   start = at_equinox(time)
@@ -80,4 +83,53 @@ test "no tour is missed, by a model that tries leaving in every minute" (slab: S
   }
 
   expect board.tours.map(tour => tour.leave) == expected
+}
+
+test "anywhere and on any day, the tours and the next light are the model's" (seed: u64) {
+  var rng = random.new(seed)
+  park = random_park(edit rng)
+  now = random_minute(edit rng)
+  board = Board.new(park, now, Period { start: now, end: now + 1440 })
+  expect plain_tours(park, now, now + 1440) == board.tours.map(tour => {
+    PlainTour {
+      leave: tour.leave,
+      slab: tour.slab.name,
+      arrive: tour.viewing.start,
+      end: tour.viewing.end,
+    }
+  })
+
+  // Light that's further off is left to the tests of a whole year.
+  for outlook in board.outlooks {
+    today = if outlook.next is some(next) and next.start < now + 1440 {
+      some((next.start, next.end))
+    } else {
+      none
+    }
+
+    expect today == Judge.new(park.location, outlook.slab).first_run(now, now + 1440)
+  }
+}
+
+test "the next light is the model's through a whole year, even if there's none" {
+  // The sun only gets into the shaft in the few days when it passes overhead.
+  shaft = Slab {
+    ..level_slab("Shaft", "Creek", []),
+    tilt: 85,
+    facing: 270,
+    skyline: [Sighting { bearing: 0, height: 89 }],
+  }
+
+  var park = equator_park()
+  park.apply(:put_slab("Shaft", shaft))
+  park.location.latitude = 23.4
+  now = minute("2027-07-20T00:00:00Z")
+  board = Board.new(park, now, Period { start: now, end: now + 1440 })
+  for outlook in board.outlooks {
+    expect outlook.next.map(next => (next.start, next.end))
+      == Judge.new(park.location, outlook.slab).first_run(now, now + 366 * 1440)
+  }
+
+  expect order(board) == "Flat Wall Shaft Pit" and board.outlooks[3].next is none
+  expect board.outlooks[2].next is some(next) and next.start > now + 300 * 1440
 }

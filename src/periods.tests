@@ -1,5 +1,9 @@
-import ./helpers { at_equinox, minute, on_equator }
+import random
+import ./fields
+import ./helpers { at_equinox, equator_park, level_slab, minute, on_equator }
 import ./light { Facing, Tilt }
+import ./model { Judge, random_minute, random_park }
+import ./park { Location, Park, Slab }
 import ./skyline { Sighting, Sightings, Skyline }
 import ./sun { Latitude, Longitude, as_float }
 
@@ -102,4 +106,68 @@ test "skipping ahead doesn't miss the sun's passage across a narrow notch" {
   }
 
   expect first_good(exposure, search)?.start == first
+}
+
+// Tries `skips_safely`, which the proofs that nothing is missed take as given, from every minute.
+// Returns how many of the minutes were good.
+fn check_skips(park: Park, slab: Slab, search: Period) -> Int {
+  (exposure, judge) = (park.exposure(slab), Judge.new(park.location, slab))
+  var good_minutes = 0, skipped_until = search.start, at = search.start
+  while at < search.end or at < skipped_until {
+    if at < search.end {
+      skipped_until = max(skipped_until, at + minutes_to_skip(exposure, at))
+    }
+
+    if judge.is_good(at) {
+      expect skipped_until <= at
+      good_minutes += 1
+    }
+
+    at += 1
+  }
+
+  good_minutes
+}
+
+test "no skip jumps over good light, anywhere and on any day" (seed: u64) {
+  var rng = random.new(seed)
+  park = random_park(edit rng)
+  _ = check_skips(park, park.slabs[0], day_from(random_minute(edit rng)))
+}
+
+// Slabs that go without good light for a season or more.
+table Site   | latitude: F64 | tilt: Tilt | facing: Facing | skyline: Str {
+  winter_gap | 38.7          | 0          | 180            | "0:40 131:40 132:8 133:8 134:40"
+  summer_gap | -45.0         | 5          | 90             | "0:60 119:60 120:0 125:0 126:60"
+  north_wall | 20.0          | 90         | 0              | "75"
+  deep_shaft | -3.0          | 75         | 270            | "88"
+  arctic     | 78.2          | 5          | 0              | "0:11 2:11 3:50 357:50 358:11"
+}
+
+test "through a whole year, no skip jumps over good light, and light that's months off is found" {
+  set_time_limit(120s)
+  site = each(Site.all)
+  slab = Slab {
+    ..level_slab("Slab", "Trail", []),
+    tilt: site.tilt,
+    facing: site.facing,
+    skyline: fields.read_skyline(site.skyline) else panic("that's a skyline"),
+  }
+
+  location = Location { ..equator_park().location, latitude: Latitude(site.latitude) }
+  park = Park { location, slabs: [slab] }
+  new_year = minute("2027-01-01T00:00:00Z")
+  expect check_skips(park, slab, year_from(new_year)) > 0
+
+  // Goes from each period to the next, as Enter does.
+  judge = Judge.new(location, slab)
+  var start = new_year, longest_wait = 0
+  while start < new_year + 366 * 1440 {
+    period = first_good(park.exposure(slab), year_from(start)) else panic("it has light each year")
+    expect (period.start, period.end) == judge.first_run(start, period.end)
+    longest_wait = max(longest_wait, period.start - start)
+    start = period.end
+  }
+
+  expect longest_wait > 90 * 1440
 }

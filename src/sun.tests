@@ -54,3 +54,37 @@ test "the sun never moves more than 0.28° in a minute" (
 test "the sun's path is smooth where it passes underfoot" {
   expect separation(position(24.0, 0.0, 0), position(24.0, 0.0, 60)) <= 0.28
 }
+
+// The Astronomical Almanac's short formulas, which go by the equation of time and not the stars.
+// They leave out the air.
+fn by_the_almanac(latitude: F64, longitude: F64, second: Int) -> (F64, F64) {
+  days = F64(second) / 86_400.0 - 10_957.5
+  mean_sun = (280.460 + 0.9856474 * days).to_radians()
+  anomaly = (357.528 + 0.9856003 * days).to_radians()
+  true_sun = mean_sun + (1.915 * anomaly.sin() + 0.020 * (2.0 * anomaly).sin()).to_radians()
+  obliquity = (23.439 - 0.0000004 * days).to_radians()
+  declination = (obliquity.sin() * true_sun.sin()).asin()
+  sundial_lead = mean_sun - (obliquity.cos() * true_sun.sin()).atan2(true_sun.cos())
+  past_noon =
+    (F64(second.floor_mod(86_400)) / 240.0 - 180.0 + longitude).to_radians() + sundial_lead
+
+  place = latitude.to_radians()
+  sine = place.sin() * declination.sin() + place.cos() * declination.cos() * past_noon.cos()
+  from_south =
+    past_noon.sin().atan2(past_noon.cos() * place.sin() - declination.tan() * place.cos())
+  (from_south.to_degrees() + 180.0, sine.asin().to_degrees())
+}
+
+test "it agrees with the Almanac's formulas, anywhere from 1900 to 2100" (
+  latitude: Latitude,
+  longitude: Longitude,
+  second: Second,
+) {
+  (bearing, elevation) = by_the_almanac(latitude, longitude, second)
+  expected = Position {
+    bearing: Degrees.units(degrees(bearing).units % 36_000),
+    elevation: degrees(elevation + refraction(elevation)),
+  }
+
+  expect separation(position(latitude, longitude, second), expected) <= 0.03
+}

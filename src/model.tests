@@ -1,0 +1,132 @@
+// A slow, plain judge of the light, written from NOTES.md, and random parks to try it on. It shares
+// only the sun's position with the program, and mustn't be made to share more.
+import random
+import ./light { Minute }
+import ./park { Location, Name, Park, Slab }
+import ./skyline { Sighting }
+import ./sun { Degrees, Position }
+
+// A slab as the model sees it. `heights` has the skyline at each degree, in hundredths.
+pub type Judge { location: Location, normal: [F64; 3], heights: List<Int> }
+
+pub fn Judge.new(location: Location, slab: Slab) -> Judge {
+  Judge {
+    location,
+    normal: direction(slab.facing.units, 9000 - slab.tilt.units),
+    heights: List.filled_by(360, degree => height_at(slab.skyline, degree)),
+  }
+}
+
+// East, north and up, from angles in hundredths of a degree.
+fn direction(bearing: Int, elevation: Int) -> [F64; 3] {
+  (turn, rise) = ((F64(bearing) / 100.0).to_radians(), (F64(elevation) / 100.0).to_radians())
+  [rise.cos() * turn.sin(), rise.cos() * turn.cos(), rise.sin()]
+}
+
+// Each of the two nearest sightings counts for more the nearer it is.
+fn height_at(sightings: [Sighting], degree: Int) -> Int {
+  left = sightings.min_by(it => (degree - it.bearing).floor_mod(360)) else return 0
+  right = sightings.min_by(it => (it.bearing - degree - 1).floor_mod(360)) else return 0
+  to_left = (degree - left.bearing).floor_mod(360)
+  to_right = (right.bearing - degree - 1).floor_mod(360) + 1
+  (left.height.units * to_right + right.height.units * to_left).ceil_div(to_left + to_right)
+}
+
+fn Judge.is_raking(self, position: Position) -> Bool {
+  ray = direction(position.bearing.units, position.elevation.units)
+  sine = ray[0] * @normal[0] + ray[1] * @normal[1] + ray[2] * @normal[2]
+  2.995 <= sine.asin().to_degrees() < 20.005  // Angles count to the nearest hundredth.
+}
+
+pub fn Judge.is_good(self, minute: Minute) -> Bool {
+  from = sun.position(@location.latitude, @location.longitude, minute * 60)
+  if from.elevation < 0 or not @is_raking(from) { return false }
+  to = sun.position(@location.latitude, @location.longitude, minute * 60 + 60)
+  if not @is_raking(to) { return false }
+
+  // The sun goes the short way around.
+  (a, b) = (from.bearing.units / 100, to.bearing.units / 100)
+  (low, high) = (min(a, b), max(a, b))
+  (first, last) = if high - low <= 180 { (low, high) } else { (high, low + 360) }
+  lowest = min(from.elevation.units, to.elevation.units)
+  every degree in first..=last + 1 { @heights[degree % 360] + 50 <= lowest }
+}
+
+// The first run of good minutes from `start` on, if one begins before `end`.
+pub fn Judge.first_run(self, start: Minute, end: Minute) -> (Minute, Minute)? {
+  for minute in start..end {
+    if @is_good(minute) { return (minute, @end_of_run(minute)) }
+  }
+
+  none
+}
+
+fn Judge.end_of_run(self, start: Minute) -> Minute {
+  var end = start
+  while @is_good(end) { end += 1 }
+  end
+}
+
+pub data PlainTour { leave: Minute, slab: Text, arrive: Minute, end: Minute }
+
+// Tries leaving for every slab in every minute. Trails have to be spelled alike.
+pub fn plain_tours(park: Park, start: Minute, end: Minute) -> List<PlainTour> {
+  var tours = List<PlainTour>()
+  for slab in park.slabs {
+    if park.closed_trails.has(slab.trail) { continue }
+    judge = Judge.new(park.location, slab)
+    var walking = 0
+    while walking * 60 < slab.walk.sum(leg => Int(leg)) { walking += 1 }
+    for leave in start..end {
+      arrive = leave + walking
+      if every minute in arrive..arrive + 5 { judge.is_good(minute) }
+          and (leave == start or not judge.is_good(arrive - 1)) {
+        tours.push(PlainTour { leave, slab: slab.name, arrive, end: judge.end_of_run(arrive) })
+      }
+    }
+  }
+
+  tours.sorted_by(tour => (tour.leave, tour.slab[..]))
+}
+
+// Generated values crowd at the poles and on walls of 90°. These are spread more like real slabs.
+pub fn random_slab(edit rng: random.Rng, name: Name, trail: Name) -> Slab {
+  tallest = rng.choice([500, 2500, 6000]) else 0
+  spacing = rng.choice([2, 20, 120]) else 1
+  var sightings = List<Sighting>()
+  for bearing in 0..360 {
+    if rng.below(spacing) == 0 {
+      sightings.push(Sighting { bearing, height: Degrees.units(rng.below(tallest)) })
+    }
+  }
+
+  Slab {
+    name,
+    trail,
+    tilt: Degrees.units(rng.below(rng.choice([1500, 12_000]) else 1)),
+    facing: Degrees.units(rng.below(36_000)),
+    skyline: sightings,
+    walk: List.filled_by(rng.below(4), _ => rng.below(5400)),
+  }
+}
+
+// It has three slabs, and the trail of one of them may be closed.
+pub fn random_park(edit rng: random.Rng) -> Park {
+  Park {
+    location: Location {
+      name: "Anywhere",
+      latitude: rng.float() * 160.0 - 80.0,
+      longitude: rng.float() * 360.0 - 180.0,
+      time_zone: "UTC",
+    },
+    slabs: [
+      random_slab(edit rng, "Cedar", "Rim"),
+      random_slab(edit rng, "Aspen", "Creek"),
+      random_slab(edit rng, "Birch", "Rim"),
+    ],
+    closed_trails: if rng.below(2) == 0 { ["Creek"] } else { [] },
+  }
+}
+
+// From 1900 to 2100.
+pub fn random_minute(edit rng: random.Rng) -> Minute { rng.below(105_716_160) - 36_816_480 }
