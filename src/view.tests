@@ -1,5 +1,8 @@
 // A Session runs the view with no terminal.
-import ./helpers { equator_park, moment }
+import random
+import ./helpers { equator_park, minute, moment }
+import ./model { Judge, PlainTour, plain_tours, random_park }
+import ./park { Location, Park, ZoneName }
 
 const down = "\x1b[B"
 const right = "\x1b[C"
@@ -162,4 +165,113 @@ test "whatever keys are pressed, no tour on the screen is on a closed trail" (ch
       }
     }
   }
+}
+
+// Parks whose clocks are awkward. They're `before` minutes ahead of UTC until `change`, and then
+// `after`. These are written out so that the expected times don't come from the zones' library.
+table Place  | zone: Str             | latitude: F64 | longitude: F64 | change: Str            | before: Int | after: Int {
+  denver     | "America/Denver"      | 38.7          | -109.7         | "2027-03-14T09:00:00Z" | -420        | -360
+  st_johns   | "America/St_Johns"    | 47.6          | -52.7          | "2027-03-14T05:30:00Z" | -210        | -150
+  santiago   | "America/Santiago"    | -33.4         | -70.7          | "2026-09-06T04:00:00Z" | -240        | -180
+  lord_howe  | "Australia/Lord_Howe" | -31.5         | 159.1          | "2027-10-02T15:30:00Z" | 630         | 660
+  kathmandu  | "Asia/Kathmandu"      | 27.7          | 85.3           | "2027-12-31T18:15:00Z" | 345         | 345
+  kiritimati | "Pacific/Kiritimati"  | 1.9           | -157.4         | "2028-02-29T10:00:00Z" | 840         | 840
+  svalbard   | "Arctic/Longyearbyen" | 78.2          | 15.6           | "2027-06-21T22:00:00Z" | 120         | 120
+  brisbane   | "Australia/Brisbane"  | -23.0         | 143.0          | "1969-12-31T14:00:00Z" | 600         | 600
+}
+
+fn Place.location(self) -> Location {
+  Location { name: "Park", latitude: @latitude, longitude: @longitude, time_zone: ZoneName(@zone) }
+}
+
+// Minutes since 1970 began, by the park's clocks.
+fn Place.local(self, at: Int) -> Int {
+  at + if at < minute(@change) { @before } else { @after }
+}
+
+fn Place.day(self, at: Int) -> Int { @local(at).floor_div(1440) }
+
+fn Place.clock(self, at: Int) -> Text {
+  since_midnight = @local(at).floor_mod(1440)
+  "{(since_midnight / 60).zero_pad(2)}:{(since_midnight % 60).zero_pad(2)}"
+}
+
+const weekdays = ["Thu", "Fri", "Sat", "Sun", "Mon", "Tue", "Wed"]
+
+// As it should read at this second.
+fn Place.time(self, at: Int, second: Int) -> Text {
+  if @day(at) == @day(second.floor_div(60)) { return @clock(at) }
+  "{weekdays[@day(at).floor_mod(7)]} {@clock(at)}"
+}
+
+// For a period that's shorter than a day.
+fn Place.period(self, start: Int, end: Int, second: Int) -> Text {
+  if start * 60 <= second < end * 60 { return "until {@time(end, second)}" }
+  "{@time(start, second)}–{@clock(end)}"
+}
+
+// The start of a tour's row.
+fn Place.row(self, tour: PlainTour, second: Int) -> Text {
+  wait = tour.leave * 60 - second
+  countdown: Text = if wait > 0 {
+    "{wait / 3600}:{(wait % 3600 / 60).zero_pad(2)}:{(wait % 60).zero_pad(2)}"
+  } else if wait > -60 {
+    "now"
+  } else {
+    "earlier"
+  }
+
+  "{@time(tour.leave, second)} {countdown} {tour.slab}"
+}
+
+// The rows of the list of tours, as they're printed.
+fn tour_rows(screen: Str) -> List<Text> {
+  rows = screen.lines().map(line => "{(line.split_text("│").get(1) else "").trim()}")
+  heading = rows.find_where(row => row.starts_with("Leave In")) else return []
+  rows[heading + 1..].filter(row => row.contains(":"))
+}
+
+fn expect_tours(edit desk: Desk, place: Place, park: Park, second: Int, tours: [PlainTour]) {
+  rows = tour_rows(desk.press())
+  expect rows.size == tours.size
+  for index, tour in tours {
+    slab = park.slabs.first_where(slab => slab.name == tour.slab) else panic("the park has it")
+    expected = "{place.row(tour, second)} {slab.trail}"
+    if desk.frame().columns < 120 {
+      expect rows[index] == expected
+    } else {
+      viewing = place.period(tour.arrive, tour.end, second)
+      expect rows[index] == "{expected} {tour.arrive - tour.leave} min {viewing}"
+    }
+  }
+}
+
+test "the printed tours and periods are the model's, by the park's clocks" {
+  (place, seed) = (each(Place.all), each(0..6))
+  var rng = random.new(u64(Int(place) * 100 + seed))
+  park = Park { ..random_park(edit rng), location: place.location() }
+  second = minute(place.change) * 60 - rng.below(24 * 3600)
+  now = second.floor_div(60)
+  var desk = Desk {
+    app: App.new(park, Moment.from_seconds(second)),
+    session: ui.Session.new((if seed % 2 == 0 { 80 } else { 120 }, 160)),
+  }
+
+  expect_tours(edit desk, place, park, second, plain_tours(park, now, now + 1440))
+  for slab in park.slabs {
+    (start, end) = Judge.new(park.location, slab).first_run(now, now + 1440) else continue
+    expect desk.press().contains("{slab.name} {place.period(start, end, second)}")
+  }
+
+  // A preview has the next day's tours, from midnight to midnight.
+  _ = desk.press(right)
+  var tomorrow = List<Int>()
+  for at in now..now + 3 * 1440 {
+    if place.day(at) == place.day(now) + 1 { tomorrow.push(at) }
+  }
+
+  // If the clocks skip this time of day, it's shown as if they hadn't changed yet.
+  shown = tomorrow.first_where(at => place.local(at) == place.local(now) + 1440) else now + 1440
+  tours = plain_tours(park, tomorrow[0], tomorrow[0] + tomorrow.size)
+  expect_tours(edit desk, place, park, shown * 60, tours)
 }
