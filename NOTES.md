@@ -24,6 +24,7 @@ The spec leaves these open. Each has the answer that the program goes by.
 - A trail's name also matches whatever its spacing, invisible characters, and style of apostrophe or dash. A misspelled one, or one with a look-alike letter from another alphabet, is another trail.
 - A slab's skyline and walk can't be left empty in its form. A skyline is from 0° to 90° high, so where the land falls away, it's 0. A leg takes at most a day.
 - Times are by the park's time zone, whatever the computer's is. The zones' rules are those that the program was built with.
+- A leaving time that the clocks show twice, on the night that they go back, has the zone's name too, as in 01:12 MDT.
 - Previews go from 1900 to 2100, where the sun's formulas are good.
 - A change takes effect even if it can't be saved. The screen then says so, and the save is tried again each second. If it still fails at the end, the park is printed and the exit code is 1.
 - Copies that share a file see each other's changes within about a second. If two edit the same slab, the later one wins. A file that's removed while the program runs is written again.

@@ -131,12 +131,18 @@ fn tour_list(app: App, viewpoint: Viewpoint) {
   tours = app.board.tours
   if tours.is_empty() { return ui.text("No tours to suggest.", style: muted) }
 
+  leaving_times = tours.map(tour => viewpoint.leaving_time(tour.leave))
+  var leave_width: Size = "Sun 00:00".size
+  for text in leaving_times { leave_width = max(leave_width, text.size) }
+
   ui.with_size((width, _) => {
-    tour_row(width, Style { bold: true }, ["Leave", "In", "Slab", "Trail", "Walk", "Viewing"])
+    headings: [Text; 6] = ["Leave", "In", "Slab", "Trail", "Walk", "Viewing"]
+    tour_row(width, leave_width, Style { bold: true }, headings)
     ui.scroll_list("tours", tours.size, row => {
       tour = tours[row]
-      tour_row(width, if tour.leave == app.board.minute { good } else { Style {} }, [
-        viewpoint.time(tour.leave),
+      style = if tour.leave == app.board.minute { good } else { Style {} }
+      tour_row(width, leave_width, style, [
+        leaving_times[row],
         viewpoint.countdown(tour.leave),
         tour.slab.name,
         tour.slab.trail,
@@ -147,10 +153,10 @@ fn tour_list(app: App, viewpoint: Viewpoint) {
   })
 }
 
-fn tour_row(width: Size, style: Style, cells: [Text; 6]) {
+fn tour_row(width: Size, leave_width: Size, style: Style, cells: [Text; 6]) {
   [leave, wait, slab, trail, walking, viewing] = cells
   ui.row(gap: 1, () => {
-    ui.label(leave, style: style, width: :fixed(9))
+    ui.label(leave, style: style, width: :fixed(leave_width))
     ui.label(wait, style: style, align: :right, width: :fixed(8))
     ui.label(slab, style: style, width: :weighted(3))
     ui.label(trail, style: style, width: :weighted(2))

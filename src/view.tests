@@ -1,6 +1,6 @@
 // A Session runs the view with no terminal.
 import random
-import ./helpers { equator_park, minute, moment }
+import ./helpers { equator_park, level_slab, minute, moment }
 import ./model { Judge, PlainTour, plain_tours, random_park }
 import ./park { Location, Park, ZoneName }
 
@@ -274,4 +274,19 @@ test "the printed tours and periods are the model's, by the park's clocks" {
   shown = tomorrow.first_where(at => place.local(at) == place.local(now) + 1440) else now + 1440
   tours = plain_tours(park, tomorrow[0], tomorrow[0] + tomorrow.size)
   expect_tours(edit desk, place, park, shown * 60, tours)
+}
+
+test "a leaving time that the clocks show twice says which is meant" {
+  slabs = [level_slab("Far", "Rim", [7 * 3600]), level_slab("Near", "Rim", [6 * 3600])]
+  park = Park { location: Place.denver.location(), slabs: slabs[..] }
+  var desk = Desk {
+    app: App.new(park, moment("2027-11-06T22:00:00-06:00")),
+    session: ui.Session.new((80, 24)),
+  }
+
+  expect tour_rows(desk.press())[..3] == [
+    "Sun 01:12 MDT 3:12:00 Far Rim",
+    "Sun 01:12 MST 4:12:00 Near Rim",
+    "Sun 08:08 11:08:00 Far Rim",
+  ]
 }

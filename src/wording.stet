@@ -21,6 +21,14 @@ pub fn Viewpoint.time(self, minute: Minute) -> Text {
   @zone.format(pattern, start_of(minute))
 }
 
+// When the clocks go back, they show an hour's times twice. Leaving at the wrong one would miss the
+// light, so those have the zone's name too.
+pub fn Viewpoint.leaving_time(self, minute: Minute) -> Text {
+  leave = start_of(minute)
+  if @zone.to_moment(@zone.to_local(leave)) is not :ambiguous(_, _) { return @time(minute) }
+  "{@time(minute)} {@zone.format("%Z", leave)}"
+}
+
 // A period that's under way is described by its end.
 pub fn Viewpoint.period(self, period: Period) -> Text {
   if period.has(minute_of(@moment)) { return "until {@time(period.end)}" }
