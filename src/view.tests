@@ -1,6 +1,7 @@
 // A Session runs the view with no terminal.
 import random
 import ./helpers { equator_park, level_slab, minute, moment }
+import ./light { Facing }
 import ./model { Judge, PlainTour, plain_tours, random_park }
 import ./park { Location, Park, ZoneName }
 
@@ -289,4 +290,21 @@ test "a leaving time that the clocks show twice says which is meant" {
     "Sun 01:12 MST 4:12:00 Near Rim",
     "Sun 08:08 11:08:00 Far Rim",
   ]
+}
+
+// How far down the screen the shadow's cells are on average, at dawn on a level slab.
+fn shadow_row(facing: Facing) -> F64 {
+  slab = Slab { ..level_slab("Flat", "Creek", []), facing }
+  app = App.new(Park { ..equator_park(), slabs: [slab] }, moment("2027-03-20T07:00:00Z"))
+  var desk = Desk { app, session: ui.Session.new((160, 60)) }, cells = 0, total = 0
+  for row, line in desk.press().lines() {
+    cells += line.count("█")
+    total += row * line.count("█")
+  }
+
+  F64(total) / F64(cells)
+}
+
+test "the dawn shadow is at the top of a slab that faces west, and the bottom of one facing east" {
+  expect shadow_row(270) + 1.0 < shadow_row(90)
 }
