@@ -29,6 +29,14 @@ pub type App {
   // Slabs change places as time passes, so the selection goes by name.
   selected_name: Text = "",
 }
+  // The live board is never stale, and has the tours of the next 24 hours.
+  claim if not @is_previewing { is_live(@board, @now) }
+
+spec fn is_live(board: Board, now: Moment) -> Bool {
+  board.minute * 60_000 <= now.ms() < (board.minute + 1) * 60_000
+    and board.departures.start == board.minute
+    and board.departures.end == board.minute + 24 * 60
+}
 
 pub fn minute_of(moment: Moment) -> Minute { moment.ms().floor_div(60_000) }
 
@@ -41,6 +49,8 @@ pub fn App.new(take park: Park, now: Moment) -> App {
 }
 
 fn live_board(take park: Park, now: Moment) -> Board {
+  claim is_live(result, now) and identical(result.park, park)
+
   start = minute_of(now)
   Board.new(park, start, Period { start, end: start + minutes_of_tours })
 }
@@ -48,8 +58,12 @@ fn live_board(take park: Park, now: Moment) -> Board {
 pub fn App.zone(self) -> Zone { @board.park.location.zone() }
 
 pub fn App.tick(edit self, now: Moment) {
+  claim @now == now and identical(@board.park, old @board.park)
+
   @now = now
-  if not @is_previewing and minute_of(now) != @board.minute { @go_live() }
+  if not @is_previewing and minute_of(now) != @board.minute {
+    @board = live_board(@board.park, now)
+  }
 }
 
 pub fn App.go_live(edit self) {
@@ -117,6 +131,7 @@ pub fn App.preview_next_light(edit self) {
 // A change takes effect at once, so a trail is closed here even if the disk is full.
 pub fn App.change(edit self, take change: Change) {
   claim if change is :close_trail(trail) { @board.park.closed_trails.has(trail) }
+  claim identical(@unsaved, old @unsaved + [change])
 
   var changed = @board.park
   changed.apply(change)
@@ -132,7 +147,7 @@ pub fn App.mark_saved(edit self, take saved: Park) {
 }
 
 fn App.show_park(edit self, take park: Park) {
-  claim identical(@board.park, park)
+  claim identical(@board.park, park) and identical(@unsaved, old @unsaved)
 
   // The time zone may have changed, and so the day's start and end.
   departures = if @is_previewing {
@@ -180,6 +195,18 @@ pub fn App.select(edit self, row: Size) {
 
 // The soonest light on a trail that's open.
 pub fn App.highlight(self) -> Outlook? {
+  claim if result is some(outlook) {
+    @board.outlooks.has(outlook)
+      and outlook.next is not none
+      and not @board.park.is_closed(outlook.slab.trail)
+  }
+
+  claim every outlook in @board.outlooks {
+    if outlook.next is some(period) and not @board.park.is_closed(outlook.slab.trail) {
+      result?.next is some(soonest) and soonest.start <= period.start
+    }
+  }
+
   @board.outlooks.first_where(outlook => {
     outlook.next is not none and not @board.park.is_closed(outlook.slab.trail)
   })

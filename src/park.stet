@@ -79,6 +79,10 @@ pub fn Park.apply(edit self, change: Change) {
     @closed_trails.has(closed) or (change is :reopen_trail(trail) and trails.is_same(closed, trail))
   }
 
+  // A slab is kept as it was entered, until a change names it.
+  claim if change is :put_slab(_, slab) { @slabs.has(slab) }
+  claim every slab in old @slabs { @slabs.has(slab) or is_named_by(change, slab) }
+
   match change {
     :relocate(location) => @location = location
     // allow(slow-guard): the names are compared once for each edit.
@@ -87,6 +91,15 @@ pub fn Park.apply(edit self, change: Change) {
     :remove_slab(name) => @slabs = without(@slabs, name)
     :close_trail(trail) => _ = @closed_trails.push_unique(trail)
     :reopen_trail(trail) => @closed_trails.retain(closed => not trails.is_same(closed, trail))
+  }
+}
+
+spec fn is_named_by(change: Change, slab: Slab) -> Bool {
+  match change {
+    :put_slab(old_name, put) =>
+      is_same_name(slab.name, old_name) or is_same_name(slab.name, put.name)
+    :remove_slab(name) => is_same_name(slab.name, name)
+    else => false
   }
 }
 
