@@ -1,8 +1,8 @@
 // These tests run the real main on a simulated machine, where waiting takes no time.
 import extra/tui
 import server/scenarios {
-  HostProcess, becomes_true, main_host, read_file, remove_file, run_command, start_command, wait,
-  write_file,
+  HostProcess, becomes_true, main_host, power_loss, read_file, remove_file, run_command,
+  start_command, wait, write_file,
 }
 import ./helpers { equator_park }
 import ./park { Park }
@@ -62,6 +62,32 @@ test "two copies that close trails together keep and show both closures" with sc
     expect shows(first, "No slab on an open trail") and shows(second, "No slab on an open trail")
     expect quit(first) == 0 and quit(second) == 0
     expect saved_park().closed_trails.sorted() == ["Creek", "Ridge"]
+  })
+}
+
+test "whatever fails, the file stays whole and no closure is lost silently" with scenarios {
+  with_park(() => {
+    // With these two slabs the order is the same at any time.
+    park = Park { ..equator_park(), slabs: equator_park().slabs[..2] }
+    write_file("park.json", park.to_json())
+    (first, second) = (start_clock(), start_clock())
+    var exit_codes = List<Int?>()
+    simulate(() => {
+      first.type_text("c")
+      second.type_text(close_creek)
+      wait(1500ms)
+      exit_codes = [quit(first), quit(second)]
+    })
+
+    power_loss()
+    saved = saved_park()
+    expect saved.slabs == park.slabs
+
+    // A panic in the middle of a save undoes the key that led to it, and the screen says so.
+    for index, (clock, trail) in [(first, "Ridge"), (second, "Creek")] {
+      was_told = clock.terminal_output().contains("A bug stopped the last change")
+      if exit_codes[index] == 0 and not was_told { expect saved.is_closed(trail) }
+    }
   })
 }
 
