@@ -135,6 +135,14 @@ test "no skip jumps over good light, anywhere and on any day" (seed: u64) {
   _ = check_skips(park, park.slabs[0], day_from(random_minute(edit rng)))
 }
 
+test "no skip jumps over a slot that the sun crosses nearly overhead, where bearings are narrow" {
+  slot = fields.read_skyline("4:0 5:90 355:90 356:0") else panic("that's a skyline")
+  slab = Slab { ..level_slab("Slot", "Trail", []), tilt: 90, facing: 0, skyline: slot }
+  var park = Park { ..equator_park(), slabs: [slab] }
+  park.location.latitude = each(-5.0, -10.0, -15.0)
+  expect check_skips(park, slab, day_from(at_equinox("00:00"))) > 0
+}
+
 // Slabs that go without good light for a season or more.
 table Site   | latitude: F64 | tilt: Tilt | facing: Facing | skyline: Str {
   winter_gap | 38.7          | 0          | 180            | "0:40 131:40 132:8 133:8 134:40"
