@@ -5,6 +5,7 @@ The spec leaves these open. Each has the answer that the program goes by.
 
 - **What is good light?** The sun is 3° to 20° above the slab's own surface, and at least half a degree above its skyline. A ranger should try those angles on real prints.
 - **What is the whole walk?** Every leg from where tours gather to the slab. The legs are added up first, and the total is rounded up once. The walk back isn't counted.
+- **How late is "now"?** The board goes by whole minutes, and says to leave now all through a tour's leaving minute. Someone who sets off at the end of it arrives up to 59 seconds late, and so may get just over four minutes of light.
 - **What is a tour?** A walk to one slab for one viewing period. Tours may overlap, since the spec doesn't say how many rangers there are.
 - **Can a walk use several trails?** No. A slab is on one trail, and closing a trail affects only the slabs that name it.
 
@@ -20,7 +21,7 @@ The spec leaves these open. Each has the answer that the program goes by.
 - The live board has the tours that leave in the next 24 hours. A preview has all that leave on its day, and its clock stands still.
 - A slab's next light is looked for up to a year ahead. Slabs that tie are in the order of their names, and those with none come last.
 - A closed trail stays closed on every day, and after a restart, until it's reopened. Its slabs stay listed, marked as closed, and the main countdown skips them.
-- Capitals don't matter in the names of slabs and trails. No two slabs have the same name.
+- Capitals don't matter in the names of slabs and trails. No two slabs have the same name, though theirs may differ only in spacing.
 - A trail's name also matches whatever its spacing, invisible characters, and style of apostrophe or dash. A misspelled one, or one with a look-alike letter from another alphabet, is another trail.
 - A slab's skyline and walk can't be left empty in its form. A skyline is from 0° to 90° high, so where the land falls away, it's 0. A leg takes at most a day.
 - Times are by the park's time zone, whatever the computer's is. The zones' rules are those that the program was built with.

@@ -36,18 +36,29 @@ Light counts as good while the sun is 3° to 20° above the slab's surface and c
 
 ## What's proved
 
-These hold for every board that the program makes:
+These hold for every board that the program makes. They take the calculated position of the sun as given, and go by whole minutes.
 
-- In every minute of a viewing period, the calculated sun is above the slab's surface as the minute begins and ends, and above all of the skyline that it passes.
-- A tour leaves early enough for all the legs of its walk, and by less than a minute more.
-- No tour goes to a slab whose trail is closed. Closing a trail puts it on the board's list of closed ones, and no change but reopening a trail shortens that list.
-- Every slab is listed, in the order of the periods that were found.
+- **Nobody is sent into the shade.** In every minute of a viewing period, the sun is above the slab's surface as the minute begins and ends, and above each whole degree of the skyline that it passes. This is proved from the location, tilt, facing and sightings that the park holds.
+- **The light is good.** At those times the sun is 3° to 20° above the surface and half a degree above the skyline, and a period lasts for as long as that's so.
+- **There's time for the walk.** A tour leaves early enough for all of its legs, and by less than a minute more. It gets at least five minutes of good light, and the tours are in the order that they leave.
+- **No tour is on a closed trail,** whatever the capitals or the spaces between the words of its name. Closing a trail puts it on the board's list of closed ones, and no change but reopening that trail takes it off. The main countdown goes by the soonest listed period on an open trail.
+- **Every slab is listed,** in the order of its listed period, and then of its name.
+- **The live board is current.** It's for the minute of the last reading of the clock, and its tours leave in the 24 hours from then.
+- A change to the park keeps every slab that it doesn't name.
+
+The search skips the minutes in which the sun can't reach a good place. That it never skips good light is only tested. Provided that it doesn't, these are proved too:
+
+- The period that's listed for a slab is its first in the next 366 days, and a slab is listed without one only if it has none.
+- On an open trail, every period that a walk could reach with five minutes left has a tour, if that would leave within the board's hours. It arrives as the period starts, or else leaves at the start of those hours.
 
 ## What's only tested
 
-- The sun's position and its angle to a slab, against published examples, and the skyline's height between sightings.
-- That the sun stays clear between the ends of a minute, and that no period or tour is missed. Both are compared with plain models.
-- That a trail's name matches in any capitals.
-- The screen, the pictures, the forms, time zones and saving, including a full disk and two copies that share a file.
+- The sun's position, against published examples and a second set of formulas. The proofs have their own copy of the formula for its angle to a slab, and that this is the right formula is tested against another.
+- That no skip jumps over good light. A plain model tries every minute of random days, and of whole years at slabs that go months without light.
+- That the sun stays clear between the ends of a minute, and that no tour is listed twice.
+- That different trails are told apart, and that invisible characters and styles of apostrophe or dash don't make another trail. What counts as a capital or a space is up to the Unicode library.
+- All that's on the screen. The printed leaving times, countdowns, walks and periods are compared with the model's in eight time zones, around changes of the clocks and in previews. The print's shadow is tried with the sun on every side.
+- The forms, and which minutes make up a previewed day.
+- Saving, including a full disk, kills, power cuts and two copies that share a file.
 
 The ranges of numbers and the uniqueness of slabs' names are checked as they're typed or read from the file. The program knows nothing of clouds.
