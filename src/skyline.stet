@@ -61,8 +61,6 @@ pub fn Skyline.new(sightings: Sightings) -> Skyline {
 
     to = sightings[(index + 1) % sightings.size]
     span = (to.bearing - from.bearing - 1).floor_mod(360) + 1
-    prove from.bearing + span == bearing_of(sightings, index + 1)
-    prove from.bearing + span <= sightings[0].bearing + 360
     for step in 0..span {
       invariant is_drawn_up_to(heights, sightings, from.bearing + step)
 

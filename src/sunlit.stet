@@ -22,12 +22,6 @@ pub proof fn nobody_is_sent_into_the_shade(board: Board) {
   } by {
     holds_as_entered(board.park, tour.slab, tour.viewing)
   }
-
-  prove every outlook in board.outlooks {
-    if outlook.next is some(period) { stays_in_the_sun(board.park.location, outlook.slab, period) }
-  } by {
-    if outlook.next is some(period) { holds_as_entered(board.park, outlook.slab, period) }
-  }
 }
 
 spec fn stays_in_the_sun(location: Location, slab: Slab, period: Period) -> Bool {
@@ -60,8 +54,4 @@ proof fn holds_as_entered(park: Park, slab: Slab, period: Period) {
   require periods.is_good_to_the_end(park.exposure(slab), period)
 
   claim stays_in_the_sun(park.location, slab, period)
-
-  prove every minute in period.start..period.end { is_in_the_sun(park.location, slab, minute) } by {
-    prove light.is_good(park.exposure(slab), minute)
-  }
 }

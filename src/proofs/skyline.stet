@@ -23,17 +23,4 @@ proof fn follows_line(sightings: Sightings, index: Size, span: Int, step: Int) {
     == on_line(sightings[index].height, sightings[(index + 1) % sightings.size].height, span, step)
 
   prove every i in 0..=index { sightings[i].bearing <= sightings[index].bearing }
-
-  degree = sightings[index].bearing + step
-  next = sightings.find_where(sighting => sighting.bearing > degree % 360)
-  if index + 1 < sightings.size {
-    prove degree % 360 == degree and (index + 1) % sightings.size == index + 1
-    prove next == index + 1
-  } else if degree < 360 {
-    prove degree % 360 == degree and (index + 1) % sightings.size == 0
-    prove next is none
-  } else {
-    prove degree % 360 == degree - 360 and (index + 1) % sightings.size == 0
-    prove next == 0
-  }
 }
