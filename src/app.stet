@@ -7,6 +7,7 @@ import ./form { Answer, Form }
 import ./light { Minute }
 import ./park { Change, Name, Park }
 import ./periods { Period }
+import ./trails
 
 // The live board looks this far ahead for tours.
 const minutes_of_tours = 24 * 60
@@ -132,6 +133,10 @@ pub fn App.preview_next_light(edit self) {
 pub fn App.change(edit self, take change: Change) {
   claim if change is :close_trail(trail) { @board.park.closed_trails.has(trail) }
   claim identical(@unsaved, old @unsaved + [change])
+  claim every closed in old @board.park.closed_trails {
+    @board.park.closed_trails.has(closed)
+      or (change is :reopen_trail(trail) and trails.is_same(closed, trail))
+  }
 
   var changed = @board.park
   changed.apply(change)

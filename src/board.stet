@@ -68,22 +68,45 @@ fn outlooks_from(park: Park, minute: Minute) -> List<Outlook> {
   claim lists_every_slab(park, result)
   claim is_soonest_first(result)
 
-  search = periods.year_from(minute)
-  var outlooks = List<Outlook>()
-  for slab in park.slabs {
-    invariant every outlook in outlooks { is_sound(park, outlook) }
-    invariant every outlook in outlooks { is_next_light(park, minute, outlook) }
-    invariant every outlook in outlooks {
-      if outlook.next is some(period) { period.start < search.end }
-    }
+  outlooks = park.slabs.map(slab => outlook_for(park, slab, minute))
 
-    outlooks.push(Outlook { slab, next: periods.first_good(park.exposure(slab), search) })
+  // What was found for each slab holds of the copy in its outlook too.
+  prove every index, outlook in outlooks {
+    is_sound(park, outlook) and is_next_light(park, minute, outlook)
+  } by {
+    slab = park.slabs[index]
+    a_year_on = minute + 366 * 24 * 60
+    prove identical(outlook.slab, slab)
+    prove has_none_before(
+      park.exposure(slab),
+      minute,
+      a_year_on,
+      outlook.next?.start else a_year_on,
+    )
+    if outlook.next is some(period) {
+      prove is_good_to_the_end(park.exposure(slab), period)
+      same_slab(park, slab, outlook.slab, 0, 0, period)
+    }
   }
 
   spec unsorted = outlooks
-  sorted = soonest_first(outlooks, search.end)
+  sorted = soonest_first(outlooks, periods.year_from(minute).end)
   proof outlooks_survive_sorting(park, minute, unsorted, sorted)
   sorted
+}
+
+fn outlook_for(park: Park, slab: Slab, minute: Minute) -> Outlook {
+  claim identical(result.slab, slab)
+  claim if result.next is some(period) { is_good_to_the_end(park.exposure(slab), period) }
+  claim if result.next is some(period) { minute <= period.start < minute + 366 * 24 * 60 }
+  claim has_none_before(
+    park.exposure(slab),
+    minute,
+    minute + 366 * 24 * 60,
+    result.next?.start else minute + 366 * 24 * 60,
+  )
+
+  Outlook { slab, next: periods.first_good(park.exposure(slab), periods.year_from(minute)) }
 }
 
 // The slabs that have no good light before `end` come last.
@@ -113,8 +136,12 @@ fn tours_within(park: Park, departures: Period) -> List<Tour> {
     invariant covers(park, departures, index, tours)
 
     spec before = tours
-    if not park.is_closed(slab.trail) { tours.append(tours_to(park, slab, departures)) }
-    proof still_covers(park, departures, index, before, tours)
+    if not park.is_closed(slab.trail) {
+      added = tours_to(park, slab, departures)
+      spec new_tours = added
+      tours.append(added)
+      proof covers_one_more(park, departures, index, before, new_tours, tours)
+    }
   }
 
   spec unsorted = tours

@@ -39,13 +39,16 @@ spec fn is_sound(park: Park, outlook: Outlook) -> Bool {
 }
 
 spec fn is_next_light(park: Park, now: Minute, outlook: Outlook) -> Bool {
-  opaque
-  exposure = park.exposure(outlook.slab)
   a_year_on = now + 366 * 24 * 60
-  (if outlook.next is some(period) { now <= period.start < a_year_on })
-    and if skips_safely(exposure, now, a_year_on) {
-      is_never_good(exposure, now, outlook.next?.start else a_year_on)
-    }
+  start = outlook.next?.start else a_year_on
+  (if outlook.next is not none { now <= start < a_year_on }) and any slab in park.slabs {
+    slab == outlook.slab and has_none_before(park.exposure(slab), now, a_year_on, start)
+  }
+}
+
+spec fn has_none_before(exposure: Exposure, now: Int, end: Int, start: Int) -> Bool {
+  opaque
+  if skips_safely(exposure, now, end) { is_never_good(exposure, now, start) }
 }
 
 // Whether five minutes of good light lie ahead, and it's either just begun or can't be reached any

@@ -24,6 +24,7 @@ pub spec fn is_good_to_the_end(exposure: Exposure, period: Period) -> Bool {
 }
 
 pub spec fn is_never_good(exposure: Exposure, start: Int, end: Int) -> Bool {
+  opaque
   every minute in start..end { not is_good(exposure, minute) }
 }
 

@@ -38,7 +38,9 @@ proof fn outlooks_survive_sorting(park: Park, now: Minute, before: [Outlook], af
   claim every outlook in after { is_next_light(park, now, outlook) }
 
   permutation_all(after, before, outlook => is_sound(park, outlook))
-  permutation_all(after, before, outlook => is_next_light(park, now, outlook))
+  prove every outlook in after {
+    any known in before { identical(known, outlook) }
+  }
 }
 
 // Whether no tour is missed for the first `count` slabs.
@@ -54,6 +56,39 @@ proof fn still_covers(park: Park, departures: Period, count: Size, before: [Tour
   require covers(park, departures, count, before), every tour in before { after.has(tour) }
 
   claim covers(park, departures, count, after)
+}
+
+proof fn covers_one_more(
+  park: Park,
+  departures: Period,
+  index: Size,
+  before: [Tour],
+  added: [Tour],
+  after: [Tour],
+) {
+  require index < park.slabs.size, identical(after, before + added)
+  require covers(park, departures, index, before)
+  require misses_no_tour(park, departures, park.slabs[index], added)
+
+  claim covers(park, departures, index + 1, after)
+
+  prove every at, slab in park.slabs {
+    if at <= index and not park.is_closed(slab.trail) {
+      misses_no_tour(park, departures, slab, after)
+    }
+  } by {
+    if at < index {
+      keeps_tours(park, departures, slab, before, after)
+    } else {
+      keeps_tours(park, departures, slab, added, after)
+    }
+  }
+}
+
+proof fn keeps_tours(park: Park, departures: Period, slab: Slab, before: [Tour], after: [Tour]) {
+  require misses_no_tour(park, departures, slab, before), every tour in before { after.has(tour) }
+
+  claim misses_no_tour(park, departures, slab, after)
 }
 
 spec fn is_worth_a_tour(exposure: Exposure, arrivals: Period, viewing: Period) -> Bool {
