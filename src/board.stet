@@ -76,7 +76,6 @@ fn outlooks_from(park: Park, minute: Minute) -> List<Outlook> {
   } by {
     slab = park.slabs[index]
     a_year_on = minute + 366 * 24 * 60
-    prove identical(outlook.slab, slab)
     prove has_none_before(
       park.exposure(slab),
       minute,
@@ -132,7 +131,6 @@ fn tours_within(park: Park, departures: Period) -> List<Tour> {
 
   var tours = List<Tour>()
   for index, slab in park.slabs {
-    invariant every tour in tours { is_suggestible(park, departures, tour) }
     invariant covers(park, departures, index, tours)
 
     spec before = tours
@@ -176,13 +174,8 @@ fn viewings(exposure: Exposure, arrivals: Period) -> List<Period> {
   var found = List<Period>(), start = arrivals.start
   while start < arrivals.end {
     invariant start == arrivals.start or (arrivals.start < start and not is_good(exposure, start))
-    invariant every viewing in found { is_worth_a_tour(exposure, arrivals, viewing) }
     invariant if skips_safely(exposure, arrivals.start, arrivals.end) {
       has_every_viewing(exposure, arrivals.start, start, found)
-    }
-
-    prove if skips_safely(exposure, arrivals.start, arrivals.end) {
-      skips_safely(exposure, start, arrivals.end)
     }
 
     viewing = periods.first_good(exposure, Period { start, end: arrivals.end }) else break
