@@ -105,6 +105,27 @@ test "a file that's damaged meanwhile is left alone, and saved to once it's mend
   })
 }
 
+// As another copy would, which has room on the disk when this one doesn't.
+fn save_elsewhere(park: Park) {
+  main_host().edit_disk(disk => {
+    room = replace(edit disk.free_bytes, 1_000_000)
+    disk.write_file("park.json", park.to_json())
+    disk.free_bytes = room
+  })
+}
+
+test "a copy that can't save still sees the trails that another closes" with scenarios {
+  with_park(() => {
+    clock = start_clock()
+    main_host().edit_disk(disk => disk.free_bytes = 0)
+    clock.type_text(close_creek)
+    expect shows(clock, "Not saved")
+
+    save_elsewhere(Park { ..equator_park(), closed_trails: ["Ridge"] })
+    expect shows(clock, "No tours to suggest") and shows(clock, "Not saved")
+  })
+}
+
 test "a file that's removed meanwhile is written again" with scenarios {
   with_park(() => {
     clock = start_clock()
