@@ -26,23 +26,11 @@ const sync_interval = 1s
 
 type Failure { message: LogLine }
 
-fn sync(path: Path, edit app: App) {
-  saved = park_file.sync(path, app.board.park, app.unsaved) catch e {
-    app.file_problem = if app.unsaved.is_empty() {
-      "Can't read the park: {e}"
-    } else {
-      "Not saved: {e}"
-    }
-
-    return
-  }
-
-  app.mark_saved(saved)
-}
-
 fn keep_in_sync(path: Path, edit app: App) {
   is_due = ui.every("sync", sync_interval)
-  if is_due or (not app.unsaved.is_empty() and app.file_problem is none) { sync(path, edit app) }
+  if is_due or (not app.unsaved.is_empty() and app.file_problem is none) {
+    park_file.sync(path, edit app)
+  }
 }
 
 // Takes over the terminal, runs a view until it ends, and then puts the terminal back.
@@ -69,7 +57,7 @@ fn run_clock(path: Path, edit app: App) -> ui.Ending {
   })
 
   if not app.unsaved.is_empty() {
-    _ = park_file.sync(path, app.board.park, app.unsaved) catch e {
+    _ = park_file.save(path, app.board.park, app.unsaved) catch e {
       Console.print(app.board.park.to_json())
       fail Failure { message: "can't save the park, so it's printed above: {e}" }
     }

@@ -1,6 +1,7 @@
 // Keeps the park in its file. Several copies of the program may share that file, so a save makes
 // this copy's changes to what the file holds then, and doesn't write over the others'.
 import io
+import ./app { App }
 import ./park { Change, Park }
 
 // The screen stands still while a save waits for another copy's.
@@ -14,7 +15,7 @@ pub fn load(path: Path) -> Park? {
 
 // Saves the changes, and returns the park that the file now holds. `shown` is the park on the
 // screen, which is written if the file is missing.
-pub fn sync(path: Path, shown: Park, changes: [Change]) -> Park {
+pub fn save(path: Path, shown: Park, changes: [Change]) -> Park {
   if changes.is_empty() and load(path) is some(saved) { return saved }
 
   var merged = copy shown
@@ -25,4 +26,19 @@ pub fn sync(path: Path, shown: Park, changes: [Change]) -> Park {
   })
 
   merged
+}
+
+// Saves this copy's changes and takes up the others', or else puts the problem on the screen.
+pub fn sync(path: Path, edit app: App) {
+  saved = save(path, app.board.park, app.unsaved) catch e {
+    app.file_problem = if app.unsaved.is_empty() {
+      "Can't read the park: {e}"
+    } else {
+      "Not saved: {e}"
+    }
+
+    return
+  }
+
+  app.mark_saved(saved)
 }
