@@ -148,6 +148,12 @@ pub fn App.change(edit self, take change: Change) {
 pub fn App.mark_saved(edit self, take saved: Park) {
   @unsaved.clear()
   @file_problem = none
+  @take_up(saved)
+}
+
+// Shows what the file holds now, with the changes that haven't got there yet.
+pub fn App.take_up(edit self, take saved: Park) {
+  for change in @unsaved { saved.apply(change) }
   if saved != @board.park { @show_park(saved) }
 }
 

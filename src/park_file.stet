@@ -31,12 +31,14 @@ pub fn save(path: Path, shown: Park, changes: [Change]) -> Park {
 // Saves this copy's changes and takes up the others', or else puts the problem on the screen.
 pub fn sync(path: Path, edit app: App) {
   saved = save(path, app.board.park, app.unsaved) catch e {
-    app.file_problem = if app.unsaved.is_empty() {
-      "Can't read the park: {e}"
-    } else {
-      "Not saved: {e}"
+    if app.unsaved.is_empty() {
+      app.file_problem = "Can't read the park: {e}"
+      return
     }
 
+    // Others may still be able to save. If reading fails too, the save has already said why.
+    app.file_problem = "Not saved: {e}"
+    if (load(path) catch _ { none }) is some(current) { app.take_up(current) }
     return
   }
 
