@@ -126,6 +126,20 @@ test "a copy that can't save still sees the trails that another closes" with sce
   })
 }
 
+test "a closure that was undone before it was saved doesn't lift another copy's" with scenarios {
+  with_park(() => {
+    clock = start_clock()
+    main_host().edit_disk(disk => disk.free_bytes = 0)
+    clock.type_text("{close_creek}c")
+    expect shows(clock, "Creek is open again.")
+
+    save_elsewhere(Park { ..equator_park(), closed_trails: ["Creek"] })
+    main_host().edit_disk(disk => disk.free_bytes = 1_000_000)
+    wait(2s)
+    expect quit(clock) == 0 and saved_park().is_closed("Creek")
+  })
+}
+
 test "a file that's removed meanwhile is written again" with scenarios {
   with_park(() => {
     clock = start_clock()
