@@ -6,8 +6,14 @@ import ./park { Name }
 
 with Fs, Disk, FileInfo, FileControl = FakeDisk.new()
 
-// A running copy of the program, and what its ranger has done since its last save.
-type Station { app: App, toggled: List<Name> = [] }
+// A running copy of the program, and what its ranger expects of it.
+type Station {
+  app: App,
+  last_read: Park,
+  // The trails that this ranger has closed or reopened since the last save. A reopening only counts
+  // while there's a closure in `last_read` for it to lift.
+  toggled: List<Name> = [],
+}
 
 type Access = works | read_only | cut_off
 
@@ -20,10 +26,15 @@ fn Station.toggle(edit self, trail: Name) {
   @app.select(row else panic("each trail has a slab"))
   @app.toggle_trail()
   @toggled.push(trail)
+  @forget_undone()
+}
+
+fn Station.forget_undone(edit self) {
+  @toggled.retain(trail => @app.board.park.is_closed(trail) or @last_read.is_closed(trail))
 }
 
 fn Station.sync(edit self, access: Access) {
-  shown = copy @app.board.park
+  (shown, before) = (copy @app.board.park, park_on_disk())
   if access == :read_only { Fs.free_bytes = 0 }
   if access == :cut_off { Fs.denied = ["park.json"] }
   sync("park.json", edit @app)
@@ -33,24 +44,28 @@ fn Station.sync(edit self, access: Access) {
     return
   }
 
-  // The board has what's in the file, but for this ranger's own changes.
-  saved = park_on_disk()
+  // The board has what was in the file, but for this ranger's own changes.
   for trail in shared_trails {
-    source = if @toggled.has(trail) { shown } else { saved }
+    source = if @toggled.has(trail) { shown } else { before }
     expect @app.board.park.is_closed(trail) == source.is_closed(trail)
   }
 
+  @last_read = park_on_disk()
+  @forget_undone()
   if access == :works { expect @app.file_problem is none }
   if @app.file_problem is none {
-    expect @app.board.park == saved
+    expect @last_read == @app.board.park
     @toggled.clear()
+  } else {
+    expect @last_read == before
   }
 }
 
 test "copies keep up with each other's closures, whichever saves fail" (seed: u64) {
   park = Park { ..equator_park(), slabs: shared_trails.map(name => level_slab(name, name, [])) }
   io.save("park.json", park.to_json())
-  var stations = [Station { app: App.new(park, moment("2027-03-20T05:00:00Z")) }; 2]
+  app = App.new(park, moment("2027-03-20T05:00:00Z"))
+  var stations = [Station { app, last_read: park }; 2]
   var rng = random.new(seed)
   for _ in 0..200 {
     edit station = stations[rng.below(2)]
