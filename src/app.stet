@@ -26,12 +26,18 @@ pub type App {
   pub dialog: Dialog? = none,
   // These are on the board already, but not yet in the file.
   pub readonly unsaved: List<Change> = [],
+  saved_closures: List<Name>,  // Those in the file when it was last read.
   pub file_problem: Text? = none,
   // Slabs change places as time passes, so the selection goes by name.
   selected_name: Text = "",
 }
   // The live board is never stale, and has the tours of the next 24 hours.
   claim if not @is_previewing { is_live(@board, @now) }
+
+  // No reopening lies in wait for a closure that another ranger has yet to make.
+  claim every change in @unsaved {
+    if change is :reopen_trail(trail) { trails.is_among(@saved_closures, trail) }
+  }
 
 spec fn is_live(board: Board, now: Moment) -> Bool {
   board.minute * 60_000 <= now.ms() < (board.minute + 1) * 60_000
@@ -44,7 +50,7 @@ pub fn minute_of(moment: Moment) -> Minute { moment.ms().floor_div(60_000) }
 pub fn start_of(minute: Minute) -> Moment { Moment.from_seconds(minute * 60) }
 
 pub fn App.new(take park: Park, now: Moment) -> App {
-  var app = App { board: live_board(park, now), now }
+  var app = App { saved_closures: park.closed_trails, board: live_board(park, now), now }
   app.select(0)
   app
 }
@@ -132,7 +138,9 @@ pub fn App.preview_next_light(edit self) {
 // A change takes effect at once, so a trail is closed here even if the disk is full.
 pub fn App.change(edit self, take change: Change) {
   claim if change is :close_trail(trail) { @board.park.closed_trails.has(trail) }
-  claim identical(@unsaved, old @unsaved + [change])
+  claim if is_worth_saving(change, @saved_closures) { @unsaved.has(change) }
+  claim if change is not :reopen_trail(_) { identical(@unsaved, old @unsaved + [change]) }
+  claim every earlier in old @unsaved { @unsaved.has(earlier) or undoes(change, earlier) }
   claim every closed in old @board.park.closed_trails {
     @board.park.closed_trails.has(closed)
       or (change is :reopen_trail(trail) and trails.is_same(closed, trail))
@@ -140,8 +148,19 @@ pub fn App.change(edit self, take change: Change) {
 
   var changed = @board.park
   changed.apply(change)
-  @unsaved.push(change)
+  @unsaved.retain(earlier => not undoes(change, earlier))
+  if is_worth_saving(change, @saved_closures) { @unsaved.push(change) }
   @show_park(changed)
+}
+
+fn undoes(change: Change, earlier: Change) -> Bool {
+  (change, earlier) is (:reopen_trail(opened), :close_trail(closed))
+    and trails.is_same(opened, closed)
+}
+
+// To save the reopening of a trail that's open in the file could only lift someone's later closure.
+fn is_worth_saving(change: Change, saved_closures: [Name]) -> Bool {
+  change is not :reopen_trail(trail) or trails.is_among(saved_closures, trail)
 }
 
 // `saved` is what the file holds now, which includes every change that was made here.
@@ -153,6 +172,8 @@ pub fn App.mark_saved(edit self, take saved: Park) {
 
 // Shows what the file holds now, with the changes that haven't got there yet.
 pub fn App.take_up(edit self, take saved: Park) {
+  @saved_closures = saved.closed_trails
+  @unsaved.retain(change => is_worth_saving(change, saved.closed_trails))
   for change in @unsaved { saved.apply(change) }
   if saved != @board.park { @show_park(saved) }
 }

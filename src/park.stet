@@ -52,7 +52,7 @@ pub fn Park.is_closed(self, trail: Str) -> Bool {
   claim result == any closed in @closed_trails { trails.is_same(closed, trail) }
   claim if any closed in @closed_trails { trails.has_same_words(closed, trail) } { result }
 
-  @closed_trails.any(closed => trails.is_same(closed, trail))
+  trails.is_among(@closed_trails, trail)
 }
 
 pub fn Park.exposure(self, slab: Slab) -> Exposure {

@@ -13,6 +13,8 @@ pub fn is_same(a: Str, b: Str) -> Bool {
   appearance(plain_words(a)) == appearance(plain_words(b))
 }
 
+pub fn is_among(names: [Text], trail: Str) -> Bool { names.any(name => is_same(name, trail)) }
+
 // In lower case, with one space between words.
 fn plain_words(name: Str) -> Text { unicode.words(unicode.name_key(name)).join(" ") }
 
