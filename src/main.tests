@@ -6,6 +6,7 @@ import server/scenarios {
 }
 import ./helpers { equator_park }
 import ./park { Park }
+import ./skyline { Sighting }
 
 fn with_park(story: fn()) {
   scenarios.run(main, autostart: false, () => {
@@ -62,6 +63,21 @@ test "two copies that close trails together keep and show both closures" with sc
     expect shows(first, "No slab on an open trail") and shows(second, "No slab on an open trail")
     expect quit(first) == 0 and quit(second) == 0
     expect saved_park().closed_trails.sorted() == ["Creek", "Ridge"]
+  })
+}
+
+test "changing a slab's walk keeps the skyline that another copy saved meanwhile" with scenarios {
+  with_park(() => {
+    write_file("park.json", Park { ..equator_park(), slabs: equator_park().slabs[2..] }.to_json())
+    (first, second) = (start_clock(), start_clock())
+    (up, clear_field) = ("\x1b[A", "\x15")
+    first.type_text("e{up}{clear_field}30")
+    second.type_text("e{up}{up}{clear_field}25\r")
+    wait(2s)
+    first.type_text("\r")
+    expect quit(first) == 0 and quit(second) == 0
+    expect saved_park().slabs.map(slab => (slab.walk, slab.skyline))
+      == [([1800], [Sighting { bearing: 0, height: 25 }])]
   })
 }
 
