@@ -1,6 +1,8 @@
 // These tests call `sync` themselves, so the disk can fail for one copy and work for another.
 import random
 import system { FakeDisk }
+import ./fields { Field }
+import ./form { Form }
 import ./helpers { equator_park, level_slab, moment }
 import ./park { Name }
 
@@ -75,4 +77,68 @@ test "copies keep up with each other's closures, whichever saves fail" (seed: u6
       station.sync(Access.all[rng.below(3)])
     }
   }
+}
+
+// What two rangers might type in each field. None of it is what Flat or its park has.
+table typed(field: Field) -> (Str, Str) {
+  :park_name => ("Mesa", "Butte")
+  :latitude  => ("10", "20")
+  :longitude => ("30", "40")
+  :time_zone => ("Africa/Lagos", "Asia/Tokyo")
+  :slab_name => ("Ledge", "Floor")
+  :trail     => ("Rim", "Gorge")
+  :tilt      => ("5", "6")
+  :facing    => ("E", "W")
+  :skyline   => ("N:4 S:9", "25")
+  :walk      => ("30", "4 5")
+  :date      => ("", "")
+}
+
+// Opens the form that has this field, and types in just that one.
+fn start_edit(app: App, field: Field, text: Str) -> Form {
+  park = app.board.park
+  for opened in [form.for_location(park.location), form.for_slab(park.slabs[0])] {
+    at = opened.entries.find_where(entry => entry.field == field) else continue
+    var filled = opened
+    filled.entries[at].text = text
+    return filled
+  }
+
+  panic("a form has that field")
+}
+
+fn finish_edit(edit app: App, filled: Form) { app.accept(filled.answer(app.board.park.slabs)) }
+
+// What Ann's copy does between opening her form and the save that works.
+type Overlap = form_stays_open | file_not_read_yet | save_fails
+
+test "edits that overlap end as they would if each form were opened after the last save" {
+  editable = Field.all.filter(field => field != :date)
+  anns_field = each(editable)
+  bos_field = each(editable.filter(field => field != :slab_name))  // A slab is known by its name.
+  (anns_text, bos_text) = (typed(anns_field).0, typed(bos_field).1)
+  park = Park { ..equator_park(), slabs: [level_slab("Flat", "Creek", [])] }
+  io.save("park.json", park.to_json())
+  start = App.new(park, moment("2027-03-20T05:00:00Z"))
+
+  var ann = copy start, bo = copy start
+  anns_form = start_edit(ann, anns_field, anns_text)
+  finish_edit(edit bo, start_edit(bo, bos_field, bos_text))
+  sync("park.json", edit bo)
+
+  overlap = each(Overlap.all)
+  if overlap == :form_stays_open { sync("park.json", edit ann) }
+  finish_edit(edit ann, anns_form)
+  if overlap == :save_fails {
+    Fs.free_bytes = 0
+    sync("park.json", edit ann)
+    Fs.free_bytes = 1_000_000
+  }
+
+  sync("park.json", edit ann)
+
+  var in_turn = copy start
+  finish_edit(edit in_turn, start_edit(in_turn, bos_field, bos_text))
+  finish_edit(edit in_turn, start_edit(in_turn, anns_field, anns_text))
+  expect park_on_disk() == in_turn.board.park and park_on_disk() != park
 }
