@@ -29,4 +29,4 @@ The spec leaves these open. Each has the answer that the program goes by.
 - Previews go from 1900 to 2100, where the sun's formulas are good.
 - A change takes effect even if it can't be saved. The screen then says so, and the save is tried again each second. If it still fails at the end, the park is printed and the exit code is 1.
 - A reopening that can't be saved yet is forgotten once the file is seen to have that trail open, so it doesn't lift a later closure.
-- Copies that share a file see each other's changes within about a second, even while their own can't be saved. If two edit the same slab, the later one wins. A file that's removed while the program runs is written again.
+- Copies that share a file see each other's changes within about a second, even while their own can't be saved. An edit sets only the fields that its ranger changed. If two change the same field, or add slabs with one name, the one that's saved later wins. An edit to a slab that another copy has deleted or renamed adds it again. A file that's removed while the program runs is written again.

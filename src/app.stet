@@ -174,7 +174,7 @@ pub fn App.mark_saved(edit self, take saved: Park) {
 pub fn App.take_up(edit self, take saved: Park) {
   @saved_closures = saved.closed_trails
   @unsaved.retain(change => is_worth_saving(change, saved.closed_trails))
-  for change in @unsaved { saved.apply(change) }
+  saved.catch_up(@board.park, @unsaved)
   if saved != @board.park { @show_park(saved) }
 }
 
@@ -198,7 +198,7 @@ pub fn App.accept(edit self, answer: Answer) {
   match answer {
     :date(date) => @preview_date(date)
     :change(change) => {
-      if change is :put_slab(_, slab) { @selected_name = slab.name }
+      if change is :add_slab(slab) | :edit_slab(_, slab) { @selected_name = slab.name }
       @change(change)
     }
   }

@@ -43,7 +43,7 @@ test "a late tour leaves now, as long as five minutes of light would be left" {
 
 test "a long walk leaves before a short one whose light comes sooner" {
   var park = equator_park()
-  park.apply(:put_slab("Far", level_slab("Far", "Ridge", [5 * 3600, 3600, 1])))
+  park.apply(:add_slab(level_slab("Far", "Ridge", [5 * 3600, 3600, 1])))
   expect timetable(board_at(park, "08:00"))[..2] == ["10:40 Far 16:41", "11:12 Wall 12:12"]
 }
 
@@ -121,7 +121,7 @@ test "the next light is the model's through a whole year, even if there's none" 
   }
 
   var park = equator_park()
-  park.apply(:put_slab("Shaft", shaft))
+  park.apply(:add_slab(shaft))
   park.location.latitude = 23.4
   now = minute("2027-07-20T00:00:00Z")
   board = Board.new(park, now, Period { start: now, end: now + 1440 })

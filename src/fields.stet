@@ -22,6 +22,10 @@ pub table Field | label: Str  | hint: Str {
   date          | "Date"      | "A day from 1900 to 2100, as in 2027-06-21."
 }
 
+// An open horizon, or a walk with no legs. It has to read back as it was, or an edit would take it
+// for something that the ranger had typed.
+const nothing = "0"
+
 const compass_points = ["n", "ne", "e", "se", "s", "sw", "w", "nw"]
 
 pub fn read_name(text: Str) -> Name? { Name.of(unicode.trim(text)) }
@@ -59,6 +63,7 @@ pub fn read_facing(text: Str) -> Facing? {
 // A skyline that's left empty is refused, since forgetting it would send tours into the shade.
 pub fn read_skyline(text: Str) -> Sightings? {
   if text.is_blank() { return none }
+  if text.trim() == nothing { return [] }
   var sightings = List<Sighting>()
   if Degrees.read(text.trim()) is some(all_around) {
     return Sightings.of([Sighting { bearing: 0, height: try Height.of(all_around) }])
@@ -80,6 +85,7 @@ pub fn read_skyline(text: Str) -> Sightings? {
 
 // A walk that's left empty is refused, since forgetting it would make every tour late.
 pub fn read_walk(text: Str) -> Walk? {
+  if text.trim() == nothing { return [] }
   var legs = List<LegSeconds>()
   for word in text.words() {
     (minutes, after_colon) = word.cut(':')
@@ -98,11 +104,11 @@ pub fn read_date(text: Str) -> time.Date? { time.Date.parse(text.trim()) }
 pub fn write_degrees(angle: Degrees) -> Text { angle.text().without_trailing_zeros() }
 
 pub fn write_skyline(sightings: [Sighting]) -> Text {
-  if sightings.is_empty() { return "0" }
+  if sightings.is_empty() { return nothing }
   sightings.map(sighting => "{sighting.bearing}:{write_degrees(sighting.height)}").join(" ")
 }
 
 pub fn write_walk(legs: [LegSeconds]) -> Text {
-  if legs.is_empty() { return "0" }
+  if legs.is_empty() { return nothing }
   legs.map(leg => "{leg / 60}:{(leg % 60).zero_pad(2)}").join(" ")
 }

@@ -39,9 +39,8 @@ test "what's written for editing reads back the same" (
   legs: Walk,
 ) {
   expect read_tilt(write_degrees(tilt)) == tilt
-  expect read_skyline(write_skyline(sightings))
-    == if sightings.is_empty() { read_skyline("0") } else { sightings }
-  expect read_walk(write_walk(legs)) == if legs.is_empty() { [0] } else { legs }
+  expect read_skyline(write_skyline(sightings)) == sightings
+  expect read_walk(write_walk(legs)) == legs
 }
 
 test "no text makes a reader panic" (text: Text) {

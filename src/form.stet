@@ -1,9 +1,9 @@
 // A form that's being filled in, and what it comes to.
 import time
 import ./fields { Field }
-import ./park { Change, Location, Name, Slab, is_same_name }
+import ./park { Change, Location, Slab, is_same_name }
 
-pub type Purpose = locate | add_slab | edit_slab(old_name: Name) | choose_date
+pub type Purpose = locate | edit_location(Location) | add_slab | edit_slab(Slab) | choose_date
 
 pub data Entry { field: Field, text: Text = "" }
 pub data Refusal { field: Field, reason: Text }
@@ -27,7 +27,7 @@ pub fn new_date() -> Form { blank(:choose_date, [:date]) }
 
 pub fn for_location(location: Location) -> Form {
   Form {
-    purpose: :locate,
+    purpose: :edit_location(location),
     entries: [
       Entry { field: :park_name, text: location.name },
       Entry { field: :latitude, text: "{location.latitude}" },
@@ -39,7 +39,7 @@ pub fn for_location(location: Location) -> Form {
 
 pub fn for_slab(slab: Slab) -> Form {
   Form {
-    purpose: :edit_slab(slab.name),
+    purpose: :edit_slab(slab),
     entries: [
       Entry { field: :slab_name, text: slab.name },
       Entry { field: :trail, text: slab.trail },
@@ -55,14 +55,12 @@ pub fn for_slab(slab: Slab) -> Form {
 pub fn Form.answer(self, slabs: [Slab]) -> Answer {
   match @purpose {
     :locate => :change(:relocate(@location()))
+    :edit_location(before) => :change(:edit_location(before, @location()))
     :choose_date => :date(@read(:date, fields.read_date))
-    :add_slab => {
-      slab = @slab(slabs)
-      :change(:put_slab(slab.name, slab))
-    }
-    :edit_slab(old_name) => {
-      others = slabs.filter(slab => not is_same_name(slab.name, old_name))
-      :change(:put_slab(old_name, @slab(others)))
+    :add_slab => :change(:add_slab(@slab(slabs)))
+    :edit_slab(before) => {
+      others = slabs.filter(slab => not is_same_name(slab.name, before.name))
+      :change(:edit_slab(before, @slab(others)))
     }
   }
 }

@@ -7,10 +7,10 @@ import ./park { Slab }
 pub type Outcome = answered(Answer) | canceled
 
 table title(purpose: Purpose) -> Text {
-  :locate       => "The park's location"
-  :add_slab     => "Add a slab"
-  :edit_slab(_) => "Edit the slab"
-  :choose_date  => "Preview a day"
+  :locate or :edit_location(_) => "The park's location"
+  :add_slab                    => "Add a slab"
+  :edit_slab(_)                => "Edit the slab"
+  :choose_date                 => "Preview a day"
 }
 
 // Returns none for as long as the form stays open. `slabs` are those that the park has.

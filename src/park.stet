@@ -31,9 +31,12 @@ pub Park is Json { is_saved = true }
 Slab is Json { walk as "walk_seconds" }
 
 // Making a change twice is the same as making it once, so a save that failed can be tried again.
+// An edit sets only the fields that its ranger changed, since another may have changed the rest.
 pub type Change =
   | relocate(Location)
-  | put_slab(old_name: Name, slab: Slab)  // A new slab's old name is its own.
+  | edit_location(before: Location, after: Location)
+  | add_slab(Slab)
+  | edit_slab(before: Slab, after: Slab)
   | remove_slab(Name)
   | close_trail(Name)
   | reopen_trail(Name)
@@ -80,13 +83,26 @@ pub fn Park.apply(edit self, change: Change) {
   }
 
   // A slab is kept as it was entered, until a change names it.
-  claim if change is :put_slab(_, slab) { @slabs.has(slab) }
+  claim if change is :add_slab(slab) { @slabs.has(slab) }
+  claim if change is :edit_slab(before, after) {
+    any slab in @slabs { has_what_was_typed(slab, before, after) }
+  }
+
   claim every slab in old @slabs { @slabs.has(slab) or is_named_by(change, slab) }
 
   match change {
     :relocate(location) => @location = location
+    :edit_location(before, after) => @location = @location.edited(before, after)
     // allow(slow-guard): the names are compared once for each edit.
-    :put_slab(old_name, slab) => @slabs = without(without(@slabs, old_name), slab.name) + [slab]
+    :add_slab(slab) => @slabs = without(@slabs, slab.name) + [slab]
+    :edit_slab(before, after) => {
+      // It has its new name if this edit was made already, and is put back if it's gone.
+      current = @slab_named(before.name) else @slab_named(after.name) else before
+      slab = current.edited(before, after)
+
+      // allow(slow-guard): as above.
+      @slabs = without(without(@slabs, before.name), slab.name) + [slab]
+    }
     // allow(slow-guard): as above.
     :remove_slab(name) => @slabs = without(@slabs, name)
     :close_trail(trail) => _ = @closed_trails.push_unique(trail)
@@ -94,13 +110,58 @@ pub fn Park.apply(edit self, change: Change) {
   }
 }
 
+// Makes the changes that led to `shown`. A save can fail after it's written, and then they mustn't
+// be made again, or two slabs that swapped names would swap back.
+pub fn Park.catch_up(edit self, shown: Park, changes: [Change]) {
+  if self == shown { return }
+  for change in changes { @apply(change) }
+}
+
 spec fn is_named_by(change: Change, slab: Slab) -> Bool {
   match change {
-    :put_slab(old_name, put) =>
-      is_same_name(slab.name, old_name) or is_same_name(slab.name, put.name)
+    :add_slab(added) => is_same_name(slab.name, added.name)
+    :edit_slab(before, after) =>
+      is_same_name(slab.name, before.name) or is_same_name(slab.name, after.name)
     :remove_slab(name) => is_same_name(slab.name, name)
     else => false
   }
+}
+
+spec fn has_what_was_typed(slab: Slab, before: Slab, after: Slab) -> Bool {
+  slab.name == after.name
+    and (slab.trail == after.trail or after.trail == before.trail)
+    and (slab.tilt == after.tilt or after.tilt == before.tilt)
+    and (slab.facing == after.facing or after.facing == before.facing)
+    and (slab.skyline == after.skyline or after.skyline == before.skyline)
+    and (slab.walk == after.walk or after.walk == before.walk)
+}
+
+fn edited_field<T: Equal + Copy>(current: T, before: T, after: T) -> T {
+  if after == before { current } else { after }
+}
+
+fn Location.edited(self, before: Location, after: Location) -> Location {
+  Location {
+    name: edited_field(@name, before.name, after.name),
+    latitude: edited_field(@latitude, before.latitude, after.latitude),
+    longitude: edited_field(@longitude, before.longitude, after.longitude),
+    time_zone: edited_field(@time_zone, before.time_zone, after.time_zone),
+  }
+}
+
+fn Slab.edited(self, before: Slab, after: Slab) -> Slab {
+  Slab {
+    name: after.name,
+    trail: edited_field(@trail, before.trail, after.trail),
+    tilt: edited_field(@tilt, before.tilt, after.tilt),
+    facing: edited_field(@facing, before.facing, after.facing),
+    skyline: edited_field(@skyline, before.skyline, after.skyline),
+    walk: edited_field(@walk, before.walk, after.walk),
+  }
+}
+
+fn Park.slab_named(self, name: Str) -> Slab? {
+  @slabs.first_where(slab => is_same_name(slab.name, name))
 }
 
 fn without(slabs: [Slab], name: Str) -> List<Slab> {

@@ -10,9 +10,15 @@ fn names(park: Park) -> Text { park.slabs.map(slab => "{slab.name}").join(" ") }
 
 test "slabs are added, renamed and removed" {
   added = level_slab("New", "Creek", [])
-  expect names(after([:put_slab("New", added)])) == "Pit Wall Flat New"
-  expect names(after([:put_slab("Wall", added)])) == "Pit Flat New"
+  expect names(after([:add_slab(added)])) == "Pit Wall Flat New"
+  expect names(after([:edit_slab(equator_park().slabs[1], added)])) == "Pit Flat New"
   expect names(after([:remove_slab("Pit")])) == "Wall Flat"
+}
+
+test "an edit sets what was typed, and puts back a slab that's gone" (slab: Slab) {
+  wall = equator_park().slabs[1]
+  expect after([:edit_slab(wall, slab)]).slabs.last() == slab
+  expect after([:remove_slab("Wall"), :edit_slab(wall, wall)]).slabs.last() == wall
 }
 
 test "a trail is closed and reopened, however its name is capitalized" {
@@ -23,14 +29,22 @@ test "a trail is closed and reopened, however its name is capitalized" {
 }
 
 test "a change that's made twice is made once" (slab: Slab, name: Name) {
-  change: Change =
-    each(:put_slab(name, slab), :remove_slab(name), :close_trail(name), :reopen_trail(name))
+  (location, wall) = (equator_park().location, equator_park().slabs[1])
+  change: Change = each(
+    :edit_location(location, Location { ..location, name }),
+    :add_slab(slab),
+    :edit_slab(Slab { ..wall, name }, slab),
+    :edit_slab(Slab { ..wall, tilt: 1 }, slab),
+    :remove_slab(name),
+    :close_trail(name),
+    :reopen_trail(name),
+  )
   expect after([change, change]) == after([change])
 }
 
 test "a park reads back as it was saved" (slab: Slab, latitude: Latitude, trail: Name) {
   location = Location { ..equator_park().location, latitude }
-  park = after([:put_slab(slab.name, slab), :close_trail(trail), :relocate(location)])
+  park = after([:add_slab(slab), :close_trail(trail), :relocate(location)])
   expect Park.from_json(park.to_json()) == park
 }
 

@@ -21,7 +21,7 @@ pub fn save(path: Path, shown: Park, changes: [Change]) -> Park {
   var merged = copy shown
   io.update(path, wait: longest_wait, contents => {
     merged = if contents is some(bytes) { Park.from_json(bytes) } else { shown }
-    for change in changes { merged.apply(change) }
+    merged.catch_up(shown, changes)
     merged.to_json().into_bytes()
   })
 

@@ -4,7 +4,7 @@ import system { FakeDisk }
 import ./fields { Field }
 import ./form { Form }
 import ./helpers { equator_park, level_slab, moment }
-import ./park { Name }
+import ./park { Name, Slab }
 
 with Fs, Disk, FileInfo, FileControl = FakeDisk.new()
 
@@ -141,4 +141,19 @@ test "edits that overlap end as they would if each form were opened after the la
   finish_edit(edit in_turn, start_edit(in_turn, bos_field, bos_text))
   finish_edit(edit in_turn, start_edit(in_turn, anns_field, anns_text))
   expect park_on_disk() == in_turn.board.park and park_on_disk() != park
+}
+
+test "slabs that swapped names stay swapped, if a save that was written is tried again" {
+  var app = App.new(equator_park(), moment("2027-03-20T05:00:00Z"))
+  [pit, wall, _] = equator_park().slabs else panic("it has three")
+  spare = Slab { ..pit, name: "Spare" }
+  app.change(:edit_slab(pit, spare))
+  app.change(:edit_slab(wall, Slab { ..wall, name: "Pit" }))
+  app.change(:edit_slab(spare, Slab { ..pit, name: "Wall" }))
+  swapped = copy app.board.park
+  io.save("park.json", swapped.to_json())
+
+  app.take_up(park_on_disk())
+  sync("park.json", edit app)
+  expect park_on_disk() == swapped and app.board.park == swapped
 }
