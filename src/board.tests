@@ -63,6 +63,13 @@ test "a slab whose trail was typed with other spaces is closed with it" {
   expect board_at(park, "00:00").tours.size == 4
 }
 
+test "a slab whose trail was typed with another dash or apostrophe is closed with it" {
+  typed: Name = each("Devil's Rim - West", "Devil's Rim−West", "Devil´s Rim-West")
+  slabs = [level_slab("A", "Devil's Rim-West", []), level_slab("B", typed, [])]
+  park = Park { ..equator_park(), slabs: slabs[..], closed_trails: [slabs[0].trail] }
+  expect timetable(board_at(park, "00:00")).is_empty()
+}
+
 test "a park with no slabs has an empty board" {
   board = board_at(Park { ..equator_park(), slabs: [] }, "00:00")
   expect board.outlooks.is_empty() and board.tours.is_empty()
