@@ -21,8 +21,8 @@ The spec leaves these open. Each has the answer that the program goes by.
 - The live board has the tours that leave in the next 24 hours. A preview has all that leave on its day, and its clock stands still.
 - A slab's next light is looked for up to a year ahead. Slabs that tie are in the order of their names, and those with none come last.
 - A closed trail stays closed on every day, and after a restart, until it's reopened. Its slabs stay listed, marked as closed, and the main countdown skips them.
-- Capitals don't matter in the names of slabs and trails. No two slabs have the same name, though theirs may differ only in spacing.
-- A trail's name also matches whatever its spacing, invisible characters, and style of apostrophe or dash. A misspelled one, or one with a look-alike letter from another alphabet, is another trail.
+- Capitals don't matter in the names of slabs and trails. No two slabs have the same name, though theirs may differ only in spacing, or in a Turkish ı or İ.
+- A trail's name also matches whatever its invisible characters, its style of apostrophe, quote or dash, the dots on its i's, and the spaces between its words and marks. A misspelled one, one whose words are run together, or one with a look-alike letter from another alphabet, is another trail.
 - A slab's skyline and walk can't be left empty in its form. A skyline is from 0° to 90° high, so where the land falls away, it's 0. A leg takes at most a day.
 - Times are by the park's time zone, whatever the computer's is. The zones' rules are those that the program was built with.
 - A leaving time that the clocks show twice, on the night that they go back, has the zone's name too, as in 01:12 MDT.

@@ -18,18 +18,28 @@ pub fn is_among(names: [Text], trail: Str) -> Bool { names.any(name => is_same(n
 // In lower case, with one space between words.
 fn plain_words(name: Str) -> Text { unicode.words(unicode.name_key(name)).join(" ") }
 
-// Drops what pasting from a document or a map brings along: invisible characters, ligatures, wide
-// letters, curly apostrophes and long dashes.
+// Drops what another keyboard, or pasting from a document or a map, brings along: invisible
+// characters, ligatures, wide letters, styles of punctuation and the spaces around it.
 fn appearance(name: Str) -> Text {
   var visible = ""
-  for char in unicode.nfkc(name).chars {
-    match char {
-      _ if unicode.is_default_ignorable(char) => {}
-      _ if unicode.category(char) == :dash_punctuation => visible.push('-')
-      '‘' | '’' | 'ʼ' => visible.push('\'')
-      else => visible.push_char(char)
-    }
+
+  // The accent key's mark has to go first, since NFKC would split it into a space and an accent.
+  for char in unicode.nfkc(name.replace("´", "'")).chars {
+    if unicode.is_default_ignorable(char) { continue }
+    plain = plain_mark(char)
+    visible.add(if unicode.is_punctuation_or_symbol(plain) { " {plain} " } else { "{plain}" })
   }
 
-  plain_words(visible)
+  // Two hyphens stand for a dash. Turkish pairs I with ı and İ with i, so those are all one letter.
+  plain_words(visible).replace("- -", "-").replace("ı", "i").replace("i\u{307}", "i")
+}
+
+fn plain_mark(char: Char) -> Char {
+  match char {
+    _ if unicode.category(char) == :dash_punctuation => '-'
+    '−' | '⁃' => '-'
+    '‘' | '’' | '‛' | 'ʼ' | 'ʻ' | 'ʹ' | '′' | '`' => '\''
+    '“' | '”' | '„' => '"'
+    else => char
+  }
 }
