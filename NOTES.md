@@ -8,6 +8,8 @@ The spec leaves these open. Each has the answer that the program goes by.
 - **How late is "now"?** The board goes by whole minutes, and says to leave now all through a tour's leaving minute. Someone who sets off at the end of it arrives up to 59 seconds late, and so may get just over four minutes of light.
 - **What is a tour?** A walk to one slab for one viewing period. Tours may overlap, since the spec doesn't say how many rangers there are.
 - **Can a walk use several trails?** No. A slab is on one trail, and closing a trail affects only the slabs that name it.
+- **Does a closure follow a trail that's respelled?** No. Giving a slab another trail's name moves it to that trail, so its tours come back, with no message.
+- **What if two copies clash over a slab?** Of two that are added with one name, the earlier is lost untold, against rule 5. An edit to one that was renamed or deleted meanwhile brings it back, with its old skyline and trail.
 
 ## Rules that always hold
 1. I'm never sent to a slab while the sun is behind its skyline or below its surface.
