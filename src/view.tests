@@ -308,3 +308,14 @@ fn shadow_row(facing: Facing) -> F64 {
 test "the dawn shadow is at the top of a slab that faces west, and the bottom of one facing east" {
   expect shadow_row(270) + 1.0 < shadow_row(90)
 }
+
+test "tours to slabs whose names begin alike say which is which, on a small screen" {
+  slabs = [
+    level_slab("Theropod Trackway 1", "Rim", [3600]),
+    level_slab("Theropod Trackway 2", "Rim", [60]),
+  ]
+  app = App.new(Park { ..equator_park(), slabs: slabs[..] }, moment("2027-03-20T05:00:00Z"))
+  var desk = Desk { app, session: ui.Session.new((80, 24)) }
+  tours = desk.press().cut_text("Tours in").1 else panic("the screen has its tours")
+  expect tours.contains("Trackway 1") and tours.contains("Trackway 2")
+}
