@@ -3,7 +3,7 @@ import random
 import ./helpers { equator_park, level_slab, minute, moment }
 import ./light { Facing }
 import ./model { Judge, PlainTour, plain_tours, random_park }
-import ./park { Location, Park, ZoneName }
+import ./park { Location, Name, Park, ZoneName }
 
 const down = "\x1b[B"
 const right = "\x1b[C"
@@ -318,4 +318,66 @@ test "tours to slabs whose names begin alike say which is which, on a small scre
   var desk = Desk { app, session: ui.Session.new((80, 24)) }
   tours = desk.press().cut_text("Tours in").1 else panic("the screen has its tours")
   expect tours.contains("Trackway 1") and tours.contains("Trackway 2")
+}
+
+// Nothing else on the screen is in these letters, so a name can be found however it's laid out.
+const slab_letters = "αβγδεζ足跡"
+const trail_letters = "бгджзл山道"
+
+// From one letter to well over a screen's width, with words of any length.
+fn random_name(edit rng: random.Rng, letters: Str) -> Name {
+  var name = ""
+  for _ in 0..rng.between(1, 70) {
+    if not name.is_empty() and rng.chance(0.15) { name.add(" ") }
+    name.push_char(rng.choice(letters.char_list()) else panic("there are some"))
+  }
+
+  Name(name)
+}
+
+fn only(letters: Str, text: Str) -> List<Char> {
+  wanted = letters.char_list()
+  text.char_list().filter(char => wanted.has(char))
+}
+
+// What's inside the panel on the left that has this title.
+fn panel_text(screen: Str, title: Str) -> Text {
+  below = screen.cut_text(title).1 else panic("the screen has that panel")
+  rows = below.cut_text("\n╰").0.lines()[1..]
+  rows.map(row => "{row.split_text("│").get(1) else ""}").join("\n")
+}
+
+test "wherever a name says where to go or what a key did, it's shown whole" (seed: u64) {
+  var rng = random.new(seed), park = Park { ..equator_park(), slabs: [] }
+  for _ in 0..2 {
+    (name, trail) = (random_name(edit rng, slab_letters), random_name(edit rng, trail_letters))
+    park.apply(:add_slab(level_slab(name, trail, [60])))
+  }
+
+  app = App.new(park, moment("2027-03-20T05:00:00Z"))
+  (listed, toured) = (app.board.outlooks.map(it => it.slab), app.board.tours.map(it => it.slab))
+  var desk = Desk { app, session: ui.Session.new((rng.between(80, 130), 130)) }
+  screen = desk.press()
+  for (title, slabs) in [("Slabs, by", listed), ("Tours in", toured)] {
+    shown = panel_text(screen, title)
+    expect only(slab_letters, shown) == slabs.flat_map(slab => only(slab_letters, slab.name))
+    if shown.contains("Trail") {
+      expect only(trail_letters, shown) == slabs.flat_map(slab => only(trail_letters, slab.trail))
+    }
+  }
+
+  first = listed[0]
+  expect only(slab_letters, screen.cut_text("╭").0) == only(slab_letters, first.name)
+
+  notice = desk.press("c").split_text("╯").last() else ""
+  expect only(trail_letters, notice) == only(trail_letters, first.trail)
+  expect notice.contains("closed.")
+
+  // The dialog is drawn alone, so that the names behind it don't count.
+  _ = desk.press("d")
+  dialog = desk.session.render((edit provider) => with ui.View = edit provider {
+    controls.show_dialog(edit desk.app)
+  })
+
+  expect only(slab_letters, dialog.text()) == only(slab_letters, first.name)
 }
