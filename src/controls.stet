@@ -60,7 +60,8 @@ pub fn show_dialog(edit app: App) {
 }
 
 fn confirm_removal(edit app: App, name: Name) {
-  ui.dialog("remove", "Delete {name}?", () => {
+  ui.dialog("remove", "Delete a slab", () => {
+    ui.text("Delete {name}?")
     if ui.is_pressed(:char('y'), help: "delete") {
       app.dialog = none
       app.change(:remove_slab(name))

@@ -50,7 +50,7 @@ fn lists(edit app: App, viewpoint: Viewpoint) {
 }
 
 fn status_line(edit app: App) {
-  if app.file_problem is some(problem) { ui.label(" {problem}", style: alarm) }
+  if app.file_problem is some(problem) { message(problem, alarm) }
   if app.notice.is_empty() {
     return ui.label(
       " c close/open trail  ←→ day  ,. time  n now  a add  e edit  ? more  q quit",
@@ -58,10 +58,15 @@ fn status_line(edit app: App) {
     )
   }
 
-  ui.label(" {app.notice}", style: Style { color: :yellow, bold: true })
+  message(app.notice, Style { color: :yellow, bold: true })
 
   // The timer is named after the notice, so a new one gets its full time.
   if ui.after(app.notice, notice_time) { app.notice.clear() }
+}
+
+// It wraps, but not so far that it pushes the board off the screen.
+fn message(text: Str, style: Style) {
+  ui.column(height: :at_most(4), padding: (1, 0), () => ui.text(text, style: style))
 }
 
 fn title_bar(app: App, viewpoint: Viewpoint) {
@@ -79,14 +84,14 @@ fn title_bar(app: App, viewpoint: Viewpoint) {
 }
 
 fn headline(app: App, viewpoint: Viewpoint) {
-  some(Outlook { slab, next: some(period) }) = app.highlight()
-    else return ui.label(" No slab on an open trail has good light ahead.", style: muted)
+  some(Outlook { slab, next: some(period) }) =
+    app.highlight() else return message("No slab on an open trail has good light ahead.", muted)
 
   if period.has(app.board.minute) {
-    ui.label(" Good light now, for {viewpoint.countdown(period.end)}, on {slab.name}", style: good)
+    message("Good light now, for {viewpoint.countdown(period.end)}, on {slab.name}", good)
   } else {
     wait = viewpoint.countdown(period.start)
-    ui.label(" Good light in {wait}, on {slab.name}", style: Style { bold: true })
+    message("Good light in {wait}, on {slab.name}", Style { bold: true })
   }
 }
 
@@ -124,7 +129,7 @@ fn slab_cell(app: App, viewpoint: Viewpoint, outlook: Outlook, column: Size) {
   }
 
   style = if is_closed { muted } else if is_good_now { good } else { Style {} }
-  ui.label(text, style: style, align: if column == 2 { :right } else { :left })
+  ui.text(text, style: style, align: if column == 2 { :right } else { :left })
 }
 
 fn tour_list(app: App, viewpoint: Viewpoint) {
@@ -158,8 +163,10 @@ fn tour_row(width: Size, leave_width: Size, style: Style, cells: [Text; 6]) {
   ui.row(gap: 1, () => {
     ui.label(leave, style: style, width: :fixed(leave_width))
     ui.label(wait, style: style, align: :right, width: :fixed(8))
-    ui.label(slab, style: style, width: :weighted(3))
-    ui.label(trail, style: style, width: :weighted(2))
+
+    // Names wrap, since two may differ only at the end.
+    ui.text(slab, style: style, width: :weighted(3))
+    ui.text(trail, style: style, width: :weighted(2))
     if width >= wide_list {
       ui.label(walking, style: style, align: :right, width: :fixed(7))
       ui.label(viewing, style: style, width: :fixed(15))
