@@ -5,7 +5,7 @@ import server/scenarios {
   start_command, wait, write_file,
 }
 import ./helpers { equator_park }
-import ./park { Park }
+import ./park { Park, Slab }
 import ./skyline { Sighting }
 
 fn with_park(story: fn()) {
@@ -78,6 +78,24 @@ test "changing a slab's walk keeps the skyline that another copy saved meanwhile
     expect quit(first) == 0 and quit(second) == 0
     expect saved_park().slabs.map(slab => (slab.walk, slab.skyline))
       == [([1800], [Sighting { bearing: 0, height: 25 }])]
+  })
+}
+
+test "an edit doesn't bring back a slab that another copy has renamed and closed" with scenarios {
+  with_park(() => {
+    flat = equator_park().slabs[2]
+    write_file("park.json", Park { ..equator_park(), slabs: [flat] }.to_json())
+    clock = start_clock()
+    clock.type_text("e\x1b[A\x1530")
+    expect shows(clock, "Edit the slab")
+
+    moved = Slab { ..flat, name: "Ledge", trail: "Rim" }
+    park = Park { ..equator_park(), slabs: [moved], closed_trails: ["Rim"] }
+    write_file("park.json", park.to_json())
+    wait(2s)
+    clock.type_text("\r")
+    wait(2s)
+    expect saved_park() == park and shows(clock, "renamed or deleted")
   })
 }
 
