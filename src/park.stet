@@ -90,6 +90,9 @@ pub fn Park.apply(edit self, change: Change) {
 
   claim every slab in old @slabs { @slabs.has(slab) or is_named_by(change, slab) }
 
+  // No slab comes back from an old form, and nor does any field that wasn't typed.
+  claim every slab in @slabs { (old @slabs).has(slab) or is_made_by(change, old @slabs, slab) }
+
   match change {
     :relocate(location) => @location = location
     :edit_location(before, after) => @location = @location.edited(before, after)
@@ -125,6 +128,24 @@ spec fn is_named_by(change: Change, slab: Slab) -> Bool {
     :remove_slab(name) => is_same_name(slab.name, name)
     else => false
   }
+}
+
+spec fn is_made_by(change: Change, earlier: [Slab], slab: Slab) -> Bool {
+  match change {
+    :add_slab(added) => slab == added
+    :edit_slab(before, after) => any current in earlier {
+      is_same_name(current.name, before.name) and keeps_the_rest(slab, current, before, after)
+    }
+    else => false
+  }
+}
+
+spec fn keeps_the_rest(slab: Slab, current: Slab, before: Slab, after: Slab) -> Bool {
+  (slab.trail == current.trail or after.trail != before.trail)
+    and (slab.tilt == current.tilt or after.tilt != before.tilt)
+    and (slab.facing == current.facing or after.facing != before.facing)
+    and (slab.skyline == current.skyline or after.skyline != before.skyline)
+    and (slab.walk == current.walk or after.walk != before.walk)
 }
 
 spec fn has_what_was_typed(slab: Slab, before: Slab, after: Slab) -> Bool {
