@@ -26,6 +26,8 @@ pub type App {
   pub dialog: Dialog? = none,
   // These are on the board already, but not yet in the file.
   pub readonly unsaved: List<Change> = [],
+  // These clashed with another copy's and were undone. They stay until the ranger has seen that.
+  pub refused: List<Change> = [],
   saved_closures: List<Name>,  // Those in the file when it was last read.
   pub file_problem: Text? = none,
   // Slabs change places as time passes, so the selection goes by name.
@@ -163,18 +165,21 @@ fn is_worth_saving(change: Change, saved_closures: [Name]) -> Bool {
   change is not :reopen_trail(trail) or trails.is_among(saved_closures, trail)
 }
 
-// `saved` is what the file holds now, which includes every change that was made here.
-pub fn App.mark_saved(edit self, take saved: Park) {
+// `saved` is what the file holds now, which includes every change that was made here but `refused`.
+pub fn App.mark_saved(edit self, take saved: Park, refused: [Change]) {
   @unsaved.clear()
+  @refused.extend(refused)
   @file_problem = none
   @take_up(saved)
 }
 
 // Shows what the file holds now, with the changes that haven't got there yet.
 pub fn App.take_up(edit self, take saved: Park) {
-  @saved_closures = saved.closed_trails
-  @unsaved.retain(change => is_worth_saving(change, saved.closed_trails))
-  saved.catch_up(@board.park, @unsaved)
+  closures = copy saved.closed_trails
+  replay = saved.catch_up(@board.park, @unsaved)
+  @unsaved = replay.made.filter(change => is_worth_saving(change, closures))
+  @saved_closures = closures
+  @refused.extend(replay.refused)
   if saved != @board.park { @show_park(saved) }
 }
 

@@ -31,7 +31,10 @@ pub fn handle_keys(edit app: App) {
   if ui.is_pressed(:char('.')) { app.preview(app.board.minute + minutes_per_step) }
   if ui.is_pressed(:enter) { app.preview_next_light() }
   if ui.is_pressed(:char('g')) { app.dialog = :form(form.new_date()) }
-  if ui.is_pressed(:char('n')) or ui.is_pressed(:escape) { app.go_live() }
+  if ui.is_pressed(:char('n')) { app.go_live() }
+  if ui.is_pressed(:escape) {
+    if app.refused.is_empty() { app.go_live() } else { _ = app.refused.remove(0) }
+  }
 
   if ui.is_pressed(:char('l')) {
     app.dialog = :form(form.for_location(app.board.park.location))

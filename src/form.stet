@@ -60,6 +60,10 @@ pub fn Form.answer(self, slabs: [Slab]) -> Answer {
     :add_slab => :change(:add_slab(@slab(slabs)))
     :edit_slab(before) => {
       others = slabs.filter(slab => not is_same_name(slab.name, before.name))
+      if others.size == slabs.size {
+        fail Refusal { field: :slab_name, reason: "Another copy has renamed or deleted this slab." }
+      }
+
       :change(:edit_slab(before, @slab(others)))
     }
   }

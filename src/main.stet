@@ -11,6 +11,7 @@ import ./park { Park }
 import ./park_file
 import ./setup { Setup }
 import ./view
+import ./wording
 
 // Counts down to when fossil footprints will be easiest to see. The park is kept in FILE, which is
 // created if it's missing.
@@ -56,14 +57,25 @@ fn run_clock(path: Path, edit app: App) -> ui.Ending {
     keep_in_sync(path, edit draft)
   })
 
+  finish_saving(path, edit app)
+  ending
+}
+
+fn finish_saving(path: Path, edit app: App) {
   if not app.unsaved.is_empty() {
-    _ = park_file.save(path, app.board.park, app.unsaved) catch e {
+    park_file.save(path, edit app) catch e {
+      print_refusals(app)
       Console.print(app.board.park.to_json())
       fail Failure { message: "can't save the park, so it's printed above: {e}" }
     }
   }
 
-  ending
+  print_refusals(app)
+  if not app.refused.is_empty() { fail Failure { message: "not every change was saved" } }
+}
+
+fn print_refusals(app: App) {
+  for change in app.refused { io.print_error(wording.refusal(change)) }
 }
 
 fn run_new_park(path: Path) -> ui.Ending {

@@ -174,6 +174,38 @@ test "a closure that was undone before it was saved doesn't lift another copy's"
   })
 }
 
+test "an edit that's refused stays on the screen until Esc, or is reported at the end"
+    with scenarios {
+  with_park(() => {
+    write_file("park.json", Park { ..equator_park(), slabs: equator_park().slabs[2..] }.to_json())
+    clock = start_clock()
+    main_host().edit_disk(disk => disk.free_bytes = 0)
+    clock.type_text("e two\r")
+    expect shows(clock, "Not saved")
+
+    emptied = Park { ..equator_park(), slabs: [] }
+    save_elsewhere(emptied)
+    main_host().edit_disk(disk => disk.free_bytes = 1_000_000)
+    ending = each("quits at once", "quits later", "presses Esc")
+    if ending != "quits at once" {
+      wait(10s)
+      expect shows(clock, "Flat wasn't edited") and shows(clock, "add the first slab")
+    }
+
+    if ending == "presses Esc" {
+      clock.type_text("\x1b")
+      wait(1s)
+      expect quit(clock) == 0
+    } else {
+      expect quit(clock) == 1
+      last_words = clock.terminal_output().split_text("\x1b[?1049l").last() else ""
+      expect last_words.contains("Flat wasn't edited")
+    }
+
+    expect saved_park() == emptied
+  })
+}
+
 test "a file that's removed meanwhile is written again" with scenarios {
   with_park(() => {
     clock = start_clock()

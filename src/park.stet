@@ -73,6 +73,14 @@ pub fn Park.exposure(self, slab: Slab) -> Exposure {
   }
 }
 
+// Whether another copy has done something since this change was typed that leaves no place for it.
+pub fn Park.clashes_with(self, change: Change) -> Bool {
+  :edit_slab(before, after) = change else return false
+
+  // A slab has its new name if this edit was made already.
+  @slab_named(before.name) is none and not @slabs.any(slab => slab.edited(before, after) == slab)
+}
+
 pub fn Park.apply(edit self, change: Change) {
   claim if change is :close_trail(trail) { @closed_trails.has(trail) }
   claim if change is :reopen_trail(trail) { not @is_closed(trail) }
@@ -84,14 +92,16 @@ pub fn Park.apply(edit self, change: Change) {
 
   // A slab is kept as it was entered, until a change names it.
   claim if change is :add_slab(slab) { @slabs.has(slab) }
-  claim if change is :edit_slab(before, after) {
+  claim if change is :edit_slab(before, after) and not (old self).clashes_with(change) {
     any slab in @slabs { has_what_was_typed(slab, before, after) }
   }
 
   claim every slab in old @slabs { @slabs.has(slab) or is_named_by(change, slab) }
 
   // No slab comes back from an old form, and nor does any field that wasn't typed.
-  claim every slab in @slabs { (old @slabs).has(slab) or is_made_by(change, old @slabs, slab) }
+  claim every slab in @slabs {
+    (old @slabs).has(slab) or is_made_by(change, old @slabs, slab)
+  }
 
   match change {
     :relocate(location) => @location = location
@@ -99,8 +109,7 @@ pub fn Park.apply(edit self, change: Change) {
     // allow(slow-guard): the names are compared once for each edit.
     :add_slab(slab) => @slabs = without(@slabs, slab.name) + [slab]
     :edit_slab(before, after) => {
-      // It has its new name if this edit was made already, and is put back if it's gone.
-      current = @slab_named(before.name) else @slab_named(after.name) else before
+      current = @slab_named(before.name) else return
       slab = current.edited(before, after)
 
       // allow(slow-guard): as above.
@@ -113,11 +122,27 @@ pub fn Park.apply(edit self, change: Change) {
   }
 }
 
-// Makes the changes that led to `shown`. A save can fail after it's written, and then they mustn't
-// be made again, or two slabs that swapped names would swap back.
-pub fn Park.catch_up(edit self, shown: Park, changes: [Change]) {
-  if self == shown { return }
-  for change in changes { @apply(change) }
+pub data Replay { made: List<Change> = [], refused: List<Change> = [] }
+
+// Makes the changes that led to `shown`, but for those that clash with another copy's.
+pub fn Park.catch_up(edit self, shown: Park, changes: [Change]) -> Replay {
+  claim every change in changes { result.made.has(change) or result.refused.has(change) }
+
+  // A save can fail after it's written, and then its changes mustn't be made again, or two slabs
+  // that swapped names would swap back.
+  if self == shown { return Replay { made: changes } }
+
+  var replay = Replay {}
+  for change in changes {
+    if @clashes_with(change) {
+      replay.refused.push(change)
+    } else {
+      @apply(change)
+      replay.made.push(change)
+    }
+  }
+
+  replay
 }
 
 spec fn is_named_by(change: Change, slab: Slab) -> Bool {

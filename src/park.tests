@@ -15,10 +15,10 @@ test "slabs are added, renamed and removed" {
   expect names(after([:remove_slab("Pit")])) == "Wall Flat"
 }
 
-test "an edit sets what was typed, and puts back a slab that's gone" (slab: Slab) {
+test "an edit sets what was typed, and leaves out a slab that's gone" (slab: Slab) {
   wall = equator_park().slabs[1]
   expect after([:edit_slab(wall, slab)]).slabs.last() == slab
-  expect after([:remove_slab("Wall"), :edit_slab(wall, wall)]).slabs.last() == wall
+  expect names(after([:remove_slab("Wall"), :edit_slab(wall, slab)])) == "Pit Flat"
 }
 
 test "a trail is closed and reopened, however its name is capitalized" {

@@ -13,24 +13,25 @@ pub fn load(path: Path) -> Park? {
   Park.from_json(bytes)
 }
 
-// Saves the changes, and returns the park that the file now holds. `shown` is the park on the
-// screen, which is written if the file is missing.
-pub fn save(path: Path, shown: Park, changes: [Change]) -> Park {
-  if changes.is_empty() and load(path) is some(saved) { return saved }
+// Saves this copy's changes and takes up the others'. If the file is missing, the park on the
+// screen is written.
+pub fn save(path: Path, edit app: App) {
+  if app.unsaved.is_empty() and load(path) is some(saved) { return app.mark_saved(saved, []) }
 
-  var merged = copy shown
+  shown = app.board.park
+  var merged = copy shown, refused = List<Change>()
   io.update(path, wait: longest_wait, contents => {
     merged = if contents is some(bytes) { Park.from_json(bytes) } else { shown }
-    merged.catch_up(shown, changes)
+    refused = merged.catch_up(shown, app.unsaved).refused
     merged.to_json().into_bytes()
   })
 
-  merged
+  app.mark_saved(merged, refused)
 }
 
-// Saves this copy's changes and takes up the others', or else puts the problem on the screen.
+// Saves, or else puts the problem on the screen.
 pub fn sync(path: Path, edit app: App) {
-  saved = save(path, app.board.park, app.unsaved) catch e {
+  save(path, edit app) catch e {
     if app.unsaved.is_empty() {
       app.file_problem = "Can't read the park: {e}"
       return
@@ -39,8 +40,5 @@ pub fn sync(path: Path, edit app: App) {
     // Others may still be able to save. If reading fails too, the save has already said why.
     app.file_problem = "Not saved: {e}"
     if (load(path) catch _ { none }) is some(current) { app.take_up(current) }
-    return
   }
-
-  app.mark_saved(saved)
 }

@@ -112,35 +112,67 @@ fn finish_edit(edit app: App, filled: Form) { app.accept(filled.answer(app.board
 // What Ann's copy does between opening her form and the save that works.
 type Overlap = form_stays_open | file_not_read_yet | save_fails
 
+fn finish_after(overlap: Overlap, edit app: App, filled: Form) {
+  if overlap == :form_stays_open { sync("park.json", edit app) }
+  finish_edit(edit app, filled)
+  if overlap == :save_fails {
+    Fs.free_bytes = 0
+    sync("park.json", edit app)
+    Fs.free_bytes = 1_000_000
+  }
+
+  sync("park.json", edit app)
+}
+
+// A copy that has just read the file, in which Flat is the only slab.
+fn start_with_flat() -> App {
+  park = Park { ..equator_park(), slabs: [level_slab("Flat", "Creek", [])] }
+  io.save("park.json", park.to_json())
+  App.new(park, moment("2027-03-20T05:00:00Z"))
+}
+
 test "edits that overlap end as they would if each form were opened after the last save" {
   editable = Field.all.filter(field => field != :date)
   anns_field = each(editable)
   bos_field = each(editable.filter(field => field != :slab_name))  // A slab is known by its name.
   (anns_text, bos_text) = (typed(anns_field).0, typed(bos_field).1)
-  park = Park { ..equator_park(), slabs: [level_slab("Flat", "Creek", [])] }
-  io.save("park.json", park.to_json())
-  start = App.new(park, moment("2027-03-20T05:00:00Z"))
+  start = start_with_flat()
 
   var ann = copy start, bo = copy start
   anns_form = start_edit(ann, anns_field, anns_text)
   finish_edit(edit bo, start_edit(bo, bos_field, bos_text))
   sync("park.json", edit bo)
 
-  overlap = each(Overlap.all)
-  if overlap == :form_stays_open { sync("park.json", edit ann) }
-  finish_edit(edit ann, anns_form)
-  if overlap == :save_fails {
-    Fs.free_bytes = 0
-    sync("park.json", edit ann)
-    Fs.free_bytes = 1_000_000
-  }
-
-  sync("park.json", edit ann)
+  finish_after(each(Overlap.all), edit ann, anns_form)
 
   var in_turn = copy start
   finish_edit(edit in_turn, start_edit(in_turn, bos_field, bos_text))
   finish_edit(edit in_turn, start_edit(in_turn, anns_field, anns_text))
-  expect park_on_disk() == in_turn.board.park and park_on_disk() != park
+  expect park_on_disk() == in_turn.board.park and park_on_disk() != start.board.park
+  expect ann.refused.is_empty()
+}
+
+// Ann is told once, by her form or by the board, and the park stays as Bo saved it.
+fn expect_refusal(edit ann: App, filled: Form) {
+  bos_park = park_on_disk()
+  var times_told = 0
+  finish_after(each(Overlap.all), edit ann, filled) catch form.Refusal(_) { times_told += 1 }
+  expect times_told + ann.refused.size == 1
+  expect park_on_disk() == bos_park and ann.board.park == bos_park and ann.unsaved.is_empty()
+}
+
+test "an edit to a slab that another copy has renamed or deleted is refused" {
+  var ann = start_with_flat()
+  var bo = copy ann
+  if each(true, false) {
+    finish_edit(edit bo, start_edit(bo, :slab_name, "Floor"))
+  } else {
+    bo.change(:remove_slab("Flat"))
+  }
+
+  sync("park.json", edit bo)
+  field = each(form.new_slab().entries).field
+  expect_refusal(edit ann, start_edit(ann, field, typed(field).0))
 }
 
 test "slabs that swapped names stay swapped, if a save that was written is tried again" {

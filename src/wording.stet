@@ -1,8 +1,9 @@
-// How times are written on the screen, by the park's clocks.
+// How times are written on the screen, by the park's clocks, and what's said of a refused change.
 import time
 import zone { Zone }
 import ./app { minute_of, start_of }
 import ./light { Minute }
+import ./park { Change }
 import ./periods { Period }
 
 // The moment that other times are described from.
@@ -45,4 +46,9 @@ pub fn Viewpoint.countdown(self, minute: Minute) -> Text {
   seconds = left.ms().ceil_div(1000)
   if seconds >= 48 * 3600 { return "{seconds / (24 * 3600)} days" }
   "{seconds / 3600}:{(seconds / 60 % 60).zero_pad(2)}:{(seconds % 60).zero_pad(2)}"
+}
+
+pub fn refusal(change: Change) -> Text {
+  :edit_slab(before, _) = change else panic("only an edit of a slab can clash")
+  "{before.name} wasn't edited: another copy has renamed or deleted it."
 }
