@@ -99,6 +99,22 @@ test "an edit doesn't bring back a slab that another copy has renamed and closed
   })
 }
 
+test "a slab that's added doesn't replace another copy's of the same name" with scenarios {
+  with_park(() => {
+    clock = start_clock()
+    main_host().edit_disk(disk => disk.free_bytes = 0)
+    clock.type_text("aLedge\rCreek\r0\rS\r0\r5\r")
+    expect shows(clock, "Not saved")
+
+    surveyed = Slab { ..equator_park().slabs[0], name: "Ledge" }
+    park = Park { ..equator_park(), slabs: [surveyed] }
+    save_elsewhere(park)
+    main_host().edit_disk(disk => disk.free_bytes = 1_000_000)
+    wait(2s)
+    expect saved_park() == park and shows(clock, "Ledge wasn't added")
+  })
+}
+
 test "whatever fails, the file stays whole and no closure is lost silently" with scenarios {
   with_park(() => {
     // With these two slabs the order is the same at any time.
