@@ -90,13 +90,13 @@ pub fn Park.apply(edit self, change: Change) {
     @closed_trails.has(closed) or (change is :reopen_trail(trail) and trails.is_same(closed, trail))
   }
 
-  // A slab is kept as it was entered, until a change names it.
+  // A slab is kept as it was entered, until that very slab is edited or deleted.
   claim if change is :add_slab(slab) { @slabs.has(slab) }
   claim if change is :edit_slab(before, after) and not (old self).clashes_with(change) {
     any slab in @slabs { has_what_was_typed(slab, before, after) }
   }
 
-  claim every slab in old @slabs { @slabs.has(slab) or is_named_by(change, slab) }
+  claim every slab in old @slabs { @slabs.has(slab) or is_aimed_at(change, slab) }
 
   // No slab comes back from an old form, and nor does any field that wasn't typed.
   claim every slab in @slabs {
@@ -145,11 +145,9 @@ pub fn Park.catch_up(edit self, shown: Park, changes: [Change]) -> Replay {
   replay
 }
 
-spec fn is_named_by(change: Change, slab: Slab) -> Bool {
+spec fn is_aimed_at(change: Change, slab: Slab) -> Bool {
   match change {
-    :add_slab(added) => is_same_name(slab.name, added.name)
-    :edit_slab(before, after) =>
-      is_same_name(slab.name, before.name) or is_same_name(slab.name, after.name)
+    :edit_slab(before, _) => is_same_name(slab.name, before.name)
     :remove_slab(name) => is_same_name(slab.name, name)
     else => false
   }

@@ -189,3 +189,34 @@ test "slabs that swapped names stay swapped, if a save that was written is tried
   sync("park.json", edit app)
   expect park_on_disk() == swapped and app.board.park == swapped
 }
+
+// Adds a slab with this name, or else renames Flat to it. The walk tells the two rangers' apart.
+fn start_naming(app: App, name: Name, walk: Int, is_new: Bool) -> Form {
+  if not is_new { return start_edit(app, :slab_name, name) }
+  Form { ..form.for_slab(level_slab(name, "Rim", [walk])), purpose: :add_slab }
+}
+
+test "a slab keeps its name against another copy's, whatever that copy goes on to do" {
+  var ann = start_with_flat()
+  var bo = copy ann
+  finish_edit(edit bo, start_naming(bo, "Ledge", 60, is_new: true))
+  sync("park.json", edit bo)
+
+  // Ann can't read the file, so every one of these is meant for her own slab.
+  finish_edit(edit ann, start_naming(ann, each("Ledge", "LEDGE"), 120, each(true, false)))
+  for _ in 0..each(0..3) {
+    hers = ann.board.park.slabs.last() else break
+    ann.change(
+      each(
+        :edit_slab(hers, Slab { ..hers, tilt: hers.tilt + 1 }),
+        :edit_slab(hers, Slab { ..hers, name: "{hers.name} 2" }),
+        :remove_slab(hers.name),
+      )
+    )
+  }
+
+  if each(true, false) { ann.take_up(park_on_disk()) }
+  sync("park.json", edit ann)
+  expect park_on_disk().slabs.has(level_slab("Ledge", "Rim", [60]))
+  expect ann.board.park == park_on_disk() and not ann.refused.is_empty()
+}
