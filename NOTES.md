@@ -9,7 +9,7 @@ The spec leaves these open. Each has the answer that the program goes by.
 - **What is a tour?** A walk to one slab for one viewing period. Tours may overlap, since the spec doesn't say how many rangers there are.
 - **Can a walk use several trails?** No. A slab is on one trail, and closing a trail affects only the slabs that name it.
 - **Does a closure follow a trail that's respelled?** No. Giving a slab another trail's name moves it to that trail, so its tours come back, with no message.
-- **What if two copies clash over a slab?** Of two that are added with one name, the earlier is lost untold, against rule 5.
+- **How do copies know that they mean the same slab?** By its name. If one copy gives a slab's name to another slab while a second is editing or deleting the first, that change goes to the one that has the name now.
 
 ## Rules that always hold
 1. I'm never sent to a slab while the sun is behind its skyline or below its surface.
@@ -31,5 +31,5 @@ The spec leaves these open. Each has the answer that the program goes by.
 - Previews go from 1900 to 2100, where the sun's formulas are good.
 - A change takes effect even if it can't be saved. The screen then says so, and the save is tried again each second. If it still fails at the end, the park is printed and the exit code is 1.
 - A reopening that can't be saved yet is forgotten once the file is seen to have that trail open, so it doesn't lift a later closure.
-- Copies that share a file see each other's changes within about a second, even while their own can't be saved. An edit sets only the fields that its ranger changed. If two change the same field, or add slabs with one name, the one that's saved later wins. A file that's removed while the program runs is written again.
-- An edit to a slab that another copy has deleted or renamed is refused. The form says so if it's still open. Otherwise the board does, until Esc is pressed. A refusal that's still there at the end is printed, and the exit code is 1.
+- Copies that share a file see each other's changes within about a second, even while their own can't be saved. An edit sets only the fields that its ranger changed. If two change the same field, the one that's saved later wins. A file that's removed while the program runs is written again.
+- An edit to a slab that another copy has deleted or renamed is refused. So is a name that another copy gave a slab first, and any later change to the slab that was refused. The form says so if it's still open. Otherwise the board does, until Esc is pressed. A refusal that's still there at the end is printed, and the exit code is 1.

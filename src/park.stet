@@ -75,10 +75,16 @@ pub fn Park.exposure(self, slab: Slab) -> Exposure {
 
 // Whether another copy has done something since this change was typed that leaves no place for it.
 pub fn Park.clashes_with(self, change: Change) -> Bool {
-  :edit_slab(before, after) = change else return false
-
-  // A slab has its new name if this edit was made already.
-  @slab_named(before.name) is none and not @slabs.any(slab => slab.edited(before, after) == slab)
+  match change {
+    :add_slab(added) => @slabs.any(slab => is_same_name(slab.name, added.name) and slab != added)
+    // The slab is gone, unless this edit was made already and it has its new name.
+    :edit_slab(before, after) if @slab_named(before.name) is none =>
+      not @slabs.any(slab => slab.edited(before, after) == slab)
+    :edit_slab(before, after) => @slabs.any(
+      slab => is_same_name(slab.name, after.name) and not is_same_name(slab.name, before.name)
+    )
+    else => false
+  }
 }
 
 pub fn Park.apply(edit self, change: Change) {
@@ -91,9 +97,11 @@ pub fn Park.apply(edit self, change: Change) {
   }
 
   // A slab is kept as it was entered, until that very slab is edited or deleted.
-  claim if change is :add_slab(slab) { @slabs.has(slab) }
-  claim if change is :edit_slab(before, after) and not (old self).clashes_with(change) {
-    any slab in @slabs { has_what_was_typed(slab, before, after) }
+  claim if change is :add_slab(slab) and not has_name(old @slabs, slab.name) { @slabs.has(slab) }
+  claim if change is :edit_slab(before, after) and has_name(old @slabs, before.name) {
+    if is_same_name(before.name, after.name) or not has_name(old @slabs, after.name) {
+      any slab in @slabs { has_what_was_typed(slab, before, after) }
+    }
   }
 
   claim every slab in old @slabs { @slabs.has(slab) or is_aimed_at(change, slab) }
@@ -103,6 +111,7 @@ pub fn Park.apply(edit self, change: Change) {
     (old @slabs).has(slab) or is_made_by(change, old @slabs, slab)
   }
 
+  if @clashes_with(change) { return }
   match change {
     :relocate(location) => @location = location
     :edit_location(before, after) => @location = @location.edited(before, after)
@@ -110,10 +119,9 @@ pub fn Park.apply(edit self, change: Change) {
     :add_slab(slab) => @slabs = without(@slabs, slab.name) + [slab]
     :edit_slab(before, after) => {
       current = @slab_named(before.name) else return
-      slab = current.edited(before, after)
 
       // allow(slow-guard): as above.
-      @slabs = without(without(@slabs, before.name), slab.name) + [slab]
+      @slabs = without(@slabs, before.name) + [current.edited(before, after)]
     }
     // allow(slow-guard): as above.
     :remove_slab(name) => @slabs = without(@slabs, name)
@@ -134,7 +142,7 @@ pub fn Park.catch_up(edit self, shown: Park, changes: [Change]) -> Replay {
 
   var replay = Replay {}
   for change in changes {
-    if @clashes_with(change) {
+    if @clashes_with(change) or replay.refused.any(earlier => builds_on(change, earlier)) {
       replay.refused.push(change)
     } else {
       @apply(change)
@@ -143,6 +151,21 @@ pub fn Park.catch_up(edit self, shown: Park, changes: [Change]) -> Replay {
   }
 
   replay
+}
+
+// Whether a change was meant for the slab that an earlier one made. If that was refused, the name
+// may belong to another copy's slab.
+fn builds_on(change: Change, earlier: Change) -> Bool {
+  if earlier is :add_slab(made) | :edit_slab(_, made) {
+    change is :edit_slab(Slab { name, .. }, _) | :remove_slab(name)
+      and is_same_name(name, made.name)
+  } else {
+    false
+  }
+}
+
+spec fn has_name(slabs: [Slab], name: Str) -> Bool {
+  any slab in slabs { is_same_name(slab.name, name) }
 }
 
 spec fn is_aimed_at(change: Change, slab: Slab) -> Bool {

@@ -15,9 +15,15 @@ test "slabs are added, renamed and removed" {
   expect names(after([:remove_slab("Pit")])) == "Wall Flat"
 }
 
-test "an edit sets what was typed, and leaves out a slab that's gone" (slab: Slab) {
+test "an edit sets what was typed, unless its slab is gone or its name is taken" (slab: Slab) {
   wall = equator_park().slabs[1]
-  expect after([:edit_slab(wall, slab)]).slabs.last() == slab
+  edited = after([:edit_slab(wall, slab)])
+  if ["Pit", "Flat"].any(taken => is_same_name(taken, slab.name)) {
+    expect edited == equator_park()
+  } else {
+    expect edited.slabs.last() == slab
+  }
+
   expect names(after([:remove_slab("Wall"), :edit_slab(wall, slab)])) == "Pit Flat"
 }
 

@@ -49,6 +49,12 @@ pub fn Viewpoint.countdown(self, minute: Minute) -> Text {
 }
 
 pub fn refusal(change: Change) -> Text {
-  :edit_slab(before, _) = change else panic("only an edit of a slab can clash")
-  "{before.name} wasn't edited: another copy has renamed or deleted it."
+  (name, verb) = match change {
+    :add_slab(slab) => (slab.name, "added")
+    :edit_slab(before, _) => (before.name, "edited")
+    :remove_slab(removed) => (removed, "deleted")
+    else => panic("only a change to a slab can clash")
+  }
+
+  "{name} wasn't {verb}: another copy added, renamed or deleted a slab first."
 }
