@@ -27,6 +27,15 @@ test "an edit sets what was typed, unless its slab is gone or its name is taken"
   expect names(after([:remove_slab("Wall"), :edit_slab(wall, slab)])) == "Pit Flat"
 }
 
+test "an edit keeps the capitals that another copy gave the slab's name" {
+  wall = equator_park().slabs[1]
+  changes: List<Change> = [
+    :edit_slab(wall, Slab { ..wall, name: "WALL" }),
+    :edit_slab(wall, Slab { ..wall, tilt: 80 }),
+  ]
+  expect after(changes).slabs.last() == Slab { ..wall, name: "WALL", tilt: 80 }
+}
+
 test "a trail is closed and reopened, however its name is capitalized" {
   expect after([:close_trail("CREEK")]).is_closed("Creek")
   expect not after([:close_trail("Creek")]).is_closed("Ridge")
