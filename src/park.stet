@@ -187,7 +187,8 @@ spec fn is_made_by(change: Change, earlier: [Slab], slab: Slab) -> Bool {
 }
 
 spec fn keeps_the_rest(slab: Slab, current: Slab, before: Slab, after: Slab) -> Bool {
-  (slab.trail == current.trail or after.trail != before.trail)
+  (slab.name == current.name or after.name != before.name)
+    and (slab.trail == current.trail or after.trail != before.trail)
     and (slab.tilt == current.tilt or after.tilt != before.tilt)
     and (slab.facing == current.facing or after.facing != before.facing)
     and (slab.skyline == current.skyline or after.skyline != before.skyline)
