@@ -79,7 +79,7 @@ pub fn Park.clashes_with(self, change: Change) -> Bool {
     :add_slab(added) => @slabs.any(slab => is_same_name(slab.name, added.name) and slab != added)
     // The slab is gone, unless this edit was made already and it has its new name.
     :edit_slab(before, after) if @slab_named(before.name) is none =>
-      not @slabs.any(slab => slab.edited(before, after) == slab)
+      not (@slab_named(after.name) is some(slab) and slab.edited(before, after) == slab)
     :edit_slab(before, after) => @slabs.any(
       slab => is_same_name(slab.name, after.name) and not is_same_name(slab.name, before.name)
     )
@@ -196,7 +196,8 @@ spec fn keeps_the_rest(slab: Slab, current: Slab, before: Slab, after: Slab) -> 
 }
 
 spec fn has_what_was_typed(slab: Slab, before: Slab, after: Slab) -> Bool {
-  slab.name == after.name
+  is_same_name(slab.name, after.name)
+    and (slab.name == after.name or after.name == before.name)
     and (slab.trail == after.trail or after.trail == before.trail)
     and (slab.tilt == after.tilt or after.tilt == before.tilt)
     and (slab.facing == after.facing or after.facing == before.facing)
@@ -219,7 +220,7 @@ fn Location.edited(self, before: Location, after: Location) -> Location {
 
 fn Slab.edited(self, before: Slab, after: Slab) -> Slab {
   Slab {
-    name: after.name,
+    name: edited_field(@name, before.name, after.name),
     trail: edited_field(@trail, before.trail, after.trail),
     tilt: edited_field(@tilt, before.tilt, after.tilt),
     facing: edited_field(@facing, before.facing, after.facing),

@@ -27,6 +27,11 @@ test "an edit sets what was typed, unless its slab is gone or its name is taken"
   expect names(after([:remove_slab("Wall"), :edit_slab(wall, slab)])) == "Pit Flat"
 }
 
+test "an edit of a slab that's gone clashes, even if another slab has what was typed" {
+  wall = equator_park().slabs[1]
+  expect after([:remove_slab("Wall")]).clashes_with(:edit_slab(wall, Slab { ..wall, tilt: 0 }))
+}
+
 test "an edit keeps the capitals that another copy gave the slab's name" {
   wall = equator_park().slabs[1]
   changes: List<Change> = [
