@@ -1,7 +1,7 @@
 test "a place has a sign or a letter" {
   expect read_latitude(each("-33.5", "33.5 S", " 33.5s ")) == -33.5
   expect read_longitude(each("151.2", "151.2 E")) == 151.2 and read_longitude("109.73 W") == -109.73
-  expect read_latitude(each("", "90.1", "-33 S", "33 W", "nan", "33,5")) is none
+  expect read_latitude(each("", "90.1", "-33 S", "+20 S", "33 W", "nan", "33,5")) is none
   expect read_longitude("181") is none
 }
 
