@@ -5,6 +5,18 @@ test "a place has a sign or a letter" {
   expect read_longitude("181") is none
 }
 
+test "of every sign and letter around a number, at most one may be given" {
+  (sign, space, side) = (each("", "+", "-"), each("", " "), each(0..3))
+  expected: F64? = match (sign, side) {
+    ("-", 0) | ("", 2) => -20.0
+    (_, 0) | ("", 1) => 20.0
+    else => none
+  }
+
+  expect read_latitude("{space}{sign}20{space}{["", "N", "S"][side]}") == expected
+  expect read_longitude("{space}{sign}20{space}{["", "E", "W"][side]}") == expected
+}
+
 test "a time zone has to be a known one, in any capitals" {
   expect read_time_zone(" america/denver") == "America/Denver"
   expect read_time_zone(each("", "Denver")) is none
