@@ -39,7 +39,8 @@ fn signed(text: Str, positive: Str, negative: Str) -> F64? {
   lower = text.trim().lower_ascii()
   for (letter, sign) in [(positive, 1.0), (negative, -1.0)] {
     if lower.strip_suffix(letter) is some(number) {
-      return if number.starts_with("-") { none } else { sign * try number.trim().to_float() }
+      if number.get(0) is some('+' | '-') { return none }
+      return sign * try number.trim().to_float()
     }
   }
 
