@@ -5,7 +5,7 @@ import zone { LocalTime, Zone }
 import ./board { Board, Outlook }
 import ./form { Answer, Form }
 import ./light { Minute }
-import ./park { Change, Name, Park }
+import ./park { Change, Name, Park, reopens }
 import ./periods { Period }
 import ./trails
 
@@ -76,6 +76,8 @@ pub fn App.tick(edit self, now: Moment) {
 }
 
 pub fn App.go_live(edit self) {
+  claim identical(@board.park, old @board.park)
+
   @is_previewing = false
   @board = live_board(@board.park, @now)
 }
@@ -95,6 +97,8 @@ pub fn day_of(clocks: Zone, minute: Minute) -> Period {
 
 // A preview lists the tours of the whole day, including those before the minute that it shows.
 pub fn App.preview(edit self, minute: Minute) {
+  claim identical(@board.park, old @board.park)
+
   if not @check_year(@zone().to_local(start_of(minute)).date) { return }
   @is_previewing = true
   @board = Board.new(@board.park, minute, day_of(@zone(), minute))
@@ -144,8 +148,7 @@ pub fn App.change(edit self, take change: Change) {
   claim if change is not :reopen_trail(_) { identical(@unsaved, old @unsaved + [change]) }
   claim every earlier in old @unsaved { @unsaved.has(earlier) or undoes(change, earlier) }
   claim every closed in old @board.park.closed_trails {
-    @board.park.closed_trails.has(closed)
-      or (change is :reopen_trail(trail) and trails.is_same(closed, trail))
+    @board.park.closed_trails.has(closed) or reopens(change, closed)
   }
 
   var changed = @board.park
@@ -175,6 +178,11 @@ pub fn App.mark_saved(edit self, take saved: Park, refused: [Change]) {
 
 // Shows what the file holds now, with the changes that haven't got there yet.
 pub fn App.take_up(edit self, take saved: Park) {
+  // A trail that's closed in the file is closed on the board, unless this ranger has reopened it.
+  claim every closed in old saved.closed_trails {
+    @board.park.closed_trails.has(closed) or any change in old @unsaved { reopens(change, closed) }
+  }
+
   closures = copy saved.closed_trails
   replay = saved.catch_up(@board.park, @unsaved)
   @unsaved = replay.made.filter(change => is_worth_saving(change, closures))

@@ -92,9 +92,9 @@ pub fn Park.apply(edit self, change: Change) {
   claim if change is :reopen_trail(trail) { not @is_closed(trail) }
 
   // Only reopening that very trail undoes a closure.
-  claim every closed in old @closed_trails {
-    @closed_trails.has(closed) or (change is :reopen_trail(trail) and trails.is_same(closed, trail))
-  }
+  claim every closed in old @closed_trails { @closed_trails.has(closed) or reopens(change, closed) }
+
+  claim change is :relocate(_) | :edit_location(_, _) or identical(@location, old @location)
 
   // A slab is kept as it was entered, until that very slab is edited or deleted.
   claim if change is :add_slab(slab) and not has_name(old @slabs, slab.name) { @slabs.has(slab) }
@@ -135,13 +135,18 @@ pub data Replay { made: List<Change> = [], refused: List<Change> = [] }
 // Makes the changes that led to `shown`, but for those that clash with another copy's.
 pub fn Park.catch_up(edit self, shown: Park, changes: [Change]) -> Replay {
   claim every change in changes { result.made.has(change) or result.refused.has(change) }
+  claim every closed in old @closed_trails {
+    @closed_trails.has(closed) or any change in changes { reopens(change, closed) }
+  }
 
   // A save can fail after it's written, and then its changes mustn't be made again, or two slabs
   // that swapped names would swap back.
   if self == shown { return Replay { made: changes } }
 
   var replay = Replay {}
-  for change in changes {
+  for index, change in changes {
+    invariant every done in changes[..index] { replay.made.has(done) or replay.refused.has(done) }
+
     if @clashes_with(change) or replay.refused.any(earlier => builds_on(change, earlier)) {
       replay.refused.push(change)
     } else {
@@ -162,6 +167,10 @@ fn builds_on(change: Change, earlier: Change) -> Bool {
   } else {
     false
   }
+}
+
+pub spec fn reopens(change: Change, closed: Str) -> Bool {
+  change is :reopen_trail(trail) and trails.is_same(closed, trail)
 }
 
 spec fn has_name(slabs: [Slab], name: Str) -> Bool {
