@@ -21,11 +21,13 @@ The spec leaves these open. Each has the answer that the program goes by.
 ## Other rules
 - A tour arrives as its period starts. Once that's too late, it says to leave now, for as long as five minutes of good light would be left after the walk. A shorter period has no tour.
 - The live board has the tours that leave in the next 24 hours. A preview has all that leave on its day, and its clock stands still.
-- A slab's next light is looked for up to a year ahead. Slabs that tie are in the order of their names, and those with none come last.
+- A slab's next light is looked for up to a year ahead. Slabs that tie are in the order of their names, with capitals before small letters, and those with none come last.
 - A closed trail stays closed on every day, and after a restart, until it's reopened. Its slabs stay listed, marked as closed, and the main countdown skips them.
 - Capitals don't matter in the names of slabs and trails. No two slabs have the same name, though theirs may differ only in spacing, or in a Turkish ı or İ.
 - A trail's name also matches whatever its invisible characters, its style of apostrophe, quote or dash, the dots on its i's, and the spaces between its words and marks. A misspelled one, one whose words are run together, or one with a look-alike letter from another alphabet, is another trail.
 - A slab's skyline and walk can't be left empty in its form. A skyline is from 0° to 90° high, so where the land falls away, it's 0. A leg takes at most a day.
+- A latitude or longitude has a sign or a compass letter, and never both.
+- Names wrap in the lists. Only the park's name and the title over the sample print are cut short, as is a message of over four lines.
 - Times are by the park's time zone, whatever the computer's is. The zones' rules are those that the program was built with.
 - A leaving time that the clocks show twice, on the night that they go back, has the zone's name too, as in 01:12 MDT.
 - Previews go from 1900 to 2100, where the sun's formulas are good.

@@ -18,7 +18,7 @@ The sample park is made up. To enter your own, name a file that doesn't exist ye
 | , . | Preview ten minutes earlier or later, to watch the shadow move |
 | Enter | Preview the selected slab's next good light |
 | g | Preview any date |
-| n, Esc | Go back to now |
+| n, Esc | Go back to now. If the board says that a change was refused, Esc clears that first |
 | a, e, d | Add, edit or delete a slab |
 | l | Change the park's name, location or time zone |
 | ?, q | List the keys, or quit |
@@ -41,10 +41,10 @@ These hold for every board that the program makes. They take the calculated posi
 - **Nobody is sent into the shade.** In every minute of a viewing period, the sun is above the slab's surface as the minute begins and ends, and above each whole degree of the skyline that it passes. This is proved from the location, tilt, facing and sightings that the park holds.
 - **The light is good.** At those times the sun is 3° to 20° above the surface and half a degree above the skyline, and a period lasts for as long as that's so.
 - **There's time for the walk.** A tour leaves early enough for all of its legs, and by less than a minute more. It gets at least five minutes of good light, and the tours are in the order that they leave.
-- **No tour is on a closed trail,** whatever the capitals or the spaces between the words of its name. Closing a trail puts it on the board's list of closed ones, and no change but reopening that trail takes it off. The main countdown goes by the soonest listed period on an open trail.
+- **No tour is on a closed trail,** whatever the capitals or the spaces between the words of its name. Closing a trail puts it on the board's list of closed ones, and no change but reopening that trail takes it off. Nor does a preview, or going back to now. The main countdown goes by the soonest listed period on an open trail.
 - **Every slab is listed,** in the order of its listed period, and then of its name.
 - **The live board is current.** It's for the minute of the last reading of the clock, and its tours leave in the 24 hours from then.
-- A change to the park keeps every slab that it doesn't name.
+- **A change keeps the other slabs.** It can only alter or remove the slab with the name that it was aimed at. An edit leaves the fields that weren't typed as they are, and never brings back a slab that's gone.
 
 The search skips the minutes in which the sun can't reach a good place. That it never skips good light is only tested. Provided that it doesn't, these are proved too:
 
@@ -57,8 +57,8 @@ The search skips the minutes in which the sun can't reach a good place. That it 
 - That no skip jumps over good light. A plain model tries every minute of random days, and of whole years at slabs that go months without light.
 - That the sun stays clear between the ends of a minute, and that no tour is listed twice.
 - That different trails are told apart, and that invisible characters and styles of apostrophe or dash don't make another trail. What counts as a capital or a space is up to the Unicode library.
-- All that's on the screen. The printed leaving times, countdowns, walks and periods are compared with the model's in eight time zones, around changes of the clocks and in previews. The print's shadow is tried with the sun on every side.
+- All that's on the screen. The printed leaving times, countdowns, walks and periods are compared with the model's in eight time zones, around changes of the clocks and in previews. Long names are tried in both lists, from 80 columns up. The print's shadow is tried with the sun on every side.
 - The forms, and which minutes make up a previewed day.
-- Saving, including a full disk, kills, power cuts and two copies that share a file. So is taking up the changes that another copy saved.
+- Saving, including a full disk, kills, power cuts and two copies that share a file. So is taking up the changes that another copy saved, and telling a ranger whose change clashed with them. Once the file has been read, it's proved that its closures are on the board, but for any that this ranger has reopened and not yet saved.
 
 The ranges of numbers and the uniqueness of slabs' names are checked as they're typed or read from the file. The program knows nothing of clouds.
