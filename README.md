@@ -59,6 +59,6 @@ The search skips the minutes in which the sun can't reach a good place. That it 
 - That different trails are told apart, and that invisible characters and styles of apostrophe or dash don't make another trail. What counts as a capital or a space is up to the Unicode library.
 - All that's on the screen. The printed leaving times, countdowns, walks and periods are compared with the model's in eight time zones, around changes of the clocks and in previews. Long names are tried in both lists, from 80 columns up. The print's shadow is tried with the sun on every side.
 - The forms, and which minutes make up a previewed day.
-- Saving, including a full disk, kills, power cuts and two copies that share a file. So is taking up the changes that another copy saved, and telling a ranger whose change clashed with them. Once the file has been read, it's proved that its closures are on the board, but for any that this ranger has reopened and not yet saved.
+- Saving, including a full disk, kills, power cuts and two copies that share a file. So is taking up the changes that another copy saved, and telling a ranger whose change clashed with them. One step of that is proved: putting the file's park on the board keeps its closures, but for any that this ranger has reopened and not yet saved.
 
 The ranges of numbers and the uniqueness of slabs' names are checked as they're typed or read from the file. The program knows nothing of clouds.
