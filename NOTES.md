@@ -3,11 +3,6 @@
 ## Open questions
 The spec leaves these open. Each has the answer that the program goes by.
 
-- **What is good light?** The sun is 3° to 20° above the slab's own surface, and at least half a degree above its skyline. A ranger should try those angles on real prints.
-- **What is the whole walk?** Every leg from where tours gather to the slab. The legs are added up first, and the total is rounded up once. The walk back isn't counted.
-- **How late is "now"?** The board goes by whole minutes, and says to leave now all through a tour's leaving minute. Someone who sets off at the end of it arrives up to 59 seconds late, and so may get just over four minutes of light.
-- **What is a tour?** A walk to one slab for one viewing period. Tours may overlap, since the spec doesn't say how many rangers there are.
-- **Can a walk use several trails?** No. A slab is on one trail, and closing a trail affects only the slabs that name it.
 - **Does a closure follow a trail that's respelled?** No. Giving a slab another trail's name moves it to that trail, so its tours come back, with no message.
 - **How do copies know that they mean the same slab?** By its name. If one copy gives a slab's name to another slab while a second is editing or deleting the first, that change goes to the one that has the name now.
 
@@ -19,6 +14,11 @@ The spec leaves these open. Each has the answer that the program goes by.
 5. What I enter isn't lost without my being told, and a file that can't be read is never overwritten.
 
 ## Other rules
+- Light is good while the sun is 3° to 20° above the slab's own surface, and at least half a degree above its skyline.
+- The whole walk is every leg from where tours gather to the slab. The legs are added up first, and the total is rounded up once. The walk back isn't counted.
+- The board goes by whole minutes, and says to leave now all through a tour's leaving minute. Someone who sets off at the end of it arrives up to 59 seconds late, and so may get just over four minutes of light.
+- A tour is a walk to one slab for one viewing period. Tours may overlap.
+- A slab is on one trail, and closing a trail affects only the slabs that name it.
 - A tour arrives as its period starts. Once that's too late, it says to leave now, for as long as five minutes of good light would be left after the walk. A shorter period has no tour.
 - The live board has the tours that leave in the next 24 hours. A preview has all that leave on its day, and its clock stands still.
 - A slab's next light is looked for up to a year ahead. Slabs that tie are in the order of their names, with capitals before small letters, and those with none come last.
