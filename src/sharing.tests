@@ -1,12 +1,14 @@
 // Rangers type into copies that share the sample park's file. These tests call `sync` themselves,
 // so the disk can fail for one copy and work for another.
 import io
+import random
 import system { FakeDisk }
 import extra/term_ui as ui
 import ./app { App }
 import ./fields { Field }
-import ./helpers { moment }
-import ./park { Park, Slab }
+import ./helpers { equator_park, level_slab, moment }
+import ./light { Facing }
+import ./park { Name, Park, Slab }
 import ./park_file
 import ./view
 
@@ -15,6 +17,7 @@ with Fs, Disk, FileInfo, FileControl = FakeDisk.new()
 const sample_park: [u8] = embed "../sample-park.json"
 
 const enter = "\r"
+const escape = "\x1b"
 
 type Ranger { app: App, session: ui.Session, can_save: Bool = true }
 
@@ -115,4 +118,108 @@ test "two copies' edits to different fields of one slab both count" {
   ann.press(enter)
   expect slab_on_disk("Sunset Ledge").tilt == 36 and slab_on_disk("Sunset Ledge").walk == [1800]
   expect ann.app.refused.is_empty() and bo.app.refused.is_empty()
+}
+
+// There are few names, so they often pass from one slab to another.
+const few_names: List<Name> = ["A", "B", "C", "D"]
+
+// What a ranger means to do, to the slab as it was on the board. Each slab faces its own way, which
+// nobody edits, so that tells them apart. Each edit types a walk that no other does.
+type Intent = edit_walk(Slab, minutes: Int) | delete(Slab) | add
+
+// A ranger who acts at random, with the dialog that's open and what's been done since the last
+// save.
+type Actor { ranger: Ranger, open: Intent? = none, done: List<Intent> = [] }
+
+fn Intent.is_for(self, slab: Slab) -> Bool {
+  self is :edit_walk(chosen, _) | :delete(chosen) and chosen.facing == slab.facing
+}
+
+fn Actor.begin(edit self, edit rng: random.Rng, step: Int) {
+  name = few_names[rng.below(few_names.size)]
+  slabs = copy @ranger.app.board.park.slabs
+  if slabs.is_empty() or rng.chance(0.2) {
+    @open = :add
+    return @ranger.press("a{name}\tRim\t0\t{step}\t0\t0")
+  }
+
+  chosen = slabs[rng.below(slabs.size)]
+  if rng.chance(0.25) {
+    @open = :delete(chosen)
+    return @ranger.press_on(chosen.name, "d")
+  }
+
+  @open = :edit_walk(chosen, step)
+  @ranger.press_on(chosen.name, if rng.chance(0.7) { "e\x15{name}" } else { "e" })
+  @ranger.press("\x1b[A\x15{step}")
+}
+
+fn Actor.finish(edit self, intent: Intent) {
+  @open = none
+  @ranger.press(if intent is :delete(_) { "y" } else { enter })
+
+  // A form that stays open has said what's wrong.
+  if @ranger.app.dialog is none { @done.push(intent) } else { @ranger.press(escape) }
+}
+
+// `before` is what the file held before this ranger's last step.
+fn Actor.expect_only_what_was_meant(self, before: Park) {
+  after = park_on_disk()
+  for slab in before.slabs {
+    now = after.slabs.first_where(other => other.facing == slab.facing)
+    if now?.name == slab.name and now?.walk == slab.walk { continue }
+
+    // It was chosen under the name that it had, and has what was meant for it.
+    meant = @done.filter(intent => intent.is_for(slab))
+    expect meant.any(intent => {
+      intent is :edit_walk(chosen, _) | :delete(chosen) and chosen.name == slab.name
+    })
+
+    expect meant.any(intent => match intent {
+      :edit_walk(_, minutes) => now?.walk == [minutes * 60]
+      else => now is none
+    })
+  }
+}
+
+fn Actor.expect_nothing_lost_untold(self) {
+  if not @ranger.app.refused.is_empty() { return }
+  slabs = park_on_disk().slabs
+  for index, intent in @done {
+    if intent is :delete(_) { expect not slabs.any(slab => intent.is_for(slab)) }
+    if intent is :edit_walk(chosen, minutes) {
+      is_overtaken = @done[index + 1..].any(later => later.is_for(chosen))
+      expect is_overtaken or slabs.any(slab => intent.is_for(slab) and slab.walk == [minutes * 60])
+    }
+  }
+}
+
+test "whatever other copies do, a change is made to the chosen slab alone, or is refused" (
+  seed: u64,
+) {
+  slabs = [0, 1, 2].map(i => Slab { ..level_slab(few_names[i], "Rim", []), facing: Facing(i) })
+  io.save("park.json", Park { ..equator_park(), slabs }.to_json())
+  var rng = random.new(seed)
+  var actors = [Actor { ranger: start_copy() }, Actor { ranger: start_copy() }]
+  for step in 3..80 {
+    edit actor = actors[rng.below(2)]
+    before = park_on_disk()
+    if rng.chance(0.2) {
+      actor.ranger.can_save = rng.chance(0.5)
+      actor.ranger.sync()
+    } else if actor.open is some(intent) {
+      actor.finish(intent)
+    } else {
+      actor.begin(edit rng, step)
+    }
+
+    actor.expect_only_what_was_meant(before)
+    if actor.ranger.app.unsaved.is_empty() {
+      actor.expect_nothing_lost_untold()
+      actor.done.clear()
+
+      // Esc can only clear a refusal while no dialog is open.
+      if actor.open is none { actor.ranger.app.refused.clear() }
+    }
+  }
 }
