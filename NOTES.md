@@ -4,7 +4,6 @@
 The spec leaves these open. Each has the answer that the program goes by.
 
 - **Does a closure follow a trail that's respelled?** No. Giving a slab another trail's name moves it to that trail, so its tours come back, with no message.
-- **How do copies know that they mean the same slab?** By its name. If one copy gives a slab's name to another slab while a second is editing or deleting the first, that change goes to the one that has the name now.
 
 ## Rules that always hold
 1. I'm never sent to a slab while the sun is behind its skyline or below its surface.
@@ -12,6 +11,7 @@ The spec leaves these open. Each has the answer that the program goes by.
 3. A closed trail is never among the suggested tours.
 4. Every slab is listed once, in the order of its next good light.
 5. What I enter isn't lost without my being told, and a file that can't be read is never overwritten.
+6. My edit or deletion changes the slab that I chose and no other.
 
 ## Other rules
 - Light is good while the sun is 3° to 20° above the slab's own surface, and at least half a degree above its skyline.
@@ -34,4 +34,6 @@ The spec leaves these open. Each has the answer that the program goes by.
 - A change takes effect even if it can't be saved. The screen then says so, and the save is tried again each second. If it still fails at the end, the park is printed and the exit code is 1.
 - A reopening that can't be saved yet is forgotten once the file is seen to have that trail open, so it doesn't lift a later closure.
 - Copies that share a file see each other's changes within about a second, even while their own can't be saved. An edit sets only the fields that its ranger changed. If two change the same field, the one that's saved later wins. A file that's removed while the program runs is written again.
-- An edit to a slab that another copy has deleted or renamed is refused. So is a name that another copy gave a slab first, and any later change to the slab that was refused. The form says so if it's still open. Otherwise the board does, until Esc is pressed. A refusal that's still there at the end is printed, and the exit code is 1.
+- An edit or a deletion of a slab that another copy has renamed is refused, whether or not another slab has the name now. If the slab was deleted, an edit is refused and a deletion does nothing. That goes for changes that are waiting to be saved too. A slab that has its name back, or only other capitals, doesn't count as renamed.
+- A name that another copy gave a slab first is refused, and so are later edits to the slab under that name.
+- The form tells of a refusal if it's still open. Otherwise the board does, until Esc is pressed. A refusal that's still there at the end is printed, and the exit code is 1.

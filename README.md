@@ -34,6 +34,12 @@ The sample park is made up. To enter your own, name a file that doesn't exist ye
 
 Light counts as good while the sun is 3° to 20° above the slab's surface and clear of its skyline. NOTES.md has the other choices that were made.
 
+## Sharing the file
+
+Several copies can run on one file. An edit or a deletion is for the slab that you chose, and is refused if another copy has renamed that slab meanwhile.
+
+To tell slabs apart, the program puts an `id` in the file for each one that it adds or renames. A file that you write by hand needs none. But a slab without an id is known only by its name, and so is one whose id you've removed, or pasted into a second slab. If you give such a slab's name to another by hand, while a copy has an edit or a deletion of it open or unsaved, that change goes to the slab that has the name now. If you just rename it, it counts as deleted. Versions from before ids can't open a file that has one.
+
 ## What's proved
 
 These hold for every board that the program makes. They take the calculated position of the sun as given, and go by whole minutes.

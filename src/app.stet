@@ -5,7 +5,7 @@ import zone { LocalTime, Zone }
 import ./board { Board, Outlook }
 import ./form { Answer, Form }
 import ./light { Minute }
-import ./park { Change, Name, Park, reopens }
+import ./park { Change, Name, Park, Slab, reopens }
 import ./periods { Period }
 import ./trails
 
@@ -16,7 +16,7 @@ const minutes_of_tours = 24 * 60
 pub const first_year = 1900
 pub const last_year = 2100
 
-pub type Dialog = form(Form) | confirm_removal(slab: Name) | help
+pub type Dialog = form(Form) | confirm_removal(Slab) | help
 
 pub type App {
   pub readonly board: Board,
@@ -144,12 +144,21 @@ pub fn App.preview_next_light(edit self) {
 // A change takes effect at once, so a trail is closed here even if the disk is full.
 pub fn App.change(edit self, take change: Change) {
   claim if change is :close_trail(trail) { @board.park.closed_trails.has(trail) }
-  claim if is_worth_saving(change, @saved_closures) { @unsaved.has(change) }
-  claim if change is not :reopen_trail(_) { identical(@unsaved, old @unsaved + [change]) }
+  claim if is_worth_saving(change, @saved_closures) {
+    @unsaved.has(change) or identical(@refused, old @refused + [change])
+  }
+
+  claim if change is not :reopen_trail(_) {
+    identical(@unsaved, old @unsaved + [change]) or identical(@refused, old @refused + [change])
+  }
+
+  claim if identical(@refused, old @refused + [change]) { identical(@board.park, old @board.park) }
   claim every earlier in old @unsaved { @unsaved.has(earlier) or undoes(change, earlier) }
   claim every closed in old @board.park.closed_trails {
     @board.park.closed_trails.has(closed) or reopens(change, closed)
   }
+
+  if @board.park.refuses(change, @refused) { return @refused.push(change) }
 
   var changed = @board.park
   changed.apply(change)

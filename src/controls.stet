@@ -1,10 +1,11 @@
 // What each key does, and the dialogs that keys open.
+import uuid
 import extra/term_ui as ui
 import extra/tui { Style }
 import ./app { App }
 import ./form
 import ./form_view
-import ./park { Name }
+import ./park { Slab }
 
 const minutes_per_step = 10
 
@@ -40,10 +41,13 @@ pub fn handle_keys(edit app: App) {
     app.dialog = :form(form.for_location(app.board.park.location))
   }
 
-  if ui.is_pressed(:char('a')) { app.dialog = :form(form.new_slab()) }
+  if ui.is_pressed(:char('a')) {
+    app.dialog = :form(form.new_slab(id: "{uuid.v4(Random.bytes(16))}"))
+  }
+
   if app.selected() is some(outlook) {
     if ui.is_pressed(:char('e')) { app.dialog = :form(form.for_slab(outlook.slab)) }
-    if ui.is_pressed(:char('d')) { app.dialog = :confirm_removal(outlook.slab.name) }
+    if ui.is_pressed(:char('d')) { app.dialog = :confirm_removal(outlook.slab) }
   }
 
   if ui.is_pressed(:char('?')) { app.dialog = :help }
@@ -55,19 +59,19 @@ pub fn show_dialog(edit app: App) {
     outcome = form_view.show(edit open, app.board.park.slabs) else return
     app.dialog = none
     if outcome is :answered(answer) { app.accept(answer) }
-  } else if app.dialog is some(:confirm_removal(name)) {
-    confirm_removal(edit app, name)
+  } else if app.dialog is some(:confirm_removal(slab)) {
+    confirm_removal(edit app, slab)
   } else if app.dialog is some(:help) {
     help(edit app)
   }
 }
 
-fn confirm_removal(edit app: App, name: Name) {
+fn confirm_removal(edit app: App, slab: Slab) {
   ui.dialog("remove", "Delete a slab", () => {
-    ui.text("Delete {name}?")
+    ui.text("Delete {slab.name}?")
     if ui.is_pressed(:char('y'), help: "delete") {
       app.dialog = none
-      app.change(:remove_slab(name))
+      app.change(:remove_slab(slab))
     }
 
     if ui.is_pressed(:escape, help: "keep") or ui.is_pressed(:char('n')) { app.dialog = none }

@@ -3,7 +3,12 @@ import time
 import ./fields { Field }
 import ./park { Change, Location, Slab, is_same_name }
 
-pub type Purpose = locate | edit_location(Location) | add_slab | edit_slab(Slab) | choose_date
+pub type Purpose =
+  | locate
+  | edit_location(Location)
+  | add_slab(id: Text)
+  | edit_slab(Slab)
+  | choose_date
 
 pub data Entry { field: Field, text: Text = "" }
 pub data Refusal { field: Field, reason: Text }
@@ -19,8 +24,8 @@ pub fn new_location() -> Form {
   blank(:locate, [:park_name, :latitude, :longitude, :time_zone])
 }
 
-pub fn new_slab() -> Form {
-  blank(:add_slab, [:slab_name, :trail, :tilt, :facing, :skyline, :walk])
+pub fn new_slab(id: Text) -> Form {
+  blank(:add_slab(id), [:slab_name, :trail, :tilt, :facing, :skyline, :walk])
 }
 
 pub fn new_date() -> Form { blank(:choose_date, [:date]) }
@@ -57,14 +62,14 @@ pub fn Form.answer(self, slabs: [Slab]) -> Answer {
     :locate => :change(:relocate(@location()))
     :edit_location(before) => :change(:edit_location(before, @location()))
     :choose_date => :date(@read(:date, fields.read_date))
-    :add_slab => :change(:add_slab(@slab(slabs)))
+    :add_slab(id) => :change(:add_slab(@slab(id, slabs)))
     :edit_slab(before) => {
-      others = slabs.filter(slab => not is_same_name(slab.name, before.name))
+      others = slabs.filter(slab => not slab.is_still(before, slabs))
       if others.size == slabs.size {
         fail Refusal { field: :slab_name, reason: "Another copy has renamed or deleted this slab." }
       }
 
-      :change(:edit_slab(before, @slab(others)))
+      :change(:edit_slab(before, @slab(before.id, others)))
     }
   }
 }
@@ -78,7 +83,7 @@ fn Form.location(self) -> Location {
   }
 }
 
-fn Form.slab(self, others: [Slab]) -> Slab {
+fn Form.slab(self, id: Text?, others: [Slab]) -> Slab {
   name = @read(:slab_name, fields.read_name)
   if others.any(other => is_same_name(other.name, name)) {
     fail Refusal { field: :slab_name, reason: "Another slab has that name." }
@@ -91,6 +96,7 @@ fn Form.slab(self, others: [Slab]) -> Slab {
     facing: @read(:facing, fields.read_facing),
     skyline: @read(:skyline, fields.read_skyline),
     walk: @read(:walk, fields.read_walk),
+    id,
   }
 }
 

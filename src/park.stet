@@ -21,6 +21,9 @@ pub data Slab {
   facing: Facing,
   skyline: Sightings,
   walk: Walk,
+  // Tells this slab from others that have had its name. It gets one when it's added or renamed, so
+  // a slab without one has had its name ever since it was written by hand or by an older version.
+  id: Text? = none,
 }
 
 type Slabs = List<Slab> where has_distinct_names(it), "has two slabs with the same name"
@@ -37,7 +40,7 @@ pub type Change =
   | edit_location(before: Location, after: Location)
   | add_slab(Slab)
   | edit_slab(before: Slab, after: Slab)
-  | remove_slab(Name)
+  | remove_slab(Slab)
   | close_trail(Name)
   | reopen_trail(Name)
 
@@ -47,6 +50,19 @@ pub fn is_same_name(a: Str, b: Str) -> Bool { unicode.name_key(a) == unicode.nam
 
 fn has_distinct_names(slabs: [Slab]) -> Bool {
   Set.of(slabs.map(slab => unicode.name_key(slab.name))).size == slabs.size
+}
+
+// It's the same in every copy, and stays the same when the slab is renamed.
+pub fn Slab.identity(self) -> Text { @id else unicode.name_key(@name) }
+
+// Whether this one of `slabs` is the one that a ranger chose, and hasn't been renamed since. If the
+// chosen slab's id was taken out of the file by hand, there's only the name to go by.
+pub fn Slab.is_still(self, chosen: Slab, slabs: [Slab]) -> Bool {
+  claim result == is_chosen(slabs, chosen, self)
+
+  if not is_same_name(@name, chosen.name) { return false }
+  identity = chosen.identity()
+  @identity() == identity or (@id is none and not slabs.any(slab => slab.id == identity))
 }
 
 pub fn Location.zone(self) -> Zone { tzdata.load(@time_zone) else panic("its type checks that") }
@@ -74,15 +90,40 @@ pub fn Park.exposure(self, slab: Slab) -> Exposure {
 }
 
 // Whether another copy has done something since this change was typed that leaves no place for it.
-pub fn Park.clashes_with(self, change: Change) -> Bool {
+fn Park.clashes_with(self, change: Change) -> Bool {
   match change {
-    :add_slab(added) => @slabs.any(slab => is_same_name(slab.name, added.name) and slab != added)
-    // The slab is gone, unless this edit was made already and it has its new name.
-    :edit_slab(before, after) if @slab_named(before.name) is none =>
-      not (@slab_named(after.name) is some(slab) and slab.edited(before, after) == slab)
+    :add_slab(added) => @slabs.any(slab => {
+      slab != added and (is_same_name(slab.name, added.name) or slab.identity() == added.identity())
+    })
+    // The slab is renamed or gone, unless this edit was made already and it has its new name.
+    :edit_slab(before, after) if @find(before) is none => not @slabs.any(slab => {
+      slab.identity() == before.identity()
+        and is_same_name(slab.name, after.name)
+        and slab.edited(before, after) == slab
+    })
     :edit_slab(before, after) => @slabs.any(
       slab => is_same_name(slab.name, after.name) and not is_same_name(slab.name, before.name)
     )
+    :remove_slab(chosen) =>
+      @find(chosen) is none and @slabs.any(slab => slab.identity() == chosen.identity())
+    else => false
+  }
+}
+
+// `refused` are this copy's earlier changes that were undone. A name that one of them gave or freed
+// wasn't what the board showed, so a change can't go by that name alone.
+pub fn Park.refuses(self, change: Change, refused: [Change]) -> Bool {
+  if @clashes_with(change) { return true }
+  change is :edit_slab(chosen, _) | :remove_slab(chosen)
+    and @find(chosen) is some(found)
+    and found.identity() != chosen.identity()
+    and refused.any(earlier => involves(earlier, chosen.name))
+}
+
+fn involves(change: Change, name: Str) -> Bool {
+  match change {
+    :add_slab(slab) | :remove_slab(slab) => is_same_name(slab.name, name)
+    :edit_slab(before, after) => is_same_name(before.name, name) or is_same_name(after.name, name)
     else => false
   }
 }
@@ -97,14 +138,19 @@ pub fn Park.apply(edit self, change: Change) {
   claim change is :relocate(_) | :edit_location(_, _) or identical(@location, old @location)
 
   // A slab is kept as it was entered, until that very slab is edited or deleted.
-  claim if change is :add_slab(slab) and not has_name(old @slabs, slab.name) { @slabs.has(slab) }
-  claim if change is :edit_slab(before, after) and has_name(old @slabs, before.name) {
+  claim if change is :add_slab(slab) and is_new(old @slabs, slab) { @slabs.has(slab) }
+  claim if change is :edit_slab(before, after) and has_chosen(old @slabs, before) {
     if is_same_name(before.name, after.name) or not has_name(old @slabs, after.name) {
       any slab in @slabs { has_what_was_typed(slab, before, after) }
     }
   }
 
-  claim every slab in old @slabs { @slabs.has(slab) or is_aimed_at(change, slab) }
+  claim every slab in old @slabs { @slabs.has(slab) or is_aimed_at(change, old @slabs, slab) }
+
+  // A deletion that's aimed at a slab does delete it.
+  claim if change is :remove_slab(chosen) {
+    every slab in @slabs { not is_chosen(old @slabs, chosen, slab) }
+  }
 
   // No slab comes back from an old form, and nor does any field that wasn't typed.
   claim every slab in @slabs {
@@ -116,15 +162,15 @@ pub fn Park.apply(edit self, change: Change) {
     :relocate(location) => @location = location
     :edit_location(before, after) => @location = @location.edited(before, after)
     // allow(slow-guard): the names are compared once for each edit.
-    :add_slab(slab) => @slabs = without(@slabs, slab.name) + [slab]
+    :add_slab(slab) => @slabs = without(@slabs, slab) + [slab]
     :edit_slab(before, after) => {
-      current = @slab_named(before.name) else return
+      current = @find(before) else return
 
       // allow(slow-guard): as above.
-      @slabs = without(@slabs, before.name) + [current.edited(before, after)]
+      @slabs = without(@slabs, before) + [current.edited(before, after)]
     }
     // allow(slow-guard): as above.
-    :remove_slab(name) => @slabs = without(@slabs, name)
+    :remove_slab(chosen) => @slabs = without(@slabs, chosen)
     :close_trail(trail) => _ = @closed_trails.push_unique(trail)
     :reopen_trail(trail) => @closed_trails.retain(closed => not trails.is_same(closed, trail))
   }
@@ -147,7 +193,7 @@ pub fn Park.catch_up(edit self, shown: Park, changes: [Change]) -> Replay {
   for index, change in changes {
     invariant every done in changes[..index] { replay.made.has(done) or replay.refused.has(done) }
 
-    if @clashes_with(change) or replay.refused.any(earlier => builds_on(change, earlier)) {
+    if @refuses(change, replay.refused) {
       replay.refused.push(change)
     } else {
       @apply(change)
@@ -158,17 +204,6 @@ pub fn Park.catch_up(edit self, shown: Park, changes: [Change]) -> Replay {
   replay
 }
 
-// Whether a change was meant for the slab that an earlier one made. If that was refused, the name
-// may belong to another copy's slab.
-fn builds_on(change: Change, earlier: Change) -> Bool {
-  if earlier is :add_slab(made) | :edit_slab(_, made) {
-    change is :edit_slab(Slab { name, .. }, _) | :remove_slab(name)
-      and is_same_name(name, made.name)
-  } else {
-    false
-  }
-}
-
 pub spec fn reopens(change: Change, closed: Str) -> Bool {
   change is :reopen_trail(trail) and trails.is_same(closed, trail)
 }
@@ -177,19 +212,31 @@ spec fn has_name(slabs: [Slab], name: Str) -> Bool {
   any slab in slabs { is_same_name(slab.name, name) }
 }
 
-spec fn is_aimed_at(change: Change, slab: Slab) -> Bool {
-  match change {
-    :edit_slab(before, _) => is_same_name(slab.name, before.name)
-    :remove_slab(name) => is_same_name(slab.name, name)
-    else => false
-  }
+spec fn is_new(slabs: [Slab], added: Slab) -> Bool {
+  not has_name(slabs, added.name) and every slab in slabs { slab.identity() != added.identity() }
+}
+
+// A slab with an id is never taken for another, and nor is any slab while another has the id.
+spec fn is_chosen(slabs: [Slab], chosen: Slab, slab: Slab) -> Bool {
+  is_same_name(slab.name, chosen.name)
+    and if slab.identity() != chosen.identity() {
+      slab.id is none and every other in slabs { other.id != chosen.identity() }
+    }
+}
+
+spec fn has_chosen(slabs: [Slab], chosen: Slab) -> Bool {
+  any slab in slabs { is_chosen(slabs, chosen, slab) }
+}
+
+spec fn is_aimed_at(change: Change, slabs: [Slab], slab: Slab) -> Bool {
+  change is :edit_slab(chosen, _) | :remove_slab(chosen) and is_chosen(slabs, chosen, slab)
 }
 
 spec fn is_made_by(change: Change, earlier: [Slab], slab: Slab) -> Bool {
   match change {
     :add_slab(added) => slab == added
     :edit_slab(before, after) => any current in earlier {
-      is_same_name(current.name, before.name) and keeps_the_rest(slab, current, before, after)
+      is_chosen(earlier, before, current) and keeps_the_rest(slab, current, before, after)
     }
     else => false
   }
@@ -197,6 +244,8 @@ spec fn is_made_by(change: Change, earlier: [Slab], slab: Slab) -> Bool {
 
 spec fn keeps_the_rest(slab: Slab, current: Slab, before: Slab, after: Slab) -> Bool {
   (slab.name == current.name or after.name != before.name)
+    and slab.id
+      == (if is_same_name(before.name, after.name) { current.id } else { before.identity() })
     and (slab.trail == current.trail or after.trail != before.trail)
     and (slab.tilt == current.tilt or after.tilt != before.tilt)
     and (slab.facing == current.facing or after.facing != before.facing)
@@ -235,18 +284,46 @@ fn Slab.edited(self, before: Slab, after: Slab) -> Slab {
     facing: edited_field(@facing, before.facing, after.facing),
     skyline: edited_field(@skyline, before.skyline, after.skyline),
     walk: edited_field(@walk, before.walk, after.walk),
+    id: if is_same_name(before.name, after.name) { @id } else { before.identity() },
   }
 }
 
-fn Park.slab_named(self, name: Str) -> Slab? {
-  @slabs.first_where(slab => is_same_name(slab.name, name))
+fn Park.find(self, chosen: Slab) -> Slab? {
+  @slabs.first_where(slab => slab.is_still(chosen, @slabs))
 }
 
-fn without(slabs: [Slab], name: Str) -> List<Slab> {
-  slabs.filter(slab => not is_same_name(slab.name, name))
+fn without(slabs: [Slab], chosen: Slab) -> List<Slab> {
+  slabs.filter(slab => not slab.is_still(chosen, slabs))
 }
 
 pub fn Park.to_json(self) -> Text { json.pretty(json.encode(self)) + "\n" }
 
 // A field that this version doesn't know is refused, because the next save would drop it.
-pub fn Park.from_json(bytes: [u8]) -> Park { json.decode_saved<Park>(bytes) }
+pub fn Park.from_json(bytes: [u8]) -> Park {
+  park = json.decode_saved<Park>(bytes)
+  Park { ..park, slabs: with_distinct_identities(park.slabs) }
+}
+
+// Mends what editing by hand can do. It goes by the file alone, so that every copy does the same.
+fn with_distinct_identities(take slabs: List<Slab>) -> List<Slab> {
+  // An id that was pasted along with its slab no longer says which is which.
+  var uses = Map<Text, Int>()
+  for id in slabs.filter_map(slab => slab.id) { uses.increment(id) }
+  for edit slab in slabs {
+    if slab.id is some(id) and uses.get(id) != 1 { slab.id = none }
+  }
+
+  // A slab that's written in may have the name that gave a renamed one its id.
+  kept = Set.of(slabs.filter_map(slab => slab.id))
+  var taken = Set.of(slabs.map(slab => slab.identity()))
+  for edit slab in slabs {
+    if slab.id is none and kept.has(slab.identity()) {
+      var id = slab.identity()
+      while taken.has(id) { id.add("+") }
+      taken.add(id)
+      slab.id = id
+    }
+  }
+
+  slabs
+}

@@ -6,13 +6,17 @@ fn after(changes: [Change]) -> Park {
   park
 }
 
+fn slab_named(name: Str) -> Slab {
+  equator_park().slabs.first_where(slab => slab.name == name) else panic("the park has it")
+}
+
 fn names(park: Park) -> Text { park.slabs.map(slab => "{slab.name}").join(" ") }
 
 test "slabs are added, renamed and removed" {
   added = level_slab("New", "Creek", [])
   expect names(after([:add_slab(added)])) == "Pit Wall Flat New"
   expect names(after([:edit_slab(equator_park().slabs[1], added)])) == "Pit Flat New"
-  expect names(after([:remove_slab("Pit")])) == "Wall Flat"
+  expect names(after([:remove_slab(slab_named("Pit"))])) == "Wall Flat"
 }
 
 test "an edit sets what was typed, unless its slab is gone or its name is taken" (slab: Slab) {
@@ -21,15 +25,16 @@ test "an edit sets what was typed, unless its slab is gone or its name is taken"
   if ["Pit", "Flat"].any(taken => is_same_name(taken, slab.name)) {
     expect edited == equator_park()
   } else {
-    expect edited.slabs.last() == slab
+    id: Text? = if is_same_name(slab.name, "Wall") { none } else { "wall" }
+    expect edited.slabs.last() == Slab { ..slab, id }
   }
 
-  expect names(after([:remove_slab("Wall"), :edit_slab(wall, slab)])) == "Pit Flat"
+  expect names(after([:remove_slab(wall), :edit_slab(wall, slab)])) == "Pit Flat"
 }
 
 test "an edit of a slab that's gone clashes, even if another slab has what was typed" {
   wall = equator_park().slabs[1]
-  expect after([:remove_slab("Wall")]).clashes_with(:edit_slab(wall, Slab { ..wall, tilt: 0 }))
+  expect after([:remove_slab(wall)]).clashes_with(:edit_slab(wall, Slab { ..wall, tilt: 0 }))
 }
 
 test "an edit keeps the capitals that another copy gave the slab's name" {
@@ -55,7 +60,7 @@ test "a change that's made twice is made once" (slab: Slab, name: Name) {
     :add_slab(slab),
     :edit_slab(Slab { ..wall, name }, slab),
     :edit_slab(Slab { ..wall, tilt: 1 }, slab),
-    :remove_slab(name),
+    :remove_slab(Slab { ..wall, name }),
     :close_trail(name),
     :reopen_trail(name),
   )

@@ -134,7 +134,7 @@ fn start_with_flat() -> App {
 test "edits that overlap end as they would if each form were opened after the last save" {
   editable = Field.all.filter(field => field != :date)
   anns_field = each(editable)
-  bos_field = each(editable.filter(field => field != :slab_name))  // A slab is known by its name.
+  bos_field = each(editable.filter(field => field != :slab_name))  // After that, hers is refused.
   (anns_text, bos_text) = (typed(anns_field).0, typed(bos_field).1)
   start = start_with_flat()
 
@@ -167,11 +167,11 @@ test "an edit to a slab that another copy has renamed or deleted is refused" {
   if each(true, false) {
     finish_edit(edit bo, start_edit(bo, :slab_name, "Floor"))
   } else {
-    bo.change(:remove_slab("Flat"))
+    bo.change(:remove_slab(bo.board.park.slabs[0]))
   }
 
   sync("park.json", edit bo)
-  field = each(form.new_slab().entries).field
+  field = each(form.new_slab(id: "new").entries).field
   expect_refusal(edit ann, start_edit(ann, field, typed(field).0))
 }
 
@@ -193,7 +193,7 @@ test "slabs that swapped names stay swapped, if a save that was written is tried
 // Adds a slab with this name, or else renames Flat to it. The walk tells the two rangers' apart.
 fn start_naming(app: App, name: Name, walk: Int, is_new: Bool) -> Form {
   if not is_new { return start_edit(app, :slab_name, name) }
-  Form { ..form.for_slab(level_slab(name, "Rim", [walk])), purpose: :add_slab }
+  Form { ..form.for_slab(level_slab(name, "Rim", [walk])), purpose: :add_slab(id: "{walk}") }
 }
 
 test "a slab keeps its name against another copy's, whatever that copy goes on to do" {
@@ -210,13 +210,13 @@ test "a slab keeps its name against another copy's, whatever that copy goes on t
       each(
         :edit_slab(hers, Slab { ..hers, tilt: hers.tilt + 1 }),
         :edit_slab(hers, Slab { ..hers, name: "{hers.name} 2" }),
-        :remove_slab(hers.name),
+        :remove_slab(hers),
       )
     )
   }
 
   if each(true, false) { ann.take_up(park_on_disk()) }
   sync("park.json", edit ann)
-  expect park_on_disk().slabs.has(level_slab("Ledge", "Rim", [60]))
+  expect park_on_disk().slabs.has(Slab { ..level_slab("Ledge", "Rim", [60]), id: "60" })
   expect ann.board.park == park_on_disk() and not ann.refused.is_empty()
 }

@@ -83,6 +83,8 @@ fn Ranger.set(edit self, name: Str, field: Field, text: Str) {
   @press(enter)
 }
 
+fn Ranger.add(edit self, name: Str) { @press("a{name}\tRim\t0\tS\t0\t5{enter}") }
+
 test "a deletion is refused if another copy has renamed the slab, whoever has its name now" {
   var ann = start_with_sample(), bo = start_copy()
   ann.press_on("Sunset Ledge", "d")
@@ -118,6 +120,104 @@ test "two copies' edits to different fields of one slab both count" {
   ann.press(enter)
   expect slab_on_disk("Sunset Ledge").tilt == 36 and slab_on_disk("Sunset Ledge").walk == [1800]
   expect ann.app.refused.is_empty() and bo.app.refused.is_empty()
+}
+
+test "a waiting change is refused if its slab is renamed, and only an edit if it's deleted" {
+  var ann = start_with_sample(), bo = start_copy()
+  ann.can_save = false
+  (is_edited, is_deleted) = each((true, false), (false, true), (true, true))
+  if is_edited { ann.set("Sunset Ledge", :skyline, "0") }
+  if is_deleted { ann.press_on("Sunset Ledge", "dy") }
+
+  is_renamed = each(true, false)
+  if is_renamed {
+    bo.set("Sunset Ledge", :slab_name, "Old")
+  } else {
+    bo.press_on("Sunset Ledge", "dy")
+  }
+
+  if each(true, false) {
+    bo.set("Leaning Wall", :slab_name, "Sunset Ledge")
+  } else {
+    bo.add("Sunset Ledge")
+  }
+
+  if each(true, false) { ann.sync() }
+  ann.can_save = true
+  ann.sync()
+  expect park_on_disk() == bo.app.board.park and ann.app.board.park == park_on_disk()
+  expect ann.app.refused.size == [is_edited, is_deleted and is_renamed].count(it => it)
+}
+
+test "a name that only an unsaved change freed doesn't lead to the slab that still has it" {
+  var ann = start_with_sample(), bo = start_copy()
+  ann.can_save = false
+  ann.set("Sunset Ledge", :slab_name, "Old")
+  if each(true, false) {
+    ann.add("Sunset Ledge")
+  } else {
+    ann.set("North Ramp", :slab_name, "Sunset Ledge")
+  }
+
+  (opening, closing) = each(("d", "y"), ("e two", enter))
+  ann.press_on("Sunset Ledge", opening)
+  is_waiting = each(true, false)
+  if is_waiting { ann.press(closing) }
+
+  bo.press_on("North Ramp", "dy")
+  if each(true, false) { ann.sync() }
+  bo.add("Old")
+  ann.can_save = true
+  ann.sync()
+  if not is_waiting { ann.press(closing) }
+  expect park_on_disk() == bo.app.board.park and not ann.app.refused.is_empty()
+}
+
+fn edit_by_hand(change: fn(edit List<Slab>)) {
+  park = park_on_disk()
+  var slabs: List<Slab> = park.slabs
+  change(edit slabs)
+  io.save("park.json", Park { ..park, slabs }.to_json())
+}
+
+test "a change goes by the name if its slab's id is taken out of the file, or pasted, by hand" {
+  var ann = start_with_sample()
+  if each(true, false) { ann.add("Quarry") } else { ann.set("North Ramp", :slab_name, "Quarry") }
+  is_deleted = each(true, false)
+  if is_deleted { ann.press_on("Quarry", "d") } else { ann.start_edit("Quarry", :walk, "30") }
+
+  pasted = Slab { ..slab_on_disk("Quarry"), name: "Twin" }
+  edit_by_hand(slabs => if each(true, false) {
+    for edit slab in slabs { slab.id = none }
+  } else {
+    slabs.insert(0, pasted)
+  })
+
+  var bo = start_copy()
+  if each(true, false) { bo.set("Quarry", :tilt, "36") }
+  others = park_on_disk().slabs.filter(slab => slab.name != "Quarry")
+  if each(true, false) { ann.sync() }
+  ann.press(if is_deleted { "y" } else { enter })
+  expect ann.app.refused.is_empty() and park_on_disk().slabs[..others.size] == others
+  expect park_on_disk().slabs[others.size..].map(slab => slab.walk[0])
+    == if is_deleted { List<Int>() } else { [1800] }
+}
+
+test "a slab that's written in by hand isn't taken for the one whose id or old name it has" {
+  var bo = start_with_sample()
+  bo.set("Sunset Ledge", :slab_name, "Old")
+  original = slab_on_disk("Old")
+  written = Slab { ..original, name: "Sunset Ledge", tilt: 1, id: each(none, original.id) }
+  edit_by_hand(slabs => slabs.push(written))
+
+  var ann = start_copy()
+  (chosen, other) = each(("Old", "Sunset Ledge"), ("Sunset Ledge", "Old"))
+  ann.press_on(chosen, "d")
+  bo.sync()
+  bo.press_on(chosen, "dy")
+  bo.set(other, :slab_name, chosen)
+  ann.press("y")
+  expect park_on_disk() == bo.app.board.park and ann.app.refused.is_empty()
 }
 
 // There are few names, so they often pass from one slab to another.

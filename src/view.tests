@@ -120,7 +120,7 @@ test "editing a slab's name leaves the rest of it as it was" {
   var desk = desk_at("05:00:00")
   _ = desk.press("{down}{down}e two\r")
   expect desk.app.board.park.slabs.size == 3
-  expect desk.app.selected()?.slab == Slab { ..equator_park().slabs[0], name: "Pit two" }
+  expect desk.app.selected()?.slab == Slab { ..equator_park().slabs[0], name: "Pit two", id: "pit" }
 }
 
 test "a slab is deleted only after y" {

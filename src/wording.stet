@@ -52,7 +52,7 @@ pub fn refusal(change: Change) -> Text {
   (name, verb) = match change {
     :add_slab(slab) => (slab.name, "added")
     :edit_slab(before, _) => (before.name, "edited")
-    :remove_slab(removed) => (removed, "deleted")
+    :remove_slab(removed) => (removed.name, "deleted")
     else => panic("only a change to a slab can clash")
   }
 
