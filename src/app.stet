@@ -30,7 +30,8 @@ pub type App {
   pub refused: List<Change> = [],
   saved_closures: List<Name>,  // Those in the file when it was last read.
   pub file_problem: Text? = none,
-  // Slabs change places as time passes, so the selection goes by name.
+  // Slabs change places as time passes, so the selection goes by identity, or failing that by name.
+  selected_identity: Text = "",
   selected_name: Text = "",
 }
   // The live board is never stale, and has the tours of the next 24 hours.
@@ -220,7 +221,7 @@ pub fn App.accept(edit self, answer: Answer) {
   match answer {
     :date(date) => @preview_date(date)
     :change(change) => {
-      if change is :add_slab(slab) | :edit_slab(_, slab) { @selected_name = slab.name }
+      if change is :add_slab(slab) | :edit_slab(slab, _) { @select_slab(slab) }
       @change(change)
     }
   }
@@ -238,13 +239,19 @@ pub fn App.toggle_trail(edit self) {
 }
 
 pub fn App.selected_row(self) -> Size {
-  @board.outlooks.find_where(outlook => outlook.slab.name == @selected_name) else 0
+  @board.outlooks.find_where(outlook => outlook.slab.identity() == @selected_identity)
+    else @board.outlooks.find_where(outlook => outlook.slab.name == @selected_name)
+    else 0
 }
 
 pub fn App.selected(self) -> Outlook? { @board.outlooks.get(@selected_row()) }
 
 pub fn App.select(edit self, row: Size) {
-  if @board.outlooks.get(row) is some(outlook) { @selected_name = outlook.slab.name }
+  if @board.outlooks.get(row) is some(outlook) { @select_slab(outlook.slab) }
+}
+
+fn App.select_slab(edit self, slab: Slab) {
+  (@selected_identity, @selected_name) = (slab.identity(), slab.name)
 }
 
 // The soonest light on a trail that's open.

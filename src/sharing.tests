@@ -173,6 +173,16 @@ test "a name that only an unsaved change freed doesn't lead to the slab that sti
   expect park_on_disk() == bo.app.board.park and not ann.app.refused.is_empty()
 }
 
+test "the selection stays on a slab that another copy renames, whoever gets its name" {
+  var ann = start_with_sample(), bo = start_copy()
+  ann.press_on("Sunset Ledge", "")
+  bo.set("Sunset Ledge", :slab_name, "Sunset Ledge Old")
+  if each(true, false) { bo.set("Leaning Wall", :slab_name, "Sunset Ledge") }
+  ann.sync()
+  ann.press("d")
+  expect ann.screen().contains("Delete Sunset Ledge Old?")
+}
+
 fn edit_by_hand(change: fn(edit List<Slab>)) {
   park = park_on_disk()
   var slabs: List<Slab> = park.slabs
