@@ -333,3 +333,101 @@ test "whatever other copies do, a change is made to the chosen slab alone, or is
     }
   }
 }
+
+// The leaving times of the previewed day's tours.
+fn Ranger.tours(self) -> Text {
+  @app.board.tours.map(tour => @app.zone().format("%R", app.start_of(tour.leave))).join(" ")
+}
+
+const theropod = "Theropod Trackway"
+const tours_without_mesa_loop = "07:30 08:42 13:36 18:27 18:38"
+
+fn start_with_mesa_loop_closed() -> Ranger {
+  var ranger = start_with_sample()
+  ranger.press_on(theropod, "c")
+  ranger
+}
+
+fn Ranger.is_asked(edit self) -> Bool { @screen().contains("Leave a closed trail?") }
+
+test "respelling a closed trail asks first, and y keeps the slab closed" {
+  var ann = start_with_mesa_loop_closed()
+  ann.set(theropod, :trail, "Mesa Loop Trail")
+  expect ann.tours() == tours_without_mesa_loop
+  question = ann.screen()
+  for line in ["Slab {theropod}", "From Mesa Loop (closed)", "To Mesa Loop Trail (open)"] {
+    expect question.contains(line)
+  }
+
+  ann.press("{enter}ncdeaq \t\x1b[A\x1b[C")
+  expect ann.screen() == question and slab_on_disk(theropod).trail == "Mesa Loop"
+
+  ann.press("y")
+  for ranger in [ann, start_copy()] {
+    expect ranger.tours() == tours_without_mesa_loop and ranger.app.dialog is none
+  }
+
+  expect ann.screen().contains("{theropod} 18:17–19:03 closed")
+  expect slab_on_disk(theropod).trail == "Mesa Loop Trail"
+  expect park_on_disk().closed_trails == ["Mesa Loop", "Mesa Loop Trail"]
+}
+
+test "o leaves the new trail open, and y closes it for all its slabs" {
+  var ann = start_with_mesa_loop_closed()
+  ann.set(theropod, :trail, "Rim")
+  (key, tours) =
+    each(("o", "06:02 07:30 08:42 13:36 17:59 18:27 18:38"), ("y", "07:30 13:36 18:38"))
+  ann.press(key)
+  expect ann.tours() == tours and start_copy().tours() == tours
+  expect slab_on_disk(theropod).trail == "Rim" and park_on_disk().is_closed("Mesa Loop")
+}
+
+test "Esc at the question goes back to the form as it was typed, and changes nothing" {
+  var ann = start_with_mesa_loop_closed()
+  (file, park) = (io.read("park.json"), park_on_disk())
+  ann.start_edit(theropod, :trail, "Rim")
+  ann.fill(:tilt, "9")
+  ann.press(enter)
+  expect ann.is_asked()
+  ann.press(escape)
+  expect ann.screen().contains("Trail Rim") and ann.screen().contains("Tilt 9")
+  ann.press(escape)
+  expect ann.app.dialog is none and ann.app.board.park == park and io.read("park.json") == file
+}
+
+test "nothing is asked if the names match, the new trail is closed or the old one is open" {
+  var ann = start_with_mesa_loop_closed()
+  ann.press_on("North Ramp", "c")
+  for (name, trail) in [
+    (theropod, "mesa  loop"),
+    (theropod, "Rim"),
+    ("Nursery Floor", "Creek Path"),
+  ] {
+    ann.set(name, :trail, trail)
+    expect ann.app.dialog is none and slab_on_disk(name).trail == trail
+    expect ann.tours() == "07:30 13:36 18:38"
+  }
+}
+
+test "a closure that another copy made while the form was open is asked about" {
+  var ann = start_with_sample(), bo = start_copy()
+  ann.start_edit(theropod, :trail, "Rim")
+  bo.press_on(theropod, "c")
+  ann.sync()
+  ann.press(enter)
+  expect ann.is_asked() and ann.tours() == tours_without_mesa_loop
+}
+
+test "an edit is refused if a closure only comes to light in the save" {
+  var ann = start_with_sample(), bo = start_copy()
+  ann.start_edit(theropod, :trail, "Rim")
+  ann.can_save = each(true, false)
+  if not ann.can_save { ann.press(enter) }
+  bo.press_on(theropod, "c")
+  if ann.can_save { ann.press(enter) } else { ann.sync() }
+
+  bo.sync()
+  expect ann.screen().contains("{theropod} wasn't edited") and ann.app.unsaved.is_empty()
+  expect ann.app.board.park == bo.app.board.park and slab_on_disk(theropod).trail == "Mesa Loop"
+  expect ann.tours() == tours_without_mesa_loop
+}
