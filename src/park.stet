@@ -157,6 +157,14 @@ pub fn Park.apply(edit self, change: Change) {
     (old @slabs).has(slab) or is_made_by(change, old @slabs, slab)
   }
 
+  // Whatever the change, a slab that's on an open trail afterwards was on one before, unless it's
+  // new or its trail was reopened.
+  claim every slab in @slabs {
+    @is_closed(slab.trail)
+      or was_open(old self, change, slab)
+      or change is :add_slab(_) | :reopen_trail(_)
+  }
+
   if @clashes_with(change) { return }
   match change {
     :relocate(location) => @location = location
@@ -230,6 +238,12 @@ spec fn has_chosen(slabs: [Slab], chosen: Slab) -> Bool {
 
 spec fn is_aimed_at(change: Change, slabs: [Slab], slab: Slab) -> Bool {
   change is :edit_slab(chosen, _) | :remove_slab(chosen) and is_chosen(slabs, chosen, slab)
+}
+
+spec fn was_open(earlier: Park, change: Change, slab: Slab) -> Bool {
+  any was in earlier.slabs {
+    not earlier.is_closed(was.trail) and (was == slab or is_aimed_at(change, earlier.slabs, was))
+  }
 }
 
 spec fn is_made_by(change: Change, earlier: [Slab], slab: Slab) -> Bool {
