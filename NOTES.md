@@ -1,9 +1,7 @@
 # Notes
 
 ## Open questions
-The spec leaves these open. Each has the answer that the program goes by.
-
-- **Does a closure follow a trail that's respelled?** No. Giving a slab another trail's name moves it to that trail, so its tours come back, with no message.
+None.
 
 ## Rules that always hold
 1. I'm never sent to a slab while the sun is behind its skyline or below its surface.
@@ -12,6 +10,7 @@ The spec leaves these open. Each has the answer that the program goes by.
 4. Every slab is listed once, in the order of its next good light.
 5. What I enter isn't lost without my being told, and a file that can't be read is never overwritten.
 6. My edit or deletion changes the slab that I chose and no other.
+7. No edit takes a slab from a closed trail to an open one unless I was asked and chose that.
 
 ## Other rules
 - Light is good while the sun is 3° to 20° above the slab's own surface, and at least half a degree above its skyline.
@@ -37,4 +36,7 @@ The spec leaves these open. Each has the answer that the program goes by.
 - An edit or a deletion of a slab that another copy has renamed is refused, whether or not another slab has the name now. If the slab was deleted, an edit is refused and a deletion does nothing. That goes for changes that are waiting to be saved too. A slab that has its name back, or only other capitals, doesn't count as renamed.
 - The selection stays on a slab that another copy renames.
 - A name that another copy gave a slab first is refused, and so are later edits to the slab under that name.
+- Whether an edit leaves a closed trail goes by the trail that the slab is on when the form is finished, and the closures that are known then. If that only comes to light in the save, the edit is refused.
+- An `o` is for the closed trail that was named. If another copy has since put the slab on a different closed trail, the edit is refused. If another copy has since closed the new trail, it stays closed.
+- The edit and the closure that `y` makes are one change. If the edit is refused, the new trail isn't closed, and the refusal says so.
 - The form tells of a refusal if it's still open. Otherwise the board does, until Esc is pressed. A refusal that's still there at the end is printed, and the exit code is 1.

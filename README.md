@@ -34,6 +34,16 @@ The sample park is made up. To enter your own, name a file that doesn't exist ye
 
 Light counts as good while the sun is 3° to 20° above the slab's surface and clear of its skyline. NOTES.md has the other choices that were made.
 
+## Taking a slab off a closed trail
+
+The program can't know whether you're respelling a trail or moving a slab. So when an edit takes a slab from a closed trail to an open one, it names the slab and both trails, and waits for one of these keys. The old trail stays closed either way.
+
+| Key | What it does |
+|-|-|
+| y | Make the edit, and close the new trail too, for all its slabs |
+| o | Make the edit, and leave the new trail open |
+| Esc | Go back to the form, with what you typed |
+
 ## Sharing the file
 
 Several copies can run on one file. An edit or a deletion is for the slab that you chose, and is refused if another copy has renamed that slab meanwhile.

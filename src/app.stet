@@ -5,7 +5,7 @@ import zone { LocalTime, Zone }
 import ./board { Board, Outlook }
 import ./form { Answer, Form }
 import ./light { Minute }
-import ./park { Change, Name, Park, Slab, reopens }
+import ./park { Change, Name, Park, Refused, Slab, is_listed, reopens }
 import ./periods { Period }
 import ./trails
 
@@ -16,7 +16,11 @@ const minutes_of_tours = 24 * 60
 pub const first_year = 1900
 pub const last_year = 2100
 
-pub type Dialog = form(Form) | confirm_removal(Slab) | help
+// An edit that would take a slab from a closed trail to an open one, and the form that it came
+// from.
+pub data Move { form: Form, before: Slab, after: Slab, old_trail: Name }
+
+pub type Dialog = form(Form) | confirm_move(Move) | confirm_removal(Slab) | help
 
 pub type App {
   pub readonly board: Board,
@@ -27,7 +31,7 @@ pub type App {
   // These are on the board already, but not yet in the file.
   pub readonly unsaved: List<Change> = [],
   // These clashed with another copy's and were undone. They stay until the ranger has seen that.
-  pub refused: List<Change> = [],
+  pub refused: List<Refused> = [],
   saved_closures: List<Name>,  // Those in the file when it was last read.
   pub file_problem: Text? = none,
   // Slabs change places as time passes, so the selection goes by identity, or failing that by name.
@@ -145,25 +149,35 @@ pub fn App.preview_next_light(edit self) {
 // A change takes effect at once, so a trail is closed here even if the disk is full.
 pub fn App.change(edit self, take change: Change) {
   claim if change is :close_trail(trail) { @board.park.closed_trails.has(trail) }
-  claim if is_worth_saving(change, @saved_closures) {
-    @unsaved.has(change) or identical(@refused, old @refused + [change])
+
+  // A change waits to be saved, or else it's refused and nothing of it is made.
+  claim if @refused.size > old @refused.size {
+    is_listed(@refused, change) and identical(@board.park, old @board.park)
+  } else {
+    (if is_worth_saving(change, @saved_closures) { @unsaved.has(change) })
+      and (if change is not :reopen_trail(_) { identical(@unsaved, old @unsaved + [change]) })
   }
 
-  claim if change is not :reopen_trail(_) {
-    identical(@unsaved, old @unsaved + [change]) or identical(@refused, old @refused + [change])
-  }
-
-  claim if identical(@refused, old @refused + [change]) { identical(@board.park, old @board.park) }
+  claim change is :add_slab(_) | :edit_slab(_, _, _) | :remove_slab(_) or @refused == old @refused
   claim every earlier in old @unsaved { @unsaved.has(earlier) or undoes(change, earlier) }
   claim every closed in old @board.park.closed_trails {
     @board.park.closed_trails.has(closed) or reopens(change, closed)
   }
 
-  if @board.park.refuses(change, @refused) { return @refused.push(change) }
+  if @board.park.clash_with(change, @refused) is some(clash) {
+    return @refused.push(Refused { change, clash })
+  }
 
   var changed = @board.park
   changed.apply(change)
-  @unsaved.retain(earlier => not undoes(change, earlier))
+
+  // A closure that's reopened needn't be saved, unless an edit has moved a slab onto it meanwhile.
+  if change is :reopen_trail(trail) and @unsaved.any(earlier => moves_to(earlier, trail)) {
+    @unsaved.push(:withdraw_closure(trail))
+  } else {
+    @unsaved.retain(earlier => not undoes(change, earlier))
+  }
+
   if is_worth_saving(change, @saved_closures) { @unsaved.push(change) }
   @show_park(changed)
 }
@@ -173,13 +187,19 @@ fn undoes(change: Change, earlier: Change) -> Bool {
     and trails.is_same(opened, closed)
 }
 
+fn moves_to(change: Change, trail: Str) -> Bool {
+  change is :edit_slab(before, after, _)
+    and after.trail != before.trail
+    and trails.is_same(after.trail, trail)
+}
+
 // To save the reopening of a trail that's open in the file could only lift someone's later closure.
 fn is_worth_saving(change: Change, saved_closures: [Name]) -> Bool {
   change is not :reopen_trail(trail) or trails.is_among(saved_closures, trail)
 }
 
 // `saved` is what the file holds now, which includes every change that was made here but `refused`.
-pub fn App.mark_saved(edit self, take saved: Park, refused: [Change]) {
+pub fn App.mark_saved(edit self, take saved: Park, refused: [Refused]) {
   @unsaved.clear()
   @refused.extend(refused)
   @file_problem = none
@@ -217,11 +237,22 @@ fn App.show_park(edit self, take park: Park) {
   @select(@selected_row())
 }
 
+// Asks first, if the form would take a slab from a closed trail to an open one.
+pub fn App.finish_form(edit self, form: Form, answer: Answer) {
+  if answer is :change(:edit_slab(before, after, _))
+      and @board.park.closed_trail_left(before, after) is some(old_trail) {
+    @dialog = :confirm_move(Move { form, before, after, old_trail })
+  } else {
+    @dialog = none
+    @accept(answer)
+  }
+}
+
 pub fn App.accept(edit self, answer: Answer) {
   match answer {
     :date(date) => @preview_date(date)
     :change(change) => {
-      if change is :add_slab(slab) | :edit_slab(slab, _) { @select_slab(slab) }
+      if change is :add_slab(slab) | :edit_slab(slab, _, _) { @select_slab(slab) }
       @change(change)
     }
   }

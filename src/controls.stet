@@ -2,10 +2,10 @@
 import uuid
 import extra/term_ui as ui
 import extra/tui { Style }
-import ./app { App }
+import ./app { App, Move }
 import ./form
 import ./form_view
-import ./park { Slab }
+import ./park { Choice, Slab }
 
 const minutes_per_step = 10
 
@@ -57,13 +57,46 @@ pub fn handle_keys(edit app: App) {
 pub fn show_dialog(edit app: App) {
   if edit app.dialog is some(:form(open)) {
     outcome = form_view.show(edit open, app.board.park.slabs) else return
-    app.dialog = none
-    if outcome is :answered(answer) { app.accept(answer) }
+    match outcome {
+      :answered(answer) => app.finish_form(copy open, answer)
+      :canceled => app.dialog = none
+    }
+  } else if app.dialog is some(:confirm_move(move)) {
+    confirm_move(edit app, move)
   } else if app.dialog is some(:confirm_removal(slab)) {
     confirm_removal(edit app, slab)
   } else if app.dialog is some(:help) {
     help(edit app)
   }
+}
+
+fn confirm_move(edit app: App, move: Move) {
+  ui.dialog("move", "Leave a closed trail?", width: :fixed(72), () => {
+    labeled("Slab", move.before.name)
+    if move.after.name != move.before.name { labeled("Renamed", move.after.name) }
+    labeled("From", "{move.old_trail} (closed)")
+    labeled("To", "{move.after.trail} (open)")
+    ui.separator()
+    labeled("y", "Make the edit, and close the new trail for all its slabs")
+    labeled("o", "Make the edit, and leave the new trail open for tours")
+    labeled("Esc", "Go back to the form")
+
+    if ui.is_pressed(:char('y')) { make_move(edit app, move, :close_new_trail) }
+    if ui.is_pressed(:char('o')) { make_move(edit app, move, :leave_open(move.old_trail)) }
+    if ui.is_pressed(:escape) { app.dialog = :form(move.form) }
+  })
+}
+
+fn make_move(edit app: App, move: Move, choice: Choice) {
+  app.dialog = none
+  app.accept(:change(:edit_slab(move.before, move.after, choice)))
+}
+
+fn labeled(label: Str, text: Str) {
+  ui.row(() => {
+    ui.label(label, style: Style { bold: true }, width: :fixed(8))
+    ui.text(text, width: :fill)
+  })
 }
 
 fn confirm_removal(edit app: App, slab: Slab) {

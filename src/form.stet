@@ -69,7 +69,7 @@ pub fn Form.answer(self, slabs: [Slab]) -> Answer {
         fail Refusal { field: :slab_name, reason: "Another copy has renamed or deleted this slab." }
       }
 
-      :change(:edit_slab(before, @slab(before.id, others)))
+      :change(:edit_slab(before, @slab(before.id, others), :not_asked))
     }
   }
 }

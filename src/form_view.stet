@@ -49,5 +49,6 @@ fn submit(edit form: Form, slabs: [Slab]) -> Outcome? {
     return none
   }
 
+  form.complaint.clear()  // The ranger may come back to the form.
   :answered(answer)
 }

@@ -75,7 +75,7 @@ fn finish_saving(path: Path, edit app: App) {
 }
 
 fn print_refusals(app: App) {
-  for change in app.refused { io.print_error(wording.refusal(change)) }
+  for refused in app.refused { io.print_error(wording.refusal(refused)) }
 }
 
 fn run_new_park(path: Path) -> ui.Ending {

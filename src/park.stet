@@ -39,10 +39,18 @@ pub type Change =
   | relocate(Location)
   | edit_location(before: Location, after: Location)
   | add_slab(Slab)
-  | edit_slab(before: Slab, after: Slab)
+  | edit_slab(before: Slab, after: Slab, choice: Choice)
   | remove_slab(Slab)
   | close_trail(Name)
   | reopen_trail(Name)
+  // Takes back a closure that was made earlier in the same save, and leaves any that the file has.
+  | withdraw_closure(Name)
+
+// What the ranger answered, if an edit takes a slab from a closed trail to an open one.
+pub type Choice = not_asked | close_new_trail | leave_open(old_trail: Name)
+
+pub type Clash = over_slab | over_closure
+pub data Refused { change: Change, clash: Clash }
 
 // For slabs. It's stricter than `trails.is_same`, since a saved park may have slabs that only
 // their spacing tells apart.
@@ -89,19 +97,42 @@ pub fn Park.exposure(self, slab: Slab) -> Exposure {
   }
 }
 
+// The closed trail that this edit would take its slab off, if the new one is open.
+pub fn Park.closed_trail_left(self, before: Slab, after: Slab) -> Name? {
+  if after.trail == before.trail or @is_closed(after.trail) { return none }
+  current = try @find(before)
+  if @is_closed(current.trail) { current.trail } else { none }
+}
+
 // Whether another copy has done something since this change was typed that leaves no place for it.
-fn Park.clashes_with(self, change: Change) -> Bool {
+// `refused` are this copy's earlier changes that were undone.
+pub fn Park.clash_with(self, change: Change, refused: [Refused]) -> Clash? {
+  if @clashes_over_slab(change) or @goes_by_doubtful_name(change, refused) { return :over_slab }
+  if @lifts_closure_unasked(change) { :over_closure } else { none }
+}
+
+fn Park.lifts_closure_unasked(self, change: Change) -> Bool {
+  :edit_slab(before, after, choice) = change else return false
+  trail = @closed_trail_left(before, after) else return false
+  match choice {
+    :not_asked => true
+    :close_new_trail => false
+    :leave_open(old_trail) => not trails.is_same(trail, old_trail)
+  }
+}
+
+fn Park.clashes_over_slab(self, change: Change) -> Bool {
   match change {
     :add_slab(added) => @slabs.any(slab => {
       slab != added and (is_same_name(slab.name, added.name) or slab.identity() == added.identity())
     })
     // The slab is renamed or gone, unless this edit was made already and it has its new name.
-    :edit_slab(before, after) if @find(before) is none => not @slabs.any(slab => {
+    :edit_slab(before, after, _) if @find(before) is none => not @slabs.any(slab => {
       slab.identity() == before.identity()
         and is_same_name(slab.name, after.name)
         and slab.edited(before, after) == slab
     })
-    :edit_slab(before, after) => @slabs.any(
+    :edit_slab(before, after, _) => @slabs.any(
       slab => is_same_name(slab.name, after.name) and not is_same_name(slab.name, before.name)
     )
     :remove_slab(chosen) =>
@@ -110,20 +141,20 @@ fn Park.clashes_with(self, change: Change) -> Bool {
   }
 }
 
-// `refused` are this copy's earlier changes that were undone. A name that one of them gave or freed
-// wasn't what the board showed, so a change can't go by that name alone.
-pub fn Park.refuses(self, change: Change, refused: [Change]) -> Bool {
-  if @clashes_with(change) { return true }
-  change is :edit_slab(chosen, _) | :remove_slab(chosen)
+// A name that a refused change gave or freed wasn't what the board showed, so a later change can't
+// go by that name alone.
+fn Park.goes_by_doubtful_name(self, change: Change, refused: [Refused]) -> Bool {
+  change is :edit_slab(chosen, _, _) | :remove_slab(chosen)
     and @find(chosen) is some(found)
     and found.identity() != chosen.identity()
-    and refused.any(earlier => involves(earlier, chosen.name))
+    and refused.any(earlier => involves(earlier.change, chosen.name))
 }
 
 fn involves(change: Change, name: Str) -> Bool {
   match change {
     :add_slab(slab) | :remove_slab(slab) => is_same_name(slab.name, name)
-    :edit_slab(before, after) => is_same_name(before.name, name) or is_same_name(after.name, name)
+    :edit_slab(before, after, _) =>
+      is_same_name(before.name, name) or is_same_name(after.name, name)
     else => false
   }
 }
@@ -135,13 +166,20 @@ pub fn Park.apply(edit self, change: Change) {
   // Only reopening that very trail undoes a closure.
   claim every closed in old @closed_trails { @closed_trails.has(closed) or reopens(change, closed) }
 
+  // An edit closes its new trail only if the ranger chose that.
+  claim every closed in @closed_trails {
+    (old @closed_trails).has(closed) or closes(change, closed)
+  }
+
   claim change is :relocate(_) | :edit_location(_, _) or identical(@location, old @location)
 
   // A slab is kept as it was entered, until that very slab is edited or deleted.
   claim if change is :add_slab(slab) and is_new(old @slabs, slab) { @slabs.has(slab) }
-  claim if change is :edit_slab(before, after) and has_chosen(old @slabs, before) {
+  claim if change is :edit_slab(before, after, choice) and has_chosen(old @slabs, before) {
     if is_same_name(before.name, after.name) or not has_name(old @slabs, after.name) {
-      any slab in @slabs { has_what_was_typed(slab, before, after) }
+      if needs_no_answer(old self, before, after, choice) {
+        any slab in @slabs { has_what_was_typed(slab, before, after) }
+      }
     }
   }
 
@@ -158,20 +196,22 @@ pub fn Park.apply(edit self, change: Change) {
   }
 
   // Whatever the change, a slab that's on an open trail afterwards was on one before, unless it's
-  // new or its trail was reopened.
+  // new, its trail was reopened, or the ranger was asked about leaving its trail and chose that.
   claim every slab in @slabs {
     @is_closed(slab.trail)
       or was_open(old self, change, slab)
       or change is :add_slab(_) | :reopen_trail(_)
+      or was_let_out(old @slabs, change)
   }
 
-  if @clashes_with(change) { return }
+  if @clashes_over_slab(change) or @lifts_closure_unasked(change) { return }
   match change {
     :relocate(location) => @location = location
     :edit_location(before, after) => @location = @location.edited(before, after)
     // allow(slow-guard): the names are compared once for each edit.
     :add_slab(slab) => @slabs = without(@slabs, slab) + [slab]
-    :edit_slab(before, after) => {
+    :edit_slab(before, after, choice) => {
+      if choice is :close_new_trail { _ = @closed_trails.push_unique(after.trail) }
       current = @find(before) else return
 
       // allow(slow-guard): as above.
@@ -181,14 +221,15 @@ pub fn Park.apply(edit self, change: Change) {
     :remove_slab(chosen) => @slabs = without(@slabs, chosen)
     :close_trail(trail) => _ = @closed_trails.push_unique(trail)
     :reopen_trail(trail) => @closed_trails.retain(closed => not trails.is_same(closed, trail))
+    :withdraw_closure(_) => {}  // Only `catch_up` knows which closures came from the file.
   }
 }
 
-pub data Replay { made: List<Change> = [], refused: List<Change> = [] }
+pub data Replay { made: List<Change> = [], refused: List<Refused> = [] }
 
 // Makes the changes that led to `shown`, but for those that clash with another copy's.
 pub fn Park.catch_up(edit self, shown: Park, changes: [Change]) -> Replay {
-  claim every change in changes { result.made.has(change) or result.refused.has(change) }
+  claim every change in changes { result.made.has(change) or is_listed(result.refused, change) }
   claim every closed in old @closed_trails {
     @closed_trails.has(closed) or any change in changes { reopens(change, closed) }
   }
@@ -197,16 +238,24 @@ pub fn Park.catch_up(edit self, shown: Park, changes: [Change]) -> Replay {
   // that swapped names would swap back.
   if self == shown { return Replay { made: changes } }
 
+  in_file = copy @closed_trails
   var replay = Replay {}
   for index, change in changes {
-    invariant every done in changes[..index] { replay.made.has(done) or replay.refused.has(done) }
-
-    if @refuses(change, replay.refused) {
-      replay.refused.push(change)
-    } else {
-      @apply(change)
-      replay.made.push(change)
+    invariant every done in changes[..index] {
+      replay.made.has(done) or is_listed(replay.refused, done)
     }
+
+    if @clash_with(change, replay.refused) is some(clash) {
+      replay.refused.push(Refused { change, clash })
+      continue
+    }
+
+    @apply(change)
+    if change is :withdraw_closure(trail) {
+      @closed_trails.retain(closed => in_file.has(closed) or not trails.is_same(closed, trail))
+    }
+
+    replay.made.push(change)
   }
 
   replay
@@ -214,6 +263,15 @@ pub fn Park.catch_up(edit self, shown: Park, changes: [Change]) -> Replay {
 
 pub spec fn reopens(change: Change, closed: Str) -> Bool {
   change is :reopen_trail(trail) and trails.is_same(closed, trail)
+}
+
+spec fn closes(change: Change, closed: Str) -> Bool {
+  change is :close_trail(trail) | :edit_slab(_, Slab { trail, .. }, :close_new_trail)
+    and trail == closed
+}
+
+pub spec fn is_listed(refused: [Refused], change: Change) -> Bool {
+  any listed in refused { listed.change == change }
 }
 
 spec fn has_name(slabs: [Slab], name: Str) -> Bool {
@@ -237,7 +295,7 @@ spec fn has_chosen(slabs: [Slab], chosen: Slab) -> Bool {
 }
 
 spec fn is_aimed_at(change: Change, slabs: [Slab], slab: Slab) -> Bool {
-  change is :edit_slab(chosen, _) | :remove_slab(chosen) and is_chosen(slabs, chosen, slab)
+  change is :edit_slab(chosen, _, _) | :remove_slab(chosen) and is_chosen(slabs, chosen, slab)
 }
 
 spec fn was_open(earlier: Park, change: Change, slab: Slab) -> Bool {
@@ -246,10 +304,28 @@ spec fn was_open(earlier: Park, change: Change, slab: Slab) -> Bool {
   }
 }
 
+spec fn was_let_out(earlier: [Slab], change: Change) -> Bool {
+  change is :edit_slab(chosen, _, :leave_open(old_trail)) and any was in earlier {
+    is_chosen(earlier, chosen, was) and trails.is_same(was.trail, old_trail)
+  }
+}
+
+// Whether there's nothing to ask about an edit, or nothing that `choice` hasn't answered.
+spec fn needs_no_answer(park: Park, before: Slab, after: Slab, choice: Choice) -> Bool {
+  after.trail == before.trail
+    or park.is_closed(after.trail)
+    or choice is :close_new_trail
+    or every slab in park.slabs {
+      if is_chosen(park.slabs, before, slab) and park.is_closed(slab.trail) {
+        choice is :leave_open(old_trail) and trails.is_same(slab.trail, old_trail)
+      }
+    }
+}
+
 spec fn is_made_by(change: Change, earlier: [Slab], slab: Slab) -> Bool {
   match change {
     :add_slab(added) => slab == added
-    :edit_slab(before, after) => any current in earlier {
+    :edit_slab(before, after, _) => any current in earlier {
       is_chosen(earlier, before, current) and keeps_the_rest(slab, current, before, after)
     }
     else => false

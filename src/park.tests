@@ -15,13 +15,13 @@ fn names(park: Park) -> Text { park.slabs.map(slab => "{slab.name}").join(" ") }
 test "slabs are added, renamed and removed" {
   added = level_slab("New", "Creek", [])
   expect names(after([:add_slab(added)])) == "Pit Wall Flat New"
-  expect names(after([:edit_slab(equator_park().slabs[1], added)])) == "Pit Flat New"
+  expect names(after([:edit_slab(equator_park().slabs[1], added, :not_asked)])) == "Pit Flat New"
   expect names(after([:remove_slab(slab_named("Pit"))])) == "Wall Flat"
 }
 
 test "an edit sets what was typed, unless its slab is gone or its name is taken" (slab: Slab) {
   wall = equator_park().slabs[1]
-  edited = after([:edit_slab(wall, slab)])
+  edited = after([:edit_slab(wall, slab, :not_asked)])
   if ["Pit", "Flat"].any(taken => is_same_name(taken, slab.name)) {
     expect edited == equator_park()
   } else {
@@ -29,19 +29,20 @@ test "an edit sets what was typed, unless its slab is gone or its name is taken"
     expect edited.slabs.last() == Slab { ..slab, id }
   }
 
-  expect names(after([:remove_slab(wall), :edit_slab(wall, slab)])) == "Pit Flat"
+  expect names(after([:remove_slab(wall), :edit_slab(wall, slab, :not_asked)])) == "Pit Flat"
 }
 
 test "an edit of a slab that's gone clashes, even if another slab has what was typed" {
   wall = equator_park().slabs[1]
-  expect after([:remove_slab(wall)]).clashes_with(:edit_slab(wall, Slab { ..wall, tilt: 0 }))
+  change: Change = :edit_slab(wall, Slab { ..wall, tilt: 0 }, :not_asked)
+  expect after([:remove_slab(wall)]).clash_with(change, []) == :over_slab
 }
 
 test "an edit keeps the capitals that another copy gave the slab's name" {
   wall = equator_park().slabs[1]
   changes: List<Change> = [
-    :edit_slab(wall, Slab { ..wall, name: "WALL" }),
-    :edit_slab(wall, Slab { ..wall, tilt: 80 }),
+    :edit_slab(wall, Slab { ..wall, name: "WALL" }, :not_asked),
+    :edit_slab(wall, Slab { ..wall, tilt: 80 }, :not_asked),
   ]
   expect after(changes).slabs.last() == Slab { ..wall, name: "WALL", tilt: 80 }
 }
@@ -58,8 +59,9 @@ test "a change that's made twice is made once" (slab: Slab, name: Name) {
   change: Change = each(
     :edit_location(location, Location { ..location, name }),
     :add_slab(slab),
-    :edit_slab(Slab { ..wall, name }, slab),
-    :edit_slab(Slab { ..wall, tilt: 1 }, slab),
+    :edit_slab(Slab { ..wall, name }, slab, :not_asked),
+    :edit_slab(Slab { ..wall, tilt: 1 }, slab, :not_asked),
+    :edit_slab(wall, slab, :close_new_trail),
     :remove_slab(Slab { ..wall, name }),
     :close_trail(name),
     :reopen_trail(name),

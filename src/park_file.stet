@@ -2,7 +2,7 @@
 // this copy's changes to what the file holds then, and doesn't write over the others'.
 import io
 import ./app { App }
-import ./park { Change, Park }
+import ./park { Park, Refused }
 
 // The screen stands still while a save waits for another copy's.
 const longest_wait = 1s
@@ -19,7 +19,7 @@ pub fn save(path: Path, edit app: App) {
   if app.unsaved.is_empty() and load(path) is some(saved) { return app.mark_saved(saved, []) }
 
   shown = app.board.park
-  var merged = copy shown, refused = List<Change>()
+  var merged = copy shown, refused = List<Refused>()
   io.update(path, wait: longest_wait, contents => {
     merged = if contents is some(bytes) { Park.from_json(bytes) } else { shown }
     refused = merged.catch_up(shown, app.unsaved).refused

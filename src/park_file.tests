@@ -179,9 +179,9 @@ test "slabs that swapped names stay swapped, if a save that was written is tried
   var app = App.new(equator_park(), moment("2027-03-20T05:00:00Z"))
   [pit, wall, _] = equator_park().slabs else panic("it has three")
   spare = Slab { ..pit, name: "Spare" }
-  app.change(:edit_slab(pit, spare))
-  app.change(:edit_slab(wall, Slab { ..wall, name: "Pit" }))
-  app.change(:edit_slab(spare, Slab { ..pit, name: "Wall" }))
+  app.change(:edit_slab(pit, spare, :not_asked))
+  app.change(:edit_slab(wall, Slab { ..wall, name: "Pit" }, :not_asked))
+  app.change(:edit_slab(spare, Slab { ..pit, name: "Wall" }, :not_asked))
   swapped = copy app.board.park
   io.save("park.json", swapped.to_json())
 
@@ -208,8 +208,8 @@ test "a slab keeps its name against another copy's, whatever that copy goes on t
     hers = ann.board.park.slabs.last() else break
     ann.change(
       each(
-        :edit_slab(hers, Slab { ..hers, tilt: hers.tilt + 1 }),
-        :edit_slab(hers, Slab { ..hers, name: "{hers.name} 2" }),
+        :edit_slab(hers, Slab { ..hers, tilt: hers.tilt + 1 }, :not_asked),
+        :edit_slab(hers, Slab { ..hers, name: "{hers.name} 2" }, :not_asked),
         :remove_slab(hers),
       )
     )

@@ -431,3 +431,61 @@ test "an edit is refused if a closure only comes to light in the save" {
   expect ann.app.board.park == bo.app.board.park and slab_on_disk(theropod).trail == "Mesa Loop"
   expect ann.tours() == tours_without_mesa_loop
 }
+
+test "an answer is for the slab and the closed trail that it was asked about" {
+  var ann = start_with_mesa_loop_closed(), bo = start_copy()
+  ann.set(theropod, :trail, "Rim")
+  (field, key, told) = each(
+    (Field.slab_name, "y", "wasn't edited, and Rim wasn't closed"),
+    (Field.slab_name, "o", "wasn't edited: another copy added, renamed"),
+    (Field.trail, "o", "wasn't edited: after another copy's change"),
+  )
+  bo.set(theropod, field, "Gorge")
+  if bo.is_asked() { bo.press("y") }
+  if each(true, false) { ann.sync() }
+  ann.press(key)
+  expect park_on_disk() == bo.app.board.park and ann.app.board.park == bo.app.board.park
+  expect ann.screen().contains(told)
+}
+
+test "reopening a trail that an unsaved edit closed doesn't lift another copy's closure" {
+  var ann = start_with_mesa_loop_closed(), bo = start_copy()
+  ann.can_save = false
+  ann.set(theropod, :trail, "Rim")
+  ann.press("yc")
+  is_closed_by_bo = each(true, false)
+  if is_closed_by_bo { bo.press_on("North Ramp", "c") }
+  ann.can_save = true
+  ann.sync()
+  expect slab_on_disk(theropod).trail == "Rim" and ann.app.refused.is_empty()
+  expect park_on_disk().is_closed("Rim") == is_closed_by_bo
+}
+
+const few_trails: List<Name> = ["Rim", "RIM", "Creek", "Gorge"]
+
+fn save_small_park() {
+  slabs = [level_slab("A", "Rim", []), level_slab("B", "Creek", [])]
+  io.save("park.json", Park { ..equator_park(), slabs: slabs[..] }.to_json())
+}
+
+test "a lone copy's moves and closures are all saved in the end, whichever saves fail" (seed: u64) {
+  save_small_park()
+  var ann = start_copy(), rng = random.new(seed)
+  for _ in 0..30 {
+    ann.can_save = rng.chance(0.1)
+    name = few_names[rng.below(2)]
+    if rng.chance(0.5) {
+      ann.press_on(name, "c")
+    } else {
+      ann.set(name, :trail, few_trails[rng.below(few_trails.size)])
+      if ann.is_asked() {
+        ann.press(if rng.chance(0.5) { "y" } else { "o" })
+      }
+    }
+
+    var saved = park_on_disk()
+    shown = copy ann.app.board.park
+    expect saved.catch_up(shown, ann.app.unsaved).refused.is_empty() and ann.app.refused.is_empty()
+    expect saved == shown
+  }
+}

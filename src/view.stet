@@ -51,7 +51,7 @@ fn lists(edit app: App, viewpoint: Viewpoint) {
 
 fn status_line(edit app: App) {
   if app.file_problem is some(problem) { message(problem, alarm) }
-  if app.refused.first() is some(change) { message("{wording.refusal(change)} Press Esc.", alarm) }
+  if app.refused.first() is some(first) { message("{wording.refusal(first)} Press Esc.", alarm) }
   if app.notice.is_empty() {
     return ui.label(
       " c close/open trail  ←→ day  ,. time  n now  a add  e edit  ? more  q quit",

@@ -3,7 +3,7 @@ import time
 import zone { Zone }
 import ./app { minute_of, start_of }
 import ./light { Minute }
-import ./park { Change }
+import ./park { Refused }
 import ./periods { Period }
 
 // The moment that other times are described from.
@@ -48,13 +48,20 @@ pub fn Viewpoint.countdown(self, minute: Minute) -> Text {
   "{seconds / 3600}:{(seconds / 60 % 60).zero_pad(2)}:{(seconds % 60).zero_pad(2)}"
 }
 
-pub fn refusal(change: Change) -> Text {
-  (name, verb) = match change {
+pub fn refusal(refused: Refused) -> Text {
+  (name, verb): (Text, Text) = match refused.change {
     :add_slab(slab) => (slab.name, "added")
-    :edit_slab(before, _) => (before.name, "edited")
+    :edit_slab(before, after, :close_new_trail) =>
+      (before.name, "edited, and {after.trail} wasn't closed")
+    :edit_slab(before, _, _) => (before.name, "edited")
     :remove_slab(removed) => (removed.name, "deleted")
     else => panic("only a change to a slab can clash")
   }
 
-  "{name} wasn't {verb}: another copy added, renamed or deleted a slab first."
+  reason = match refused.clash {
+    :over_slab => "another copy added, renamed or deleted a slab first"
+    :over_closure => "after another copy's change, that would take it off a closed trail"
+  }
+
+  "{name} wasn't {verb}: {reason}."
 }
