@@ -195,13 +195,13 @@ pub fn Park.apply(edit self, change: Change) {
     (old @slabs).has(slab) or is_made_by(change, old @slabs, slab)
   }
 
-  // Whatever the change, a slab that's on an open trail afterwards was on one before, unless it's
-  // new, its trail was reopened, or the ranger was asked about leaving its trail and chose that.
+  // Whatever the change, a closed slab stays closed, unless a trail is reopened or the ranger was
+  // asked about leaving its trail and chose that. One that's added had no trail before.
   claim every slab in @slabs {
-    @is_closed(slab.trail)
-      or was_open(old self, change, slab)
-      or change is :add_slab(_) | :reopen_trail(_)
-      or was_let_out(old @slabs, change)
+    if change is not :add_slab(_) | :reopen_trail(_) and was_kept_closed(old self, change, slab) {
+      // Either is closed now, as no closure is undone.
+      (old self).is_closed(slab.trail) or @closed_trails.has(slab.trail)
+    }
   }
 
   if @clashes_over_slab(change) or @lifts_closure_unasked(change) { return }
@@ -298,15 +298,13 @@ spec fn is_aimed_at(change: Change, slabs: [Slab], slab: Slab) -> Bool {
   change is :edit_slab(chosen, _, _) | :remove_slab(chosen) and is_chosen(slabs, chosen, slab)
 }
 
-spec fn was_open(earlier: Park, change: Change, slab: Slab) -> Bool {
-  any was in earlier.slabs {
-    not earlier.is_closed(was.trail) and (was == slab or is_aimed_at(change, earlier.slabs, was))
-  }
-}
-
-spec fn was_let_out(earlier: [Slab], change: Change) -> Bool {
-  change is :edit_slab(chosen, _, :leave_open(old_trail)) and any was in earlier {
-    is_chosen(earlier, chosen, was) and trails.is_same(was.trail, old_trail)
+// Whether this slab was on a closed trail before the change, and nobody chose to let it out.
+spec fn was_kept_closed(earlier: Park, change: Change, slab: Slab) -> Bool {
+  every was in earlier.slabs {
+    if was == slab or is_aimed_at(change, earlier.slabs, was) {
+      earlier.is_closed(was.trail)
+        and not (change is :edit_slab(_, _, :leave_open(left)) and trails.is_same(was.trail, left))
+    }
   }
 }
 
