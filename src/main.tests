@@ -115,6 +115,41 @@ test "a slab that's added doesn't replace another copy's of the same name" with 
   })
 }
 
+test "a deletion spares the slab that another copy has added under the same name" with scenarios {
+  with_park(() => {
+    write_file("park.json", Park { ..equator_park(), slabs: [] }.to_json())
+    (first, second) = (start_clock(), start_clock())
+    first.type_text("aLedge\rCreek\r0\rS\r0\r5\rd")
+    expect shows(first, "Delete Ledge?") and shows(second, "Ledge")
+    second.type_text("dyaLedge\rCreek\r0\rS\r0\r5\r")
+    wait(each(100ms, 2s))
+    first.type_text("y")
+    expect quit(first) == 0 and quit(second) == 0 and saved_park().slabs.size == 1
+  })
+}
+
+test "whatever fails, y saves the new trail and its closure together" with scenarios {
+  with_park(() => {
+    park = Park { ..equator_park(), slabs: equator_park().slabs[2..], closed_trails: ["Creek"] }
+    write_file("park.json", park.to_json())
+    clock = start_clock()
+    clock.type_text("e\t Path\r")
+    expect shows(clock, "Leave a closed trail?")
+    var exit_code: Int? = none
+    simulate(() => {
+      clock.type_text("y")
+      wait(1500ms)
+      exit_code = quit(clock)
+    })
+
+    power_loss()
+    moved = Slab { ..park.slabs[0], trail: "Creek Path" }
+    is_saved = saved_park()
+      == Park { ..park, slabs: [moved], closed_trails: ["Creek", "Creek Path"] }
+    expect is_saved or (saved_park() == park and exit_code != 0)
+  })
+}
+
 test "whatever fails, the file stays whole and no closure is lost silently" with scenarios {
   with_park(() => {
     // With these two slabs the order is the same at any time.

@@ -489,3 +489,43 @@ test "a lone copy's moves and closures are all saved in the end, whichever saves
     expect saved == shown
   }
 }
+
+test "whatever other copies do, a closed slab only opens in the file by o or by c" (seed: u64) {
+  save_small_park()
+  var rangers = [start_copy(), start_copy()], rng = random.new(seed)
+
+  // The slabs that each has let out since the last save, by o or by reopening any trail.
+  var let_out = [List<Name>(), List<Name>()]
+  for _ in 0..80 {
+    (who, name) = (rng.below(2), few_names[rng.below(2)])
+    edit ranger = rangers[who]
+    before = park_on_disk()
+    if rng.chance(0.25) {
+      ranger.can_save = rng.chance(0.6)
+      ranger.sync()
+    } else if ranger.app.dialog is some(:confirm_move(move)) {
+      key = ["y", "o", escape][rng.below(3)]
+      if key == "o" { let_out[who].push(move.before.name) }
+      ranger.press(key)
+    } else if ranger.app.dialog is not none {
+      ranger.press(enter)
+    } else if rng.chance(0.3) {
+      park = ranger.app.board.park
+      if park.slabs.any(slab => slab.name == name and park.is_closed(slab.trail)) {
+        let_out[who].extend(few_names)
+      }
+
+      ranger.press_on(name, "c")
+    } else {
+      ranger.start_edit(name, :trail, few_trails[rng.below(few_trails.size)])
+    }
+
+    for slab in before.slabs {
+      if before.is_closed(slab.trail) and not let_out[who].has(slab.name) {
+        expect park_on_disk().is_closed(slab_on_disk(slab.name).trail)
+      }
+    }
+
+    if ranger.app.unsaved.is_empty() { let_out[who].clear() }
+  }
+}

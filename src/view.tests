@@ -347,6 +347,13 @@ fn panel_text(screen: Str, title: Str) -> Text {
   rows.map(row => "{row.split_text("│").get(1) else ""}").join("\n")
 }
 
+// The names behind the dialog aren't drawn.
+fn Desk.dialog_alone(edit self) -> Text {
+  @session
+    .render((edit provider) => with ui.View = edit provider { controls.show_dialog(edit @app) })
+    .text()
+}
+
 test "wherever a name says where to go or what a key did, it's shown whole" (seed: u64) {
   var rng = random.new(seed), park = Park { ..equator_park(), slabs: [] }
   for _ in 0..2 {
@@ -373,11 +380,13 @@ test "wherever a name says where to go or what a key did, it's shown whole" (see
   expect only(trail_letters, notice) == only(trail_letters, first.trail)
   expect notice.contains("closed.")
 
-  // The dialog is drawn alone, so that the names behind it don't count.
   _ = desk.press("d")
-  dialog = desk.session.render((edit provider) => with ui.View = edit provider {
-    controls.show_dialog(edit desk.app)
-  })
+  expect only(slab_letters, desk.dialog_alone()) == only(slab_letters, first.name)
 
-  expect only(slab_letters, dialog.text()) == only(slab_letters, first.name)
+  _ = desk.press("n")
+  _ = desk.press("e{down} 2\r")
+  question = desk.dialog_alone()
+  expect only(slab_letters, question) == only(slab_letters, first.name)
+  expect only(trail_letters, question) == only(trail_letters, first.trail + first.trail)
+  expect question.contains("(open)")
 }

@@ -51,11 +51,14 @@ try:
     press(b"", b"Vast")
     press(b"\x1b[C", b"PREVIEW")
     press(b"c", b"closed")
-    press(b"q", b"\x1b[?1049l")
+    press(b"e\t Path\r", b"Leave a closed trail?")
+    press(b"yd", b"Delete a slab")
+    press(b"y?", b"Preview any date")
+    press(b"?q", b"\x1b[?1049l")
     assert program.wait(20) == 0
 finally:
     program.kill()
 
 with open("park.json") as file:
     saved = json.load(file)
-assert len(saved["slabs"]) == 300 and len(saved["closed_trails"]) == 1
+assert len(saved["slabs"]) == 299 and len(saved["closed_trails"]) == 2
