@@ -60,7 +60,8 @@ These hold for every board that the program makes. They take the calculated posi
 - **No tour is on a closed trail,** whatever the capitals or the spaces between the words of its name. Closing a trail puts it on the board's list of closed ones, and no change but reopening that trail takes it off. Nor does a preview, or going back to now. The main countdown goes by the soonest listed period on an open trail.
 - **Every slab is listed,** in the order of its listed period, and then of its name.
 - **The live board is current.** It's for the minute of the last reading of the clock, and its tours leave in the 24 hours from then.
-- **A change keeps the other slabs.** It can only alter or remove the slab with the name that it was aimed at. An edit leaves the fields that weren't typed as they are, and never brings back a slab that's gone.
+- **A change keeps the other slabs.** It can only alter or remove a slab that has both the name and the id of the one that was chosen, or that has the name and no id while no slab has that id. An edit leaves the fields that weren't typed as they are, and never brings back a slab that's gone.
+- **A closed slab stays closed.** No edit takes a slab from a closed trail to an open one, unless it carries the answer `o` for that closed trail. An edit closes a trail only if it carries the answer `y`.
 
 The search skips the minutes in which the sun can't reach a good place. That it never skips good light is only tested. Provided that it doesn't, these are proved too:
 
@@ -74,6 +75,8 @@ The search skips the minutes in which the sun can't reach a good place. That it 
 - That the sun stays clear between the ends of a minute, and that no tour is listed twice.
 - That different trails are told apart, and that invisible characters and styles of apostrophe or dash don't make another trail. What counts as a capital or a space is up to the Unicode library.
 - All that's on the screen. The printed leaving times, countdowns, walks and periods are compared with the model's in eight time zones, around changes of the clocks and in previews. Long names are tried in both lists, from 80 columns up. The print's shadow is tried with the sun on every side.
+- That the question is asked when it should be, and that an edit carries the key that was pressed.
+- That no two slabs get the same id, that copies agree on ids, and that slabs without one aren't mixed up. Two copies make random changes with failing saves, and the file is edited by hand.
 - The forms, and which minutes make up a previewed day.
 - Saving, including a full disk, kills, power cuts and two copies that share a file. So is taking up the changes that another copy saved, and telling a ranger whose change clashed with them. One step of that is proved: putting the file's park on the board keeps its closures, but for any that this ranger has reopened and not yet saved.
 

@@ -16,8 +16,7 @@ const minutes_of_tours = 24 * 60
 pub const first_year = 1900
 pub const last_year = 2100
 
-// An edit that would take a slab from a closed trail to an open one, and the form that it came
-// from.
+// An edit that would take a slab from a closed trail to an open one, with its form to go back to.
 pub data Move { form: Form, before: Slab, after: Slab, old_trail: Name }
 
 pub type Dialog = form(Form) | confirm_move(Move) | confirm_removal(Slab) | help

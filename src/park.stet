@@ -282,7 +282,7 @@ spec fn is_new(slabs: [Slab], added: Slab) -> Bool {
   not has_name(slabs, added.name) and every slab in slabs { slab.identity() != added.identity() }
 }
 
-// A slab with an id is never taken for another, and nor is any slab while another has the id.
+// The name alone is enough only if this slab has no id, and no other has the chosen one's.
 spec fn is_chosen(slabs: [Slab], chosen: Slab, slab: Slab) -> Bool {
   is_same_name(slab.name, chosen.name)
     and if slab.identity() != chosen.identity() {
