@@ -1,7 +1,7 @@
 # Notes
 
 ## Open questions
-None.
+- Two copies that can't see each other's saves may both send a tour to one period, without giving any guide two at once. Should the later be refused? For now both are kept, since both groups have left and the board has to know who's out.
 
 ## Rules that always hold
 1. I'm never sent to a slab while the sun is behind its skyline or below its surface.
@@ -11,14 +11,17 @@ None.
 5. What I enter isn't lost without my being told, and a file that can't be read is never overwritten.
 6. My edit or deletion changes the slab that I chose and no other.
 7. No edit takes a slab from a closed trail to an open one unless I was asked and chose that.
+8. No guide ever has two tours at once, planned or sent.
+9. Every planned tour is on an open trail, has good light for its whole stay, and is within opening hours, walk back included.
+10. While each tour is sent on time and nothing is changed, the rest of the plan stays as it is.
 
 ## Other rules
 - Light is good while the sun is 3° to 20° above the slab's own surface, and at least half a degree above its skyline.
-- The whole walk is every leg from where tours gather to the slab. The legs are added up first, and the total is rounded up once. The walk back isn't counted.
-- The board goes by whole minutes, and says to leave now all through a tour's leaving minute. Someone who sets off at the end of it arrives up to 59 seconds late, and so may get just over four minutes of light.
-- A tour is a walk to one slab for one viewing period. Tours may overlap.
+- The whole walk is every leg from where tours gather to the slab. The legs are added up first, and the total is rounded up once. Only a plan counts the walk back.
+- The board goes by whole minutes, and says to leave now all through a tour's leaving minute. Someone who sets off at the end of it arrives up to 59 seconds late, and so may get up to 59 seconds less of good light.
+- With no guides, a tour is a walk to one slab for one viewing period, and tours may overlap.
 - A slab is on one trail, and closing a trail affects only the slabs that name it.
-- A tour arrives as its period starts. Once that's too late, it says to leave now, for as long as five minutes of good light would be left after the walk. A shorter period has no tour.
+- With no guides, a tour arrives as its period starts. Once that's too late, it says to leave now, for as long as five minutes of good light would be left after the walk. A shorter period has no tour.
 - The live board has the tours that leave in the next 24 hours. A preview has all that leave on its day, and its clock stands still.
 - A slab's next light is looked for up to a year ahead. Slabs that tie are in the order of their names, with capitals before small letters, and those with none come last.
 - A closed trail stays closed on every day, and after a restart, until it's reopened. Its slabs stay listed, marked as closed, and the main countdown skips them.
@@ -28,7 +31,7 @@ None.
 - A latitude or longitude has a sign or a compass letter, and never both.
 - Names wrap in the lists. Only the park's name and the title over the sample print are cut short, as is a message of over four lines.
 - Times are by the park's time zone, whatever the computer's is. The zones' rules are those that the program was built with.
-- A leaving time that the clocks show twice, on the night that they go back, has the zone's name too, as in 01:12 MDT.
+- A leaving time or time back that the clocks show twice, on the night that they go back, has the zone's name too, as in 01:12 MDT.
 - Previews go from 1900 to 2100, where the sun's formulas are good.
 - A change takes effect even if it can't be saved. The screen then says so, and the save is tried again each second. If it still fails at the end, the park is printed and the exit code is 1.
 - A reopening that can't be saved yet is forgotten once the file is seen to have that trail open, so it doesn't lift a later closure.
@@ -40,3 +43,16 @@ None.
 - An `o` is for the closed trail that was named. If another copy has since put the slab on a different closed trail, the edit is refused. If another copy has since closed the new trail, it stays closed.
 - The edit and the closure that `y` makes are one change. If the edit is refused, the new trail isn't closed, and the refusal says so.
 - The form tells of a refusal if it's still open. Otherwise the board does, until Esc is pressed. A refusal that's still there at the end is printed, and the exit code is 1.
+
+## Other rules of the day plan
+- Each day is planned by itself. Its periods on open trails are taken in the order that they end, ties by slab name. Each gets one tour, at the earliest minute when a guide is free for all of it, led by the lowest-numbered such guide. If nothing fits, it has none.
+- A period that runs past midnight is one of both days, and can have a tour on each. Its whole length decides whether it's "too little light".
+- The park opens, and closes, the first time that its clocks show that time or a later one. That settles the times that they skip or repeat.
+- If two copies' changes to the hours would together leave Opens no earlier than Closes, the one that's saved later is refused whole.
+- A sent tour keeps its guide and times, and its period gets no second tour that day. If an edit moves the light, that goes for any period of the slab that overlaps the one that it was sent to. A slab that's deleted and added again is another slab.
+- A guide is out from the sending until the time back, even if the clock is set back, or Guides is lowered. With 0 guides, those who are out are listed above the usual tours.
+- A tour that's out shows its slab's present name, or the last that it had. The warning is for the trail that it was sent on, and for the one that its slab is on now, or was deleted from. It shows in previews too.
+- A sending is refused only if the guide has another sent tour that overlaps it. It stands if another copy has meanwhile closed the trail, deleted the slab or changed the settings.
+- Sendings are identical if they have the same guide, slab and times. Canceling one that was never saved doesn't cancel another copy's, and an unsaved one doesn't bring back a tour that was seen in the file and then canceled.
+- The file isn't a log. Sending a guide drops that guide's tours that were back two days or more before.
+- A file in which a guide has two tours at once can't be read.
