@@ -3,6 +3,7 @@
 import time
 import zone { LocalTime, Zone }
 import ./board { Board, Outlook }
+import ./fields
 import ./form { Answer, Form }
 import ./light { Minute }
 import ./park { Change, Name, Park, Refused, Slab, is_listed, reopens }
@@ -157,7 +158,8 @@ pub fn App.change(edit self, take change: Change) {
       and (if change is not :reopen_trail(_) { identical(@unsaved, old @unsaved + [change]) })
   }
 
-  claim change is :add_slab(_) | :edit_slab(_, _, _) | :remove_slab(_) or @refused == old @refused
+  claim change is :add_slab(_) | :edit_slab(_, _, _) | :remove_slab(_) | :edit_settings(_, _)
+    or @refused == old @refused
   claim every earlier in old @unsaved { @unsaved.has(earlier) or undoes(change, earlier) }
   claim every closed in old @board.park.closed_trails {
     @board.park.closed_trails.has(closed) or reopens(change, closed)
@@ -241,6 +243,10 @@ pub fn App.finish_form(edit self, form: Form, answer: Answer) {
   if answer is :change(:edit_slab(before, after, _))
       and @board.park.closed_trail_left(before, after) is some(old_trail) {
     @dialog = :confirm_move(Move { form, before, after, old_trail })
+  } else if answer is :change(change) and @board.park.clash_with(change, []) is some(:over_hours) {
+    settings = @board.park.settings
+    hours = "{fields.write_clock_time(settings.opens)}–{fields.write_clock_time(settings.closes)}"
+    @dialog = :form(Form { ..form, complaint: "Another copy has changed the hours to {hours}." })
   } else {
     @dialog = none
     @accept(answer)

@@ -20,6 +20,7 @@ const key_help = [
   ("n Esc", "Go back to now"),
   ("a e d", "Add, edit or delete a slab"),
   ("l", "Change the park's location"),
+  ("p", "Set the guides, opening hours and stay"),
   ("q", "Quit"),
 ]
 
@@ -39,6 +40,10 @@ pub fn handle_keys(edit app: App) {
 
   if ui.is_pressed(:char('l')) {
     app.dialog = :form(form.for_location(app.board.park.location))
+  }
+
+  if ui.is_pressed(:char('p')) {
+    app.dialog = :form(form.for_settings(app.board.park.settings))
   }
 
   if ui.is_pressed(:char('a')) {

@@ -3,7 +3,7 @@ import time
 import tzdata
 import unicode
 import ./light { Facing, Tilt }
-import ./park { Name, ZoneName }
+import ./park { ClockTime, GuideCount, Name, Stay, ZoneName }
 import ./skyline { Height, Sighting, Sightings }
 import ./sun { Degrees, Latitude, Longitude }
 import ./walk { LegSeconds, Walk }
@@ -19,6 +19,10 @@ pub table Field | label: Str  | hint: Str {
   facing        | "Facing"    | "The way that it looks out, from true north: 0 to 360, or N, NE, E and so on."
   skyline       | "Skyline"   | "Bearing:height pairs all around, as in N:5 E:12.5 200:3. Whole bearings, each once, and heights from 0 to 90. Or one height for all, such as 0."
   walk          | "Walk"      | "Each leg from the meeting point, in minutes or minutes:seconds, as in 4:30 12 0:45."
+  guides        | "Guides"    | "How many lead tours, from 0 to 9. With 0, the tours aren't planned."
+  opens         | "Opens"     | "No tour leaves before this, by the park's clocks, as in 08:00."
+  closes        | "Closes"    | "Every tour is back by this, as in 18:00. Midnight is 24:00."
+  stay          | "Stay"      | "Whole minutes at the slab, from 5 to 240."
   date          | "Date"      | "A day from 1900 to 2100, as in 2027-06-21."
 }
 
@@ -100,9 +104,22 @@ pub fn read_walk(text: Str) -> Walk? {
   if legs.is_empty() { none } else { legs }
 }
 
+pub fn read_guides(text: Str) -> GuideCount? { GuideCount.of(try text.trim().parse_digits(10)) }
+
+pub fn read_stay(text: Str) -> Stay? { Stay.of(try text.trim().parse_digits(10)) }
+
+pub fn read_clock_time(text: Str) -> ClockTime? {
+  (before_colon, some(after_colon)) = text.trim().cut(':') else return none
+  (hours, minutes) = (try before_colon.parse_digits(10), try after_colon.parse_digits(10))
+  if hours > 24 or after_colon.size != 2 or minutes >= 60 { return none }
+  ClockTime.of(hours * 60 + minutes)
+}
+
 pub fn read_date(text: Str) -> time.Date? { time.Date.parse(text.trim()) }
 
 pub fn write_degrees(angle: Degrees) -> Text { angle.text().without_trailing_zeros() }
+
+pub fn write_clock_time(at: ClockTime) -> Text { "{(at / 60).zero_pad(2)}:{(at % 60).zero_pad(2)}" }
 
 pub fn write_skyline(sightings: [Sighting]) -> Text {
   if sightings.is_empty() { return nothing }

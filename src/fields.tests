@@ -45,17 +45,34 @@ test "a walk is legs of minutes and seconds" {
     is none
 }
 
+test "the guides and the stay are whole numbers within their ranges" {
+  expect read_guides("0") == 0 and read_guides(" 9 ") == 9
+  expect read_guides(each("", "10", "-1", "1.0")) is none
+  expect read_stay("5") == 5 and read_stay("240") == 240
+  expect read_stay(each("", "4", "241", "15.5", "15:00")) is none
+}
+
+test "a time of day is from 00:00 to 24:00" {
+  expect read_clock_time(each("08:05", " 8:05 ")) == 485
+  expect read_clock_time("00:00") == 0 and read_clock_time("24:00") == 1440
+  expect read_clock_time(each("", "8", "8:5", "8:60", "24:01", "-1:00", "999999999999999999:00"))
+    is none
+}
+
 test "what's written for editing reads back the same" (
   tilt: Tilt,
   sightings: Sightings,
   legs: Walk,
+  at: ClockTime,
 ) {
   expect read_tilt(write_degrees(tilt)) == tilt
   expect read_skyline(write_skyline(sightings)) == sightings
   expect read_walk(write_walk(legs)) == legs
+  expect read_clock_time(write_clock_time(at)) == at
 }
 
 test "no text makes a reader panic" (text: Text) {
   _ = (read_name(text), read_latitude(text), read_time_zone(text), read_facing(text))
   _ = (read_skyline(text), read_walk(text), read_date(text))
+  _ = (read_guides(text), read_stay(text), read_clock_time(text))
 }

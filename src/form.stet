@@ -1,11 +1,12 @@
 // A form that's being filled in, and what it comes to.
 import time
 import ./fields { Field }
-import ./park { Change, Location, Slab, is_same_name }
+import ./park { Change, Location, Settings, Slab, is_same_name }
 
 pub type Purpose =
   | locate
   | edit_location(Location)
+  | edit_settings(Settings)
   | add_slab(id: Text)
   | edit_slab(Slab)
   | choose_date
@@ -42,6 +43,18 @@ pub fn for_location(location: Location) -> Form {
   }
 }
 
+pub fn for_settings(settings: Settings) -> Form {
+  Form {
+    purpose: :edit_settings(settings),
+    entries: [
+      Entry { field: :guides, text: "{settings.guides}" },
+      Entry { field: :opens, text: fields.write_clock_time(settings.opens) },
+      Entry { field: :closes, text: fields.write_clock_time(settings.closes) },
+      Entry { field: :stay, text: "{settings.stay}" },
+    ],
+  }
+}
+
 pub fn for_slab(slab: Slab) -> Form {
   Form {
     purpose: :edit_slab(slab),
@@ -61,6 +74,7 @@ pub fn Form.answer(self, slabs: [Slab]) -> Answer {
   match @purpose {
     :locate => :change(:relocate(@location()))
     :edit_location(before) => :change(:edit_location(before, @location()))
+    :edit_settings(before) => :change(:edit_settings(before, @settings()))
     :choose_date => :date(@read(:date, fields.read_date))
     :add_slab(id) => :change(:add_slab(@slab(id, slabs)))
     :edit_slab(before) => {
@@ -81,6 +95,17 @@ fn Form.location(self) -> Location {
     longitude: @read(:longitude, fields.read_longitude),
     time_zone: @read(:time_zone, fields.read_time_zone),
   }
+}
+
+fn Form.settings(self) -> Settings {
+  guides = @read(:guides, fields.read_guides)
+  opens = @read(:opens, fields.read_clock_time)
+  closes = @read(:closes, fields.read_clock_time)
+  if opens >= closes {
+    fail Refusal { field: :closes, reason: "Opens has to be before Closes." }
+  }
+
+  Settings { guides, opens, closes, stay: @read(:stay, fields.read_stay) }
 }
 
 fn Form.slab(self, id: Text?, others: [Slab]) -> Slab {

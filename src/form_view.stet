@@ -8,6 +8,7 @@ pub type Outcome = answered(Answer) | canceled
 
 table title(purpose: Purpose) -> Text {
   :locate or :edit_location(_) => "The park's location"
+  :edit_settings(_)            => "The day plan"
   :add_slab(_)                 => "Add a slab"
   :edit_slab(_)                => "Edit the slab"
   :choose_date                 => "Preview a day"

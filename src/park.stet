@@ -28,16 +28,38 @@ pub data Slab {
 
 type Slabs = List<Slab> where has_distinct_names(it), "has two slabs with the same name"
 
-pub data Park { location: Location, slabs: Slabs = [], closed_trails: List<Name> = [] }
+pub type GuideCount = Int where 0 <= it <= 9
+pub type ClockTime = Int where 0 <= it <= 24 * 60  // What the park's clocks show, in minutes.
+pub type Stay = Int where 5 <= it <= 240           // Minutes at the slab.
+
+// What the day plan is made from. With no guides, there's no plan.
+pub data Settings {
+  guides: GuideCount = 0,
+  opens: ClockTime = 8 * 60,
+  closes: ClockTime = 18 * 60,
+  stay: Stay = 15,
+} where opens < closes, "has to open before it closes"
+
+pub data Park {
+  location: Location,
+  slabs: Slabs = [],
+  closed_trails: List<Name> = [],
+  settings: Settings = Settings {},
+}
 
 pub Park is Json { is_saved = true }
 Slab is Json { walk as "walk_seconds" }
+
+Settings is Json {
+  opens as "opens_minute", closes as "closes_minute", stay as "stay_minutes"
+}
 
 // Making a change twice is the same as making it once, so a save that failed can be tried again.
 // An edit sets only the fields that its ranger changed, since another may have changed the rest.
 pub type Change =
   | relocate(Location)
   | edit_location(before: Location, after: Location)
+  | edit_settings(before: Settings, after: Settings)
   | add_slab(Slab)
   | edit_slab(before: Slab, after: Slab, choice: Choice)
   | remove_slab(Slab)
@@ -49,7 +71,7 @@ pub type Change =
 // What the ranger answered, if an edit takes a slab from a closed trail to an open one.
 pub type Choice = not_asked | close_new_trail | leave_open(old_trail: Name)
 
-pub type Clash = over_slab | over_closure
+pub type Clash = over_slab | over_closure | over_hours
 pub data Refused { change: Change, clash: Clash }
 
 // For slabs. It's stricter than `trails.is_same`, since a saved park may have slabs that only
@@ -107,6 +129,10 @@ pub fn Park.closed_trail_left(self, before: Slab, after: Slab) -> Name? {
 // Whether another copy has done something since this change was typed that leaves no place for it.
 // `refused` are this copy's earlier changes that were undone.
 pub fn Park.clash_with(self, change: Change, refused: [Refused]) -> Clash? {
+  if change is :edit_settings(before, after) and @settings.edited(before, after) is none {
+    return :over_hours
+  }
+
   if @clashes_over_slab(change) or @goes_by_doubtful_name(change, refused) { return :over_slab }
   if @lifts_closure_unasked(change) { :over_closure } else { none }
 }
@@ -172,6 +198,7 @@ pub fn Park.apply(edit self, change: Change) {
   }
 
   claim change is :relocate(_) | :edit_location(_, _) or identical(@location, old @location)
+  claim change is :edit_settings(_, _) or @settings == old @settings
 
   // A slab is kept as it was entered, until that very slab is edited or deleted.
   claim if change is :add_slab(slab) and is_new(old @slabs, slab) { @slabs.has(slab) }
@@ -208,6 +235,7 @@ pub fn Park.apply(edit self, change: Change) {
   match change {
     :relocate(location) => @location = location
     :edit_location(before, after) => @location = @location.edited(before, after)
+    :edit_settings(before, after) => @settings = @settings.edited(before, after) else return
     // allow(slow-guard): the names are compared once for each edit.
     :add_slab(slab) => @slabs = without(@slabs, slab) + [slab]
     :edit_slab(before, after, choice) => {
@@ -361,6 +389,19 @@ fn Location.edited(self, before: Location, after: Location) -> Location {
     latitude: edited_field(@latitude, before.latitude, after.latitude),
     longitude: edited_field(@longitude, before.longitude, after.longitude),
     time_zone: edited_field(@time_zone, before.time_zone, after.time_zone),
+  }
+}
+
+// Returns none if the park would no longer open before it closes.
+fn Settings.edited(self, before: Settings, after: Settings) -> Settings? {
+  opens = edited_field(@opens, before.opens, after.opens)
+  closes = edited_field(@closes, before.closes, after.closes)
+  if opens >= closes { return none }
+  Settings {
+    guides: edited_field(@guides, before.guides, after.guides),
+    opens,
+    closes,
+    stay: edited_field(@stay, before.stay, after.stay),
   }
 }
 

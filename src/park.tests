@@ -58,6 +58,7 @@ test "a change that's made twice is made once" (slab: Slab, name: Name) {
   (location, wall) = (equator_park().location, equator_park().slabs[1])
   change: Change = each(
     :edit_location(location, Location { ..location, name }),
+    :edit_settings(Settings {}, Settings { guides: 2, opens: 0 }),
     :add_slab(slab),
     :edit_slab(Slab { ..wall, name }, slab, :not_asked),
     :edit_slab(Slab { ..wall, tilt: 1 }, slab, :not_asked),
@@ -88,6 +89,8 @@ test "a file that was edited by hand is checked" {
     (`"Wall"`, `" "`),
     (`"tilt": 90`, `"tilt": 190`),
     (`3600`, `-1`),
+    (`"guides": 0`, `"guides": 10`),
+    (`"opens_minute": 480`, `"opens_minute": 1080`),
     (`"closed_trails"`, `"closed"`),
     (`"height": 30.00`, `"height": 30 }, { "bearing": 0, "height": 5`),
   )

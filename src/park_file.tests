@@ -91,13 +91,21 @@ table typed(field: Field) -> (Str, Str) {
   :facing    => ("E", "W")
   :skyline   => ("N:4 S:9", "25")
   :walk      => ("30", "4 5")
+  :guides    => ("1", "2")
+  :opens     => ("06:00", "07:00")
+  :closes    => ("20:00", "21:00")
+  :stay      => ("20", "30")
   :date      => ("", "")
 }
 
 // Opens the form that has this field, and types in just that one.
 fn start_edit(app: App, field: Field, text: Str) -> Form {
   park = app.board.park
-  for opened in [form.for_location(park.location), form.for_slab(park.slabs[0])] {
+  for opened in [
+    form.for_location(park.location),
+    form.for_settings(park.settings),
+    form.for_slab(park.slabs[0]),
+  ] {
     at = opened.entries.find_where(entry => entry.field == field) else continue
     var filled = opened
     filled.entries[at].text = text
@@ -173,6 +181,14 @@ test "an edit to a slab that another copy has renamed or deleted is refused" {
   sync("park.json", edit bo)
   field = each(form.new_slab(id: "new").entries).field
   expect_refusal(edit ann, start_edit(ann, field, typed(field).0))
+}
+
+test "hours that would close the park before it opens, with another copy's, aren't saved" {
+  var ann = start_with_flat()
+  var bo = copy ann
+  finish_edit(edit bo, start_edit(bo, :closes, each("09:00", "10:00")))
+  sync("park.json", edit bo)
+  expect_refusal(edit ann, start_edit(ann, :opens, "10:00"))
 }
 
 test "slabs that swapped names stay swapped, if a save that was written is tried again" {

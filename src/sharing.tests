@@ -8,7 +8,7 @@ import ./app { App }
 import ./fields { Field }
 import ./helpers { equator_park, level_slab, moment }
 import ./light { Facing }
-import ./park { Name, Park, Slab }
+import ./park { Name, Park, Settings, Slab }
 import ./park_file
 import ./view
 
@@ -528,4 +528,52 @@ test "whatever other copies do, a closed slab only opens in the file by o or by 
 
     if ranger.app.unsaved.is_empty() { let_out[who].clear() }
   }
+}
+
+fn Ranger.set_plan(edit self, typed: [(Field, Str)]) {
+  @press("p")
+  for (field, text) in typed { @fill(field, text) }
+  @press(enter)
+}
+
+test "a file without settings has the usual ones, and new ones are shared and kept" {
+  var ann = start_with_sample(), bo = start_copy()
+  ann.press("p")
+  for line in ["Guides 0", "Opens 08:00", "Closes 18:00", "Stay 15"] {
+    expect ann.screen().contains(line)
+  }
+
+  ann.press(escape)
+  ann.set_plan([(:guides, "9"), (:opens, "0:00"), (:closes, "24:00"), (:stay, "61")])
+  bo.sync()
+  for ranger in [ann, bo, start_copy()] {
+    expect ranger.app.board.park.settings
+      == Settings { guides: 9, opens: 0, closes: 1440, stay: 61 }
+  }
+}
+
+test "the form refuses settings that are out of range, and hours that are no time at all" {
+  var ann = start_with_sample()
+  (field, text, told) = each(
+    (Field.guides, "10", "Guides isn't valid."),
+    (Field.stay, "4", "Stay isn't valid."),
+    (Field.closes, "24:01", "Closes isn't valid."),
+    (Field.opens, "18:00", "Opens has to be before Closes."),
+  )
+  ann.set_plan([(field, text)])
+  expect ann.screen().contains(told) and park_on_disk().settings == Settings {}
+}
+
+test "hours that clash with another copy's are refused by the form, or else by the board" {
+  var ann = start_with_sample(), bo = start_copy()
+  ann.press("p")
+  ann.fill(:opens, "12:00")
+  bo.set_plan([(:closes, "11:00")])
+  has_read_the_file = each(true, false)
+  if has_read_the_file { ann.sync() }
+  ann.press(enter)
+  expect park_on_disk().settings == Settings { closes: 11 * 60 }
+  expect ann.screen().contains(
+    if has_read_the_file { "changed the hours to 08:00–11:00" } else { "plan wasn't changed" }
+  )
 }

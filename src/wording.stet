@@ -55,12 +55,14 @@ pub fn refusal(refused: Refused) -> Text {
       (before.name, "edited, and {after.trail} wasn't closed")
     :edit_slab(before, _, _) => (before.name, "edited")
     :remove_slab(removed) => (removed.name, "deleted")
-    else => panic("only a change to a slab can clash")
+    :edit_settings(_, _) => ("The day plan", "changed")
+    else => panic("no other change can clash")
   }
 
   reason = match refused.clash {
     :over_slab => "another copy added, renamed or deleted a slab first"
     :over_closure => "after another copy's change, that would take it off a closed trail"
+    :over_hours => "after another copy's change, Opens wouldn't be before Closes"
   }
 
   "{name} wasn't {verb}: {reason}."
