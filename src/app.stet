@@ -3,6 +3,7 @@
 import time
 import zone { LocalTime, Zone }
 import ./board { Board, Outlook }
+import ./days { day_of, minute_of, start_of }
 import ./fields
 import ./form { Answer, Form }
 import ./light { Minute }
@@ -52,10 +53,6 @@ spec fn is_live(board: Board, now: Moment) -> Bool {
     and board.departures.end == board.minute + 24 * 60
 }
 
-pub fn minute_of(moment: Moment) -> Minute { moment.ms().floor_div(60_000) }
-
-pub fn start_of(minute: Minute) -> Moment { Moment.from_seconds(minute * 60) }
-
 pub fn App.new(take park: Park, now: Moment) -> App {
   var app = App { saved_closures: park.closed_trails, board: live_board(park, now), now }
   app.select(0)
@@ -92,13 +89,6 @@ pub fn App.shown_moment(self) -> Moment {
 }
 
 pub fn App.shown_time(self) -> LocalTime { @zone().to_local(@shown_moment()) }
-
-// The day that a minute is in, by the park's clocks. It isn't always 24 hours long.
-pub fn day_of(clocks: Zone, minute: Minute) -> Period {
-  date = clocks.to_local(start_of(minute)).date
-  next = date.plus_days(1) else panic("the year 10000 is far off")
-  Period { start: minute_of(clocks.start_of_day(date)), end: minute_of(clocks.start_of_day(next)) }
-}
 
 // A preview lists the tours of the whole day, including those before the minute that it shows.
 pub fn App.preview(edit self, minute: Minute) {

@@ -5,6 +5,7 @@ import random
 import system { FakeDisk }
 import extra/term_ui as ui
 import ./app { App }
+import ./days { start_of }
 import ./fields { Field }
 import ./helpers { equator_park, level_slab, moment }
 import ./light { Facing }
@@ -336,7 +337,7 @@ test "whatever other copies do, a change is made to the chosen slab alone, or is
 
 // The leaving times of the previewed day's tours.
 fn Ranger.tours(self) -> Text {
-  @app.board.tours.map(tour => @app.zone().format("%R", app.start_of(tour.leave))).join(" ")
+  @app.board.tours.map(tour => @app.zone().format("%R", start_of(tour.leave))).join(" ")
 }
 
 const theropod = "Theropod Trackway"

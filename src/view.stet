@@ -1,9 +1,10 @@
 // What the screen shows.
 import extra/term_ui as ui
 import extra/tui { Style }
-import ./app { App, day_of }
+import ./app { App }
 import ./board { Outlook }
 import ./controls
+import ./days { day_of }
 import ./footprint
 import ./park { Slab }
 import ./sky

@@ -1,7 +1,7 @@
 // How times are written on the screen, by the park's clocks, and what's said of a refused change.
 import time
 import zone { Zone }
-import ./app { minute_of, start_of }
+import ./days { minute_of, start_of }
 import ./light { Minute }
 import ./park { Refused }
 import ./periods { Period }
