@@ -4,6 +4,7 @@ part board_rules, proofs/board
 import ./light { Exposure, Minute, is_good }
 import ./park { Park, Slab }
 import ./periods { Period, is_good_to_the_end, is_never_good, skips_safely }
+import ./plan { Plan }
 import ./trails
 import ./walk
 
@@ -22,6 +23,7 @@ pub type Board {
   pub readonly departures: Period,  // The tours are those that leave within this.
   pub readonly outlooks: List<Outlook>,
   pub readonly tours: List<Tour>,
+  pub readonly plan: Plan,  // If the park has guides, this is shown in place of `tours`.
 }
   // A period has good light throughout, and lasts as long as that does. src/sunlit.stet shows from
   // this that the sun is never behind the slab's skyline or below its surface.
@@ -59,7 +61,8 @@ pub fn Board.new(take park: Park, minute: Minute, departures: Period) -> Board {
 
   outlooks = outlooks_from(park, minute)
   tours = tours_within(park, departures)
-  Board { park, minute, departures, outlooks, tours }
+  day_plan = Plan.new(park, departures)
+  Board { park, minute, departures, outlooks, tours, plan: day_plan }
 }
 
 fn outlooks_from(park: Park, minute: Minute) -> List<Outlook> {
@@ -165,7 +168,7 @@ fn tours_to(park: Park, slab: Slab, departures: Period) -> List<Tour> {
 }
 
 // The periods that are worth a tour.
-fn viewings(exposure: Exposure, arrivals: Period) -> List<Period> {
+pub fn viewings(exposure: Exposure, arrivals: Period) -> List<Period> {
   claim every viewing in result { is_worth_a_tour(exposure, arrivals, viewing) }
   claim if skips_safely(exposure, arrivals.start, arrivals.end) {
     has_every_viewing(exposure, arrivals.start, arrivals.end, result)

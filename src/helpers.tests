@@ -1,7 +1,7 @@
 // What the tests of several modules share.
 import time
 import ./light { Exposure, Facing, Minute, Tilt }
-import ./park { Location, Name, Park, Slab }
+import ./park { Location, Name, Park, Settings, Slab }
 import ./skyline { Height, Sighting, Skyline, WholeBearing }
 import ./walk { Walk }
 
@@ -21,6 +21,10 @@ pub fn at_equinox(clock: Str) -> Minute { minute("2027-03-20T{clock}:00Z") }
 pub fn level_slab(name: Name, trail: Name, walk: Walk) -> Slab {
   Slab { name, trail, tilt: 0, facing: 180, skyline: [], walk }
 }
+
+pub const sample_file: [u8] = embed "../sample-park.json"
+
+pub fn sample_park(settings: Settings) -> Park { Park { ..Park.from_json(sample_file), settings } }
 
 // At the equinox, Wall has good light just after noon, Flat at dawn and dusk, and Pit never.
 pub fn equator_park() -> Park {

@@ -2,7 +2,7 @@
 // only the sun's position with the program, and mustn't be made to share more.
 import random
 import ./light { Minute }
-import ./park { Location, Name, Park, Slab }
+import ./park { Location, Name, Park, Settings, Slab }
 import ./skyline { Sighting }
 import ./sun { Degrees, Position }
 
@@ -74,9 +74,7 @@ pub fn plain_tours(park: Park, start: Minute, end: Minute) -> List<PlainTour> {
   var tours = List<PlainTour>()
   for slab in park.slabs {
     if park.closed_trails.has(slab.trail) { continue }
-    judge = Judge.new(park.location, slab)
-    var walking = 0
-    while walking * 60 < slab.walk.sum(leg => Int(leg)) { walking += 1 }
+    (judge, walking) = (Judge.new(park.location, slab), plain_walk(slab))
     for leave in start..end {
       arrive = leave + walking
       if every minute in arrive..arrive + 5 { judge.is_good(minute) }
@@ -87,6 +85,61 @@ pub fn plain_tours(park: Park, start: Minute, end: Minute) -> List<PlainTour> {
   }
 
   tours.sorted_by(tour => (tour.leave, tour.slab[..]))
+}
+
+fn plain_walk(slab: Slab) -> Int {
+  var walking = 0
+  while walking * 60 < slab.walk.sum(leg => Int(leg)) { walking += 1 }
+  walking
+}
+
+// A whole run of good light. One that's already hours old at midnight is cut short there.
+data PlainPeriod { slab: Slab, start: Minute, end: Minute }
+
+fn plain_periods(park: Park, midnight: Minute) -> List<PlainPeriod> {
+  var found = List<PlainPeriod>()
+  for slab in park.slabs {
+    if park.closed_trails.has(slab.trail) { continue }
+    judge = Judge.new(park.location, slab)
+    var from = midnight - 300
+    while judge.first_run(from, midnight + 1440) is some((start, end)) {
+      if end > midnight { found.push(PlainPeriod { slab, start, end }) }
+      from = end
+    }
+  }
+
+  found.sorted_by(period => (period.end, period.slab.name[..]))
+}
+
+// Whether a tour that leaves in this minute has the light and is within the hours.
+fn PlainPeriod.suits(self, settings: Settings, midnight: Minute, leave: Minute) -> Bool {
+  arrive = leave + plain_walk(@slab)
+  @start <= arrive
+    and arrive + settings.stay <= @end
+    and leave >= midnight + settings.opens
+    and arrive + settings.stay + plain_walk(@slab) <= midnight + settings.closes
+}
+
+pub data PlainTrip { leave: Minute, back: Minute, guide: Int, slab: Text }
+
+// Tries each minute and each guide in turn, for a park whose clocks show UTC.
+pub fn plain_plan(park: Park, midnight: Minute, now: Minute) -> List<PlainTrip> {
+  var trips = List<PlainTrip>(), busy = Set<(Int, Minute)>()
+  for period in plain_periods(park, midnight) {
+    for leave in now..midnight + 1440 {
+      if not period.suits(park.settings, midnight, leave) { continue }
+      back = leave + 2 * plain_walk(period.slab) + park.settings.stay
+      guide = [1, 2, 3, 4, 5, 6, 7, 8, 9].first_where(number => {
+        number <= park.settings.guides and every at in leave..back { not busy.has((number, at)) }
+      }) else continue
+
+      for at in leave..back { busy.add((guide, at)) }
+      trips.push(PlainTrip { leave, back, guide, slab: period.slab.name })
+      break
+    }
+  }
+
+  trips.sorted_by(trip => (trip.leave, trip.slab[..]))
 }
 
 // Generated values crowd at the poles and on walls of 90°. These are spread more like real slabs.
@@ -126,6 +179,26 @@ pub fn random_park(edit rng: random.Rng) -> Park {
     ],
     closed_trails: if rng.below(2) == 0 { ["Creek"] } else { [] },
   }
+}
+
+// It has more periods than its guides can serve, some of which tie. Its clocks show UTC at any
+// longitude, so the light often runs past midnight.
+pub fn random_busy_park(edit rng: random.Rng) -> Park {
+  park = random_park(edit rng)
+  var slabs: List<Slab> = park.slabs
+  for name in ["Fir", "Elm", "Oak", "Ash"] {
+    like = if rng.chance(0.5) { slabs[rng.below(3)] } else { random_slab(edit rng, "New", "Rim") }
+    slabs.push(Slab { ..like, name: Name(name), walk: [rng.below(2) * rng.below(1800)] })
+  }
+
+  settings = Settings {
+    guides: 1 + rng.below(3),
+    opens: rng.below(2) * rng.below(600),
+    closes: 1440 - rng.below(2) * rng.below(600),
+    stay: 5 + rng.below(rng.choice([30, 236]) else 1),
+  }
+
+  Park { ..park, slabs, settings }
 }
 
 // From 1900 to 2100.

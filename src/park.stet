@@ -29,6 +29,7 @@ pub data Slab {
 type Slabs = List<Slab> where has_distinct_names(it), "has two slabs with the same name"
 
 pub type GuideCount = Int where 0 <= it <= 9
+pub type Guide = Int where 1 <= it <= 9
 pub type ClockTime = Int where 0 <= it <= 24 * 60  // What the park's clocks show, in minutes.
 pub type Stay = Int where 5 <= it <= 240           // Minutes at the slab.
 

@@ -7,15 +7,13 @@ import extra/term_ui as ui
 import ./app { App }
 import ./days { start_of }
 import ./fields { Field }
-import ./helpers { equator_park, level_slab, moment }
+import ./helpers { equator_park, level_slab, moment, sample_file }
 import ./light { Facing }
 import ./park { Name, Park, Settings, Slab }
 import ./park_file
 import ./view
 
 with Fs, Disk, FileInfo, FileControl = FakeDisk.new()
-
-const sample_park: [u8] = embed "../sample-park.json"
 
 const enter = "\r"
 const escape = "\x1b"
@@ -36,7 +34,7 @@ fn start_copy() -> Ranger {
 }
 
 fn start_with_sample() -> Ranger {
-  io.save("park.json", sample_park)
+  io.save("park.json", sample_file)
   start_copy()
 }
 

@@ -1,0 +1,97 @@
+// The day plan: which guide leads a tour to each viewing period, and when.
+import ./board
+import ./days { Day }
+import ./light { Minute }
+import ./park { Guide, GuideCount, Park, Slab }
+import ./periods { Period }
+import ./walk
+
+// A viewing period of the slab at this position in the park.
+pub data Chance { slab: Size, viewing: Period }
+
+// The guide is away from `leave` until `back`, and can leave again in that minute.
+pub data PlannedTour { guide: Guide, leave: Minute, back: Minute, chance: Chance }
+
+pub data Plan { days: List<Day> = [], tours: List<PlannedTour> = [] }
+
+// A tour takes `length` minutes, and may leave from `first` to `last`, if that isn't earlier.
+data Window { first: Minute, last: Minute, length: Int }
+
+// Plans from the start of `departures`, and lists the tours that leave within it.
+pub fn Plan.new(park: Park, departures: Period) -> Plan {
+  if park.settings.guides == 0 { return Plan {} }
+
+  // Each day is planned to its end, since a tour that isn't listed can displace one that would be.
+  planned_days = days.touched_by(park.location.zone(), park.settings, departures)
+  var tours = List<PlannedTour>()
+  for day in planned_days { plan_day(edit tours, park, day, departures.start) }
+
+  tours.retain(tour => departures.has(tour.leave))
+  tours.sort_by(tour => (tour.leave, park.slabs[tour.chance.slab].name[..]))
+  Plan { days: planned_days, tours }
+}
+
+fn plan_day(edit tours: List<PlannedTour>, park: Park, day: Day, now: Minute) {
+  for chance in chances_on(park, day) {
+    window = window_for(park, day, chance, now)
+    (guide, leave) = first_free_guide(tours, park.settings.guides, window) else continue
+    tours.push(PlannedTour { guide, leave, back: leave + window.length, chance })
+  }
+}
+
+// The day's periods on open trails, in the order that they're given tours.
+fn chances_on(park: Park, day: Day) -> List<Chance> {
+  var chances = List<Chance>()
+  for index, slab in park.slabs {
+    if park.is_closed(slab.trail) { continue }
+    for viewing in long_viewings(park, slab, day) { chances.push(Chance { slab: index, viewing }) }
+  }
+
+  chances.sort_by(chance => (chance.viewing.end, park.slabs[chance.slab].name[..]))
+  chances
+}
+
+// The day's periods that last the stay. The search starts a stay before midnight, which is enough
+// to tell that of a period that's under way by then.
+fn long_viewings(park: Park, slab: Slab, day: Day) -> List<Period> {
+  stay = park.settings.stay
+  search = Period { start: day.whole.start - stay, end: day.whole.end }
+  board.viewings(park.exposure(slab), search).filter(viewing => {
+    viewing.end > day.whole.start and viewing.end - viewing.start >= stay
+  })
+}
+
+// When the light and the hours would let a free guide leave.
+fn window_for(park: Park, day: Day, chance: Chance, now: Minute) -> Window {
+  (walking, stay) = (walk.minutes(park.slabs[chance.slab].walk), park.settings.stay)
+  length = walking + stay + walking
+  Window {
+    first: max(max(day.opens, now), chance.viewing.start - walking),
+    last: min(day.closes - length, chance.viewing.end - stay - walking),
+    length,
+  }
+}
+
+// The earliest minute at which a guide is free for the whole tour, and the lowest such guide.
+fn first_free_guide(tours: [PlannedTour], guides: GuideCount, window: Window) -> (Guide, Minute)? {
+  var best: (Guide, Minute)? = none
+  for guide in 1..guides + 1 {
+    leave = first_gap(tours, guide, window) else continue
+    if best is not some((_, soonest)) or leave < soonest { best = (guide, leave) }
+  }
+
+  best
+}
+
+fn first_gap(tours: [PlannedTour], guide: Guide, window: Window) -> Minute? {
+  var leave = window.first
+  while leave <= window.last {
+    in_the_way = tours.first_where(tour => {
+      tour.guide == guide and tour.leave < leave + window.length and leave < tour.back
+    }) else return leave
+
+    leave = in_the_way.back
+  }
+
+  none
+}

@@ -1,0 +1,77 @@
+import random
+import ./days { day_of, start_of }
+import ./helpers { minute, sample_park }
+import ./model { PlainTrip, plain_plan, random_busy_park, random_minute }
+import ./park { Settings }
+
+fn timetable(park: Park, departures: Period) -> List<Text> {
+  clocks = park.location.zone()
+  Plan.new(park, departures).tours.map(tour => {
+    (leave, back) = (start_of(tour.leave), start_of(tour.back))
+    times = "{clocks.format("%R", leave)}–{clocks.format("%R", back)}"
+    "{times} {tour.guide} {park.slabs[tour.chance.slab].name}"
+  })
+}
+
+fn whole_day(park: Park, date: Str = "2027-06-15") -> List<Text> {
+  timetable(park, day_of(park.location.zone(), minute("{date}T18:00:00Z")))
+}
+
+const one_guide = Settings { guides: 1 }
+const long_day = Settings { guides: 1, opens: 6 * 60, closes: 21 * 60 }
+
+test "a tour is the walk, the stay and the walk back, within the hours" {
+  expect whole_day(sample_park(Settings {})).is_empty()
+  expect whole_day(sample_park(one_guide))
+    == ["08:42–10:19 1 Sunset Ledge", "13:36–14:31 1 Leaning Wall"]
+  expect whole_day(sample_park(Settings { ..one_guide, stay: 61 }))
+    == ["08:42–11:05 1 Sunset Ledge", "13:36–15:17 1 Leaning Wall"]
+}
+
+test "a tour waits for its guide, who can leave in the minute of getting back" {
+  expect whole_day(sample_park(long_day)) == [
+    "06:02–06:53 1 Theropod Trackway",
+    "08:42–10:19 1 Sunset Ledge",
+    "13:36–14:31 1 Leaning Wall",
+    "17:59–18:50 1 Theropod Trackway",
+    "18:50–19:29 1 Nursery Floor",
+  ]
+  expect whole_day(Park { ..sample_park(long_day), closed_trails: ["Mesa Loop"] })
+    == ["08:42–10:19 1 Sunset Ledge", "13:36–14:31 1 Leaning Wall", "18:38–19:17 1 Nursery Floor"]
+}
+
+test "the guide who's free first leads, and a tour may be back just at closing" {
+  closes = 20 * 60 + each(39, 38)
+  tours = whole_day(sample_park(Settings { ..long_day, guides: 2, closes }))
+  expect tours[..4] == whole_day(sample_park(long_day))[..4]
+  expect tours[4] == "18:38–19:17 2 Nursery Floor"
+  expect tours[5..].join("") == if closes == 20 * 60 + 39 { "18:50–20:39 1 North Ramp" } else { "" }
+}
+
+test "a period that ends late takes the first gap that's long enough" {
+  expect whole_day(sample_park(one_guide), "2027-03-14") == [
+    "08:00–08:51 1 Theropod Trackway",
+    "08:51–09:30 1 Nursery Floor",
+    "09:48–11:25 1 Sunset Ledge",
+    "11:25–13:14 1 North Ramp",
+    "13:25–14:20 1 Leaning Wall",
+    "17:04–17:55 1 Theropod Trackway",
+  ]
+}
+
+fn as_trips(park: Park, plan: Plan) -> List<PlainTrip> {
+  plan.tours.map(tour => {
+    slab = park.slabs[tour.chance.slab].name
+    PlainTrip { leave: tour.leave, back: tour.back, guide: tour.guide, slab }
+  })
+}
+
+test "anywhere and from any minute, the plan is the model's" (seed: u64) {
+  var rng = random.new(seed)
+  park = random_busy_park(edit rng)
+  now = random_minute(edit rng)
+  midnight = now - now.floor_mod(1440)
+  expected = plain_plan(park, midnight, now) + plain_plan(park, midnight + 1440, now)
+  expect as_trips(park, Plan.new(park, Period { start: now, end: now + 1440 }))
+    == expected.filter(trip => trip.leave < now + 1440)
+}
