@@ -96,7 +96,7 @@ pub fn App.preview(edit self, minute: Minute) {
 
   if not @check_year(@zone().to_local(start_of(minute)).date) { return }
   @is_previewing = true
-  @board = Board.new(@board.park, minute, day_of(@zone(), minute))
+  @board = Board.new(@board.park, minute, day_of(@zone(), minute), is_preview: true)
 }
 
 // Keeps the time of day, or takes the later one if the clocks skip it.
@@ -222,7 +222,7 @@ fn App.show_park(edit self, take park: Park) {
     @board.departures
   }
 
-  @board = Board.new(park, @board.minute, departures)
+  @board = Board.new(park, @board.minute, departures, @is_previewing)
 
   // If the selected slab is gone, this settles on the first.
   @select(@selected_row())

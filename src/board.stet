@@ -55,13 +55,18 @@ pub type Board {
   // What's listed for a slab is its first good light in the 366 days ahead, if it has any.
   claim every outlook in @outlooks { is_next_light(@park, @minute, outlook) }
 
-pub fn Board.new(take park: Park, minute: Minute, departures: Period) -> Board {
+pub fn Board.new(
+  take park: Park,
+  minute: Minute,
+  departures: Period,
+  is_preview: Bool = false,
+) -> Board {
   claim identical(result.park, park) and result.minute == minute
   claim result.departures == departures
 
   outlooks = outlooks_from(park, minute)
   tours = tours_within(park, departures)
-  day_plan = Plan.new(park, departures)
+  day_plan = Plan.new(park, departures, is_preview)
   Board { park, minute, departures, outlooks, tours, plan: day_plan }
 }
 

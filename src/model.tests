@@ -142,6 +142,20 @@ pub fn plain_plan(park: Park, midnight: Minute, now: Minute) -> List<PlainTrip> 
   trips.sorted_by(trip => (trip.leave, trip.slab[..]))
 }
 
+// Why a slab on an open trail would have no tour that day.
+pub fn plain_reason(park: Park, midnight: Minute, slab: Slab) -> Text {
+  found = plain_periods(Park { ..park, slabs: [slab] }, midnight)
+  if not found.any(period => period.end - period.start >= park.settings.stay) {
+    return "too little light"
+  }
+
+  for leave in midnight..midnight + 1440 {
+    if found.any(period => period.suits(park.settings, midnight, leave)) { return "no guide" }
+  }
+
+  "outside hours"
+}
+
 // Generated values crowd at the poles and on walls of 90°. These are spread more like real slabs.
 pub fn random_slab(edit rng: random.Rng, name: Name, trail: Name) -> Slab {
   tallest = rng.choice([500, 2500, 6000]) else 0

@@ -2,7 +2,7 @@
 import ./board
 import ./days { Day }
 import ./light { Minute }
-import ./park { Guide, GuideCount, Park, Slab }
+import ./park { Guide, GuideCount, Name, Park, Slab }
 import ./periods { Period }
 import ./walk
 
@@ -12,13 +12,22 @@ pub data Chance { slab: Size, viewing: Period }
 // The guide is away from `leave` until `back`, and can leave again in that minute.
 pub data PlannedTour { guide: Guide, leave: Minute, back: Minute, chance: Chance }
 
-pub data Plan { days: List<Day> = [], tours: List<PlannedTour> = [] }
+pub table Reason   | text: Str {
+  too_little_light | "too little light"
+  outside_hours    | "outside hours"
+  no_guide         | "no guide"
+}
+
+// A slab on an open trail that has no tour on the day that's previewed.
+pub data LeftOut { slab: Name, reason: Reason }
+
+pub data Plan { days: List<Day> = [], tours: List<PlannedTour> = [], left_out: List<LeftOut> = [] }
 
 // A tour takes `length` minutes, and may leave from `first` to `last`, if that isn't earlier.
 data Window { first: Minute, last: Minute, length: Int }
 
 // Plans from the start of `departures`, and lists the tours that leave within it.
-pub fn Plan.new(park: Park, departures: Period) -> Plan {
+pub fn Plan.new(park: Park, departures: Period, is_preview: Bool = false) -> Plan {
   if park.settings.guides == 0 { return Plan {} }
 
   // Each day is planned to its end, since a tour that isn't listed can displace one that would be.
@@ -28,7 +37,32 @@ pub fn Plan.new(park: Park, departures: Period) -> Plan {
 
   tours.retain(tour => departures.has(tour.leave))
   tours.sort_by(tour => (tour.leave, park.slabs[tour.chance.slab].name[..]))
-  Plan { days: planned_days, tours }
+  left_out: List<LeftOut> = if is_preview {
+    slabs_left_out(park, planned_days[0], tours)
+  } else {
+    []
+  }
+
+  Plan { days: planned_days, tours, left_out }
+}
+
+fn slabs_left_out(park: Park, day: Day, tours: [PlannedTour]) -> List<LeftOut> {
+  var left_out = List<LeftOut>()
+  for index, slab in park.slabs {
+    if park.is_closed(slab.trail) or tours.any(tour => tour.chance.slab == index) { continue }
+    left_out.push(LeftOut { slab: slab.name, reason: reason_for_no_tour(park, day, index) })
+  }
+
+  left_out.sorted_by(left => left.slab[..])
+}
+
+fn reason_for_no_tour(park: Park, day: Day, slab: Size) -> Reason {
+  windows = long_viewings(park, park.slabs[slab], day).map(viewing => {
+    window_for(park, day, Chance { slab, viewing }, day.whole.start)
+  })
+
+  if windows.is_empty() { return :too_little_light }
+  if windows.all(window => window.last < window.first) { :outside_hours } else { :no_guide }
 }
 
 fn plan_day(edit tours: List<PlannedTour>, park: Park, day: Day, now: Minute) {

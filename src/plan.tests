@@ -1,7 +1,7 @@
 import random
 import ./days { day_of, start_of }
 import ./helpers { minute, sample_park }
-import ./model { PlainTrip, plain_plan, random_busy_park, random_minute }
+import ./model { PlainTrip, plain_plan, plain_reason, random_busy_park, random_minute }
 import ./park { Settings }
 
 fn timetable(park: Park, departures: Period) -> List<Text> {
@@ -74,4 +74,20 @@ test "anywhere and from any minute, the plan is the model's" (seed: u64) {
   expected = plain_plan(park, midnight, now) + plain_plan(park, midnight + 1440, now)
   expect as_trips(park, Plan.new(park, Period { start: now, end: now + 1440 }))
     == expected.filter(trip => trip.leave < now + 1440)
+}
+
+test "anywhere and on any day, a preview and its reasons are the model's" (seed: u64) {
+  var rng = random.new(seed)
+  park = random_busy_park(edit rng)
+  midnight = random_minute(edit rng).floor_div(1440) * 1440
+  plan = Plan.new(park, Period { start: midnight, end: midnight + 1440 }, is_preview: true)
+  trips = plain_plan(park, midnight, midnight)
+  expect as_trips(park, plan) == trips
+
+  without_tours = park.slabs.filter(slab => {
+    not park.closed_trails.has(slab.trail) and not trips.any(trip => trip.slab == slab.name)
+  })
+
+  expect plan.left_out.map(left => "{left.slab}: {left.reason.text}")
+    == without_tours.map(slab => "{slab.name}: {plain_reason(park, midnight, slab)}").sorted()
 }

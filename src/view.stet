@@ -1,4 +1,6 @@
 // What the screen shows.
+part plan_list
+
 import extra/term_ui as ui
 import extra/tui { Style }
 import ./app { App }
@@ -7,6 +9,7 @@ import ./controls
 import ./days { day_of }
 import ./footprint
 import ./park { Slab }
+import ./plan { LeftOut, PlannedTour }
 import ./sky
 import ./sun { as_float }
 import ./walk
@@ -135,7 +138,10 @@ fn slab_cell(app: App, viewpoint: Viewpoint, outlook: Outlook, column: Size) {
 }
 
 fn tour_list(app: App, viewpoint: Viewpoint) {
-  tours = app.board.tours
+  planned = plan_rows(app, viewpoint)
+  if not planned.is_empty() { return plan_list(planned) }
+
+  tours = if app.board.park.settings.guides == 0 { app.board.tours[..] } else { [] }
   if tours.is_empty() { return ui.text("No tours to suggest.", style: muted) }
 
   leaving_times = tours.map(tour => viewpoint.leaving_time(tour.leave))

@@ -30,6 +30,11 @@ pub fn Viewpoint.leaving_time(self, minute: Minute) -> Text {
   "{@time(minute)} {@zone.format("%Z", leave)}"
 }
 
+// The day is that of the leaving time beside it, unless it's named.
+pub fn Viewpoint.time_back(self, leave: Minute, back: Minute) -> Text {
+  Viewpoint { ..self, moment: start_of(leave) }.leaving_time(back)
+}
+
 // A period that's under way is described by its end.
 pub fn Viewpoint.period(self, period: Period) -> Text {
   if period.has(minute_of(@moment)) { return "until {@time(period.end)}" }

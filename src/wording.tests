@@ -35,3 +35,9 @@ test "a leaving time has the zone's name just in the hours that the clocks repea
     autumn.leaving_time(minute("2027-11-07T{utc}:00Z"))
   }) == ["00:59", "01:00 MDT", "01:59 MDT", "01:00 MST", "01:59 MST", "02:00"]
 }
+
+test "a time back names its day only if that isn't the leaving time's" {
+  leave = minute("2027-03-14T23:00:00-06:00")
+  expect saturday().time_back(leave, leave + 59) == "23:59"
+  expect saturday().time_back(leave, leave + 60) == "Mon 00:00"
+}
