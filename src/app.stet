@@ -7,9 +7,11 @@ import ./days { day_of, minute_of, start_of }
 import ./fields
 import ./form { Answer, Form }
 import ./light { Minute }
-import ./park { Change, Name, Park, Refused, Slab, is_listed, reopens }
+import ./park { Change, Guide, Name, Park, Refused, Slab, is_listed, reopens }
 import ./periods { Period }
+import ./roster { SentTour }
 import ./trails
+import ./wording { Viewpoint }
 
 // The live board looks this far ahead for tours.
 const minutes_of_tours = 24 * 60
@@ -149,6 +151,7 @@ pub fn App.change(edit self, take change: Change) {
   }
 
   claim change is :add_slab(_) | :edit_slab(_, _, _) | :remove_slab(_) | :edit_settings(_, _)
+    or change is :send(_)
     or @refused == old @refused
   claim every earlier in old @unsaved { @unsaved.has(earlier) or undoes(change, earlier) }
   claim every closed in old @board.park.closed_trails {
@@ -261,6 +264,27 @@ pub fn App.toggle_trail(edit self) {
   } else {
     @change(:close_trail(trail))
     @notice = "{trail} is closed."
+  }
+}
+
+// By the real clock, even in a preview.
+pub fn App.tours_out(self) -> List<SentTour> { @board.park.sent.out_at(minute_of(@now)) }
+
+// Sends this guide on their tour that leaves now, or else says why not.
+pub fn App.call_guide(edit self, guide: Guide) {
+  next = @board.plan.tours.first_where(tour => tour.guide == guide)
+  if @is_previewing {
+    @notice = "Nobody can be sent from a preview. Press n for now."
+  } else if guide > @board.park.settings.guides {
+    @notice = "There's no guide {guide}. Press p to set the guides."
+  } else if next is some(tour) and tour.leave == @board.minute {
+    @notice.clear()
+    @change(:send(tour.as_sent(@board.park)))
+  } else if next is some(tour) {
+    leave = Viewpoint { zone: @zone(), moment: @now }.leaving_time(tour.leave)
+    @notice = "Guide {guide} has no tour now. Their next leaves at {leave}."
+  } else {
+    @notice = "Guide {guide} has no tour in the next 24 hours."
   }
 }
 

@@ -5,7 +5,7 @@ import extra/tui { Style }
 import ./app { App, Move }
 import ./form
 import ./form_view
-import ./park { Choice, Slab }
+import ./park { Choice, Guide, Slab }
 
 const minutes_per_step = 10
 
@@ -21,11 +21,16 @@ const key_help = [
   ("a e d", "Add, edit or delete a slab"),
   ("l", "Change the park's location"),
   ("p", "Set the guides, opening hours and stay"),
+  ("1–9", "Send that guide on their tour"),
   ("q", "Quit"),
 ]
 
 pub fn handle_keys(edit app: App) {
   if ui.is_pressed(:char('c')) { app.toggle_trail() }
+
+  for guide in 1..=9 {
+    if ui.is_pressed(:char(Char('0' + u8(guide)))) { app.call_guide(guide) }
+  }
 
   if ui.is_pressed(:left) { app.step_days(-1) }
   if ui.is_pressed(:right) { app.step_days(1) }

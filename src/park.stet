@@ -4,6 +4,7 @@ import tzdata
 import unicode
 import zone { Zone }
 import ./light { Exposure, Facing, Tilt }
+import ./roster { Roster, SentTour }
 import ./skyline { Sighting, Sightings, Skyline }
 import ./sun { Latitude, Longitude }
 import ./trails
@@ -46,6 +47,7 @@ pub data Park {
   slabs: Slabs = [],
   closed_trails: List<Name> = [],
   settings: Settings = Settings {},
+  sent: Roster = Roster.new(),
 }
 
 pub Park is Json { is_saved = true }
@@ -68,11 +70,12 @@ pub type Change =
   | reopen_trail(Name)
   // Takes back a closure that was made earlier in the same save, and leaves any that the file has.
   | withdraw_closure(Name)
+  | send(SentTour)
 
 // What the ranger answered, if an edit takes a slab from a closed trail to an open one.
 pub type Choice = not_asked | close_new_trail | leave_open(old_trail: Name)
 
-pub type Clash = over_slab | over_closure | over_hours
+pub type Clash = over_slab | over_closure | over_hours | over_guide
 pub data Refused { change: Change, clash: Clash }
 
 // For slabs. It's stricter than `trails.is_same`, since a saved park may have slabs that only
@@ -120,6 +123,13 @@ pub fn Park.exposure(self, slab: Slab) -> Exposure {
   }
 }
 
+// The position of the slab that a tour was sent to, whatever it's called now. If its id was taken
+// out of the file by hand, there's only the name to go by.
+pub fn Park.destination(self, tour: SentTour) -> Size? {
+  @slabs.find_where(slab => slab.identity() == tour.slab_identity)
+    else @slabs.find_where(slab => slab.id is none and is_same_name(slab.name, tour.slab_name))
+}
+
 // The closed trail that this edit would take its slab off, if the new one is open.
 pub fn Park.closed_trail_left(self, before: Slab, after: Slab) -> Name? {
   if after.trail == before.trail or @is_closed(after.trail) { return none }
@@ -134,6 +144,7 @@ pub fn Park.clash_with(self, change: Change, refused: [Refused]) -> Clash? {
     return :over_hours
   }
 
+  if change is :send(tour) and @sent.clashes_with(tour) { return :over_guide }
   if @clashes_over_slab(change) or @goes_by_doubtful_name(change, refused) { return :over_slab }
   if @lifts_closure_unasked(change) { :over_closure } else { none }
 }
@@ -251,6 +262,7 @@ pub fn Park.apply(edit self, change: Change) {
     :close_trail(trail) => _ = @closed_trails.push_unique(trail)
     :reopen_trail(trail) => @closed_trails.retain(closed => not trails.is_same(closed, trail))
     :withdraw_closure(_) => {}  // Only `catch_up` knows which closures came from the file.
+    :send(tour) => @sent.send(tour)
   }
 }
 

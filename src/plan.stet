@@ -4,6 +4,7 @@ import ./days { Day }
 import ./light { Minute }
 import ./park { Guide, GuideCount, Name, Park, Slab }
 import ./periods { Period }
+import ./roster { Roster, SentTour }
 import ./walk
 
 // A viewing period of the slab at this position in the park.
@@ -26,14 +27,17 @@ pub data Plan { days: List<Day> = [], tours: List<PlannedTour> = [], left_out: L
 // A tour takes `length` minutes, and may leave from `first` to `last`, if that isn't earlier.
 data Window { first: Minute, last: Minute, length: Int }
 
-// Plans from the start of `departures`, and lists the tours that leave within it.
+// Plans from the start of `departures`, and lists the tours that leave within it. A preview is of
+// one whole day, as if nothing had been sent.
 pub fn Plan.new(park: Park, departures: Period, is_preview: Bool = false) -> Plan {
   if park.settings.guides == 0 { return Plan {} }
+
+  sent = if is_preview { Roster.new() } else { park.sent }
 
   // Each day is planned to its end, since a tour that isn't listed can displace one that would be.
   planned_days = days.touched_by(park.location.zone(), park.settings, departures)
   var tours = List<PlannedTour>()
-  for day in planned_days { plan_day(edit tours, park, day, departures.start) }
+  for day in planned_days { plan_day(edit tours, park, sent, day, departures.start) }
 
   tours.retain(tour => departures.has(tour.leave))
   tours.sort_by(tour => (tour.leave, park.slabs[tour.chance.slab].name[..]))
@@ -65,12 +69,27 @@ fn reason_for_no_tour(park: Park, day: Day, slab: Size) -> Reason {
   if windows.all(window => window.last < window.first) { :outside_hours } else { :no_guide }
 }
 
-fn plan_day(edit tours: List<PlannedTour>, park: Park, day: Day, now: Minute) {
+fn plan_day(edit tours: List<PlannedTour>, park: Park, sent: Roster, day: Day, now: Minute) {
+  served = served_on(park, sent, day)
   for chance in chances_on(park, day) {
+    if served.any(earlier => earlier.is_same_period(chance)) { continue }
     window = window_for(park, day, chance, now)
-    (guide, leave) = first_free_guide(tours, park.settings.guides, window) else continue
+    (guide, leave) = first_free_guide(tours, sent, park.settings.guides, window) else continue
     tours.push(PlannedTour { guide, leave, back: leave + window.length, chance })
   }
+}
+
+// The periods that have had their tour on this day, as they were then.
+fn served_on(park: Park, sent: Roster, day: Day) -> List<Chance> {
+  sent.tours.filter_map(tour => {
+    if not day.whole.has(tour.leave) { return none }
+    Chance { slab: try park.destination(tour), viewing: tour.viewing }
+  })
+}
+
+// An edit may have moved a period's start or end.
+fn Chance.is_same_period(self, other: Chance) -> Bool {
+  @slab == other.slab and @viewing.start < other.viewing.end and other.viewing.start < @viewing.end
 }
 
 // The day's periods on open trails, in the order that they're given tours.
@@ -107,10 +126,16 @@ fn window_for(park: Park, day: Day, chance: Chance, now: Minute) -> Window {
 }
 
 // The earliest minute at which a guide is free for the whole tour, and the lowest such guide.
-fn first_free_guide(tours: [PlannedTour], guides: GuideCount, window: Window) -> (Guide, Minute)? {
+fn first_free_guide(
+  tours: [PlannedTour],
+  sent: Roster,
+  guides: GuideCount,
+  window: Window,
+) -> (Guide, Minute)? {
   var best: (Guide, Minute)? = none
   for guide in 1..guides + 1 {
-    leave = first_gap(tours, guide, window) else continue
+    once_back = Window { ..window, first: sent.free_from(guide, window.first) }
+    leave = first_gap(tours, guide, once_back) else continue
     if best is not some((_, soonest)) or leave < soonest { best = (guide, leave) }
   }
 
@@ -128,4 +153,18 @@ fn first_gap(tours: [PlannedTour], guide: Guide, window: Window) -> Minute? {
   }
 
   none
+}
+
+// What's saved of this tour when it's sent.
+pub fn PlannedTour.as_sent(self, park: Park) -> SentTour {
+  slab = park.slabs[@chance.slab]
+  SentTour {
+    guide: @guide,
+    leave: @leave,
+    back: @back,
+    viewing: @chance.viewing,
+    slab_identity: slab.identity(),
+    slab_name: slab.name,
+    trail: slab.trail,
+  }
 }

@@ -23,7 +23,7 @@ data Widths { list: Size, leave: Size, back: Size }
 
 const plan_headings = Cells {
   leave: "Leave",
-  wait: "In",
+  wait: "In ",
   guide: "Guide",
   slab: "Slab",
   back: "Back",
@@ -35,9 +35,31 @@ const plan_headings = Cells {
 
 fn plan_rows(app: App, viewpoint: Viewpoint) -> List<PlanRow> {
   var rows = List<PlanRow>()
+  if not app.is_previewing {
+    out = app.tours_out().map(tour => (tour.leave, out_cells(app.board.park, viewpoint, tour)))
+    for (_, cells) in out.sorted_by(((leave, cells)) => (leave, cells.slab[..])) {
+      rows.push(:tour(cells))
+    }
+  }
+
   for tour in app.board.plan.tours { rows.push(:tour(planned_cells(app, viewpoint, tour))) }
   for left in app.board.plan.left_out { rows.push(:left_out(left)) }
   rows
+}
+
+fn out_cells(park: Park, viewpoint: Viewpoint, tour: SentTour) -> Cells {
+  slab = park.destination(tour).map(index => park.slabs[index])
+  Cells {
+    leave: viewpoint.leaving_time(tour.leave),
+    wait: "out",
+    guide: "{tour.guide}",
+    slab: slab?.name else tour.slab_name,
+    back: viewpoint.time_back(tour.leave, tour.back),
+    trail: slab?.trail else tour.trail,
+    walking: "",
+    viewing: "",
+    style: Style { color: :cyan },
+  }
 }
 
 fn planned_cells(app: App, viewpoint: Viewpoint, tour: PlannedTour) -> Cells {
@@ -53,14 +75,6 @@ fn planned_cells(app: App, viewpoint: Viewpoint, tour: PlannedTour) -> Cells {
     viewing: viewpoint.period(tour.chance.viewing),
     style: if tour.leave == app.board.minute { good } else { Style {} },
   }
-}
-
-fn plan_list(rows: [PlanRow]) {
-  ui.with_size((width, _) => {
-    widths = plan_widths(width, rows)
-    cells_row(widths, plan_headings)
-    ui.scroll_list("tours", rows.size, row => plan_row(widths, rows[row]))
-  })
 }
 
 fn plan_widths(list: Size, rows: [PlanRow]) -> Widths {
@@ -82,10 +96,14 @@ fn plan_row(widths: Widths, row: PlanRow) {
 }
 
 fn cells_row(widths: Widths, cells: Cells) {
-  ui.row(gap: 1, style: cells.style, () => {
+  // The last column is kept for the scrollbar, so that the rows line up with their headings.
+  ui.row(width: :fixed(max(widths.list - 1, 0)), gap: 1, style: cells.style, () => {
     ui.label(cells.leave, width: :fixed(widths.leave))
-    ui.label(cells.wait, align: :right, width: :fixed(8))
-    ui.label(cells.guide, align: :center, width: :fixed(5))
+    ui.row(() => {
+      ui.label(cells.wait, align: :right, width: :fixed(8))
+      ui.label(cells.guide, align: :center, width: :fixed(5))
+    })
+
     ui.text(cells.slab, width: :weighted(3))
     ui.label(cells.back, width: :fixed(widths.back))
     if widths.list >= wide_list { ui.text(cells.trail, width: :weighted(2)) }

@@ -14,9 +14,10 @@ const one_guide = Settings { guides: 1 }
 const long_day = Settings { guides: 1, opens: 6 * 60, closes: 21 * 60 }
 
 const preview = "g2027-06-15\r"
+const escape = "\x1b"
 const clear_field = "\x15"
 
-type Desk { app: App, session: ui.Session }
+type Desk { app: App, session: ui.Session, can_save: Bool = true }
 
 fn on_the_day(clock: Str) -> Moment { moment("2027-06-15T{clock}-06:00") }
 
@@ -37,7 +38,11 @@ fn Desk.screen(edit self) -> Text {
   frame.text().lines().map(line => line.words().list().join(" ")).join("\n")
 }
 
-fn Desk.sync(edit self) { park_file.sync("park.json", edit @app) }
+fn Desk.sync(edit self) {
+  if not @can_save { Fs.free_bytes = 0 }
+  park_file.sync("park.json", edit @app)
+  Fs.free_bytes = 1_000_000
+}
 
 // As in main, a change is saved at once.
 fn Desk.press(edit self, keys: Str) {
@@ -53,10 +58,10 @@ fn Desk.select(edit self, name: Str) {
   @app.select(row else panic("the board has no {name}"))
 }
 
-// The rows of the list of tours, below its headings.
+// The rows of the list of tours, below its headings and without its scrollbar.
 fn Desk.rows(edit self) -> List<Text> {
   below = @screen().cut_text("│Leave In").1 else return []
-  lines = below.cut_text("\n╰").0.lines()[1..]
+  lines = below.cut_text("\n╰").0.replace("┃", "").lines()[1..]
   lines.map(line => "{(line.split_text("│").get(1) else "").trim()}").filter(row => row.size > 0)
 }
 
@@ -140,4 +145,100 @@ test "a wider screen has each tour's trail, and then its walk and period" {
   (columns, extra) = each((120, "Rim"), (160, "Rim 41 min 09:23–10:45"))
   var desk = Desk { ..start(one_guide), session: ui.Session.new((columns, 24)) }
   expect desk.rows()[0] == "08:42 8:42:00 1 Sunset Ledge 10:19 {extra}"
+}
+
+test "a number that sends nobody only says why" {
+  var desk = start(Settings { guides: 2 }, "08:41:59")
+  (keys, reason) = each(
+    ("1", "Guide 1 has no tour now. Their next leaves at 08:42."),
+    ("2", "Guide 2 has no tour in the next 24 hours."),
+    ("9", "There's no guide 9."),
+    (".1", "Nobody can be sent from a preview."),
+  )
+  desk.press(keys)
+  expect desk.screen().contains(reason) and park_on_disk().sent.tours.is_empty()
+}
+
+const at_the_ledge = "08:50 out 1 Sunset Ledge 10:27"
+
+// Guide 1 is sent to Sunset Ledge, which is selected.
+fn start_with_one_out() -> Desk {
+  var desk = start(Settings { guides: 2 }, "08:50:30")
+  desk.select("Sunset Ledge")
+  desk.press("1")
+  desk
+}
+
+test "a sent tour is out until it's back, and its period has no other, whatever it's called" {
+  var desk = start_with_one_out()
+  (keys, name) = each(("", "Sunset Ledge"), ("e{clear_field}Dusk\r", "Dusk"))
+  desk.press(keys)
+  if each(true, false) { desk = start_copy("08:50:30") }
+  expect desk.rows() == [
+    "08:50 out 1 {name} 10:27",
+    "13:36 4:45:30 1 Leaning Wall 14:31",
+    "Wed 08:42 23:51:30 1 {name} 10:19",
+  ]
+
+  desk.wait_until("10:26:59")
+  expect desk.rows()[0] == "08:50 out 1 {name} 10:27"
+  desk.wait_until("10:27:00")
+  expect desk.rows()[0] == "13:36 3:09:00 1 Leaning Wall 14:31"
+}
+
+test "a period has no second tour after an edit moves its light past the first one's stay" {
+  var desk = start_with_one_out()
+  desk.press("e\t\t\t\t{clear_field}45\r")
+  expect desk.app.selected()?.next is some(period)
+    and period.start > desk.app.board.minute + 41 + 15
+  expect not desk.rows()[1..].any(row => row.contains("Sunset") and not row.starts_with("Wed"))
+}
+
+test "a guide stays out when Guides is set to 0, above the usual tours" {
+  var desk = start_with_one_out()
+  desk.press("p{clear_field}0\r")
+  expect desk.rows()[..3] == [at_the_ledge, "Leave In Slab Trail", "08:50 now Sunset Ledge Rim"]
+}
+
+test "a guide isn't free until the time back, even if the clock is set back" {
+  var desk = start(long_day, "08:50:00")
+  desk.press("1")
+  desk.wait_until("06:00:00")
+  expect desk.rows()[..2] == [at_the_ledge, "13:36 7:36:00 1 Leaning Wall 14:31"]
+}
+
+test "a late tour delays the next, and a preview knows nothing of it" {
+  var desk = start(long_day, "18:10:00")
+  desk.press(preview)
+  unsent = desk.rows()
+  desk.press("n1")
+  expect desk.rows()[..3] == [
+    "18:10 out 1 Theropod Trackway 19:01",
+    "19:01 0:51:00 1 Nursery Floor 19:40",
+    "Wed 06:02 11:52:00 1 Theropod Trackway 06:53",
+  ]
+
+  desk.press(preview)
+  expect desk.rows() == unsent and unsent.size == 6
+}
+
+test "of two copies that send one guide, the later to save is refused, unless they're identical" {
+  var ann = Desk { ..start(long_day, "17:59:00"), can_save: false }
+  (clock, back) = each(("18:00", "18:51"), ("17:59", "18:50"))
+  var bo = start_copy("{clock}:00")
+  ann.press("1")
+  bo.press("1")
+  ann.wait_until("18:00:00")
+  for can_save in [each(true, false), true] {
+    ann.can_save = can_save
+    ann.sync()
+    bo.sync()
+    for rows in [ann.rows(), bo.rows()] {
+      expect rows.filter(row => row.contains(" out ")) == ["{clock} out 1 Theropod Trackway {back}"]
+    }
+
+    expect ann.screen().contains("Guide 1 wasn't sent to Theropod Trackway") == (clock == "18:00")
+    expect bo.app.refused.is_empty()
+      and ann.app.refused.size == if clock == "18:00" { 1 } else { 0 }
+  }
 }

@@ -8,8 +8,9 @@ import ./board { Outlook }
 import ./controls
 import ./days { day_of }
 import ./footprint
-import ./park { Slab }
+import ./park { Park, Slab }
 import ./plan { LeftOut, PlannedTour }
+import ./roster { SentTour }
 import ./sky
 import ./sun { as_float }
 import ./walk
@@ -139,10 +140,10 @@ fn slab_cell(app: App, viewpoint: Viewpoint, outlook: Outlook, column: Size) {
 
 fn tour_list(app: App, viewpoint: Viewpoint) {
   planned = plan_rows(app, viewpoint)
-  if not planned.is_empty() { return plan_list(planned) }
-
   tours = if app.board.park.settings.guides == 0 { app.board.tours[..] } else { [] }
-  if tours.is_empty() { return ui.text("No tours to suggest.", style: muted) }
+  if planned.is_empty() and tours.is_empty() {
+    return ui.text("No tours to suggest.", style: muted)
+  }
 
   leaving_times = tours.map(tour => viewpoint.leaving_time(tour.leave))
   var leave_width: Size = "Sun 00:00".size
@@ -150,8 +151,19 @@ fn tour_list(app: App, viewpoint: Viewpoint) {
 
   ui.with_size((width, _) => {
     headings: [Text; 6] = ["Leave", "In", "Slab", "Trail", "Walk", "Viewing"]
-    tour_row(width, leave_width, Style { bold: true }, headings)
-    ui.scroll_list("tours", tours.size, row => {
+    widths = plan_widths(width, planned)
+    if planned.is_empty() {
+      tour_row(width, leave_width, Style { bold: true }, headings)
+    } else {
+      cells_row(widths, plan_headings)
+    }
+
+    ui.scroll_list("tours", planned.size + tours.size, item => {
+      if item < planned.size { return plan_row(widths, planned[item]) }
+
+      // There are both kinds of row if Guides is set to 0 while a guide is out.
+      row = item - planned.size
+      if row == 0 and item > 0 { tour_row(width, leave_width, Style { bold: true }, headings) }
       tour = tours[row]
       style = if tour.leave == app.board.minute { good } else { Style {} }
       tour_row(width, leave_width, style, [

@@ -61,6 +61,7 @@ pub fn refusal(refused: Refused) -> Text {
     :edit_slab(before, _, _) => (before.name, "edited")
     :remove_slab(removed) => (removed.name, "deleted")
     :edit_settings(_, _) => ("The day plan", "changed")
+    :send(tour) => ("Guide {tour.guide}", "sent to {tour.slab_name}")
     else => panic("no other change can clash")
   }
 
@@ -68,6 +69,7 @@ pub fn refusal(refused: Refused) -> Text {
     :over_slab => "another copy added, renamed or deleted a slab first"
     :over_closure => "after another copy's change, that would take it off a closed trail"
     :over_hours => "after another copy's change, Opens wouldn't be before Closes"
+    :over_guide => "another copy sent that guide first"
   }
 
   "{name} wasn't {verb}: {reason}."
