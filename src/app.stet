@@ -9,7 +9,7 @@ import ./form { Answer, Form }
 import ./light { Minute }
 import ./park { Change, Guide, Name, Park, Refused, Slab, is_listed, reopens }
 import ./periods { Period }
-import ./roster { SentTour }
+import ./roster { Roster, SentTour }
 import ./trails
 import ./wording { Viewpoint }
 
@@ -23,7 +23,12 @@ pub const last_year = 2100
 // An edit that would take a slab from a closed trail to an open one, with its form to go back to.
 pub data Move { form: Form, before: Slab, after: Slab, old_trail: Name }
 
-pub type Dialog = form(Form) | confirm_move(Move) | confirm_removal(Slab) | help
+pub type Dialog =
+  | form(Form)
+  | confirm_move(Move)
+  | confirm_removal(Slab)
+  | confirm_cancel(SentTour)
+  | help
 
 pub type App {
   pub readonly board: Board,
@@ -36,6 +41,7 @@ pub type App {
   // These clashed with another copy's and were undone. They stay until the ranger has seen that.
   pub refused: List<Refused> = [],
   saved_closures: List<Name>,  // Those in the file when it was last read.
+  saved_tours: Roster,         // Likewise.
   pub file_problem: Text? = none,
   // Slabs change places as time passes, so the selection goes by identity, or failing that by name.
   selected_identity: Text = "",
@@ -56,7 +62,13 @@ spec fn is_live(board: Board, now: Moment) -> Bool {
 }
 
 pub fn App.new(take park: Park, now: Moment) -> App {
-  var app = App { saved_closures: park.closed_trails, board: live_board(park, now), now }
+  var app = App {
+    saved_closures: park.closed_trails,
+    saved_tours: park.sent,
+    board: live_board(park, now),
+    now,
+  }
+
   app.select(0)
   app
 }
@@ -146,8 +158,10 @@ pub fn App.change(edit self, take change: Change) {
   claim if @refused.size > old @refused.size {
     is_listed(@refused, change) and identical(@board.park, old @board.park)
   } else {
-    (if is_worth_saving(change, @saved_closures) { @unsaved.has(change) })
-      and (if change is not :reopen_trail(_) { identical(@unsaved, old @unsaved + [change]) })
+    (if is_worth_saving(change, @saved_closures, @saved_tours) { @unsaved.has(change) })
+      and (if change is not :reopen_trail(_) | :send(_) | :cancel(_) {
+        identical(@unsaved, old @unsaved + [change])
+      })
   }
 
   claim change is :add_slab(_) | :edit_slab(_, _, _) | :remove_slab(_) | :edit_settings(_, _)
@@ -172,13 +186,16 @@ pub fn App.change(edit self, take change: Change) {
     @unsaved.retain(earlier => not undoes(change, earlier))
   }
 
-  if is_worth_saving(change, @saved_closures) { @unsaved.push(change) }
+  if is_worth_saving(change, @saved_closures, @saved_tours) { @unsaved.push(change) }
   @show_park(changed)
 }
 
 fn undoes(change: Change, earlier: Change) -> Bool {
-  (change, earlier) is (:reopen_trail(opened), :close_trail(closed))
-    and trails.is_same(opened, closed)
+  match (change, earlier) {
+    (:reopen_trail(opened), :close_trail(closed)) => trails.is_same(opened, closed)
+    (:cancel(tour), :send(other)) | (:send(tour), :cancel(other)) => tour.is_same(other)
+    else => false
+  }
 }
 
 fn moves_to(change: Change, trail: Str) -> Bool {
@@ -188,8 +205,18 @@ fn moves_to(change: Change, trail: Str) -> Bool {
 }
 
 // To save the reopening of a trail that's open in the file could only lift someone's later closure.
-fn is_worth_saving(change: Change, saved_closures: [Name]) -> Bool {
-  change is not :reopen_trail(trail) or trails.is_among(saved_closures, trail)
+// It's the same with canceling a tour that isn't in the file.
+fn is_worth_saving(change: Change, saved_closures: [Name], saved_tours: Roster) -> Bool {
+  match change {
+    :reopen_trail(trail) => trails.is_among(saved_closures, trail)
+    :cancel(tour) => saved_tours.has(tour)
+    else => true
+  }
+}
+
+// Once a sending is in the file, making it again could only undo someone's canceling it.
+fn still_to_save(change: Change, saved_tours: Roster) -> Change {
+  if change is :send(tour) and saved_tours.has(tour) { :save_again } else { change }
 }
 
 // `saved` is what the file holds now, which includes every change that was made here but `refused`.
@@ -207,10 +234,12 @@ pub fn App.take_up(edit self, take saved: Park) {
     @board.park.closed_trails.has(closed) or any change in old @unsaved { reopens(change, closed) }
   }
 
-  closures = copy saved.closed_trails
+  (closures, tours) = (copy saved.closed_trails, copy saved.sent)
   replay = saved.catch_up(@board.park, @unsaved)
-  @unsaved = replay.made.filter(change => is_worth_saving(change, closures))
-  @saved_closures = closures
+  @unsaved = replay.made
+    .filter(change => is_worth_saving(change, closures, tours))
+    .map(change => still_to_save(change, tours))
+  (@saved_closures, @saved_tours) = (closures, tours)
   @refused.extend(replay.refused)
   if saved != @board.park { @show_park(saved) }
 }
@@ -270,15 +299,19 @@ pub fn App.toggle_trail(edit self) {
 // By the real clock, even in a preview.
 pub fn App.tours_out(self) -> List<SentTour> { @board.park.sent.out_at(minute_of(@now)) }
 
-// Sends this guide on their tour that leaves now, or else says why not.
+// Sends this guide on their tour that leaves now, or else says why not. If they're out already, it
+// asks whether to cancel that tour.
 pub fn App.call_guide(edit self, guide: Guide) {
+  @notice.clear()
   next = @board.plan.tours.first_where(tour => tour.guide == guide)
   if @is_previewing {
     @notice = "Nobody can be sent from a preview. Press n for now."
+  } else if @tours_out().filter(tour => tour.guide == guide).min_by(tour => tour.leave)
+      is some(out) {
+    @dialog = :confirm_cancel(out)
   } else if guide > @board.park.settings.guides {
     @notice = "There's no guide {guide}. Press p to set the guides."
   } else if next is some(tour) and tour.leave == @board.minute {
-    @notice.clear()
     @change(:send(tour.as_sent(@board.park)))
   } else if next is some(tour) {
     leave = Viewpoint { zone: @zone(), moment: @now }.leaving_time(tour.leave)

@@ -5,7 +5,9 @@ import extra/tui { Style }
 import ./app { App, Move }
 import ./form
 import ./form_view
-import ./park { Choice, Guide, Slab }
+import ./park { Choice, Slab }
+import ./roster { SentTour }
+import ./wording { Viewpoint }
 
 const minutes_per_step = 10
 
@@ -21,7 +23,7 @@ const key_help = [
   ("a e d", "Add, edit or delete a slab"),
   ("l", "Change the park's location"),
   ("p", "Set the guides, opening hours and stay"),
-  ("1–9", "Send that guide on their tour"),
+  ("1–9", "Send that guide, or cancel the tour that they're on"),
   ("q", "Quit"),
 ]
 
@@ -75,6 +77,8 @@ pub fn show_dialog(edit app: App) {
     confirm_move(edit app, move)
   } else if app.dialog is some(:confirm_removal(slab)) {
     confirm_removal(edit app, slab)
+  } else if app.dialog is some(:confirm_cancel(tour)) {
+    confirm_cancel(edit app, tour)
   } else if app.dialog is some(:help) {
     help(edit app)
   }
@@ -118,6 +122,21 @@ fn confirm_removal(edit app: App, slab: Slab) {
     }
 
     if ui.is_pressed(:escape, help: "keep") or ui.is_pressed(:char('n')) { app.dialog = none }
+    ui.key_help()
+  })
+}
+
+fn confirm_cancel(edit app: App, tour: SentTour) {
+  slab = app.board.park.name_of_destination(tour)
+  back = Viewpoint { zone: app.zone(), moment: app.now }.leaving_time(tour.back)
+  ui.dialog("cancel", "Cancel a tour", width: :fixed(72), () => {
+    ui.text("Guide {tour.guide} is out at {slab} until {back}. Cancel that tour?")
+    if ui.is_pressed(:char('y'), help: "forget it") {
+      app.dialog = none
+      app.change(:cancel(tour))
+    }
+
+    if ui.is_pressed(:escape, help: "keep it") { app.dialog = none }
     ui.key_help()
   })
 }

@@ -71,6 +71,9 @@ pub type Change =
   // Takes back a closure that was made earlier in the same save, and leaves any that the file has.
   | withdraw_closure(Name)
   | send(SentTour)
+  | cancel(SentTour)
+  // Stands for a sending that's in the file, but perhaps not on the disk, as its save failed.
+  | save_again
 
 // What the ranger answered, if an edit takes a slab from a closed trail to an open one.
 pub type Choice = not_asked | close_new_trail | leave_open(old_trail: Name)
@@ -128,6 +131,10 @@ pub fn Park.exposure(self, slab: Slab) -> Exposure {
 pub fn Park.destination(self, tour: SentTour) -> Size? {
   @slabs.find_where(slab => slab.identity() == tour.slab_identity)
     else @slabs.find_where(slab => slab.id is none and is_same_name(slab.name, tour.slab_name))
+}
+
+pub fn Park.name_of_destination(self, tour: SentTour) -> Name {
+  if @destination(tour) is some(index) { @slabs[index].name } else { tour.slab_name }
 }
 
 // The closed trail that this edit would take its slab off, if the new one is open.
@@ -263,6 +270,8 @@ pub fn Park.apply(edit self, change: Change) {
     :reopen_trail(trail) => @closed_trails.retain(closed => not trails.is_same(closed, trail))
     :withdraw_closure(_) => {}  // Only `catch_up` knows which closures came from the file.
     :send(tour) => @sent.send(tour)
+    :cancel(tour) => @sent.cancel(tour)
+    :save_again => {}
   }
 }
 

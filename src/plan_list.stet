@@ -53,7 +53,7 @@ fn out_cells(park: Park, viewpoint: Viewpoint, tour: SentTour) -> Cells {
     leave: viewpoint.leaving_time(tour.leave),
     wait: "out",
     guide: "{tour.guide}",
-    slab: slab?.name else tour.slab_name,
+    slab: park.name_of_destination(tour),
     back: viewpoint.time_back(tour.leave, tour.back),
     trail: slab?.trail else tour.trail,
     walking: "",

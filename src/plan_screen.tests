@@ -242,3 +242,77 @@ test "of two copies that send one guide, the later to save is refused, unless th
       and ann.app.refused.size == if clock == "18:00" { 1 } else { 0 }
   }
 }
+
+test "the number of a guide who's out asks to cancel, and y frees the guide and the period" {
+  var desk = start(long_day, "18:10:00")
+  desk.press("1")
+  desk.wait_until("18:11:00")
+  (rows, file) = (desk.rows(), io.read("park.json"))
+  desk.press("{preview}1")
+  expect desk.app.dialog is none and desk.screen().contains("Nobody can be sent from a preview.")
+
+  desk.press("n1")
+  expect desk.screen().contains("Guide 1 is out at Theropod Trackway until 19:01.")
+  desk.press(escape)
+  expect desk.rows() == rows and io.read("park.json") == file
+
+  desk.press("1y")
+  var restarted = start_copy("18:11:00")
+  expect restarted.rows() == desk.rows()
+    and desk.rows()[..2]
+      == ["18:11 now 1 Theropod Trackway 19:02", "19:02 0:51:00 1 Nursery Floor 19:41"]
+}
+
+test "a guide who's no longer in the settings can still have their tour canceled" {
+  var desk = start_with_one_out()
+  desk.press("p{clear_field}0\r1y")
+  expect park_on_disk().sent.tours.is_empty()
+}
+
+fn times_out(edit desk: Desk) -> List<Text> {
+  desk.rows().filter_map(row => if row.contains(" out ") { "{row[..5]}" } else { none })
+}
+
+test "y cancels the tour that was asked about, and not another copy's later one" {
+  var ann = start_with_one_out(), bo = start_copy("08:51:00")
+  ann.press("1")
+  bo.press("1y1")
+  if each(true, false) { ann.sync() }
+  ann.press("y")
+  ann.sync()
+  expect times_out(edit ann) == ["08:51"] and park_on_disk() == bo.app.board.park
+}
+
+test "a sending that's canceled before it's saved neither clashes with another copy's nor ends it" {
+  var ann = Desk { ..start(long_day, "17:59:00"), can_save: false }
+  clock = each("17:59", "18:00")
+  var bo = start_copy("{clock}:00")
+  ann.press("11y")
+  bo.press("1")
+  ann.can_save = true
+  ann.sync()
+  expect times_out(edit ann) == [clock] and ann.app.refused.is_empty()
+}
+
+test "an unsaved sending doesn't bring back the same tour, once that's been seen and canceled" {
+  var ann = Desk { ..start(long_day, "17:59:00"), can_save: false }, bo = start_copy("17:59:00")
+  ann.press("1")
+  bo.press("1")
+  ann.sync()
+  bo.press("1y")
+  ann.can_save = true
+  ann.sync()
+  expect park_on_disk().sent.tours.is_empty() and times_out(edit ann).is_empty()
+}
+
+test "a tour that's canceled and sent again while saves fail is saved in the end" {
+  var desk = Desk { ..start_with_one_out(), can_save: false }
+  desk.press("1y")
+  clock = each("08:50", "08:51")
+  desk.wait_until("{clock}:45")
+  desk.press("1")
+  desk.can_save = true
+  desk.sync()
+  expect times_out(edit desk) == [clock] and desk.app.refused.is_empty()
+  expect park_on_disk() == desk.app.board.park
+}

@@ -58,6 +58,8 @@ pub fn Roster.send(edit self, tour: SentTour) {
   @tours.push(tour)
 }
 
+pub fn Roster.cancel(edit self, tour: SentTour) { @tours.retain(sent => not sent.is_same(tour)) }
+
 // The tours that aren't back yet.
 pub fn Roster.out_at(self, now: Int) -> List<SentTour> { @tours.filter(tour => now < tour.back) }
 
