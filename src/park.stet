@@ -137,6 +137,21 @@ pub fn Park.name_of_destination(self, tour: SentTour) -> Name {
   if @destination(tour) is some(index) { @slabs[index].name } else { tour.slab_name }
 }
 
+pub fn Park.trail_of_destination(self, tour: SentTour) -> Name {
+  if @destination(tour) is some(index) {
+    @slabs[index].trail
+  } else {
+    tour.last_trail else tour.trail
+  }
+}
+
+// If the slab's trail was edited after the tour left, either name may be the one that's closed.
+pub fn Park.closed_trail_of(self, tour: SentTour) -> Name? {
+  if @is_closed(tour.trail) { return tour.trail }
+  present = @trail_of_destination(tour)
+  if @is_closed(present) { present } else { none }
+}
+
 // The closed trail that this edit would take its slab off, if the new one is open.
 pub fn Park.closed_trail_left(self, before: Slab, after: Slab) -> Name? {
   if after.trail == before.trail or @is_closed(after.trail) { return none }
@@ -264,8 +279,12 @@ pub fn Park.apply(edit self, change: Change) {
       // allow(slow-guard): as above.
       @slabs = without(@slabs, before) + [current.edited(before, after)]
     }
-    // allow(slow-guard): as above.
-    :remove_slab(chosen) => @slabs = without(@slabs, chosen)
+    :remove_slab(chosen) => {
+      if @find(chosen) is some(deleted) { @sent.remember(deleted) }
+
+      // allow(slow-guard): as above.
+      @slabs = without(@slabs, chosen)
+    }
     :close_trail(trail) => _ = @closed_trails.push_unique(trail)
     :reopen_trail(trail) => @closed_trails.retain(closed => not trails.is_same(closed, trail))
     :withdraw_closure(_) => {}  // Only `catch_up` knows which closures came from the file.

@@ -48,14 +48,13 @@ fn plan_rows(app: App, viewpoint: Viewpoint) -> List<PlanRow> {
 }
 
 fn out_cells(park: Park, viewpoint: Viewpoint, tour: SentTour) -> Cells {
-  slab = park.destination(tour).map(index => park.slabs[index])
   Cells {
     leave: viewpoint.leaving_time(tour.leave),
     wait: "out",
     guide: "{tour.guide}",
     slab: park.name_of_destination(tour),
     back: viewpoint.time_back(tour.leave, tour.back),
-    trail: slab?.trail else tour.trail,
+    trail: park.trail_of_destination(tour),
     walking: "",
     viewing: "",
     style: Style { color: :cyan },

@@ -316,3 +316,56 @@ test "a tour that's canceled and sent again while saves fail is saved in the end
   expect times_out(edit desk) == [clock] and desk.app.refused.is_empty()
   expect park_on_disk() == desk.app.board.park
 }
+
+const warning = "Warning: guide 1 is out on Rim, which is closed."
+
+test "a guide who's out on a closed trail is warned of until the time back, whatever changes" {
+  var desk = start_with_one_out()
+  expect not desk.screen().contains("Warning")
+  for keys in ["c", "dy", "p\t\t\t{clear_field}30\r"] {
+    desk.press(keys)
+    expect desk.screen().contains(warning) and desk.rows()[0] == at_the_ledge
+  }
+
+  for keys in [escape, "g2027-12-25\r", "?", "?n"] {
+    desk.press(keys)
+    desk.session.advance(10s)
+    expect desk.screen().contains(warning)
+  }
+
+  desk.wait_until("10:26:59")
+  expect desk.screen().contains(warning) and desk.rows()[0] == at_the_ledge
+  desk.wait_until("10:27:00")
+  expect not desk.screen().contains("Warning") and times_out(edit desk).is_empty()
+}
+
+test "the warning is for either name of a trail that was edited, even once the slab is deleted" {
+  var desk = start_with_one_out()
+  desk.press("e{clear_field}Dusk\t Path\r")
+  (slab, trail) = each(("North Ramp", "Rim"), ("Dusk", "Rim Path"))
+  desk.select(slab)
+  desk.press("c")
+  desk.select("Dusk")
+  if each(true, false) { desk.press("dy") }
+  expect desk.screen().contains("guide 1 is out on {trail}, which")
+  expect desk.rows()[0] == "08:50 out 1 Dusk 10:27"
+}
+
+test "a sending stands if another copy has just closed its trail, and both are warned" {
+  var ann = start(one_guide, "08:50:00"), bo = start_copy("08:50:00")
+  bo.select("Sunset Ledge")
+  bo.press("c")
+  ann.press("1")
+  bo.sync()
+  expect ann.screen().contains(warning) and bo.screen().contains(warning)
+  bo.press("c")
+  expect not bo.screen().contains("Warning")
+}
+
+test "guides who are out on the same closed trail share a warning" {
+  var desk = start(Settings { ..long_day, guides: 2 })
+  desk.app.tick(moment("2027-03-14T09:50:00-06:00"))
+  desk.select("North Ramp")
+  desk.press("21c")
+  expect desk.screen().contains("Warning: guide 1 and guide 2 are out on Rim, which is closed.")
+}

@@ -1,6 +1,6 @@
 // The tours that have been sent, which keep their guides and times whatever happens to the park.
 import json { Json }
-import ./park { Guide, Name }
+import ./park { Guide, Name, Slab }
 import ./periods { Period }
 
 // A tour matters until its day is over, and no day is as long as this.
@@ -16,7 +16,8 @@ pub data SentTour {
   viewing: Period,  // The period that it was sent to.
   slab_identity: Text,
   slab_name: Name,
-  trail: Name,
+  trail: Name,               // The one that it was sent on.
+  last_trail: Name? = none,  // The one that its slab was on, if that's been deleted.
 } where leave < back, "has to leave before it's back"
 
 pub type Roster { pub readonly tours: List<SentTour> = [] }
@@ -59,6 +60,16 @@ pub fn Roster.send(edit self, tour: SentTour) {
 }
 
 pub fn Roster.cancel(edit self, tour: SentTour) { @tours.retain(sent => not sent.is_same(tour)) }
+
+// A slab that's deleted can no longer say what it's called or which trail it's on.
+pub fn Roster.remember(edit self, deleted: Slab) {
+  identity = deleted.identity()
+  for edit tour in @tours {
+    if tour.slab_identity == identity {
+      (tour.slab_name, tour.last_trail) = (deleted.name, deleted.trail)
+    }
+  }
+}
 
 // The tours that aren't back yet.
 pub fn Roster.out_at(self, now: Int) -> List<SentTour> { @tours.filter(tour => now < tour.back) }

@@ -43,6 +43,7 @@ pub fn show(edit app: App) {
     }
   })
 
+  closure_warnings(app)
   status_line(edit app)
   controls.handle_keys(edit app)
   controls.show_dialog(edit app)
@@ -52,6 +53,20 @@ fn lists(edit app: App, viewpoint: Viewpoint) {
   ui.panel("Slabs, by next good light", height: :fill, () => slab_list(edit app, viewpoint))
   title = if app.is_previewing { "Tours on this day" } else { "Tours in the next 24 hours" }
   ui.panel(title, height: :fill, () => tour_list(app, viewpoint))
+}
+
+// There's one for each trail, so that nine guides needn't take nine lines.
+fn closure_warnings(app: App) {
+  var guides_on = Map<Text, List<Text>>()
+  for tour in app.tours_out().sorted_by(tour => tour.guide) {
+    trail = app.board.park.closed_trail_of(tour) else continue
+    guides_on.get_or_insert(trail, []).push("guide {tour.guide}")
+  }
+
+  for trail, guides in guides_on {
+    verb = if guides.size == 1 { "is" } else { "are" }
+    message("Warning: {guides.join(" and ")} {verb} out on {trail}, which is closed.", alarm)
+  }
 }
 
 fn status_line(edit app: App) {
