@@ -4,8 +4,9 @@ import server/scenarios {
   HostProcess, becomes_true, main_host, power_loss, read_file, remove_file, run_command,
   start_command, wait, write_file,
 }
+import ./days
 import ./helpers { equator_park }
-import ./park { Park, Slab }
+import ./park { Park, Settings, Slab }
 import ./skyline { Sighting }
 
 fn with_park(story: fn()) {
@@ -173,6 +174,46 @@ test "whatever fails, the file stays whole and no closure is lost silently" with
       was_told = clock.terminal_output().contains("A bug stopped the last change")
       if exit_codes[index] == 0 and not was_told { expect saved.is_closed(trail) }
     }
+  })
+}
+
+// Somewhere on the equator, Flat's light is good for the next 45 minutes.
+fn park_with_a_tour_now() -> Park {
+  settings = Settings { guides: 1, opens: 0, closes: 24 * 60 }
+  var park = Park { ..equator_park(), slabs: equator_park().slabs[2..], settings }
+  now = days.minute_of(Clock.now())
+  for longitude in -180..180 {
+    park.location.longitude = F64(longitude)
+    exposure = park.exposure(park.slabs[0])
+    if every at in now..now + 45 { exposure.light_in(at) == :good } { return park }
+  }
+
+  panic("the sun is always rising somewhere")
+}
+
+test "whatever fails, two copies that send a guide together save one tour, or say that they didn't"
+    with scenarios {
+  with_park(() => {
+    write_file("park.json", park_with_a_tour_now().to_json())
+    (first, second) = (start_clock(), start_clock())
+    expect shows(first, " now ") and shows(second, " now ")
+    var exit_codes = List<Int?>()
+    simulate(() => {
+      first.type_text("1")
+      second.type_text("1")
+      wait(1500ms)
+
+      // One may have seen the other's tour first, and be asking whether to cancel it.
+      for clock in [first, second] { clock.type_text("\x1b") }
+      wait(500ms)
+      exit_codes = [quit(first), quit(second)]
+    })
+
+    power_loss()
+    tours = saved_park().sent.tours
+    expect tours.size <= 1
+    was_told = [first, second].any(clock => clock.terminal_output().contains("A bug stopped"))
+    if exit_codes == [0, 0] and not was_told { expect tours.size == 1 }
   })
 }
 

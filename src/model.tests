@@ -123,9 +123,23 @@ fn PlainPeriod.suits(self, settings: Settings, midnight: Minute, leave: Minute) 
 pub data PlainTrip { leave: Minute, back: Minute, guide: Int, slab: Text }
 
 // Tries each minute and each guide in turn, for a park whose clocks show UTC.
-pub fn plain_plan(park: Park, midnight: Minute, now: Minute) -> List<PlainTrip> {
+pub fn plain_plan(
+  park: Park,
+  midnight: Minute,
+  now: Minute,
+  sent: [PlainTrip] = [],
+) -> List<PlainTrip> {
   var trips = List<PlainTrip>(), busy = Set<(Int, Minute)>()
+  for trip in sent {
+    for at in trip.leave..trip.back { busy.add((trip.guide, at)) }
+  }
+
   for period in plain_periods(park, midnight) {
+    has_had_its_tour = sent.any(trip => {
+      trip.slab == period.slab.name and period.suits(park.settings, midnight, trip.leave)
+    })
+
+    if has_had_its_tour { continue }
     for leave in now..midnight + 1440 {
       if not period.suits(park.settings, midnight, leave) { continue }
       back = leave + 2 * plain_walk(period.slab) + park.settings.stay

@@ -2,7 +2,7 @@ import random
 import ./days { day_of, start_of }
 import ./helpers { minute, sample_park }
 import ./model { PlainTrip, plain_plan, plain_reason, random_busy_park, random_minute }
-import ./park { Settings }
+import ./park { Settings, ZoneName }
 
 fn timetable(park: Park, departures: Period) -> List<Text> {
   clocks = park.location.zone()
@@ -90,4 +90,56 @@ test "anywhere and on any day, a preview and its reasons are the model's" (seed:
 
   expect plan.left_out.map(left => "{left.slab}: {left.reason.text}")
     == without_tours.map(slab => "{slab.name}: {plain_reason(park, midnight, slab)}").sorted()
+}
+
+fn live_plan(park: Park, now: Minute) -> Plan {
+  Plan.new(park, Period { start: now, end: now + 1440 })
+}
+
+test "while each tour is sent on time, the rest of the plan stays as it is" (seed: u64) {
+  var rng = random.new(seed)
+  var park = random_busy_park(edit rng), now = random_minute(edit rng)
+
+  // Half of the runs cross a change of the clocks.
+  if rng.chance(0.5) {
+    park.location.time_zone = ZoneName("America/Denver")
+    change = if rng.chance(0.5) { "2027-03-14T09:00:00Z" } else { "2027-11-07T08:00:00Z" }
+    now = minute(change) - rng.below(1800)
+  }
+
+  end = now + 1800
+  var rest = live_plan(park, now).tours
+  while now < end {
+    listed_until = now + 1440
+    due = rest.count(tour => tour.leave == now)
+    if due > 0 {
+      park.apply(:send(rest.remove(rng.below(due)).as_sent(park)))
+    } else {
+      now = min(rest.first()?.leave else end, now + 1 + rng.below(300))
+    }
+
+    replanned = live_plan(park, now).tours
+    expect replanned.filter(tour => tour.leave < listed_until) == rest
+    rest = copy replanned
+  }
+}
+
+test "whenever tours were sent or canceled, the plan around them is the model's" (seed: u64) {
+  var rng = random.new(seed)
+  var park = random_busy_park(edit rng), now = random_minute(edit rng), sent = List<PlainTrip>()
+  for _ in 0..4 {
+    next = live_plan(park, now).tours.first() else break
+    now = next.leave + rng.below(2) * rng.below(20)
+    plan = live_plan(park, now)
+    for index, trip in as_trips(park, plan) {
+      tour = plan.tours[index].as_sent(park)
+      if tour.leave > now { break }
+      park.apply(:send(tour))
+      if rng.chance(0.2) { park.apply(:cancel(tour)) } else { sent.push(trip) }
+    }
+  }
+
+  midnight = now - now.floor_mod(1440)
+  expected = plain_plan(park, midnight, now, sent) + plain_plan(park, midnight + 1440, now, sent)
+  expect as_trips(park, live_plan(park, now)) == expected.filter(trip => trip.leave < now + 1440)
 }

@@ -1,11 +1,13 @@
 // What rangers see of the day plan in the sample park, at 80 by 24.
 import io
+import random
 import system { FakeDisk }
 import extra/term_ui as ui
 import ./app { App }
 import ./helpers { moment, sample_park }
 import ./park { Park, Settings }
 import ./park_file
+import ./roster { SentTour }
 import ./view
 
 with Fs, Disk, FileInfo, FileControl = FakeDisk.new()
@@ -368,4 +370,56 @@ test "guides who are out on the same closed trail share a warning" {
   desk.select("North Ramp")
   desk.press("21c")
   expect desk.screen().contains("Warning: guide 1 and guide 2 are out on Rim, which is closed.")
+}
+
+// Each guide's tours on this board, sent or planned, as (guide, leave, back).
+fn Desk.bookings(self) -> List<(Int, Int, Int)> {
+  sent = @app.board.park.sent.tours.map(tour => (Int(tour.guide), Int(tour.leave), Int(tour.back)))
+  (sent + @app.board.plan.tours.map(tour => (Int(tour.guide), tour.leave, tour.back))).sorted()
+}
+
+test "whatever three copies do, no guide has two tours at once, and no sending is lost untold" (
+  seed: u64,
+) {
+  var rng = random.new(seed), now = moment("2027-03-14T08:00:00-06:00")
+  var desks = [start(Settings { guides: 2 }), start_copy("00:00:00"), start_copy("00:00:00")]
+  var sendings = List<(Size, SentTour)>(), canceled = List<SentTour>()
+  for _ in 0..40 {
+    if rng.chance(0.2) { now += 1m * rng.below(45) }
+    who: Size = rng.below(3)
+    edit desk = desks[who]
+    desk.app.tick(now - 1m * Int(who == 2))  // One's clock is slow.
+    if rng.chance(0.3) {
+      desk.can_save = rng.chance(0.5)
+    } else {
+      before = copy desk.app.board.park.sent
+      desk.app.call_guide(1 + rng.below(2))
+      for tour in desk.app.board.park.sent.tours {
+        if not before.has(tour) { sendings.push((who, tour)) }
+      }
+
+      if desk.app.dialog.take() is some(:confirm_cancel(tour)) and rng.chance(0.4) {
+        canceled.push(tour)
+        desk.app.change(:cancel(tour))
+      }
+    }
+
+    if rng.chance(0.6) { desk.sync() }
+    bookings = desk.bookings()
+    for index in 1..bookings.size {
+      (earlier, later) = (bookings[index - 1], bookings[index])
+      expect earlier.0 != later.0 or earlier.2 <= later.1
+    }
+  }
+
+  for edit desk in desks {
+    desk.can_save = true
+    desk.sync()
+  }
+
+  for (who, tour) in sendings {
+    expect park_on_disk().sent.has(tour)
+      or canceled.has(tour)
+      or desks[who].app.refused.any(refused => refused.change == :send(tour))
+  }
 }
