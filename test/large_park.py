@@ -27,9 +27,28 @@ def slab(number):
     }
 
 
+def sent_tour(guide, leave, back):
+    number = (leave + guide) % 300
+    return {
+        "guide": guide,
+        "leave": leave,
+        "back": back,
+        "viewing": {"start": leave, "end": back},
+        "slab_identity": f"slab {number}",
+        "slab_name": f"Slab {number}",
+        "trail": f"Trail {number % 20}",
+    }
+
+
+# Nine guides have led the shortest tours there are for two days without a break. Guide 1 is out.
+now = int(time.time() // 60)
+sent = [sent_tour(guide, at, at + 5) for guide in range(1, 10) for at in range(now - 2880, now, 5)]
+sent.append(sent_tour(1, now, now + 60))
+
 location = {"name": "Vast", "latitude": 38.7, "longitude": -109.7, "time_zone": "America/Denver"}
 with open("park.json", "w") as file:
-    json.dump({"location": location, "slabs": [slab(number) for number in range(300)]}, file)
+    slabs = [slab(number) for number in range(300)]
+    json.dump({"location": location, "slabs": slabs, "sent": {"tours": sent}}, file)
 
 keyboard, terminal = pty.openpty()
 fcntl.ioctl(terminal, termios.TIOCSWINSZ, struct.pack("4H", 60, 200, 0, 0))
@@ -54,6 +73,9 @@ try:
     press(b"e\t Path\r", b"Leave a closed trail?")
     press(b"yd", b"Delete a slab")
     press(b"y?", b"Preview any date")
+    press(b"?p\x159\t\x150:00\t\x1524:00\t\x155\r", b" Back ")
+    press(b"n1", b"Cancel a tour")
+    press(b"y2?", b"Preview any date")
     press(b"?q", b"\x1b[?1049l")
     assert program.wait(20) == 0
 finally:
@@ -62,3 +84,5 @@ finally:
 with open("park.json") as file:
     saved = json.load(file)
 assert len(saved["slabs"]) == 299 and len(saved["closed_trails"]) == 2
+assert saved["settings"]["guides"] == 9
+assert not any(tour["guide"] == 1 and tour["back"] > now for tour in saved["sent"]["tours"])
