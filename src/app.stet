@@ -59,6 +59,7 @@ spec fn is_live(board: Board, now: Moment) -> Bool {
   board.minute * 60_000 <= now.ms() < (board.minute + 1) * 60_000
     and board.departures.start == board.minute
     and board.departures.end == board.minute + 24 * 60
+    and not board.plan.is_preview
 }
 
 pub fn App.new(take park: Park, now: Moment) -> App {

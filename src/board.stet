@@ -55,6 +55,17 @@ pub type Board {
   // What's listed for a slab is its first good light in the 366 days ahead, if it has any.
   claim every outlook in @outlooks { is_next_light(@park, @minute, outlook) }
 
+  // Every planned tour is on an open trail, has good light for its whole stay, and is within
+  // opening hours, walk back included.
+  claim every tour in @plan.tours { plan.is_workable(@park, @plan.days, tour) }
+  claim every tour in @plan.tours { @departures.has(tour.leave) }
+
+  // No guide has two tours at once, planned or sent. A roster claims that of the sent ones.
+  claim plan.books_no_guide_twice(@plan.tours)
+  claim if not @plan.is_preview {
+    every tour in @plan.tours { plan.is_back(@park.sent, tour.guide, tour.leave) }
+  }
+
 pub fn Board.new(
   take park: Park,
   minute: Minute,
@@ -62,7 +73,7 @@ pub fn Board.new(
   is_preview: Bool = false,
 ) -> Board {
   claim identical(result.park, park) and result.minute == minute
-  claim result.departures == departures
+  claim result.departures == departures and result.plan.is_preview == is_preview
 
   outlooks = outlooks_from(park, minute)
   tours = tours_within(park, departures)

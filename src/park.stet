@@ -234,6 +234,11 @@ pub fn Park.apply(edit self, change: Change) {
   claim change is :relocate(_) | :edit_location(_, _) or identical(@location, old @location)
   claim change is :edit_settings(_, _) or @settings == old @settings
 
+  // A sent tour keeps its guide and times, until it's canceled or two days old.
+  claim every tour in old @sent.tours { @sent.has(tour) or ends(change, tour) }
+  claim if change is :send(tour) { @sent.has(tour) or (old @sent).clashes_with(tour) }
+  claim if change is :cancel(tour) { not @sent.has(tour) }
+
   // A slab is kept as it was entered, until that very slab is edited or deleted.
   claim if change is :add_slab(slab) and is_new(old @slabs, slab) { @slabs.has(slab) }
   claim if change is :edit_slab(before, after, choice) and has_chosen(old @slabs, before) {
@@ -332,6 +337,14 @@ pub fn Park.catch_up(edit self, shown: Park, changes: [Change]) -> Replay {
 
 pub spec fn reopens(change: Change, closed: Str) -> Bool {
   change is :reopen_trail(trail) and trails.is_same(closed, trail)
+}
+
+spec fn ends(change: Change, tour: SentTour) -> Bool {
+  match change {
+    :cancel(canceled) => tour.is_same(canceled)
+    :send(later) => later.guide == tour.guide and later.leave - tour.back >= 2 * 24 * 60
+    else => false
+  }
 }
 
 spec fn closes(change: Change, closed: Str) -> Bool {

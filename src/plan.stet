@@ -1,9 +1,11 @@
 // The day plan: which guide leads a tour to each viewing period, and when.
+part plan_rules
+
 import ./board
 import ./days { Day }
 import ./light { Minute }
 import ./park { Guide, GuideCount, Name, Park, Slab }
-import ./periods { Period }
+import ./periods { Period, is_good_to_the_end }
 import ./roster { Roster, SentTour }
 import ./walk
 
@@ -22,7 +24,12 @@ pub table Reason   | text: Str {
 // A slab on an open trail that has no tour on the day that's previewed.
 pub data LeftOut { slab: Name, reason: Reason }
 
-pub data Plan { days: List<Day> = [], tours: List<PlannedTour> = [], left_out: List<LeftOut> = [] }
+pub data Plan {
+  is_preview: Bool,
+  days: List<Day> = [],
+  tours: List<PlannedTour> = [],
+  left_out: List<LeftOut> = [],
+}
 
 // A tour takes `length` minutes, and may leave from `first` to `last`, if that isn't earlier.
 data Window { first: Minute, last: Minute, length: Int }
@@ -30,24 +37,41 @@ data Window { first: Minute, last: Minute, length: Int }
 // Plans from the start of `departures`, and lists the tours that leave within it. A preview is of
 // one whole day, as if nothing had been sent.
 pub fn Plan.new(park: Park, departures: Period, is_preview: Bool = false) -> Plan {
-  if park.settings.guides == 0 { return Plan {} }
+  claim result.is_preview == is_preview
+  claim every tour in result.tours { is_workable(park, result.days, tour) }
+  claim every tour in result.tours { departures.has(tour.leave) }
+  claim books_no_guide_twice(result.tours)
+  claim if not is_preview {
+    every tour in result.tours { is_back(park.sent, tour.guide, tour.leave) }
+  }
+
+  if park.settings.guides == 0 { return Plan { is_preview } }
 
   sent = if is_preview { Roster.new() } else { park.sent }
 
   // Each day is planned to its end, since a tour that isn't listed can displace one that would be.
   planned_days = days.touched_by(park.location.zone(), park.settings, departures)
-  var tours = List<PlannedTour>()
-  for day in planned_days { plan_day(edit tours, park, sent, day, departures.start) }
-
-  tours.retain(tour => departures.has(tour.leave))
-  tours.sort_by(tour => (tour.leave, park.slabs[tour.chance.slab].name[..]))
+  placed = plan_days(park, sent, planned_days, departures.start)
+  spec all_placed = placed
+  tours = listed(park, placed, departures)
+  proof still_workable(park, planned_days, all_placed, tours)
   left_out: List<LeftOut> = if is_preview {
     slabs_left_out(park, planned_days[0], tours)
   } else {
     []
   }
 
-  Plan { days: planned_days, tours, left_out }
+  Plan { is_preview, days: planned_days, tours, left_out }
+}
+
+// The tours that leave within `departures`, in leaving order, and then by their slabs' names.
+fn listed(park: Park, take tours: List<PlannedTour>, departures: Period) -> List<PlannedTour> {
+  claim every tour in result { (old tours).has(tour) and departures.has(tour.leave) }
+  claim if books_no_guide_twice(old tours) { books_no_guide_twice(result) }
+
+  tours.retain(tour => departures.has(tour.leave))
+  tours.sort_by(tour => (tour.leave, park.slabs[tour.chance.slab].name[..]))
+  tours
 }
 
 fn slabs_left_out(park: Park, day: Day, tours: [PlannedTour]) -> List<LeftOut> {
@@ -69,7 +93,34 @@ fn reason_for_no_tour(park: Park, day: Day, slab: Size) -> Reason {
   if windows.all(window => window.last < window.first) { :outside_hours } else { :no_guide }
 }
 
+fn plan_days(park: Park, sent: Roster, planned_days: [Day], now: Minute) -> List<PlannedTour> {
+  claim books_no_guide_twice(result)
+  claim every tour in result {
+    is_workable(park, planned_days, tour) and is_back(sent, tour.guide, tour.leave)
+  }
+
+  var tours = List<PlannedTour>()
+  for day in planned_days {
+    invariant books_no_guide_twice(tours)
+    invariant every tour in tours {
+      is_workable(park, planned_days, tour) and is_back(sent, tour.guide, tour.leave)
+    }
+
+    plan_day(edit tours, park, sent, day, now)
+  }
+
+  tours
+}
+
 fn plan_day(edit tours: List<PlannedTour>, park: Park, sent: Roster, day: Day, now: Minute) {
+  proved require books_no_guide_twice(tours)
+
+  claim books_no_guide_twice(tours)
+  claim every tour in tours {
+    (old tours).has(tour)
+      or (is_workable(park, [day], tour) and is_back(sent, tour.guide, tour.leave))
+  }
+
   served = served_on(park, sent, day)
   for chance in chances_on(park, day) {
     if served.any(earlier => earlier.is_same_period(chance)) { continue }
@@ -94,6 +145,8 @@ fn Chance.is_same_period(self, other: Chance) -> Bool {
 
 // The day's periods on open trails, in the order that they're given tours.
 fn chances_on(park: Park, day: Day) -> List<Chance> {
+  claim every chance in result { is_real(park, chance) }
+
   var chances = List<Chance>()
   for index, slab in park.slabs {
     if park.is_closed(slab.trail) { continue }
@@ -107,6 +160,8 @@ fn chances_on(park: Park, day: Day) -> List<Chance> {
 // The day's periods that last the stay. The search starts a stay before midnight, which is enough
 // to tell that of a period that's under way by then.
 fn long_viewings(park: Park, slab: Slab, day: Day) -> List<Period> {
+  claim every viewing in result { is_good_to_the_end(park.exposure(slab), viewing) }
+
   stay = park.settings.stay
   search = Period { start: day.whole.start - stay, end: day.whole.end }
   board.viewings(park.exposure(slab), search).filter(viewing => {
@@ -132,6 +187,18 @@ fn first_free_guide(
   guides: GuideCount,
   window: Window,
 ) -> (Guide, Minute)? {
+  claim if result is some((guide, leave)) {
+    guide <= guides and can_lead(tours, sent, window, guide, leave)
+  }
+
+  claim every other in 1..guides + 1 {
+    every minute in window.first..window.last + 1 {
+      if can_lead(tours, sent, window, other, minute) {
+        result is some((guide, leave)) and (leave < minute or (leave == minute and guide <= other))
+      }
+    }
+  }
+
   var best: (Guide, Minute)? = none
   for guide in 1..guides + 1 {
     once_back = Window { ..window, first: sent.free_from(guide, window.first) }
@@ -143,8 +210,21 @@ fn first_free_guide(
 }
 
 fn first_gap(tours: [PlannedTour], guide: Guide, window: Window) -> Minute? {
+  claim if result is some(leave) {
+    window.first <= leave <= window.last and is_free(tours, guide, leave, window.length)
+  }
+
+  claim every minute in window.first..window.last + 1 {
+    if is_free(tours, guide, minute, window.length) { result is some(leave) and leave <= minute }
+  }
+
   var leave = window.first
   while leave <= window.last {
+    invariant window.first <= leave
+    invariant every minute in window.first..leave {
+      not is_free(tours, guide, minute, window.length)
+    }
+
     in_the_way = tours.first_where(tour => {
       tour.guide == guide and tour.leave < leave + window.length and leave < tour.back
     }) else return leave

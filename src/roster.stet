@@ -76,6 +76,9 @@ pub fn Roster.out_at(self, now: Int) -> List<SentTour> { @tours.filter(tour => n
 
 // The first minute from `earliest` on in which this guide is back from every tour.
 pub fn Roster.free_from(self, guide: Guide, earliest: Int) -> Int {
+  claim result >= earliest and every tour in @tours { tour.guide != guide or tour.back <= result }
+  claim result == earliest or any tour in @tours { tour.guide == guide and tour.back == result }
+
   var free = earliest
   for tour in @tours {
     if tour.guide == guide { free = max(free, tour.back) }

@@ -5,6 +5,7 @@ import ./board { Board }
 import ./light { Minute }
 import ./park { Location, Park, Slab }
 import ./periods { Period }
+import ./plan { PlannedTour }
 import ./skyline { passes, sighted_height }
 import ./sun { Position }
 
@@ -22,6 +23,19 @@ pub proof fn nobody_is_sent_into_the_shade(board: Board) {
   } by {
     holds_as_entered(board.park, tour.slab, tour.viewing)
   }
+}
+
+pub proof fn no_planned_stay_is_in_the_shade(board: Board, tour: PlannedTour) {
+  require board.plan.tours.has(tour)
+
+  claim stays_in_the_sun(
+    board.park.location,
+    board.park.slabs[tour.chance.slab],
+    tour.chance.viewing,
+  )
+
+  plan.has_good_light(board.park, board.plan.days, tour)
+  holds_as_entered(board.park, board.park.slabs[tour.chance.slab], tour.chance.viewing)
 }
 
 spec fn stays_in_the_sun(location: Location, slab: Slab, period: Period) -> Bool {
