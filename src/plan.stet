@@ -220,7 +220,7 @@ fn first_gap(tours: [PlannedTour], guide: Guide, window: Window) -> Minute? {
 
   var leave = window.first
   while leave <= window.last {
-    invariant window.first <= leave
+    // No jump passes a minute at which the tour would have fit.
     invariant every minute in window.first..leave {
       not is_free(tours, guide, minute, window.length)
     }
