@@ -4,7 +4,7 @@ import random
 import system { FakeDisk }
 import extra/term_ui as ui
 import ./app { App }
-import ./helpers { moment, sample_park }
+import ./helpers { level_slab, moment, sample_park }
 import ./park { Park, Settings }
 import ./park_file
 import ./roster { SentTour }
@@ -422,4 +422,12 @@ test "whatever three copies do, no guide has two tours at once, and no sending i
       or canceled.has(tour)
       or desks[who].app.refused.any(refused => refused.change == :send(tour))
   }
+}
+
+test "a long name and times that the clocks show twice are all shown whole" {
+  slab = level_slab("Theropod Trackway 12", "Rim", [7 * 3600])
+  park = Park { ..sample_park(Settings { guides: 1, opens: 0, closes: 24 * 60 }), slabs: [slab] }
+  var desk = Desk { ..start(one_guide), app: App.new(park, moment("2027-11-06T22:00:00-06:00")) }
+  expect desk.rows()[..2] == ["Sun 01:13 MDT 3:13:00 1 Theropod 14:28", "Trackway 12"]
+  expect desk.app.board.plan.tours[0].leave == desk.app.board.tours[0].leave
 }
