@@ -21,6 +21,8 @@ The sample park is made up. To enter your own, name a file that doesn't exist ye
 | n, Esc | Go back to now. If the board says that a change was refused, Esc clears that first |
 | a, e, d | Add, edit or delete a slab |
 | l | Change the park's name, location or time zone |
+| p | Set the guides, opening hours and stay |
+| 1 to 9 | Send that guide on their tour that says "now". If they're out, it asks whether to cancel that tour |
 | ?, q | List the keys, or quit |
 
 ## Describing a slab
@@ -34,6 +36,22 @@ The sample park is made up. To enter your own, name a file that doesn't exist ye
 
 Light counts as good while the sun is 3° to 20° above the slab's surface and clear of its skyline. NOTES.md has the other choices that were made.
 
+## The day plan
+
+Press `p` and set Guides to 1 or more, and the list of tours becomes a plan. A tour is then the walk, the stay and the same walk back. Its whole stay is in good light, it leaves at opening or later, and it's back by closing. Each row has its leaving time, countdown, guide, slab and time back. With 0 guides, there's no plan.
+
+Each day's viewing periods on open trails are taken in the order that they end. Each gets one tour, at the earliest minute when a guide is free for all of it, or none if nothing fits. The live board plans from the current minute, so a tour that nobody sends slips for as long as it fits. A preview plans its whole day as if nothing had been sent, and then names each slab on an open trail that has no tour:
+
+| Reason | Meaning |
+|-|-|
+| too little light | No period that day lasts the stay |
+| outside hours | Even a free guide couldn't do it between opening and closing |
+| no guide | Every guide is busy |
+
+A guide's number sends them. The tour is saved, and heads the live list, marked "out", until its time back. Nothing that's edited afterward changes its guide or times. If its trail is closed meanwhile, a warning stays on the screen.
+
+**Guides are taken to be back on time.** The board can't know that one is late or early. At the time back, the row and any warning go, and the guide can be sent again. To free a guide sooner, press their number and then `y`. That forgets the tour, so its period may be offered again.
+
 ## Taking a slab off a closed trail
 
 The program can't know whether you're respelling a trail or moving a slab. So when an edit takes a slab from a closed trail to an open one, it names the slab and both trails, and waits for one of these keys. The old trail stays closed either way.
@@ -46,9 +64,9 @@ The program can't know whether you're respelling a trail or moving a slab. So wh
 
 ## Sharing the file
 
-Several copies can run on one file. An edit or a deletion is for the slab that you chose, and is refused if another copy has renamed that slab meanwhile.
+Several copies can run on one file. An edit or a deletion is for the slab that you chose, and is refused if another copy has renamed that slab meanwhile. If two copies send one guide on overlapping tours, the one that's saved later is refused. Identical sendings count once.
 
-To tell slabs apart, the program puts an `id` in the file for each one that it adds or renames. A file that you write by hand needs none. But a slab without an id is known only by its name, and so is one whose id you've removed, or pasted into a second slab. If you give such a slab's name to another by hand, while a copy has an edit or a deletion of it open or unsaved, that change goes to the slab that has the name now. If you just rename it, it counts as deleted. Versions from before ids can't open a file that has one.
+To tell slabs apart, the program puts an `id` in the file for each one that it adds or renames. A file that you write by hand needs none. But a slab without an id is known only by its name, and so is one whose id you've removed, or pasted into a second slab. If you give such a slab's name to another by hand, while a copy has an edit or a deletion of it open or unsaved, that change goes to the slab that has the name now. If you just rename it, it counts as deleted. Versions from before ids can't open a file that has one, and versions from before the day plan can't open a file that this one has saved.
 
 ## What's proved
 
@@ -56,17 +74,20 @@ These hold for every board that the program makes. They take the calculated posi
 
 - **Nobody is sent into the shade.** In every minute of a viewing period, the sun is above the slab's surface as the minute begins and ends, and above each whole degree of the skyline that it passes. This is proved from the location, tilt, facing and sightings that the park holds.
 - **The light is good.** At those times the sun is 3° to 20° above the surface and half a degree above the skyline, and a period lasts for as long as that's so.
-- **There's time for the walk.** A tour leaves early enough for all of its legs, and by less than a minute more. It gets at least five minutes of good light, and the tours are in the order that they leave.
-- **No tour is on a closed trail,** whatever the capitals or the spaces between the words of its name. Closing a trail puts it on the board's list of closed ones, and no change but reopening that trail takes it off. Nor does a preview, or going back to now. The main countdown goes by the soonest listed period on an open trail.
+- **There's time for the walk.** A tour leaves early enough for all of its legs, and by less than a minute more. With no guides, it gets at least five minutes of good light, and the tours are in the order that they leave.
+- **No tour is suggested or planned on a closed trail,** whatever the capitals or the spaces between the words of its name. Closing a trail puts it on the board's list of closed ones, and no change but reopening that trail takes it off. Nor does a preview, or going back to now. The main countdown goes by the soonest listed period on an open trail.
 - **Every slab is listed,** in the order of its listed period, and then of its name.
 - **The live board is current.** It's for the minute of the last reading of the clock, and its tours leave in the 24 hours from then.
 - **A change keeps the other slabs.** It can only alter or remove a slab that has both the name and the id of the one that was chosen, or that has the name and no id while no slab has that id. An edit leaves the fields that weren't typed as they are, and never brings back a slab that's gone.
 - **A closed slab stays closed.** No edit takes a slab from a closed trail to an open one, unless it carries the answer `o` for that closed trail. An edit closes a trail only if it carries the answer `y`.
+- **A planned tour can be worked.** It's on an open trail, and is the walk, the stay and the walk back, with all of the stay inside a viewing period. It leaves no earlier than its day's opening minute, and is back by its closing minute. Working out those two minutes from the park's clocks is only tested.
+- **No guide has two tours at once.** On one board, a guide's planned tours don't overlap, and nor do their sent ones. On the live board, none is planned to leave before that guide is back from all that were sent.
+- **A sent tour keeps its guide and times.** No change to the park removes it or alters those, except canceling it, or sending the same guide two days or more after it's back.
 
 The search skips the minutes in which the sun can't reach a good place. That it never skips good light is only tested. Provided that it doesn't, these are proved too:
 
 - The period that's listed for a slab is its first in the next 366 days, and a slab is listed without one only if it has none.
-- On an open trail, every period that a walk could reach with five minutes left has a tour, if that would leave within the board's hours. It arrives as the period starts, or else leaves at the start of those hours.
+- With no guides, on an open trail, every period that a walk could reach with five minutes left has a tour, if that would leave within the board's hours. It arrives as the period starts, or else leaves at the start of those hours.
 
 ## What's only tested
 
@@ -74,10 +95,13 @@ The search skips the minutes in which the sun can't reach a good place. That it 
 - That no skip jumps over good light. A plain model tries every minute of random days, and of whole years at slabs that go months without light.
 - That the sun stays clear between the ends of a minute, and that no tour is listed twice.
 - That different trails are told apart, and that invisible characters and styles of apostrophe or dash don't make another trail. What counts as a capital or a space is up to the Unicode library.
+- That the plan follows its rule: the order of the periods and of the list, that each period gets a tour if one fits and no second one, and the reasons for having none. A plain model tries every minute and every guide in random parks. One step is proved: given the minutes in which a tour may leave, it gets the earliest in which a guide is free, and the lowest-numbered such guide.
+- That the rest of the plan stays as it is while each tour is sent on time. Random parks are worked for 30 hours, some across a change of the clocks.
+- That a number sends or cancels the right tour, the warning about a closed trail, and that no sending is lost untold. Three copies send and cancel at random, with failing saves.
 - All that's on the screen. The printed leaving times, countdowns, walks and periods are compared with the model's in eight time zones, around changes of the clocks and in previews. Long names are tried in both lists, from 80 columns up. The print's shadow is tried with the sun on every side.
 - That the question is asked when it should be, and that an edit carries the key that was pressed.
 - That no two slabs get the same id, that copies agree on ids, and that slabs without one aren't mixed up. Two copies make random changes with failing saves, and the file is edited by hand.
 - The forms, and which minutes make up a previewed day.
 - Saving, including a full disk, kills, power cuts and two copies that share a file. So is taking up the changes that another copy saved, and telling a ranger whose change clashed with them. One step of that is proved: putting the file's park on the board keeps its closures, but for any that this ranger has reopened and not yet saved.
 
-The ranges of numbers and the uniqueness of slabs' names are checked as they're typed or read from the file. The program knows nothing of clouds.
+The ranges of numbers, the order of Opens and Closes, and the uniqueness of slabs' names are checked as they're typed or read from the file. The program knows nothing of clouds.
