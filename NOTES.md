@@ -1,23 +1,25 @@
 # Notes
 
 ## Open questions
-- Two copies that can't see each other's saves may both send a tour to one period, without giving any guide two at once. Should the later be refused? For now both are kept, since both groups have left and the board has to know who's out.
+- May an extra tour (`s`) go to a slab that's in the shade? It's the ranger's decision, but rule 1 says that nobody is sent there. For now it's refused if any minute of the stay is in the shade. Sunlight that's too high or too low to be good doesn't stop it.
+- May an extra tour go on a closed trail? It's let off the plan and the opening hours, but nothing says that it's let off a closure. For now it's refused until the trail is reopened.
 
 ## Rules that always hold
 1. I'm never sent to a slab while the sun is behind its skyline or below its surface.
 2. If I leave when the board says, I have time for the whole walk, rounded up to a minute.
-3. A closed trail is never among the suggested tours.
+3. A closed trail is never among the suggested tours, and no extra tour is sent on one.
 4. Every slab is listed once, in the order of its next good light.
 5. What I enter isn't lost without my being told, and a file that can't be read is never overwritten.
 6. My edit or deletion changes the slab that I chose and no other.
 7. No edit takes a slab from a closed trail to an open one unless I was asked and chose that.
 8. No guide ever has two tours at once, planned or sent.
 9. Every planned tour is on an open trail, has good light for its whole stay, and is within opening hours, walk back included.
-10. While each tour is sent on time and nothing is changed, the rest of the plan stays as it is.
+10. While each planned tour is sent on time, no extra one is sent and nothing is changed, the rest of the plan stays as it is.
+11. An extra tour is saved, shared, shown and canceled just as any other sent tour is.
 
 ## Other rules
 - Light is good while the sun is 3° to 20° above the slab's own surface, and at least half a degree above its skyline.
-- The whole walk is every leg from where tours gather to the slab. The legs are added up first, and the total is rounded up once. Only a plan counts the walk back.
+- The whole walk is every leg from where tours gather to the slab. The legs are added up first, and the total is rounded up once. Only a plan and an extra tour count the walk back.
 - The board goes by whole minutes, and says to leave now all through a tour's leaving minute. Someone who sets off at the end of it arrives up to 59 seconds late, and so may get up to 59 seconds less of good light.
 - With no guides, a tour is a walk to one slab for one viewing period, and tours may overlap.
 - A slab is on one trail, and closing a trail affects only the slabs that name it.
@@ -49,10 +51,16 @@
 - A period that runs past midnight is one of both days, and can have a tour on each. Its whole length decides whether it's "too little light".
 - The park opens, and closes, the first time that its clocks show that time or a later one. That settles the times that they skip or repeat.
 - If two copies' changes to the hours would together leave Opens no earlier than Closes, the one that's saved later is refused whole.
-- A sent tour keeps its guide and times, and its period gets no second tour that day. If an edit moves the light, that goes for any period of the slab that overlaps the one that it was sent to. A slab that's deleted and added again is another slab.
+- A sent tour keeps its guide and times, and its period gets no further planned tour that day. If an edit moves the light, that goes for any period of the slab that overlaps the one that it was sent to. A slab that's deleted and added again is another slab.
 - A guide is out from the sending until the time back, even if the clock is set back, or Guides is lowered. With 0 guides, those who are out are listed above the usual tours.
 - A tour that's out shows its slab's present name, or the last that it had. The warning is for the trail that it was sent on, and for the one that its slab is on now, or was deleted from. It shows in previews too.
-- A sending is refused only if the guide has another sent tour that overlaps it. It stands if another copy has meanwhile closed the trail, deleted the slab or changed the settings.
+- Once it's made, a sending is refused only if the guide has another sent tour that overlaps it. It stands if another copy has meanwhile closed the trail, deleted the slab, changed the settings or sent another guide to the same period.
 - Sendings are identical if they have the same guide, slab and times. Canceling one that was never saved doesn't cancel another copy's, and an unsaved one doesn't bring back a tour that was seen in the file and then canceled.
 - The file isn't a log. Sending a guide drops that guide's tours that were back two days or more before.
 - A file in which a guide has two tours at once can't be read.
+
+## Other rules of extra tours
+- Whether an extra tour can go, and its times, go by the park as the board knows it when the number is pressed. The question follows a slab that another copy renames. If the slab was deleted, nobody is sent.
+- Shade is what the sample print calls it: the sun is down, below the surface, or less than half a degree above the skyline. Only the stay counts, and not the walks.
+- An extra tour's period is each one that its stay overlaps, even by a minute. If there's none, it takes no period from the plan, unless an edit then moves good light onto its stay.
+- An extra tour counts for the day that it leaves, or for the day that its period starts, if that's later.
