@@ -307,8 +307,7 @@ pub fn App.call_guide(edit self, guide: Guide) {
   next = @board.plan.tours.first_where(tour => tour.guide == guide)
   if @is_previewing {
     @notice = "Nobody can be sent from a preview. Press n for now."
-  } else if @tours_out().filter(tour => tour.guide == guide).min_by(tour => tour.leave)
-      is some(out) {
+  } else if @board.park.sent.tour_out(guide, @board.minute) is some(out) {
     @dialog = :confirm_cancel(out)
   } else if guide > @board.park.settings.guides {
     @notice = "There's no guide {guide}. Press p to set the guides."

@@ -13,7 +13,7 @@ pub data SentTour {
   guide: Guide,
   leave: SavedMinute,
   back: SavedMinute,
-  viewing: Period,  // The period that it was sent to.
+  viewing: Period,  // The period that it was sent to, or its stay if that has no good light.
   slab_identity: Text,
   slab_name: Name,
   trail: Name,               // The one that it was sent on.
@@ -73,6 +73,11 @@ pub fn Roster.remember(edit self, deleted: Slab) {
 
 // The tours that aren't back yet.
 pub fn Roster.out_at(self, now: Int) -> List<SentTour> { @tours.filter(tour => now < tour.back) }
+
+// The first of those that this guide is on.
+pub fn Roster.tour_out(self, guide: Guide, now: Int) -> SentTour? {
+  @out_at(now).filter(tour => tour.guide == guide).min_by(tour => tour.leave)
+}
 
 // The first minute from `earliest` on in which this guide is back from every tour.
 pub fn Roster.free_from(self, guide: Guide, earliest: Int) -> Int {
