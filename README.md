@@ -23,6 +23,7 @@ The sample park is made up. To enter your own, name a file that doesn't exist ye
 | l | Change the park's name, location or time zone |
 | p | Set the guides, opening hours and stay |
 | 1 to 9 | Send that guide on their tour that says "now". If they're out, it asks whether to cancel that tour |
+| s | Send a guide to the selected slab, on an extra tour. It asks for their number |
 | ?, q | List the keys, or quit |
 
 ## Describing a slab

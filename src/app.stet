@@ -4,6 +4,7 @@ import time
 import zone { LocalTime, Zone }
 import ./board { Board, Outlook }
 import ./days { day_of, minute_of, start_of }
+import ./extra_tour { Obstacle }
 import ./fields
 import ./form { Answer, Form }
 import ./light { Minute }
@@ -28,6 +29,7 @@ pub type Dialog =
   | confirm_move(Move)
   | confirm_removal(Slab)
   | confirm_cancel(SentTour)
+  | choose_guide(Slab)
   | help
 
 pub type App {
@@ -300,17 +302,21 @@ pub fn App.toggle_trail(edit self) {
 // By the real clock, even in a preview.
 pub fn App.tours_out(self) -> List<SentTour> { @board.park.sent.out_at(minute_of(@now)) }
 
+const not_from_a_preview = "Nobody can be sent from a preview. Press n for now."
+
+fn no_such_guide(guide: Guide) -> Text { "There's no guide {guide}. Press p to set the guides." }
+
 // Sends this guide on their tour that leaves now, or else says why not. If they're out already, it
 // asks whether to cancel that tour.
 pub fn App.call_guide(edit self, guide: Guide) {
   @notice.clear()
   next = @board.plan.tours.first_where(tour => tour.guide == guide)
   if @is_previewing {
-    @notice = "Nobody can be sent from a preview. Press n for now."
+    @notice = not_from_a_preview
   } else if @board.park.sent.tour_out(guide, @board.minute) is some(out) {
     @dialog = :confirm_cancel(out)
   } else if guide > @board.park.settings.guides {
-    @notice = "There's no guide {guide}. Press p to set the guides."
+    @notice = no_such_guide(guide)
   } else if next is some(tour) and tour.leave == @board.minute {
     @change(:send(tour.as_sent(@board.park)))
   } else if next is some(tour) {
@@ -319,6 +325,52 @@ pub fn App.call_guide(edit self, guide: Guide) {
   } else {
     @notice = "Guide {guide} has no tour in the next 24 hours."
   }
+}
+
+// Asks which guide to send to the selected slab, or else says why not.
+pub fn App.ask_for_guide(edit self) {
+  @notice.clear()
+  if @is_previewing {
+    @notice = not_from_a_preview
+  } else if @board.park.settings.guides == 0 {
+    @notice = "There are no guides to send. Press p to set the guides."
+  } else if @selected() is some(outlook) {
+    @dialog = :choose_guide(outlook.slab)
+  } else {
+    @notice = "There's no slab to send a guide to. Press a to add one."
+  }
+}
+
+// Sends this guide on an extra tour that leaves now, or else says why not. Another copy may have
+// changed the slab since it was chosen.
+pub fn App.send_extra(edit self, guide: Guide, chosen: Slab) {
+  slab = @board.park.present(chosen) else {
+    @notice = "Nobody was sent. Another copy has deleted {chosen.name}."
+    return
+  }
+
+  tour = extra_tour.new(@board.park, slab, guide, minute_of(@now)) catch obstacle {
+    @notice = "Nobody was sent. {@explain(obstacle, guide, slab)}"
+    return
+  }
+
+  @change(:send(tour))
+}
+
+fn App.explain(self, obstacle: Obstacle, guide: Guide, slab: Slab) -> Text {
+  viewpoint = Viewpoint { zone: @zone(), moment: @now }
+  match obstacle {
+    :guide_out(tour) => @whereabouts(tour)
+    :no_such_guide => no_such_guide(guide)
+    :closed_trail => "{slab.name} is on {slab.trail}, which is closed."
+    :shade(minute, light) =>
+      "{light.description} at {viewpoint.leaving_time(minute)}, during the stay at {slab.name}."
+  }
+}
+
+pub fn App.whereabouts(self, tour: SentTour) -> Text {
+  back = Viewpoint { zone: @zone(), moment: @now }.leaving_time(tour.back)
+  "Guide {tour.guide} is out at {@board.park.name_of_destination(tour)} until {back}."
 }
 
 pub fn App.selected_row(self) -> Size {

@@ -5,9 +5,8 @@ import extra/tui { Style }
 import ./app { App, Move }
 import ./form
 import ./form_view
-import ./park { Choice, Slab }
+import ./park { Choice, Guide, Slab }
 import ./roster { SentTour }
-import ./wording { Viewpoint }
 
 const minutes_per_step = 10
 
@@ -24,15 +23,15 @@ const key_help = [
   ("l", "Change the park's location"),
   ("p", "Set the guides, opening hours and stay"),
   ("1–9", "Send that guide, or cancel the tour that they're on"),
+  ("s", "Send a guide to the selected slab, on an extra tour"),
   ("q", "Quit"),
 ]
 
 pub fn handle_keys(edit app: App) {
   if ui.is_pressed(:char('c')) { app.toggle_trail() }
 
-  for guide in 1..=9 {
-    if ui.is_pressed(:char(Char('0' + u8(guide)))) { app.call_guide(guide) }
-  }
+  if pressed_guide() is some(guide) { app.call_guide(guide) }
+  if ui.is_pressed(:char('s')) { app.ask_for_guide() }
 
   if ui.is_pressed(:left) { app.step_days(-1) }
   if ui.is_pressed(:right) { app.step_days(1) }
@@ -66,6 +65,14 @@ pub fn handle_keys(edit app: App) {
   if ui.is_pressed(:char('q')) { ui.quit() }
 }
 
+fn pressed_guide() -> Guide? {
+  for guide in 1..=9 {
+    if ui.is_pressed(:char(Char('0' + u8(guide)))) { return guide }
+  }
+
+  none
+}
+
 pub fn show_dialog(edit app: App) {
   if edit app.dialog is some(:form(open)) {
     outcome = form_view.show(edit open, app.board.park.slabs) else return
@@ -79,6 +86,8 @@ pub fn show_dialog(edit app: App) {
     confirm_removal(edit app, slab)
   } else if app.dialog is some(:confirm_cancel(tour)) {
     confirm_cancel(edit app, tour)
+  } else if app.dialog is some(:choose_guide(slab)) {
+    choose_guide(edit app, slab)
   } else if app.dialog is some(:help) {
     help(edit app)
   }
@@ -127,16 +136,28 @@ fn confirm_removal(edit app: App, slab: Slab) {
 }
 
 fn confirm_cancel(edit app: App, tour: SentTour) {
-  slab = app.board.park.name_of_destination(tour)
-  back = Viewpoint { zone: app.zone(), moment: app.now }.leaving_time(tour.back)
   ui.dialog("cancel", "Cancel a tour", width: :fixed(72), () => {
-    ui.text("Guide {tour.guide} is out at {slab} until {back}. Cancel that tour?")
+    ui.text("{app.whereabouts(tour)} Cancel that tour?")
     if ui.is_pressed(:char('y'), help: "forget it") {
       app.dialog = none
       app.change(:cancel(tour))
     }
 
     if ui.is_pressed(:escape, help: "keep it") { app.dialog = none }
+    ui.key_help()
+  })
+}
+
+fn choose_guide(edit app: App, chosen: Slab) {
+  name = copy (app.board.park.present(chosen)?.name else chosen.name)
+  ui.dialog("send", "Send an extra tour", width: :fixed(72), () => {
+    ui.text("Which guide goes to {name}? Press their number.")
+    if pressed_guide() is some(guide) {
+      app.dialog = none
+      app.send_extra(guide, chosen)
+    }
+
+    if ui.is_pressed(:escape, help: "send nobody") { app.dialog = none }
     ui.key_help()
   })
 }

@@ -126,11 +126,21 @@ pub fn Park.exposure(self, slab: Slab) -> Exposure {
   }
 }
 
-// The position of the slab that a tour was sent to, whatever it's called now. If its id was taken
-// out of the file by hand, there's only the name to go by.
+// The position of the slab that had this identity and name, whatever it's called now. If its id was
+// taken out of the file by hand, there's only the name to go by.
+fn Park.position_of(self, identity: Str, name: Str) -> Size? {
+  @slabs.find_where(slab => slab.identity() == identity)
+    else @slabs.find_where(slab => slab.id is none and is_same_name(slab.name, name))
+}
+
+// A slab that was chosen earlier, as it is now, unless it's been deleted.
+pub fn Park.present(self, chosen: Slab) -> Slab? {
+  @slabs[try @position_of(chosen.identity(), chosen.name)]
+}
+
+// The position of the slab that a tour was sent to.
 pub fn Park.destination(self, tour: SentTour) -> Size? {
-  @slabs.find_where(slab => slab.identity() == tour.slab_identity)
-    else @slabs.find_where(slab => slab.id is none and is_same_name(slab.name, tour.slab_name))
+  @position_of(tour.slab_identity, tour.slab_name)
 }
 
 pub fn Park.name_of_destination(self, tour: SentTour) -> Name {

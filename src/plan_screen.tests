@@ -431,3 +431,108 @@ test "a long name and times that the clocks show twice are all shown whole" {
   expect desk.rows()[..2] == ["Sun 01:13 MDT 3:13:00 1 Theropod 14:28", "Trackway 12"]
   expect desk.app.board.plan.tours[0].leave == desk.app.board.tours[0].leave
 }
+
+const two_guides = Settings { guides: 2 }
+
+fn Desk.press_on(edit self, name: Str, keys: Str) {
+  @select(name)
+  @press(keys)
+}
+
+// The rows of the tours that leave today, or have left.
+fn Desk.today(edit self) -> List<Text> { @rows().filter(row => not row.starts_with("Wed")) }
+
+test "an extra tour takes the place of the one that was planned for its period" {
+  var desk = start(two_guides, "08:50:00")
+  expect desk.rows()[0] == "08:50 now 1 Sunset Ledge 10:27"
+  desk.press_on("Sunset Ledge", "s2")
+  if each(true, false) { desk = start_copy("08:50:00") }
+  expect desk.app.dialog is none
+    and desk.today() == ["08:50 out 2 Sunset Ledge 10:27", "13:36 4:46:00 1 Leaning Wall 14:31"]
+}
+
+test "an extra tour may join a guide who's there, but needs one who's free" {
+  var desk = start(two_guides, "08:42:00")
+  desk.press("1")
+  desk.wait_until("09:00:00")
+  (park, file) = (copy desk.app.board.park, io.read("park.json"))
+  for (keys, reason) in [
+    ("s1", "Nobody was sent. Guide 1 is out at Sunset Ledge until 10:19."),
+    ("s3", "Nobody was sent. There's no guide 3."),
+  ] {
+    desk.press_on("Sunset Ledge", keys)
+    expect desk.screen().contains(reason) and desk.app.dialog is none
+    expect desk.app.board.park == park and io.read("park.json") == file
+  }
+
+  desk.press("s2")
+  expect desk.rows()[..2] == ["08:42 out 1 Sunset Ledge 10:19", "09:00 out 2 Sunset Ledge 10:37"]
+  expect not desk.screen().contains("Nobody was sent")
+}
+
+test "an extra tour may run after closing" {
+  var desk = start(one_guide, "18:55:00")
+  desk.press_on("Nursery Floor", "s1")
+  expect desk.today() == ["18:55 out 1 Nursery Floor 19:34"]
+}
+
+test "an extra tour displaces planned ones, until it's canceled" {
+  var desk = start(long_day, "18:28:00")
+  expect desk.rows()[0] == "18:28 now 1 Theropod Trackway 19:19"
+  desk.press_on("North Ramp", "s1")
+  expect desk.today() == ["18:28 out 1 North Ramp 20:17"]
+  desk.wait_until("18:29:00")
+  desk.press("1y")
+  expect desk.rows()[0] == "18:29 now 1 Theropod Trackway 19:20"
+  expect park_on_disk().sent.tours.is_empty()
+}
+
+test "Esc sends nobody, and an extra tour leaves when the number is pressed" {
+  var desk = start(two_guides, "09:00:00")
+  desk.select("Sunset Ledge")
+  (board, file) = (desk.screen(), io.read("park.json"))
+  desk.press("s")
+  question = desk.screen()
+  expect question.contains("Which guide goes to Sunset Ledge?")
+  desk.press("0scdyq\r\x1b[B\x1b[C")
+  expect desk.screen() == question
+  desk.press(escape)
+  expect desk.screen() == board and io.read("park.json") == file
+
+  desk.press("s")
+  desk.wait_until("09:03:59")
+  desk.press("2")
+  expect desk.rows()[0] == "09:03 out 2 Sunset Ledge 10:40"
+}
+
+test "with no guides, in a preview or with no slabs, s only says why not" {
+  (settings, keys, reason) = each(
+    (Settings {}, "", "There are no guides to send."),
+    (two_guides, preview, "Nobody can be sent from a preview."),
+    (two_guides, "dydydydydy", "There's no slab to send a guide to."),
+  )
+  var desk = start(settings, "09:00:00")
+  desk.press_on("Sunset Ledge", keys)
+  file = io.read("park.json")
+  desk.press("s")
+  expect desk.screen().contains(reason) and desk.app.dialog is none and io.read("park.json") == file
+}
+
+test "no extra tour goes into the shade, or on a closed trail" {
+  (clock, keys, reason) = each(
+    ("23:00:00", "s1", "The sun is down at 23:41, during the stay at Sunset Ledge."),
+    ("06:00:00", "s1", "Sun behind the skyline at 06:41, during the stay at Sunset Ledge."),
+    ("08:00:00", "s1", "Sun below the surface at 08:41, during the stay at Sunset Ledge."),
+    ("09:00:00", "cs1", "Sunset Ledge is on Rim, which is closed."),
+  )
+  var desk = start(two_guides, clock)
+  desk.press_on("Sunset Ledge", keys)
+  expect desk.screen().replace("\n", " ").contains("Nobody was sent. {reason}")
+  expect desk.app.board.park.sent.tours.is_empty() and park_on_disk().sent.tours.is_empty()
+}
+
+test "an extra tour in poor light takes no period from the plan" {
+  var desk = start(two_guides, "10:00:00")
+  desk.press_on("Leaning Wall", "s1")
+  expect desk.today() == ["10:00 out 1 Leaning Wall 10:55", "13:36 3:36:00 1 Leaning Wall 14:31"]
+}

@@ -147,6 +147,7 @@ test "g previews any date" {
 test "? lists the keys" {
   var desk = desk_at("05:00:00", (80, 24))
   expect desk.press("?").contains("Change the park's location")
+  expect desk.press().contains("s Send a guide to the selected slab, on an extra tour")
   expect not desk.press("?").contains("Change the park's location")
 }
 
