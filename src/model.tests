@@ -32,17 +32,22 @@ fn height_at(sightings: [Sighting], degree: Int) -> Int {
   (left.height.units * to_right + right.height.units * to_left).ceil_div(to_left + to_right)
 }
 
-fn Judge.is_raking(self, position: Position) -> Bool {
+fn Judge.angle_to(self, position: Position) -> F64 {
   ray = direction(position.bearing.units, position.elevation.units)
   sine = ray[0] * @normal[0] + ray[1] * @normal[1] + ray[2] * @normal[2]
-  2.995 <= sine.asin().to_degrees() < 20.005  // Angles count to the nearest hundredth.
+  sine.asin().to_degrees()
 }
 
-pub fn Judge.is_good(self, minute: Minute) -> Bool {
+// Angles count to the nearest hundredth.
+pub fn Judge.is_good(self, minute: Minute) -> Bool { @is_lit_from(minute, 2.995, 20.005) }
+
+fn Judge.is_sunlit(self, minute: Minute) -> Bool { @is_lit_from(minute, 0.005, 90.005) }
+
+fn Judge.is_lit_from(self, minute: Minute, least: F64, limit: F64) -> Bool {
   from = sun.position(@location.latitude, @location.longitude, minute * 60)
-  if from.elevation < 0 or not @is_raking(from) { return false }
+  if from.elevation < 0 or not (least <= @angle_to(from) < limit) { return false }
   to = sun.position(@location.latitude, @location.longitude, minute * 60 + 60)
-  if not @is_raking(to) { return false }
+  if not (least <= @angle_to(to) < limit) { return false }
 
   // The sun goes the short way around.
   (a, b) = (from.bearing.units / 100, to.bearing.units / 100)
@@ -122,6 +127,37 @@ fn PlainPeriod.suits(self, settings: Settings, midnight: Minute, leave: Minute) 
 
 pub data PlainTrip { leave: Minute, back: Minute, guide: Int, slab: Text }
 
+// The extra tour that would leave in this minute, if it can go.
+pub fn plain_extra(
+  park: Park,
+  slab: Slab,
+  guide: Int,
+  leave: Minute,
+  sent: [PlainTrip],
+) -> PlainTrip? {
+  (judge, arrive) = (Judge.new(park.location, slab), leave + plain_walk(slab))
+  turn_back = arrive + park.settings.stay
+  can_go = guide <= park.settings.guides
+    and not sent.any(trip => trip.guide == guide and leave < trip.back)
+    and not park.closed_trails.has(slab.trail)
+    and every minute in arrive..turn_back { judge.is_sunlit(minute) }
+
+  if not can_go { return none }
+  PlainTrip { leave, back: turn_back + plain_walk(slab), guide, slab: slab.name }
+}
+
+// Whether a tour that was sent counts as this period's, on the day that begins at `midnight`.
+fn PlainPeriod.is_served_by(self, park: Park, midnight: Minute, trip: PlainTrip) -> Bool {
+  (arrive, turn_back) = (trip.leave + plain_walk(@slab), trip.back - plain_walk(@slab))
+  if trip.slab != @slab.name or turn_back <= @start or @end <= arrive { return false }
+
+  // It counts for the day that it leaves, unless its first period starts on a later one.
+  judge = Judge.new(park.location, @slab)
+  var counted = (judge.first_run(arrive, turn_back) else panic("its stay overlaps this one")).0
+  while counted > trip.leave and judge.is_good(counted - 1) { counted -= 1 }
+  midnight <= counted < midnight + 1440
+}
+
 // Tries each minute and each guide in turn, for a park whose clocks show UTC.
 pub fn plain_plan(
   park: Park,
@@ -135,11 +171,7 @@ pub fn plain_plan(
   }
 
   for period in plain_periods(park, midnight) {
-    has_had_its_tour = sent.any(trip => {
-      trip.slab == period.slab.name and period.suits(park.settings, midnight, trip.leave)
-    })
-
-    if has_had_its_tour { continue }
+    if sent.any(trip => period.is_served_by(park, midnight, trip)) { continue }
     for leave in now..midnight + 1440 {
       if not period.suits(park.settings, midnight, leave) { continue }
       back = leave + 2 * plain_walk(period.slab) + park.settings.stay

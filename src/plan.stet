@@ -130,10 +130,11 @@ fn plan_day(edit tours: List<PlannedTour>, park: Park, sent: Roster, day: Day, n
   }
 }
 
-// The periods that have had their tour on this day, as they were then.
+// The periods that have had their tour on this day, as they were then. An extra tour can leave on
+// the day before its period starts.
 fn served_on(park: Park, sent: Roster, day: Day) -> List<Chance> {
   sent.tours.filter_map(tour => {
-    if not day.whole.has(tour.leave) { return none }
+    if not day.whole.has(max(tour.leave, tour.viewing.start)) { return none }
     Chance { slab: try park.destination(tour), viewing: tour.viewing }
   })
 }

@@ -1,7 +1,8 @@
 import random
 import ./days { day_of, start_of }
-import ./helpers { minute, sample_park }
-import ./model { PlainTrip, plain_plan, plain_reason, random_busy_park, random_minute }
+import ./extra_tour
+import ./helpers { at_equinox, equator_park, level_slab, minute, sample_park }
+import ./model { PlainTrip, plain_extra, plain_plan, plain_reason, random_busy_park, random_minute }
 import ./park { Settings, ZoneName }
 
 fn timetable(park: Park, departures: Period) -> List<Text> {
@@ -142,4 +143,46 @@ test "whenever tours were sent or canceled, the plan around them is the model's"
   midnight = now - now.floor_mod(1440)
   expected = plain_plan(park, midnight, now, sent) + plain_plan(park, midnight + 1440, now, sent)
   expect as_trips(park, live_plan(park, now)) == expected.filter(trip => trip.leave < now + 1440)
+}
+
+test "extra tours go just when the model's do, and the plan around them is its too" (seed: u64) {
+  var rng = random.new(seed)
+  var park = random_busy_park(edit rng), now = random_minute(edit rng), sent = List<PlainTrip>()
+  for _ in 0..8 {
+    var slab = copy park.slabs[rng.below(park.slabs.size)]
+    now += rng.below(120)
+
+    // Many leave around the time of a planned tour, so that they meet the edges of its period.
+    if rng.chance(0.5) and live_plan(park, now).tours.first() is some(next) {
+      slab = park.slabs[next.chance.slab]
+      now = max(now, next.leave - rng.below(park.settings.stay + 10))
+    }
+
+    guide: Guide = 1 + rng.below(3)
+    trip = plain_extra(park, slab, guide, now, sent) else {
+      expect extra_tour.new(park, slab, guide, now) fails _
+      continue
+    }
+
+    tour = extra_tour.new(park, slab, guide, now)
+    expect tour.leave == trip.leave and tour.back == trip.back
+    park.apply(:send(tour))
+    if rng.chance(0.2) { park.apply(:cancel(tour)) } else { sent.push(trip) }
+
+    midnight = now - now.floor_mod(1440)
+    expected = plain_plan(park, midnight, now, sent) + plain_plan(park, midnight + 1440, now, sent)
+    expect as_trips(park, live_plan(park, now)) == expected.filter(it => it.leave < now + 1440)
+  }
+}
+
+test "an extra tour that leaves before midnight is the tour of a period that starts after it" {
+  // Six hours behind UTC, the light is good from 00:12 to 01:19, and again around noon.
+  slab = level_slab("Flat", "Creek", [20 * 60])
+  settings = Settings { guides: 2, opens: 0, closes: 10 * 60 }
+  var park = Park { ..equator_park(), slabs: [slab], settings }
+  park.location.time_zone = ZoneName("America/Regina")
+  now = at_equinox("05:55")
+  expect timetable(park, Period { start: now, end: now + 600 }) == ["00:00–00:55 1 Flat"]
+  park.apply(:send(extra_tour.new(park, slab, 1, now)))
+  expect timetable(park, Period { start: now, end: now + 600 }).is_empty()
 }
