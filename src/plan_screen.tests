@@ -384,6 +384,7 @@ test "whatever three copies do, no guide has two tours at once, and no sending i
   var rng = random.new(seed), now = moment("2027-03-14T08:00:00-06:00")
   var desks = [start(Settings { guides: 2 }), start_copy("00:00:00"), start_copy("00:00:00")]
   var sendings = List<(Size, SentTour)>(), canceled = List<SentTour>()
+  has_extra_tours = each(false, true)
   for _ in 0..40 {
     if rng.chance(0.2) { now += 1m * rng.below(45) }
     who: Size = rng.below(3)
@@ -393,7 +394,12 @@ test "whatever three copies do, no guide has two tours at once, and no sending i
       desk.can_save = rng.chance(0.5)
     } else {
       before = copy desk.app.board.park.sent
-      desk.app.call_guide(1 + rng.below(2))
+      if has_extra_tours and rng.chance(0.5) {
+        desk.app.send_extra(1 + rng.below(2), desk.app.board.park.slabs[rng.below(5)])
+      } else {
+        desk.app.call_guide(1 + rng.below(2))
+      }
+
       for tour in desk.app.board.park.sent.tours {
         if not before.has(tour) { sendings.push((who, tour)) }
       }
@@ -535,4 +541,73 @@ test "an extra tour in poor light takes no period from the plan" {
   var desk = start(two_guides, "10:00:00")
   desk.press_on("Leaning Wall", "s1")
   expect desk.today() == ["10:00 out 1 Leaning Wall 10:55", "13:36 3:36:00 1 Leaning Wall 14:31"]
+}
+
+test "two copies' tours to one period both stand, unless they're for the same guide" {
+  var ann = Desk { ..start(two_guides, "08:45:00"), can_save: false }, bo = start_copy("08:46:00")
+  guide = each(2, 1)
+  ann.press("1")
+  bo.press_on("Sunset Ledge", "s{guide}")
+  ann.wait_until("08:46:00")
+  if each(true, false) { ann.sync() }
+  ann.can_save = true
+  ann.sync()
+  bo.sync()
+
+  var expected: List<Text> = ["08:46 out {guide} Sunset Ledge 10:23"]
+  if guide == 2 { expected.insert(0, "08:45 out 1 Sunset Ledge 10:22") }
+  for rows in [ann.rows(), bo.rows()] {
+    expect rows.filter(row => row.contains(" out ")) == expected
+  }
+
+  expect ann.screen().contains("Guide 1 wasn't sent to Sunset Ledge") == (guide == 1)
+  expect bo.app.refused.is_empty()
+}
+
+test "an extra tour that's saved later is refused, unless it's the same as the other copy's" {
+  var ann = Desk { ..start(two_guides, "08:45:00"), can_save: false }
+  clock = each("08:45", "08:46")
+  var bo = start_copy("{clock}:00")
+  ann.press_on("Sunset Ledge", "s1")
+  bo.press("1")
+  ann.can_save = true
+  ann.sync()
+  expect times_out(edit ann) == [clock] and park_on_disk() == bo.app.board.park
+  expect ann.screen().contains("Guide 1 wasn't sent to Sunset Ledge") == (clock == "08:46")
+}
+
+test "an extra tour is saved just as the planned one that leaves then would be" {
+  var desk = start_with_one_out()
+  file = io.read("park.json")
+  desk.press("1ys1")
+  expect io.read("park.json") == file
+  desk.press("c")
+  expect desk.screen().contains(warning)
+}
+
+test "the question is for the slab that it named, as that is when the number is pressed" {
+  var ann = start(two_guides, "09:00:00"), bo = start_copy("09:00:00")
+  ann.press_on("Sunset Ledge", "s")
+  bo.press_on("Sunset Ledge", "e{clear_field}Dusk\x1b[A{clear_field}30\r")
+  bo.press_on("Leaning Wall", "e{clear_field}Sunset Ledge\r")
+  ann.sync()
+  expect ann.screen().contains("Which guide goes to Dusk?")
+  ann.press("2")
+  expect ann.rows()[0] == "09:00 out 2 Dusk 10:15"
+}
+
+test "nobody is sent if another copy has got in the way while the question was open" {
+  var ann = start(two_guides, "09:00:00"), bo = start_copy("09:00:00")
+  ann.press_on("Sunset Ledge", "s")
+  (keys, reason) = each(
+    ("dy", "Another copy has deleted Sunset Ledge."),
+    ("c", "Sunset Ledge is on Rim, which is closed."),
+    ("s2", "Guide 2 is out at Sunset Ledge until 10:37."),
+    ("p{clear_field}0\r", "There's no guide 2."),
+  )
+  bo.press_on("Sunset Ledge", keys)
+  if keys == "dy" { bo.press_on("Leaning Wall", "e{clear_field}Sunset Ledge\r") }
+  ann.sync()
+  ann.press("2")
+  expect ann.screen().contains(reason) and park_on_disk() == bo.app.board.park
 }

@@ -76,6 +76,11 @@ try:
     press(b"?p\x159\t\x150:00\t\x1524:00\t\x155\r", b" Back ")
     press(b"n1", b"Cancel a tour")
     press(b"y2?", b"Preview any date")
+
+    # Where it's noon now, a level slab is in the sun, so an extra tour can go there.
+    press(b"?l\t\t\x15%d\r?" % (180 - now % 1440 // 4), b"Preview any date")
+    press(b"?aOpen\rRim\r0\rS\r0\r5\rs", b"Send an extra tour")
+    press(b"3?", b"Preview any date")
     press(b"?q", b"\x1b[?1049l")
     assert program.wait(20) == 0
 finally:
@@ -83,6 +88,7 @@ finally:
 
 with open("park.json") as file:
     saved = json.load(file)
-assert len(saved["slabs"]) == 299 and len(saved["closed_trails"]) == 2
+assert len(saved["slabs"]) == 300 and len(saved["closed_trails"]) == 2
 assert saved["settings"]["guides"] == 9
 assert not any(tour["guide"] == 1 and tour["back"] > now for tour in saved["sent"]["tours"])
+assert any(tour["guide"] == 3 and tour["slab_name"] == "Open" for tour in saved["sent"]["tours"])
