@@ -99,9 +99,32 @@ spec fn is_raking(exposure: Exposure, position: Position) -> Bool {
     and angle_above_surface(exposure.tilt, exposure.facing, position) > 0.0
 }
 
+// Whether the sun is above the surface at any angle as this minute begins and ends, and half a
+// degree above all of the skyline that it passes on the way.
+pub spec fn is_sunlit(exposure: Exposure, minute: Int) -> Bool {
+  opaque
+  if not (Int.min_value() <= minute < Int.max_value()) { return false }
+  from = sun.at_minute(exposure.latitude, exposure.longitude, minute)
+  to = sun.at_minute(exposure.latitude, exposure.longitude, minute + 1)
+  lowest = min(from.elevation, to.elevation)
+  is_in_front(exposure, from) and is_in_front(exposure, to) and every degree in 0..360 {
+    if passes(from.bearing, to.bearing, degree) {
+      exposure.skyline.heights[degree] + 0.5 <= lowest
+        and exposure.skyline.heights[(degree + 1) % 360] + 0.5 <= lowest
+    }
+  }
+}
+
+// Like `is_raking`, but for any angle above the surface.
+spec fn is_in_front(exposure: Exposure, position: Position) -> Bool {
+  exposure.angle_to(position) > 0
+    and angle_above_surface(exposure.tilt, exposure.facing, position) > 0.0
+}
+
 // Judges a whole minute by its worst part.
 pub fn Exposure.light_in(self, minute: Minute) -> Light {
   claim (result == :good) == is_good(self, minute)
+  claim result.is_direct == is_sunlit(self, minute)
 
   from = @sun_at(minute)
   to = @sun_at(minute + 1)

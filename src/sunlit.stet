@@ -2,8 +2,9 @@
 // terms of just what the ranger entered. Apart from the sun's position, it mustn't be stated with
 // the code that it judges.
 import ./board { Board }
+import ./extra_tour
 import ./light { Minute }
-import ./park { Location, Park, Slab }
+import ./park { Guide, Location, Park, Slab }
 import ./periods { Period }
 import ./plan { PlannedTour }
 import ./skyline { passes, sighted_height }
@@ -36,6 +37,19 @@ pub proof fn no_planned_stay_is_in_the_shade(board: Board, tour: PlannedTour) {
 
   plan.has_good_light(board.park, board.plan.days, tour)
   holds_as_entered(board.park, board.park.slabs[tour.chance.slab], tour.chance.viewing)
+}
+
+pub proof fn no_extra_stay_is_in_the_shade(
+  park: Park,
+  slab: Slab,
+  guide: Guide,
+  leave: Minute,
+  minute: Minute,
+) {
+  require extra_tour.can_go(park, slab, guide, leave)
+  require 0 <= minute - leave - extra_tour.minutes_to(slab) < park.settings.stay
+
+  claim is_in_the_sun(park.location, slab, minute)
 }
 
 spec fn stays_in_the_sun(location: Location, slab: Slab, period: Period) -> Bool {
