@@ -53,6 +53,14 @@ A guide's number sends them. The tour is saved, and heads the live list, marked 
 
 **Guides are taken to be back on time.** The board can't know that one is late or early. At the time back, the row and any warning go, and the guide can be sent again. To free a guide sooner, press their number and then `y`. That forgets the tour, so its period may be offered again.
 
+## Extra tours
+
+To send a tour that the plan doesn't offer, select a slab on the live board, and press `s` and then the guide's number. Esc sends nobody. The tour leaves in the minute when you press the number, and is the walk, the stay and the walk back. It may run outside opening hours, go to a slab that has had its tour or has a guide there, or go when the sun is too high or too low for good light.
+
+From then on it's a sent tour like any other. The plan is made around it, which may move or drop other tours, and a period that its stay overlaps gets no further planned tour that day.
+
+Nobody is sent if that guide is out or there's no such guide, if the trail is closed, or if the slab would be in the shade for any of the stay. The board then says why.
+
 ## Taking a slab off a closed trail
 
 The program can't know whether you're respelling a trail or moving a slab. So when an edit takes a slab from a closed trail to an open one, it names the slab and both trails, and waits for one of these keys. The old trail stays closed either way.
@@ -65,7 +73,7 @@ The program can't know whether you're respelling a trail or moving a slab. So wh
 
 ## Sharing the file
 
-Several copies can run on one file. An edit or a deletion is for the slab that you chose, and is refused if another copy has renamed that slab meanwhile. If two copies send one guide on overlapping tours, the one that's saved later is refused. Identical sendings count once.
+Several copies can run on one file. An edit or a deletion is for the slab that you chose, and is refused if another copy has renamed that slab meanwhile. If two copies send one guide on overlapping tours, the one that's saved later is refused. Identical sendings count once. If they send different guides to one period, both tours stand.
 
 To tell slabs apart, the program puts an `id` in the file for each one that it adds or renames. A file that you write by hand needs none. But a slab without an id is known only by its name, and so is one whose id you've removed, or pasted into a second slab. If you give such a slab's name to another by hand, while a copy has an edit or a deletion of it open or unsaved, that change goes to the slab that has the name now. If you just rename it, it counts as deleted. Versions from before ids can't open a file that has one, and versions from before the day plan can't open a file that this one has saved.
 
@@ -82,6 +90,7 @@ These hold for every board that the program makes. They take the calculated posi
 - **A change keeps the other slabs.** It can only alter or remove a slab that has both the name and the id of the one that was chosen, or that has the name and no id while no slab has that id. An edit leaves the fields that weren't typed as they are, and never brings back a slab that's gone.
 - **A closed slab stays closed.** No edit takes a slab from a closed trail to an open one, unless it carries the answer `o` for that closed trail. An edit closes a trail only if it carries the answer `y`.
 - **A planned tour can be worked.** It's on an open trail, and is the walk, the stay and the walk back, with all of the stay inside a viewing period. It leaves no earlier than its day's opening minute, and is back by its closing minute. Working out those two minutes from the park's clocks is only tested.
+- **An extra tour can be worked.** For a given slab, guide and minute, one is made exactly when the park has that guide, they're back from all that were sent, the trail is open, and all through the stay the sun is above the surface and half a degree above the skyline. It's the walk, the stay and the walk back. That the keys give it the right slab, guide and minute is only tested.
 - **No guide has two tours at once.** On one board, a guide's planned tours don't overlap, and nor do their sent ones. On the live board, none is planned to leave before that guide is back from all that were sent.
 - **A sent tour keeps its guide and times.** No change to the park removes it or alters those, except canceling it, or sending the same guide two days or more after it's back.
 
@@ -97,8 +106,9 @@ The search skips the minutes in which the sun can't reach a good place. That it 
 - That the sun stays clear between the ends of a minute, and that no tour is listed twice.
 - That different trails are told apart, and that invisible characters and styles of apostrophe or dash don't make another trail. What counts as a capital or a space is up to the Unicode library.
 - That the plan follows its rule: the order of the periods and of the list, that each period gets a tour if one fits and no second one, and the reasons for having none. A plain model tries every minute and every guide in random parks. One step is proved: given the minutes in which a tour may leave, it gets the earliest in which a guide is free, and the lowest-numbered such guide.
-- That the rest of the plan stays as it is while each tour is sent on time. Random parks are worked for 30 hours, some across a change of the clocks.
-- That a number sends or cancels the right tour, the warning about a closed trail, and that no sending is lost untold. Three copies send and cancel at random, with failing saves.
+- That the rest of the plan stays as it is while each tour is sent on time, with no extra ones. Random parks are worked for 30 hours, some across a change of the clocks.
+- Which period an extra tour counts for. The plain model sends them at random too, and plans around them.
+- That a number sends or cancels the right tour, the question that `s` asks, the warning about a closed trail, and that no sending is lost untold. Three copies send and cancel planned and extra tours at random, with failing saves.
 - All that's on the screen. The printed leaving times, countdowns, walks and periods are compared with the model's in eight time zones, around changes of the clocks and in previews. Long names are tried in both lists, from 80 columns up. The print's shadow is tried with the sun on every side.
 - That the question is asked when it should be, and that an edit carries the key that was pressed.
 - That no two slabs get the same id, that copies agree on ids, and that slabs without one aren't mixed up. Two copies make random changes with failing saves, and the file is edited by hand.
