@@ -7,7 +7,7 @@
 ## Rules that always hold
 1. I'm never sent to a slab while the sun is behind its skyline or below its surface.
 2. If I leave when the board says, I have time for the whole walk, rounded up to a minute.
-3. A closed trail is never among the suggested tours, and no extra tour is sent on one.
+3. A closed trail is never among the suggested tours.
 4. Every slab is listed once, in the order of its next good light.
 5. What I enter isn't lost without my being told, and a file that can't be read is never overwritten.
 6. My edit or deletion changes the slab that I chose and no other.
@@ -61,6 +61,6 @@
 
 ## Other rules of extra tours
 - Whether an extra tour can go, and its times, go by the park as the board knows it when the number is pressed. The question follows a slab that another copy renames. If the slab was deleted, nobody is sent.
-- Shade is what the sample print calls it: the sun is down, below the surface, or less than half a degree above the skyline. Only the stay counts, and not the walks.
+- An extra tour is refused on a trail that the board has as closed, or if any of its stay is in the shade. Shade is what the sample print calls it: the sun is down, below the surface, or less than half a degree above the skyline. Only the stay counts, and not the walks.
 - An extra tour's period is each one that its stay overlaps, even by a minute. If there's none, it takes no period from the plan, unless an edit then moves good light onto its stay.
 - An extra tour counts for the day that it leaves, or for the day that its period starts, if that's later.
