@@ -79,25 +79,31 @@ To tell slabs apart, the program puts an `id` in the file for each one that it a
 
 ## What's proved
 
-These hold for every board that the program makes. They take the calculated position of the sun as given, and go by whole minutes.
+The proofs take the calculated position of the sun as given, and go by whole minutes. They cover the rules, and not the keys, forms, screen or saving. So it's only tested that a key acts on the right slab, guide and minute, and that the result is shown and saved.
 
-- **Nobody is sent into the shade.** In every minute of a viewing period, the sun is above the slab's surface as the minute begins and ends, and above each whole degree of the skyline that it passes. This is proved from the location, tilt, facing and sightings that the park holds.
-- **The light is good.** At those times the sun is 3° to 20° above the surface and half a degree above the skyline, and a period lasts for as long as that's so.
-- **There's time for the walk.** A tour leaves early enough for all of its legs, and by less than a minute more. With no guides, it gets at least five minutes of good light, and the tours are in the order that they leave.
-- **No tour is suggested or planned on a closed trail,** whatever the capitals or the spaces between the words of its name. Closing a trail puts it on the board's list of closed ones, and no change but reopening that trail takes it off. Nor does a preview, or going back to now. The main countdown goes by the soonest listed period on an open trail.
-- **Every slab is listed,** in the order of its listed period, and then of its name.
-- **The live board is current.** It's for the minute of the last reading of the clock, and its tours leave in the 24 hours from then.
-- **A change keeps the other slabs.** It can only alter or remove a slab that has both the name and the id of the one that was chosen, or that has the name and no id while no slab has that id. An edit leaves the fields that weren't typed as they are, and never brings back a slab that's gone.
-- **A closed slab stays closed.** No edit takes a slab from a closed trail to an open one, unless it carries the answer `o` for that closed trail. An edit closes a trail only if it carries the answer `y`.
-- **A planned tour can be worked.** It's on an open trail, and is the walk, the stay and the walk back, with all of the stay inside a viewing period. It leaves no earlier than its day's opening minute, and is back by its closing minute. Working out those two minutes from the park's clocks is only tested.
-- **An extra tour can be worked.** For a given slab, guide and minute, one is made exactly when the park has that guide, they're back from all that were sent, the trail is open, and all through the stay the sun is above the surface and half a degree above the skyline. It's the walk, the stay and the walk back. That the keys give it the right slab, guide and minute is only tested.
-- **No guide has two tours at once.** On one board, a guide's planned tours don't overlap, and nor do their sent ones. On the live board, none is planned to leave before that guide is back from all that were sent.
-- **A sent tour keeps its guide and times.** No change to the park removes it or alters those, except canceling it, or sending the same guide two days or more after it's back.
+On every board:
 
-The search skips the minutes in which the sun can't reach a good place. That it never skips good light is only tested. Provided that it doesn't, these are proved too:
+- **No slab is recommended in the shade.** In every minute of a viewing period, the sun is above the slab's surface as the minute begins and ends, and above each whole degree of the skyline that it passes. This is proved from the location, tilt, facing and skyline that the park holds. A tour that's been sent isn't checked again if those are edited.
+- **The light is good.** At those times the sun is 3° to 20° above the surface and half a degree above the skyline, and a period doesn't end until that stops being so.
+- **There's time for the walk.** A tour allows for all of its legs, rounded up to a minute, if it sets off as its leaving minute begins. With no guides, it gets at least five minutes of good light, and the tours are in the order that they leave.
+- **No tour is suggested or planned on a closed trail,** whatever the capitals or the spaces between the words of its name. The main countdown goes by the soonest listed period on an open trail.
+- **Every slab is listed,** in the order of the period that's shown for it, and then of its name.
+- **The live board is current.** It's for the minute when the clock was last read, and its tours leave in the 24 hours from then.
+- **A planned tour can be worked.** It's the walk, the stay and the walk back, with all of the stay inside a viewing period. It leaves no earlier than opening, and is back by closing. Working out when those two are, by the park's clocks, is only tested.
+- **No guide has two tours at once.** A guide's planned tours don't overlap, and nor do their sent ones. On the live board, none is planned to leave before that guide is back from all that were sent. A board can't allow for another copy's sending until it has seen it.
+
+For each change that a ranger makes:
+
+- **An extra tour can be worked.** It goes if the park has that guide, they're back from every tour, the trail is open, and all through the stay the sun is above the surface and half a degree above the skyline. Otherwise it's refused. It's the walk, the stay and the walk back.
+- **A closed trail stays closed.** Closing a trail closes it on the board at once. No change but reopening that trail opens it, and nor does a preview, or going back to now.
+- **A closed slab stays closed.** No edit takes a slab from a closed trail to an open one, unless the answer about that closed trail was `o`. An edit closes a trail only if the answer was `y`.
+- **A change keeps the other slabs.** An edit or a deletion touches only the slab that was chosen, as far as its name and id can tell (see "Sharing the file"). An edit keeps the fields that weren't changed in the form, and never brings back a slab that's gone.
+- **A sent tour keeps its guide and times.** No change removes it or alters those, except canceling it, or sending the same guide two days or more after it's back.
+
+To find good light quickly, the program skips the minutes in which the sun is too far from it. That it never skips good light is only tested. Provided that it doesn't, these are proved too:
 
 - The period that's listed for a slab is its first in the next 366 days, and a slab is listed without one only if it has none.
-- With no guides, on an open trail, every period that a walk could reach with five minutes left has a tour, if that would leave within the board's hours. It arrives as the period starts, or else leaves at the start of those hours.
+- With no guides, no tour is missed. On an open trail, each period that can be reached with five minutes left has one, if that would leave in the next 24 hours, or on the previewed day. It arrives as the period starts. If it's too late for that, it leaves now, or as the previewed day begins.
 
 ## What's only tested
 
