@@ -4,11 +4,10 @@ import random
 import system { FakeDisk }
 import extra/term_ui as ui
 import ./app { App }
+import ./desks { Desk, clear_field, escape, park_on_disk, start, start_copy }
 import ./helpers { level_slab, moment, sample_park }
 import ./park { Park, Settings }
-import ./park_file
 import ./roster { SentTour }
-import ./view
 
 with Fs, Disk, FileInfo, FileControl = FakeDisk.new()
 
@@ -16,56 +15,6 @@ const one_guide = Settings { guides: 1 }
 const long_day = Settings { guides: 1, opens: 6 * 60, closes: 21 * 60 }
 
 const preview = "g2027-06-15\r"
-const escape = "\x1b"
-const clear_field = "\x15"
-
-type Desk { app: App, session: ui.Session, can_save: Bool = true }
-
-fn on_the_day(clock: Str) -> Moment { moment("2027-06-15T{clock}-06:00") }
-
-fn park_on_disk() -> Park { park_file.load("park.json") else panic("the file is gone") }
-
-fn start_copy(clock: Str) -> Desk {
-  Desk { app: App.new(park_on_disk(), on_the_day(clock)), session: ui.Session.new((80, 24)) }
-}
-
-fn start(settings: Settings, clock: Str = "00:00:00") -> Desk {
-  io.save("park.json", sample_park(settings).to_json())
-  start_copy(clock)
-}
-
-// With single spaces between its words.
-fn Desk.screen(edit self) -> Text {
-  frame = @session.render((edit provider) => with ui.View = edit provider { view.show(edit @app) })
-  frame.text().lines().map(line => line.words().list().join(" ")).join("\n")
-}
-
-fn Desk.sync(edit self) {
-  if not @can_save { Fs.free_bytes = 0 }
-  park_file.sync("park.json", edit @app)
-  Fs.free_bytes = 1_000_000
-}
-
-// As in main, a change is saved at once.
-fn Desk.press(edit self, keys: Str) {
-  @session.send_keys(keys)
-  _ = @screen()
-  if not @app.unsaved.is_empty() { @sync() }
-}
-
-fn Desk.wait_until(edit self, clock: Str) { @app.tick(on_the_day(clock)) }
-
-fn Desk.select(edit self, name: Str) {
-  row = @app.board.outlooks.find_where(outlook => outlook.slab.name == name)
-  @app.select(row else panic("the board has no {name}"))
-}
-
-// The rows of the list of tours, below its headings and without its scrollbar.
-fn Desk.rows(edit self) -> List<Text> {
-  below = @screen().cut_text("│Leave In").1 else return []
-  lines = below.cut_text("\n╰").0.replace("┃", "").lines()[1..]
-  lines.map(line => "{(line.split_text("│").get(1) else "").trim()}").filter(row => row.size > 0)
-}
 
 test "a preview has the usual tours until there's a guide, and then the plan and its reasons" {
   var desk = start(Settings {})
@@ -439,11 +388,6 @@ test "a long name and times that the clocks show twice are all shown whole" {
 }
 
 const two_guides = Settings { guides: 2 }
-
-fn Desk.press_on(edit self, name: Str, keys: Str) {
-  @select(name)
-  @press(keys)
-}
 
 // The rows of the tours that leave today, or have left.
 fn Desk.today(edit self) -> List<Text> { @rows().filter(row => not row.starts_with("Wed")) }
