@@ -16,6 +16,7 @@
 9. Every planned tour is on an open trail, has good light for its whole stay, and is within opening hours, walk back included.
 10. While each planned tour is sent on time, no extra one is sent and nothing is changed, the rest of the plan stays as it is.
 11. An extra tour is saved, shared, shown and canceled just as any other sent tour is.
+12. What I type into a form never acts on the board before I finish or cancel that form.
 
 ## Other rules
 - Light is good while the sun is 3° to 20° above the slab's own surface, and at least half a degree above its skyline.
@@ -30,6 +31,7 @@
 - Capitals don't matter in the names of slabs and trails. No two slabs have the same name, though theirs may differ only in spacing, or in a Turkish ı or İ.
 - A trail's name also matches whatever its invisible characters, its style of apostrophe, quote or dash, the dots on its i's, and the spaces between its words and marks. A misspelled one, one whose words are run together, or one with a look-alike letter from another alphabet, is another trail.
 - A slab's skyline and walk can't be left empty in its form. A skyline is from 0° to 90° high, so where the land falls away, it's 0. A leg takes at most a day.
+- Enter in a form's last field goes back to the first one that isn't valid, if there is one. A name that another slab has counts as not valid, and so does a Closes that isn't after Opens.
 - A latitude or longitude has a sign or a compass letter, and never both.
 - Names wrap in the lists. Only the park's name and the title over the sample print are cut short, as is a message of over four lines.
 - Times are by the park's time zone, whatever the computer's is. The zones' rules are those that the program was built with.

@@ -26,6 +26,8 @@ The sample park is made up. To enter your own, name a file that doesn't exist ye
 | s | Send a guide to the selected slab, on an extra tour. It asks for their number |
 | ?, q | List the keys, or quit |
 
+In a form, Enter goes on to the next field, or stays and says why if this one isn't valid. It finishes the form only in the last field, and the form says which it will do. Tab, ↑ and ↓ move freely, and Esc cancels.
+
 ## Describing a slab
 
 | Field | Example | Meaning |
@@ -118,7 +120,8 @@ To find good light quickly, the program skips the minutes in which the sun is to
 - All that's on the screen. The printed leaving times, countdowns, walks and periods are compared with the model's in eight time zones, around changes of the clocks and in previews. Long names are tried in both lists, from 80 columns up. The print's shadow is tried with the sun on every side.
 - That the question is asked when it should be, and that an edit carries the key that was pressed.
 - That no two slabs get the same id, that copies agree on ids, and that slabs without one aren't mixed up. Two copies make random changes with failing saves, and the file is edited by hand.
-- The forms, and which minutes make up a previewed day.
+- The forms, and that what's typed into one stays off the board. Each is given random keys.
+- Which minutes make up a previewed day.
 - Saving, including a full disk, kills, power cuts and two copies that share a file. So is taking up the changes that another copy saved, and telling a ranger whose change clashed with them. One step of that is proved: putting the file's park on the board keeps its closures, but for any that this ranger has reopened and not yet saved.
 
 The ranges of numbers, the order of Opens and Closes, and the uniqueness of slabs' names are checked as they're typed or read from the file. The program knows nothing of clouds.

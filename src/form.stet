@@ -1,7 +1,7 @@
 // A form that's being filled in, and what it comes to.
 import time
 import ./fields { Field }
-import ./park { Change, Location, Settings, Slab, is_same_name }
+import ./park { Change, ClockTime, Location, Name, Settings, Slab, is_same_name }
 
 pub type Purpose =
   | locate
@@ -77,14 +77,27 @@ pub fn Form.answer(self, slabs: [Slab]) -> Answer {
     :edit_settings(before) => :change(:edit_settings(before, @settings()))
     :choose_date => :date(@read(:date, fields.read_date))
     :add_slab(id) => :change(:add_slab(@slab(id, slabs)))
-    :edit_slab(before) => {
-      others = slabs.filter(slab => not slab.is_still(before, slabs))
-      if others.size == slabs.size {
-        fail Refusal { field: :slab_name, reason: "Another copy has renamed or deleted this slab." }
-      }
+    :edit_slab(before) => :change(:edit_slab(before, @slab(before.id, slabs), :not_asked))
+  }
+}
 
-      :change(:edit_slab(before, @slab(before.id, others), :not_asked))
-    }
+// Fails if this field needs attention, whether or not an earlier one does.
+pub fn Form.check(self, field: Field, slabs: [Slab]) {
+  match field {
+    :park_name | :trail => _ = @read(field, fields.read_name)
+    :latitude => _ = @read(field, fields.read_latitude)
+    :longitude => _ = @read(field, fields.read_longitude)
+    :time_zone => _ = @read(field, fields.read_time_zone)
+    :slab_name => _ = @slab_name(slabs)
+    :tilt => _ = @read(field, fields.read_tilt)
+    :facing => _ = @read(field, fields.read_facing)
+    :skyline => _ = @read(field, fields.read_skyline)
+    :walk => _ = @read(field, fields.read_walk)
+    :guides => _ = @read(field, fields.read_guides)
+    :opens => _ = @read(field, fields.read_clock_time)
+    :closes => _ = @closes()
+    :stay => _ = @read(field, fields.read_stay)
+    :date => _ = @read(field, fields.read_date)
   }
 }
 
@@ -98,24 +111,26 @@ fn Form.location(self) -> Location {
 }
 
 fn Form.settings(self) -> Settings {
-  guides = @read(:guides, fields.read_guides)
-  opens = @read(:opens, fields.read_clock_time)
+  Settings {
+    guides: @read(:guides, fields.read_guides),
+    opens: @read(:opens, fields.read_clock_time),
+    closes: @closes(),
+    stay: @read(:stay, fields.read_stay),
+  }
+}
+
+fn Form.closes(self) -> ClockTime {
   closes = @read(:closes, fields.read_clock_time)
-  if opens >= closes {
+  if fields.read_clock_time(@text_of(:opens)) is some(opens) and opens >= closes {
     fail Refusal { field: :closes, reason: "Opens has to be before Closes." }
   }
 
-  Settings { guides, opens, closes, stay: @read(:stay, fields.read_stay) }
+  closes
 }
 
-fn Form.slab(self, id: Text?, others: [Slab]) -> Slab {
-  name = @read(:slab_name, fields.read_name)
-  if others.any(other => is_same_name(other.name, name)) {
-    fail Refusal { field: :slab_name, reason: "Another slab has that name." }
-  }
-
+fn Form.slab(self, id: Text?, slabs: [Slab]) -> Slab {
   Slab {
-    name,
+    name: @slab_name(slabs),
     trail: @read(:trail, fields.read_name),
     tilt: @read(:tilt, fields.read_tilt),
     facing: @read(:facing, fields.read_facing),
@@ -125,8 +140,27 @@ fn Form.slab(self, id: Text?, others: [Slab]) -> Slab {
   }
 }
 
+fn Form.slab_name(self, slabs: [Slab]) -> Name {
+  others = slabs.filter(slab => not (@purpose is :edit_slab(own) and slab.is_still(own, slabs)))
+  if @purpose is :edit_slab(_) and others.size == slabs.size {
+    fail Refusal { field: :slab_name, reason: "Another copy has renamed or deleted this slab." }
+  }
+
+  name = @read(:slab_name, fields.read_name)
+  if others.any(other => is_same_name(other.name, name)) {
+    fail Refusal { field: :slab_name, reason: "Another slab has that name." }
+  }
+
+  name
+}
+
 fn Form.read<T: Owned>(self, field: Field, reader: fn(Str) -> T?) -> T {
+  text = @text_of(field)
+  fault = if text.is_blank() { "can't be empty" } else { "isn't valid" }
+  reader(text) else fail Refusal { field, reason: "{field.label} {fault}." }
+}
+
+fn Form.text_of(self, field: Field) -> Str {
   entry = @entries.first_where(entry => entry.field == field) else panic("the form has that field")
-  reason: Text = if entry.text.is_blank() { "" } else { "{field.label} isn't valid." }
-  reader(entry.text) else fail Refusal { field, reason }
+  entry.text
 }

@@ -16,13 +16,13 @@ table title(purpose: Purpose) -> Text {
 
 // Returns none for as long as the form stays open. `slabs` are those that the park has.
 pub fn show(edit form: Form, slabs: [Slab]) -> Outcome? {
-  var outcome: Outcome? = none, is_submitted = false
+  var outcome: Outcome? = none, entered_at: Size? = none
   heading = title(form.purpose)
   ui.dialog("form", heading, width: :fixed(72), () => {
-    for edit entry in form.entries {
+    for at, edit entry in form.entries {
       ui.row(() => {
         ui.label(entry.field.label, style: Style { bold: true }, width: :fixed(11))
-        if ui.text_input(entry.field.name, edit entry.text) { is_submitted = true }
+        if ui.text_input(entry.field.name, edit entry.text) { entered_at = at }
       })
     }
 
@@ -34,22 +34,30 @@ pub fn show(edit form: Form, slabs: [Slab]) -> Outcome? {
     })
 
     ui.label(form.complaint, style: Style { color: :red, bold: true })
-    ui.label("Enter next or finish  ↑↓ field  Esc cancel", style: Style { dim: true })
+    is_at_last = form.entries.last() is some(last) and ui.has_focus(last.field.name)
+    enter = if is_at_last { "finish" } else { "next field" }
+    ui.label("Enter {enter}  ↑↓ field  Esc cancel", style: Style { dim: true })
     if ui.is_pressed(:escape) { outcome = :canceled }
-    if is_submitted { outcome = submit(edit form, slabs) }
+    if entered_at is some(at) { outcome = press_enter(edit form, at, slabs) }
   })
 
   outcome
 }
 
-// The focus goes to the first field that needs attention, so Enter leads through an empty form.
-fn submit(edit form: Form, slabs: [Slab]) -> Outcome? {
-  answer = form.answer(slabs) catch refusal {
+// Enter finishes a form only in its last field, since whatever is typed next goes to the board.
+// Even then, the focus goes back to the first field that needs attention, if any does.
+fn press_enter(edit form: Form, at: Size, slabs: [Slab]) -> Outcome? {
+  claim if result is not none { at + 1 >= form.entries.size }
+
+  form.complaint.clear()
+  {
+    next = form.entries.get(at + 1) else return :answered(form.answer(slabs))
+    form.check(form.entries[at].field, slabs)
+    ui.focus(next.field.name)
+  } catch refusal {
     ui.focus(refusal.field.name)
     form.complaint = refusal.reason
-    return none
   }
 
-  form.complaint.clear()  // The ranger may come back to the form.
-  :answered(answer)
+  none
 }

@@ -104,3 +104,13 @@ test "in each field of each form, the form says what Enter will do" {
 
   expect desk.screen().contains("Enter finish ↑↓")
 }
+
+test "Enter stays at a name that's taken, and at a closing time that isn't after the opening" {
+  var desk = start(Settings {}, "08:45:00")
+  (keys, field, reason) = each(
+    ("e{clear_field}north ramp\r", "slab_name", "Another slab has that name."),
+    ("p\r{clear_field}19:00\r\r", "closes", "Opens has to be before Closes."),
+  )
+  desk.press(keys)
+  expect desk.session.focused_name() == field and desk.screen().contains(reason)
+}

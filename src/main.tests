@@ -73,7 +73,7 @@ test "changing a slab's walk keeps the skyline that another copy saved meanwhile
     (first, second) = (start_clock(), start_clock())
     (up, clear_field) = ("\x1b[A", "\x15")
     first.type_text("e{up}{clear_field}30")
-    second.type_text("e{up}{up}{clear_field}25\r")
+    second.type_text("e{up}{up}{clear_field}25\r\r")
     wait(2s)
     first.type_text("\r")
     expect quit(first) == 0 and quit(second) == 0
@@ -134,7 +134,7 @@ test "whatever fails, y saves the new trail and its closure together" with scena
     park = Park { ..equator_park(), slabs: equator_park().slabs[2..], closed_trails: ["Creek"] }
     write_file("park.json", park.to_json())
     clock = start_clock()
-    clock.type_text("e\t Path\r")
+    clock.type_text("e\t Path\r\r\r\r\r")
     expect shows(clock, "Leave a closed trail?")
     var exit_code: Int? = none
     simulate(() => {
@@ -272,7 +272,7 @@ test "an edit that's refused stays on the screen until Esc, or is reported at th
     write_file("park.json", Park { ..equator_park(), slabs: equator_park().slabs[2..] }.to_json())
     clock = start_clock()
     main_host().edit_disk(disk => disk.free_bytes = 0)
-    clock.type_text("e two\r")
+    clock.type_text("e two\r\r\r\r\r\r")
     expect shows(clock, "Not saved")
 
     emptied = Park { ..equator_park(), slabs: [] }

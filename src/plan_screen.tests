@@ -21,7 +21,7 @@ test "a preview has the usual tours until there's a guide, and then the plan and
   desk.press(preview)
   expect desk.app.board.tours.size == 7 and desk.screen().contains("Leave In Slab Trail")
 
-  desk.press("p{clear_field}1\r")
+  desk.press("p{clear_field}1\r\r\r\r")
   expect desk.screen().contains("Leave In Guide Slab Back")
     and desk.rows() == [
       "08:42 8:42:00 1 Sunset Ledge 10:19",
@@ -122,7 +122,7 @@ fn start_with_one_out() -> Desk {
 
 test "a sent tour is out until it's back, and its period has no other, whatever it's called" {
   var desk = start_with_one_out()
-  (keys, name) = each(("", "Sunset Ledge"), ("e{clear_field}Dusk\r", "Dusk"))
+  (keys, name) = each(("", "Sunset Ledge"), ("e{clear_field}Dusk\r\r\r\r\r\r", "Dusk"))
   desk.press(keys)
   if each(true, false) { desk = start_copy("08:50:30") }
   expect desk.rows() == [
@@ -139,7 +139,7 @@ test "a sent tour is out until it's back, and its period has no other, whatever 
 
 test "a period has no second tour after an edit moves its light past the first one's stay" {
   var desk = start_with_one_out()
-  desk.press("e\t\t\t\t{clear_field}45\r")
+  desk.press("e\t\t\t\t{clear_field}45\r\r")
   expect desk.app.selected()?.next is some(period)
     and period.start > desk.app.board.minute + 41 + 15
   expect not desk.rows()[1..].any(row => row.contains("Sunset") and not row.starts_with("Wed"))
@@ -147,7 +147,7 @@ test "a period has no second tour after an edit moves its light past the first o
 
 test "a guide stays out when Guides is set to 0, above the usual tours" {
   var desk = start_with_one_out()
-  desk.press("p{clear_field}0\r")
+  desk.press("p{clear_field}0\r\r\r\r")
   expect desk.rows()[..3] == [at_the_ledge, "Leave In Slab Trail", "08:50 now Sunset Ledge Rim"]
 }
 
@@ -216,7 +216,7 @@ test "the number of a guide who's out asks to cancel, and y frees the guide and 
 
 test "a guide who's no longer in the settings can still have their tour canceled" {
   var desk = start_with_one_out()
-  desk.press("p{clear_field}0\r1y")
+  desk.press("p{clear_field}0\r\r\r\r1y")
   expect park_on_disk().sent.tours.is_empty()
 }
 
@@ -292,7 +292,7 @@ test "a guide who's out on a closed trail is warned of until the time back, what
 
 test "the warning is for either name of a trail that was edited, even once the slab is deleted" {
   var desk = start_with_one_out()
-  desk.press("e{clear_field}Dusk\t Path\r")
+  desk.press("e{clear_field}Dusk\t Path\r\r\r\r\r")
   (slab, trail) = each(("North Ramp", "Rim"), ("Dusk", "Rim Path"))
   desk.select(slab)
   desk.press("c")
@@ -533,7 +533,7 @@ test "the question is for the slab that it named, as that is when the number is 
   var ann = start(two_guides, "09:00:00"), bo = start_copy("09:00:00")
   ann.press_on("Sunset Ledge", "s")
   bo.press_on("Sunset Ledge", "e{clear_field}Dusk\x1b[A{clear_field}30\r")
-  bo.press_on("Leaning Wall", "e{clear_field}Sunset Ledge\r")
+  bo.press_on("Leaning Wall", "e{clear_field}Sunset Ledge\r\r\r\r\r\r")
   ann.sync()
   expect ann.screen().contains("Which guide goes to Dusk?")
   ann.press("2")
@@ -547,10 +547,13 @@ test "nobody is sent if another copy has got in the way while the question was o
     ("dy", "Another copy has deleted Sunset Ledge."),
     ("c", "Sunset Ledge is on Rim, which is closed."),
     ("s2", "Guide 2 is out at Sunset Ledge until 10:37."),
-    ("p{clear_field}0\r", "There's no guide 2."),
+    ("p{clear_field}0\r\r\r\r", "There's no guide 2."),
   )
   bo.press_on("Sunset Ledge", keys)
-  if keys == "dy" { bo.press_on("Leaning Wall", "e{clear_field}Sunset Ledge\r") }
+  if keys == "dy" {
+    bo.press_on("Leaning Wall", "e{clear_field}Sunset Ledge\r\r\r\r\r\r")
+  }
+
   ann.sync()
   ann.press("2")
   expect ann.screen().contains(reason) and park_on_disk() == bo.app.board.park

@@ -62,14 +62,26 @@ fn Ranger.press_on(edit self, name: Str, keys: Str) {
   @press(keys)
 }
 
-// Replaces what a field of the open form has.
-fn Ranger.fill(edit self, field: Field, text: Str) {
+fn Ranger.go_to(edit self, field: Field) {
   for _ in Field.all {
-    if @session.focused_name() == field.name { return @press("\x15{text}") }
+    if @session.focused_name() == field.name { return }
     @press("\t")
   }
 
   panic("no form with that field is open")
+}
+
+// Replaces what a field of the open form has.
+fn Ranger.fill(edit self, field: Field, text: Str) {
+  @go_to(field)
+  @press("\x15{text}")
+}
+
+// Goes on to the open form's last field, and presses Enter there.
+fn Ranger.finish(edit self) {
+  some(:form(open)) = copy @app.dialog else panic("no form is open")
+  @go_to(open.entries[open.entries.size - 1].field)
+  @press(enter)
 }
 
 fn Ranger.start_edit(edit self, name: Str, field: Field, text: Str) {
@@ -79,7 +91,7 @@ fn Ranger.start_edit(edit self, name: Str, field: Field, text: Str) {
 
 fn Ranger.set(edit self, name: Str, field: Field, text: Str) {
   @start_edit(name, field, text)
-  @press(enter)
+  @finish()
 }
 
 fn Ranger.add(edit self, name: Str) { @press("a{name}\tRim\t0\tS\t0\t5{enter}") }
@@ -102,7 +114,7 @@ test "an edit is refused if another copy has deleted the slab, and given its nam
   bo.set("Leaning Wall", :slab_name, "Sunset Ledge")
   has_read_the_file = each(true, false)
   if has_read_the_file { ann.sync() }
-  ann.press(enter)
+  ann.finish()
 
   wall = slab_on_disk("Sunset Ledge")
   expect wall.tilt == 62 and fields.write_skyline(wall.skyline) == "0:15 90:8 150:18 210:10 280:40"
@@ -116,7 +128,7 @@ test "two copies' edits to different fields of one slab both count" {
   ann.start_edit("Sunset Ledge", :walk, "30")
   bo.set("Sunset Ledge", :tilt, "36")
   if each(true, false) { ann.sync() }
-  ann.press(enter)
+  ann.finish()
   expect slab_on_disk("Sunset Ledge").tilt == 36 and slab_on_disk("Sunset Ledge").walk == [1800]
   expect ann.app.refused.is_empty() and bo.app.refused.is_empty()
 }
@@ -158,7 +170,7 @@ test "a name that only an unsaved change freed doesn't lead to the slab that sti
     ann.set("North Ramp", :slab_name, "Sunset Ledge")
   }
 
-  (opening, closing) = each(("d", "y"), ("e two", enter))
+  (opening, closing) = each(("d", "y"), ("e two\x1b[A", enter))
   ann.press_on("Sunset Ledge", opening)
   is_waiting = each(true, false)
   if is_waiting { ann.press(closing) }
@@ -386,7 +398,7 @@ test "Esc at the question goes back to the form as it was typed, and changes not
   (file, park) = (io.read("park.json"), park_on_disk())
   ann.start_edit(theropod, :trail, "Rim")
   ann.fill(:tilt, "9")
-  ann.press(enter)
+  ann.finish()
   expect ann.is_asked()
   ann.press(escape)
   expect ann.screen().contains("Trail Rim") and ann.screen().contains("Tilt 9")
@@ -413,7 +425,7 @@ test "a closure that another copy made while the form was open is asked about" {
   ann.start_edit(theropod, :trail, "Rim")
   bo.press_on(theropod, "c")
   ann.sync()
-  ann.press(enter)
+  ann.finish()
   expect ann.is_asked() and ann.tours() == tours_without_mesa_loop
 }
 
@@ -421,9 +433,9 @@ test "an edit is refused if a closure only comes to light in the save" {
   var ann = start_with_sample(), bo = start_copy()
   ann.start_edit(theropod, :trail, "Rim")
   ann.can_save = each(true, false)
-  if not ann.can_save { ann.press(enter) }
+  if not ann.can_save { ann.finish() }
   bo.press_on(theropod, "c")
-  if ann.can_save { ann.press(enter) } else { ann.sync() }
+  if ann.can_save { ann.finish() } else { ann.sync() }
 
   bo.sync()
   expect ann.screen().contains("{theropod} wasn't edited") and ann.app.unsaved.is_empty()
@@ -507,7 +519,7 @@ test "whatever other copies do, a closed slab only opens in the file by o or by 
       if key == "o" { let_out[who].push(move.before.name) }
       ranger.press(key)
     } else if ranger.app.dialog is not none {
-      ranger.press(enter)
+      ranger.finish()
     } else if rng.chance(0.3) {
       park = ranger.app.board.park
       if park.slabs.any(slab => slab.name == name and park.is_closed(slab.trail)) {
@@ -532,7 +544,7 @@ test "whatever other copies do, a closed slab only opens in the file by o or by 
 fn Ranger.set_plan(edit self, typed: [(Field, Str)]) {
   @press("p")
   for (field, text) in typed { @fill(field, text) }
-  @press(enter)
+  @finish()
 }
 
 test "a file without settings has the usual ones, and new ones are shared and kept" {
@@ -570,7 +582,7 @@ test "hours that clash with another copy's are refused by the form, or else by t
   bo.set_plan([(:closes, "11:00")])
   has_read_the_file = each(true, false)
   if has_read_the_file { ann.sync() }
-  ann.press(enter)
+  ann.finish()
   expect park_on_disk().settings == Settings { closes: 11 * 60 }
   expect ann.screen().contains(
     if has_read_the_file { "changed the hours to 08:00–11:00" } else { "plan wasn't changed" }

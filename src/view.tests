@@ -118,7 +118,7 @@ test "a form stays open at the field that's wrong, and Esc leaves the park as it
 
 test "editing a slab's name leaves the rest of it as it was" {
   var desk = desk_at("05:00:00")
-  _ = desk.press("{down}{down}e two\r")
+  _ = desk.press("{down}{down}e two\r\r\r\r\r\r")
   expect desk.app.board.park.slabs.size == 3
   expect desk.app.selected()?.slab == Slab { ..equator_park().slabs[0], name: "Pit two", id: "pit" }
 }
@@ -385,7 +385,7 @@ test "wherever a name says where to go or what a key did, it's shown whole" (see
   expect only(slab_letters, desk.dialog_alone()) == only(slab_letters, first.name)
 
   _ = desk.press("n")
-  _ = desk.press("e{down} 2\r")
+  _ = desk.press("e{down} 2\r\r\r\r\r")
   question = desk.dialog_alone()
   expect only(slab_letters, question) == only(slab_letters, first.name)
   expect only(trail_letters, question) == only(trail_letters, first.trail + first.trail)

@@ -70,7 +70,7 @@ try:
     press(b"", b"Vast")
     press(b"\x1b[C", b"PREVIEW")
     press(b"c", b"closed")
-    press(b"e\t Path\r", b"Leave a closed trail?")
+    press(b"e\t Path\r\r\r\r\r", b"Leave a closed trail?")
     press(b"yd", b"Delete a slab")
     press(b"y?", b"Preview any date")
     press(b"?p\x159\t\x150:00\t\x1524:00\t\x155\r", b" Back ")
@@ -78,7 +78,7 @@ try:
     press(b"y2?", b"Preview any date")
 
     # Where it's noon now, a level slab is in the sun, so an extra tour can go there.
-    press(b"?l\t\t\x15%d\r?" % (180 - now % 1440 // 4), b"Preview any date")
+    press(b"?l\t\t\x15%d\r\r?" % (180 - now % 1440 // 4), b"Preview any date")
     press(b"?aOpen\rRim\r0\rS\r0\r5\rs", b"Send an extra tour")
     press(b"3?", b"Preview any date")
     press(b"?q", b"\x1b[?1049l")
