@@ -1,8 +1,8 @@
 import random
 import zone
-import ./helpers { at_equinox, equator_park, level_slab, minute }
+import ./helpers { at_equinox, equator_park, level_slab, minute, sample_park }
 import ./model { Judge, PlainTour, plain_tours, random_minute, random_park }
-import ./park { Name }
+import ./park { Name, Settings }
 import ./skyline { Sighting }
 
 fn board_at(take park: Park, time: Str) -> Board {
@@ -139,4 +139,27 @@ test "the next light is the model's through a whole year, even if there's none" 
 
   expect order(board) == "Flat Wall Shaft Pit" and board.outlooks[3].next is none
   expect board.outlooks[2].next is some(next) and next.start > now + 300 * 1440
+}
+
+test "the sample park has its seven periods on 2027-06-15, to within two minutes" {
+  expected = [
+    ("Theropod Trackway", "06:20", "07:33"),
+    ("Nursery Floor", "07:42", "07:49"),
+    ("Sunset Ledge", "09:23", "10:45"),
+    ("Leaning Wall", "13:56", "15:10"),
+    ("Theropod Trackway", "18:17", "19:03"),
+    ("Nursery Floor", "18:50", "19:29"),
+    ("North Ramp", "19:14", "20:14"),
+  ]
+
+  midnight = minute("2027-06-15T00:00:00-06:00")
+  day = Period { start: midnight, end: midnight + 1440 }
+  tours = Board.new(sample_park(Settings {}), midnight, day).tours.sorted_by(it => it.viewing.start)
+  expect tours.size == expected.size
+  for index, (name, start, end) in expected {
+    Tour { slab, viewing, .. } = tours[index]
+    expect slab.name == name
+    expect (viewing.start - minute("2027-06-15T{start}:00-06:00")).abs() <= 2
+    expect (viewing.end - minute("2027-06-15T{end}:00-06:00")).abs() <= 2
+  }
 }
