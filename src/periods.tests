@@ -5,7 +5,7 @@ import ./light { Facing, Tilt }
 import ./model { Judge, random_minute, random_park }
 import ./park { Location, Park, Slab }
 import ./skyline { Sighting, Sightings, Skyline }
-import ./sun { Latitude, Longitude, as_float }
+import ./sun { Latitude, Longitude, Position, as_float }
 
 // Any minute from 1900 to 2100.
 type AnyMinute = Int where -36_816_480 <= it <= 68_899_680
@@ -92,6 +92,52 @@ test "between the minutes of a period too, the sun is above the skyline and the 
     ray = direction(bearing, elevation)
     expect elevation > plain_height(sightings, bearing)
     expect ray[0] * normal[0] + ray[1] * normal[1] + ray[2] * normal[2] > 0.0
+  }
+}
+
+// The short way around, in hundredths of a degree.
+fn turn_from(sighting: Sighting, position: Position) -> Int {
+  (position.bearing.units - sighting.bearing * 100 + 18_000).floor_mod(36_000) - 18_000
+}
+
+// How far above the skyline the sun is at the worst of each second of a minute, in degrees.
+fn least_clearance(location: Location, sightings: [Sighting], at: Minute) -> F64 {
+  var least = F64.infinity(), before = sun.position(location.latitude, location.longitude, at * 60)
+  for second in at * 60..=at * 60 + 60 {
+    now = sun.position(location.latitude, location.longitude, second)
+    var height = plain_height(sightings, as_float(now.bearing))
+
+    // It may have gone past the tip of a spire since the last second.
+    for sighting in sightings {
+      (from, to) = (turn_from(sighting, before), turn_from(sighting, now))
+      if from * to < 0 and (to - from).abs() < 18_000 {
+        height = max(height, as_float(sighting.height))
+      }
+    }
+
+    least = min(least, as_float(now.elevation) - height)
+    before = now
+  }
+
+  least
+}
+
+test "the sun counts as clear at 0.8° above the skyline, and never at less than 0.5°" (seed: u64) {
+  var rng = random.new(seed)
+  (park, start) = (random_park(edit rng), random_minute(edit rng))
+  (exposure, sightings) = (park.exposure(park.slabs[0]), park.slabs[0].skyline)
+  for at in start..start + 1440 {
+    // Following the sun by the second is slow, so it's only done where it's near the skyline.
+    position = exposure.sun_at(at)
+    above = as_float(position.elevation) - plain_height(sightings, as_float(position.bearing))
+    if not (0.0 < above < 3.0 or (above > 0.0 and rng.chance(0.02))) { continue }
+
+    clearance = least_clearance(park.location, sightings, at)
+    if exposure.light_in(at) is :night | :behind_skyline {
+      expect clearance < 0.8
+    } else {
+      expect clearance > 0.499
+    }
   }
 }
 
