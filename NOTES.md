@@ -20,6 +20,7 @@
 
 ## Other rules
 - Light is good while the sun is 3° to 20° above the slab's own surface, and at least half a degree above its skyline.
+- Periods, extra tours and the sample print go by the straight lines between the sightings. A minute is judged by the sun's lowest height in it, and the highest point that the sun passes in it, however narrow. That caution costs at most 0.3°.
 - The whole walk is every leg from where tours gather to the slab. The legs are added up first, and the total is rounded up once. Only a plan and an extra tour count the walk back.
 - The board goes by whole minutes, and says to leave now all through a tour's leaving minute. Someone who sets off at the end of it arrives up to 59 seconds late, and so may get up to 59 seconds less of good light.
 - With no guides, a tour is a walk to one slab for one viewing period, and tours may overlap.

@@ -85,8 +85,8 @@ The proofs take the calculated position of the sun as given, and go by whole min
 
 On every board:
 
-- **No slab is recommended in the shade.** In every minute of a viewing period, the sun is above the slab's surface as the minute begins and ends, and above each whole degree of the skyline that it passes. This is proved from the location, tilt, facing and skyline that the park holds. A tour that's been sent isn't checked again if those are edited.
-- **The light is good.** At those times the sun is 3° to 20° above the surface and half a degree above the skyline, and a period doesn't end until that stops being so.
+- **No slab is recommended in the shade.** In every minute of a viewing period, the sun is above the slab's surface as the minute begins and ends, and above the skyline's straight lines at each hundredth of a degree that it passes. This is proved from the location, tilt, facing and skyline that the park holds. A tour that's been sent isn't checked again if those are edited.
+- **The light is good.** At those times the sun is 3° to 20° above the surface and half a degree above the skyline, and a period doesn't end until that stops being so. For the skyline, the sun is taken to be at its lowest all through each minute.
 - **There's time for the walk.** A tour allows for all of its legs, rounded up to a minute, if it sets off as its leaving minute begins. With no guides, it gets at least five minutes of good light, and the tours are in the order that they leave.
 - **No tour is suggested or planned on a closed trail,** whatever the capitals or the spaces between the words of its name. The main countdown goes by the soonest listed period on an open trail.
 - **Every slab is listed,** in the order of the period that's shown for it, and then of its name.
@@ -111,7 +111,8 @@ To find good light quickly, the program skips the minutes in which the sun is to
 
 - The sun's position, against published examples and a second set of formulas. The proofs have their own copy of the formula for its angle to a slab, and that this is the right formula is tested against another.
 - That no skip jumps over good light. A plain model tries every minute of random days, and of whole years at slabs that go months without light.
-- That the sun stays clear between the ends of a minute, and that no tour is listed twice.
+- That the sun stays clear between the ends of a minute, and that judging by whole minutes costs no more than 0.3° of its height above the skyline. It's followed by the second at random slabs.
+- That no tour is listed twice.
 - That different trails are told apart, and that invisible characters and styles of apostrophe or dash don't make another trail. What counts as a capital or a space is up to the Unicode library.
 - That the plan follows its rule: the order of the periods and of the list, that each period gets a tour if one fits and no second one, and the reasons for having none. A plain model tries every minute and every guide in random parks. One step is proved: given the minutes in which a tour may leave, it gets the earliest in which a guide is free, and the lowest-numbered such guide.
 - That the rest of the plan stays as it is while each tour is sent on time, with no extra ones. Random parks are worked for 30 hours, some across a change of the clocks.

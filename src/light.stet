@@ -1,5 +1,5 @@
 // How the sun falls on one slab, and whether that shows its prints.
-import ./skyline { Skyline, passes }
+import ./skyline { Skyline, height_at, passes }
 import ./sun { Degrees, Latitude, Longitude, Position, as_float }
 
 // Light is good while the sun is this far above the slab's own surface. Any lower and the rock's
@@ -84,12 +84,14 @@ pub spec fn is_good(exposure: Exposure, minute: Minute) -> Bool {
   if not (Int.min_value() <= minute < Int.max_value()) { return false }
   from = sun.at_minute(exposure.latitude, exposure.longitude, minute)
   to = sun.at_minute(exposure.latitude, exposure.longitude, minute + 1)
-  lowest = min(from.elevation, to.elevation)
-  is_raking(exposure, from) and is_raking(exposure, to) and every degree in 0..360 {
-    if passes(from.bearing, to.bearing, degree) {
-      exposure.skyline.heights[degree] + 0.5 <= lowest
-        and exposure.skyline.heights[(degree + 1) % 360] + 0.5 <= lowest
-    }
+  is_raking(exposure, from) and is_raking(exposure, to) and is_clear(exposure.skyline, from, to)
+}
+
+// The sun is taken to be at its lowest all the way, which costs no more than it moves in a minute.
+spec fn is_clear(skyline: Skyline, from: Position, to: Position) -> Bool {
+  lowest = min(from.elevation, to.elevation).units
+  every bearing in 0..36_000 {
+    if passes(from.bearing, to.bearing, bearing) { height_at(skyline, bearing) + 50 <= lowest }
   }
 }
 
@@ -106,13 +108,7 @@ pub spec fn is_sunlit(exposure: Exposure, minute: Int) -> Bool {
   if not (Int.min_value() <= minute < Int.max_value()) { return false }
   from = sun.at_minute(exposure.latitude, exposure.longitude, minute)
   to = sun.at_minute(exposure.latitude, exposure.longitude, minute + 1)
-  lowest = min(from.elevation, to.elevation)
-  is_in_front(exposure, from) and is_in_front(exposure, to) and every degree in 0..360 {
-    if passes(from.bearing, to.bearing, degree) {
-      exposure.skyline.heights[degree] + 0.5 <= lowest
-        and exposure.skyline.heights[(degree + 1) % 360] + 0.5 <= lowest
-    }
-  }
+  is_in_front(exposure, from) and is_in_front(exposure, to) and is_clear(exposure.skyline, from, to)
 }
 
 // Like `is_raking`, but for any angle above the surface.
@@ -129,7 +125,7 @@ pub fn Exposure.light_in(self, minute: Minute) -> Light {
   from = @sun_at(minute)
   to = @sun_at(minute + 1)
   elevation = min(from.elevation, to.elevation)
-  prove passes(from.bearing, to.bearing, from.bearing.units / 100)
+  prove passes(from.bearing, to.bearing, from.bearing.units)
   if elevation < 0 { return :night }
   if elevation < @skyline.highest_between(from.bearing, to.bearing) + clearance {
     return :behind_skyline

@@ -50,11 +50,21 @@ fn Judge.is_lit_from(self, minute: Minute, least: F64, limit: F64) -> Bool {
   if not (least <= @angle_to(to) < limit) { return false }
 
   // The sun goes the short way around.
-  (a, b) = (from.bearing.units / 100, to.bearing.units / 100)
+  (a, b) = (from.bearing.units, to.bearing.units)
   (low, high) = (min(a, b), max(a, b))
-  (first, last) = if high - low <= 180 { (low, high) } else { (high, low + 360) }
-  lowest = min(from.elevation.units, to.elevation.units)
-  every degree in first..=last + 1 { @heights[degree % 360] + 50 <= lowest }
+  (first, last) = if high - low <= 18_000 { (low, high) } else { (high, low + 36_000) }
+
+  // Straight lines are highest at an end of that way, or where two of them meet.
+  ceiling = min(from.elevation.units, to.elevation.units) - 50
+  @is_under(first, ceiling)
+    and @is_under(last, ceiling)
+    and every degree in first.ceil_div(100)..last / 100 + 1 { @heights[degree % 360] <= ceiling }
+}
+
+// Whether the skyline is no higher than `ceiling` at this bearing. Both are in hundredths.
+fn Judge.is_under(self, bearing: Int, ceiling: Int) -> Bool {
+  (left, right) = (@heights[bearing / 100 % 360], @heights[(bearing / 100 + 1) % 360])
+  (right - left) * (bearing % 100) <= (ceiling - left) * 100
 }
 
 // The first run of good minutes from `start` on, if one begins before `end`.

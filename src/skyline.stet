@@ -4,6 +4,7 @@ part proofs/skyline
 import ./sun { Bearing, Degrees }
 
 pub type WholeBearing = Int where 0 <= it < 360
+pub type FineBearing = Int where 0 <= it < 36_000  // In hundredths of a degree.
 pub type Height = Degrees where 0 <= it <= 90
 
 // How high the skyline stands above the level horizon, in one direction.
@@ -16,8 +17,8 @@ fn is_clockwise(sightings: [Sighting]) -> Bool {
   every i in 1..sightings.size { sightings[i - 1].bearing < sightings[i].bearing }
 }
 
-// The skyline's height at each whole degree. Sightings are at whole degrees too, so between two of
-// these it's never above both.
+// The skyline's height at each whole degree. Sightings are at whole degrees too, so it's straight
+// from each of these to the next.
 pub data Skyline { heights: [Height; 360] }
 
 // The height of the straight line between the sightings on each side of this bearing, in hundredths
@@ -28,18 +29,19 @@ pub spec fn sighted_height(sightings: [Sighting], degree: Int) -> Int {
   (first, last) = (sightings[0], sightings[sightings.size - 1])
   across_north = first.bearing + 360 - last.bearing
   match sightings.find_where(sighting => sighting.bearing > degree) {
-    none => on_line(last.height, first.height, across_north, degree - last.bearing)
-    some(0) => on_line(last.height, first.height, across_north, degree + 360 - last.bearing)
+    none => on_line(last.height.units, first.height.units, across_north, degree - last.bearing)
+    some(0) =>
+      on_line(last.height.units, first.height.units, across_north, degree + 360 - last.bearing)
     some(next) => {
       (from, to) = (sightings[next - 1], sightings[next])
-      on_line(from.height, to.height, to.bearing - from.bearing, degree - from.bearing)
+      on_line(from.height.units, to.height.units, to.bearing - from.bearing, degree - from.bearing)
     }
   }
 }
 
-spec fn on_line(from: Height, to: Height, length: Int, along: Int) -> Int {
+pub spec fn on_line(from: Int, to: Int, length: Int, along: Int) -> Int {
   if length <= 0 { return 0 }
-  (from.units * (length - along) + to.units * along).ceil_div(length)
+  (from * (length - along) + to * along).ceil_div(length)
 }
 
 pub spec fn is_drawn_from(skyline: Skyline, sightings: [Sighting]) -> Bool {
@@ -85,42 +87,49 @@ pub fn Skyline.lowest_near(self, bearing: Bearing, reach: WholeBearing) -> Heigh
   lowest
 }
 
-// Whether a sun that moves between these bearings, the short way around, is ever within the degree
-// that begins at `degree`.
-pub spec fn passes(from: Bearing, to: Bearing, degree: Int) -> Bool {
-  low = min(from.units, to.units) / 100
-  high = max(from.units, to.units) / 100
-  if high - low <= 180 { low <= degree <= high } else { degree <= low or high <= degree }
+// The height of the straight line between the whole degrees on each side of a bearing.
+pub spec fn height_at(skyline: Skyline, bearing: FineBearing) -> Int {
+  (left, right) = (skyline.heights[bearing / 100], skyline.heights[(bearing / 100 + 1) % 360])
+  on_line(left.units, right.units, 100, bearing % 100)
+}
+
+// Whether a sun that moves between these bearings, the short way around, is ever at `bearing`.
+pub spec fn passes(from: Bearing, to: Bearing, bearing: FineBearing) -> Bool {
+  (low, high) = (min(from.units, to.units), max(from.units, to.units))
+  if high - low <= 18_000 { low <= bearing <= high } else { bearing <= low or high <= bearing }
 }
 
 // The highest that the skyline gets on the sun's way from one bearing to another. A spire can hide
 // the sun for less than a minute, so looking at the two ends isn't enough.
 pub fn Skyline.highest_between(self, from: Bearing, to: Bearing) -> Height {
-  claim every degree in 0..360 {
-    if passes(from, to, degree) {
-      @heights[degree] <= result and @heights[(degree + 1) % 360] <= result
-    }
+  claim every bearing in 0..36_000 {
+    if passes(from, to, bearing) { height_at(self, bearing) <= result.units }
   }
 
-  claim any degree in 0..360 {
-    passes(from, to, degree)
-      and (@heights[degree] == result or @heights[(degree + 1) % 360] == result)
+  claim any bearing in 0..36_000 {
+    passes(from, to, bearing) and height_at(self, bearing) == result.units
   }
 
-  low = min(from.units, to.units) / 100
-  high = max(from.units, to.units) / 100
-  if high - low <= 180 { return @highest_of(low, high) }
-  max(@highest_of(0, low), @highest_of(high, 359))
+  (low, high) = (min(from.units, to.units), max(from.units, to.units))
+  if high - low <= 18_000 { return @highest_of(low, high) }
+  max(@highest_of(0, low), @highest_of(high, 35_999))
 }
 
-// The highest point from the start of the first degree to the end of the last.
-fn Skyline.highest_of(self, first: WholeBearing, last: WholeBearing) -> Height {
-  claim every degree in first..=last { @heights[degree] <= result }
-  claim @heights[(last + 1) % 360] <= result
-  claim result == @heights[(last + 1) % 360]
-    or any degree in first..=last { @heights[degree] == result }
+fn Skyline.highest_of(self, first: FineBearing, last: FineBearing) -> Height {
+  require first <= last
 
-  var highest = @heights[(last + 1) % 360]
-  for degree in first..last + 1 { highest = max(highest, @heights[degree]) }
+  claim every bearing in first..=last { height_at(self, bearing) <= result.units }
+  claim any bearing in first..=last { height_at(self, bearing) == result.units }
+
+  var highest = @height(last)
+  for bearing in first..last { highest = max(highest, @height(bearing)) }
   highest
+}
+
+fn Skyline.height(self, bearing: FineBearing) -> Height {
+  claim result.units == height_at(self, bearing)
+
+  (degree, along) = (bearing / 100, bearing % 100)
+  (left, right) = (@heights[degree].units, @heights[(degree + 1) % 360].units)
+  Degrees.units((left * (100 - along) + right * along).ceil_div(100))
 }

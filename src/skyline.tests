@@ -26,7 +26,13 @@ test "the skyline goes through every sighting" (sightings: Sightings) {
 test "a spire counts only if the sun passes it" {
   skyline = sighted([(0, 40), (1, 2), (99, 2), (100, 60), (101, 2), (359, 2)])
   expect skyline.highest_between(97.5, 103) == 60 and skyline.highest_between(103, 97.5) == 60
-  expect skyline.highest_between(99.2, 99.4) == 60
+  expect skyline.highest_between(99.9, 100.1) == 60
   expect skyline.highest_between(98.2, 98.4) == 2 and skyline.highest_between(101, 101.2) == 2
-  expect skyline.highest_between(357, 3) == 40 and skyline.highest_between(359.5, 359.7) == 40
+  expect skyline.highest_between(357, 3) == 40 and skyline.highest_between(359.9, 0.1) == 40
+}
+
+test "on a slope, only the part that the sun passes counts" {
+  skyline = sighted([(0, 40), (1, 2), (99, 2), (100, 60), (101, 2), (359, 2)])
+  expect skyline.highest_between(99.2, 99.4) == 25.2 and skyline.highest_between(100.7, 100.5) == 31
+  expect skyline.highest_between(359.5, 359.7) == 28.6
 }

@@ -7,7 +7,7 @@ import ./light { Minute }
 import ./park { Guide, Location, Park, Slab }
 import ./periods { Period }
 import ./plan { PlannedTour }
-import ./skyline { passes, sighted_height }
+import ./skyline { FineBearing, on_line, passes, sighted_height }
 import ./sun { Position }
 
 pub proof fn nobody_is_sent_into_the_shade(board: Board) {
@@ -70,12 +70,15 @@ spec fn is_above_surface(slab: Slab, position: Position) -> Bool {
 
 spec fn is_above_skyline(slab: Slab, from: Position, to: Position) -> Bool {
   lowest = min(from.elevation, to.elevation).units
-  every degree in 0..360 {
-    if passes(from.bearing, to.bearing, degree) {
-      sighted_height(slab.skyline, degree) < lowest
-        and sighted_height(slab.skyline, (degree + 1) % 360) < lowest
-    }
+  every bearing in 0..36_000 {
+    if passes(from.bearing, to.bearing, bearing) { height_as_entered(slab, bearing) < lowest }
   }
+}
+
+spec fn height_as_entered(slab: Slab, bearing: FineBearing) -> Int {
+  left = sighted_height(slab.skyline, bearing / 100)
+  right = sighted_height(slab.skyline, (bearing / 100 + 1) % 360)
+  on_line(left, right, 100, bearing % 100)
 }
 
 proof fn holds_as_entered(park: Park, slab: Slab, period: Period) {

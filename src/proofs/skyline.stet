@@ -19,8 +19,12 @@ proof fn follows_line(sightings: Sightings, index: Size, span: Int, step: Int) {
   require index < sightings.size, 0 <= step < span
   require sightings[index].bearing + span == bearing_of(sightings, index + 1)
 
-  claim sighted_height(sightings, (sightings[index].bearing + step) % 360)
-    == on_line(sightings[index].height, sightings[(index + 1) % sightings.size].height, span, step)
+  claim sighted_height(sightings, (sightings[index].bearing + step) % 360) == on_line(
+    sightings[index].height.units,
+    sightings[(index + 1) % sightings.size].height.units,
+    span,
+    step,
+  )
 
   prove every i in 0..=index { sightings[i].bearing <= sightings[index].bearing }
 }
