@@ -17,6 +17,7 @@
 10. While each planned tour is sent on time, no extra one is sent and nothing is changed, the rest of the plan stays as it is.
 11. An extra tour is saved, shared, shown and canceled just as any other sent tour is.
 12. What I type into a form never acts on the board before I finish or cancel that form.
+13. A guide who's out on a closed trail is warned of until their time back.
 
 ## Other rules
 - Light is good while the sun is 3° to 20° above the slab's own surface, and at least half a degree above its skyline.
@@ -56,7 +57,8 @@
 - If two copies' changes to the hours would together leave Opens no earlier than Closes, the one that's saved later is refused whole.
 - A sent tour keeps its guide and times, and its period gets no further planned tour that day. If an edit moves the light, that goes for any period of the slab that overlaps the one that it was sent to. A slab that's deleted and added again is another slab.
 - A guide is out from the sending until the time back, even if the clock is set back, or Guides is lowered. With 0 guides, those who are out are listed above the usual tours.
-- A tour that's out shows its slab's present name, or the last that it had. The warning is for the trail that it was sent on, and for the one that its slab is on now, or was deleted from. It shows in previews too.
+- A tour that's out shows its slab's present name, or the last that it had. The warning is for the trail that it was sent on, and for the one that its slab is on now, or was deleted from. It shows in previews too. An edit that's refused counts for neither.
+- A copy that sees the name or trail of a guide's slab changed by hand saves that in the tour, though its ranger changed nothing. If it can't, it says so as for any change, until another copy has saved it or the guide is back.
 - Once it's made, a sending is refused only if the guide has another sent tour that overlaps it. It stands if another copy has meanwhile closed the trail, deleted the slab, changed the settings or sent another guide to the same period.
 - Sendings are identical if they have the same guide, slab and times. Canceling one that was never saved doesn't cancel another copy's, and an unsaved one doesn't bring back a tour that was seen in the file and then canceled.
 - The file isn't a log. Sending a guide drops that guide's tours that were back two days or more before.

@@ -53,6 +53,8 @@ Each day's viewing periods on open trails are taken in the order that they end. 
 
 A guide's number sends them. The tour is saved, and heads the live list, marked "out", until its time back. Nothing that's edited afterward changes its guide or times. If its trail is closed meanwhile, a warning stays on the screen.
 
+The row and the warning follow the slab if it's renamed or moved to another trail, and keep the last of those if it's deleted, even by hand. That goes for every copy and after a restart, once saves work. **What no running copy ever saw can't be known.** Copies read the file about once a second, so if you move a slab by hand and delete it before one has looked, there's no warning for its new trail. What a copy saw is also lost if it quits before it can save that, or before the tour reaches the file. If copies that couldn't save saw different changes, the first to save may settle it.
+
 **Guides are taken to be back on time.** The board can't know that one is late or early. At the time back, the row and any warning go, and the guide can be sent again. To free a guide sooner, press their number and then `y`. That forgets the tour, so its period may be offered again.
 
 ## Extra tours
@@ -77,7 +79,7 @@ The program can't know whether you're respelling a trail or moving a slab. So wh
 
 Several copies can run on one file. An edit or a deletion is for the slab that you chose, and is refused if another copy has renamed that slab meanwhile. If two copies send one guide on overlapping tours, the one that's saved later is refused. Identical sendings count once. If they send different guides to one period, both tours stand.
 
-To tell slabs apart, the program puts an `id` in the file for each one that it adds or renames. A file that you write by hand needs none. But a slab without an id is known only by its name, and so is one whose id you've removed, or pasted into a second slab. If you give such a slab's name to another by hand, while a copy has an edit or a deletion of it open or unsaved, that change goes to the slab that has the name now. If you just rename it, it counts as deleted. Versions from before ids can't open a file that has one, and versions from before the day plan can't open a file that this one has saved.
+To tell slabs apart, the program puts an `id` in the file for each one that it adds or renames. A file that you write by hand needs none. But a slab without an id is known only by its name, and so is one whose id you've removed, or pasted into a second slab. If you give such a slab's name to another by hand, while a copy has an edit or a deletion of it open or unsaved, that change goes to the slab that has the name now. If you just rename it, it counts as deleted. A tour that's out also loses track of a slab that's renamed in any way after its id was removed. Versions from before ids can't open a file that has one, and versions from before the day plan can't open a file that this one has saved.
 
 ## What's proved
 
@@ -117,7 +119,7 @@ To find good light quickly, the program skips the minutes in which the sun is to
 - That the plan follows its rule: the order of the periods and of the list, that each period gets a tour if one fits and no second one, and the reasons for having none. A plain model tries every minute and every guide in random parks. One step is proved: given the minutes in which a tour may leave, it gets the earliest in which a guide is free, and the lowest-numbered such guide.
 - That the rest of the plan stays as it is while each tour is sent on time, with no extra ones. Random parks are worked for 30 hours, some across a change of the clocks.
 - Which period an extra tour counts for. The plain model sends them at random too, and plans around them.
-- That a number sends or cancels the right tour, the question that `s` asks, the warning about a closed trail, and that no sending is lost untold. Three copies send and cancel planned and extra tours at random, with failing saves.
+- That a number sends or cancels the right tour, the question that `s` asks, the warning about a closed trail, and that no sending is lost untold. Three copies send and cancel planned and extra tours at random, with failing saves. They also move and delete a guide's slab, by keys and by hand, while some of them miss changes.
 - All that's on the screen. The printed leaving times, countdowns, walks and periods are compared with the model's in eight time zones, around changes of the clocks and in previews. Long names are tried in both lists, from 80 columns up. The print's shadow is tried with the sun on every side.
 - That the question is asked when it should be, and that an edit carries the key that was pressed.
 - That no two slabs get the same id, that copies agree on ids, and that slabs without one aren't mixed up. Two copies make random changes with failing saves, and the file is edited by hand.

@@ -8,7 +8,8 @@ import ./extra_tour { Obstacle }
 import ./fields
 import ./form { Answer, Form }
 import ./light { Minute }
-import ./park { Change, Guide, Name, Park, Refused, Slab, is_listed, reopens }
+import ./memory { Memory }
+import ./park { Change, Guide, Name, Park, Refused, Replay, Slab, is_listed, reopens }
 import ./periods { Period }
 import ./roster { Roster, SentTour }
 import ./trails
@@ -44,6 +45,7 @@ pub type App {
   pub refused: List<Refused> = [],
   saved_closures: List<Name>,  // Those in the file when it was last read.
   saved_tours: Roster,         // Likewise.
+  memory: Memory,
   pub file_problem: Text? = none,
   // Slabs change places as time passes, so the selection goes by identity, or failing that by name.
   selected_identity: Text = "",
@@ -65,9 +67,12 @@ spec fn is_live(board: Board, now: Moment) -> Bool {
 }
 
 pub fn App.new(take park: Park, now: Moment) -> App {
+  var seen = Memory.new()
+  park.sent = seen.read(park, minute_of(now))
   var app = App {
     saved_closures: park.closed_trails,
     saved_tours: park.sent,
+    memory: seen,
     board: live_board(park, now),
     now,
   }
@@ -217,13 +222,32 @@ fn is_worth_saving(change: Change, saved_closures: [Name], saved_tours: Roster) 
   }
 }
 
-// Once a sending is in the file, making it again could only undo someone's canceling it.
-fn still_to_save(change: Change, saved_tours: Roster) -> Change {
-  if change is :send(tour) and saved_tours.has(tour) { :save_again } else { change }
+// Once a sending is in the file, making it again could only undo someone's canceling it. Until
+// then, it keeps up with its slab.
+fn still_to_save(change: Change, file: Park) -> Change {
+  :send(tour) = change else return change
+  if file.sent.has(tour) { :save_again } else { :send(tour.with_label(file.label_of(tour))) }
+}
+
+pub fn App.needs_saving(self) -> Bool { not @unsaved.is_empty() or @memory.has_corrections() }
+
+// Adds what this copy knows, and the changes that were made here, to what the file holds.
+pub fn App.merge_into(edit self, edit saved: Park) -> Replay {
+  saved.sent = @memory.read(saved, minute_of(@now))
+  saved.catch_up(@board.park, @unsaved)
 }
 
 // `saved` is what the file holds now, which includes every change that was made here but `refused`.
 pub fn App.mark_saved(edit self, take saved: Park, refused: [Refused]) {
+  // If a slab was edited and deleted in one save, the file never shows its last label.
+  for change in @unsaved {
+    :edit_slab(before, after, _) = change else continue
+    if after.label() != before.label() and not refused.any(it => it.change == change) {
+      @memory.note(before.identity(), after.label())
+    }
+  }
+
+  @memory.mark_saved(saved)
   @unsaved.clear()
   @refused.extend(refused)
   @file_problem = none
@@ -237,12 +261,12 @@ pub fn App.take_up(edit self, take saved: Park) {
     @board.park.closed_trails.has(closed) or any change in old @unsaved { reopens(change, closed) }
   }
 
-  (closures, tours) = (copy saved.closed_trails, copy saved.sent)
-  replay = saved.catch_up(@board.park, @unsaved)
+  file = copy saved
+  replay = @merge_into(edit saved)
   @unsaved = replay.made
-    .filter(change => is_worth_saving(change, closures, tours))
-    .map(change => still_to_save(change, tours))
-  (@saved_closures, @saved_tours) = (closures, tours)
+    .filter(change => is_worth_saving(change, file.closed_trails, file.sent))
+    .map(change => still_to_save(change, file))
+  (@saved_closures, @saved_tours) = (file.closed_trails, file.sent)
   @refused.extend(replay.refused)
   if saved != @board.park { @show_park(saved) }
 }
@@ -370,7 +394,7 @@ fn App.explain(self, obstacle: Obstacle, guide: Guide, slab: Slab) -> Text {
 
 pub fn App.whereabouts(self, tour: SentTour) -> Text {
   back = Viewpoint { zone: @zone(), moment: @now }.leaving_time(tour.back)
-  "Guide {tour.guide} is out at {@board.park.name_of_destination(tour)} until {back}."
+  "Guide {tour.guide} is out at {@board.park.label_of(tour).name} until {back}."
 }
 
 pub fn App.selected_row(self) -> Size {

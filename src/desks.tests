@@ -45,7 +45,7 @@ pub fn Desk.sync(edit self) {
 pub fn Desk.press(edit self, keys: Str) {
   @session.send_keys(keys)
   _ = @screen()
-  if not @app.unsaved.is_empty() { @sync() }
+  if @app.needs_saving() { @sync() }
 }
 
 pub fn Desk.wait_until(edit self, clock: Str) { @app.tick(on_the_day(clock)) }

@@ -116,3 +116,93 @@ test "however a slab is moved and deleted, every copy ends with the last that an
   var restarted = start_copy("08:45:00")
   restarted.expect_warning(name, name)
 }
+
+// Guide 1 is out at Sunset Ledge, which can be renamed by hand, and Rim East and Gorge are closed.
+fn start_with_one_out(can_save: Bool = true) -> Desk {
+  park = Park { ..park_with_ids(), closed_trails: ["Rim East", "Gorge"] }
+  io.save("park.json", park.to_json())
+  var desk = Desk { ..start_copy("08:45:00"), can_save }
+  desk.press("1")
+  desk
+}
+
+test "a move by hand is saved by the first copy to see it, even one that starts later" {
+  var desk = start_with_one_out()
+  move_by_hand("Sunset Ledge", "Dusk", "Rim East")
+  if each(true, false) { desk = start_copy("08:45:00") }
+  desk.sync()
+  delete_by_hand("Dusk")
+  var restarted = start_copy("08:45:00")
+  restarted.expect_warning()
+}
+
+test "the warning outlasts a deletion in an editor that has had the file open since the move" {
+  var desk = start_with_one_out()
+  move_by_hand("Sunset Ledge", "Dusk", "Rim East")
+  in_editor = park_on_disk()
+  desk.sync()
+  io.save("park.json", without(in_editor, "Dusk").to_json())
+  desk.sync()
+  var restarted = start_copy("08:45:00")
+  restarted.expect_warning()
+}
+
+test "a copy says if it can't save a move that it saw, until another has or the guide is back" {
+  var ann = Desk { ..start_with_one_out(), can_save: false }, bo = start_copy("08:45:00")
+  move_by_hand("Sunset Ledge", "Dusk", "Rim East")
+  ann.sync()
+  expect ann.screen().contains("Not saved")
+  if each(true, false) { bo.sync() } else { ann.wait_until("10:22:00") }
+  ann.sync()
+  expect ann.app.file_problem is none and not ann.app.needs_saving()
+}
+
+test "a copy that missed a slab's move back doesn't undo it" {
+  var ann = start_with_one_out(), bo = start_copy("08:45:00")
+  bo.move("Sunset Ledge", "Dusk", "Rim East")
+  ann.sync()
+  bo.move("Dusk", "Night", "Gorge")
+  ann.sync()
+  bo.move("Night", "Dusk", "Rim East")
+  if each(true, false) { bo.press("dy") } else { delete_by_hand("Dusk") }
+  ann.sync()
+  ann.expect_warning()
+  expect park_on_disk() == ann.app.board.park
+}
+
+test "a sender who never saw the move is told by the copy that made it, even in a single save" {
+  var ann = start_with_one_out(can_save: false), bo = start_copy("08:45:00")
+  bo.can_save = each(true, false)
+  bo.move("Sunset Ledge", "Dusk", "Rim East")
+  bo.press("dy")
+  (ann.can_save, bo.can_save) = (true, true)
+  for _ in 0..2 {
+    bo.sync()
+    ann.sync()
+  }
+
+  ann.expect_warning()
+}
+
+test "an edit that's refused leaves no trace in a tour" {
+  var desk = start_with_one_out(can_save: each(true, false))
+  desk.can_save = false
+  desk.move("Sunset Ledge", "Dusk", "Rim East")
+  desk.sync()
+  delete_by_hand("Sunset Ledge")
+  desk.can_save = true
+  desk.sync()
+  expect desk.screen().contains("Sunset Ledge wasn't edited")
+  expect desk.rows()[0] == "08:45 out 1 Sunset Ledge 10:22"
+    and not desk.screen().contains("Warning")
+}
+
+test "the warning outlasts a slab whose id was taken out by hand" {
+  var desk = start_with_one_out()
+  io.save("park.json", Park { ..park_on_disk(), slabs: sample_park(two_guides).slabs }.to_json())
+  desk.sync()
+  desk.can_save = each(true, false)
+  desk.move("Sunset Ledge", "Sunset Ledge", "Rim East")
+  desk.press("dy")
+  desk.expect_warning(name: "Sunset Ledge")
+}

@@ -29,9 +29,7 @@ type Failure { message: LogLine }
 
 fn keep_in_sync(path: Path, edit app: App) {
   is_due = ui.every("sync", sync_interval)
-  if is_due or (not app.unsaved.is_empty() and app.file_problem is none) {
-    park_file.sync(path, edit app)
-  }
+  if is_due or (app.needs_saving() and app.file_problem is none) { park_file.sync(path, edit app) }
 }
 
 // Takes over the terminal, runs a view until it ends, and then puts the terminal back.
@@ -62,7 +60,7 @@ fn run_clock(path: Path, edit app: App) -> ui.Ending {
 }
 
 fn finish_saving(path: Path, edit app: App) {
-  if not app.unsaved.is_empty() {
+  if app.needs_saving() {
     park_file.save(path, edit app) catch e {
       print_refusals(app)
       Console.print(app.board.park.to_json())

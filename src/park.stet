@@ -4,7 +4,7 @@ import tzdata
 import unicode
 import zone { Zone }
 import ./light { Exposure, Facing, Tilt }
-import ./roster { Roster, SentTour }
+import ./roster { Label, Roster, SentTour }
 import ./skyline { Sighting, Sightings, Skyline }
 import ./sun { Latitude, Longitude }
 import ./trails
@@ -92,6 +92,8 @@ fn has_distinct_names(slabs: [Slab]) -> Bool {
 // It's the same in every copy, and stays the same when the slab is renamed.
 pub fn Slab.identity(self) -> Text { @id else unicode.name_key(@name) }
 
+pub fn Slab.label(self) -> Label { Label { name: @name, trail: @trail } }
+
 // Whether this one of `slabs` is the one that a ranger chose, and hasn't been renamed since. If the
 // chosen slab's id was taken out of the file by hand, there's only the name to go by.
 pub fn Slab.is_still(self, chosen: Slab, slabs: [Slab]) -> Bool {
@@ -143,22 +145,24 @@ pub fn Park.destination(self, tour: SentTour) -> Size? {
   @position_of(tour.slab_identity, tour.slab_name)
 }
 
-pub fn Park.name_of_destination(self, tour: SentTour) -> Name {
-  if @destination(tour) is some(index) { @slabs[index].name } else { tour.slab_name }
+// That slab's name and trail now, or else the last that it's known to have had.
+pub fn Park.label_of(self, tour: SentTour) -> Label {
+  if @destination(tour) is some(index) { @slabs[index].label() } else { tour.label() }
 }
 
-pub fn Park.trail_of_destination(self, tour: SentTour) -> Name {
-  if @destination(tour) is some(index) {
-    @slabs[index].trail
-  } else {
-    tour.last_trail else tour.trail
-  }
+// Gives this label to the tours that were sent to a slab, which they find as `position_of` does.
+fn relabel_tours(edit sent: Roster, slab: Slab, label: Label) {
+  identity = slab.identity()
+  sent.relabel(tour => {
+    is_named = slab.id is none and is_same_name(slab.name, tour.slab_name)
+    if tour.slab_identity == identity or is_named { label } else { none }
+  })
 }
 
 // If the slab's trail was edited after the tour left, either name may be the one that's closed.
 pub fn Park.closed_trail_of(self, tour: SentTour) -> Name? {
   if @is_closed(tour.trail) { return tour.trail }
-  present = @trail_of_destination(tour)
+  present = @label_of(tour).trail
   if @is_closed(present) { present } else { none }
 }
 
@@ -290,12 +294,14 @@ pub fn Park.apply(edit self, change: Change) {
     :edit_slab(before, after, choice) => {
       if choice is :close_new_trail { _ = @closed_trails.push_unique(after.trail) }
       current = @find(before) else return
+      edited = current.edited(before, after)
+      relabel_tours(edit @sent, current, edited.label())
 
       // allow(slow-guard): as above.
-      @slabs = without(@slabs, before) + [current.edited(before, after)]
+      @slabs = without(@slabs, before) + [edited]
     }
     :remove_slab(chosen) => {
-      if @find(chosen) is some(deleted) { @sent.remember(deleted) }
+      if @find(chosen) is some(deleted) { relabel_tours(edit @sent, deleted, deleted.label()) }
 
       // allow(slow-guard): as above.
       @slabs = without(@slabs, chosen)
@@ -303,7 +309,7 @@ pub fn Park.apply(edit self, change: Change) {
     :close_trail(trail) => _ = @closed_trails.push_unique(trail)
     :reopen_trail(trail) => @closed_trails.retain(closed => not trails.is_same(closed, trail))
     :withdraw_closure(_) => {}  // Only `catch_up` knows which closures came from the file.
-    :send(tour) => @sent.send(tour)
+    :send(tour) => @sent.send(tour.with_label(@label_of(tour)))
     :cancel(tour) => @sent.cancel(tour)
     :save_again => {}
   }

@@ -16,13 +16,19 @@ pub fn load(path: Path) -> Park? {
 // Saves this copy's changes and takes up the others'. If the file is missing, the park on the
 // screen is written.
 pub fn save(path: Path, edit app: App) {
-  if app.unsaved.is_empty() and load(path) is some(saved) { return app.mark_saved(saved, []) }
+  if app.unsaved.is_empty() and load(path) is some(saved) {
+    app.take_up(saved)
+    app.file_problem = none
+    if not app.needs_saving() { return }
+  }
 
-  shown = app.board.park
-  var merged = copy shown, refused = List<Refused>()
+  var merged = copy app.board.park, refused = List<Refused>()
   io.update(path, wait: longest_wait, contents => {
-    merged = if contents is some(bytes) { Park.from_json(bytes) } else { shown }
-    refused = merged.catch_up(shown, app.unsaved).refused
+    if contents is some(bytes) {
+      merged = Park.from_json(bytes)
+      refused = app.merge_into(edit merged).refused
+    }
+
     merged.to_json().into_bytes()
   })
 
@@ -32,7 +38,7 @@ pub fn save(path: Path, edit app: App) {
 // Saves, or else puts the problem on the screen.
 pub fn sync(path: Path, edit app: App) {
   save(path, edit app) catch e {
-    if app.unsaved.is_empty() {
+    if not app.needs_saving() {
       app.file_problem = "Can't read the park: {e}"
       return
     }

@@ -48,13 +48,14 @@ fn plan_rows(app: App, viewpoint: Viewpoint) -> List<PlanRow> {
 }
 
 fn out_cells(park: Park, viewpoint: Viewpoint, tour: SentTour) -> Cells {
+  label = park.label_of(tour)
   Cells {
     leave: viewpoint.leaving_time(tour.leave),
     wait: "out",
     guide: "{tour.guide}",
-    slab: park.name_of_destination(tour),
+    slab: label.name,
     back: viewpoint.time_back(tour.leave, tour.back),
-    trail: park.trail_of_destination(tour),
+    trail: label.trail,
     walking: "",
     viewing: "",
     style: Style { color: :cyan },

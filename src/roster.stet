@@ -1,6 +1,6 @@
 // The tours that have been sent, which keep their guides and times whatever happens to the park.
 import json { Json }
-import ./park { Guide, Name, Slab }
+import ./park { Guide, Name }
 import ./periods { Period }
 
 // A tour matters until its day is over, and no day is as long as this.
@@ -15,10 +15,13 @@ pub data SentTour {
   back: SavedMinute,
   viewing: Period,  // The period that it was sent to, or its stay if that has no good light.
   slab_identity: Text,
-  slab_name: Name,
+  slab_name: Name,           // The last that its slab was seen to have.
   trail: Name,               // The one that it was sent on.
-  last_trail: Name? = none,  // The one that its slab was on, if that's been deleted.
+  last_trail: Name? = none,  // The last that its slab was seen on, if the slab's label has changed.
 } where leave < back, "has to leave before it's back"
+
+// What a slab is called and which trail it's on. A tour keeps these, in case its slab is deleted.
+pub data Label { name: Name, trail: Name }
 
 pub type Roster { pub readonly tours: List<SentTour> = [] }
   // No guide is on two tours at once.
@@ -43,6 +46,13 @@ pub fn SentTour.is_same(self, other: SentTour) -> Bool {
     and @slab_identity == other.slab_identity
 }
 
+pub fn SentTour.label(self) -> Label { Label { name: @slab_name, trail: @last_trail else @trail } }
+
+pub fn SentTour.with_label(self, label: Label) -> SentTour {
+  if label == @label() { return self }
+  SentTour { ..self, slab_name: label.name, last_trail: label.trail }
+}
+
 pub fn Roster.has(self, tour: SentTour) -> Bool { @tours.any(sent => sent.is_same(tour)) }
 
 // Whether this tour's guide has another at the same time.
@@ -61,13 +71,9 @@ pub fn Roster.send(edit self, tour: SentTour) {
 
 pub fn Roster.cancel(edit self, tour: SentTour) { @tours.retain(sent => not sent.is_same(tour)) }
 
-// A slab that's deleted can no longer say what it's called or which trail it's on.
-pub fn Roster.remember(edit self, deleted: Slab) {
-  identity = deleted.identity()
+pub fn Roster.relabel(edit self, new_label: fn(SentTour) -> Label?) {
   for edit tour in @tours {
-    if tour.slab_identity == identity {
-      (tour.slab_name, tour.last_trail) = (deleted.name, deleted.trail)
-    }
+    if new_label(tour) is some(label) { tour = tour.with_label(label) }
   }
 }
 
