@@ -3,6 +3,7 @@
 import io
 import system { FakeDisk }
 import extra/term_ui as ui
+import extra/tui
 import ./app { App }
 import ./helpers { moment, sample_park }
 import ./park { Park, Settings }
@@ -29,10 +30,13 @@ pub fn start(settings: Settings, clock: Str = "00:00:00") -> Desk {
   start_copy(clock)
 }
 
+pub fn Desk.frame(edit self) -> tui.Frame {
+  @session.render((edit provider) => with ui.View = edit provider { view.show(edit @app) })
+}
+
 // With single spaces between its words.
 pub fn Desk.screen(edit self) -> Text {
-  frame = @session.render((edit provider) => with ui.View = edit provider { view.show(edit @app) })
-  frame.text().lines().map(line => line.words().list().join(" ")).join("\n")
+  @frame().text().lines().map(line => line.words().list().join(" ")).join("\n")
 }
 
 pub fn Desk.sync(edit self) {

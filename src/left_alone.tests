@@ -1,5 +1,6 @@
 // Where the lists are scrolled to when nobody is using the board.
 import io
+import random
 import system { FakeDisk }
 import extra/term_ui as ui
 import ./desks { Desk, escape, start_copy }
@@ -8,7 +9,10 @@ import ./park { Settings, Slab }
 
 with Fs, Disk, FileInfo, FileControl = FakeDisk.new()
 
+const down = "\x1b[B"
 const end_key = "\x1b[F"
+const wheel_over_slabs = "\x1b[<65;5;6M"
+const wheel_over_tours = "\x1b[<65;5;17M"
 
 fn start_with_ten_slabs(clock: Str, settings: Settings = Settings {}) -> Desk {
   var park = sample_park(settings)
@@ -61,5 +65,62 @@ test "a minute after the last key, both lists go back to the top, but not in a p
   } else {
     expect desk.slab_rows()[0].starts_with("Nursery Floor")
     expect desk.rows()[0].starts_with("08:42")
+  }
+}
+
+const any_keys = [
+  down,
+  "\x1b[A",
+  end_key,
+  "\x1b[6~",
+  "\t",
+  "c",
+  "d",
+  escape,
+  "?",
+  ".",
+  "n",
+  "1",
+  wheel_over_slabs,
+  wheel_over_tours,
+]
+
+test "whatever was pressed, a minute without a key shows both lists from the top" (seed: u64) {
+  var rng = random.new(seed)
+  var desk = start_with_ten_slabs("06:00:00", Settings { guides: rng.below(2) * 9 })
+  var is_left_alone = true, unused_for = 0s
+  for _ in 0..30 {
+    if rng.chance(0.6) {
+      desk.press(any_keys[rng.below(any_keys.size)])
+      (is_left_alone, unused_for) = (false, 0s)
+    } else {
+      chosen = copy desk.app.selected()?.slab
+      wait = [20s, 59s, 60s, 100m][rng.below(4)]
+      desk.app.tick(desk.app.now + wait)
+      unused_for += wait
+      is_left_alone = is_left_alone or unused_for >= 1m
+      _ = desk.screen()
+      expect desk.app.selected()?.slab == chosen
+    }
+
+    if desk.app.dialog is not none {
+      desk.press(escape)
+      (is_left_alone, unused_for) = (false, 0s)
+    }
+
+    name = copy (desk.app.selected()?.slab.name else panic("the park has slabs"))
+    expect desk.screen().contains("╭ {name} ─")
+    if is_left_alone and not desk.app.is_previewing {
+      expect desk.slab_rows()[0].starts_with(desk.app.board.outlooks[0].slab.name)
+      var unscrolled = Desk { app: desk.app, session: ui.Session.new((80, 24)) }
+      expect desk.rows() == unscrolled.rows()
+    } else {
+      expect desk.shows_slab(name)
+    }
+
+    // No other slab ever looks selected. The first line is the title bar.
+    for marked in ui.highlighted_text(desk.frame()).lines()[1..] {
+      expect marked.trim().starts_with(name) or marked.trim() == "O"
+    }
   }
 }
