@@ -26,6 +26,8 @@ The sample park is made up. To enter your own, name a file that doesn't exist ye
 | s | Send a guide to the selected slab, on an extra tour. It asks for their number |
 | ?, q | List the keys, or quit |
 
+The live board shows both lists from the top when it starts, and after a minute without a key, unless a form or a question is open. The selected slab may then be out of sight, but the title over the sample print names it, and the next key brings its row back.
+
 In a form, Enter goes on to the next field, or stays and says why if this one isn't valid. It finishes the form only in the last field, and the form says which it will do. Tab, ↑ and ↓ move freely, and Esc cancels.
 
 ## Describing a slab
@@ -120,7 +122,7 @@ To find good light quickly, the program skips the minutes in which the sun is to
 - That the rest of the plan stays as it is while each tour is sent on time, with no extra ones. Random parks are worked for 30 hours, some across a change of the clocks.
 - Which period an extra tour counts for. The plain model sends them at random too, and plans around them.
 - That a number sends or cancels the right tour, the question that `s` asks, the warning about a closed trail, and that no sending is lost untold. Three copies send and cancel planned and extra tours at random, with failing saves. They also move and delete a guide's slab, by keys and by hand, while some of them miss changes.
-- All that's on the screen. The printed leaving times, countdowns, walks and periods are compared with the model's in eight time zones, around changes of the clocks and in previews. Long names are tried in both lists, from 80 columns up. The print's shadow is tried with the sun on every side.
+- All that's on the screen. The printed leaving times, countdowns, walks and periods are compared with the model's in eight time zones, around changes of the clocks and in previews. Long names are tried in both lists, from 80 columns up. The print's shadow is tried with the sun on every side, and the lists' return to the top after random keys and waits.
 - That the question is asked when it should be, and that an edit carries the key that was pressed.
 - That no two slabs get the same id, that copies agree on ids, and that slabs without one aren't mixed up. Two copies make random changes with failing saves, and the file is edited by hand.
 - The forms, and that what's typed into one stays off the board. Each is given random keys.

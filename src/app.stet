@@ -18,6 +18,9 @@ import ./wording { Viewpoint }
 // The live board looks this far ahead for tours.
 const minutes_of_tours = 24 * 60
 
+// The board counts as left alone this long after the last key.
+const idle_time = 1m
+
 // The sun's formulas are good for these years.
 pub const first_year = 1900
 pub const last_year = 2100
@@ -50,6 +53,7 @@ pub type App {
   // Slabs change places as time passes, so the selection goes by identity, or failing that by name.
   selected_identity: Text = "",
   selected_name: Text = "",
+  last_key: Moment? = none,  // It's none at the start, and once the board has been left alone.
 }
   // The live board is never stale, and has the tours of the next 24 hours.
   claim if not @is_previewing { is_live(@board, @now) }
@@ -94,9 +98,21 @@ pub fn App.tick(edit self, now: Moment) {
   claim @now == now and identical(@board.park, old @board.park)
 
   @now = now
+  if @last_key is some(pressed) {
+    // A clock that's set back mustn't make the wait any longer.
+    @last_key = if now - pressed >= idle_time { none } else { min(pressed, now) }
+  }
+
   if not @is_previewing and minute_of(now) != @board.minute {
     @board = live_board(@board.park, now)
   }
+}
+
+pub fn App.note_key(edit self) { @last_key = @now }
+
+// If so, both lists are shown from the top, wherever the selection is.
+pub fn App.is_left_alone(self) -> Bool {
+  @last_key is none and not @is_previewing and @dialog is none | some(:help)
 }
 
 pub fn App.go_live(edit self) {

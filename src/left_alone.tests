@@ -124,3 +124,71 @@ test "whatever was pressed, a minute without a key shows both lists from the top
     }
   }
 }
+
+// Theropod Trackway is selected, and out of sight.
+fn start_left_alone() -> Desk {
+  var desk = start_with_ten_slabs("06:00:00")
+  desk.wait_until("07:45:00")
+  expect not desk.shows_slab("Theropod")
+  desk
+}
+
+test "the first key or turn of the wheel starts from the selected slab, and shows where it ends" {
+  var desk = start_left_alone()
+  (keys, name) = each(
+    (down, "North Ramp"),
+    ("\x1b[A", "Wall 5"),
+    ("\x1b[5~", "Leaning Wall"),
+    ("\r", "Theropod Trackway"),
+    ("s", "Theropod Trackway"),
+    (wheel_over_slabs, "North Ramp"),
+  )
+  desk.press(each("", "x"))  // It goes just as far as it would after any other key.
+  desk.press(keys)
+  expect desk.app.selected()?.slab.name == name and desk.shows_slab(name)
+}
+
+test "the tours can be scrolled again once they've been left alone, by keys or by the wheel" {
+  var desk = start_left_alone()
+  desk.press("\t")
+  desk.wait_until("07:46:00")
+  top = desk.rows()[0]
+  desk.press(each(down, wheel_over_tours))
+  expect desk.rows()[0] != top
+}
+
+test "the lists stay as they are behind a form or a question, but not behind the list of keys" {
+  var desk = start_left_alone()
+  key = each("e", "d", "?")
+  desk.press(key)
+  desk.wait_until("07:47:00")
+  expect desk.screen().lines()[4].starts_with(if key == "?" { "│Nurse" } else { "│Lean" })
+}
+
+test "a clock that's set back neither delays the return to the top nor undoes it" {
+  var desk = start_with_ten_slabs("07:45:00")
+  desk.press(end_key)
+  for clock in ["07:00:00", "07:01:00"] { desk.wait_until(clock) }
+  expect desk.slab_rows()[0].starts_with("Theropod Trackway")
+  desk.wait_until("06:59:00")
+  expect desk.slab_rows()[0].starts_with("Theropod Trackway")
+}
+
+test "a click selects the slab that was under it, and takes the focus back from the tours" {
+  var desk = start_left_alone()
+  desk.press("\t")
+  desk.wait_until("07:46:00")
+  desk.press("\x1b[<0;5;6M\x1b[<0;5;6m")
+  expect desk.app.selected()?.slab.name == "Sunset Ledge"
+  desk.press(down)
+  expect desk.app.selected()?.slab.name == "Leaning Wall"
+}
+
+test "a turn of the wheel starts the minute again" {
+  var desk = start_with_ten_slabs("07:45:00")
+  desk.press("\t{end_key}")
+  desk.wait_until("07:45:50")
+  desk.press(each(wheel_over_slabs, wheel_over_tours))
+  desk.wait_until("07:46:40")
+  expect not desk.rows()[0].starts_with("08:42")
+}

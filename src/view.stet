@@ -52,7 +52,7 @@ pub fn show(edit app: App) {
 fn lists(edit app: App, viewpoint: Viewpoint) {
   ui.panel("Slabs, by next good light", height: :fill, () => slab_list(edit app, viewpoint))
   title = if app.is_previewing { "Tours on this day" } else { "Tours in the next 24 hours" }
-  ui.panel(title, height: :fill, () => tour_list(app, viewpoint))
+  ui.panel(title, height: :fill, () => tour_list(edit app, viewpoint))
 }
 
 // There's one for each trail, so that nine guides needn't take nine lines.
@@ -120,40 +120,75 @@ fn slab_list(edit app: App, viewpoint: Viewpoint) {
   if app.board.outlooks.is_empty() { return ui.text("Press a to add the first slab.") }
 
   ui.with_size((width, _) => {
-    var columns: List<ui.TableColumn> = [
-      ui.TableColumn { title: "Slab" },
-      ui.TableColumn { title: "Good light", width: :fixed(18) },
-      ui.TableColumn { title: "In", width: :fixed(8), align: :right },
-    ]
-    if width >= wide_list { columns.push(ui.TableColumn { title: "Trail" }) }
+    slab_row(width, Style { bold: true }, ["Slab", "Good light", "In", "Trail"])
 
-    count = app.board.outlooks.size
-    selected = ui.table_list("slabs", columns, count, app.selected_row(), (row, column) => {
-      slab_cell(app, viewpoint, app.board.outlooks[row], column)
-    })
-
-    app.select(selected)
+    (count, before) = (app.board.outlooks.size, app.selected_row())
+    if has_just_been_left(app) {
+      // The row that was last kept in view still would be, so for one pass that's the first row.
+      _ = ui.list("slabs", count, 0, _ => ui.label(""))
+    } else if app.is_left_alone() {
+      slabs_from_top(edit app, viewpoint, width)
+    } else {
+      selected = ui.list("slabs", count, before, row => outlook_row(app, viewpoint, width, row))
+      if selected != before { app.note_key() }  // The mouse may have moved it.
+      app.select(selected)
+    }
   })
 }
 
-fn slab_cell(app: App, viewpoint: Viewpoint, outlook: Outlook, column: Size) {
-  is_closed = app.board.park.is_closed(outlook.slab.trail)
-  is_good_now = outlook.next is some(period) and period.has(app.board.minute)
-  text: Text = match (column, outlook.next) {
-    (0, _) => outlook.slab.name
-    (1, some(period)) => viewpoint.period(period)
-    (1, none) => "none all year"
-    (2, _) if is_closed => "closed"
-    (2, some(period)) => viewpoint.countdown(period.start)
-    (2, none) => ""
-    else => outlook.slab.trail
-  }
-
-  style = if is_closed { muted } else if is_good_now { good } else { Style {} }
-  ui.text(text, style: style, align: if column == 2 { :right } else { :left })
+// This is true for just one pass.
+fn has_just_been_left(app: App) -> Bool {
+  ui.has_changed("left alone", "{app.is_left_alone()}") and app.is_left_alone()
 }
 
-fn tour_list(app: App, viewpoint: Viewpoint) {
+// This stands in for the list, which always shows its selection. Having the same name, it keeps the
+// focus, and the key that brings the list back goes on to that.
+fn slabs_from_top(edit app: App, viewpoint: Viewpoint, width: Size) {
+  marked = if ui.has_focus("slabs") { ui.theme().selection } else { ui.theme().inactive_selection }
+  selected = app.selected_row()
+  ui.scroll_list("slabs", app.board.outlooks.size, row => {
+    ui.column(style: if row == selected { marked } else { Style {} }, () => {
+      if ui.is_clicked() {
+        app.note_key()
+        app.select(row)
+      }
+
+      controls.watch_mouse(edit app)
+      outlook_row(app, viewpoint, width, row)
+    })
+  })
+}
+
+fn outlook_row(app: App, viewpoint: Viewpoint, width: Size, row: Size) {
+  Outlook { slab, next } = app.board.outlooks[row]
+  is_closed = app.board.park.is_closed(slab.trail)
+  is_good_now = next is some(period) and period.has(app.board.minute)
+  style = if is_closed { muted } else if is_good_now { good } else { Style {} }
+  slab_row(width, style, [
+    slab.name,
+    next.map(period => viewpoint.period(period)) else "none all year",
+    if is_closed {
+      "closed"
+    } else {
+      next.map(period => viewpoint.countdown(period.start)) else ""
+    },
+    slab.trail,
+  ])
+}
+
+fn slab_row(width: Size, style: Style, cells: [Text; 4]) {
+  [name, light, wait, trail] = cells
+
+  // The last column is kept for the scrollbar, so that the rows line up with their headings.
+  ui.row(width: :fixed(max(width - 1, 0)), gap: 1, () => {
+    ui.text(name, style: style, width: :fill)
+    ui.text(light, style: style, width: :fixed(18))
+    ui.text(wait, style: style, align: :right, width: :fixed(8))
+    if width >= wide_list { ui.text(trail, style: style, width: :fill) }
+  })
+}
+
+fn tour_list(edit app: App, viewpoint: Viewpoint) {
   planned = plan_rows(app, viewpoint)
   tours = if app.board.park.settings.guides == 0 { app.board.tours[..] } else { [] }
   if planned.is_empty() and tours.is_empty() {
@@ -173,13 +208,15 @@ fn tour_list(app: App, viewpoint: Viewpoint) {
       cells_row(widths, plan_headings)
     }
 
-    ui.scroll_list("tours", planned.size + tours.size, item => {
+    if has_just_been_left(app) { ui.scroll_to("tours", 0) }
+    ui.scroll_list("tours", planned.size + leaving_times.size, item => {
+      controls.watch_mouse(edit app)
       if item < planned.size { return plan_row(widths, planned[item]) }
 
       // There are both kinds of row if Guides is set to 0 while a guide is out.
       row = item - planned.size
       if row == 0 and item > 0 { tour_row(width, leave_width, Style { bold: true }, headings) }
-      tour = tours[row]
+      tour = app.board.tours[row]
       style = if tour.leave == app.board.minute { good } else { Style {} }
       tour_row(width, leave_width, style, [
         leaving_times[row],
