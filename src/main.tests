@@ -5,7 +5,7 @@ import server/scenarios {
   start_command, wait, write_file,
 }
 import ./days
-import ./helpers { equator_park }
+import ./helpers { equator_park, sample_park }
 import ./park { Park, Settings, Slab }
 import ./skyline { Sighting }
 
@@ -371,5 +371,28 @@ test "giving up on the first run saves nothing" with scenarios {
     expect shows(clock, "The park's location")
     clock.type_text("\x1b")
     expect clock.wait_for_exit(5s) == 0 and read_file("new.json") is none
+  })
+}
+
+test "a file that appears during the first run keeps its location, and says if another was entered"
+    with scenarios {
+  with_park(() => {
+    remove_file("park.json")
+    clock = start_command("park.json", has_terminal: true)
+    expect shows(clock, "The park's location")
+    (typed, is_refused) = each(
+      ("Test\r10\r20\rAfrica/Lagos", true),
+      ("Red Mesa Tracksite\r38.72\r109.73 W\ramerica/denver", false),
+    )
+    clock.type_text(typed)
+    park = sample_park(Settings {})
+    write_file("park.json", park.to_json())
+    clock.type_text("\r")
+    wait(2s)
+    expect saved_park() == park
+    expect shows(clock, "Red Mesa Tracksite") and park.slabs.all(slab => shows(clock, slab.name))
+    expect shows(clock, park.location.zone().format("%R", Clock.now()))
+    expect shows(clock, "The location that was entered wasn't used") == is_refused
+    expect quit(clock) == if is_refused { 1 } else { 0 }
   })
 }
