@@ -245,7 +245,8 @@ pub fn Park.apply(edit self, change: Change) {
     (old @closed_trails).has(closed) or closes(change, closed)
   }
 
-  claim change is :relocate(_) | :edit_location(_, _) or identical(@location, old @location)
+  // A park that has a location keeps it, unless a ranger edits that.
+  claim change is :edit_location(_, _) or identical(@location, old @location)
   claim change is :edit_settings(_, _) or @settings == old @settings
 
   // A sent tour keeps its guide and times, until it's canceled or two days old.
