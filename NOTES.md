@@ -40,6 +40,7 @@
 - A leaving time or time back that the clocks show twice, on the night that they go back, has the zone's name too, as in 01:12 MDT.
 - Previews go from 1900 to 2100, where the sun's formulas are good.
 - A change takes effect even if it can't be saved. The screen then says so, and the save is tried again each second. If it still fails at the end, the park is printed and the exit code is 1.
+- If a new park's file appears before its first save works, what was entered for its location is refused unless it's the same as the file's, edits by `l` included. Slabs and other changes that were made meanwhile go into that file.
 - A reopening that can't be saved yet is forgotten once the file is seen to have that trail open, so it doesn't lift a later closure.
 - Copies that share a file see each other's changes within about a second, even while their own can't be saved. An edit sets only the fields that its ranger changed. If two change the same field, the one that's saved later wins. A file that's removed while the program runs is written again.
 - An edit or a deletion of a slab that another copy has renamed is refused, whether or not another slab has the name now. If the slab was deleted, an edit is refused and a deletion does nothing. That goes for changes that are waiting to be saved too. A slab that has its name back, or only other capitals, doesn't count as renamed.

@@ -8,7 +8,7 @@ A full-screen clock for the rangers of a fossil site. Shallow footprints stand o
     cp sample-park.json tmp/park.json
     tmp/main tmp/park.json
 
-The sample park is made up. To enter your own, name a file that doesn't exist yet, as in `tmp/main my-park.json`. Each change is saved as you make it. The screen needs about 80 by 24, and looks best with 256 colors or more. A wider one also shows each tour's walk and viewing period.
+The sample park is made up. To enter your own, name a file that doesn't exist yet, as in `tmp/main my-park.json`. If that file appears before the new park is first saved, its location stands, and the board tells you if yours was different. Each change is saved as you make it. The screen needs about 80 by 24, and looks best with 256 colors or more. A wider one also shows each tour's walk and viewing period.
 
 | Key | What it does |
 |-|-|
@@ -104,6 +104,7 @@ For each change that a ranger makes:
 - **A closed trail stays closed.** Closing a trail closes it on the board at once. No change but reopening that trail opens it, and nor does a preview, or going back to now.
 - **A closed slab stays closed.** No edit takes a slab from a closed trail to an open one, unless the answer about that closed trail was `o`. An edit closes a trail only if the answer was `y`.
 - **A change keeps the other slabs.** An edit or a deletion touches only the slab that was chosen, as far as its name and id can tell (see "Sharing the file"). An edit keeps the fields that weren't changed in the form, and never brings back a slab that's gone.
+- **A park keeps its location.** No change but an edit of the location alters it, so a new park's first form can't replace another's.
 - **A sent tour keeps its guide and times.** No change removes it or alters those, except canceling it, or sending the same guide two days or more after it's back.
 
 To find good light quickly, the program skips the minutes in which the sun is too far from it. That it never skips good light is only tested. Provided that it doesn't, these are proved too:
@@ -127,6 +128,6 @@ To find good light quickly, the program skips the minutes in which the sun is to
 - That no two slabs get the same id, that copies agree on ids, and that slabs without one aren't mixed up. Two copies make random changes with failing saves, and the file is edited by hand.
 - The forms, and that what's typed into one stays off the board. Each is given random keys.
 - Which minutes make up a previewed day.
-- Saving, including a full disk, kills, power cuts and two copies that share a file. So is taking up the changes that another copy saved, and telling a ranger whose change clashed with them. One step of that is proved: putting the file's park on the board keeps its closures, but for any that this ranger has reopened and not yet saved.
+- Saving, including a full disk, kills, power cuts and two copies that share a file. So is a file that appears during the first run, taking up the changes that another copy saved, and telling a ranger whose change clashed with them. One step of that is proved: putting the file's park on the board keeps its closures, but for any that this ranger has reopened and not yet saved.
 
 The ranges of numbers, the order of Opens and Closes, and the uniqueness of slabs' names are checked as they're typed or read from the file. The program knows nothing of clouds.

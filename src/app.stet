@@ -9,7 +9,7 @@ import ./fields
 import ./form { Answer, Form }
 import ./light { Minute }
 import ./memory { Memory }
-import ./park { Change, Guide, Name, Park, Refused, Replay, Slab, is_listed, reopens }
+import ./park { Change, Guide, Location, Name, Park, Refused, Replay, Slab, is_listed, reopens }
 import ./periods { Period }
 import ./roster { Roster, SentTour }
 import ./trails
@@ -189,7 +189,7 @@ pub fn App.change(edit self, take change: Change) {
   }
 
   claim change is :add_slab(_) | :edit_slab(_, _, _) | :remove_slab(_) | :edit_settings(_, _)
-    or change is :send(_)
+    or change is :send(_) | :locate(_) | :edit_location(_, _)
     or @refused == old @refused
   claim every earlier in old @unsaved { @unsaved.has(earlier) or undoes(change, earlier) }
   claim every closed in old @board.park.closed_trails {
@@ -241,6 +241,7 @@ fn is_worth_saving(change: Change, saved_closures: [Name], saved_tours: Roster) 
 // Once a sending is in the file, making it again could only undo someone's canceling it. Until
 // then, it keeps up with its slab.
 fn still_to_save(change: Change, file: Park) -> Change {
+  if change is :locate(_) { return :save_again }  // The file is no longer a new park's.
   :send(tour) = change else return change
   if file.sent.has(tour) { :save_again } else { :send(tour.with_label(file.label_of(tour))) }
 }
@@ -250,7 +251,14 @@ pub fn App.needs_saving(self) -> Bool { not @unsaved.is_empty() or @memory.has_c
 // Adds what this copy knows, and the changes that were made here, to what the file holds.
 pub fn App.merge_into(edit self, edit saved: Park) -> Replay {
   saved.sent = @memory.read(saved, minute_of(@now))
-  saved.catch_up(@board.park, @unsaved)
+  saved.catch_up(@board.park, with_one_location(@unsaved, @board.park.location))
+}
+
+// Until a new park is saved, edits to its location are part of entering it, and not for a file that
+// has appeared.
+fn with_one_location(changes: [Change], entered: Location) -> List<Change> {
+  if not changes.any(change => change is :locate(_)) { return changes }
+  [:locate(entered)] + changes.filter(change => change is not :locate(_) | :edit_location(_, _))
 }
 
 // `saved` is what the file holds now, which includes every change that was made here but `refused`.

@@ -72,7 +72,7 @@ pub fn for_slab(slab: Slab) -> Form {
 // Fails with the first field that needs attention. `slabs` are those that the park has.
 pub fn Form.answer(self, slabs: [Slab]) -> Answer {
   match @purpose {
-    :locate => :change(:relocate(@location()))
+    :locate => :change(:locate(@location()))
     :edit_location(before) => :change(:edit_location(before, @location()))
     :edit_settings(before) => :change(:edit_settings(before, @settings()))
     :choose_date => :date(@read(:date, fields.read_date))

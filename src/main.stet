@@ -84,7 +84,7 @@ fn run_new_park(path: Path) -> ui.Ending {
 
   location = setup.location else return ending
   var app = App.new(Park { location }, Clock.now())
-  app.change(:relocate(location))  // Only changes are saved at once.
+  app.change(:locate(location))  // Only changes are saved at once.
   run_clock(path, edit app)
 }
 

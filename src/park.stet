@@ -60,7 +60,8 @@ Settings is Json {
 // Making a change twice is the same as making it once, so a save that failed can be tried again.
 // An edit sets only the fields that its ranger changed, since another may have changed the rest.
 pub type Change =
-  | relocate(Location)
+  // A new park's. If there's a file by the time that it's saved, this can only agree with that.
+  | locate(Location)
   | edit_location(before: Location, after: Location)
   | edit_settings(before: Settings, after: Settings)
   | add_slab(Slab)
@@ -72,13 +73,13 @@ pub type Change =
   | withdraw_closure(Name)
   | send(SentTour)
   | cancel(SentTour)
-  // Stands for a sending that's in the file, but perhaps not on the disk, as its save failed.
+  // Stands for a change that's in the file, but perhaps not on the disk, as its save failed.
   | save_again
 
 // What the ranger answered, if an edit takes a slab from a closed trail to an open one.
 pub type Choice = not_asked | close_new_trail | leave_open(old_trail: Name)
 
-pub type Clash = over_slab | over_closure | over_hours | over_guide
+pub type Clash = over_slab | over_closure | over_hours | over_guide | over_location
 pub data Refused { change: Change, clash: Clash }
 
 // For slabs. It's stricter than `trails.is_same`, since a saved park may have slabs that only
@@ -180,9 +181,20 @@ pub fn Park.clash_with(self, change: Change, refused: [Refused]) -> Clash? {
     return :over_hours
   }
 
+  if @clashes_over_location(change, refused) { return :over_location }
   if change is :send(tour) and @sent.clashes_with(tour) { return :over_guide }
   if @clashes_over_slab(change) or @goes_by_doubtful_name(change, refused) { return :over_slab }
   if @lifts_closure_unasked(change) { :over_closure } else { none }
+}
+
+fn Park.clashes_over_location(self, change: Change, refused: [Refused]) -> Bool {
+  match change {
+    :locate(entered) => entered != @location
+    // Its form was opened on a new park's location, before the file appeared with another.
+    :edit_location(before, _) =>
+      before != @location and refused.any(earlier => earlier.change == :locate(before))
+    else => false
+  }
 }
 
 fn Park.lifts_closure_unasked(self, change: Change) -> Bool {
@@ -287,7 +299,6 @@ pub fn Park.apply(edit self, change: Change) {
 
   if @clashes_over_slab(change) or @lifts_closure_unasked(change) { return }
   match change {
-    :relocate(location) => @location = location
     :edit_location(before, after) => @location = @location.edited(before, after)
     :edit_settings(before, after) => @settings = @settings.edited(before, after) else return
     // allow(slow-guard): the names are compared once for each edit.
@@ -312,7 +323,7 @@ pub fn Park.apply(edit self, change: Change) {
     :withdraw_closure(_) => {}  // Only `catch_up` knows which closures came from the file.
     :send(tour) => @sent.send(tour.with_label(@label_of(tour)))
     :cancel(tour) => @sent.cancel(tour)
-    :save_again => {}
+    :locate(_) | :save_again => {}
   }
 }
 

@@ -72,7 +72,8 @@ test "a change that's made twice is made once" (slab: Slab, name: Name) {
 
 test "a park reads back as it was saved" (slab: Slab, latitude: Latitude, trail: Name) {
   location = Location { ..equator_park().location, latitude }
-  park = after([:add_slab(slab), :close_trail(trail), :relocate(location)])
+  park =
+    after([:add_slab(slab), :close_trail(trail), :edit_location(equator_park().location, location)])
   expect Park.from_json(park.to_json()) == park
 }
 

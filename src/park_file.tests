@@ -4,7 +4,7 @@ import system { FakeDisk }
 import ./fields { Field }
 import ./form { Form }
 import ./helpers { equator_park, level_slab, moment }
-import ./park { Name, Slab }
+import ./park { Location, Name, Slab }
 
 with Fs, Disk, FileInfo, FileControl = FakeDisk.new()
 
@@ -235,4 +235,63 @@ test "a slab keeps its name against another copy's, whatever that copy goes on t
   sync("park.json", edit ann)
   expect park_on_disk().slabs.has(Slab { ..level_slab("Ledge", "Rim", [60]), id: "60" })
   expect ann.board.park == park_on_disk() and not ann.refused.is_empty()
+}
+
+// As the first run does once its form is finished. The disk is full, so nothing is saved yet.
+fn start_new_park(location: Location) -> App {
+  var app = App.new(Park { location }, moment("2027-03-20T05:00:00Z"))
+  app.change(:locate(location))
+  sync_on_full_disk(edit app)
+  app
+}
+
+fn sync_on_full_disk(edit app: App) {
+  Fs.free_bytes = 0
+  sync("park.json", edit app)
+  Fs.free_bytes = 1_000_000
+}
+
+test "a file that appears before a new park is saved keeps its location, whatever was entered" {
+  right = equator_park().location
+  (first, latitude) = (each(right, Location { ..right, latitude: 5.0 }), each("0", "5", "7"))
+  var app = start_new_park(first)
+  finish_edit(edit app, with_latitude(app, latitude))
+  app.change(:add_slab(level_slab("Ledge", "Rim", [])))
+  io.save("park.json", equator_park().to_json())
+  if each(true, false) { sync_on_full_disk(edit app) }
+  sync("park.json", edit app)
+  expect park_on_disk().location == right and park_on_disk().slabs.size == 4
+  expect app.board.park == park_on_disk() and app.refused.size == Int(latitude != "0")
+}
+
+fn with_latitude(app: App, text: Str) -> Form {
+  var opened = form.for_location(app.board.park.location)
+  opened.entries[1].text = text
+  opened
+}
+
+test "a location that appeared can be edited, but not by a form that was opened on the new park's" {
+  var app = start_new_park(Location { ..equator_park().location, latitude: 5.0 })
+  opened_before = with_latitude(app, "7")
+  io.save("park.json", equator_park().to_json())
+  sync("park.json", edit app)
+  finish_edit(edit app, opened_before)
+  sync("park.json", edit app)
+  expect park_on_disk() == equator_park() and app.refused.size == 2
+
+  finish_edit(edit app, with_latitude(app, "7"))
+  sync("park.json", edit app)
+  expect park_on_disk().location.latitude == 7.0 and app.refused.size == 2
+}
+
+test "a new park isn't refused over its own file, if a save that was written is tried again" {
+  var app = start_new_park(equator_park().location)
+  if each(true, false) {
+    io.save("park.json", app.board.park.to_json())
+    app.take_up(park_on_disk())
+  }
+
+  finish_edit(edit app, with_latitude(app, "7"))
+  sync("park.json", edit app)
+  expect park_on_disk().location.latitude == 7.0 and app.refused.is_empty()
 }

@@ -11,6 +11,6 @@ pub fn Setup.new() -> Setup { Setup { form: form.new_location() } }
 pub fn Setup.show(edit self) {
   ui.label(" Footprint Light Clock: this is a new park.")
   outcome = form_view.show(edit @form, []) else return
-  if outcome is :answered(:change(:relocate(location))) { @location = location }
+  if outcome is :answered(:change(:locate(location))) { @location = location }
   ui.quit()
 }

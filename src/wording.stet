@@ -61,6 +61,7 @@ pub fn refusal(refused: Refused) -> Text {
     :edit_slab(before, _, _) => (before.name, "edited")
     :remove_slab(removed) => (removed.name, "deleted")
     :edit_settings(_, _) => ("The day plan", "changed")
+    :locate(_) | :edit_location(_, _) => ("The location that was entered", "used")
     :send(tour) => ("Guide {tour.guide}", "sent to {tour.slab_name}")
     else => panic("no other change can clash")
   }
@@ -70,6 +71,7 @@ pub fn refusal(refused: Refused) -> Text {
     :over_closure => "after another copy's change, that would take it off a closed trail"
     :over_hours => "after another copy's change, Opens wouldn't be before Closes"
     :over_guide => "another copy sent that guide first"
+    :over_location => "the file has appeared, with another"
   }
 
   "{name} wasn't {verb}: {reason}."
