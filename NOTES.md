@@ -1,8 +1,7 @@
 # Notes
 
 ## Open questions
-- May an extra tour (`s`) go to a slab that's in the shade? It's the ranger's decision, but rule 1 says that nobody is sent there. For now it's refused if any minute of the stay is in the shade. Sunlight that's too high or too low to be good doesn't stop it.
-- May an extra tour go on a closed trail? It's let off the plan and the opening hours, but nothing says that it's let off a closure. For now it's refused until the trail is reopened.
+There are none.
 
 ## Rules that always hold
 1. I'm never sent to a slab while the sun is behind its skyline or below its surface.
