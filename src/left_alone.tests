@@ -192,3 +192,10 @@ test "a turn of the wheel starts the minute again" {
   desk.wait_until("07:46:40")
   expect not desk.rows()[0].starts_with("08:42")
 }
+
+test "a turn of the wheel over a scrollbar doesn't leave a list scrolled for good" {
+  var desk = start_left_alone()
+  desk.press(each("\x1b[<65;49;6M", "\x1b[<65;49;17M"))
+  desk.wait_until("07:46:00")
+  expect desk.slab_rows()[0].starts_with("Nursery Floor") and desk.rows()[0].starts_with("08:42")
+}

@@ -53,6 +53,11 @@ fn lists(edit app: App, viewpoint: Viewpoint) {
   ui.panel("Slabs, by next good light", height: :fill, () => slab_list(edit app, viewpoint))
   title = if app.is_previewing { "Tours on this day" } else { "Tours in the next 24 hours" }
   ui.panel(title, height: :fill, () => tour_list(edit app, viewpoint))
+
+  // No row sees the wheel turn over a scrollbar, so that doesn't count as a key.
+  for name in ["slabs", "tours"] {
+    if app.is_left_alone() and ui.visible_items(name).0 > 0 { ui.scroll_to(name, 0) }
+  }
 }
 
 // There's one for each trail, so that nine guides needn't take nine lines.
