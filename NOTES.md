@@ -43,7 +43,7 @@ There are none.
 - A reopening that can't be saved yet is forgotten once the file is seen to have that trail open, so it doesn't lift a later closure.
 - Copies that share a file see each other's changes within about a second, even while their own can't be saved. An edit sets only the fields that its ranger changed. If two change the same field, the one that's saved later wins. A file that's removed while the program runs is written again.
 - An edit or a deletion of a slab that another copy has renamed is refused, whether or not another slab has the name now. If the slab was deleted, an edit is refused and a deletion does nothing. That goes for changes that are waiting to be saved too. A slab that has its name back, or only other capitals, doesn't count as renamed.
-- A click or a turn of the wheel on a list's rows counts as a key, and the list of keys (`?`) doesn't count as a form or a question.
+- Moving the selection with the mouse counts as a key, and so does turning the wheel over the tours' rows. The list of keys (`?`) doesn't count as a form or a question.
 - The selection stays on a slab that another copy renames.
 - A name that another copy gave a slab first is refused, and so are later edits to the slab under that name.
 - Whether an edit leaves a closed trail goes by the trail that the slab is on when the form is finished, and the closures that are known then. If that only comes to light in the save, the edit is refused.

@@ -91,7 +91,13 @@ test "whatever was pressed, a minute without a key shows both lists from the top
   var is_left_alone = true, unused_for = 0s
   for _ in 0..30 {
     if rng.chance(0.6) {
-      desk.press(any_keys[rng.below(any_keys.size)])
+      (key, row) = (any_keys[rng.below(any_keys.size)], desk.app.selected_row())
+      desk.press(key)
+
+      // The wheel does nothing below the last tour, or at the last slab once the board is in use.
+      if key == wheel_over_tours and desk.screen().lines()[16].starts_with("│ │") { continue }
+      is_in_use = not is_left_alone or desk.app.is_previewing
+      if key == wheel_over_slabs and is_in_use and desk.app.selected_row() == row { continue }
       (is_left_alone, unused_for) = (false, 0s)
     } else {
       chosen = copy desk.app.selected()?.slab
