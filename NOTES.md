@@ -1,7 +1,7 @@
 # Notes
 
 ## Open questions
-There are none.
+- Should a sent tour hold the time when its slab was last seen? Without it, two copies that each saw a move that the other missed can't tell which was later, if the slab is deleted before either can be saved in the tour. The warning may then be for the earlier trail. That takes a copy that has stopped reading the file, as well as one that can't save. For now the file holds no such time, since copies' clocks needn't agree.
 
 ## Rules that always hold
 1. I'm never sent to a slab while the sun is behind its skyline or below its surface.

@@ -55,7 +55,7 @@ Each day's viewing periods on open trails are taken in the order that they end. 
 
 A guide's number sends them. The tour is saved, and heads the live list, marked "out", until its time back. Nothing that's edited afterward changes its guide or times. If its trail is closed meanwhile, a warning stays on the screen.
 
-The row and the warning follow the slab if it's renamed or moved to another trail, and keep the last of those if it's deleted, even by hand. That goes for every copy and after a restart, once saves work. **What no running copy ever saw can't be known.** Copies read the file about once a second, so if you move a slab by hand and delete it before one has looked, there's no warning for its new trail. What a copy saw is also lost if it quits before it can save that, or before the tour reaches the file. If copies that couldn't save saw different changes, the first to save may settle it.
+The row and the warning follow the slab if it's renamed or moved to another trail, and keep the last of those if it's deleted, even by hand. That goes for every copy and after a restart, once saves work. **What no running copy ever saw can't be known.** Copies read the file about once a second, so if you move a slab by hand and delete it before one has looked, there's no warning for its new trail. What a copy saw is also lost if it quits before it can save that, or before the tour reaches the file. And if two copies each saw a change that the other missed, and neither could be saved before the slab went, nothing says which was later. The copies then settle on one of them.
 
 **Guides are taken to be back on time.** The board can't know that one is late or early. At the time back, the row and any warning go, and the guide can be sent again. To free a guide sooner, press their number and then `y`. That forgets the tour, so its period may be offered again.
 

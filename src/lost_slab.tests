@@ -87,22 +87,30 @@ test "however a slab is moved and deleted, every copy ends with the last that an
   var desks = [start_copy("08:45:00"), start_copy("08:45:00"), start_copy("08:45:00")]
   desks[ann].can_save = rng.chance(0.4)
   desks[ann].press("1")
+  var moves = List<Name>(), seen_by_cy = List<Name>(), only_cy_saw_last = false
   for stop in stops[..1 + rng.below(3)] {
     desks[bo].sync()
-    if rng.chance(0.5) { desks[bo].move(name, stop, stop) } else { move_by_hand(name, stop, stop) }
+    is_by_bo = rng.chance(0.5)
+    if is_by_bo { desks[bo].move(name, stop, stop) } else { move_by_hand(name, stop, stop) }
     name = stop
+    moves.push(stop)
     desks[ann].can_save = rng.chance(0.3)
-    desks[rng.below(3)].sync()
-    if rng.chance(0.3) { desks[rng.below(3)].sync() }
+    var readers: List<Int> = [rng.below(3)]
+    if rng.chance(0.3) { readers.push(rng.below(3)) }
+    for who in readers { desks[who].sync() }
+    if readers.has(cy) { seen_by_cy.push(stop) }
+    only_cy_saw_last = not is_by_bo and readers.all(who => who == cy)
   }
 
   if rng.chance(0.5) {
     desks[bo].sync()
     desks[bo].press_on(name, "dy")
+    only_cy_saw_last = false
   } else {
     delete_by_hand(name)
   }
 
+  is_unordered = only_cy_saw_last and seen_by_cy != moves and park_on_disk().sent.tours.is_empty()
   for who in [cy, bo] { desks[who].sync() }
   if rng.chance(0.5) { desks[ann].sync() }
   desks[ann].can_save = true
@@ -110,6 +118,12 @@ test "however a slab is moved and deleted, every copy ends with the last that an
   for _ in 0..3 {
     rng.shuffle(edit order)
     for who in order { desks[who].sync() }
+  }
+
+  // If Bo and Cy each saw a move that the other missed, with no tour in the file to save it in,
+  // nothing says which was later. Then they only have to agree on one of the two.
+  if is_unordered and park_on_disk().sent.tours[0].slab_name != name {
+    name = moves[moves.size - 2]
   }
 
   for edit desk in desks { desk.expect_warning(name, name) }
