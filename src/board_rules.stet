@@ -1,5 +1,5 @@
-// The terms that the board's claims are stated in. Their numbers are those in NOTES.md, written out
-// so that a slip in one of the code's constants can't change a rule too.
+// The terms that the board's claims are stated in. Their numbers are those in README.md, written
+// out so that a slip in one of the code's constants can't change a rule too.
 part of board
 
 spec fn is_open(park: Park, slab: Slab) -> Bool {

@@ -77,7 +77,7 @@ pub fn Exposure.angle_to(self, position: Position) -> Degrees {
 }
 
 // Whether the sun is 3° to 20° above the surface as this minute begins and ends, and half a degree
-// above all of the skyline that it passes on the way. The numbers are those in NOTES.md, and are
+// above all of the skyline that it passes on the way. The numbers are those in README.md, and are
 // written out so that a slip in a constant above can't change the rule too.
 pub spec fn is_good(exposure: Exposure, minute: Minute) -> Bool {
   opaque

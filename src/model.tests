@@ -1,5 +1,5 @@
-// A slow, plain judge of the light, written from NOTES.md, and random parks to try it on. It shares
-// only the sun's position with the program, and mustn't be made to share more.
+// A slow, plain judge of the light, written from README.md and NOTES.md, and random parks to try it
+// on. It shares only the sun's position with the program, and mustn't be made to share more.
 import random
 import ./light { Minute }
 import ./park { Location, Name, Park, Settings, Slab }
