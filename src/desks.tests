@@ -1,17 +1,20 @@
-// A running copy of the program at 80 by 24, with the sample park on 2027-06-15, for tests to type
-// into. They call `sync` themselves, so the disk can fail for one copy and work for another.
+// A running copy of the program with no terminal, for tests to type into. Unless a test says
+// otherwise, it's 80 by 24 and has the sample park on 2027-06-15. All of a test's desks share one
+// file, but each calls `sync` for itself, so the disk can fail for one and work for another.
 import io
 import system { FakeDisk }
 import extra/term_ui as ui
 import extra/tui
 import ./app { App }
-import ./helpers { moment, sample_park }
-import ./park { Park, Settings }
+import ./fields { Field }
+import ./helpers { moment, sample_file, sample_park }
+import ./park { Park, Settings, Slab }
 import ./park_file
 import ./view
 
 with Fs, Disk, FileInfo, FileControl = FakeDisk.new()
 
+pub const enter = "\r"
 pub const escape = "\x1b"
 pub const clear_field = "\x15"
 
@@ -21,13 +24,33 @@ pub fn on_the_day(clock: Str) -> Moment { moment("2027-06-15T{clock}-06:00") }
 
 pub fn park_on_disk() -> Park { park_file.load("park.json") else panic("the file is gone") }
 
-pub fn start_copy(clock: Str) -> Desk {
-  Desk { app: App.new(park_on_disk(), on_the_day(clock)), session: ui.Session.new((80, 24)) }
+pub fn slab_on_disk(name: Str) -> Slab {
+  park_on_disk().slabs.first_where(slab => slab.name == name) else panic("there's no {name}")
 }
+
+fn open_file(now: Moment) -> Desk {
+  Desk { app: App.new(park_on_disk(), now), session: ui.Session.new((80, 24)) }
+}
+
+// Starts another copy on the file that's there.
+pub fn start_copy(clock: Str) -> Desk { open_file(on_the_day(clock)) }
 
 pub fn start(settings: Settings, clock: Str = "00:00:00") -> Desk {
   io.save("park.json", sample_park(settings).to_json())
   start_copy(clock)
+}
+
+// Starts another copy in January, and previews 2027-06-15 at noon.
+pub fn preview_copy() -> Desk {
+  var desk = open_file(moment("2027-01-07T12:00:00-07:00"))
+  desk.press("g2027-06-15{enter}")
+  desk
+}
+
+// The same, on the sample file just as it was written by hand.
+pub fn preview_sample() -> Desk {
+  io.save("park.json", sample_file)
+  preview_copy()
 }
 
 pub fn Desk.frame(edit self) -> tui.Frame {
@@ -45,7 +68,8 @@ pub fn Desk.sync(edit self) {
   Fs.free_bytes = 1_000_000
 }
 
-// As in main, a change is saved at once.
+// As in main, whatever needs saving is saved at once. A save that has failed is tried again too,
+// where main would wait a second.
 pub fn Desk.press(edit self, keys: Str) {
   @session.send_keys(keys)
   _ = @screen()
@@ -69,4 +93,44 @@ pub fn Desk.rows(edit self) -> List<Text> {
 pub fn Desk.press_on(edit self, name: Str, keys: Str) {
   @select(name)
   @press(keys)
+}
+
+fn Desk.go_to(edit self, field: Field) {
+  for _ in Field.all {
+    if @session.focused_name() == field.name { return }
+    @press("\t")
+  }
+
+  panic("no form with that field is open")
+}
+
+// Replaces what a field of the open form has.
+pub fn Desk.fill(edit self, field: Field, text: Str) {
+  @go_to(field)
+  @press("{clear_field}{text}")
+}
+
+// Goes on to the open form's last field, and presses Enter there.
+pub fn Desk.finish(edit self) {
+  some(:form(open)) = copy @app.dialog else panic("no form is open")
+  @go_to(open.entries[open.entries.size - 1].field)
+  @press(enter)
+}
+
+// Opens the form that this key is for, replaces what these fields have, and finishes it.
+pub fn Desk.submit(edit self, key: Str, typed: [(Field, Str)]) {
+  @press(key)
+  for (field, text) in typed { @fill(field, text) }
+  @finish()
+}
+
+pub fn Desk.start_edit(edit self, name: Str, field: Field, text: Str) {
+  @press_on(name, "e")
+  @fill(field, text)
+}
+
+// Edits one field of a slab.
+pub fn Desk.set(edit self, name: Str, field: Field, text: Str) {
+  @start_edit(name, field, text)
+  @finish()
 }

@@ -1,6 +1,7 @@
 // These tests call `sync` themselves, so the disk can fail for one copy and work for another.
 import random
 import system { FakeDisk }
+import ./desks { park_on_disk }
 import ./fields { Field }
 import ./form { Form }
 import ./helpers { equator_park, level_slab, moment }
@@ -20,8 +21,6 @@ type Station {
 type Access = works | read_only | cut_off
 
 const shared_trails: List<Name> = ["Creek", "Ridge"]
-
-fn park_on_disk() -> Park { load("park.json") else panic("the file is gone") }
 
 fn Station.toggle(edit self, trail: Name) {
   row = @app.board.outlooks.find_where(outlook => outlook.slab.trail == trail)
@@ -123,12 +122,7 @@ type Overlap = form_stays_open | file_not_read_yet | save_fails
 fn finish_after(overlap: Overlap, edit app: App, filled: Form) {
   if overlap == :form_stays_open { sync("park.json", edit app) }
   finish_edit(edit app, filled)
-  if overlap == :save_fails {
-    Fs.free_bytes = 0
-    sync("park.json", edit app)
-    Fs.free_bytes = 1_000_000
-  }
-
+  if overlap == :save_fails { sync_on_full_disk(edit app) }
   sync("park.json", edit app)
 }
 

@@ -1,103 +1,20 @@
-// Rangers type into copies that share the sample park's file. These tests call `sync` themselves,
-// so the disk can fail for one copy and work for another.
+// Rangers type into copies that share the sample park's file.
 import io
 import random
 import system { FakeDisk }
-import extra/term_ui as ui
-import ./app { App }
 import ./days { start_of }
+import ./desks { Desk, enter, escape, park_on_disk, preview_copy, preview_sample, slab_on_disk }
 import ./fields { Field }
-import ./helpers { equator_park, level_slab, moment, sample_file }
+import ./helpers { equator_park, level_slab }
 import ./light { Facing }
 import ./park { Name, Park, Settings, Slab }
-import ./park_file
-import ./view
 
 with Fs, Disk, FileInfo, FileControl = FakeDisk.new()
 
-const enter = "\r"
-const escape = "\x1b"
-
-type Ranger { app: App, session: ui.Session, can_save: Bool = true }
-
-fn park_on_disk() -> Park { park_file.load("park.json") else panic("the file is gone") }
-
-fn slab_on_disk(name: Str) -> Slab {
-  park_on_disk().slabs.first_where(slab => slab.name == name) else panic("there's no {name}")
-}
-
-fn start_copy() -> Ranger {
-  app = App.new(park_on_disk(), moment("2027-01-07T12:00:00-07:00"))
-  var ranger = Ranger { app, session: ui.Session.new((80, 24)) }
-  ranger.press("g2027-06-15{enter}")
-  ranger
-}
-
-fn start_with_sample() -> Ranger {
-  io.save("park.json", sample_file)
-  start_copy()
-}
-
-fn Ranger.screen(edit self) -> Text {
-  frame = @session.render((edit provider) => with ui.View = edit provider { view.show(edit @app) })
-  frame.text().lines().map(line => line.words().list().join(" ")).join("\n")
-}
-
-fn Ranger.sync(edit self) {
-  if not @can_save { Fs.free_bytes = 0 }
-  park_file.sync("park.json", edit @app)
-  Fs.free_bytes = 1_000_000
-}
-
-// As in main, a change is saved at once.
-fn Ranger.press(edit self, keys: Str) {
-  @session.send_keys(keys)
-  _ = @screen()
-  if not @app.unsaved.is_empty() { @sync() }
-}
-
-fn Ranger.press_on(edit self, name: Str, keys: Str) {
-  row = @app.board.outlooks.find_where(outlook => outlook.slab.name == name)
-  @app.select(row else panic("the board has no {name}"))
-  @press(keys)
-}
-
-fn Ranger.go_to(edit self, field: Field) {
-  for _ in Field.all {
-    if @session.focused_name() == field.name { return }
-    @press("\t")
-  }
-
-  panic("no form with that field is open")
-}
-
-// Replaces what a field of the open form has.
-fn Ranger.fill(edit self, field: Field, text: Str) {
-  @go_to(field)
-  @press("\x15{text}")
-}
-
-// Goes on to the open form's last field, and presses Enter there.
-fn Ranger.finish(edit self) {
-  some(:form(open)) = copy @app.dialog else panic("no form is open")
-  @go_to(open.entries[open.entries.size - 1].field)
-  @press(enter)
-}
-
-fn Ranger.start_edit(edit self, name: Str, field: Field, text: Str) {
-  @press_on(name, "e")
-  @fill(field, text)
-}
-
-fn Ranger.set(edit self, name: Str, field: Field, text: Str) {
-  @start_edit(name, field, text)
-  @finish()
-}
-
-fn Ranger.add(edit self, name: Str) { @press("a{name}\tRim\t0\tS\t0\t5{enter}") }
+fn Desk.add(edit self, name: Str) { @press("a{name}\tRim\t0\tS\t0\t5{enter}") }
 
 test "a deletion is refused if another copy has renamed the slab, whoever has its name now" {
-  var ann = start_with_sample(), bo = start_copy()
+  var ann = preview_sample(), bo = preview_copy()
   ann.press_on("Sunset Ledge", "d")
   bo.set("Sunset Ledge", :slab_name, "Sunset Ledge Old")
   if each(true, false) { bo.set("Leaning Wall", :slab_name, "Sunset Ledge") }
@@ -108,7 +25,7 @@ test "a deletion is refused if another copy has renamed the slab, whoever has it
 }
 
 test "an edit is refused if another copy has deleted the slab, and given its name to another" {
-  var ann = start_with_sample(), bo = start_copy()
+  var ann = preview_sample(), bo = preview_copy()
   ann.start_edit("Sunset Ledge", :skyline, "0")
   bo.press_on("Sunset Ledge", "dy")
   bo.set("Leaning Wall", :slab_name, "Sunset Ledge")
@@ -124,7 +41,7 @@ test "an edit is refused if another copy has deleted the slab, and given its nam
 }
 
 test "two copies' edits to different fields of one slab both count" {
-  var ann = start_with_sample(), bo = start_copy()
+  var ann = preview_sample(), bo = preview_copy()
   ann.start_edit("Sunset Ledge", :walk, "30")
   bo.set("Sunset Ledge", :tilt, "36")
   if each(true, false) { ann.sync() }
@@ -134,7 +51,7 @@ test "two copies' edits to different fields of one slab both count" {
 }
 
 test "a waiting change is refused if its slab is renamed, and only an edit if it's deleted" {
-  var ann = start_with_sample(), bo = start_copy()
+  var ann = preview_sample(), bo = preview_copy()
   ann.can_save = false
   (is_edited, is_deleted) = each((true, false), (false, true), (true, true))
   if is_edited { ann.set("Sunset Ledge", :skyline, "0") }
@@ -161,7 +78,7 @@ test "a waiting change is refused if its slab is renamed, and only an edit if it
 }
 
 test "a name that only an unsaved change freed doesn't lead to the slab that still has it" {
-  var ann = start_with_sample(), bo = start_copy()
+  var ann = preview_sample(), bo = preview_copy()
   ann.can_save = false
   ann.set("Sunset Ledge", :slab_name, "Old")
   if each(true, false) {
@@ -185,7 +102,7 @@ test "a name that only an unsaved change freed doesn't lead to the slab that sti
 }
 
 test "the selection stays on a slab that another copy renames, whoever gets its name" {
-  var ann = start_with_sample(), bo = start_copy()
+  var ann = preview_sample(), bo = preview_copy()
   ann.press_on("Sunset Ledge", "")
   bo.set("Sunset Ledge", :slab_name, "Sunset Ledge Old")
   if each(true, false) { bo.set("Leaning Wall", :slab_name, "Sunset Ledge") }
@@ -202,7 +119,7 @@ fn edit_by_hand(change: fn(edit List<Slab>)) {
 }
 
 test "a change goes by the name if its slab's id is taken out of the file, or pasted, by hand" {
-  var ann = start_with_sample()
+  var ann = preview_sample()
   if each(true, false) { ann.add("Quarry") } else { ann.set("North Ramp", :slab_name, "Quarry") }
   is_deleted = each(true, false)
   if is_deleted { ann.press_on("Quarry", "d") } else { ann.start_edit("Quarry", :walk, "30") }
@@ -214,7 +131,7 @@ test "a change goes by the name if its slab's id is taken out of the file, or pa
     slabs.insert(0, pasted)
   })
 
-  var bo = start_copy()
+  var bo = preview_copy()
   if each(true, false) { bo.set("Quarry", :tilt, "36") }
   others = park_on_disk().slabs.filter(slab => slab.name != "Quarry")
   if each(true, false) { ann.sync() }
@@ -225,13 +142,13 @@ test "a change goes by the name if its slab's id is taken out of the file, or pa
 }
 
 test "a slab that's written in by hand isn't taken for the one whose id or old name it has" {
-  var bo = start_with_sample()
+  var bo = preview_sample()
   bo.set("Sunset Ledge", :slab_name, "Old")
   original = slab_on_disk("Old")
   written = Slab { ..original, name: "Sunset Ledge", tilt: 1, id: each(none, original.id) }
   edit_by_hand(slabs => slabs.push(written))
 
-  var ann = start_copy()
+  var ann = preview_copy()
   (chosen, other) = each(("Old", "Sunset Ledge"), ("Sunset Ledge", "Old"))
   ann.press_on(chosen, "d")
   bo.sync()
@@ -250,7 +167,7 @@ type Intent = edit_walk(Slab, minutes: Int) | delete(Slab) | add
 
 // A ranger who acts at random, with the dialog that's open and what's been done since the last
 // save.
-type Actor { ranger: Ranger, open: Intent? = none, done: List<Intent> = [] }
+type Actor { desk: Desk, open: Intent? = none, done: List<Intent> = [] }
 
 fn Intent.is_for(self, slab: Slab) -> Bool {
   self is :edit_walk(chosen, _) | :delete(chosen) and chosen.facing == slab.facing
@@ -258,29 +175,29 @@ fn Intent.is_for(self, slab: Slab) -> Bool {
 
 fn Actor.begin(edit self, edit rng: random.Rng, step: Int) {
   name = few_names[rng.below(few_names.size)]
-  slabs = copy @ranger.app.board.park.slabs
+  slabs = copy @desk.app.board.park.slabs
   if slabs.is_empty() or rng.chance(0.2) {
     @open = :add
-    return @ranger.press("a{name}\tRim\t0\t{step}\t0\t0")
+    return @desk.press("a{name}\tRim\t0\t{step}\t0\t0")
   }
 
   chosen = slabs[rng.below(slabs.size)]
   if rng.chance(0.25) {
     @open = :delete(chosen)
-    return @ranger.press_on(chosen.name, "d")
+    return @desk.press_on(chosen.name, "d")
   }
 
   @open = :edit_walk(chosen, step)
-  @ranger.press_on(chosen.name, if rng.chance(0.7) { "e\x15{name}" } else { "e" })
-  @ranger.press("\x1b[A\x15{step}")
+  @desk.press_on(chosen.name, if rng.chance(0.7) { "e\x15{name}" } else { "e" })
+  @desk.press("\x1b[A\x15{step}")
 }
 
 fn Actor.finish(edit self, intent: Intent) {
   @open = none
-  @ranger.press(if intent is :delete(_) { "y" } else { enter })
+  @desk.press(if intent is :delete(_) { "y" } else { enter })
 
   // A form that stays open has said what's wrong.
-  if @ranger.app.dialog is none { @done.push(intent) } else { @ranger.press(escape) }
+  if @desk.app.dialog is none { @done.push(intent) } else { @desk.press(escape) }
 }
 
 // `before` is what the file held before this ranger's last step.
@@ -304,7 +221,7 @@ fn Actor.expect_only_what_was_meant(self, before: Park) {
 }
 
 fn Actor.expect_nothing_lost_untold(self) {
-  if not @ranger.app.refused.is_empty() { return }
+  if not @desk.app.refused.is_empty() { return }
   slabs = park_on_disk().slabs
   for index, intent in @done {
     if intent is :delete(_) { expect not slabs.any(slab => intent.is_for(slab)) }
@@ -321,13 +238,13 @@ test "whatever other copies do, a change is made to the chosen slab alone, or is
   slabs = [0, 1, 2].map(i => Slab { ..level_slab(few_names[i], "Rim", []), facing: Facing(i) })
   io.save("park.json", Park { ..equator_park(), slabs }.to_json())
   var rng = random.new(seed)
-  var actors = [Actor { ranger: start_copy() }, Actor { ranger: start_copy() }]
+  var actors = [Actor { desk: preview_copy() }, Actor { desk: preview_copy() }]
   for step in 3..80 {
     edit actor = actors[rng.below(2)]
     before = park_on_disk()
     if rng.chance(0.2) {
-      actor.ranger.can_save = rng.chance(0.5)
-      actor.ranger.sync()
+      actor.desk.can_save = rng.chance(0.5)
+      actor.desk.sync()
     } else if actor.open is some(intent) {
       actor.finish(intent)
     } else {
@@ -335,31 +252,31 @@ test "whatever other copies do, a change is made to the chosen slab alone, or is
     }
 
     actor.expect_only_what_was_meant(before)
-    if actor.ranger.app.unsaved.is_empty() {
+    if actor.desk.app.unsaved.is_empty() {
       actor.expect_nothing_lost_untold()
       actor.done.clear()
 
       // Esc can only clear a refusal while no dialog is open.
-      if actor.open is none { actor.ranger.app.refused.clear() }
+      if actor.open is none { actor.desk.app.refused.clear() }
     }
   }
 }
 
 // The leaving times of the previewed day's tours.
-fn Ranger.tours(self) -> Text {
+fn Desk.tours(self) -> Text {
   @app.board.tours.map(tour => @app.zone().format("%R", start_of(tour.leave))).join(" ")
 }
 
 const theropod = "Theropod Trackway"
 const tours_without_mesa_loop = "07:30 08:42 13:36 18:27 18:38"
 
-fn start_with_mesa_loop_closed() -> Ranger {
-  var ranger = start_with_sample()
-  ranger.press_on(theropod, "c")
-  ranger
+fn start_with_mesa_loop_closed() -> Desk {
+  var desk = preview_sample()
+  desk.press_on(theropod, "c")
+  desk
 }
 
-fn Ranger.is_asked(edit self) -> Bool { @screen().contains("Leave a closed trail?") }
+fn Desk.is_asked(edit self) -> Bool { @screen().contains("Leave a closed trail?") }
 
 test "respelling a closed trail asks first, and y keeps the slab closed" {
   var ann = start_with_mesa_loop_closed()
@@ -374,8 +291,8 @@ test "respelling a closed trail asks first, and y keeps the slab closed" {
   expect ann.screen() == question and slab_on_disk(theropod).trail == "Mesa Loop"
 
   ann.press("y")
-  for ranger in [ann, start_copy()] {
-    expect ranger.tours() == tours_without_mesa_loop and ranger.app.dialog is none
+  for desk in [ann, preview_copy()] {
+    expect desk.tours() == tours_without_mesa_loop and desk.app.dialog is none
   }
 
   expect ann.screen().contains("{theropod} 18:17–19:03 closed")
@@ -389,7 +306,7 @@ test "o leaves the new trail open, and y closes it for all its slabs" {
   (key, tours) =
     each(("o", "06:02 07:30 08:42 13:36 17:59 18:27 18:38"), ("y", "07:30 13:36 18:38"))
   ann.press(key)
-  expect ann.tours() == tours and start_copy().tours() == tours
+  expect ann.tours() == tours and preview_copy().tours() == tours
   expect slab_on_disk(theropod).trail == "Rim" and park_on_disk().is_closed("Mesa Loop")
 }
 
@@ -421,7 +338,7 @@ test "nothing is asked if the names match, the new trail is closed or the old on
 }
 
 test "a closure that another copy made while the form was open is asked about" {
-  var ann = start_with_sample(), bo = start_copy()
+  var ann = preview_sample(), bo = preview_copy()
   ann.start_edit(theropod, :trail, "Rim")
   bo.press_on(theropod, "c")
   ann.sync()
@@ -430,7 +347,7 @@ test "a closure that another copy made while the form was open is asked about" {
 }
 
 test "an edit is refused if a closure only comes to light in the save" {
-  var ann = start_with_sample(), bo = start_copy()
+  var ann = preview_sample(), bo = preview_copy()
   ann.start_edit(theropod, :trail, "Rim")
   ann.can_save = each(true, false)
   if not ann.can_save { ann.finish() }
@@ -444,7 +361,7 @@ test "an edit is refused if a closure only comes to light in the save" {
 }
 
 test "an answer is for the slab and the closed trail that it was asked about" {
-  var ann = start_with_mesa_loop_closed(), bo = start_copy()
+  var ann = start_with_mesa_loop_closed(), bo = preview_copy()
   ann.set(theropod, :trail, "Rim")
   (field, key, told) = each(
     (Field.slab_name, "y", "wasn't edited, and Rim wasn't closed"),
@@ -460,7 +377,7 @@ test "an answer is for the slab and the closed trail that it was asked about" {
 }
 
 test "reopening a trail that an unsaved edit closed doesn't lift another copy's closure" {
-  var ann = start_with_mesa_loop_closed(), bo = start_copy()
+  var ann = start_with_mesa_loop_closed(), bo = preview_copy()
   ann.can_save = false
   ann.set(theropod, :trail, "Rim")
   ann.press("yc")
@@ -481,7 +398,7 @@ fn save_small_park() {
 
 test "a lone copy's moves and closures are all saved in the end, whichever saves fail" (seed: u64) {
   save_small_park()
-  var ann = start_copy(), rng = random.new(seed)
+  var ann = preview_copy(), rng = random.new(seed)
   for _ in 0..30 {
     ann.can_save = rng.chance(0.1)
     name = few_names[rng.below(2)]
@@ -503,32 +420,32 @@ test "a lone copy's moves and closures are all saved in the end, whichever saves
 
 test "whatever other copies do, a closed slab only opens in the file by o or by c" (seed: u64) {
   save_small_park()
-  var rangers = [start_copy(), start_copy()], rng = random.new(seed)
+  var desks = [preview_copy(), preview_copy()], rng = random.new(seed)
 
   // The slabs that each has let out since the last save, by o or by reopening any trail.
   var let_out = [List<Name>(), List<Name>()]
   for _ in 0..80 {
     (who, name) = (rng.below(2), few_names[rng.below(2)])
-    edit ranger = rangers[who]
+    edit desk = desks[who]
     before = park_on_disk()
     if rng.chance(0.25) {
-      ranger.can_save = rng.chance(0.6)
-      ranger.sync()
-    } else if ranger.app.dialog is some(:confirm_move(move)) {
+      desk.can_save = rng.chance(0.6)
+      desk.sync()
+    } else if desk.app.dialog is some(:confirm_move(move)) {
       key = ["y", "o", escape][rng.below(3)]
       if key == "o" { let_out[who].push(move.before.name) }
-      ranger.press(key)
-    } else if ranger.app.dialog is not none {
-      ranger.finish()
+      desk.press(key)
+    } else if desk.app.dialog is not none {
+      desk.finish()
     } else if rng.chance(0.3) {
-      park = ranger.app.board.park
+      park = desk.app.board.park
       if park.slabs.any(slab => slab.name == name and park.is_closed(slab.trail)) {
         let_out[who].extend(few_names)
       }
 
-      ranger.press_on(name, "c")
+      desk.press_on(name, "c")
     } else {
-      ranger.start_edit(name, :trail, few_trails[rng.below(few_trails.size)])
+      desk.start_edit(name, :trail, few_trails[rng.below(few_trails.size)])
     }
 
     for slab in before.slabs {
@@ -537,49 +454,42 @@ test "whatever other copies do, a closed slab only opens in the file by o or by 
       }
     }
 
-    if ranger.app.unsaved.is_empty() { let_out[who].clear() }
+    if desk.app.unsaved.is_empty() { let_out[who].clear() }
   }
 }
 
-fn Ranger.set_plan(edit self, typed: [(Field, Str)]) {
-  @press("p")
-  for (field, text) in typed { @fill(field, text) }
-  @finish()
-}
-
 test "a file without settings has the usual ones, and new ones are shared and kept" {
-  var ann = start_with_sample(), bo = start_copy()
+  var ann = preview_sample(), bo = preview_copy()
   ann.press("p")
   for line in ["Guides 0", "Opens 08:00", "Closes 18:00", "Stay 15"] {
     expect ann.screen().contains(line)
   }
 
   ann.press(escape)
-  ann.set_plan([(:guides, "9"), (:opens, "0:00"), (:closes, "24:00"), (:stay, "61")])
+  ann.submit("p", [(:guides, "9"), (:opens, "0:00"), (:closes, "24:00"), (:stay, "61")])
   bo.sync()
-  for ranger in [ann, bo, start_copy()] {
-    expect ranger.app.board.park.settings
-      == Settings { guides: 9, opens: 0, closes: 1440, stay: 61 }
+  for desk in [ann, bo, preview_copy()] {
+    expect desk.app.board.park.settings == Settings { guides: 9, opens: 0, closes: 1440, stay: 61 }
   }
 }
 
 test "the form refuses settings that are out of range, and hours that are no time at all" {
-  var ann = start_with_sample()
+  var ann = preview_sample()
   (field, text, told) = each(
     (Field.guides, "10", "Guides isn't valid."),
     (Field.stay, "4", "Stay isn't valid."),
     (Field.closes, "24:01", "Closes isn't valid."),
     (Field.opens, "18:00", "Opens has to be before Closes."),
   )
-  ann.set_plan([(field, text)])
+  ann.submit("p", [(field, text)])
   expect ann.screen().contains(told) and park_on_disk().settings == Settings {}
 }
 
 test "hours that clash with another copy's are refused by the form, or else by the board" {
-  var ann = start_with_sample(), bo = start_copy()
+  var ann = preview_sample(), bo = preview_copy()
   ann.press("p")
   ann.fill(:opens, "12:00")
-  bo.set_plan([(:closes, "11:00")])
+  bo.submit("p", [(:closes, "11:00")])
   has_read_the_file = each(true, false)
   if has_read_the_file { ann.sync() }
   ann.finish()
