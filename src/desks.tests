@@ -17,6 +17,11 @@ with Fs, Disk, FileInfo, FileControl = FakeDisk.new()
 pub const enter = "\r"
 pub const escape = "\x1b"
 pub const clear_field = "\x15"
+pub const up = "\x1b[A"
+pub const down = "\x1b[B"
+pub const right = "\x1b[C"
+pub const left = "\x1b[D"
+pub const end_key = "\x1b[F"
 
 pub data Desk { app: App, session: ui.Session, can_save: Bool = true }
 
@@ -28,17 +33,22 @@ pub fn slab_on_disk(name: Str) -> Slab {
   park_on_disk().slabs.first_where(slab => slab.name == name) else panic("there's no {name}")
 }
 
-fn open_file(now: Moment) -> Desk {
-  Desk { app: App.new(park_on_disk(), now), session: ui.Session.new((80, 24)) }
+fn open_file(now: Moment, size: (Int, Int) = (80, 24)) -> Desk {
+  Desk { app: App.new(park_on_disk(), now), session: ui.Session.new(size) }
+}
+
+// Writes the file, and starts a copy on it.
+pub fn start_with(park: Park, now: Moment, size: (Int, Int) = (80, 24)) -> Desk {
+  io.save("park.json", park.to_json())
+  open_file(now, size)
+}
+
+pub fn start(settings: Settings, clock: Str = "00:00:00") -> Desk {
+  start_with(sample_park(settings), on_the_day(clock))
 }
 
 // Starts another copy on the file that's there.
 pub fn start_copy(clock: Str) -> Desk { open_file(on_the_day(clock)) }
-
-pub fn start(settings: Settings, clock: Str = "00:00:00") -> Desk {
-  io.save("park.json", sample_park(settings).to_json())
-  start_copy(clock)
-}
 
 // Starts another copy in January, and previews 2027-06-15 at noon.
 pub fn preview_copy() -> Desk {
@@ -62,6 +72,27 @@ pub fn Desk.screen(edit self) -> Text {
   @frame().text().lines().map(line => line.words().list().join(" ")).join("\n")
 }
 
+// The rows that are in view in one of the two lists, without its scrollbar. The first has the
+// headings.
+pub fn Desk.panel(edit self, title: Str) -> List<Text> {
+  screen = @screen()
+  below = screen.cut_text("╭ {title}").1 else panic("the screen has no panel called {title}")
+  lines = below.cut_text("\n╰").0.replace("┃", "").lines()[1..]
+  lines.map(line => "{(line.split_text("│").get(1) else "").trim()}").filter(row => row.size > 0)
+}
+
+pub fn Desk.slab_rows(edit self) -> List<Text> {
+  rows = @panel("Slabs")
+  expect rows[0].starts_with("Slab Good light")
+  rows[1..]
+}
+
+pub fn Desk.tour_rows(edit self) -> List<Text> {
+  rows = @panel("Tours")
+  expect rows[0].starts_with("Leave In") or rows == ["No tours to suggest."]
+  rows[1..]
+}
+
 pub fn Desk.sync(edit self) {
   if not @can_save { Fs.free_bytes = 0 }
   park_file.sync("park.json", edit @app)
@@ -76,18 +107,18 @@ pub fn Desk.press(edit self, keys: Str) {
   if @app.needs_saving() { @sync() }
 }
 
+pub fn Desk.screen_after(edit self, keys: Str) -> Text {
+  @press(keys)
+  @screen()
+}
+
+pub fn Desk.wait(edit self, time: Duration) { @app.tick(@app.now + time) }
+
 pub fn Desk.wait_until(edit self, clock: Str) { @app.tick(on_the_day(clock)) }
 
 pub fn Desk.select(edit self, name: Str) {
   row = @app.board.outlooks.find_where(outlook => outlook.slab.name == name)
   @app.select(row else panic("the board has no {name}"))
-}
-
-// The rows of the list of tours, below its headings and without its scrollbar.
-pub fn Desk.rows(edit self) -> List<Text> {
-  below = @screen().cut_text("│Leave In").1 else return []
-  lines = below.cut_text("\n╰").0.replace("┃", "").lines()[1..]
-  lines.map(line => "{(line.split_text("│").get(1) else "").trim()}").filter(row => row.size > 0)
 }
 
 pub fn Desk.press_on(edit self, name: Str, keys: Str) {

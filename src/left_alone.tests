@@ -1,16 +1,13 @@
 // Where the lists are scrolled to when nobody is using the board.
-import io
 import random
 import system { FakeDisk }
 import extra/term_ui as ui
-import ./desks { Desk, escape, start_copy }
+import ./desks { Desk, down, end_key, escape, on_the_day, start_with, up }
 import ./helpers { sample_park }
 import ./park { Settings, Slab }
 
 with Fs, Disk, FileInfo, FileControl = FakeDisk.new()
 
-const down = "\x1b[B"
-const end_key = "\x1b[F"
 const wheel_over_slabs = "\x1b[<65;5;6M"
 const wheel_over_tours = "\x1b[<65;5;17M"
 
@@ -21,16 +18,9 @@ fn start_with_ten_slabs(clock: Str, settings: Settings = Settings {}) -> Desk {
     park.apply(:add_slab(Slab { ..wall, name: "Wall {number}" }))
   }
 
-  io.save("park.json", park.to_json())
-  var desk = start_copy(clock)
+  var desk = start_with(park, on_the_day(clock))
   _ = desk.screen()
   desk
-}
-
-// The rows of the list of slabs that are in view.
-fn Desk.slab_rows(edit self) -> List<Text> {
-  below = @screen().cut_text("│Slab Good light").1 else panic("the screen has its slabs")
-  below.cut_text("\n╰").0.lines()[1..].map(line => "{line.split_text("│").get(1) else ""}")
 }
 
 fn Desk.shows_slab(edit self, name: Str) -> Bool { @slab_rows().any(row => row.starts_with(name)) }
@@ -49,28 +39,28 @@ test "a minute after the last key, both lists go back to the top, but not in a p
   var desk = start_with_ten_slabs("07:45:00")
   is_preview = each(false, true)
   if is_preview { desk.press("g2027-06-15\r") }
-  tops = (desk.slab_rows(), desk.rows())
+  tops = (desk.slab_rows(), desk.tour_rows())
   desk.press(end_key)
   desk.wait_until("07:45:30")
   desk.press("\t{end_key}")
-  ends = (desk.slab_rows(), desk.rows())
+  ends = (desk.slab_rows(), desk.tour_rows())
   expect ends.0[0] != tops.0[0] and ends.1[0] != tops.1[0]
 
   desk.wait_until("07:46:29")
-  expect desk.shows_slab("North Ramp") and desk.rows()[0][..5] == ends.1[0][..5]
+  expect desk.shows_slab("North Ramp") and desk.tour_rows()[0][..5] == ends.1[0][..5]
   desk.wait_until("07:46:30")
   expect desk.screen().contains("╭ North Ramp ─")
   if is_preview {
-    expect (desk.slab_rows(), desk.rows()) == ends
+    expect (desk.slab_rows(), desk.tour_rows()) == ends
   } else {
     expect desk.slab_rows()[0].starts_with("Nursery Floor")
-    expect desk.rows()[0].starts_with("08:42")
+    expect desk.tour_rows()[0].starts_with("08:42")
   }
 }
 
 const any_keys = [
   down,
-  "\x1b[A",
+  up,
   end_key,
   "\x1b[6~",
   "\t",
@@ -102,7 +92,7 @@ test "whatever was pressed, a minute without a key shows both lists from the top
     } else {
       chosen = copy desk.app.selected()?.slab
       wait = [20s, 59s, 60s, 100m][rng.below(4)]
-      desk.app.tick(desk.app.now + wait)
+      desk.wait(wait)
       unused_for += wait
       is_left_alone = is_left_alone or unused_for >= 1m
       _ = desk.screen()
@@ -119,7 +109,7 @@ test "whatever was pressed, a minute without a key shows both lists from the top
     if is_left_alone and not desk.app.is_previewing {
       expect desk.slab_rows()[0].starts_with(desk.app.board.outlooks[0].slab.name)
       var unscrolled = Desk { app: desk.app, session: ui.Session.new((80, 24)) }
-      expect desk.rows() == unscrolled.rows()
+      expect desk.tour_rows() == unscrolled.tour_rows()
     } else {
       expect desk.shows_slab(name)
     }
@@ -143,7 +133,7 @@ test "the first key or turn of the wheel starts from the selected slab, and show
   var desk = start_left_alone()
   (keys, name) = each(
     (down, "North Ramp"),
-    ("\x1b[A", "Wall 5"),
+    (up, "Wall 5"),
     ("\x1b[5~", "Leaning Wall"),
     ("\r", "Theropod Trackway"),
     ("s", "Theropod Trackway"),
@@ -158,9 +148,9 @@ test "the tours can be scrolled again once they've been left alone, by keys or b
   var desk = start_left_alone()
   desk.press("\t")
   desk.wait_until("07:46:00")
-  top = desk.rows()[0]
+  top = desk.tour_rows()[0]
   desk.press(each(down, wheel_over_tours))
-  expect desk.rows()[0] != top
+  expect desk.tour_rows()[0] != top
 }
 
 test "the lists stay as they are behind a form or a question, but not behind the list of keys" {
@@ -196,12 +186,13 @@ test "a turn of the wheel starts the minute again" {
   desk.wait_until("07:45:50")
   desk.press(each(wheel_over_slabs, wheel_over_tours))
   desk.wait_until("07:46:40")
-  expect not desk.rows()[0].starts_with("08:42")
+  expect not desk.tour_rows()[0].starts_with("08:42")
 }
 
 test "a turn of the wheel over a scrollbar doesn't leave a list scrolled for good" {
   var desk = start_left_alone()
   desk.press(each("\x1b[<65;49;6M", "\x1b[<65;49;17M"))
   desk.wait_until("07:46:00")
-  expect desk.slab_rows()[0].starts_with("Nursery Floor") and desk.rows()[0].starts_with("08:42")
+  expect desk.slab_rows()[0].starts_with("Nursery Floor")
+    and desk.tour_rows()[0].starts_with("08:42")
 }

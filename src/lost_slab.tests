@@ -28,7 +28,7 @@ fn delete_by_hand(name: Str) {
 }
 
 fn Desk.expect_warning(edit self, name: Str = "Dusk", trail: Str = "Rim East") {
-  expect @rows()[0] == "08:45 out 1 {name} 10:22"
+  expect @tour_rows()[0] == "08:45 out 1 {name} 10:22"
   expect @screen().contains("Warning: guide 1 is out on {trail}, which is closed.")
 }
 
@@ -207,7 +207,7 @@ test "an edit that's refused leaves no trace in a tour" {
   desk.can_save = true
   desk.sync()
   expect desk.screen().contains("Sunset Ledge wasn't edited")
-  expect desk.rows()[0] == "08:45 out 1 Sunset Ledge 10:22"
+  expect desk.tour_rows()[0] == "08:45 out 1 Sunset Ledge 10:22"
     and not desk.screen().contains("Warning")
 }
 

@@ -3,8 +3,7 @@ import io
 import random
 import system { FakeDisk }
 import extra/term_ui as ui
-import ./app { App }
-import ./desks { Desk, clear_field, escape, park_on_disk, start, start_copy }
+import ./desks { Desk, clear_field, escape, park_on_disk, start, start_copy, start_with }
 import ./helpers { level_slab, moment, sample_park }
 import ./park { Park, Settings }
 import ./roster { SentTour }
@@ -23,7 +22,7 @@ test "a preview has the usual tours until there's a guide, and then the plan and
 
   desk.press("p{clear_field}1\r\r\r\r")
   expect desk.screen().contains("Leave In Guide Slab Back")
-    and desk.rows() == [
+    and desk.tour_rows() == [
       "08:42 8:42:00 1 Sunset Ledge 10:19",
       "13:36 13:36:00 1 Leaning Wall 14:31",
       "North Ramp: outside hours",
@@ -34,8 +33,8 @@ test "a preview has the usual tours until there's a guide, and then the plan and
   desk.press("p\t\t\t{clear_field}61\r")
   var restarted = start_copy("00:00:00")
   restarted.press(preview)
-  expect desk.rows() == restarted.rows()
-    and desk.rows() == [
+  expect desk.tour_rows() == restarted.tour_rows()
+    and desk.tour_rows() == [
       "08:42 8:42:00 1 Sunset Ledge 11:05",
       "13:36 13:36:00 1 Leaning Wall 15:17",
       "North Ramp: too little light",
@@ -47,7 +46,7 @@ test "a preview has the usual tours until there's a guide, and then the plan and
 test "a slab on a closed trail has neither a tour nor a reason" {
   var desk = start(long_day, "18:00:00")
   desk.press(preview)
-  expect desk.rows()[3..] == [
+  expect desk.tour_rows()[3..] == [
     "17:59 earlier 1 Theropod Trackway 18:50",
     "18:50 0:50:00 1 Nursery Floor 19:29",
     "North Ramp: no guide",
@@ -55,7 +54,7 @@ test "a slab on a closed trail has neither a tour nor a reason" {
 
   desk.select("Theropod Trackway")
   desk.press("c")
-  expect desk.rows() == [
+  expect desk.tour_rows() == [
     "08:42 earlier 1 Sunset Ledge 10:19",
     "13:36 earlier 1 Leaning Wall 14:31",
     "18:38 0:38:00 1 Nursery Floor 19:17",
@@ -72,18 +71,19 @@ test "a slab is outside hours only if even a free guide couldn't be back by clos
   )
   var desk = start(Settings { ..long_day, guides: 2, closes: 20 * 60 + minutes })
   desk.press(preview)
-  expect desk.rows()[4..] == ["18:38 18:38:00 2 Nursery Floor 19:17", last_row]
+  expect desk.tour_rows()[4..] == ["18:38 18:38:00 2 Nursery Floor 19:17", last_row]
 }
 
 test "a tour that nobody sends slips for as long as it fits" {
   var desk = start(one_guide, "08:41:59")
-  expect desk.rows()[0] == "08:42 0:00:01 1 Sunset Ledge 10:19"
+  expect desk.tour_rows()[0] == "08:42 0:00:01 1 Sunset Ledge 10:19"
   desk.wait_until("08:42:00")
-  expect desk.rows() == ["08:42 now 1 Sunset Ledge 10:19", "13:36 4:54:00 1 Leaning Wall 14:31"]
+  expect desk.tour_rows()
+    == ["08:42 now 1 Sunset Ledge 10:19", "13:36 4:54:00 1 Leaning Wall 14:31"]
   desk.wait_until("09:49:59")
-  expect desk.rows()[0] == "09:49 now 1 Sunset Ledge 11:26"
+  expect desk.tour_rows()[0] == "09:49 now 1 Sunset Ledge 11:26"
   desk.wait_until("09:50:00")
-  expect desk.rows()
+  expect desk.tour_rows()
     == ["13:36 3:46:00 1 Leaning Wall 14:31", "Wed 08:42 22:52:00 1 Sunset Ledge 10:19"]
 }
 
@@ -95,7 +95,7 @@ test "if nothing fits, the live board doesn't fall back on the usual tours" {
 test "a wider screen has each tour's trail, and then its walk and period" {
   (columns, extra) = each((120, "Rim"), (160, "Rim 41 min 09:23–10:45"))
   var desk = Desk { ..start(one_guide), session: ui.Session.new((columns, 24)) }
-  expect desk.rows()[0] == "08:42 8:42:00 1 Sunset Ledge 10:19 {extra}"
+  expect desk.tour_rows()[0] == "08:42 8:42:00 1 Sunset Ledge 10:19 {extra}"
 }
 
 test "a number that sends nobody only says why" {
@@ -125,16 +125,16 @@ test "a sent tour is out until it's back, and its period has no other, whatever 
   (keys, name) = each(("", "Sunset Ledge"), ("e{clear_field}Dusk\r\r\r\r\r\r", "Dusk"))
   desk.press(keys)
   if each(true, false) { desk = start_copy("08:50:30") }
-  expect desk.rows() == [
+  expect desk.tour_rows() == [
     "08:50 out 1 {name} 10:27",
     "13:36 4:45:30 1 Leaning Wall 14:31",
     "Wed 08:42 23:51:30 1 {name} 10:19",
   ]
 
   desk.wait_until("10:26:59")
-  expect desk.rows()[0] == "08:50 out 1 {name} 10:27"
+  expect desk.tour_rows()[0] == "08:50 out 1 {name} 10:27"
   desk.wait_until("10:27:00")
-  expect desk.rows()[0] == "13:36 3:09:00 1 Leaning Wall 14:31"
+  expect desk.tour_rows()[0] == "13:36 3:09:00 1 Leaning Wall 14:31"
 }
 
 test "a period has no second tour after an edit moves its light past the first one's stay" {
@@ -142,35 +142,36 @@ test "a period has no second tour after an edit moves its light past the first o
   desk.press("e\t\t\t\t{clear_field}45\r\r")
   expect desk.app.selected()?.next is some(period)
     and period.start > desk.app.board.minute + 41 + 15
-  expect not desk.rows()[1..].any(row => row.contains("Sunset") and not row.starts_with("Wed"))
+  expect not desk.tour_rows()[1..].any(row => row.contains("Sunset") and not row.starts_with("Wed"))
 }
 
 test "a guide stays out when Guides is set to 0, above the usual tours" {
   var desk = start_with_one_out()
   desk.press("p{clear_field}0\r\r\r\r")
-  expect desk.rows()[..3] == [at_the_ledge, "Leave In Slab Trail", "08:50 now Sunset Ledge Rim"]
+  expect desk.tour_rows()[..3]
+    == [at_the_ledge, "Leave In Slab Trail", "08:50 now Sunset Ledge Rim"]
 }
 
 test "a guide isn't free until the time back, even if the clock is set back" {
   var desk = start(long_day, "08:50:00")
   desk.press("1")
   desk.wait_until("06:00:00")
-  expect desk.rows()[..2] == [at_the_ledge, "13:36 7:36:00 1 Leaning Wall 14:31"]
+  expect desk.tour_rows()[..2] == [at_the_ledge, "13:36 7:36:00 1 Leaning Wall 14:31"]
 }
 
 test "a late tour delays the next, and a preview knows nothing of it" {
   var desk = start(long_day, "18:10:00")
   desk.press(preview)
-  unsent = desk.rows()
+  unsent = desk.tour_rows()
   desk.press("n1")
-  expect desk.rows()[..3] == [
+  expect desk.tour_rows()[..3] == [
     "18:10 out 1 Theropod Trackway 19:01",
     "19:01 0:51:00 1 Nursery Floor 19:40",
     "Wed 06:02 11:52:00 1 Theropod Trackway 06:53",
   ]
 
   desk.press(preview)
-  expect desk.rows() == unsent and unsent.size == 6
+  expect desk.tour_rows() == unsent and unsent.size == 6
 }
 
 test "of two copies that send one guide, the later to save is refused, unless they're identical" {
@@ -184,7 +185,7 @@ test "of two copies that send one guide, the later to save is refused, unless th
     ann.can_save = can_save
     ann.sync()
     bo.sync()
-    for rows in [ann.rows(), bo.rows()] {
+    for rows in [ann.tour_rows(), bo.tour_rows()] {
       expect rows.filter(row => row.contains(" out ")) == ["{clock} out 1 Theropod Trackway {back}"]
     }
 
@@ -198,19 +199,19 @@ test "the number of a guide who's out asks to cancel, and y frees the guide and 
   var desk = start(long_day, "18:10:00")
   desk.press("1")
   desk.wait_until("18:11:00")
-  (rows, file) = (desk.rows(), io.read("park.json"))
+  (rows, file) = (desk.tour_rows(), io.read("park.json"))
   desk.press("{preview}1")
   expect desk.app.dialog is none and desk.screen().contains("Nobody can be sent from a preview.")
 
   desk.press("n1")
   expect desk.screen().contains("Guide 1 is out at Theropod Trackway until 19:01.")
   desk.press(escape)
-  expect desk.rows() == rows and io.read("park.json") == file
+  expect desk.tour_rows() == rows and io.read("park.json") == file
 
   desk.press("1y")
   var restarted = start_copy("18:11:00")
-  expect restarted.rows() == desk.rows()
-    and desk.rows()[..2]
+  expect restarted.tour_rows() == desk.tour_rows()
+    and desk.tour_rows()[..2]
       == ["18:11 now 1 Theropod Trackway 19:02", "19:02 0:51:00 1 Nursery Floor 19:41"]
 }
 
@@ -221,7 +222,7 @@ test "a guide who's no longer in the settings can still have their tour canceled
 }
 
 fn times_out(edit desk: Desk) -> List<Text> {
-  desk.rows().filter_map(row => if row.contains(" out ") { "{row[..5]}" } else { none })
+  desk.tour_rows().filter_map(row => if row.contains(" out ") { "{row[..5]}" } else { none })
 }
 
 test "y cancels the tour that was asked about, and not another copy's later one" {
@@ -275,7 +276,7 @@ test "a guide who's out on a closed trail is warned of until the time back, what
   expect not desk.screen().contains("Warning")
   for keys in ["c", "dy", "p\t\t\t{clear_field}30\r"] {
     desk.press(keys)
-    expect desk.screen().contains(warning) and desk.rows()[0] == at_the_ledge
+    expect desk.screen().contains(warning) and desk.tour_rows()[0] == at_the_ledge
   }
 
   for keys in [escape, "g2027-12-25\r", "?", "?n"] {
@@ -285,7 +286,7 @@ test "a guide who's out on a closed trail is warned of until the time back, what
   }
 
   desk.wait_until("10:26:59")
-  expect desk.screen().contains(warning) and desk.rows()[0] == at_the_ledge
+  expect desk.screen().contains(warning) and desk.tour_rows()[0] == at_the_ledge
   desk.wait_until("10:27:00")
   expect not desk.screen().contains("Warning") and times_out(edit desk).is_empty()
 }
@@ -299,7 +300,7 @@ test "the warning is for either name of a trail that was edited, even once the s
   desk.select("Dusk")
   if each(true, false) { desk.press("dy") }
   expect desk.screen().contains("guide 1 is out on {trail}, which")
-  expect desk.rows()[0] == "08:50 out 1 Dusk 10:27"
+  expect desk.tour_rows()[0] == "08:50 out 1 Dusk 10:27"
 }
 
 test "a sending stands if another copy has just closed its trail, and both are warned" {
@@ -382,19 +383,19 @@ test "whatever three copies do, no guide has two tours at once, and no sending i
 test "a long name and times that the clocks show twice are all shown whole" {
   slab = level_slab("Theropod Trackway 12", "Rim", [7 * 3600])
   park = Park { ..sample_park(Settings { guides: 1, opens: 0, closes: 24 * 60 }), slabs: [slab] }
-  var desk = Desk { ..start(one_guide), app: App.new(park, moment("2027-11-06T22:00:00-06:00")) }
-  expect desk.rows()[..2] == ["Sun 01:13 MDT 3:13:00 1 Theropod 14:28", "Trackway 12"]
+  var desk = start_with(park, moment("2027-11-06T22:00:00-06:00"))
+  expect desk.tour_rows()[..2] == ["Sun 01:13 MDT 3:13:00 1 Theropod 14:28", "Trackway 12"]
   expect desk.app.board.plan.tours[0].leave == desk.app.board.tours[0].leave
 }
 
 const two_guides = Settings { guides: 2 }
 
 // The rows of the tours that leave today, or have left.
-fn Desk.today(edit self) -> List<Text> { @rows().filter(row => not row.starts_with("Wed")) }
+fn Desk.today(edit self) -> List<Text> { @tour_rows().filter(row => not row.starts_with("Wed")) }
 
 test "an extra tour takes the place of the one that was planned for its period" {
   var desk = start(two_guides, "08:50:00")
-  expect desk.rows()[0] == "08:50 now 1 Sunset Ledge 10:27"
+  expect desk.tour_rows()[0] == "08:50 now 1 Sunset Ledge 10:27"
   desk.press_on("Sunset Ledge", "s2")
   if each(true, false) { desk = start_copy("08:50:00") }
   expect desk.app.dialog is none
@@ -416,7 +417,8 @@ test "an extra tour may join a guide who's there, but needs one who's free" {
   }
 
   desk.press("s2")
-  expect desk.rows()[..2] == ["08:42 out 1 Sunset Ledge 10:19", "09:00 out 2 Sunset Ledge 10:37"]
+  expect desk.tour_rows()[..2]
+    == ["08:42 out 1 Sunset Ledge 10:19", "09:00 out 2 Sunset Ledge 10:37"]
   expect not desk.screen().contains("Nobody was sent")
 }
 
@@ -428,12 +430,12 @@ test "an extra tour may run after closing" {
 
 test "an extra tour displaces planned ones, until it's canceled" {
   var desk = start(long_day, "18:28:00")
-  expect desk.rows()[0] == "18:28 now 1 Theropod Trackway 19:19"
+  expect desk.tour_rows()[0] == "18:28 now 1 Theropod Trackway 19:19"
   desk.press_on("North Ramp", "s1")
   expect desk.today() == ["18:28 out 1 North Ramp 20:17"]
   desk.wait_until("18:29:00")
   desk.press("1y")
-  expect desk.rows()[0] == "18:29 now 1 Theropod Trackway 19:20"
+  expect desk.tour_rows()[0] == "18:29 now 1 Theropod Trackway 19:20"
   expect park_on_disk().sent.tours.is_empty()
 }
 
@@ -452,7 +454,7 @@ test "Esc sends nobody, and an extra tour leaves when the number is pressed" {
   desk.press("s")
   desk.wait_until("09:03:59")
   desk.press("2")
-  expect desk.rows()[0] == "09:03 out 2 Sunset Ledge 10:40"
+  expect desk.tour_rows()[0] == "09:03 out 2 Sunset Ledge 10:40"
 }
 
 test "with no guides, in a preview or with no slabs, s only says why not" {
@@ -500,7 +502,7 @@ test "two copies' tours to one period both stand, unless they're for the same gu
 
   var expected: List<Text> = ["08:46 out {guide} Sunset Ledge 10:23"]
   if guide == 2 { expected.insert(0, "08:45 out 1 Sunset Ledge 10:22") }
-  for rows in [ann.rows(), bo.rows()] {
+  for rows in [ann.tour_rows(), bo.tour_rows()] {
     expect rows.filter(row => row.contains(" out ")) == expected
   }
 
@@ -537,7 +539,7 @@ test "the question is for the slab that it named, as that is when the number is 
   ann.sync()
   expect ann.screen().contains("Which guide goes to Dusk?")
   ann.press("2")
-  expect ann.rows()[0] == "09:00 out 2 Dusk 10:15"
+  expect ann.tour_rows()[0] == "09:00 out 2 Dusk 10:15"
 }
 
 test "nobody is sent if another copy has got in the way while the question was open" {

@@ -1,8 +1,7 @@
 // What rangers see where the sun follows a sloping skyline, on 2027-01-07.
-import io
 import system { FakeDisk }
 import ./days { start_of }
-import ./desks { Desk, start }
+import ./desks { Desk, start_with }
 import ./fields
 import ./helpers { level_slab, minute, sample_park }
 import ./park { Park, Settings, Slab }
@@ -21,11 +20,7 @@ fn start_with_flat(skyline: Str, settings: Settings, clock: Str) -> Desk {
     skyline: fields.read_skyline(skyline) else panic("that's a skyline"),
   }
 
-  var desk = start(settings)
-  io.save("park.json", Park { ..sample_park(settings), slabs: [flat] }.to_json())
-  desk.sync()
-  desk.app.tick(start_of(at(clock)))
-  desk
+  start_with(Park { ..sample_park(settings), slabs: [flat] }, start_of(at(clock)))
 }
 
 // However short they are.
@@ -49,13 +44,13 @@ test "that period has one tour, with or without guides" {
   settings = each(Settings {}, Settings { guides: 2 }, Settings { guides: 2, stay: 20 })
   var desk = start_with_flat(slope, settings, "00:00")
   desk.press("g2027-01-07\r")
-  expect desk.rows().count(row => row < "12:00" and row.contains("Flat")) == 1
+  expect desk.tour_rows().count(row => row < "12:00" and row.contains("Flat")) == 1
 }
 
 test "an extra tour can go while the sun is clear of a slope, and the print has its light" {
   var desk = start_with_flat(slope, Settings { guides: 2 }, "08:55")
   desk.press("s2")
-  expect desk.rows()[0] == "08:55 out 2 Flat 09:30"
+  expect desk.tour_rows()[0] == "08:55 out 2 Flat 09:30"
   desk.app.tick(start_of(at("09:13")))
   expect desk.screen().contains("Good raking light")
 }

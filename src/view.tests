@@ -1,41 +1,23 @@
-// A Session runs the view with no terminal.
+// What the board shows, and what its everyday keys do.
 import random
+import system { FakeDisk }
+import ./desks { Desk, clear_field, down, escape, left, park_on_disk, right, start_with, up }
 import ./helpers { equator_park, level_slab, minute, moment }
 import ./light { Facing }
 import ./model { Judge, PlainTour, plain_tours, random_park }
 import ./park { Location, Name, Park, ZoneName }
 
-const down = "\x1b[B"
-const right = "\x1b[C"
-const up = "\x1b[A"
-const escape = "\x1b"
-const clear_field = "\x15"
-const left = "\x1b[D"
-
-type Desk { app: App, session: ui.Session }
+with Fs, Disk, FileInfo, FileControl = FakeDisk.new()
 
 fn desk_at(clock: Str, size: (Int, Int) = (120, 30)) -> Desk {
-  app = App.new(equator_park(), moment("2027-03-20T{clock}Z"))
-  Desk { app, session: ui.Session.new(size) }
+  start_with(equator_park(), moment("2027-03-20T{clock}Z"), size)
 }
-
-fn Desk.frame(edit self) -> tui.Frame {
-  @session.render((edit provider) => with ui.View = edit provider { show(edit @app) })
-}
-
-// Types the keys, and returns the screen with single spaces between its words.
-fn Desk.press(edit self, keys: Str = "") -> Text {
-  @session.send_keys(keys)
-  @frame().text().lines().map(line => line.words().list().join(" ")).join("\n")
-}
-
-fn Desk.wait(edit self, time: Duration) { @app.tick(@app.now + time) }
 
 fn Desk.selection(edit self) -> Text { ui.highlighted_text(@frame()) }
 
 test "the screen has the time, the countdown, the slabs and the tours" {
   var desk = desk_at("05:00:15")
-  screen = desk.press()
+  screen = desk.screen()
   expect screen.contains("Equator Sat 20 Mar 2027 05:00:15 UTC")
   expect screen.contains("Sun 14.5° down at 90.3°")
   expect screen.contains("Good light in 1:11:45, on Flat")
@@ -46,109 +28,110 @@ test "the screen has the time, the countdown, the slabs and the tours" {
 test "the board keeps up with the clock, even if that's set back" {
   var desk = desk_at("05:00:00")
   desk.wait(90m)
-  expect desk.press().contains("Good light now, for 0:49:00, on Flat")
-  expect desk.press().contains("06:30 now Flat Creek 18 min 06:48–07:19")
+  expect desk.screen().contains("Good light now, for 0:49:00, on Flat")
+  expect desk.screen().contains("06:30 now Flat Creek 18 min 06:48–07:19")
   desk.wait(-2h)
-  expect desk.press().contains("Good light in 1:42:00, on Flat")
+  expect desk.screen().contains("Good light in 1:42:00, on Flat")
 }
 
 test "the selection stays on its slab when the order changes" {
   var desk = desk_at("05:00:00")
-  _ = desk.press(down)
+  desk.press(down)
   desk.wait(3h)
   expect desk.selection().contains("Wall") and desk.app.selected_row() == 0
 }
 
 test "a screen of any size can be drawn" (columns: u8, rows: u8) {
   var desk = desk_at("06:30:00", (Int(columns), Int(rows)))
-  _ = desk.press()
+  _ = desk.screen()
 }
 
 test "a preview has the whole day's tours, and stands still until n" {
   var desk = desk_at("15:00:30")
-  screen = desk.press(right)
+  screen = desk.screen_after(right)
   expect screen.contains("PREVIEW (n for now) Sun 21 Mar 2027 15:00:00")
   expect screen.contains("05:53 earlier Flat Creek 18 min 06:11–07:19")
   expect screen.contains("16:22 1:22:00 Flat")
 
   desk.wait(1h)
-  expect desk.press("{left}{left}..,").contains("Fri 19 Mar 2027 15:10:00")
-  expect desk.press("n").contains("Equator Sat 20 Mar 2027 16:00:30")
+  expect desk.screen_after("{left}{left}..,").contains("Fri 19 Mar 2027 15:10:00")
+  expect desk.screen_after("n").contains("Equator Sat 20 Mar 2027 16:00:30")
 }
 
 test "Enter steps through the selected slab's periods" {
   var desk = desk_at("05:00:00")
-  expect desk.press("\r").contains("20 Mar 2027 06:12:00")
-  expect desk.press("\r").contains("20 Mar 2027 16:41:00")
-  expect desk.press("{down}{down}\r").contains("Pit has no good light all year.")
+  expect desk.screen_after("\r").contains("20 Mar 2027 06:12:00")
+  expect desk.screen_after("\r").contains("20 Mar 2027 16:41:00")
+  expect desk.screen_after("{down}{down}\r").contains("Pit has no good light all year.")
   desk.session.advance(notice_time)
-  expect desk.press().contains("q quit")
+  expect desk.screen().contains("q quit")
 }
 
 test "c closes the selected slab's trail, on every day, until it's pressed again" {
   var desk = desk_at("05:00:00")
-  screen = desk.press("c")
+  screen = desk.screen_after("c")
   expect screen.contains("Creek is closed.") and screen.contains("Flat 06:12–07:19 closed")
   expect screen.contains("Good light in 7:12:00, on Wall") and not screen.contains("Flat Creek")
-  expect not desk.press(right).contains("Flat Creek")
-  expect desk.press("c").contains("Flat Creek")
+  expect not desk.screen_after(right).contains("Flat Creek")
+  expect desk.screen_after("c").contains("Flat Creek")
 }
 
 test "the sample print has a shadow in good light, and vanishes at noon" {
   var morning = desk_at("06:40:00"), noon = desk_at("05:00:00")
-  expect morning.press().contains("Good raking light, 10.1°") and morning.press().contains("███")
+  expect morning.screen().contains("Good raking light, 10.1°") and morning.screen().contains("███")
   noon.wait(7h)
-  expect noon.press().contains("Light too high") and not noon.press().contains("█")
+  expect noon.screen().contains("Light too high") and not noon.screen().contains("█")
 }
 
 test "a slab that's added is selected, and gets its tours" {
   var desk = desk_at("05:00:00")
-  screen = desk.press("aQuarry\rRim\r0\rs\rE:10\r2:30 2:31\r")
+  screen = desk.screen_after("aQuarry\rRim\r0\rs\rE:10\r2:30 2:31\r")
   expect screen.contains("06:36 1:36:00 Quarry Rim 6 min 06:42–07:19")
-  expect desk.selection().contains("Quarry") and desk.app.unsaved.size == 1
+  expect desk.selection().contains("Quarry") and park_on_disk().slabs.size == 4
 }
 
 test "a form stays open at the field that's wrong, and Esc leaves the park as it was" {
   var desk = desk_at("05:00:00")
-  expect desk.press("aWALL\r").contains("Another slab has that name.")
-  screen = desk.press("2\rRim\r200\r")
+  expect desk.screen_after("aWALL\r").contains("Another slab has that name.")
+  screen = desk.screen_after("2\rRim\r200\r")
   expect screen.contains("Tilt isn't valid.") and screen.contains("Level is 0")
-  expect not desk.press(escape).contains("Add a slab") and desk.app.board.park == equator_park()
+  expect not desk.screen_after(escape).contains("Add a slab")
+    and desk.app.board.park == equator_park()
 }
 
 test "editing a slab's name leaves the rest of it as it was" {
   var desk = desk_at("05:00:00")
-  _ = desk.press("{down}{down}e two\r\r\r\r\r\r")
+  desk.press("{down}{down}e two\r\r\r\r\r\r")
   expect desk.app.board.park.slabs.size == 3
   expect desk.app.selected()?.slab == Slab { ..equator_park().slabs[0], name: "Pit two", id: "pit" }
 }
 
 test "a slab is deleted only after y" {
   var desk = desk_at("05:00:00")
-  expect desk.press("d").contains("Delete Flat?")
-  expect desk.press(escape).contains("Flat Creek")
-  expect not desk.press("dy").contains("Flat")
-  expect desk.press("dydydec").contains("Press a to add the first slab.")
+  expect desk.screen_after("d").contains("Delete Flat?")
+  expect desk.screen_after(escape).contains("Flat Creek")
+  expect not desk.screen_after("dy").contains("Flat")
+  expect desk.screen_after("dydydec").contains("Press a to add the first slab.")
 }
 
 test "changing the time zone changes the times" {
   var desk = desk_at("05:00:00")
-  screen = desk.press("l{up}{clear_field}africa/lagos\r")
+  screen = desk.screen_after("l{up}{clear_field}africa/lagos\r")
   expect screen.contains("06:00:00 WAT") and screen.contains("06:54 0:54:00 Flat")
 }
 
 test "g previews any date" {
   var desk = desk_at("05:00:00")
-  expect desk.press("g2027-02-30\r").contains("Date isn't valid.")
-  expect desk.press("{clear_field}2028-02-29\r").contains("Tue 29 Feb 2028 05:00:00")
-  expect desk.press("g9999-12-31\r").contains("Previews go from 1900 to 2100.")
+  expect desk.screen_after("g2027-02-30\r").contains("Date isn't valid.")
+  expect desk.screen_after("{clear_field}2028-02-29\r").contains("Tue 29 Feb 2028 05:00:00")
+  expect desk.screen_after("g9999-12-31\r").contains("Previews go from 1900 to 2100.")
 }
 
 test "? lists the keys" {
   var desk = desk_at("05:00:00", (80, 24))
-  expect desk.press("?").contains("Change the park's location")
-  expect desk.press().contains("s Send a guide to the selected slab, on an extra tour")
-  expect not desk.press("?").contains("Change the park's location")
+  expect desk.screen_after("?").contains("Change the park's location")
+  expect desk.screen().contains("s Send a guide to the selected slab, on an extra tour")
+  expect not desk.screen_after("?").contains("Change the park's location")
 }
 
 // Each choice draws the whole screen, so thousands of them would take minutes.
@@ -160,7 +143,7 @@ test "whatever keys are pressed, no tour on the screen is on a closed trail" (ch
   for choice in choices {
     events = desk.session.active_events()
     desk.session.send_event(events[choice % events.size])
-    screen = desk.press()
+    screen = desk.screen()
     for slab in desk.app.board.park.slabs {
       if desk.app.board.park.closed_trails.has(slab.trail) {
         expect not screen.contains("{slab.name} {slab.trail}")
@@ -226,15 +209,8 @@ fn Place.row(self, tour: PlainTour, second: Int) -> Text {
   "{@time(tour.leave, second)} {countdown} {tour.slab}"
 }
 
-// The rows of the list of tours, as they're printed.
-fn tour_rows(screen: Str) -> List<Text> {
-  rows = screen.lines().map(line => "{(line.split_text("│").get(1) else "").trim()}")
-  heading = rows.find_where(row => row.starts_with("Leave In")) else return []
-  rows[heading + 1..].filter(row => row.contains(":"))
-}
-
 fn expect_tours(edit desk: Desk, place: Place, park: Park, second: Int, tours: [PlainTour]) {
-  rows = tour_rows(desk.press())
+  rows = desk.tour_rows()
   expect rows.size == tours.size
   for index, tour in tours {
     slab = park.slabs.first_where(slab => slab.name == tour.slab) else panic("the park has it")
@@ -254,19 +230,16 @@ test "the printed tours and periods are the model's, by the park's clocks" {
   park = Park { ..random_park(edit rng), location: place.location() }
   second = minute(place.change) * 60 - rng.below(24 * 3600)
   now = second.floor_div(60)
-  var desk = Desk {
-    app: App.new(park, Moment.from_seconds(second)),
-    session: ui.Session.new((if seed % 2 == 0 { 80 } else { 120 }, 160)),
-  }
-
+  columns = if seed % 2 == 0 { 80 } else { 120 }
+  var desk = start_with(park, Moment.from_seconds(second), (columns, 160))
   expect_tours(edit desk, place, park, second, plain_tours(park, now, now + 1440))
   for slab in park.slabs {
     (start, end) = Judge.new(park.location, slab).first_run(now, now + 1440) else continue
-    expect desk.press().contains("{slab.name} {place.period(start, end, second)}")
+    expect desk.screen().contains("{slab.name} {place.period(start, end, second)}")
   }
 
   // A preview has the next day's tours, from midnight to midnight.
-  _ = desk.press(right)
+  desk.press(right)
   var tomorrow = List<Int>()
   for at in now..now + 3 * 1440 {
     if place.day(at) == place.day(now) + 1 { tomorrow.push(at) }
@@ -281,12 +254,8 @@ test "the printed tours and periods are the model's, by the park's clocks" {
 test "a leaving time that the clocks show twice says which is meant" {
   slabs = [level_slab("Far", "Rim", [7 * 3600]), level_slab("Near", "Rim", [6 * 3600])]
   park = Park { location: Place.denver.location(), slabs: slabs[..] }
-  var desk = Desk {
-    app: App.new(park, moment("2027-11-06T22:00:00-06:00")),
-    session: ui.Session.new((80, 24)),
-  }
-
-  expect tour_rows(desk.press())[..3] == [
+  var desk = start_with(park, moment("2027-11-06T22:00:00-06:00"))
+  expect desk.tour_rows()[..3] == [
     "Sun 01:12 MDT 3:12:00 Far Rim",
     "Sun 01:12 MST 4:12:00 Near Rim",
     "Sun 08:08 11:08:00 Far Rim",
@@ -296,9 +265,9 @@ test "a leaving time that the clocks show twice says which is meant" {
 // How far down the screen the shadow's cells are on average, at dawn on a level slab.
 fn shadow_row(facing: Facing) -> F64 {
   slab = Slab { ..level_slab("Flat", "Creek", []), facing }
-  app = App.new(Park { ..equator_park(), slabs: [slab] }, moment("2027-03-20T07:00:00Z"))
-  var desk = Desk { app, session: ui.Session.new((160, 60)) }, cells = 0, total = 0
-  for row, line in desk.press().lines() {
+  park = Park { ..equator_park(), slabs: [slab] }
+  var desk = start_with(park, moment("2027-03-20T07:00:00Z"), (160, 60)), cells = 0, total = 0
+  for row, line in desk.screen().lines() {
     cells += line.count("█")
     total += row * line.count("█")
   }
@@ -315,9 +284,8 @@ test "tours to slabs whose names begin alike say which is which, on a small scre
     level_slab("Theropod Trackway 1", "Rim", [3600]),
     level_slab("Theropod Trackway 2", "Rim", [60]),
   ]
-  app = App.new(Park { ..equator_park(), slabs: slabs[..] }, moment("2027-03-20T05:00:00Z"))
-  var desk = Desk { app, session: ui.Session.new((80, 24)) }
-  tours = desk.press().cut_text("Tours in").1 else panic("the screen has its tours")
+  var desk = start_with(Park { ..equator_park(), slabs: slabs[..] }, moment("2027-03-20T05:00:00Z"))
+  tours = desk.tour_rows().join("\n")
   expect tours.contains("Trackway 1") and tours.contains("Trackway 2")
 }
 
@@ -341,13 +309,6 @@ fn only(letters: Str, text: Str) -> List<Char> {
   text.char_list().filter(char => wanted.has(char))
 }
 
-// What's inside the panel on the left that has this title.
-fn panel_text(screen: Str, title: Str) -> Text {
-  below = screen.cut_text(title).1 else panic("the screen has that panel")
-  rows = below.cut_text("\n╰").0.lines()[1..]
-  rows.map(row => "{row.split_text("│").get(1) else ""}").join("\n")
-}
-
 // The names behind the dialog aren't drawn.
 fn Desk.dialog_alone(edit self) -> Text {
   @session
@@ -362,12 +323,12 @@ test "wherever a name says where to go or what a key did, it's shown whole" (see
     park.apply(:add_slab(level_slab(name, trail, [60])))
   }
 
-  app = App.new(park, moment("2027-03-20T05:00:00Z"))
-  (listed, toured) = (app.board.outlooks.map(it => it.slab), app.board.tours.map(it => it.slab))
-  var desk = Desk { app, session: ui.Session.new((rng.between(80, 130), 130)) }
-  screen = desk.press()
+  var desk = start_with(park, moment("2027-03-20T05:00:00Z"), (rng.between(80, 130), 130))
+  listed = desk.app.board.outlooks.map(outlook => outlook.slab)
+  toured = desk.app.board.tours.map(tour => tour.slab)
+  screen = desk.screen()
   for (title, slabs) in [("Slabs, by", listed), ("Tours in", toured)] {
-    shown = panel_text(screen, title)
+    shown = desk.panel(title).join("\n")
     expect only(slab_letters, shown) == slabs.flat_map(slab => only(slab_letters, slab.name))
     if shown.contains("Trail") {
       expect only(trail_letters, shown) == slabs.flat_map(slab => only(trail_letters, slab.trail))
@@ -377,15 +338,15 @@ test "wherever a name says where to go or what a key did, it's shown whole" (see
   first = listed[0]
   expect only(slab_letters, screen.cut_text("╭").0) == only(slab_letters, first.name)
 
-  notice = desk.press("c").split_text("╯").last() else ""
+  notice = desk.screen_after("c").split_text("╯").last() else ""
   expect only(trail_letters, notice) == only(trail_letters, first.trail)
   expect notice.contains("closed.")
 
-  _ = desk.press("d")
+  desk.press("d")
   expect only(slab_letters, desk.dialog_alone()) == only(slab_letters, first.name)
 
-  _ = desk.press("n")
-  _ = desk.press("e{down} 2\r\r\r\r\r")
+  desk.press("n")
+  desk.press("e{down} 2\r\r\r\r\r")
   question = desk.dialog_alone()
   expect only(slab_letters, question) == only(slab_letters, first.name)
   expect only(trail_letters, question) == only(trail_letters, first.trail + first.trail)
