@@ -103,7 +103,7 @@ pub fn Desk.sync(edit self) {
 // where main would wait a second.
 pub fn Desk.press(edit self, keys: Str) {
   @session.send_keys(keys)
-  _ = @screen()
+  _ = @frame()
   if @app.needs_saving() { @sync() }
 }
 
@@ -126,13 +126,21 @@ pub fn Desk.press_on(edit self, name: Str, keys: Str) {
   @press(keys)
 }
 
-fn Desk.go_to(edit self, field: Field) {
-  for _ in Field.all {
-    if @session.focused_name() == field.name { return }
-    @press("\t")
-  }
+// The open form's fields, in order.
+fn Desk.form_fields(self) -> List<Field> {
+  some(:form(open)) = @app.dialog else panic("no form is open")
+  open.entries.map(entry => entry.field)
+}
 
-  panic("no form with that field is open")
+// It goes the shorter way around, since each key draws the whole screen.
+fn Desk.go_to(edit self, field: Field) {
+  shown = @form_fields()
+  from = shown.find_where(it => @session.focused_name() == it.name) else panic("one has the focus")
+  steps =
+    ((shown.find(field) else panic("the form has no such field")) - from).floor_mod(shown.size)
+  if steps == 0 { return }
+  @press(if steps * 2 <= shown.size { "\t".repeat(steps) } else { up.repeat(shown.size - steps) })
+  expect @session.focused_name() == field.name
 }
 
 // Replaces what a field of the open form has.
@@ -143,25 +151,34 @@ pub fn Desk.fill(edit self, field: Field, text: Str) {
 
 // Goes on to the open form's last field, and presses Enter there.
 pub fn Desk.finish(edit self) {
-  some(:form(open)) = copy @app.dialog else panic("no form is open")
-  @go_to(open.entries[open.entries.size - 1].field)
+  @go_to(@form_fields().last() else panic("a form has fields"))
   @press(enter)
 }
 
-// Opens the form that this key is for, replaces what these fields have, and finishes it.
-pub fn Desk.submit(edit self, key: Str, typed: [(Field, Str)]) {
+// Opens the form that this key is for, and replaces what these fields have.
+pub fn Desk.start_form(edit self, key: Str, typed: [(Field, Str)]) {
   @press(key)
   for (field, text) in typed { @fill(field, text) }
+}
+
+pub fn Desk.submit(edit self, key: Str, typed: [(Field, Str)]) {
+  @start_form(key, typed)
   @finish()
 }
 
 pub fn Desk.start_edit(edit self, name: Str, field: Field, text: Str) {
-  @press_on(name, "e")
-  @fill(field, text)
+  @select(name)
+  @start_form("e", [(field, text)])
 }
 
 // Edits one field of a slab.
 pub fn Desk.set(edit self, name: Str, field: Field, text: Str) {
   @start_edit(name, field, text)
   @finish()
+}
+
+// Gives a slab another name and trail, in one edit.
+pub fn Desk.move(edit self, slab: Str, name: Str, trail: Str) {
+  @select(slab)
+  @submit("e", [(:slab_name, name), (:trail, trail)])
 }

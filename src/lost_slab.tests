@@ -2,17 +2,13 @@
 import io
 import random
 import system { FakeDisk }
-import ./desks { Desk, clear_field, park_on_disk, start, start_copy }
+import ./desks { Desk, park_on_disk, start, start_copy }
 import ./helpers { sample_park }
 import ./park { Name, Park, Settings, Slab }
 
 with Fs, Disk, FileInfo, FileControl = FakeDisk.new()
 
 const two_guides = Settings { guides: 2 }
-
-fn Desk.move(edit self, slab: Str, name: Str, trail: Str) {
-  @press_on(slab, "e{clear_field}{name}\r{clear_field}{trail}\r\r\r\r\r")
-}
 
 fn Desk.close_dusk(edit self) {
   @move("Sunset Ledge", "Dusk", "Rim East")

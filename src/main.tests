@@ -5,6 +5,9 @@ import server/scenarios {
   start_command, wait, write_file,
 }
 import ./days
+import ./desks { clear_field, down, enter, escape }
+import ./fields { Field }
+import ./form { Form }
 import ./helpers { equator_park, sample_park }
 import ./park { Park, Settings, Slab }
 import ./skyline { Sighting }
@@ -40,7 +43,42 @@ fn saved_park() -> Park {
 }
 
 // Pit never has good light, so it's always last.
-const close_creek = "\x1b[B\x1b[Bc"
+const close_creek = "{down}{down}c"
+
+// The keys that replace what these fields have, and end in the form's last field. They take the
+// place of `Desk.fill`, since a terminal doesn't say which field has the focus.
+fn fill_in(opened: Form, typed: [(Field, Str)]) -> Text {
+  opened.entries
+    .map(entry => {
+      (_, text) = typed.first_where(((field, _)) => field == entry.field) else return ""
+      "{clear_field}{text}"
+    })
+    .join(enter)
+}
+
+fn fill_in_slab(typed: [(Field, Str)]) -> Text { fill_in(form.new_slab(id: ""), typed) }
+
+fn fill_in_location(name: Str, latitude: Str, longitude: Str, time_zone: Str) -> Text {
+  fill_in(form.new_location(), [
+    (:park_name, name),
+    (:latitude, latitude),
+    (:longitude, longitude),
+    (:time_zone, time_zone),
+  ])
+}
+
+// The keys that add a level slab to the Creek trail.
+fn add_slab(name: Str, skyline: Str = "0", walk: Str = "5") -> Text {
+  typed = fill_in_slab([
+    (:slab_name, name),
+    (:trail, "Creek"),
+    (:tilt, "0"),
+    (:facing, "S"),
+    (:skyline, skyline),
+    (:walk, walk),
+  ])
+  "a{typed}{enter}"
+}
 
 test "a closure is saved at once, and is there after a kill" with scenarios {
   with_park(() => {
@@ -71,11 +109,10 @@ test "changing a slab's walk keeps the skyline that another copy saved meanwhile
   with_park(() => {
     write_file("park.json", Park { ..equator_park(), slabs: equator_park().slabs[2..] }.to_json())
     (first, second) = (start_clock(), start_clock())
-    (up, clear_field) = ("\x1b[A", "\x15")
-    first.type_text("e{up}{clear_field}30")
-    second.type_text("e{up}{up}{clear_field}25\r\r")
+    first.type_text("e" + fill_in_slab([(:walk, "30")]))
+    second.type_text("e" + fill_in_slab([(:skyline, "25")]) + enter)
     wait(2s)
-    first.type_text("\r")
+    first.type_text(enter)
     expect quit(first) == 0 and quit(second) == 0
     expect saved_park().slabs.map(slab => (slab.walk, slab.skyline))
       == [([1800], [Sighting { bearing: 0, height: 25 }])]
@@ -87,14 +124,14 @@ test "an edit doesn't bring back a slab that another copy has renamed and closed
     flat = equator_park().slabs[2]
     write_file("park.json", Park { ..equator_park(), slabs: [flat] }.to_json())
     clock = start_clock()
-    clock.type_text("e\x1b[A\x1530")
+    clock.type_text("e" + fill_in_slab([(:walk, "30")]))
     expect shows(clock, "Edit the slab")
 
     moved = Slab { ..flat, name: "Ledge", trail: "Rim" }
     park = Park { ..equator_park(), slabs: [moved], closed_trails: ["Rim"] }
     write_file("park.json", park.to_json())
     wait(2s)
-    clock.type_text("\r")
+    clock.type_text(enter)
     wait(2s)
     expect saved_park() == park and shows(clock, "renamed or deleted")
   })
@@ -104,7 +141,7 @@ test "a slab that's added doesn't replace another copy's of the same name" with 
   with_park(() => {
     clock = start_clock()
     main_host().edit_disk(disk => disk.free_bytes = 0)
-    clock.type_text("aLedge\rCreek\r0\rS\r0\r5\r")
+    clock.type_text(add_slab("Ledge"))
     expect shows(clock, "Not saved")
 
     surveyed = Slab { ..equator_park().slabs[0], name: "Ledge" }
@@ -120,9 +157,9 @@ test "a deletion spares the slab that another copy has added under the same name
   with_park(() => {
     write_file("park.json", Park { ..equator_park(), slabs: [] }.to_json())
     (first, second) = (start_clock(), start_clock())
-    first.type_text("aLedge\rCreek\r0\rS\r0\r5\rd")
+    first.type_text(add_slab("Ledge") + "d")
     expect shows(first, "Delete Ledge?") and shows(second, "Ledge")
-    second.type_text("dyaLedge\rCreek\r0\rS\r0\r5\r")
+    second.type_text("dy" + add_slab("Ledge"))
     wait(each(100ms, 2s))
     first.type_text("y")
     expect quit(first) == 0 and quit(second) == 0 and saved_park().slabs.size == 1
@@ -134,7 +171,7 @@ test "whatever fails, y saves the new trail and its closure together" with scena
     park = Park { ..equator_park(), slabs: equator_park().slabs[2..], closed_trails: ["Creek"] }
     write_file("park.json", park.to_json())
     clock = start_clock()
-    clock.type_text("e\t Path\r\r\r\r\r")
+    clock.type_text("e" + fill_in_slab([(:trail, "Creek Path")]) + enter)
     expect shows(clock, "Leave a closed trail?")
     var exit_code: Int? = none
     simulate(() => {
@@ -204,7 +241,7 @@ test "whatever fails, two copies that send a guide together save one tour, or sa
       wait(1500ms)
 
       // One may have seen the other's tour first, and be asking whether to cancel it.
-      for clock in [first, second] { clock.type_text("\x1b") }
+      for clock in [first, second] { clock.type_text(escape) }
       wait(500ms)
       exit_codes = [quit(first), quit(second)]
     })
@@ -272,7 +309,7 @@ test "an edit that's refused stays on the screen until Esc, or is reported at th
     write_file("park.json", Park { ..equator_park(), slabs: equator_park().slabs[2..] }.to_json())
     clock = start_clock()
     main_host().edit_disk(disk => disk.free_bytes = 0)
-    clock.type_text("e two\r\r\r\r\r\r")
+    clock.type_text("e" + fill_in_slab([(:slab_name, "Flat two")]) + enter)
     expect shows(clock, "Not saved")
 
     emptied = Park { ..equator_park(), slabs: [] }
@@ -285,7 +322,7 @@ test "an edit that's refused stays on the screen until Esc, or is reported at th
     }
 
     if ending == "presses Esc" {
-      clock.type_text("\x1b")
+      clock.type_text(escape)
       wait(1s)
       expect quit(clock) == 0
     } else {
@@ -354,9 +391,9 @@ test "the first run asks where the park is, and then takes slabs" with scenarios
   with_park(() => {
     clock = start_command("new.json", has_terminal: true)
     expect shows(clock, "The park's location")
-    clock.type_text("Equator\r0\r1.88 E\rutc\r")
+    clock.type_text(fill_in_location("Equator", "0", "1.88 E", "utc") + enter)
     expect shows(clock, "Press a to add the first slab.")
-    clock.type_text("aFlat\rCreek\r0\rS\rN:2\r4:30\r")
+    clock.type_text(add_slab("Flat", skyline: "N:2", walk: "4:30"))
     expect quit(clock) == 0
 
     saved = Park.from_json(read_file("new.json") else panic("it wasn't saved"))
@@ -369,7 +406,7 @@ test "giving up on the first run saves nothing" with scenarios {
   with_park(() => {
     clock = start_command("new.json", has_terminal: true)
     expect shows(clock, "The park's location")
-    clock.type_text("\x1b")
+    clock.type_text(escape)
     expect clock.wait_for_exit(5s) == 0 and read_file("new.json") is none
   })
 }
@@ -381,13 +418,13 @@ test "a file that appears during the first run keeps its location, and says if a
     clock = start_command("park.json", has_terminal: true)
     expect shows(clock, "The park's location")
     (typed, is_refused) = each(
-      ("Test\r10\r20\rAfrica/Lagos", true),
-      ("Red Mesa Tracksite\r38.72\r109.73 W\ramerica/denver", false),
+      (fill_in_location("Test", "10", "20", "Africa/Lagos"), true),
+      (fill_in_location("Red Mesa Tracksite", "38.72", "109.73 W", "america/denver"), false),
     )
     clock.type_text(typed)
     park = sample_park(Settings {})
     write_file("park.json", park.to_json())
-    clock.type_text("\r")
+    clock.type_text(enter)
     wait(2s)
     expect saved_park() == park
     expect shows(clock, "Red Mesa Tracksite") and park.slabs.all(slab => shows(clock, slab.name))

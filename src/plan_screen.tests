@@ -3,7 +3,7 @@ import io
 import random
 import system { FakeDisk }
 import extra/term_ui as ui
-import ./desks { Desk, clear_field, escape, park_on_disk, start, start_copy, start_with }
+import ./desks { Desk, down, enter, escape, park_on_disk, right, start, start_copy, start_with }
 import ./helpers { level_slab, moment, sample_park }
 import ./park { Park, Settings }
 import ./roster { SentTour }
@@ -20,7 +20,7 @@ test "a preview has the usual tours until there's a guide, and then the plan and
   desk.press(preview)
   expect desk.app.board.tours.size == 7 and desk.screen().contains("Leave In Slab Trail")
 
-  desk.press("p{clear_field}1\r\r\r\r")
+  desk.submit("p", [(:guides, "1")])
   expect desk.screen().contains("Leave In Guide Slab Back")
     and desk.tour_rows() == [
       "08:42 8:42:00 1 Sunset Ledge 10:19",
@@ -30,7 +30,7 @@ test "a preview has the usual tours until there's a guide, and then the plan and
       "Theropod Trackway: outside hours",
     ]
 
-  desk.press("p\t\t\t{clear_field}61\r")
+  desk.submit("p", [(:stay, "61")])
   var restarted = start_copy("00:00:00")
   restarted.press(preview)
   expect desk.tour_rows() == restarted.tour_rows()
@@ -122,8 +122,8 @@ fn start_with_one_out() -> Desk {
 
 test "a sent tour is out until it's back, and its period has no other, whatever it's called" {
   var desk = start_with_one_out()
-  (keys, name) = each(("", "Sunset Ledge"), ("e{clear_field}Dusk\r\r\r\r\r\r", "Dusk"))
-  desk.press(keys)
+  name = each("Sunset Ledge", "Dusk")
+  if name == "Dusk" { desk.set("Sunset Ledge", :slab_name, name) }
   if each(true, false) { desk = start_copy("08:50:30") }
   expect desk.tour_rows() == [
     "08:50 out 1 {name} 10:27",
@@ -139,7 +139,7 @@ test "a sent tour is out until it's back, and its period has no other, whatever 
 
 test "a period has no second tour after an edit moves its light past the first one's stay" {
   var desk = start_with_one_out()
-  desk.press("e\t\t\t\t{clear_field}45\r\r")
+  desk.set("Sunset Ledge", :skyline, "45")
   expect desk.app.selected()?.next is some(period)
     and period.start > desk.app.board.minute + 41 + 15
   expect not desk.tour_rows()[1..].any(row => row.contains("Sunset") and not row.starts_with("Wed"))
@@ -147,7 +147,7 @@ test "a period has no second tour after an edit moves its light past the first o
 
 test "a guide stays out when Guides is set to 0, above the usual tours" {
   var desk = start_with_one_out()
-  desk.press("p{clear_field}0\r\r\r\r")
+  desk.submit("p", [(:guides, "0")])
   expect desk.tour_rows()[..3]
     == [at_the_ledge, "Leave In Slab Trail", "08:50 now Sunset Ledge Rim"]
 }
@@ -217,7 +217,8 @@ test "the number of a guide who's out asks to cancel, and y frees the guide and 
 
 test "a guide who's no longer in the settings can still have their tour canceled" {
   var desk = start_with_one_out()
-  desk.press("p{clear_field}0\r\r\r\r1y")
+  desk.submit("p", [(:guides, "0")])
+  desk.press("1y")
   expect park_on_disk().sent.tours.is_empty()
 }
 
@@ -274,8 +275,8 @@ const warning = "Warning: guide 1 is out on Rim, which is closed."
 test "a guide who's out on a closed trail is warned of until the time back, whatever changes" {
   var desk = start_with_one_out()
   expect not desk.screen().contains("Warning")
-  for keys in ["c", "dy", "p\t\t\t{clear_field}30\r"] {
-    desk.press(keys)
+  for keys in ["c", "dy", "p"] {
+    if keys == "p" { desk.submit(keys, [(:stay, "30")]) } else { desk.press(keys) }
     expect desk.screen().contains(warning) and desk.tour_rows()[0] == at_the_ledge
   }
 
@@ -293,7 +294,7 @@ test "a guide who's out on a closed trail is warned of until the time back, what
 
 test "the warning is for either name of a trail that was edited, even once the slab is deleted" {
   var desk = start_with_one_out()
-  desk.press("e{clear_field}Dusk\t Path\r\r\r\r\r")
+  desk.move("Sunset Ledge", "Dusk", "Rim Path")
   (slab, trail) = each(("North Ramp", "Rim"), ("Dusk", "Rim Path"))
   desk.select(slab)
   desk.press("c")
@@ -446,7 +447,7 @@ test "Esc sends nobody, and an extra tour leaves when the number is pressed" {
   desk.press("s")
   question = desk.screen()
   expect question.contains("Which guide goes to Sunset Ledge?")
-  desk.press("0scdyq\r\x1b[B\x1b[C")
+  desk.press("0scdyq{enter}{down}{right}")
   expect desk.screen() == question
   desk.press(escape)
   expect desk.screen() == board and io.read("park.json") == file
@@ -534,8 +535,9 @@ test "an extra tour is saved just as the planned one that leaves then would be" 
 test "the question is for the slab that it named, as that is when the number is pressed" {
   var ann = start(two_guides, "09:00:00"), bo = start_copy("09:00:00")
   ann.press_on("Sunset Ledge", "s")
-  bo.press_on("Sunset Ledge", "e{clear_field}Dusk\x1b[A{clear_field}30\r")
-  bo.press_on("Leaning Wall", "e{clear_field}Sunset Ledge\r\r\r\r\r\r")
+  bo.select("Sunset Ledge")
+  bo.submit("e", [(:slab_name, "Dusk"), (:walk, "30")])
+  bo.set("Leaning Wall", :slab_name, "Sunset Ledge")
   ann.sync()
   expect ann.screen().contains("Which guide goes to Dusk?")
   ann.press("2")
@@ -549,13 +551,11 @@ test "nobody is sent if another copy has got in the way while the question was o
     ("dy", "Another copy has deleted Sunset Ledge."),
     ("c", "Sunset Ledge is on Rim, which is closed."),
     ("s2", "Guide 2 is out at Sunset Ledge until 10:37."),
-    ("p{clear_field}0\r\r\r\r", "There's no guide 2."),
+    ("p", "There's no guide 2."),
   )
-  bo.press_on("Sunset Ledge", keys)
-  if keys == "dy" {
-    bo.press_on("Leaning Wall", "e{clear_field}Sunset Ledge\r\r\r\r\r\r")
-  }
-
+  bo.select("Sunset Ledge")
+  if keys == "p" { bo.submit(keys, [(:guides, "0")]) } else { bo.press(keys) }
+  if keys == "dy" { bo.set("Leaning Wall", :slab_name, "Sunset Ledge") }
   ann.sync()
   ann.press("2")
   expect ann.screen().contains(reason) and park_on_disk() == bo.app.board.park

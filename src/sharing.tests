@@ -3,7 +3,9 @@ import io
 import random
 import system { FakeDisk }
 import ./days { start_of }
-import ./desks { Desk, enter, escape, park_on_disk, preview_copy, preview_sample, slab_on_disk }
+import ./desks {
+  Desk, enter, escape, park_on_disk, preview_copy, preview_sample, right, slab_on_disk, up,
+}
 import ./fields { Field }
 import ./helpers { equator_park, level_slab }
 import ./light { Facing }
@@ -11,7 +13,26 @@ import ./park { Name, Park, Settings, Slab }
 
 with Fs, Disk, FileInfo, FileControl = FakeDisk.new()
 
-fn Desk.add(edit self, name: Str) { @press("a{name}\tRim\t0\tS\t0\t5{enter}") }
+fn Desk.start_adding(edit self, name: Str, facing: Str, walk: Str) {
+  @start_form("a", [
+    (:slab_name, name),
+    (:trail, "Rim"),
+    (:tilt, "0"),
+    (:facing, facing),
+    (:skyline, "0"),
+    (:walk, walk),
+  ])
+}
+
+fn Desk.add(edit self, name: Str) {
+  @start_adding(name, facing: "S", walk: "5")
+  @finish()
+}
+
+// Says yes to a deletion, or else finishes the open form.
+fn Desk.go_ahead(edit self, is_deletion: Bool) {
+  if is_deletion { @press("y") } else { @finish() }
+}
 
 test "a deletion is refused if another copy has renamed the slab, whoever has its name now" {
   var ann = preview_sample(), bo = preview_copy()
@@ -87,17 +108,22 @@ test "a name that only an unsaved change freed doesn't lead to the slab that sti
     ann.set("North Ramp", :slab_name, "Sunset Ledge")
   }
 
-  (opening, closing) = each(("d", "y"), ("e two\x1b[A", enter))
-  ann.press_on("Sunset Ledge", opening)
+  is_deletion = each(true, false)
+  if is_deletion {
+    ann.press_on("Sunset Ledge", "d")
+  } else {
+    ann.start_edit("Sunset Ledge", :slab_name, "Sunset Ledge two")
+  }
+
   is_waiting = each(true, false)
-  if is_waiting { ann.press(closing) }
+  if is_waiting { ann.go_ahead(is_deletion) }
 
   bo.press_on("North Ramp", "dy")
   if each(true, false) { ann.sync() }
   bo.add("Old")
   ann.can_save = true
   ann.sync()
-  if not is_waiting { ann.press(closing) }
+  if not is_waiting { ann.go_ahead(is_deletion) }
   expect park_on_disk() == bo.app.board.park and not ann.app.refused.is_empty()
 }
 
@@ -135,7 +161,7 @@ test "a change goes by the name if its slab's id is taken out of the file, or pa
   if each(true, false) { bo.set("Quarry", :tilt, "36") }
   others = park_on_disk().slabs.filter(slab => slab.name != "Quarry")
   if each(true, false) { ann.sync() }
-  ann.press(if is_deleted { "y" } else { enter })
+  ann.go_ahead(is_deleted)
   expect ann.app.refused.is_empty() and park_on_disk().slabs[..others.size] == others
   expect park_on_disk().slabs[others.size..].map(slab => slab.walk[0])
     == if is_deleted { List<Int>() } else { [1800] }
@@ -178,7 +204,7 @@ fn Actor.begin(edit self, edit rng: random.Rng, step: Int) {
   slabs = copy @desk.app.board.park.slabs
   if slabs.is_empty() or rng.chance(0.2) {
     @open = :add
-    return @desk.press("a{name}\tRim\t0\t{step}\t0\t0")
+    return @desk.start_adding(name, facing: "{step}", walk: "0")
   }
 
   chosen = slabs[rng.below(slabs.size)]
@@ -188,13 +214,14 @@ fn Actor.begin(edit self, edit rng: random.Rng, step: Int) {
   }
 
   @open = :edit_walk(chosen, step)
-  @desk.press_on(chosen.name, if rng.chance(0.7) { "e\x15{name}" } else { "e" })
-  @desk.press("\x1b[A\x15{step}")
+  @desk.press_on(chosen.name, "e")
+  if rng.chance(0.7) { @desk.fill(:slab_name, name) }
+  @desk.fill(:walk, "{step}")
 }
 
 fn Actor.finish(edit self, intent: Intent) {
   @open = none
-  @desk.press(if intent is :delete(_) { "y" } else { enter })
+  @desk.go_ahead(intent is :delete(_))
 
   // A form that stays open has said what's wrong.
   if @desk.app.dialog is none { @done.push(intent) } else { @desk.press(escape) }
@@ -287,7 +314,7 @@ test "respelling a closed trail asks first, and y keeps the slab closed" {
     expect question.contains(line)
   }
 
-  ann.press("{enter}ncdeaq \t\x1b[A\x1b[C")
+  ann.press("{enter}ncdeaq \t{up}{right}")
   expect ann.screen() == question and slab_on_disk(theropod).trail == "Mesa Loop"
 
   ann.press("y")

@@ -1,7 +1,7 @@
 // What the board shows, and what its everyday keys do.
 import random
 import system { FakeDisk }
-import ./desks { Desk, clear_field, down, escape, left, park_on_disk, right, start_with, up }
+import ./desks { Desk, clear_field, down, escape, left, park_on_disk, right, start_with }
 import ./helpers { equator_park, level_slab, minute, moment }
 import ./light { Facing }
 import ./model { Judge, PlainTour, plain_tours, random_park }
@@ -85,8 +85,15 @@ test "the sample print has a shadow in good light, and vanishes at noon" {
 
 test "a slab that's added is selected, and gets its tours" {
   var desk = desk_at("05:00:00")
-  screen = desk.screen_after("aQuarry\rRim\r0\rs\rE:10\r2:30 2:31\r")
-  expect screen.contains("06:36 1:36:00 Quarry Rim 6 min 06:42–07:19")
+  desk.submit("a", [
+    (:slab_name, "Quarry"),
+    (:trail, "Rim"),
+    (:tilt, "0"),
+    (:facing, "s"),
+    (:skyline, "E:10"),
+    (:walk, "2:30 2:31"),
+  ])
+  expect desk.screen().contains("06:36 1:36:00 Quarry Rim 6 min 06:42–07:19")
   expect desk.selection().contains("Quarry") and park_on_disk().slabs.size == 4
 }
 
@@ -101,7 +108,7 @@ test "a form stays open at the field that's wrong, and Esc leaves the park as it
 
 test "editing a slab's name leaves the rest of it as it was" {
   var desk = desk_at("05:00:00")
-  desk.press("{down}{down}e two\r\r\r\r\r\r")
+  desk.set("Pit", :slab_name, "Pit two")
   expect desk.app.board.park.slabs.size == 3
   expect desk.app.selected()?.slab == Slab { ..equator_park().slabs[0], name: "Pit two", id: "pit" }
 }
@@ -116,7 +123,8 @@ test "a slab is deleted only after y" {
 
 test "changing the time zone changes the times" {
   var desk = desk_at("05:00:00")
-  screen = desk.screen_after("l{up}{clear_field}africa/lagos\r")
+  desk.submit("l", [(:time_zone, "africa/lagos")])
+  screen = desk.screen()
   expect screen.contains("06:00:00 WAT") and screen.contains("06:54 0:54:00 Flat")
 }
 
@@ -346,7 +354,7 @@ test "wherever a name says where to go or what a key did, it's shown whole" (see
   expect only(slab_letters, desk.dialog_alone()) == only(slab_letters, first.name)
 
   desk.press("n")
-  desk.press("e{down} 2\r\r\r\r\r")
+  desk.set(first.name, :trail, "{first.trail} 2")
   question = desk.dialog_alone()
   expect only(slab_letters, question) == only(slab_letters, first.name)
   expect only(trail_letters, question) == only(trail_letters, first.trail + first.trail)
