@@ -7,7 +7,7 @@ import extra/term_ui as ui
 import extra/tui
 import ./app { App }
 import ./fields { Field }
-import ./helpers { moment, sample_file, sample_park }
+import ./helpers { equator_park, moment, sample_file, sample_park }
 import ./park { Park, Settings, Slab }
 import ./park_file
 import ./view
@@ -45,6 +45,11 @@ pub fn start_with(park: Park, now: Moment, size: (Int, Int) = (80, 24)) -> Desk 
 
 pub fn start(settings: Settings, clock: Str = "00:00:00") -> Desk {
   start_with(sample_park(settings), on_the_day(clock))
+}
+
+// At the equinox, on a wider screen.
+pub fn start_on_equator(clock: Str, size: (Int, Int) = (120, 30)) -> Desk {
+  start_with(equator_park(), moment("2027-03-20T{clock}Z"), size)
 }
 
 // Starts another copy on the file that's there.
@@ -92,6 +97,8 @@ pub fn Desk.tour_rows(edit self) -> List<Text> {
   expect rows[0].starts_with("Leave In") or rows == ["No tours to suggest."]
   rows[1..]
 }
+
+pub fn Desk.selection(edit self) -> Text { ui.highlighted_text(@frame()) }
 
 pub fn Desk.sync(edit self) {
   if not @can_save { Fs.free_bytes = 0 }

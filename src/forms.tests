@@ -1,10 +1,13 @@
-// What Enter does in a form.
+// What Enter does in a form, and what each form does once it's finished.
 import io
 import random
 import system { FakeDisk }
-import ./desks { clear_field, park_on_disk, start }
+import ./desks {
+  clear_field, escape, park_on_disk, preview_copy, preview_sample, start, start_on_equator,
+}
 import ./fields { Field }
-import ./park { Settings }
+import ./helpers { equator_park }
+import ./park { Settings, Slab }
 
 with Fs, Disk, FileInfo, FileControl = FakeDisk.new()
 
@@ -113,4 +116,89 @@ test "Enter stays at a name that's taken, and at a closing time that isn't after
   )
   desk.press(keys)
   expect desk.session.focused_name() == field and desk.screen().contains(reason)
+}
+
+test "a slab that's added is selected, and gets its tours" {
+  var desk = start_on_equator("05:00:00")
+  desk.submit("a", [
+    (:slab_name, "Quarry"),
+    (:trail, "Rim"),
+    (:tilt, "0"),
+    (:facing, "s"),
+    (:skyline, "E:10"),
+    (:walk, "2:30 2:31"),
+  ])
+  expect desk.screen().contains("06:36 1:36:00 Quarry Rim 6 min 06:42–07:19")
+  expect desk.selection().contains("Quarry") and park_on_disk().slabs.size == 4
+}
+
+test "a form stays open at the field that's wrong, and Esc leaves the park as it was" {
+  var desk = start_on_equator("05:00:00")
+  expect desk.screen_after("aWALL\r").contains("Another slab has that name.")
+  screen = desk.screen_after("2\rRim\r200\r")
+  expect screen.contains("Tilt isn't valid.") and screen.contains("Level is 0")
+  expect not desk.screen_after(escape).contains("Add a slab")
+    and desk.app.board.park == equator_park()
+}
+
+test "editing a slab's name leaves the rest of it as it was" {
+  var desk = start_on_equator("05:00:00")
+  desk.set("Pit", :slab_name, "Pit two")
+  expect desk.app.board.park.slabs.size == 3
+  expect desk.app.selected()?.slab == Slab { ..equator_park().slabs[0], name: "Pit two", id: "pit" }
+}
+
+test "changing the time zone changes the times" {
+  var desk = start_on_equator("05:00:00")
+  desk.submit("l", [(:time_zone, "africa/lagos")])
+  screen = desk.screen()
+  expect screen.contains("06:00:00 WAT") and screen.contains("06:54 0:54:00 Flat")
+}
+
+test "g previews any date" {
+  var desk = start_on_equator("05:00:00")
+  expect desk.screen_after("g2027-02-30\r").contains("Date isn't valid.")
+  expect desk.screen_after("{clear_field}2028-02-29\r").contains("Tue 29 Feb 2028 05:00:00")
+  expect desk.screen_after("g9999-12-31\r").contains("Previews go from 1900 to 2100.")
+}
+
+test "a file without settings has the usual ones, and new ones are shared and kept" {
+  var ann = preview_sample(), bo = preview_copy()
+  ann.press("p")
+  for line in ["Guides 0", "Opens 08:00", "Closes 18:00", "Stay 15"] {
+    expect ann.screen().contains(line)
+  }
+
+  ann.press(escape)
+  ann.submit("p", [(:guides, "9"), (:opens, "0:00"), (:closes, "24:00"), (:stay, "61")])
+  bo.sync()
+  for desk in [ann, bo, preview_copy()] {
+    expect desk.app.board.park.settings == Settings { guides: 9, opens: 0, closes: 1440, stay: 61 }
+  }
+}
+
+test "the form refuses settings that are out of range, and hours that are no time at all" {
+  var ann = preview_sample()
+  (field, text, told) = each(
+    (Field.guides, "10", "Guides isn't valid."),
+    (Field.stay, "4", "Stay isn't valid."),
+    (Field.closes, "24:01", "Closes isn't valid."),
+    (Field.opens, "18:00", "Opens has to be before Closes."),
+  )
+  ann.submit("p", [(field, text)])
+  expect ann.screen().contains(told) and park_on_disk().settings == Settings {}
+}
+
+test "hours that clash with another copy's are refused by the form, or else by the board" {
+  var ann = preview_sample(), bo = preview_copy()
+  ann.press("p")
+  ann.fill(:opens, "12:00")
+  bo.submit("p", [(:closes, "11:00")])
+  has_read_the_file = each(true, false)
+  if has_read_the_file { ann.sync() }
+  ann.finish()
+  expect park_on_disk().settings == Settings { closes: 11 * 60 }
+  expect ann.screen().contains(
+    if has_read_the_file { "changed the hours to 08:00–11:00" } else { "plan wasn't changed" }
+  )
 }

@@ -1,7 +1,7 @@
 // What the board shows, and what its everyday keys do.
 import random
 import system { FakeDisk }
-import ./desks { Desk, clear_field, down, escape, left, park_on_disk, right, start_with }
+import ./desks { Desk, down, escape, left, right, start_on_equator, start_with }
 import ./helpers { equator_park, level_slab, minute, moment }
 import ./light { Facing }
 import ./model { Judge, PlainTour, plain_tours, random_park }
@@ -9,14 +9,8 @@ import ./park { Location, Name, Park, ZoneName }
 
 with Fs, Disk, FileInfo, FileControl = FakeDisk.new()
 
-fn desk_at(clock: Str, size: (Int, Int) = (120, 30)) -> Desk {
-  start_with(equator_park(), moment("2027-03-20T{clock}Z"), size)
-}
-
-fn Desk.selection(edit self) -> Text { ui.highlighted_text(@frame()) }
-
 test "the screen has the time, the countdown, the slabs and the tours" {
-  var desk = desk_at("05:00:15")
+  var desk = start_on_equator("05:00:15")
   screen = desk.screen()
   expect screen.contains("Equator Sat 20 Mar 2027 05:00:15 UTC")
   expect screen.contains("Sun 14.5° down at 90.3°")
@@ -26,7 +20,7 @@ test "the screen has the time, the countdown, the slabs and the tours" {
 }
 
 test "the board keeps up with the clock, even if that's set back" {
-  var desk = desk_at("05:00:00")
+  var desk = start_on_equator("05:00:00")
   desk.wait(90m)
   expect desk.screen().contains("Good light now, for 0:49:00, on Flat")
   expect desk.screen().contains("06:30 now Flat Creek 18 min 06:48–07:19")
@@ -35,19 +29,19 @@ test "the board keeps up with the clock, even if that's set back" {
 }
 
 test "the selection stays on its slab when the order changes" {
-  var desk = desk_at("05:00:00")
+  var desk = start_on_equator("05:00:00")
   desk.press(down)
   desk.wait(3h)
   expect desk.selection().contains("Wall") and desk.app.selected_row() == 0
 }
 
 test "a screen of any size can be drawn" (columns: u8, rows: u8) {
-  var desk = desk_at("06:30:00", (Int(columns), Int(rows)))
+  var desk = start_on_equator("06:30:00", (Int(columns), Int(rows)))
   _ = desk.screen()
 }
 
 test "a preview has the whole day's tours, and stands still until n" {
-  var desk = desk_at("15:00:30")
+  var desk = start_on_equator("15:00:30")
   screen = desk.screen_after(right)
   expect screen.contains("PREVIEW (n for now) Sun 21 Mar 2027 15:00:00")
   expect screen.contains("05:53 earlier Flat Creek 18 min 06:11–07:19")
@@ -59,7 +53,7 @@ test "a preview has the whole day's tours, and stands still until n" {
 }
 
 test "Enter steps through the selected slab's periods" {
-  var desk = desk_at("05:00:00")
+  var desk = start_on_equator("05:00:00")
   expect desk.screen_after("\r").contains("20 Mar 2027 06:12:00")
   expect desk.screen_after("\r").contains("20 Mar 2027 16:41:00")
   expect desk.screen_after("{down}{down}\r").contains("Pit has no good light all year.")
@@ -68,7 +62,7 @@ test "Enter steps through the selected slab's periods" {
 }
 
 test "c closes the selected slab's trail, on every day, until it's pressed again" {
-  var desk = desk_at("05:00:00")
+  var desk = start_on_equator("05:00:00")
   screen = desk.screen_after("c")
   expect screen.contains("Creek is closed.") and screen.contains("Flat 06:12–07:19 closed")
   expect screen.contains("Good light in 7:12:00, on Wall") and not screen.contains("Flat Creek")
@@ -77,66 +71,22 @@ test "c closes the selected slab's trail, on every day, until it's pressed again
 }
 
 test "the sample print has a shadow in good light, and vanishes at noon" {
-  var morning = desk_at("06:40:00"), noon = desk_at("05:00:00")
+  var morning = start_on_equator("06:40:00"), noon = start_on_equator("05:00:00")
   expect morning.screen().contains("Good raking light, 10.1°") and morning.screen().contains("███")
   noon.wait(7h)
   expect noon.screen().contains("Light too high") and not noon.screen().contains("█")
 }
 
-test "a slab that's added is selected, and gets its tours" {
-  var desk = desk_at("05:00:00")
-  desk.submit("a", [
-    (:slab_name, "Quarry"),
-    (:trail, "Rim"),
-    (:tilt, "0"),
-    (:facing, "s"),
-    (:skyline, "E:10"),
-    (:walk, "2:30 2:31"),
-  ])
-  expect desk.screen().contains("06:36 1:36:00 Quarry Rim 6 min 06:42–07:19")
-  expect desk.selection().contains("Quarry") and park_on_disk().slabs.size == 4
-}
-
-test "a form stays open at the field that's wrong, and Esc leaves the park as it was" {
-  var desk = desk_at("05:00:00")
-  expect desk.screen_after("aWALL\r").contains("Another slab has that name.")
-  screen = desk.screen_after("2\rRim\r200\r")
-  expect screen.contains("Tilt isn't valid.") and screen.contains("Level is 0")
-  expect not desk.screen_after(escape).contains("Add a slab")
-    and desk.app.board.park == equator_park()
-}
-
-test "editing a slab's name leaves the rest of it as it was" {
-  var desk = desk_at("05:00:00")
-  desk.set("Pit", :slab_name, "Pit two")
-  expect desk.app.board.park.slabs.size == 3
-  expect desk.app.selected()?.slab == Slab { ..equator_park().slabs[0], name: "Pit two", id: "pit" }
-}
-
 test "a slab is deleted only after y" {
-  var desk = desk_at("05:00:00")
+  var desk = start_on_equator("05:00:00")
   expect desk.screen_after("d").contains("Delete Flat?")
   expect desk.screen_after(escape).contains("Flat Creek")
   expect not desk.screen_after("dy").contains("Flat")
   expect desk.screen_after("dydydec").contains("Press a to add the first slab.")
 }
 
-test "changing the time zone changes the times" {
-  var desk = desk_at("05:00:00")
-  desk.submit("l", [(:time_zone, "africa/lagos")])
-  screen = desk.screen()
-  expect screen.contains("06:00:00 WAT") and screen.contains("06:54 0:54:00 Flat")
-}
-
-test "g previews any date" {
-  var desk = desk_at("05:00:00")
-  expect desk.screen_after("g2027-02-30\r").contains("Date isn't valid.")
-  expect desk.screen_after("{clear_field}2028-02-29\r").contains("Tue 29 Feb 2028 05:00:00")
-  expect desk.screen_after("g9999-12-31\r").contains("Previews go from 1900 to 2100.")
-}
-
 test "? lists the keys" {
-  var desk = desk_at("05:00:00", (80, 24))
+  var desk = start_on_equator("05:00:00", (80, 24))
   expect desk.screen_after("?").contains("Change the park's location")
   expect desk.screen().contains("s Send a guide to the selected slab, on an extra tour")
   expect not desk.screen_after("?").contains("Change the park's location")
@@ -146,7 +96,7 @@ test "? lists the keys" {
 type Choices = List<u8> where it.size <= 100
 
 test "whatever keys are pressed, no tour on the screen is on a closed trail" (choices: Choices) {
-  var desk = desk_at("05:00:00", (60, 16))
+  var desk = start_on_equator("05:00:00", (60, 16))
   _ = desk.frame()
   for choice in choices {
     events = desk.session.active_events()
