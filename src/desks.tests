@@ -23,6 +23,8 @@ pub const right = "\x1b[C"
 pub const left = "\x1b[D"
 pub const end_key = "\x1b[F"
 
+pub const preview = "g2027-06-15{enter}"
+
 pub data Desk { app: App, session: ui.Session, can_save: Bool = true }
 
 pub fn on_the_day(clock: Str) -> Moment { moment("2027-06-15T{clock}-06:00") }
@@ -58,7 +60,7 @@ pub fn start_copy(clock: Str) -> Desk { open_file(on_the_day(clock)) }
 // Starts another copy in January, and previews 2027-06-15 at noon.
 pub fn preview_copy() -> Desk {
   var desk = open_file(moment("2027-01-07T12:00:00-07:00"))
-  desk.press("g2027-06-15{enter}")
+  desk.press(preview)
   desk
 }
 
@@ -96,6 +98,11 @@ pub fn Desk.tour_rows(edit self) -> List<Text> {
   rows = @panel("Tours")
   expect rows[0].starts_with("Leave In") or rows == ["No tours to suggest."]
   rows[1..]
+}
+
+// The leaving times of the tours that are out.
+pub fn Desk.times_out(edit self) -> List<Text> {
+  @tour_rows().filter_map(row => if row.contains(" out ") { "{row[..5]}" } else { none })
 }
 
 pub fn Desk.selection(edit self) -> Text { ui.highlighted_text(@frame()) }

@@ -24,6 +24,10 @@ pub fn level_slab(name: Name, trail: Name, walk: Walk) -> Slab {
 
 pub const sample_file: [u8] = embed "../sample-park.json"
 
+pub const one_guide = Settings { guides: 1 }
+pub const two_guides = Settings { guides: 2 }
+pub const long_day = Settings { guides: 1, opens: 6 * 60, closes: 21 * 60 }
+
 pub fn sample_park(settings: Settings) -> Park { Park { ..Park.from_json(sample_file), settings } }
 
 // At the equinox, Wall has good light just after noon, Flat at dawn and dusk, and Pit never.

@@ -3,12 +3,10 @@ import io
 import random
 import system { FakeDisk }
 import ./desks { Desk, park_on_disk, start, start_copy }
-import ./helpers { sample_park }
-import ./park { Name, Park, Settings, Slab }
+import ./helpers { sample_park, two_guides }
+import ./park { Name, Park, Slab }
 
 with Fs, Disk, FileInfo, FileControl = FakeDisk.new()
-
-const two_guides = Settings { guides: 2 }
 
 fn Desk.close_dusk(edit self) {
   @move("Sunset Ledge", "Dusk", "Rim East")

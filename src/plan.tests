@@ -1,7 +1,7 @@
 import random
 import ./days { day_of, start_of }
 import ./extra_tour
-import ./helpers { at_equinox, equator_park, level_slab, minute, sample_park }
+import ./helpers { at_equinox, equator_park, level_slab, long_day, minute, one_guide, sample_park }
 import ./model { PlainTrip, plain_extra, plain_plan, plain_reason, random_busy_park, random_minute }
 import ./park { Settings, ZoneName }
 
@@ -17,9 +17,6 @@ fn timetable(park: Park, departures: Period) -> List<Text> {
 fn whole_day(park: Park, date: Str = "2027-06-15") -> List<Text> {
   timetable(park, day_of(park.location.zone(), minute("{date}T18:00:00Z")))
 }
-
-const one_guide = Settings { guides: 1 }
-const long_day = Settings { guides: 1, opens: 6 * 60, closes: 21 * 60 }
 
 test "a tour is the walk, the stay and the walk back, within the hours" {
   expect whole_day(sample_park(Settings {})).is_empty()
