@@ -6,7 +6,7 @@ import ./desks {
   clear_field, escape, park_on_disk, preview_copy, preview_sample, start, start_on_equator,
 }
 import ./fields { Field }
-import ./helpers { equator_park }
+import ./helpers { equator_park, sample_park }
 import ./park { Settings, Slab }
 
 with Fs, Disk, FileInfo, FileControl = FakeDisk.new()
@@ -32,6 +32,28 @@ test "Enter stays at a field that isn't valid and says why, until that's mended"
   expect desk.session.focused_name() == "tilt" and desk.screen().contains(reason)
   desk.press("{clear_field}36\r")
   expect desk.session.focused_name() == "facing" and not desk.screen().contains(reason)
+}
+
+test "Enter in the last field goes back to the first that isn't valid, and then stops at the next" {
+  var desk = start(Settings {}, "08:45:00")
+  desk.start_form("e", [(:tilt, "abc"), (:skyline, "x")])
+  desk.finish()
+  expect desk.session.focused_name() == "tilt" and desk.screen().contains("Tilt isn't valid.")
+  desk.press("{clear_field}9\r\r\r")
+  expect desk.session.focused_name() == "skyline" and desk.screen().contains("Skyline isn't valid.")
+}
+
+test "a form that's finished without a change leaves the park as it was" {
+  var desk = preview_sample()
+  for key in ["l", "p", "e"] {
+    desk.submit(key, [])
+    expect desk.app.dialog is none and desk.app.refused.is_empty()
+  }
+
+  (saved, sample) = (park_on_disk(), sample_park(Settings {}))
+  expect saved.location == sample.location and saved.settings == sample.settings
+  expect saved.slabs.size == 5 and sample.slabs.all(slab => saved.slabs.has(slab))
+  expect not io.read_text("park.json").contains(`"id"`)
 }
 
 test "the hours that are typed into the day plan's form send nobody" {

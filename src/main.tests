@@ -5,10 +5,10 @@ import server/scenarios {
   start_command, wait, write_file,
 }
 import ./days
-import ./desks { clear_field, down, enter, escape }
+import ./desks { clear_field, down, enter, escape, preview }
 import ./fields { Field }
 import ./form { Form }
-import ./helpers { equator_park, sample_park }
+import ./helpers { equator_park, sample_file, sample_park }
 import ./park { Park, Settings, Slab }
 import ./skyline { Sighting }
 
@@ -332,6 +332,44 @@ test "an edit that's refused stays on the screen until Esc, or is reported at th
     }
 
     expect saved_park() == emptied
+  })
+}
+
+test "it ends well once Esc has cleared each of two refusals" with scenarios {
+  with_park(() => {
+    slabs = equator_park().slabs[..2]
+    write_file("park.json", Park { ..equator_park(), slabs }.to_json())
+    clock = start_clock()
+    main_host().edit_disk(disk => disk.free_bytes = 0)
+    edit_tilt = "e" + fill_in_slab([(:tilt, "89")]) + enter
+    clock.type_text("{preview}{edit_tilt}{down}{edit_tilt}")
+    expect shows(clock, "Not saved")
+
+    save_elsewhere(Park { ..equator_park(), slabs: [] })
+    main_host().edit_disk(disk => disk.free_bytes = 1_000_000)
+    for text in ["Wall wasn't edited", "Pit wasn't edited", "PREVIEW"] {
+      expect shows(clock, text)
+      clock.type_text(escape)
+      wait(1s)
+    }
+
+    expect shows(clock, "Tours in the next 24 hours") and quit(clock) == 0
+  })
+}
+
+test "a file with only a location has an empty board, and keys that change nothing leave it alone"
+    with scenarios {
+  with_park(() => {
+    file = sample_file.utf8_lossy().cut_text(",\n  \"slabs\"").0 + "\n}\n"
+    write_file("park.json", file)
+    clock = start_command("park.json", has_terminal: true)
+    expect shows(clock, "Press a to add the first slab.") and shows(clock, "No tours to suggest.")
+    clock.type_text("ced{enter}")
+    wait(1s)
+    expect shows(clock, "q quit") and shows(clock, "Tours in the next 24 hours")
+    clock.type_text("1")
+    expect shows(clock, "There's no guide 1. Press p to set the guides.")
+    expect quit(clock) == 0 and read_file("park.json") == file
   })
 }
 

@@ -2,15 +2,18 @@
 import io
 import random
 import system { FakeDisk }
-import ./desks { Desk, escape, park_on_disk, preview, start, start_copy }
-import ./helpers { long_day, moment, one_guide }
+import ./desks {
+  Desk, enter, escape, on_the_day, park_on_disk, preview, slab_on_disk, start, start_copy,
+  start_with,
+}
+import ./helpers { long_day, moment, one_guide, sample_park, two_guides }
 import ./park { Settings }
 import ./roster { SentTour }
 
 with Fs, Disk, FileInfo, FileControl = FakeDisk.new()
 
 test "a number that sends nobody only says why" {
-  var desk = start(Settings { guides: 2 }, "08:41:59")
+  var desk = start(two_guides, "08:41:59")
   (keys, reason) = each(
     ("1", "Guide 1 has no tour now. Their next leaves at 08:42."),
     ("2", "Guide 2 has no tour in the next 24 hours."),
@@ -25,7 +28,7 @@ const at_the_ledge = "08:50 out 1 Sunset Ledge 10:27"
 
 // Guide 1 is sent to Sunset Ledge, which is selected.
 fn start_with_one_out() -> Desk {
-  var desk = start(Settings { guides: 2 }, "08:50:30")
+  var desk = start(two_guides, "08:50:30")
   desk.select("Sunset Ledge")
   desk.press("1")
   desk
@@ -46,6 +49,20 @@ test "a sent tour is out until it's back, and its period has no other, whatever 
   expect desk.tour_rows()[0] == "08:50 out 1 {name} 10:27"
   desk.wait_until("10:27:00")
   expect desk.tour_rows()[0] == "13:36 3:09:00 1 Leaning Wall 14:31"
+}
+
+test "a sent tour keeps the trail that it left on, and takes its slab's new name and trail" {
+  var desk = start_with(sample_park(two_guides), on_the_day("08:45:00"), (160, 24))
+  desk.press("1")
+  sent = park_on_disk().sent.tours[0]
+  expect (sent.slab_identity, sent.slab_name, sent.trail) == ("sunset ledge", "Sunset Ledge", "Rim")
+  expect not io.read_text("park.json").contains("last_trail")
+
+  desk.move("Sunset Ledge", "Dusk", "Rim East")
+  expect desk.tour_rows()[0] == "08:45 out 1 Dusk 10:22 Rim East"
+  expect slab_on_disk("Dusk").id == "sunset ledge"
+  expect park_on_disk().sent.tours
+    == [SentTour { ..sent, slab_name: "Dusk", last_trail: "Rim East" }]
 }
 
 test "a period has no second tour after an edit moves its light past the first one's stay" {
@@ -124,6 +141,14 @@ test "the number of a guide who's out asks to cancel, and y frees the guide and 
   expect restarted.tour_rows() == desk.tour_rows()
     and desk.tour_rows()[..2]
       == ["18:11 now 1 Theropod Trackway 19:02", "19:02 0:51:00 1 Nursery Floor 19:41"]
+}
+
+test "the board's keys do nothing while it asks whether to cancel a tour" {
+  var desk = start(two_guides, "08:45:00")
+  question = desk.screen_after("11")
+  expect question.contains("Cancel that tour?")
+  for key in ["n", "c", "q", enter] { expect desk.screen_after(key) == question }
+  expect not desk.session.has_quit() and desk.app.board.park.closed_trails.is_empty()
 }
 
 test "a guide who's no longer in the settings can still have their tour canceled" {
@@ -230,6 +255,14 @@ test "guides who are out on the same closed trail share a warning" {
   expect desk.screen().contains("Warning: guide 1 and guide 2 are out on Rim, which is closed.")
 }
 
+test "the warnings for two trails are in the order of their guides" {
+  var desk = start(two_guides, "08:45:00")
+  desk.press("1")
+  desk.press_on("Leaning Wall", "s2c")
+  desk.press_on("Sunset Ledge", "c")
+  expect desk.screen().contains("{warning}\nWarning: guide 2 is out on Creek Bed, which is closed.")
+}
+
 // Each guide's tours on this board, sent or planned, as (guide, leave, back).
 fn Desk.bookings(self) -> List<(Int, Int, Int)> {
   sent = @app.board.park.sent.tours.map(tour => (Int(tour.guide), Int(tour.leave), Int(tour.back)))
@@ -240,7 +273,7 @@ test "whatever three copies do, no guide has two tours at once, and no sending i
   seed: u64,
 ) {
   var rng = random.new(seed), now = moment("2027-03-14T08:00:00-06:00")
-  var desks = [start(Settings { guides: 2 }), start_copy("00:00:00"), start_copy("00:00:00")]
+  var desks = [start(two_guides), start_copy("00:00:00"), start_copy("00:00:00")]
   var sendings = List<(Size, SentTour)>(), canceled = List<SentTour>()
   has_extra_tours = each(false, true)
   for _ in 0..40 {

@@ -95,6 +95,18 @@ test "a waiting change is refused if its slab is renamed, and only an edit if it
   expect ann.app.refused.size == [is_edited, is_deleted and is_renamed].count(it => it)
 }
 
+test "Esc clears refusals one at a time, and only then leaves a preview" {
+  var ann = Desk { ..preview_sample(), can_save: false }, bo = preview_copy()
+  for name in ["Sunset Ledge", "North Ramp"] { ann.set(name, :tilt, "9") }
+  for name in ["Sunset Ledge", "North Ramp"] { bo.press_on(name, "dy") }
+  ann.can_save = true
+  ann.sync()
+  expect ann.screen().contains("Sunset Ledge wasn't edited")
+  expect ann.screen_after(escape).contains("North Ramp wasn't edited")
+  expect not ann.screen_after(escape).contains("wasn't") and ann.screen().contains("PREVIEW")
+  expect not ann.screen_after(escape).contains("PREVIEW")
+}
+
 test "a name that only an unsaved change freed doesn't lead to the slab that still has it" {
   var ann = preview_sample(), bo = preview_copy()
   ann.can_save = false

@@ -1,11 +1,14 @@
 // What the board shows, and what its everyday keys do.
 import random
 import system { FakeDisk }
-import ./desks { Desk, down, escape, left, right, start_on_equator, start_with }
-import ./helpers { equator_park, level_slab, minute, moment }
+import ./desks {
+  Desk, down, end_key, escape, left, on_the_day, preview_sample, right, start_on_equator,
+  start_with,
+}
+import ./helpers { equator_park, level_slab, minute, moment, sample_park }
 import ./light { Facing }
 import ./model { Judge, PlainTour, plain_tours, random_park }
-import ./park { Location, Name, Park, ZoneName }
+import ./park { Location, Name, Park, Settings, ZoneName }
 
 with Fs, Disk, FileInfo, FileControl = FakeDisk.new()
 
@@ -17,6 +20,35 @@ test "the screen has the time, the countdown, the slabs and the tours" {
   expect screen.contains("Good light in 1:11:45, on Flat")
   expect screen.contains("Wall 12:12–13:20 7:11:45 Ridge") and screen.contains("Pit none all year")
   expect screen.contains("05:54 0:53:45 Flat Creek 18 min 06:12–07:19")
+}
+
+test "the example in README.md has the leaving times that it gives" {
+  var desk = preview_sample()
+  desk.press("\t{end_key}")
+  expect desk.tour_rows().last() == "18:38 6:38:00 Nursery Floor Creek Bed"
+  desk.session.resize((100, 40))
+  expect desk.tour_rows() == [
+    "06:02 earlier Theropod Trackway Mesa Loop",
+    "07:30 earlier Nursery Floor Creek Bed",
+    "08:42 earlier Sunset Ledge Rim",
+    "13:36 1:36:00 Leaning Wall Creek Bed",
+    "17:59 5:59:00 Theropod Trackway Mesa Loop",
+    "18:27 6:27:00 North Ramp Rim",
+    "18:38 6:38:00 Nursery Floor Creek Bed",
+  ]
+}
+
+test "a wider screen has more columns in both lists" {
+  (guides, columns, slabs, tours) = each(
+    (0, 101, "Slab Good light In", "Leave In Slab Trail"),
+    (0, 102, "Slab Good light In Trail", "Leave In Slab Trail Walk Viewing"),
+    (1, 101, "Slab Good light In", "Leave In Guide Slab Back"),
+    (1, 102, "Slab Good light In Trail", "Leave In Guide Slab Back Trail"),
+    (1, 146, "Slab Good light In Trail", "Leave In Guide Slab Back Trail"),
+    (1, 147, "Slab Good light In Trail", "Leave In Guide Slab Back Trail Walk Viewing"),
+  )
+  var desk = start_with(sample_park(Settings { guides }), on_the_day("08:45:00"), (columns, 24))
+  expect desk.panel("Slabs")[0] == slabs and desk.panel("Tours")[0] == tours
 }
 
 test "the board keeps up with the clock, even if that's set back" {
