@@ -9,7 +9,9 @@ import ./fields
 import ./form { Answer, Form }
 import ./light { Minute }
 import ./memory { Memory }
-import ./park { Change, Guide, Location, Name, Park, Refused, Replay, Slab, is_listed, reopens }
+import ./park {
+  Change, Guide, Location, Name, Park, Refused, Replay, Slab, SlabRef, is_listed, reopens,
+}
 import ./periods { Period }
 import ./roster { Roster, SentTour }
 import ./trails
@@ -50,9 +52,7 @@ pub type App {
   saved_tours: Roster,         // Likewise.
   memory: Memory,
   pub file_problem: Text? = none,
-  // Slabs change places as time passes, so the selection goes by identity, or failing that by name.
-  selected_identity: Text = "",
-  selected_name: Text = "",
+  selection: SlabRef = SlabRef { identity: "", name: "" },  // Not a row, as slabs change places.
   last_key: Moment? = none,  // It's none at the start, and once the board has been left alone.
 }
   // The live board is never stale, and has the tours of the next 24 hours.
@@ -330,7 +330,7 @@ pub fn App.accept(edit self, answer: Answer) {
   match answer {
     :date(date) => @preview_date(date)
     :change(change) => {
-      if change is :add_slab(slab) | :edit_slab(slab, _, _) { @select_slab(slab) }
+      if change is :add_slab(slab) | :edit_slab(slab, _, _) { @selection = slab.reference() }
       @change(change)
     }
   }
@@ -392,7 +392,7 @@ pub fn App.ask_for_guide(edit self) {
 // Sends this guide on an extra tour that leaves now, or else says why not. Another copy may have
 // changed the slab since it was chosen.
 pub fn App.send_extra(edit self, guide: Guide, chosen: Slab) {
-  slab = @board.park.present(chosen) else {
+  slab = @board.park.find_even_if_renamed(chosen.reference()) else {
     @notice = "Nobody was sent. Another copy has deleted {chosen.name}."
     return
   }
@@ -422,19 +422,13 @@ pub fn App.whereabouts(self, tour: SentTour) -> Text {
 }
 
 pub fn App.selected_row(self) -> Size {
-  @board.outlooks.find_where(outlook => outlook.slab.identity() == @selected_identity)
-    else @board.outlooks.find_where(outlook => outlook.slab.name == @selected_name)
-    else 0
+  @selection.nearest_among(@board.outlooks, outlook => outlook.slab) else 0
 }
 
 pub fn App.selected(self) -> Outlook? { @board.outlooks.get(@selected_row()) }
 
 pub fn App.select(edit self, row: Size) {
-  if @board.outlooks.get(row) is some(outlook) { @select_slab(outlook.slab) }
-}
-
-fn App.select_slab(edit self, slab: Slab) {
-  (@selected_identity, @selected_name) = (slab.identity(), slab.name)
+  if @board.outlooks.get(row) is some(outlook) { @selection = outlook.slab.reference() }
 }
 
 // The soonest light on a trail that's open.

@@ -83,7 +83,7 @@ pub fn Park.apply(edit self, change: Change) {
     :add_slab(slab) => @slabs = without(@slabs, slab) + [slab]
     :edit_slab(before, after, choice) => {
       if choice is :close_new_trail { _ = @closed_trails.push_unique(after.trail) }
-      current = @find(before) else return
+      current = @find_unless_renamed(before) else return
       edited = current.edited(before, after)
       relabel_tours(edit @sent, current, edited.label())
 
@@ -91,7 +91,9 @@ pub fn Park.apply(edit self, change: Change) {
       @slabs = without(@slabs, before) + [edited]
     }
     :remove_slab(chosen) => {
-      if @find(chosen) is some(deleted) { relabel_tours(edit @sent, deleted, deleted.label()) }
+      if @find_unless_renamed(chosen) is some(deleted) {
+        relabel_tours(edit @sent, deleted, deleted.label())
+      }
 
       // allow(slow-guard): as above.
       @slabs = without(@slabs, chosen)
@@ -177,4 +179,8 @@ fn Slab.edited(self, before: Slab, after: Slab) -> Slab {
     walk: edited_field(@walk, before.walk, after.walk),
     id: if is_same_name(before.name, after.name) { @id } else { before.identity() },
   }
+}
+
+fn without(slabs: [Slab], chosen: Slab) -> List<Slab> {
+  slabs.filter(slab => not slab.is_unrenamed(chosen, slabs))
 }

@@ -7,7 +7,7 @@ pub data Refused { change: Change, clash: Clash }
 // The closed trail that this edit would take its slab off, if the new one is open.
 pub fn Park.closed_trail_left(self, before: Slab, after: Slab) -> Name? {
   if after.trail == before.trail or @is_closed(after.trail) { return none }
-  current = try @find(before)
+  current = try @find_unless_renamed(before)
   if @is_closed(current.trail) { current.trail } else { none }
 }
 
@@ -50,7 +50,7 @@ fn Park.clashes_over_slab(self, change: Change) -> Bool {
       slab != added and (is_same_name(slab.name, added.name) or slab.identity() == added.identity())
     })
     // The slab is renamed or gone, unless this edit was made already and it has its new name.
-    :edit_slab(before, after, _) if @find(before) is none => not @slabs.any(slab => {
+    :edit_slab(before, after, _) if @find_unless_renamed(before) is none => not @slabs.any(slab => {
       slab.identity() == before.identity()
         and is_same_name(slab.name, after.name)
         and slab.edited(before, after) == slab
@@ -58,8 +58,8 @@ fn Park.clashes_over_slab(self, change: Change) -> Bool {
     :edit_slab(before, after, _) => @slabs.any(
       slab => is_same_name(slab.name, after.name) and not is_same_name(slab.name, before.name)
     )
-    :remove_slab(chosen) =>
-      @find(chosen) is none and @slabs.any(slab => slab.identity() == chosen.identity())
+    :remove_slab(chosen) => @find_unless_renamed(chosen) is none
+      and @slabs.any(slab => slab.identity() == chosen.identity())
     else => false
   }
 }
@@ -68,7 +68,7 @@ fn Park.clashes_over_slab(self, change: Change) -> Bool {
 // go by that name alone.
 fn Park.goes_by_doubtful_name(self, change: Change, refused: [Refused]) -> Bool {
   change is :edit_slab(chosen, _, _) | :remove_slab(chosen)
-    and @find(chosen) is some(found)
+    and @find_unless_renamed(chosen) is some(found)
     and found.identity() != chosen.identity()
     and refused.any(earlier => involves(earlier.change, chosen.name))
 }

@@ -162,7 +162,7 @@ fn confirm_cancel(edit app: App, tour: SentTour) {
 }
 
 fn choose_guide(edit app: App, chosen: Slab) {
-  name = copy (app.board.park.present(chosen)?.name else chosen.name)
+  name = copy (app.board.park.find_even_if_renamed(chosen.reference())?.name else chosen.name)
   ui.dialog("send", "Send an extra tour", width: :fixed(72), () => {
     ui.text("Which guide goes to {name}? Press their number.")
     if pressed_guide() is some(guide) {

@@ -36,15 +36,13 @@ pub fn new(park: Park, slab: Slab, guide: Guide, leave: Minute) -> SentTour {
     if not falling.is_direct { fail Obstacle.shade(minute, falling) }
   }
 
-  SentTour {
+  SentTour.new(
+    slab,
     guide,
     leave,
     back: stay.end + walking,
     viewing: periods_met(exposure, stay) else stay,
-    slab_identity: slab.identity(),
-    slab_name: slab.name,
-    trail: slab.trail,
-  }
+  )
 }
 
 pub spec fn can_go(park: Park, slab: Slab, guide: Int, leave: Int) -> Bool {

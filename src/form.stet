@@ -141,7 +141,7 @@ fn Form.slab(self, id: Text?, slabs: [Slab]) -> Slab {
 }
 
 fn Form.slab_name(self, slabs: [Slab]) -> Name {
-  others = slabs.filter(slab => not (@purpose is :edit_slab(own) and slab.is_still(own, slabs)))
+  others = slabs.filter(slab => not (@purpose is :edit_slab(own) and slab.is_unrenamed(own, slabs)))
   if @purpose is :edit_slab(_) and others.size == slabs.size {
     fail Refusal { field: :slab_name, reason: "Another copy has renamed or deleted this slab." }
   }

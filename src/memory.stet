@@ -36,8 +36,8 @@ pub fn Memory.note(edit self, identity: Str, label: Label) {
 
 fn Memory.watch(self, file: Park, tour: SentTour) -> Watch {
   earlier = @watches.first_where(watch => watch.tour.is_same(tour))
-  label: Label = if file.destination(tour) is some(index) {
-    file.slabs[index].label()
+  label: Label = if file.find_even_if_renamed(tour.slab()) is some(slab) {
+    slab.label()
   } else if earlier is some(watch) {
     // Any other version is from a copy that saw the slab later than this one did.
     if watch.outdated.has(tour) { watch.label } else { tour.label() }
@@ -66,6 +66,6 @@ pub fn Memory.has_corrections(self) -> Bool {
 // Once a slab is gone, each copy corrects its tours just once, so two can't take turns for ever.
 pub fn Memory.mark_saved(edit self, file: Park) {
   for edit watch in @watches {
-    if file.destination(watch.tour) is none { watch.outdated.clear() }
+    if file.find_even_if_renamed(watch.tour.slab()) is none { watch.outdated.clear() }
   }
 }

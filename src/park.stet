@@ -1,5 +1,5 @@
 // All that the rangers enter, as it's saved.
-part changes, change_rules, clashes, park_json
+part changes, change_rules, clashes, identity, park_json
 
 import json { Json }
 import tzdata
@@ -67,20 +67,7 @@ fn has_distinct_names(slabs: [Slab]) -> Bool {
   Set.of(slabs.map(slab => unicode.name_key(slab.name))).size == slabs.size
 }
 
-// It's the same in every copy, and stays the same when the slab is renamed.
-pub fn Slab.identity(self) -> Text { @id else unicode.name_key(@name) }
-
 pub fn Slab.label(self) -> Label { Label { name: @name, trail: @trail } }
-
-// Whether this one of `slabs` is the one that a ranger chose, and hasn't been renamed since. If the
-// chosen slab's id was taken out of the file by hand, there's only the name to go by.
-pub fn Slab.is_still(self, chosen: Slab, slabs: [Slab]) -> Bool {
-  claim result == is_chosen(slabs, chosen, self)
-
-  if not is_same_name(@name, chosen.name) { return false }
-  identity = chosen.identity()
-  @identity() == identity or (@id is none and not slabs.any(slab => slab.id == identity))
-}
 
 pub fn Location.zone(self) -> Zone { tzdata.load(@time_zone) else panic("its type checks that") }
 
@@ -106,35 +93,14 @@ pub fn Park.exposure(self, slab: Slab) -> Exposure {
   }
 }
 
-// The position of the slab that had this identity and name, whatever it's called now. If its id was
-// taken out of the file by hand, there's only the name to go by.
-fn Park.position_of(self, identity: Str, name: Str) -> Size? {
-  @slabs.find_where(slab => slab.identity() == identity)
-    else @slabs.find_where(slab => slab.id is none and is_same_name(slab.name, name))
-}
-
-// A slab that was chosen earlier, as it is now, unless it's been deleted.
-pub fn Park.present(self, chosen: Slab) -> Slab? {
-  @slabs[try @position_of(chosen.identity(), chosen.name)]
-}
-
-// The position of the slab that a tour was sent to.
-pub fn Park.destination(self, tour: SentTour) -> Size? {
-  @position_of(tour.slab_identity, tour.slab_name)
-}
-
-// That slab's name and trail now, or else the last that it's known to have had.
+// The name and trail of a tour's slab now, or else the last that it's known to have had.
 pub fn Park.label_of(self, tour: SentTour) -> Label {
-  if @destination(tour) is some(index) { @slabs[index].label() } else { tour.label() }
+  @find_even_if_renamed(tour.slab())?.label() else tour.label()
 }
 
-// Gives this label to the tours that were sent to a slab, which they find as `position_of` does.
+// Gives this label to the tours that were sent to a slab.
 fn relabel_tours(edit sent: Roster, slab: Slab, label: Label) {
-  identity = slab.identity()
-  sent.relabel(tour => {
-    is_named = slab.id is none and is_same_name(slab.name, tour.slab_name)
-    if tour.slab_identity == identity or is_named { label } else { none }
-  })
+  sent.relabel(tour => if slab.may_be(tour.slab()) { label } else { none })
 }
 
 // If the slab's trail was edited after the tour left, either name may be the one that's closed.
@@ -142,12 +108,4 @@ pub fn Park.closed_trail_of(self, tour: SentTour) -> Name? {
   if @is_closed(tour.trail) { return tour.trail }
   present = @label_of(tour).trail
   if @is_closed(present) { present } else { none }
-}
-
-fn Park.find(self, chosen: Slab) -> Slab? {
-  @slabs.first_where(slab => slab.is_still(chosen, @slabs))
-}
-
-fn without(slabs: [Slab], chosen: Slab) -> List<Slab> {
-  slabs.filter(slab => not slab.is_still(chosen, slabs))
 }

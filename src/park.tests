@@ -47,6 +47,21 @@ test "an edit keeps the capitals that another copy gave the slab's name" {
   expect after(changes).slabs.last() == Slab { ..wall, name: "WALL", tilt: 80 }
 }
 
+test "a slab that's been renamed is found for a tour, but not for an edit" {
+  wall = slab_named("Wall")
+  park = after([:edit_slab(wall, Slab { ..wall, name: "Cliff" }, :not_asked)])
+  expect park.find_even_if_renamed(wall.reference())?.name == "Cliff"
+  expect park.find_unless_renamed(wall) is none
+}
+
+test "only the selection settles for another slab that has a deleted one's name" {
+  wall = slab_named("Wall")
+  park = after([:remove_slab(wall), :add_slab(Slab { ..wall, id: "new" })])
+  expect wall.reference().nearest_among(park.slabs, slab => slab) == 2
+  expect park.find_even_if_renamed(wall.reference()) is none
+  expect park.find_unless_renamed(wall) is none and not park.slabs[2].may_be(wall.reference())
+}
+
 test "a trail is closed and reopened, however its name is capitalized" {
   expect after([:close_trail("CREEK")]).is_closed("Creek")
   expect not after([:close_trail("Creek")]).is_closed("Ridge")

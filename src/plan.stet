@@ -135,7 +135,7 @@ fn plan_day(edit tours: List<PlannedTour>, park: Park, sent: Roster, day: Day, n
 fn served_on(park: Park, sent: Roster, day: Day) -> List<Chance> {
   sent.tours.filter_map(tour => {
     if not day.whole.has(max(tour.leave, tour.viewing.start)) { return none }
-    Chance { slab: try park.destination(tour), viewing: tour.viewing }
+    Chance { slab: try park.position_even_if_renamed(tour.slab()), viewing: tour.viewing }
   })
 }
 
@@ -238,14 +238,5 @@ fn first_gap(tours: [PlannedTour], guide: Guide, window: Window) -> Minute? {
 
 // What's saved of this tour when it's sent.
 pub fn PlannedTour.as_sent(self, park: Park) -> SentTour {
-  slab = park.slabs[@chance.slab]
-  SentTour {
-    guide: @guide,
-    leave: @leave,
-    back: @back,
-    viewing: @chance.viewing,
-    slab_identity: slab.identity(),
-    slab_name: slab.name,
-    trail: slab.trail,
-  }
+  SentTour.new(park.slabs[@chance.slab], @guide, @leave, @back, @chance.viewing)
 }

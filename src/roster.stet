@@ -1,6 +1,6 @@
 // The tours that have been sent, which keep their guides and times whatever happens to the park.
 import json { Json }
-import ./park { Guide, Name }
+import ./park { Guide, Name, Slab, SlabRef }
 import ./periods { Period }
 
 // A tour matters until its day is over, and no day is as long as this.
@@ -37,6 +37,26 @@ pub type Roster { pub readonly tours: List<SentTour> = [] }
 pub Roster is Json
 
 pub fn Roster.new() -> Roster { Roster {} }
+
+pub fn SentTour.new(
+  slab: Slab,
+  guide: Guide,
+  leave: SavedMinute,
+  back: SavedMinute,
+  viewing: Period,
+) -> SentTour {
+  SentTour {
+    guide,
+    leave,
+    back,
+    viewing,
+    slab_identity: slab.identity(),
+    slab_name: slab.name,
+    trail: slab.trail,
+  }
+}
+
+pub fn SentTour.slab(self) -> SlabRef { SlabRef { identity: @slab_identity, name: @slab_name } }
 
 // Two copies that make the same sending may know the slab by different names.
 pub fn SentTour.is_same(self, other: SentTour) -> Bool {
