@@ -8,12 +8,12 @@ import ./extra_tour { Obstacle }
 import ./fields
 import ./form { Answer, Form }
 import ./light { Minute }
-import ./memory { Memory }
 import ./park {
   Change, Guide, Location, Name, Park, Refused, Replay, Slab, SlabRef, is_listed, reopens,
 }
 import ./periods { Period }
 import ./roster { Roster, SentTour }
+import ./tour_labels { SeenLabels }
 import ./trails
 import ./wording { Viewpoint }
 
@@ -50,7 +50,7 @@ pub type App {
   pub refused: List<Refused> = [],
   saved_closures: List<Name>,  // Those in the file when it was last read.
   saved_tours: Roster,         // Likewise.
-  memory: Memory,
+  seen_labels: SeenLabels,
   pub file_problem: Text? = none,
   selection: SlabRef = SlabRef { identity: "", name: "" },  // Not a row, as slabs change places.
   last_key: Moment? = none,  // It's none at the start, and once the board has been left alone.
@@ -71,12 +71,12 @@ spec fn is_live(board: Board, now: Moment) -> Bool {
 }
 
 pub fn App.new(take park: Park, now: Moment) -> App {
-  var seen = Memory.new()
-  park.sent = seen.read(park, minute_of(now))
+  var seen = SeenLabels.new()
+  park.sent = seen.correct(park, minute_of(now))
   var app = App {
     saved_closures: park.closed_trails,
     saved_tours: park.sent,
-    memory: seen,
+    seen_labels: seen,
     board: live_board(park, now),
     now,
   }
@@ -243,14 +243,14 @@ fn is_worth_saving(change: Change, saved_closures: [Name], saved_tours: Roster) 
 fn still_to_save(change: Change, file: Park) -> Change {
   if change is :locate(_) { return :save_again }  // The file is no longer a new park's.
   :send(tour) = change else return change
-  if file.sent.has(tour) { :save_again } else { :send(tour.with_label(file.label_of(tour))) }
+  if file.sent.has(tour) { :save_again } else { :send(tour_labels.caught_up(tour, file)) }
 }
 
-pub fn App.needs_saving(self) -> Bool { not @unsaved.is_empty() or @memory.has_corrections() }
+pub fn App.needs_saving(self) -> Bool { not @unsaved.is_empty() or @seen_labels.has_corrections() }
 
 // Adds what this copy knows, and the changes that were made here, to what the file holds.
 pub fn App.merge_into(edit self, edit saved: Park) -> Replay {
-  saved.sent = @memory.read(saved, minute_of(@now))
+  saved.sent = @seen_labels.correct(saved, minute_of(@now))
   saved.catch_up(@board.park, with_one_location(@unsaved, @board.park.location))
 }
 
@@ -263,15 +263,8 @@ fn with_one_location(changes: [Change], entered: Location) -> List<Change> {
 
 // `saved` is what the file holds now, which includes every change that was made here but `refused`.
 pub fn App.mark_saved(edit self, take saved: Park, refused: [Refused]) {
-  // If a slab was edited and deleted in one save, the file never shows its last label.
-  for change in @unsaved {
-    :edit_slab(before, after, _) = change else continue
-    if after.label() != before.label() and not refused.any(it => it.change == change) {
-      @memory.note(before.identity(), after.label())
-    }
-  }
-
-  @memory.mark_saved(saved)
+  made = @unsaved.filter(change => not refused.any(it => it.change == change))
+  @seen_labels.mark_saved(saved, made)
   @unsaved.clear()
   @refused.extend(refused)
   @file_problem = none

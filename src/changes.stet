@@ -85,14 +85,14 @@ pub fn Park.apply(edit self, change: Change) {
       if choice is :close_new_trail { _ = @closed_trails.push_unique(after.trail) }
       current = @find_unless_renamed(before) else return
       edited = current.edited(before, after)
-      relabel_tours(edit @sent, current, edited.label())
+      tour_labels.pass_on(edit @sent, current, edited.label())
 
       // allow(slow-guard): as above.
       @slabs = without(@slabs, before) + [edited]
     }
     :remove_slab(chosen) => {
       if @find_unless_renamed(chosen) is some(deleted) {
-        relabel_tours(edit @sent, deleted, deleted.label())
+        tour_labels.pass_on(edit @sent, deleted, deleted.label())
       }
 
       // allow(slow-guard): as above.
@@ -101,7 +101,7 @@ pub fn Park.apply(edit self, change: Change) {
     :close_trail(trail) => _ = @closed_trails.push_unique(trail)
     :reopen_trail(trail) => @closed_trails.retain(closed => not trails.is_same(closed, trail))
     :withdraw_closure(_) => {}  // Only `catch_up` knows which closures came from the file.
-    :send(tour) => @sent.send(tour.with_label(@label_of(tour)))
+    :send(tour) => @sent.send(tour_labels.caught_up(tour, self))
     :cancel(tour) => @sent.cancel(tour)
     :locate(_) | :save_again => {}
   }

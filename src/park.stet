@@ -9,6 +9,7 @@ import ./light { Exposure, Facing, Tilt }
 import ./roster { Label, Roster, SentTour }
 import ./skyline { Sighting, Sightings, Skyline }
 import ./sun { Latitude, Longitude }
+import ./tour_labels
 import ./trails
 import ./walk { Walk }
 
@@ -94,13 +95,9 @@ pub fn Park.exposure(self, slab: Slab) -> Exposure {
 }
 
 // The name and trail of a tour's slab now, or else the last that it's known to have had.
+// tour_labels.stet says how that's kept up.
 pub fn Park.label_of(self, tour: SentTour) -> Label {
   @find_even_if_renamed(tour.slab())?.label() else tour.label()
-}
-
-// Gives this label to the tours that were sent to a slab.
-fn relabel_tours(edit sent: Roster, slab: Slab, label: Label) {
-  sent.relabel(tour => if slab.may_be(tour.slab()) { label } else { none })
 }
 
 // If the slab's trail was edited after the tour left, either name may be the one that's closed.
