@@ -2,19 +2,16 @@
 // caller says what time it is.
 import time
 import zone { LocalTime, Zone }
+import ./backlog { Backlog, has_new_refusal, is_reopened_by, is_waiting, keeps_the_rest }
 import ./board { Board, Outlook }
 import ./days { day_of, minute_of, start_of }
 import ./extra_tour { Obstacle }
 import ./fields
 import ./form { Answer, Form }
 import ./light { Minute }
-import ./park {
-  Change, Guide, Location, Name, Park, Refused, Replay, Slab, SlabRef, is_listed, reopens,
-}
+import ./park { Change, Guide, Name, Park, Slab, SlabRef, is_listed, reopens }
 import ./periods { Period }
-import ./roster { Roster, SentTour }
-import ./tour_labels { SeenLabels }
-import ./trails
+import ./roster { SentTour }
 import ./wording { Viewpoint }
 
 // The live board looks this far ahead for tours.
@@ -44,24 +41,13 @@ pub type App {
   pub readonly is_previewing: Bool = false,  // If so, the clock stands at the board's minute.
   pub notice: Text = "",
   pub dialog: Dialog? = none,
-  // These are on the board already, but not yet in the file.
-  pub readonly unsaved: List<Change> = [],
-  // These clashed with another copy's and were undone. They stay until the ranger has seen that.
-  pub refused: List<Refused> = [],
-  saved_closures: List<Name>,  // Those in the file when it was last read.
-  saved_tours: Roster,         // Likewise.
-  seen_labels: SeenLabels,
+  pub backlog: Backlog,  // The changes that aren't in the file yet, and those that were refused.
   pub file_problem: Text? = none,
   selection: SlabRef = SlabRef { identity: "", name: "" },  // Not a row, as slabs change places.
   last_key: Moment? = none,  // It's none at the start, and once the board has been left alone.
 }
   // The live board is never stale, and has the tours of the next 24 hours.
   claim if not @is_previewing { is_live(@board, @now) }
-
-  // No reopening lies in wait for a closure that another ranger has yet to make.
-  claim every change in @unsaved {
-    if change is :reopen_trail(trail) { trails.is_among(@saved_closures, trail) }
-  }
 
 spec fn is_live(board: Board, now: Moment) -> Bool {
   board.minute * 60_000 <= now.ms() < (board.minute + 1) * 60_000
@@ -71,16 +57,8 @@ spec fn is_live(board: Board, now: Moment) -> Bool {
 }
 
 pub fn App.new(take park: Park, now: Moment) -> App {
-  var seen = SeenLabels.new()
-  park.sent = seen.correct(park, minute_of(now))
-  var app = App {
-    saved_closures: park.closed_trails,
-    saved_tours: park.sent,
-    seen_labels: seen,
-    board: live_board(park, now),
-    now,
-  }
-
+  empty = Backlog.new(edit park, minute_of(now))
+  var app = App { board: live_board(park, now), now, backlog: empty }
   app.select(0)
   app
 }
@@ -175,121 +153,43 @@ pub fn App.preview_next_light(edit self) {
 }
 
 // A change takes effect at once, so a trail is closed here even if the disk is full.
-pub fn App.change(edit self, take change: Change) {
+pub fn App.change(edit self, change: Change) {
   claim if change is :close_trail(trail) { @board.park.closed_trails.has(trail) }
 
   // A change waits to be saved, or else it's refused and nothing of it is made.
-  claim if @refused.size > old @refused.size {
-    is_listed(@refused, change) and identical(@board.park, old @board.park)
+  claim if has_new_refusal(old @backlog, @backlog) {
+    is_listed(@backlog.refused, change) and identical(@board.park, old @board.park)
   } else {
-    (if is_worth_saving(change, @saved_closures, @saved_tours) { @unsaved.has(change) })
-      and (if change is not :reopen_trail(_) | :send(_) | :cancel(_) {
-        identical(@unsaved, old @unsaved + [change])
-      })
+    is_waiting(old @backlog, @backlog, change)
   }
 
   claim change is :add_slab(_) | :edit_slab(_, _, _) | :remove_slab(_) | :edit_settings(_, _)
     or change is :send(_) | :locate(_) | :edit_location(_, _)
-    or @refused == old @refused
-  claim every earlier in old @unsaved { @unsaved.has(earlier) or undoes(change, earlier) }
+    or @backlog.refused == old @backlog.refused
+  claim keeps_the_rest(old @backlog, @backlog, change)
   claim every closed in old @board.park.closed_trails {
     @board.park.closed_trails.has(closed) or reopens(change, closed)
   }
 
-  if @board.park.clash_with(change, @refused) is some(clash) {
-    return @refused.push(Refused { change, clash })
-  }
-
+  if not @backlog.add(change, @board.park) { return }
   var changed = @board.park
   changed.apply(change)
-
-  // A closure that's reopened needn't be saved, unless an edit has moved a slab onto it meanwhile.
-  if change is :reopen_trail(trail) and @unsaved.any(earlier => moves_to(earlier, trail)) {
-    @unsaved.push(:withdraw_closure(trail))
-  } else {
-    @unsaved.retain(earlier => not undoes(change, earlier))
-  }
-
-  if is_worth_saving(change, @saved_closures, @saved_tours) { @unsaved.push(change) }
   @show_park(changed)
 }
 
-fn undoes(change: Change, earlier: Change) -> Bool {
-  match (change, earlier) {
-    (:reopen_trail(opened), :close_trail(closed)) => trails.is_same(opened, closed)
-    (:cancel(tour), :send(other)) | (:send(tour), :cancel(other)) => tour.is_same(other)
-    else => false
-  }
-}
-
-fn moves_to(change: Change, trail: Str) -> Bool {
-  change is :edit_slab(before, after, _)
-    and after.trail != before.trail
-    and trails.is_same(after.trail, trail)
-}
-
-// To save the reopening of a trail that's open in the file could only lift someone's later closure.
-// It's the same with canceling a tour that isn't in the file.
-fn is_worth_saving(change: Change, saved_closures: [Name], saved_tours: Roster) -> Bool {
-  match change {
-    :reopen_trail(trail) => trails.is_among(saved_closures, trail)
-    :cancel(tour) => saved_tours.has(tour)
-    else => true
-  }
-}
-
-// Once a sending is in the file, making it again could only undo someone's canceling it. Until
-// then, it keeps up with its slab.
-fn still_to_save(change: Change, file: Park) -> Change {
-  if change is :locate(_) { return :save_again }  // The file is no longer a new park's.
-  :send(tour) = change else return change
-  if file.sent.has(tour) { :save_again } else { :send(tour_labels.caught_up(tour, file)) }
-}
-
-pub fn App.needs_saving(self) -> Bool { not @unsaved.is_empty() or @seen_labels.has_corrections() }
-
-// Adds what this copy knows, and the changes that were made here, to what the file holds.
-pub fn App.merge_into(edit self, edit saved: Park) -> Replay {
-  saved.sent = @seen_labels.correct(saved, minute_of(@now))
-  saved.catch_up(@board.park, with_one_location(@unsaved, @board.park.location))
-}
-
-// Until a new park is saved, edits to its location are part of entering it, and not for a file that
-// has appeared.
-fn with_one_location(changes: [Change], entered: Location) -> List<Change> {
-  if not changes.any(change => change is :locate(_)) { return changes }
-  [:locate(entered)] + changes.filter(change => change is not :locate(_) | :edit_location(_, _))
-}
-
-// `saved` is what the file holds now, which includes every change that was made here but `refused`.
-pub fn App.mark_saved(edit self, take saved: Park, refused: [Refused]) {
-  made = @unsaved.filter(change => not refused.any(it => it.change == change))
-  @seen_labels.mark_saved(saved, made)
-  @unsaved.clear()
-  @refused.extend(refused)
-  @file_problem = none
-  @take_up(saved)
-}
-
 // Shows what the file holds now, with the changes that haven't got there yet.
-pub fn App.take_up(edit self, take saved: Park) {
+pub fn App.take_up(edit self, file: Park) {
   // A trail that's closed in the file is closed on the board, unless this ranger has reopened it.
-  claim every closed in old saved.closed_trails {
-    @board.park.closed_trails.has(closed) or any change in old @unsaved { reopens(change, closed) }
+  claim every closed in file.closed_trails {
+    @board.park.closed_trails.has(closed) or is_reopened_by(old @backlog.steps, closed)
   }
 
-  file = copy saved
-  replay = @merge_into(edit saved)
-  @unsaved = replay.made
-    .filter(change => is_worth_saving(change, file.closed_trails, file.sent))
-    .map(change => still_to_save(change, file))
-  (@saved_closures, @saved_tours) = (file.closed_trails, file.sent)
-  @refused.extend(replay.refused)
-  if saved != @board.park { @show_park(saved) }
+  merged = @backlog.take_up(file, @board.park, minute_of(@now))
+  if merged != @board.park { @show_park(merged) }
 }
 
 fn App.show_park(edit self, take park: Park) {
-  claim identical(@board.park, park) and identical(@unsaved, old @unsaved)
+  claim identical(@board.park, park) and identical(@backlog, old @backlog)
 
   // The time zone may have changed, and so the day's start and end.
   departures = if @is_previewing {

@@ -13,12 +13,8 @@ pub type Change =
   | remove_slab(Slab)
   | close_trail(Name)
   | reopen_trail(Name)
-  // Takes back a closure that was made earlier in the same save, and leaves any that the file has.
-  | withdraw_closure(Name)
   | send(SentTour)
   | cancel(SentTour)
-  // Stands for a change that's in the file, but perhaps not on the disk, as its save failed.
-  | save_again
 
 // What the ranger answered, if an edit takes a slab from a closed trail to an open one.
 pub type Choice = not_asked | close_new_trail | leave_open(old_trail: Name)
@@ -100,47 +96,10 @@ pub fn Park.apply(edit self, change: Change) {
     }
     :close_trail(trail) => _ = @closed_trails.push_unique(trail)
     :reopen_trail(trail) => @closed_trails.retain(closed => not trails.is_same(closed, trail))
-    :withdraw_closure(_) => {}  // Only `catch_up` knows which closures came from the file.
     :send(tour) => @sent.send(tour_labels.caught_up(tour, self))
     :cancel(tour) => @sent.cancel(tour)
-    :locate(_) | :save_again => {}
+    :locate(_) => {}
   }
-}
-
-pub data Replay { made: List<Change> = [], refused: List<Refused> = [] }
-
-// Makes the changes that led to `shown`, but for those that clash with another copy's.
-pub fn Park.catch_up(edit self, shown: Park, changes: [Change]) -> Replay {
-  claim every change in changes { result.made.has(change) or is_listed(result.refused, change) }
-  claim every closed in old @closed_trails {
-    @closed_trails.has(closed) or any change in changes { reopens(change, closed) }
-  }
-
-  // A save can fail after it's written, and then its changes mustn't be made again, or two slabs
-  // that swapped names would swap back.
-  if self == shown { return Replay { made: changes } }
-
-  in_file = copy @closed_trails
-  var replay = Replay {}
-  for index, change in changes {
-    invariant every done in changes[..index] {
-      replay.made.has(done) or is_listed(replay.refused, done)
-    }
-
-    if @clash_with(change, replay.refused) is some(clash) {
-      replay.refused.push(Refused { change, clash })
-      continue
-    }
-
-    @apply(change)
-    if change is :withdraw_closure(trail) {
-      @closed_trails.retain(closed => in_file.has(closed) or not trails.is_same(closed, trail))
-    }
-
-    replay.made.push(change)
-  }
-
-  replay
 }
 
 fn edited_field<T: Equal + Copy>(current: T, before: T, after: T) -> T {

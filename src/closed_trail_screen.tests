@@ -2,6 +2,7 @@
 import io
 import random
 import system { FakeDisk }
+import ./backlog
 import ./days { start_of }
 import ./desks {
   Desk, enter, escape, park_on_disk, preview_copy, preview_sample, right, slab_on_disk, up,
@@ -105,7 +106,7 @@ test "an edit is refused if a closure only comes to light in the save" {
   if ann.can_save { ann.finish() } else { ann.sync() }
 
   bo.sync()
-  expect ann.screen().contains("{theropod} wasn't edited") and ann.app.unsaved.is_empty()
+  expect ann.screen().contains("{theropod} wasn't edited") and ann.app.backlog.is_empty()
   expect ann.app.board.park == bo.app.board.park and slab_on_disk(theropod).trail == "Mesa Loop"
   expect ann.tours() == tours_without_mesa_loop
 }
@@ -135,7 +136,7 @@ test "reopening a trail that an unsaved edit closed doesn't lift another copy's 
   if is_closed_by_bo { bo.press_on("North Ramp", "c") }
   ann.can_save = true
   ann.sync()
-  expect slab_on_disk(theropod).trail == "Rim" and ann.app.refused.is_empty()
+  expect slab_on_disk(theropod).trail == "Rim" and ann.app.backlog.refused.is_empty()
   expect park_on_disk().is_closed("Rim") == is_closed_by_bo
 }
 
@@ -164,8 +165,8 @@ test "a lone copy's moves and closures are all saved in the end, whichever saves
 
     var saved = park_on_disk()
     shown = copy ann.app.board.park
-    expect saved.catch_up(shown, ann.app.unsaved).refused.is_empty() and ann.app.refused.is_empty()
-    expect saved == shown
+    expect backlog.replay(edit saved, shown, ann.app.backlog.steps).refused.is_empty()
+    expect saved == shown and ann.app.backlog.refused.is_empty()
   }
 }
 
@@ -205,6 +206,6 @@ test "whatever other copies do, a closed slab only opens in the file by o or by 
       }
     }
 
-    if desk.app.unsaved.is_empty() { let_out[who].clear() }
+    if desk.app.backlog.is_empty() { let_out[who].clear() }
   }
 }

@@ -46,7 +46,7 @@ pub fn handle_keys(edit app: App) {
   if ui.is_pressed(:char('g')) { app.dialog = :form(form.new_date()) }
   if ui.is_pressed(:char('n')) { app.go_live() }
   if ui.is_pressed(:escape) {
-    if app.refused.is_empty() { app.go_live() } else { _ = app.refused.remove(0) }
+    if app.backlog.refused.is_empty() { app.go_live() } else { _ = app.backlog.refused.remove(0) }
   }
 
   if ui.is_pressed(:char('l')) {

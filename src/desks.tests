@@ -118,7 +118,7 @@ pub fn Desk.sync(edit self) {
 pub fn Desk.press(edit self, keys: Str) {
   @session.send_keys(keys)
   _ = @frame()
-  if @app.needs_saving() { @sync() }
+  if @app.backlog.needs_saving() { @sync() }
 }
 
 pub fn Desk.screen_after(edit self, keys: Str) -> Text {

@@ -124,7 +124,7 @@ test "two copies' tours to one period both stand, unless they're for the same gu
   }
 
   expect ann.screen().contains("Guide 1 wasn't sent to Sunset Ledge") == (guide == 1)
-  expect bo.app.refused.is_empty()
+  expect bo.app.backlog.refused.is_empty()
 }
 
 test "an extra tour that's saved later is refused, unless it's the same as the other copy's" {

@@ -47,7 +47,7 @@ test "a form that's finished without a change leaves the park as it was" {
   var desk = preview_sample()
   for key in ["l", "p", "e"] {
     desk.submit(key, [])
-    expect desk.app.dialog is none and desk.app.refused.is_empty()
+    expect desk.app.dialog is none and desk.app.backlog.refused.is_empty()
   }
 
   (saved, sample) = (park_on_disk(), sample_park(Settings {}))

@@ -162,7 +162,7 @@ test "a copy says if it can't save a move that it saw, until another has or the 
   expect ann.screen().contains("Not saved")
   if each(true, false) { bo.sync() } else { ann.wait_until("10:22:00") }
   ann.sync()
-  expect ann.app.file_problem is none and not ann.app.needs_saving()
+  expect ann.app.file_problem is none and not ann.app.backlog.needs_saving()
 }
 
 test "a copy that missed a slab's move back doesn't undo it" {

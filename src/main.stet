@@ -29,7 +29,9 @@ type Failure { message: LogLine }
 
 fn keep_in_sync(path: Path, edit app: App) {
   is_due = ui.every("sync", sync_interval)
-  if is_due or (app.needs_saving() and app.file_problem is none) { park_file.sync(path, edit app) }
+  if is_due or (app.backlog.needs_saving() and app.file_problem is none) {
+    park_file.sync(path, edit app)
+  }
 }
 
 // Takes over the terminal, runs a view until it ends, and then puts the terminal back.
@@ -60,7 +62,7 @@ fn run_clock(path: Path, edit app: App) -> ui.Ending {
 }
 
 fn finish_saving(path: Path, edit app: App) {
-  if app.needs_saving() {
+  if app.backlog.needs_saving() {
     park_file.save(path, edit app) catch e {
       print_refusals(app)
       Console.print(app.board.park.to_json())
@@ -69,11 +71,11 @@ fn finish_saving(path: Path, edit app: App) {
   }
 
   print_refusals(app)
-  if not app.refused.is_empty() { fail Failure { message: "not every change was saved" } }
+  if not app.backlog.refused.is_empty() { fail Failure { message: "not every change was saved" } }
 }
 
 fn print_refusals(app: App) {
-  for refused in app.refused { io.print_error(wording.refusal(refused)) }
+  for refused in app.backlog.refused { io.print_error(wording.refusal(refused)) }
 }
 
 fn run_new_park(path: Path) -> ui.Ending {

@@ -151,7 +151,7 @@ test "edits that overlap end as they would if each form were opened after the la
   finish_edit(edit in_turn, start_edit(in_turn, bos_field, bos_text))
   finish_edit(edit in_turn, start_edit(in_turn, anns_field, anns_text))
   expect park_on_disk() == in_turn.board.park and park_on_disk() != start.board.park
-  expect ann.refused.is_empty()
+  expect ann.backlog.refused.is_empty()
 }
 
 // Ann is told once, by her form or by the board, and the park stays as Bo saved it.
@@ -159,8 +159,8 @@ fn expect_refusal(edit ann: App, filled: Form) {
   bos_park = park_on_disk()
   var times_told = 0
   finish_after(each(Overlap.all), edit ann, filled) catch form.Refusal(_) { times_told += 1 }
-  expect times_told + ann.refused.size == 1
-  expect park_on_disk() == bos_park and ann.board.park == bos_park and ann.unsaved.is_empty()
+  expect times_told + ann.backlog.refused.size == 1
+  expect park_on_disk() == bos_park and ann.board.park == bos_park and ann.backlog.is_empty()
 }
 
 test "an edit to a slab that another copy has renamed or deleted is refused" {
@@ -228,7 +228,7 @@ test "a slab keeps its name against another copy's, whatever that copy goes on t
   if each(true, false) { ann.take_up(park_on_disk()) }
   sync("park.json", edit ann)
   expect park_on_disk().slabs.has(Slab { ..level_slab("Ledge", "Rim", [60]), id: "60" })
-  expect ann.board.park == park_on_disk() and not ann.refused.is_empty()
+  expect ann.board.park == park_on_disk() and not ann.backlog.refused.is_empty()
 }
 
 // As the first run does once its form is finished. The disk is full, so nothing is saved yet.
@@ -255,7 +255,7 @@ test "a file that appears before a new park is saved keeps its location, whateve
   if each(true, false) { sync_on_full_disk(edit app) }
   sync("park.json", edit app)
   expect park_on_disk().location == right and park_on_disk().slabs.size == 4
-  expect app.board.park == park_on_disk() and app.refused.size == Int(latitude != "0")
+  expect app.board.park == park_on_disk() and app.backlog.refused.size == Int(latitude != "0")
 }
 
 fn with_latitude(app: App, text: Str) -> Form {
@@ -271,11 +271,11 @@ test "a location that appeared can be edited, but not by a form that was opened 
   sync("park.json", edit app)
   finish_edit(edit app, opened_before)
   sync("park.json", edit app)
-  expect park_on_disk() == equator_park() and app.refused.size == 2
+  expect park_on_disk() == equator_park() and app.backlog.refused.size == 2
 
   finish_edit(edit app, with_latitude(app, "7"))
   sync("park.json", edit app)
-  expect park_on_disk().location.latitude == 7.0 and app.refused.size == 2
+  expect park_on_disk().location.latitude == 7.0 and app.backlog.refused.size == 2
 }
 
 test "a new park isn't refused over its own file, if a save that was written is tried again" {
@@ -287,5 +287,5 @@ test "a new park isn't refused over its own file, if a save that was written is 
 
   finish_edit(edit app, with_latitude(app, "7"))
   sync("park.json", edit app)
-  expect park_on_disk().location.latitude == 7.0 and app.refused.is_empty()
+  expect park_on_disk().location.latitude == 7.0 and app.backlog.refused.is_empty()
 }

@@ -118,8 +118,8 @@ test "of two copies that send one guide, the later to save is refused, unless th
     }
 
     expect ann.screen().contains("Guide 1 wasn't sent to Theropod Trackway") == (clock == "18:00")
-    expect bo.app.refused.is_empty()
-      and ann.app.refused.size == if clock == "18:00" { 1 } else { 0 }
+    expect bo.app.backlog.refused.is_empty()
+      and ann.app.backlog.refused.size == if clock == "18:00" { 1 } else { 0 }
   }
 }
 
@@ -176,7 +176,7 @@ test "a sending that's canceled before it's saved neither clashes with another c
   bo.press("1")
   ann.can_save = true
   ann.sync()
-  expect ann.times_out() == [clock] and ann.app.refused.is_empty()
+  expect ann.times_out() == [clock] and ann.app.backlog.refused.is_empty()
 }
 
 test "an unsaved sending doesn't bring back the same tour, once that's been seen and canceled" {
@@ -198,7 +198,7 @@ test "a tour that's canceled and sent again while saves fail is saved in the end
   desk.press("1")
   desk.can_save = true
   desk.sync()
-  expect desk.times_out() == [clock] and desk.app.refused.is_empty()
+  expect desk.times_out() == [clock] and desk.app.backlog.refused.is_empty()
   expect park_on_disk() == desk.app.board.park
 }
 
@@ -317,6 +317,6 @@ test "whatever three copies do, no guide has two tours at once, and no sending i
   for (who, tour) in sendings {
     expect park_on_disk().sent.has(tour)
       or canceled.has(tour)
-      or desks[who].app.refused.any(refused => refused.change == :send(tour))
+      or desks[who].app.backlog.refused.any(refused => refused.change == :send(tour))
   }
 }

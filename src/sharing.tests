@@ -65,7 +65,7 @@ test "two copies' edits to different fields of one slab both count" {
   if each(true, false) { ann.sync() }
   ann.finish()
   expect slab_on_disk("Sunset Ledge").tilt == 36 and slab_on_disk("Sunset Ledge").walk == [1800]
-  expect ann.app.refused.is_empty() and bo.app.refused.is_empty()
+  expect ann.app.backlog.refused.is_empty() and bo.app.backlog.refused.is_empty()
 }
 
 test "a waiting change is refused if its slab is renamed, and only an edit if it's deleted" {
@@ -92,7 +92,7 @@ test "a waiting change is refused if its slab is renamed, and only an edit if it
   ann.can_save = true
   ann.sync()
   expect park_on_disk() == bo.app.board.park and ann.app.board.park == park_on_disk()
-  expect ann.app.refused.size == [is_edited, is_deleted and is_renamed].count(it => it)
+  expect ann.app.backlog.refused.size == [is_edited, is_deleted and is_renamed].count(it => it)
 }
 
 test "Esc clears refusals one at a time, and only then leaves a preview" {
@@ -133,7 +133,7 @@ test "a name that only an unsaved change freed doesn't lead to the slab that sti
   ann.can_save = true
   ann.sync()
   if not is_waiting { ann.go_ahead(is_deletion) }
-  expect park_on_disk() == bo.app.board.park and not ann.app.refused.is_empty()
+  expect park_on_disk() == bo.app.board.park and not ann.app.backlog.refused.is_empty()
 }
 
 test "the selection stays on a slab that another copy renames, whoever gets its name" {
@@ -171,7 +171,7 @@ test "a change goes by the name if its slab's id is taken out of the file, or pa
   others = park_on_disk().slabs.filter(slab => slab.name != "Quarry")
   if each(true, false) { ann.sync() }
   ann.go_ahead(is_deleted)
-  expect ann.app.refused.is_empty() and park_on_disk().slabs[..others.size] == others
+  expect ann.app.backlog.refused.is_empty() and park_on_disk().slabs[..others.size] == others
   expect park_on_disk().slabs[others.size..].map(slab => slab.walk[0])
     == if is_deleted { List<Int>() } else { [1800] }
 }
@@ -190,7 +190,7 @@ test "a slab that's written in by hand isn't taken for the one whose id or old n
   bo.press_on(chosen, "dy")
   bo.set(other, :slab_name, chosen)
   ann.press("y")
-  expect park_on_disk() == bo.app.board.park and ann.app.refused.is_empty()
+  expect park_on_disk() == bo.app.board.park and ann.app.backlog.refused.is_empty()
 }
 
 // There are few names, so they often pass from one slab to another.
@@ -257,7 +257,7 @@ fn Actor.expect_only_what_was_meant(self, before: Park) {
 }
 
 fn Actor.expect_nothing_lost_untold(self) {
-  if not @desk.app.refused.is_empty() { return }
+  if not @desk.app.backlog.refused.is_empty() { return }
   slabs = park_on_disk().slabs
   for index, intent in @done {
     if intent is :delete(_) { expect not slabs.any(slab => intent.is_for(slab)) }
@@ -288,12 +288,12 @@ test "whatever other copies do, a change is made to the chosen slab alone, or is
     }
 
     actor.expect_only_what_was_meant(before)
-    if actor.desk.app.unsaved.is_empty() {
+    if actor.desk.app.backlog.is_empty() {
       actor.expect_nothing_lost_untold()
       actor.done.clear()
 
       // Esc can only clear a refusal while no dialog is open.
-      if actor.open is none { actor.desk.app.refused.clear() }
+      if actor.open is none { actor.desk.app.backlog.refused.clear() }
     }
   }
 }

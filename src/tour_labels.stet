@@ -83,16 +83,15 @@ pub fn SeenLabels.has_corrections(self) -> Bool {
   @watches.any(watch => watch.label != watch.tour.label())
 }
 
-// `file` is what was saved, and `changes` are this copy's that went into it.
-pub fn SeenLabels.mark_saved(edit self, file: Park, changes: [Change]) {
-  // If a slab was edited and deleted in one save, the file never shows its last label.
-  for change in changes {
-    if change is :edit_slab(before, after, _) and after.label() != before.label() {
-      @note(before.identity(), after.label())
-    }
+// If a slab was edited and deleted in one save, the file never shows its last label.
+pub fn SeenLabels.note_saved(edit self, change: Change) {
+  if change is :edit_slab(before, after, _) and after.label() != before.label() {
+    @note(before.identity(), after.label())
   }
+}
 
-  // Once a slab is gone, each copy corrects its tours just once, so two can't take turns for ever.
+// Once a slab is gone, each copy corrects its tours just once, so two can't take turns for ever.
+pub fn SeenLabels.mark_saved(edit self, file: Park) {
   for edit watch in @watches {
     if file.find_even_if_renamed(watch.tour.slab()) is none { watch.outdated.clear() }
   }

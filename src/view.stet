@@ -76,7 +76,10 @@ fn closure_warnings(app: App) {
 
 fn status_line(edit app: App) {
   if app.file_problem is some(problem) { message(problem, alarm) }
-  if app.refused.first() is some(first) { message("{wording.refusal(first)} Press Esc.", alarm) }
+  if app.backlog.refused.first() is some(first) {
+    message("{wording.refusal(first)} Press Esc.", alarm)
+  }
+
   if app.notice.is_empty() {
     return ui.label(
       " c close/open trail  ←→ day  ,. time  n now  a add  e edit  ? more  q quit",
