@@ -4,15 +4,16 @@ import time
 import zone { LocalTime, Zone }
 import ./backlog { Backlog, has_new_refusal, is_reopened_by, is_waiting, keeps_the_rest }
 import ./board { Board, Outlook }
-import ./days { day_of, minute_of, start_of }
-import ./extra_tour { Obstacle }
+import ./days { date_of, day_of, minute_of, start_of }
+import ./extra_tour
 import ./fields
 import ./form { Answer, Form }
 import ./light { Minute }
 import ./park { Change, Guide, Name, Park, Slab, SlabRef, is_listed, reopens }
 import ./periods { Period }
 import ./roster { SentTour }
-import ./wording { Viewpoint }
+import ./times { Viewpoint }
+import ./wording
 
 // The live board looks this far ahead for tours.
 const minutes_of_tours = 24 * 60
@@ -104,13 +105,15 @@ pub fn App.shown_moment(self) -> Moment {
   if @is_previewing { start_of(@board.minute) } else { @now }
 }
 
+pub fn App.viewpoint(self) -> Viewpoint { Viewpoint { zone: @zone(), moment: @shown_moment() } }
+
 pub fn App.shown_time(self) -> LocalTime { @zone().to_local(@shown_moment()) }
 
 // A preview lists the tours of the whole day, including those before the minute that it shows.
 pub fn App.preview(edit self, minute: Minute) {
   claim identical(@board.park, old @board.park)
 
-  if not @check_year(@zone().to_local(start_of(minute)).date) { return }
+  if not @check_year(date_of(@zone(), minute)) { return }
   @is_previewing = true
   @board = Board.new(@board.park, minute, day_of(@zone(), minute), is_preview: true)
 }
@@ -243,28 +246,21 @@ pub fn App.toggle_trail(edit self) {
 // By the real clock, even in a preview.
 pub fn App.tours_out(self) -> List<SentTour> { @board.park.sent.out_at(minute_of(@now)) }
 
-const not_from_a_preview = "Nobody can be sent from a preview. Press n for now."
-
-fn no_such_guide(guide: Guide) -> Text { "There's no guide {guide}. Press p to set the guides." }
-
 // Sends this guide on their tour that leaves now, or else says why not. If they're out already, it
 // asks whether to cancel that tour.
 pub fn App.call_guide(edit self, guide: Guide) {
   @notice.clear()
   next = @board.plan.tours.first_where(tour => tour.guide == guide)
   if @is_previewing {
-    @notice = not_from_a_preview
+    @notice = wording.not_from_a_preview
   } else if @board.park.sent.tour_out(guide, @board.minute) is some(out) {
     @dialog = :confirm_cancel(out)
   } else if guide > @board.park.settings.guides {
-    @notice = no_such_guide(guide)
+    @notice = wording.no_such_guide(guide)
   } else if next is some(tour) and tour.leave == @board.minute {
     @change(:send(tour.as_sent(@board.park)))
-  } else if next is some(tour) {
-    leave = Viewpoint { zone: @zone(), moment: @now }.leaving_time(tour.leave)
-    @notice = "Guide {guide} has no tour now. Their next leaves at {leave}."
   } else {
-    @notice = "Guide {guide} has no tour in the next 24 hours."
+    @notice = wording.no_tour_now(guide, next?.leave, @viewpoint())
   }
 }
 
@@ -272,13 +268,13 @@ pub fn App.call_guide(edit self, guide: Guide) {
 pub fn App.ask_for_guide(edit self) {
   @notice.clear()
   if @is_previewing {
-    @notice = not_from_a_preview
+    @notice = wording.not_from_a_preview
   } else if @board.park.settings.guides == 0 {
-    @notice = "There are no guides to send. Press p to set the guides."
+    @notice = wording.no_guides
   } else if @selected() is some(outlook) {
     @dialog = :choose_guide(outlook.slab)
   } else {
-    @notice = "There's no slab to send a guide to. Press a to add one."
+    @notice = wording.no_slabs
   }
 }
 
@@ -286,32 +282,16 @@ pub fn App.ask_for_guide(edit self) {
 // changed the slab since it was chosen.
 pub fn App.send_extra(edit self, guide: Guide, chosen: Slab) {
   slab = @board.park.find_even_if_renamed(chosen.reference()) else {
-    @notice = "Nobody was sent. Another copy has deleted {chosen.name}."
+    @notice = wording.slab_was_deleted(chosen)
     return
   }
 
   tour = extra_tour.new(@board.park, slab, guide, minute_of(@now)) catch obstacle {
-    @notice = "Nobody was sent. {@explain(obstacle, guide, slab)}"
+    @notice = wording.why_no_extra_tour(obstacle, guide, slab, @board.park, @viewpoint())
     return
   }
 
   @change(:send(tour))
-}
-
-fn App.explain(self, obstacle: Obstacle, guide: Guide, slab: Slab) -> Text {
-  viewpoint = Viewpoint { zone: @zone(), moment: @now }
-  match obstacle {
-    :guide_out(tour) => @whereabouts(tour)
-    :no_such_guide => no_such_guide(guide)
-    :closed_trail => "{slab.name} is on {slab.trail}, which is closed."
-    :shade(minute, light) =>
-      "{light.description} at {viewpoint.leaving_time(minute)}, during the stay at {slab.name}."
-  }
-}
-
-pub fn App.whereabouts(self, tour: SentTour) -> Text {
-  back = Viewpoint { zone: @zone(), moment: @now }.leaving_time(tour.back)
-  "Guide {tour.guide} is out at {@board.park.label_of(tour).name} until {back}."
 }
 
 pub fn App.selected_row(self) -> Size {

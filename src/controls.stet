@@ -7,6 +7,7 @@ import ./form
 import ./form_view
 import ./park { Choice, Guide, Slab }
 import ./roster { SentTour }
+import ./wording
 
 const minutes_per_step = 10
 
@@ -150,7 +151,7 @@ fn confirm_removal(edit app: App, slab: Slab) {
 
 fn confirm_cancel(edit app: App, tour: SentTour) {
   ui.dialog("cancel", "Cancel a tour", width: :fixed(72), () => {
-    ui.text("{app.whereabouts(tour)} Cancel that tour?")
+    ui.text("{wording.whereabouts(tour, app.board.park, app.viewpoint())} Cancel that tour?")
     if ui.is_pressed(:char('y'), help: "forget it") {
       app.dialog = none
       app.change(:cancel(tour))

@@ -9,7 +9,7 @@ pub fn minute_of(moment: Moment) -> Minute { moment.ms().floor_div(60_000) }
 
 pub fn start_of(minute: Minute) -> Moment { Moment.from_seconds(minute * 60) }
 
-fn date_of(clocks: Zone, minute: Minute) -> time.Date { clocks.to_local(start_of(minute)).date }
+pub fn date_of(clocks: Zone, minute: Minute) -> time.Date { clocks.to_local(start_of(minute)).date }
 
 fn day_after(date: time.Date) -> time.Date {
   date.plus_days(1) else panic("the year 10000 is far off")

@@ -75,7 +75,7 @@ fn finish_saving(path: Path, edit app: App) {
 }
 
 fn print_refusals(app: App) {
-  for refused in app.backlog.refused { io.print_error(wording.refusal(refused)) }
+  for refused in app.backlog.refused { io.print_error(wording.why_refused(refused)) }
 }
 
 fn run_new_park(path: Path) -> ui.Ending {

@@ -50,7 +50,7 @@ fn plan_rows(app: App, viewpoint: Viewpoint) -> List<PlanRow> {
 fn out_cells(park: Park, viewpoint: Viewpoint, tour: SentTour) -> Cells {
   label = park.label_of(tour)
   Cells {
-    leave: viewpoint.leaving_time(tour.leave),
+    leave: viewpoint.unambiguous_time(tour.leave),
     wait: "out",
     guide: "{tour.guide}",
     slab: label.name,
@@ -65,7 +65,7 @@ fn out_cells(park: Park, viewpoint: Viewpoint, tour: SentTour) -> Cells {
 fn planned_cells(app: App, viewpoint: Viewpoint, tour: PlannedTour) -> Cells {
   slab = app.board.park.slabs[tour.chance.slab]
   Cells {
-    leave: viewpoint.leaving_time(tour.leave),
+    leave: viewpoint.unambiguous_time(tour.leave),
     wait: viewpoint.countdown(tour.leave),
     guide: "{tour.guide}",
     slab: slab.name,

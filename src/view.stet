@@ -13,8 +13,9 @@ import ./plan { LeftOut, PlannedTour }
 import ./roster { SentTour }
 import ./sky
 import ./sun { as_float }
+import ./times { Viewpoint }
 import ./walk
-import ./wording { Viewpoint }
+import ./wording
 
 const good = Style { color: :green, bold: true }
 const alarm = Style { color: :red, bold: true }
@@ -29,7 +30,7 @@ const wide_list = 62
 pub fn show(edit app: App) {
   // The timer's only job is to make the view run again.
   _ = ui.every("clock", 250ms)
-  viewpoint = Viewpoint { zone: app.zone(), moment: app.shown_moment() }
+  viewpoint = app.viewpoint()
 
   title_bar(app, viewpoint)
   headline(app, viewpoint)
@@ -77,7 +78,7 @@ fn closure_warnings(app: App) {
 fn status_line(edit app: App) {
   if app.file_problem is some(problem) { message(problem, alarm) }
   if app.backlog.refused.first() is some(first) {
-    message("{wording.refusal(first)} Press Esc.", alarm)
+    message("{wording.why_refused(first)} Press Esc.", alarm)
   }
 
   if app.notice.is_empty() {
@@ -203,7 +204,7 @@ fn tour_list(edit app: App, viewpoint: Viewpoint) {
     return ui.text("No tours to suggest.", style: muted)
   }
 
-  leaving_times = tours.map(tour => viewpoint.leaving_time(tour.leave))
+  leaving_times = tours.map(tour => viewpoint.unambiguous_time(tour.leave))
   var leave_width: Size = "Sun 00:00".size
   for text in leaving_times { leave_width = max(leave_width, text.size) }
 

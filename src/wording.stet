@@ -1,59 +1,12 @@
-// How times are written on the screen, by the park's clocks, and what's said of a refused change.
-import time
-import zone { Zone }
-import ./days { minute_of, start_of }
+// What the board says when it doesn't do what a ranger asked: why a change was refused, and why
+// nobody was sent. A form words its own complaints, and times.stet writes the times.
+import ./extra_tour { Obstacle }
 import ./light { Minute }
-import ./park { Refused }
-import ./periods { Period }
+import ./park { Guide, Park, Refused, Slab }
+import ./roster { SentTour }
+import ./times { Viewpoint }
 
-// The moment that other times are described from.
-pub data Viewpoint { zone: Zone, moment: Moment }
-
-fn Viewpoint.date_of(self, minute: Minute) -> time.Date { @zone.to_local(start_of(minute)).date }
-
-// Names the day too, unless it's the one on the screen.
-pub fn Viewpoint.time(self, minute: Minute) -> Text {
-  pattern = match time.days_between(@zone.to_local(@moment).date, @date_of(minute)) {
-    0 => "%R"
-    1..=6 => "%a %R"
-    else => "%-d %b %R"
-  }
-
-  @zone.format(pattern, start_of(minute))
-}
-
-// When the clocks go back, they show an hour's times twice. Leaving at the wrong one would miss the
-// light, so those have the zone's name too.
-pub fn Viewpoint.leaving_time(self, minute: Minute) -> Text {
-  leave = start_of(minute)
-  if @zone.to_moment(@zone.to_local(leave)) is not :ambiguous(_, _) { return @time(minute) }
-  "{@time(minute)} {@zone.format("%Z", leave)}"
-}
-
-// The day is that of the leaving time beside it, unless it's named.
-pub fn Viewpoint.time_back(self, leave: Minute, back: Minute) -> Text {
-  Viewpoint { ..self, moment: start_of(leave) }.leaving_time(back)
-}
-
-// A period that's under way is described by its end.
-pub fn Viewpoint.period(self, period: Period) -> Text {
-  if period.has(minute_of(@moment)) { return "until {@time(period.end)}" }
-  if period.end - period.start >= 24 * 60 { return "from {@time(period.start)}" }
-  "{@time(period.start)}–{@zone.format("%R", start_of(period.end))}"
-}
-
-pub fn Viewpoint.countdown(self, minute: Minute) -> Text {
-  left = start_of(minute) - @moment
-  if left <= 0s {
-    return if left > -1m { "now" } else { "earlier" }
-  }
-
-  seconds = left.ms().ceil_div(1000)
-  if seconds >= 48 * 3600 { return "{seconds / (24 * 3600)} days" }
-  "{seconds / 3600}:{(seconds / 60 % 60).zero_pad(2)}:{(seconds % 60).zero_pad(2)}"
-}
-
-pub fn refusal(refused: Refused) -> Text {
+pub fn why_refused(refused: Refused) -> Text {
   (name, verb): (Text, Text) = match refused.change {
     :add_slab(slab) => (slab.name, "added")
     :edit_slab(before, after, :close_new_trail) =>
@@ -75,4 +28,45 @@ pub fn refusal(refused: Refused) -> Text {
   }
 
   "{name} wasn't {verb}: {reason}."
+}
+
+pub const not_from_a_preview = "Nobody can be sent from a preview. Press n for now."
+pub const no_guides = "There are no guides to send. Press p to set the guides."
+pub const no_slabs = "There's no slab to send a guide to. Press a to add one."
+
+pub fn no_such_guide(guide: Guide) -> Text {
+  "There's no guide {guide}. Press p to set the guides."
+}
+
+// `next` is when this guide's next tour leaves.
+pub fn no_tour_now(guide: Guide, next: Minute?, viewpoint: Viewpoint) -> Text {
+  leave = next else return "Guide {guide} has no tour in the next 24 hours."
+  "Guide {guide} has no tour now. Their next leaves at {viewpoint.unambiguous_time(leave)}."
+}
+
+pub fn slab_was_deleted(chosen: Slab) -> Text {
+  "Nobody was sent. Another copy has deleted {chosen.name}."
+}
+
+pub fn why_no_extra_tour(
+  obstacle: Obstacle,
+  guide: Guide,
+  slab: Slab,
+  park: Park,
+  viewpoint: Viewpoint,
+) -> Text {
+  reason = match obstacle {
+    :guide_out(tour) => whereabouts(tour, park, viewpoint)
+    :no_such_guide => no_such_guide(guide)
+    :closed_trail => "{slab.name} is on {slab.trail}, which is closed."
+    :shade(minute, light) =>
+      "{light.description} at {viewpoint.unambiguous_time(minute)}, during the stay at {slab.name}."
+  }
+
+  "Nobody was sent. {reason}"
+}
+
+pub fn whereabouts(tour: SentTour, park: Park, viewpoint: Viewpoint) -> Text {
+  back = viewpoint.unambiguous_time(tour.back)
+  "Guide {tour.guide} is out at {park.label_of(tour).name} until {back}."
 }

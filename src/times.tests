@@ -32,7 +32,7 @@ test "a period may be under way, still to come, or days long" {
 test "a leaving time has the zone's name just in the hours that the clocks repeat" {
   autumn = Viewpoint { ..saturday(), moment: moment("2027-11-07T00:00:00-06:00") }
   expect ["06:59", "07:00", "07:59", "08:00", "08:59", "09:00"].map(utc => {
-    autumn.leaving_time(minute("2027-11-07T{utc}:00Z"))
+    autumn.unambiguous_time(minute("2027-11-07T{utc}:00Z"))
   }) == ["00:59", "01:00 MDT", "01:59 MDT", "01:00 MST", "01:59 MST", "02:00"]
 }
 
