@@ -12,7 +12,7 @@ pub type Purpose =
   | choose_date
 
 pub data Entry { field: Field, text: Text = "" }
-pub data Refusal { field: Field, reason: Text }
+pub data Complaint { field: Field, reason: Text }  // Why a field needs attention.
 pub data Form { purpose: Purpose, entries: List<Entry>, complaint: Text = "" }
 
 pub type Answer = change(Change) | date(time.Date)
@@ -71,93 +71,117 @@ pub fn for_slab(slab: Slab) -> Form {
 
 // Fails with the first field that needs attention. `slabs` are those that the park has.
 pub fn Form.answer(self, slabs: [Slab]) -> Answer {
-  match @purpose {
-    :locate => :change(:locate(@location()))
-    :edit_location(before) => :change(:edit_location(before, @location()))
-    :edit_settings(before) => :change(:edit_settings(before, @settings()))
-    :choose_date => :date(@read(:date, fields.read_date))
-    :add_slab(id) => :change(:add_slab(@slab(id, slabs)))
-    :edit_slab(before) => :change(:edit_slab(before, @slab(before.id, slabs), :not_asked))
-  }
+  var reading = Reading { form: self, slabs }
+  reading.answer() else fail reading.complaints[0]
 }
 
 // Fails if this field needs attention, whether or not an earlier one does.
 pub fn Form.check(self, field: Field, slabs: [Slab]) {
-  match field {
-    :park_name | :trail => _ = @read(field, fields.read_name)
-    :latitude => _ = @read(field, fields.read_latitude)
-    :longitude => _ = @read(field, fields.read_longitude)
-    :time_zone => _ = @read(field, fields.read_time_zone)
-    :slab_name => _ = @slab_name(slabs)
-    :tilt => _ = @read(field, fields.read_tilt)
-    :facing => _ = @read(field, fields.read_facing)
-    :skyline => _ = @read(field, fields.read_skyline)
-    :walk => _ = @read(field, fields.read_walk)
-    :guides => _ = @read(field, fields.read_guides)
-    :opens => _ = @read(field, fields.read_clock_time)
-    :closes => _ = @closes()
-    :stay => _ = @read(field, fields.read_stay)
-    :date => _ = @read(field, fields.read_date)
+  var reading = Reading { form: self, slabs }
+  _ = reading.answer()
+  if reading.complaints.first_where(it => it.field == field) is some(complaint) { fail complaint }
+}
+
+// Goes through a form from the top. A method that returns none has left a complaint. It reads all
+// of its fields even so, so that one field is checked by just the code that makes the answer.
+type Reading { form: read Form, slabs: [Slab], complaints: List<Complaint> = [] }
+
+fn Reading.answer(edit self) -> Answer? {
+  match @form.purpose {
+    :locate => :change(:locate(try @location()))
+    :edit_location(before) => :change(:edit_location(before, try @location()))
+    :edit_settings(before) => :change(:edit_settings(before, try @settings()))
+    :choose_date => :date(try @read(:date, fields.read_date))
+    :add_slab(id) => :change(:add_slab(try @slab(id)))
+    :edit_slab(before) => :change(:edit_slab(before, try @slab(before.id), :not_asked))
   }
 }
 
-fn Form.location(self) -> Location {
+fn Reading.location(edit self) -> Location? {
+  name = @read(:park_name, fields.read_name)
+  latitude = @read(:latitude, fields.read_latitude)
+  longitude = @read(:longitude, fields.read_longitude)
+  time_zone = @read(:time_zone, fields.read_time_zone)
   Location {
-    name: @read(:park_name, fields.read_name),
-    latitude: @read(:latitude, fields.read_latitude),
-    longitude: @read(:longitude, fields.read_longitude),
-    time_zone: @read(:time_zone, fields.read_time_zone),
+    name: try name,
+    latitude: try latitude,
+    longitude: try longitude,
+    time_zone: try time_zone,
   }
 }
 
-fn Form.settings(self) -> Settings {
-  Settings {
-    guides: @read(:guides, fields.read_guides),
-    opens: @read(:opens, fields.read_clock_time),
-    closes: @closes(),
-    stay: @read(:stay, fields.read_stay),
-  }
+fn Reading.settings(edit self) -> Settings? {
+  guides = @read(:guides, fields.read_guides)
+  opens = @read(:opens, fields.read_clock_time)
+  closes = @closes(opens)
+  stay = @read(:stay, fields.read_stay)
+  Settings { guides: try guides, opens: try opens, closes: try closes, stay: try stay }
 }
 
-fn Form.closes(self) -> ClockTime {
-  closes = @read(:closes, fields.read_clock_time)
-  if fields.read_clock_time(@text_of(:opens)) is some(opens) and opens >= closes {
-    fail Refusal { field: :closes, reason: "Opens has to be before Closes." }
+fn Reading.closes(edit self, opens: ClockTime?) -> ClockTime? {
+  closes = try @read(:closes, fields.read_clock_time)
+  if opens is some(opening) and opening >= closes {
+    @complain(:closes, "Opens has to be before Closes.")
+    return none
   }
 
   closes
 }
 
-fn Form.slab(self, id: Text?, slabs: [Slab]) -> Slab {
+fn Reading.slab(edit self, id: Text?) -> Slab? {
+  name = @slab_name()
+  trail = @read(:trail, fields.read_name)
+  tilt = @read(:tilt, fields.read_tilt)
+  facing = @read(:facing, fields.read_facing)
+  skyline = @read(:skyline, fields.read_skyline)
+  walk = @read(:walk, fields.read_walk)
   Slab {
-    name: @slab_name(slabs),
-    trail: @read(:trail, fields.read_name),
-    tilt: @read(:tilt, fields.read_tilt),
-    facing: @read(:facing, fields.read_facing),
-    skyline: @read(:skyline, fields.read_skyline),
-    walk: @read(:walk, fields.read_walk),
+    name: try name,
+    trail: try trail,
+    tilt: try tilt,
+    facing: try facing,
+    skyline: try skyline,
+    walk: try walk,
     id,
   }
 }
 
-fn Form.slab_name(self, slabs: [Slab]) -> Name {
-  others = slabs.filter(slab => not (@purpose is :edit_slab(own) and slab.is_unrenamed(own, slabs)))
-  if @purpose is :edit_slab(_) and others.size == slabs.size {
-    fail Refusal { field: :slab_name, reason: "Another copy has renamed or deleted this slab." }
+fn Reading.slab_name(edit self) -> Name? {
+  others = @slabs.filter_map(slab => {
+    if @form.purpose is :edit_slab(own) and slab.is_unrenamed(own, @slabs) {
+      none
+    } else {
+      slab.name
+    }
+  })
+
+  if @form.purpose is :edit_slab(_) and others.size == @slabs.size {
+    @complain(:slab_name, "Another copy has renamed or deleted this slab.")
+    return none
   }
 
-  name = @read(:slab_name, fields.read_name)
-  if others.any(other => is_same_name(other.name, name)) {
-    fail Refusal { field: :slab_name, reason: "Another slab has that name." }
+  name = try @read(:slab_name, fields.read_name)
+  if others.any(other => is_same_name(other, name)) {
+    @complain(:slab_name, "Another slab has that name.")
+    return none
   }
 
   name
 }
 
-fn Form.read<T: Owned>(self, field: Field, reader: fn(Str) -> T?) -> T {
-  text = @text_of(field)
-  fault = if text.is_blank() { "can't be empty" } else { "isn't valid" }
-  reader(text) else fail Refusal { field, reason: "{field.label} {fault}." }
+fn Reading.read<T: Owned>(edit self, field: Field, reader: fn(Str) -> T?) -> T? {
+  text = @form.text_of(field)
+  value = reader(text)
+  if value is none {
+    fault = if text.is_blank() { "can't be empty" } else { "isn't valid" }
+    @complain(field, "{field.label} {fault}.")
+  }
+
+  value
+}
+
+fn Reading.complain(edit self, field: Field, reason: Str) {
+  @complaints.push(Complaint { field, reason })
 }
 
 fn Form.text_of(self, field: Field) -> Str {

@@ -54,9 +54,9 @@ fn press_enter(edit form: Form, at: Size, slabs: [Slab]) -> Outcome? {
     next = form.entries.get(at + 1) else return :answered(form.answer(slabs))
     form.check(form.entries[at].field, slabs)
     ui.focus(next.field.name)
-  } catch refusal {
-    ui.focus(refusal.field.name)
-    form.complaint = refusal.reason
+  } catch complaint {
+    ui.focus(complaint.field.name)
+    form.complaint = complaint.reason
   }
 
   none

@@ -158,7 +158,7 @@ test "edits that overlap end as they would if each form were opened after the la
 fn expect_refusal(edit ann: App, filled: Form) {
   bos_park = park_on_disk()
   var times_told = 0
-  finish_after(each(Overlap.all), edit ann, filled) catch form.Refusal(_) { times_told += 1 }
+  finish_after(each(Overlap.all), edit ann, filled) catch form.Complaint(_) { times_told += 1 }
   expect times_told + ann.backlog.refused.size == 1
   expect park_on_disk() == bos_park and ann.board.park == bos_park and ann.backlog.is_empty()
 }
