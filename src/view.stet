@@ -1,5 +1,5 @@
 // What the screen shows.
-part plan_list
+part tour_list
 
 import extra/term_ui as ui
 import extra/tui { Style }
@@ -8,7 +8,9 @@ import ./board { Outlook }
 import ./controls
 import ./days { day_of }
 import ./footprint
-import ./park { Park, Slab }
+import ./light { Minute }
+import ./park { Slab }
+import ./periods { Period }
 import ./plan { LeftOut, PlannedTour }
 import ./roster { SentTour }
 import ./sky
@@ -194,64 +196,6 @@ fn slab_row(width: Size, style: Style, cells: [Text; 4]) {
     ui.text(light, style: style, width: :fixed(18))
     ui.text(wait, style: style, align: :right, width: :fixed(8))
     if width >= wide_list { ui.text(trail, style: style, width: :fill) }
-  })
-}
-
-fn tour_list(edit app: App, viewpoint: Viewpoint) {
-  planned = plan_rows(app, viewpoint)
-  tours = if app.board.park.settings.guides == 0 { app.board.tours[..] } else { [] }
-  if planned.is_empty() and tours.is_empty() {
-    return ui.text("No tours to suggest.", style: muted)
-  }
-
-  leaving_times = tours.map(tour => viewpoint.unambiguous_time(tour.leave))
-  var leave_width: Size = "Sun 00:00".size
-  for text in leaving_times { leave_width = max(leave_width, text.size) }
-
-  ui.with_size((width, _) => {
-    headings: [Text; 6] = ["Leave", "In", "Slab", "Trail", "Walk", "Viewing"]
-    widths = plan_widths(width, planned)
-    if planned.is_empty() {
-      tour_row(width, leave_width, Style { bold: true }, headings)
-    } else {
-      cells_row(widths, plan_headings)
-    }
-
-    if has_just_been_left(app) { ui.scroll_to("tours", 0) }
-    ui.scroll_list("tours", planned.size + leaving_times.size, item => {
-      controls.watch_mouse(edit app)
-      if item < planned.size { return plan_row(widths, planned[item]) }
-
-      // There are both kinds of row if Guides is set to 0 while a guide is out.
-      row = item - planned.size
-      if row == 0 and item > 0 { tour_row(width, leave_width, Style { bold: true }, headings) }
-      tour = app.board.tours[row]
-      style = if tour.leave == app.board.minute { good } else { Style {} }
-      tour_row(width, leave_width, style, [
-        leaving_times[row],
-        viewpoint.countdown(tour.leave),
-        tour.slab.name,
-        tour.slab.trail,
-        "{walk.minutes(tour.slab.walk)} min",
-        viewpoint.period(tour.viewing),
-      ])
-    })
-  })
-}
-
-fn tour_row(width: Size, leave_width: Size, style: Style, cells: [Text; 6]) {
-  [leave, wait, slab, trail, walking, viewing] = cells
-  ui.row(gap: 1, () => {
-    ui.label(leave, style: style, width: :fixed(leave_width))
-    ui.label(wait, style: style, align: :right, width: :fixed(8))
-
-    // Names wrap, since two may differ only at the end.
-    ui.text(slab, style: style, width: :weighted(3))
-    ui.text(trail, style: style, width: :weighted(2))
-    if width >= wide_list {
-      ui.label(walking, style: style, align: :right, width: :fixed(7))
-      ui.label(viewing, style: style, width: :fixed(15))
-    }
   })
 }
 
