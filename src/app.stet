@@ -18,7 +18,7 @@ import ./wording
 // The live board looks this far ahead for tours.
 const minutes_of_tours = 24 * 60
 
-// The board counts as left alone this long after the last key.
+// The board counts as left alone this long after the last use of a key or the mouse.
 const idle_time = 1m
 
 // The sun's formulas are good for these years.
@@ -45,7 +45,7 @@ pub type App {
   pub backlog: Backlog,  // The changes that aren't in the file yet, and those that were refused.
   pub file_problem: Text? = none,
   selection: SlabRef = SlabRef { identity: "", name: "" },  // Not a row, as slabs change places.
-  last_key: Moment? = none,  // It's none at the start, and once the board has been left alone.
+  last_input: Moment? = none,  // It's none at the start, and once the board has been left alone.
 }
   // The live board is never stale, and has the tours of the next 24 hours.
   claim if not @is_previewing { is_live(@board, @now) }
@@ -77,9 +77,9 @@ pub fn App.tick(edit self, now: Moment) {
   claim @now == now and identical(@board.park, old @board.park)
 
   @now = now
-  if @last_key is some(pressed) {
+  if @last_input is some(used) {
     // A clock that's set back mustn't make the wait any longer.
-    @last_key = if now - pressed >= idle_time { none } else { min(pressed, now) }
+    @last_input = if now - used >= idle_time { none } else { min(used, now) }
   }
 
   if not @is_previewing and minute_of(now) != @board.minute {
@@ -87,11 +87,11 @@ pub fn App.tick(edit self, now: Moment) {
   }
 }
 
-pub fn App.note_key(edit self) { @last_key = @now }
+pub fn App.note_input(edit self) { @last_input = @now }
 
-// If so, both lists are shown from the top, wherever the selection is.
+// If so, both lists are shown from the top, wherever the selection is. See back_to_top.stet.
 pub fn App.is_left_alone(self) -> Bool {
-  @last_key is none and not @is_previewing and @dialog is none | some(:help)
+  @last_input is none and not @is_previewing and @dialog is none | some(:help)
 }
 
 pub fn App.go_live(edit self) {

@@ -30,7 +30,7 @@ const key_help = [
 
 pub fn handle_keys(edit app: App) {
   ui.intercept_keys(_ => {
-    app.note_key()
+    app.note_input()
     false
   })
 
@@ -69,14 +69,6 @@ pub fn handle_keys(edit app: App) {
 
   if ui.is_pressed(:char('?')) { app.dialog = :help }
   if ui.is_pressed(:char('q')) { ui.quit() }
-}
-
-// The mouse counts as a key. Call this in each row of a list, to see it before the list takes it.
-pub fn watch_mouse(edit app: App) {
-  ui.on_event(_ => {
-    app.note_key()
-    false
-  })
 }
 
 fn pressed_guide() -> Guide? {

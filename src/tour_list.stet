@@ -54,11 +54,11 @@ fn tour_list(edit app: App, viewpoint: Viewpoint) {
   (below, times) = (rows[1..], time_widths(app, viewpoint, rows))
   ui.with_size((width, _) => {
     tour_row(app, viewpoint, width, times, top)  // These headings don't scroll.
-    if has_just_been_left(app) { ui.scroll_to("tours", 0) }
-    ui.scroll_list("tours", below.size, at => {
-      controls.watch_mouse(edit app)
-      tour_row(app, viewpoint, width, times, below[at])
-    })
+    scroll_tours(
+      edit app,
+      below.size,
+      (shown, at) => tour_row(shown, viewpoint, width, times, below[at]),
+    )
   })
 }
 

@@ -1,5 +1,5 @@
 // What the screen shows.
-part tour_list
+part back_to_top, tour_list
 
 import extra/term_ui as ui
 import extra/tui { Style }
@@ -56,11 +56,6 @@ fn lists(edit app: App, viewpoint: Viewpoint) {
   ui.panel("Slabs, by next good light", height: :fill, () => slab_list(edit app, viewpoint))
   title = if app.is_previewing { "Tours on this day" } else { "Tours in the next 24 hours" }
   ui.panel(title, height: :fill, () => tour_list(edit app, viewpoint))
-
-  // No row sees the wheel turn over a scrollbar, so that doesn't count as a key.
-  for name in ["slabs", "tours"] {
-    if app.is_left_alone() and ui.visible_items(name).0 > 0 { ui.scroll_to(name, 0) }
-  }
 }
 
 // There's one for each trail, so that nine guides needn't take nine lines.
@@ -132,41 +127,7 @@ fn slab_list(edit app: App, viewpoint: Viewpoint) {
 
   ui.with_size((width, _) => {
     slab_row(width, Style { bold: true }, ["Slab", "Good light", "In", "Trail"])
-
-    (count, before) = (app.board.outlooks.size, app.selected_row())
-    if has_just_been_left(app) {
-      // The row that was last kept in view still would be, so for one pass that's the first row.
-      _ = ui.list("slabs", count, 0, _ => ui.label(""))
-    } else if app.is_left_alone() {
-      slabs_from_top(edit app, viewpoint, width)
-    } else {
-      selected = ui.list("slabs", count, before, row => outlook_row(app, viewpoint, width, row))
-      if selected != before { app.note_key() }  // The mouse may have moved it.
-      app.select(selected)
-    }
-  })
-}
-
-// This is true for just one pass.
-fn has_just_been_left(app: App) -> Bool {
-  ui.has_changed("left alone", "{app.is_left_alone()}") and app.is_left_alone()
-}
-
-// This stands in for the list, which always shows its selection. Having the same name, it keeps the
-// focus, and the key that brings the list back goes on to that.
-fn slabs_from_top(edit app: App, viewpoint: Viewpoint, width: Size) {
-  marked = if ui.has_focus("slabs") { ui.theme().selection } else { ui.theme().inactive_selection }
-  selected = app.selected_row()
-  ui.scroll_list("slabs", app.board.outlooks.size, row => {
-    ui.column(style: if row == selected { marked } else { Style {} }, () => {
-      if ui.is_clicked() {
-        app.note_key()
-        app.select(row)
-      }
-
-      controls.watch_mouse(edit app)
-      outlook_row(app, viewpoint, width, row)
-    })
+    scroll_slabs(edit app, (shown, row) => outlook_row(shown, viewpoint, width, row))
   })
 }
 
