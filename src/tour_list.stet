@@ -8,12 +8,11 @@ const very_wide_list = 90
 // The list may be long, so a row only says what it's for, and its cells are written if it's in
 // view.
 type TourRow =
-  | plan_headings
   | out(SentTour)
   | planned(PlannedTour)
   | left_out(LeftOut)
-  | usual_headings
-  | usual(position: Size)  // In the board's tours.
+  // The first one below the plan's rows has its own headings, which scroll with it.
+  | usual(position: Size, has_headings: Bool)
 
 // What any row of tours or headings says. Each is drawn with just the cells that it has columns
 // for.
@@ -29,17 +28,18 @@ data Cells {
   style: Style,
 }
 
-const headings = Cells {
+const usual_headings = Cells {
   leave: "Leave",
   wait: "In",
-  guide: "Guide",
   slab: "Slab",
-  back: "Back",
   trail: "Trail",
   walking: "Walk",
   viewing: "Viewing",
   style: Style { bold: true },
 }
+
+// There's no gap before the guide's column, so the heading leaves one.
+const plan_headings = Cells { ..usual_headings, wait: "In ", guide: "Guide", back: "Back" }
 
 // The columns of times are as wide as their longest, which may name a day or a zone.
 data TimeWidths {
@@ -50,14 +50,19 @@ data TimeWidths {
 
 fn tour_list(edit app: App, viewpoint: Viewpoint) {
   rows = tour_rows(app)
-  top = rows.first() else return ui.text("No tours to suggest.", style: muted)
-  (below, times) = (rows[1..], time_widths(app, viewpoint, rows))
+  first = rows.first() else return ui.text("No tours to suggest.", style: muted)
+  times = time_widths(app, viewpoint, rows)
   ui.with_size((width, _) => {
-    tour_row(app, viewpoint, width, times, top)  // These headings don't scroll.
+    if first is :usual(_, _) {
+      usual_columns(width, times, usual_headings)
+    } else {
+      plan_columns(width, times, plan_headings)
+    }
+
     scroll_tours(
       edit app,
-      below.size,
-      (shown, at) => tour_row(shown, viewpoint, width, times, below[at]),
+      rows.size,
+      (shown, at) => tour_row(shown, viewpoint, width, times, rows[at]),
     )
   })
 }
@@ -74,11 +79,10 @@ fn tour_rows(app: App) -> List<TourRow> {
 
   for tour in board.plan.tours { rows.push(:planned(tour)) }
   for left in board.plan.left_out { rows.push(:left_out(left)) }
-  if not rows.is_empty() { rows.insert(0, :plan_headings) }
-
-  if board.park.settings.guides == 0 and not board.tours.is_empty() {
-    rows.push(:usual_headings)
-    for position in 0..board.tours.size { rows.push(:usual(position)) }
+  if board.park.settings.guides == 0 {
+    for position in 0..board.tours.size {
+      rows.push(:usual(position, has_headings: position == 0 and not rows.is_empty()))
+    }
   }
 
   rows
@@ -90,8 +94,8 @@ fn time_widths(app: App, viewpoint: Viewpoint, rows: [TourRow]) -> TimeWidths {
     match row {
       :out(tour) => widths.fit_plan(viewpoint, tour.leave, tour.back)
       :planned(tour) => widths.fit_plan(viewpoint, tour.leave, tour.back)
-      :usual(position) => widths.fit_usual(viewpoint, app.board.tours[position].leave)
-      :plan_headings | :usual_headings | :left_out(_) => {}
+      :usual(position, _) => widths.fit_usual(viewpoint, app.board.tours[position].leave)
+      :left_out(_) => {}
     }
   }
 
@@ -109,19 +113,14 @@ fn TimeWidths.fit_usual(edit self, viewpoint: Viewpoint, leave: Minute) {
 
 fn tour_row(app: App, viewpoint: Viewpoint, width: Size, times: TimeWidths, row: TourRow) {
   match row {
-    // There's no gap before the guide's column, so the heading leaves one.
-    :plan_headings => plan_columns(width, times, Cells { ..headings, wait: "In " })
     :out(tour) => plan_columns(width, times, out_cells(app, viewpoint, tour))
     :planned(tour) => plan_columns(width, times, planned_cells(app, viewpoint, tour))
     :left_out(left) => ui.text("{left.slab}: {left.reason.text}", style: muted)
-    :usual_headings => usual_columns(width, times, headings)
-    :usual(position) => {
+    :usual(position, has_headings) => {
+      if has_headings { usual_columns(width, times, usual_headings) }
       tour = app.board.tours[position]
-      usual_columns(
-        width,
-        times,
-        suggested_cells(app, viewpoint, tour.slab, tour.leave, tour.viewing),
-      )
+      cells = suggested_cells(app, viewpoint, tour.slab, tour.leave, tour.viewing)
+      usual_columns(width, times, cells)
     }
   }
 }
