@@ -2,11 +2,10 @@
 // caller says what time it is.
 import time
 import zone { LocalTime, Zone }
-import ./backlog { Backlog, has_new_refusal, is_reopened_by, is_waiting, keeps_the_rest }
+import ./backlog { Backlog, has_new_refusal, is_reopened_by, is_waiting, keeps_earlier_steps }
 import ./board { Board, Outlook }
 import ./days { date_of, day_of, minute_of, start_of }
 import ./extra_tour
-import ./fields
 import ./form { Answer, Form }
 import ./light { Minute }
 import ./park { Change, Guide, Name, Park, Slab, SlabRef, is_listed, reopens }
@@ -58,8 +57,8 @@ spec fn is_live(board: Board, now: Moment) -> Bool {
 }
 
 pub fn App.new(take park: Park, now: Moment) -> App {
-  empty = Backlog.new(edit park, minute_of(now))
-  var app = App { board: live_board(park, now), now, backlog: empty }
+  backlog = Backlog.new(edit park, minute_of(now))
+  var app = App { board: live_board(park, now), now, backlog }
   app.select(0)
   app
 }
@@ -169,7 +168,7 @@ pub fn App.change(edit self, change: Change) {
   claim change is :add_slab(_) | :edit_slab(_, _, _) | :remove_slab(_) | :edit_settings(_, _)
     or change is :send(_) | :locate(_) | :edit_location(_, _)
     or @backlog.refused == old @backlog.refused
-  claim keeps_the_rest(old @backlog, @backlog, change)
+  claim keeps_earlier_steps(old @backlog, @backlog, change)
   claim every closed in old @board.park.closed_trails {
     @board.park.closed_trails.has(closed) or reopens(change, closed)
   }
@@ -213,9 +212,7 @@ pub fn App.finish_form(edit self, form: Form, answer: Answer) {
       and @board.park.closed_trail_left(before, after) is some(old_trail) {
     @dialog = :confirm_move(Move { form, before, after, old_trail })
   } else if answer is :change(change) and @board.park.clash_with(change, []) is some(:over_hours) {
-    settings = @board.park.settings
-    hours = "{fields.write_clock_time(settings.opens)}–{fields.write_clock_time(settings.closes)}"
-    @dialog = :form(Form { ..form, complaint: "Another copy has changed the hours to {hours}." })
+    @dialog = :form(Form { ..form, complaint: wording.hours_changed(@board.park.settings) })
   } else {
     @dialog = none
     @accept(answer)

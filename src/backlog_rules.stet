@@ -15,7 +15,7 @@ pub spec fn is_waiting(before: Backlog, after: Backlog, change: Change) -> Bool 
 }
 
 // Whether all that was waiting still is, but for what this change undoes.
-pub spec fn keeps_the_rest(before: Backlog, after: Backlog, change: Change) -> Bool {
+pub spec fn keeps_earlier_steps(before: Backlog, after: Backlog, change: Change) -> Bool {
   after.must_write_again == before.must_write_again
     and every step in before.steps { after.steps.has(step) or step.is_undone_by(change) }
 }

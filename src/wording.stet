@@ -1,8 +1,9 @@
 // What the board says when it doesn't do what a ranger asked: why a change was refused, and why
-// nobody was sent. A form words its own complaints, and times.stet writes the times.
+// nobody was sent. form.stet words what's wrong with a field, and times.stet writes the times.
 import ./extra_tour { Obstacle }
+import ./fields
 import ./light { Minute }
-import ./park { Guide, Park, Refused, Slab }
+import ./park { Guide, Park, Refused, Settings, Slab }
 import ./roster { SentTour }
 import ./times { Viewpoint }
 
@@ -28,6 +29,12 @@ pub fn why_refused(refused: Refused) -> Text {
   }
 
   "{name} wasn't {verb}: {reason}."
+}
+
+// For a form whose hours clash with those that another copy has saved since it was opened.
+pub fn hours_changed(settings: Settings) -> Text {
+  hours = "{fields.write_clock_time(settings.opens)}–{fields.write_clock_time(settings.closes)}"
+  "Another copy has changed the hours to {hours}."
 }
 
 pub const not_from_a_preview = "Nobody can be sent from a preview. Press n for now."
