@@ -119,7 +119,8 @@ These can come up with a single copy:
 These take several copies, or editing the file by hand:
 
 - After a save that failed once the file was replaced, a slab that another copy has since edited is reported as not added, though it's in the file.
-- A slab without an id is known only by its name, and so is one whose id you've removed, or pasted into a second slab. If you rename such a slab by hand, it counts as deleted, so a period that has had its tour can be offered again. If you give its name to another by hand, while a copy has an edit or a deletion of it open or unsaved, that change goes to the slab that has the name now. A tour that's out also loses track of a slab that's renamed in any way after its id was removed.
+- A slab without an id is known only by its name, and so is one whose id you've removed, or pasted into a second slab. If you give its name to another by hand, while a copy has an edit or a deletion of it open or unsaved, that change goes to the slab that has the name now. A tour that's out also loses track of a slab that's renamed in any way after its id was removed.
+- Renaming a sent tour's slab by hand can offer its period again, since a slab without an id then counts as deleted and added.
 - A tour keeps only the names and trails that some running copy saw. If you move a slab by hand and delete it before one has looked, there's no warning for its new trail. What a copy saw is also lost if it quits before it can save that, or before the tour reaches the file.
 - If two copies each saw a change to a guide's slab that the other missed, and neither could be saved before the slab went, nothing says which was later. The copies then settle on one of them, so the warning may be for the earlier trail.
 - Versions from before ids can't open a file that has one, and versions from before the day plan can't open a file that this one has saved.
