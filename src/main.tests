@@ -171,7 +171,7 @@ test "whatever fails, y saves the new trail and its closure together" with scena
     park = Park { ..equator_park(), slabs: equator_park().slabs[2..], closed_trails: ["Creek"] }
     write_file("park.json", park.to_json())
     clock = start_clock()
-    clock.type_text("e" + fill_in_slab([(:trail, "Creek Path")]) + enter)
+    clock.type_text("e" + fill_in_slab([(:trail, "Rim")]) + enter)
     expect shows(clock, "Leave a closed trail?")
     var exit_code: Int? = none
     simulate(() => {
@@ -181,9 +181,8 @@ test "whatever fails, y saves the new trail and its closure together" with scena
     })
 
     power_loss()
-    moved = Slab { ..park.slabs[0], trail: "Creek Path" }
-    is_saved = saved_park()
-      == Park { ..park, slabs: [moved], closed_trails: ["Creek", "Creek Path"] }
+    moved = Slab { ..park.slabs[0], trail: "Rim" }
+    is_saved = saved_park() == Park { ..park, slabs: [moved], closed_trails: ["Creek", "Rim"] }
     expect is_saved or (saved_park() == park and exit_code != 0)
   })
 }
